@@ -1,0 +1,34 @@
+// What a check or a reviewer can say is wrong with a clause.
+
+pub type Severity = minor | major | critical
+
+pub type Category =
+  | amount  // a sum of money, a percentage or any other number differs
+  | missing_clause
+  | added_clause
+  | duration
+  | reference
+  | condition
+  | term
+  | meaning   // any other mistranslation. Only reviewers find this and the next two.
+  | language  // grammar, spelling or punctuation
+  | style
+
+// A stretch of a clause's text, in bytes.
+pub data Span { start: Size, end: Size }
+
+pub data Finding {
+  category: Category,
+  severity: Severity,
+  message: Text,
+  reviewer: Text? = none,  // This is none if a check found it.
+  // Where the error shows in each text. A side is none if it doesn't show there, or the place isn't
+  // known.
+  source: Span? = none,
+  translation: Span? = none,
+}
+
+// Whether this finding rules out acceptance, whatever the score.
+pub fn Finding.blocks(self) -> Bool {
+  @category is :amount | :missing_clause or @severity is :critical
+}
