@@ -1,0 +1,121 @@
+// Reads numbers that are written in digits, by one language's conventions.
+import ./exact { Digit, Exact }
+import ./tokens { Token, is_at, is_kind, spelling, touches }
+
+pub table Separator | text: Str {
+  point             | "."
+  comma             | ","
+  apostrophe        | "'"
+  space             | " "
+}
+
+// A separator with two jobs would leave 1.000 with two values.
+pub data Notation { decimal: List<Separator>, grouping: List<Separator> }
+  where decimal.all(mark => mark is :point | :comma and not grouping.has(mark)),
+    "a decimal mark has to be a point or a comma, and can't also group digits"
+
+// A number that breaks the conventions isn't guessed at. It equals only the same characters, which
+// is also right for a date such as 31.12.2027.
+pub type Number = exact(Exact) | unreadable(Text)
+
+// `end` is the position of the token after it.
+pub data Numeral { number: Number, end: Int }
+
+// Runs of digits, and the separators between them.
+data Groups { runs: List<Text>, separators: List<Separator>, end: Int }
+
+// Returns the punctuation at this position, if digits follow it with no space.
+fn separator_at(tokens: [Token], at: Int) -> Separator? {
+  if not (touches(tokens, at + 1) and is_kind(tokens, at + 1, :digits)) { return none }
+  Separator.all.first_where(separator => is_at(tokens, at, separator.text))
+}
+
+fn can_lead_groups(run: Str) -> Bool { run.size <= 3 and not run.starts_with("0") }
+
+// A space also stands between two numbers, so it only joins what looks just like thousands.
+fn Groups.continues_over_space(self, next: Token) -> Bool {
+  next.kind is :digits
+    and next.gap is :space
+    and next.text.size == 3
+    and can_lead_groups(@runs[0])
+    and (@separators.last() else :space) is :space
+}
+
+fn Notation.groups_at(self, tokens: [Token], start: Int) -> Groups {
+  var groups = Groups { runs: [tokens[start].text], separators: [], end: start + 1 }
+  while tokens.get(groups.end) is some(next) {
+    if next.gap is :touching and separator_at(tokens, groups.end) is some(separator) {
+      groups.separators.push(separator)
+      groups.end += 2
+    } else if @grouping.has(:space) and groups.continues_over_space(next) {
+      groups.separators.push(:space)
+      groups.end += 1
+    } else {
+      break
+    }
+
+    groups.runs.push(tokens[groups.end - 1].text)
+  }
+
+  groups
+}
+
+fn digits_of(text: Str) -> List<Digit>? {
+  if text.bytes.all(byte => byte.is_digit()) { text.bytes.map(byte => byte - '0') } else { none }
+}
+
+fn Notation.value_of(self, groups: Groups, is_negative: Bool) -> Exact? {
+  has_fraction = groups.separators.last() is some(last) and @decimal.has(last)
+  whole_runs = if has_fraction { groups.runs.size - 1 } else { groups.runs.size }
+  if whole_runs > 1 {
+    separator = groups.separators[0]
+    is_in_thousands = @grouping.has(separator)
+      and can_lead_groups(groups.runs[0])
+      and groups.separators[..whole_runs - 1].all(each => each == separator)
+      and groups.runs[1..whole_runs].all(run => run.size == 3)
+    if not is_in_thousands { return none }
+  }
+
+  whole = try digits_of(groups.runs[..whole_runs].join(""))
+  fraction = try digits_of(groups.runs[whole_runs..].join(""))
+  Exact(whole, fraction, is_negative)
+}
+
+// A dash is a minus sign in "-10" and "(-10)", but not in "5-10" or "- 10".
+pub fn is_minus_sign(tokens: [Token], at: Int) -> Bool {
+  is_at(tokens, at, "-")
+    and touches(tokens, at + 1)
+    and (not touches(tokens, at) or is_at(tokens, at - 1, "("))
+}
+
+// Skips the ".–" or ",––" that says that there are no centimes.
+fn skip_dashed_fraction(tokens: [Token], at: Int) -> Int {
+  if not (touches(tokens, at) and (is_at(tokens, at, ".") or is_at(tokens, at, ","))) { return at }
+  var end = at + 1
+  while touches(tokens, end) and is_at(tokens, end, "-") { end += 1 }
+  if end > at + 1 { end } else { at }
+}
+
+// Reads the number that begins at this token, if one does.
+pub fn Notation.read(self, tokens: [Token], start: Int) -> Numeral? {
+  has_dash = is_minus_sign(tokens, start)
+  first = if has_dash { start + 1 } else { start }
+  var groups = Groups { runs: [], separators: [], end: first }, is_negative = has_dash
+  if is_kind(tokens, first, :digits) {
+    groups = @groups_at(tokens, first)
+  } else {
+    // The francs may be left out, as in .50 and –.50, where the dash stands for a zero.
+    mark = try separator_at(tokens, first)
+    if mark is :apostrophe or touches(tokens, start) { return none }
+    rest = @groups_at(tokens, first + 1)
+    groups = Groups { runs: ["0"] + rest.runs, separators: [mark] + rest.separators, end: rest.end }
+    is_negative = false
+  }
+
+  number: Number = match @value_of(groups, is_negative) {
+    some(value) => :exact(value)
+    none => :unreadable(spelling(tokens[start..groups.end]))
+  }
+
+  Numeral { number, end: skip_dashed_fraction(tokens, groups.end) }
+}

@@ -1,0 +1,91 @@
+// Splits text into words, runs of digits and symbols, and evens out the typography.
+import unicode
+import ./findings { Span }
+
+pub type Kind = word | digits | symbol
+
+// What separates a token from the one before. `wide` is a tab, a line break, several spaces or the
+// start of the text.
+pub type Gap = touching | space | wide
+
+// `text` is in lower case, with one spelling for all dashes and one for all apostrophes.
+pub data Token { kind: Kind, text: Text, gap: Gap, span: Span }
+
+fn kind_of(c: Char) -> Kind {
+  // A fraction sign counts as a digit, so that 1½ can't be taken for 1.
+  if unicode.is_digit(c) or c is '¼'..='¾' | '⅐'..='⅞' { return :digits }
+  if plain(c) == '\'' { return :symbol }
+  if unicode.is_letter(c) or unicode.category(c) is :nonspacing_mark { :word } else { :symbol }
+}
+
+table plain(c: Char) -> Char {
+  '’' or '‘' or 'ʼ' or '´' or '`' => '\''
+  '‐'..='―' or '−'                => '-'
+  else                            => c
+}
+
+fn widened(gap: Gap, space: Char) -> Gap {
+  if gap is :touching and unicode.category(space) is :space_separator { :space } else { :wide }
+}
+
+pub fn tokenize(text: Str) -> List<Token> {
+  var tokens = List<Token>(), gap = Gap.wide
+  for (start, c) in unicode.char_indices(text) {
+    // Soft hyphens and the like can't be seen, so they mustn't split a word or a number.
+    if unicode.is_default_ignorable(c) { continue }
+    if c.is_space() {
+      gap = widened(gap, c)
+      continue
+    }
+
+    kind = kind_of(c)
+    continues = gap is :touching and kind is not :symbol and tokens.last()?.kind == kind
+    if not continues {
+      tokens.push(Token { kind, text: "", gap, span: Span { start, end: start } })
+    }
+
+    edit token = tokens[tokens.size - 1]
+    if unicode.digit_value(c) is some(digit) {
+      token.text.add_int(digit)
+    } else {
+      token.text.push_char(plain(c))
+    }
+
+    token.span.end = start + c.utf8_size()
+    gap = :touching
+  }
+
+  for edit token in tokens {
+    if token.kind is :word { token.text = unicode.name_key(token.text) }
+  }
+
+  tokens
+}
+
+// Whether there's a token at this position with this text.
+pub fn is_at(tokens: [Token], at: Int, text: Str) -> Bool {
+  tokens.get(at) is some(token) and token.text == text
+}
+
+// Whether there's a token at this position with no space before it.
+pub fn touches(tokens: [Token], at: Int) -> Bool { tokens.get(at)?.gap == :touching }
+
+pub fn is_kind(tokens: [Token], at: Int, kind: Kind) -> Bool { tokens.get(at)?.kind == kind }
+
+// The stretch of text from the token at `start` up to the one at `end`.
+pub fn span_of(tokens: [Token], start: Int, end: Int) -> Span {
+  require 0 <= start < end <= tokens.size
+
+  Span { start: tokens[start].span.start, end: tokens[end - 1].span.end }
+}
+
+// Spells tokens out again, in their evened-out form.
+pub fn spelling(tokens: [Token]) -> Text {
+  var text = ""
+  for at, token in tokens {
+    if at > 0 and token.gap is not :touching { text.add(" ") }
+    text.add(token.text)
+  }
+
+  text
+}
