@@ -25,6 +25,8 @@ pub fn Exact.new(whole: [Digit], fraction: [Digit], is_negative: Bool = false) -
 
 pub fn Exact.of(number: Factor) -> Exact { Exact([1], []).times(number) }
 
+pub fn Exact.negated(self) -> Exact { Exact(@whole, @fraction, not @is_negative) }
+
 pub fn Exact.times(self, factor: Factor) -> Exact {
   var product = List<Digit>(), carry = 0
   for digit in reverse @whole + @fraction {

@@ -1,0 +1,40 @@
+// How one language writes numbers, and the words that go with them.
+import ./exact { Factor }
+import ./numerals { Notation }
+import ./phrases { Phrasebook }
+
+// The spellings of a currency or of "percent", by the side of the number that they stand on.
+pub data UnitForms { before: List<Text> = [], after: List<Text> = [] }
+
+pub data Conventions {
+  separators: Notation,
+  units: Map<Text, UnitForms>,        // keyed by a name that all languages share, such as CHF
+  scales: Map<Text, Factor> = Map(),  // words such as "Mio."
+  fillers: List<Text> = [],           // words that may stand between a number and its unit
+  joiners: List<Text> = [],           // words such as "bis", between the ends of a range
+}
+
+pub type Word = unit(Text) | scale(Factor) | filler
+
+// A language's conventions, ready for looking things up.
+pub data Vocabulary {
+  notation: Notation,
+  prefixes: Phrasebook<Text>,
+  words: Phrasebook<Word>,
+  joiners: Phrasebook<Bool>,
+}
+
+pub fn Vocabulary.new(conventions: Conventions) -> Vocabulary {
+  var prefixes = Phrasebook<Text>.new(), words = Phrasebook<Word>.new()
+  for name, forms in conventions.units {
+    prefixes.add_all(forms.before, name)
+    words.add_all(forms.after, :unit(name))
+  }
+
+  for word, factor in conventions.scales { words.add(word, :scale(factor)) }
+  words.add_all(conventions.fillers, :filler)
+
+  var joiners = Phrasebook<Bool>.new()
+  joiners.add_all(conventions.joiners + ["-"], true)
+  Vocabulary { notation: conventions.separators, prefixes, words, joiners }
+}

@@ -1,0 +1,145 @@
+// Finds the figures in a clause: its numbers, each with its unit.
+import ./conventions { Vocabulary }
+import ./exact { Factor }
+import ./findings { Span }
+import ./numerals { Number, Numeral, is_minus_sign }
+import ./phrases { Hit }
+import ./tokens { Token, is_at, span_of, touches }
+
+pub type Unit = bare | named(Text)
+
+// What a figure says, in a form that's the same in all languages. The number is none for a currency
+// that's only named, as in "all sums are in CHF".
+pub data Value { unit: Unit, number: Number? }
+
+pub data Figure { value: Value, span: Span }
+
+// A figure while it's being read. `start` and `end` count tokens.
+data Reading { value: Value, start: Int, end: Int, has_prefix: Bool = false }
+
+fn scaled(take number: Number, factor: Factor) -> Number {
+  match number {
+    :exact(value) => :exact(value.times(factor))
+    :unreadable(written) => :unreadable("{written} × {factor}")
+  }
+}
+
+fn negated(take number: Number) -> Number {
+  match number {
+    :exact(value) => :exact(value.negated())
+    :unreadable(written) => :unreadable("-{written}")
+  }
+}
+
+// Reads a number with any words that scale it, as in "1.5 Mio.".
+fn number_at(vocabulary: Vocabulary, tokens: [Token], start: Int) -> Numeral? {
+  var numeral = try vocabulary.notation.read(tokens, start)
+  while vocabulary.words.find(tokens, numeral.end) is some(Hit { meaning: :scale(factor), end }) {
+    numeral = Numeral { number: scaled(numeral.number, factor), end }
+  }
+
+  numeral
+}
+
+// Finds the unit of a number that ends at this token.
+fn unit_after(vocabulary: Vocabulary, tokens: [Token], number_end: Int) -> Hit<Text>? {
+  var at = number_end
+  if touches(tokens, at) and (is_at(tokens, at, "-") or is_at(tokens, at, ")")) { at += 1 }
+  loop {
+    hit = try vocabulary.words.find(tokens, at)
+    match hit.meaning {
+      :unit(name) => return Hit { meaning: name, end: hit.end }
+      :filler => at = hit.end
+      :scale(_) => return none
+    }
+  }
+}
+
+// In "ab 2027 CHF 500" the currency belongs to the next number, but not in "500 CHF 10 %".
+fn is_prefix_of_next(vocabulary: Vocabulary, tokens: [Token], at: Int) -> Bool {
+  vocabulary.prefixes.find(tokens, at) is some(prefix)
+    and number_at(vocabulary, tokens, prefix.end) is some(next)
+    and unit_after(vocabulary, tokens, next.end) is none
+}
+
+fn prefixed_at(vocabulary: Vocabulary, tokens: [Token], start: Int) -> Reading? {
+  is_negative = is_minus_sign(tokens, start)
+  prefix = try vocabulary.prefixes.find(tokens, if is_negative { start + 1 } else { start })
+  numeral = try number_at(vocabulary, tokens, prefix.end)
+  number = if is_negative { negated(numeral.number) } else { numeral.number }
+  value = Value { unit: :named(prefix.meaning), number }
+  Reading { value, start, end: numeral.end, has_prefix: true }
+}
+
+fn unprefixed_at(vocabulary: Vocabulary, tokens: [Token], start: Int) -> Reading? {
+  numeral = try number_at(vocabulary, tokens, start)
+  if unit_after(vocabulary, tokens, numeral.end) is some(unit)
+      and not is_prefix_of_next(vocabulary, tokens, numeral.end) {
+    value = Value { unit: :named(unit.meaning), number: numeral.number }
+    return Reading { value, start, end: unit.end }
+  }
+
+  Reading { value: Value { unit: :bare, number: numeral.number }, start, end: numeral.end }
+}
+
+fn lone_unit_at(vocabulary: Vocabulary, tokens: [Token], start: Int) -> Reading? {
+  if vocabulary.prefixes.find(tokens, start) is some(prefix) {
+    value = Value { unit: :named(prefix.meaning), number: none }
+    return Reading { value, start, end: prefix.end }
+  }
+
+  Hit { meaning: :unit(name), end } = try vocabulary.words.find(tokens, start) else return none
+  Reading { value: Value { unit: :named(name), number: none }, start, end }
+}
+
+// Gives both ends of "CHF 500 bis 1000" or "10–20 %" the unit. A range rises, which keeps the day
+// in "CHF 500 bis 31. Mai" from becoming money.
+fn share_unit(vocabulary: Vocabulary, tokens: [Token], edit low: Reading, edit high: Reading) {
+  is_range = vocabulary.joiners.find(tokens, low.end)?.end == high.start
+    and low.value.number is some(:exact(from))
+    and high.value.number is some(:exact(to))
+    and from.is_smaller_than(to)
+  if not is_range { return }
+
+  if low.has_prefix and high.value.unit is :bare {
+    high.value.unit = low.value.unit
+  } else if low.value.unit is :bare and not high.has_prefix {
+    low.value.unit = high.value.unit
+  }
+}
+
+pub fn find_figures(vocabulary: Vocabulary, tokens: [Token]) -> List<Figure> {
+  var readings = List<Reading>(), at = 0
+  while at < tokens.size {
+    reading = prefixed_at(vocabulary, tokens, at)
+      else unprefixed_at(vocabulary, tokens, at)
+      else lone_unit_at(vocabulary, tokens, at)
+    if reading is some(found) {
+      at = found.end
+      readings.push(found)
+    } else {
+      at += 1
+    }
+  }
+
+  for next in 1..readings.size {
+    share_unit(vocabulary, tokens, edit readings[next - 1], edit readings[next])
+  }
+
+  readings.map(each => Figure { value: each.value, span: span_of(tokens, each.start, each.end) })
+}
+
+pub Value is Shown {
+  fn text(self) -> Text {
+    number = match @number {
+      some(:exact(value)) => value.text()
+      some(:unreadable(_)) => "unreadable"
+      none => "no number"
+    }
+
+    match @unit {
+      :bare => number
+      :named(name) => "{number} {name}"
+    }
+  }
+}

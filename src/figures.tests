@@ -1,0 +1,60 @@
+import ./conventions { Conventions, UnitForms }
+import ./numerals { Notation }
+import ./tokens { tokenize }
+
+// A mix of German and French, so that one vocabulary serves all the cases.
+fn vocabulary() -> Vocabulary {
+  Vocabulary(Conventions {
+    separators: Notation { decimal: [:point, :comma], grouping: [:apostrophe, :space] },
+    units: Map.of_pairs([
+      ("CHF", UnitForms { before: ["CHF", "Fr."], after: ["CHF", "Fr.", "Franken", "francs"] }),
+      ("EUR", UnitForms { before: ["€"] }),
+      ("%", UnitForms { after: ["%", "pour cent"] }),
+    ]),
+    scales: Map.of_pairs([("Mio.", 1_000_000), ("millions", 1_000_000), ("cent", 100)]),
+    fillers: ["de", "in"],
+    joiners: ["bis", "und"],
+  })
+}
+
+fn figures(text: Str) -> Text {
+  find_figures(vocabulary(), tokenize(text)).map(figure => figure.value.text()).join(" | ")
+}
+
+test "one amount has many spellings" {
+  expect figures(
+    each(
+      "CHF 1'500'000",
+      "Fr. 1’500’000.–",
+      "CHF1500000.00",
+      "1 500 000,- francs",
+      "1.5 Mio. Franken",
+      "CHF 1.5 Mio.",
+      "1,5 millions de francs",
+    )
+  ) == "1500000 CHF"
+}
+
+test "units, signs and bare numbers are kept apart" {
+  expect figures("€ 5, 5 pour cent, 5%, 5 Personen") == "5 EUR | 5 % | 5 % | 5"
+  expect figures("-CHF 5, CHF -5, - CHF 5") == "-5 CHF | -5 CHF | 5 CHF"
+  expect figures("CHF 1'00") == "unreadable CHF"
+  expect figures("Beträge in Franken oder €: 5") == "no number CHF | no number EUR | 5"
+}
+
+test "a currency between two numbers goes to the one that needs it" {
+  expect figures("ab 2027 CHF 500") == "2027 | 500 CHF"
+  expect figures("500 CHF 10 %") == "500 CHF | 10 %"
+  expect figures("500 Franken 2 Mal") == "500 CHF | 2"
+}
+
+test "both ends of a range get its unit" {
+  expect figures(each("CHF 500 bis 1000", "500–1000 Franken", "CHF 500.– und CHF 1000.–"))
+    == "500 CHF | 1000 CHF"
+  expect figures("CHF 500 bis 31. Mai") == "500 CHF | 31"
+  expect figures("Stufe 1 und CHF 500") == "1 | 500 CHF"
+}
+
+test "a figure's span covers its unit" {
+  expect find_figures(vocabulary(), tokenize("à 5 francs."))[0].span == Span { start: 3, end: 11 }
+}

@@ -1,0 +1,69 @@
+// Looks up words and phrases in a text, as whole words and in any case.
+import ./tokens { Token, is_at, tokenize }
+
+data Entry<T> { words: List<Text>, meaning: T }
+
+pub type Phrasebook<T> { by_first_word: Map<Text, List<Entry<T>>> }
+
+// `end` is the position of the token after the phrase.
+pub data Hit<T> { meaning: T, end: Int }
+
+pub type BadPhrase = blank | has_two_meanings(Text)
+
+pub fn Phrasebook.new() -> Phrasebook<T> { Phrasebook { by_first_word: Map() } }
+
+pub fn words_of(phrase: Str) -> List<Text> { tokenize(phrase).map(token => token.text) }
+
+pub fn has_words_at(tokens: [Token], start: Int, words: [Text]) -> Bool {
+  for offset, word in words {
+    if not is_at(tokens, start + offset, word) { return false }
+  }
+
+  true
+}
+
+// A second meaning is refused, since the order of the guide's lists would then decide between them.
+pub fn Phrasebook.add<T: Equal + Copy + Owned>(edit self, phrase: Str, meaning: T) {
+  words = words_of(phrase)
+  first = words.first() else fail BadPhrase.blank
+  edit entries = @by_first_word.get_or_insert(first, [])
+  if entries.any(entry => entry.words == words and entry.meaning != meaning) {
+    fail BadPhrase.has_two_meanings(phrase)
+  }
+
+  entries.push(Entry { words, meaning })
+}
+
+pub fn Phrasebook.add_all<T: Equal + Copy + Owned>(edit self, phrases: [Text], meaning: T) {
+  for phrase in phrases { @add(phrase, meaning) }
+}
+
+// Finds the longest phrase that begins at this token.
+pub fn Phrasebook.find<T: Copy>(self, tokens: [Token], start: Int) -> Hit<T>? {
+  first = try tokens.get(start)
+  var best: Hit<T>? = none
+  for entry in try @by_first_word.get(first.text) {
+    end = start + entry.words.size
+    if end > (best?.end else start) and has_words_at(tokens, start, entry.words) {
+      best = Hit { meaning: entry.meaning, end }
+    }
+  }
+
+  best
+}
+
+test "the longest whole phrase is found, in any case" {
+  var book = Phrasebook<Int>.new()
+  book.add("somme d'assurance", 2)
+  book.add("somme", 1)
+  expect book.find(tokenize("la SOMME\nd’assurance"), 1) == Hit { meaning: 2, end: 5 }
+  expect book.find(tokenize("somme d'argent"), 0) == Hit { meaning: 1, end: 1 }
+  expect book.find(tokenize("sommes"), 0) is none
+}
+
+test "a phrase has one meaning, and isn't blank" {
+  var book = Phrasebook<Int>.new()
+  book.add_all(["Fr.", "fr."], 1)
+  expect book.add("FR.", 2) fails :has_two_meanings("FR.")
+  expect book.add(" ", 2) fails :blank
+}
