@@ -1,57 +1,60 @@
 // The library's entry point: `judge` grades each translation of a policy.
+import ./figure_check { check_figures }
 import ./findings { Category, Finding }
-import ./policy { Policy, Version, has_clause, has_wording, word_count }
+import ./guide { Guide, Passage, Reader }
+import ./policy { Policy, Version, has_wording, word_count }
+import ./refusal { Refusal }
 import ./rubric { Defect, Grade, Rubric }
 
 pub data Assessment { language: Text, grade: Grade, source_words: Size, defects: List<Defect> }
 
-// A policy that can't be judged.
-pub type Refusal = no_source(Text) | no_translations
+// A version's clauses by their numbers, without the blank ones.
+type Passages = Map<Text, Passage>
 
-pub Refusal is Shown {
-  fn text(self) -> Text {
-    match self {
-      :no_source(language) => "the policy has no wording in its source language, {language}"
-      :no_translations => "the policy has no translations"
-    }
+fn read_version(reader: Reader, version: Version) -> Passages {
+  var passages = Passages()
+  for number, text in version {
+    if has_wording(text) { passages[number] = reader.read(text) }
   }
+
+  passages
 }
 
-fn whole_clause_defect(rubric: Rubric, number: Str, category: Category, message: Str) -> Defect {
-  rubric.price(number, [Finding { category, severity: :critical, message }])
+fn whole_clause(category: Category, message: Str) -> Finding {
+  Finding { category, severity: :critical, message }
 }
 
-fn find_defects(rubric: Rubric, source: Version, translation: Version) -> List<Defect> {
-  var defects = List<Defect>()
-  for number, text in source {
-    if has_wording(text) and not has_clause(translation, number) {
-      defects.push(whole_clause_defect(rubric, number, :missing_clause, "the clause is missing"))
-    }
-  }
+// Runs all the checks on one clause number.
+fn check_clause(source: Passages, translation: Passages, number: Str) -> List<Finding> {
+  expected =
+    source.get(number) else return [whole_clause(:added_clause, "the source has no such clause")]
+  actual =
+    translation.get(number) else return [whole_clause(:missing_clause, "the clause is missing")]
 
-  for number, text in translation {
-    if has_wording(text) and not has_clause(source, number) {
-      defects.push(
-        whole_clause_defect(rubric, number, :added_clause, "the source has no such clause")
-      )
-    }
-  }
+  check_figures(expected, actual, :amount, :critical)
+}
 
-  defects
+fn find_defects(rubric: Rubric, source: Passages, translation: Passages) -> List<Defect> {
+  numbers = source.keys() + translation.keys().filter(number => not source.has(number))
+  numbers.flat_map(number => {
+    check_clause(source, translation, number).map(finding => rubric.price(number, [finding]))
+  })
 }
 
 // Returns an assessment for each version but the source, in the policy's order.
-pub fn judge(rubric: Rubric, policy: Policy) -> List<Assessment> {
-  source = policy.versions.get(policy.source) else fail Refusal.no_source(policy.source)
-  source_words = word_count(source)
+pub fn judge(guide: Guide, policy: Policy) -> List<Assessment> {
+  original = policy.versions.get(policy.source) else fail Refusal.no_source(policy.source)
+  source_words = word_count(original)
   if source_words == 0 { fail Refusal.no_source(policy.source) }
   if policy.versions.size == 1 { fail Refusal.no_translations }
 
+  source = read_version(guide.reader(policy.source), original)
   var assessments = List<Assessment>()
-  for language, translation in policy.versions {
+  for language, version in policy.versions {
     if language == policy.source { continue }
-    defects = find_defects(rubric, source, translation)
-    grade = rubric.grade(defects, source_words)
+    translation = read_version(guide.reader(language), version)
+    defects = find_defects(guide.rubric, source, translation)
+    grade = guide.rubric.grade(defects, source_words)
     assessments.push(Assessment { language, grade, source_words, defects })
   }
 

@@ -1,16 +1,4 @@
-fn policy_of(german: [(Text, Text)], french: [(Text, Text)]) -> Policy {
-  versions: Map<Text, Version> =
-    Map.of_pairs([("de", Map.of_pairs(german)), ("fr", Map.of_pairs(french))])
-  Policy { source: "de", versions }
-}
-
-fn judge_french(german: [(Text, Text)], french: [(Text, Text)]) -> Assessment {
-  judge(Rubric {}, policy_of(german, french))[0]
-}
-
-fn Assessment.categories(self) -> List<Category> {
-  @defects.map(defect => defect.findings[0].category)
-}
+import ./helpers { categories, judge_french, policy_of, swiss_guide }
 
 test "a translation with each clause is accepted, in any order" {
   french = judge_french([("1", "Anfang"), ("2", "Ende")], [("2", "Fin"), ("1", "Début")])
@@ -22,13 +10,13 @@ test "a missing clause blocks a long and clean translation" {
   var french: List<(Text, Text)> = [("1", "mot ".repeat(50_000))]
   if each(true, false) { french.push(("2", " … ")) }
   assessment = judge_french(german, french)
-  expect assessment.categories() == [:missing_clause]
+  expect categories(assessment) == [:missing_clause]
   expect assessment.grade == Grade { verdict: :returned, points: 30, responsible_clauses: ["2"] }
 }
 
 test "a clause that the source lacks is an error" {
   assessment = judge_french([("1", "Anfang"), ("2", "")], [("1", "Début"), ("2", "a"), ("3", "b")])
-  expect assessment.categories() == [:added_clause, :added_clause]
+  expect categories(assessment) == [:added_clause, :added_clause]
   expect assessment.grade.responsible_clauses == ["2", "3"]
 }
 
@@ -38,8 +26,16 @@ test "a clause that's blank in the source needs no translation" {
 
 test "a policy needs a source and a translation" {
   var policy = policy_of([("1", "Anfang")], [])
-  expect judge(Rubric {}, Policy { ..policy, source: "it" }) fails :no_source("it")
-  expect judge(Rubric {}, Policy { ..policy, source: "fr" }) fails :no_source("fr")
+  expect judge(swiss_guide(), Policy { ..policy, source: "it" }) fails :no_source("it")
+  expect judge(swiss_guide(), Policy { ..policy, source: "fr" }) fails :no_source("fr")
   _ = policy.versions.swap_remove("fr")
-  expect judge(Rubric {}, policy) fails :no_translations
+  expect judge(swiss_guide(), policy) fails :no_translations
+}
+
+test "a language needs conventions that say one thing" {
+  var guide = swiss_guide(), policy = policy_of([("1", "Anfang")], [])
+  policy.versions["en"] = Map()
+  expect judge(guide, policy) fails :unknown_language("en")
+  guide.languages["fr"].fillers.push("francs")
+  expect judge(guide, policy) fails :bad_phrase("fr", :has_two_meanings("francs"))
 }

@@ -1,12 +1,19 @@
 // Finds the figures in a clause: its numbers, each with its unit.
 import ./conventions { Vocabulary }
 import ./exact { Factor }
-import ./findings { Span }
+import ./findings { Category, Span }
 import ./numerals { Number, Numeral, is_minus_sign }
 import ./phrases { Hit }
 import ./tokens { Token, is_at, span_of, touches }
 
 pub type Unit = bare | named(Text)
+
+// A bare number counts as an amount, since it may be one whose currency is in a heading.
+pub fn Unit.category(self) -> Category {
+  match self {
+    :bare | :named(_) => :amount
+  }
+}
 
 // What a figure says, in a form that's the same in all languages. The number is none for a currency
 // that's only named, as in "all sums are in CHF".

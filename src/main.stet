@@ -4,17 +4,19 @@ import io
 import json { Json }
 import system
 import ./acceptance
+import ./guide { Guide }
 import ./policy { Policy }
+import ./refusal { Refusal }
 import ./report
-import ./rubric { Rubric }
 
 // Judges each translation of a policy. Exits with 0 if all are accepted, 1 if any isn't, 2 if the
 // input can't be judged, and 3 if the report can't be written.
 data Options {
+  guide: cli.File,   // each language's conventions, and the rubric
   policy: cli.File,  // the numbered clauses in each language
 }
 
-Options is cli.Cli { policy as "POLICY" }
+Options is cli.Cli { guide as "GUIDE", policy as "POLICY" }
 
 type BadFile { message: Text }
 
@@ -34,10 +36,10 @@ fn report_error(exit_code: u8, message: Str) -> u8 {
 
 fn main() -> u8 {
   options = cli.read<Options>("policy-acceptance") catch e { return cli.report(e) }
-  assessments = acceptance.judge(Rubric {}, load<Policy>(options.policy)) catch e {
+  assessments = acceptance.judge(load<Guide>(options.guide), load<Policy>(options.policy)) catch e {
     return match e {
       BadFile(bad) => report_error(2, bad.message)
-      acceptance.Refusal(refusal) => report_error(2, refusal.text())
+      Refusal(refusal) => report_error(2, refusal.text())
     }
   }
 

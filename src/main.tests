@@ -1,12 +1,19 @@
 // These tests run the real main on a simulated machine.
 import server/scenarios { CommandResult, run_command, write_file }
 
-fn with_tool(scene: fn()) { scenarios.run(main, autostart: false, scene) }
+const swiss_guide: [u8] = embed "../example/guide.json"
+
+fn with_tool(scene: fn()) {
+  scenarios.run(main, autostart: false, () => {
+    write_file("guide", swiss_guide)
+    scene()
+  })
+}
 
 // Judges a policy that has this JSON for its German and its French clauses.
 fn run_on(german: Str, french: Str) -> CommandResult {
   write_file("policy", `{"source": "de", "versions": {"de": ` + german + `, "fr": ` + french + `}}`)
-  run_command("policy")
+  run_command("guide policy")
 }
 
 fn refusal(message: Str) -> CommandResult {
@@ -44,7 +51,7 @@ test "the input can't forge a line of the report" with scenarios {
 
 test "input that can't be judged exits with 2" with scenarios {
   with_tool(() => {
-    expect run_command("absent") == refusal(`"absent": no such file or folder`)
+    expect run_command("guide absent") == refusal(`"absent": no such file or folder`)
     expect run_on(`{}`, `{}`) == refusal("the policy has no wording in its source language, de")
     expect run_on(`{"1": "Anfang"}`, `{"1": "Début", "1": "Fin"}`)
       == refusal("policy: versions.fr.1: appears twice")

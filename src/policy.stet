@@ -15,10 +15,6 @@ fn is_letter_or_digit(c: Char) -> Bool { unicode.is_letter(c) or unicode.is_digi
 // A placeholder such as "…" or "—" doesn't stand in for a clause.
 pub fn has_wording(text: Str) -> Bool { text.char_list().any(is_letter_or_digit) }
 
-pub fn has_clause(version: Version, number: Str) -> Bool {
-  version.get(number) is some(text) and has_wording(text)
-}
-
 pub fn word_count(version: Version) -> Size {
   version.values().sum(text => unicode.words(text).count(has_wording))
 }

@@ -1,0 +1,83 @@
+// Compares the figures of a clause with those of its translation.
+import ./figures { Figure, Value }
+import ./findings { Category, Finding, Severity, Span }
+import ./guide { Passage }
+
+// A figure that the other version lacks. `place` is none if the same value is also there with a
+// partner, since either could then be the wrong one.
+data Unmatched { value: Value, shown: Text, place: Span? }
+
+// A difference between the versions. At least one side is there.
+data Mismatch { lost: Unmatched?, gained: Unmatched? }
+
+fn tally(figures: [Figure]) -> Map<Value, Int> {
+  var counts = Map<Value, Int>()
+  for figure in figures { counts.increment(figure.value) }
+  counts
+}
+
+fn show(passage: Passage, figure: Figure) -> Text {
+  "{passage.quote(figure.span)} ({figure.value})"
+}
+
+// Each of `others` can be the partner of one figure only.
+fn unmatched(passage: Passage, figures: [Figure], others: [Figure]) -> List<Unmatched> {
+  partners = tally(others)
+  var seen = Map<Value, Int>(), found = List<Unmatched>()
+  for figure in figures {
+    seen.increment(figure.value)
+    if seen[figure.value] > (partners.get(figure.value) else 0) {
+      place = if partners.has(figure.value) { none } else { some(figure.span) }
+      found.push(Unmatched { value: figure.value, shown: show(passage, figure), place })
+    }
+  }
+
+  found
+}
+
+// A figure that turned into another is one error and not two. Those in one unit are paired first.
+fn pair_up(lost: [Unmatched], take gained: List<Unmatched>) -> List<Mismatch> {
+  var mismatches = List<Mismatch>()
+  for each in lost {
+    at = gained.find_where(other => other.value.unit == each.value.unit)
+    mismatches.push(Mismatch {
+      lost: each,
+      gained: if at is some(i) { gained.remove(i) } else { none },
+    })
+  }
+
+  for edit mismatch in mismatches {
+    if mismatch.gained is none and not gained.is_empty() { mismatch.gained = gained.remove(0) }
+  }
+
+  mismatches + gained.map(each => Mismatch { lost: none, gained: each })
+}
+
+fn Mismatch.message(self) -> Text {
+  match (@lost, @gained) {
+    (some(lost), some(gained)) => "{lost.shown} became {gained.shown}"
+    (some(lost), none) => "{lost.shown} is missing"
+    (none, some(gained)) => "{gained.shown} was added"
+    (none, none) => panic("a mismatch has a side")
+  }
+}
+
+// Checks the figures of one category.
+pub fn check_figures(
+  source: Passage,
+  translation: Passage,
+  category: Category,
+  severity: Severity,
+) -> List<Finding> {
+  expected = source.figures.filter(figure => figure.value.unit.category() == category)
+  actual = translation.figures.filter(figure => figure.value.unit.category() == category)
+  mismatches =
+    pair_up(unmatched(source, expected, actual), unmatched(translation, actual, expected))
+  mismatches.map(each => Finding {
+    category,
+    severity,
+    message: each.message(),
+    source: each.lost?.place,
+    translation: each.gained?.place,
+  })
+}

@@ -1,0 +1,39 @@
+import ./helpers { errors, judge_french }
+
+test "separators, spellings and the order of different units don't matter" {
+  expect errors("10 % von CHF 1'000.50", "de 1 000,5 francs, 10 pour cent") == ""
+  expect errors("CHF 2'500'000.–", "2,5 millions de francs") == ""
+}
+
+test "a changed amount is one error" {
+  expect errors("CHF 1'000", "1,000 francs")
+    == "amount: “CHF 1'000” (1000 CHF) became “1,000 francs” (1 CHF)"
+  expect errors("CHF 5", "5 euros") == "amount: “CHF 5” (5 CHF) became “5 euros” (5 EUR)"
+  expect errors("2 Fälle", "3 cas") == "amount: “2” (2) became “3” (3)"
+  expect errors("CHF 100", "CHF 1'00")
+    == "amount: “CHF 100” (100 CHF) became “CHF 1'00” (unreadable CHF)"
+}
+
+test "an amount has to appear just as often" {
+  expect errors("CHF 5, dann CHF 5", "CHF 5") == "amount: “CHF 5” (5 CHF) is missing"
+  expect errors("gratis", "CHF 5") == "amount: “CHF 5” (5 CHF) was added"
+}
+
+test "a changed amount is paired with one in its own unit" {
+  expect errors("10 %, CHF 2", "CHF 3")
+    == "amount: “10 %” (10 %) is missing\namount: “CHF 2” (2 CHF) became “CHF 3” (3 CHF)"
+}
+
+test "an amount in another clause doesn't count" {
+  assessment = judge_french([("1", "CHF 1"), ("2", "CHF 2")], [("1", "CHF 2"), ("2", "CHF 1")])
+  expect assessment.grade.responsible_clauses == ["1", "2"]
+}
+
+test "one centime blocks a long and clean translation" {
+  assessment = judge_french(
+    [("1", "Wort ".repeat(50_000)), ("2", "CHF 90'071'992'547'409'920'000.01")],
+    [("1", "mot ".repeat(50_000)), ("2", "90 071 992 547 409 920 000,02 francs")],
+  )
+  expect assessment.grade.verdict == :returned
+  expect assessment.grade.responsible_clauses == ["2"]
+}

@@ -1,0 +1,21 @@
+// Why input can't be judged. Any verdict on such input would rest on a guess.
+import ./phrases { BadPhrase }
+
+pub type Refusal =
+  | no_source(language: Text)
+  | no_translations
+  | unknown_language(language: Text)
+  | bad_phrase(language: Text, problem: BadPhrase)
+
+pub Refusal is Shown {
+  fn text(self) -> Text {
+    match self {
+      :no_source(language) => "the policy has no wording in its source language, {language}"
+      :no_translations => "the policy has no translations"
+      :unknown_language(language) => "the guide has no conventions for {language}"
+      :bad_phrase(language, :blank) => "the guide has a blank phrase in {language}"
+      :bad_phrase(language, :has_two_meanings(phrase)) =>
+        "the guide gives “{phrase}” two meanings in {language}"
+    }
+  }
+}
