@@ -4,7 +4,7 @@ import ./findings { Category, Finding }
 import ./guide { Guide, Passage, Reader }
 import ./policy { Policy, Version, has_wording, word_count }
 import ./refusal { Refusal }
-import ./rubric { Defect, Grade, Rubric }
+import ./rubric { CheckSeverities, Defect, Grade, Rubric }
 
 pub data Assessment { language: Text, grade: Grade, source_words: Size, defects: List<Defect> }
 
@@ -25,19 +25,26 @@ fn whole_clause(category: Category, message: Str) -> Finding {
 }
 
 // Runs all the checks on one clause number.
-fn check_clause(source: Passages, translation: Passages, number: Str) -> List<Finding> {
+fn check_clause(
+  severities: CheckSeverities,
+  source: Passages,
+  translation: Passages,
+  number: Str,
+) -> List<Finding> {
   expected =
     source.get(number) else return [whole_clause(:added_clause, "the source has no such clause")]
   actual =
     translation.get(number) else return [whole_clause(:missing_clause, "the clause is missing")]
 
   check_figures(expected, actual, :amount, :critical)
+    + check_figures(expected, actual, :duration, severities.duration)
 }
 
 fn find_defects(rubric: Rubric, source: Passages, translation: Passages) -> List<Defect> {
   numbers = source.keys() + translation.keys().filter(number => not source.has(number))
   numbers.flat_map(number => {
-    check_clause(source, translation, number).map(finding => rubric.price(number, [finding]))
+    check_clause(rubric.checks, source, translation, number)
+      .map(finding => rubric.price(number, [finding]))
   })
 }
 

@@ -39,3 +39,11 @@ test "a language needs conventions that say one thing" {
   guide.languages["fr"].fillers.push("francs")
   expect judge(guide, policy) fails :bad_phrase("fr", :has_two_meanings("francs"))
 }
+
+test "the rubric says whether a changed duration blocks" {
+  var guide = swiss_guide()
+  policy = policy_of([("1", "Wort ".repeat(1000) + "14 Tage")], [("1", "30 jours")])
+  expect judge(guide, policy)[0].grade.verdict == :returned
+  guide.rubric.checks.duration = :major
+  expect judge(guide, policy)[0].grade.verdict == :accepted
+}

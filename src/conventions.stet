@@ -6,15 +6,40 @@ import ./phrases { Phrasebook }
 // The spellings of a currency or of "percent", by the side of the number that they stand on.
 pub data UnitForms { before: List<Text> = [], after: List<Text> = [] }
 
+pub type TimeUnit = minute | hour | day | working_day | week | month | year
+
+pub data DurationForms {
+  minute: List<Text> = [],
+  hour: List<Text> = [],
+  day: List<Text> = [],
+  working_day: List<Text> = [],
+  week: List<Text> = [],
+  month: List<Text> = [],
+  year: List<Text> = [],
+}
+
+fn DurationForms.of(self, unit: TimeUnit) -> [Text] {
+  match unit {
+    :minute => @minute
+    :hour => @hour
+    :day => @day
+    :working_day => @working_day
+    :week => @week
+    :month => @month
+    :year => @year
+  }
+}
+
 pub data Conventions {
   separators: Notation,
-  units: Map<Text, UnitForms>,        // keyed by a name that all languages share, such as CHF
+  units: Map<Text, UnitForms>,  // keyed by a name that all languages share, such as CHF
+  durations: DurationForms = DurationForms {},
   scales: Map<Text, Factor> = Map(),  // words such as "Mio."
   fillers: List<Text> = [],           // words that may stand between a number and its unit
   joiners: List<Text> = [],           // words such as "bis", between the ends of a range
 }
 
-pub type Word = unit(Text) | scale(Factor) | filler
+pub type Word = unit(Text) | time(TimeUnit) | scale(Factor) | filler
 
 // A language's conventions, ready for looking things up.
 pub data Vocabulary {
@@ -31,6 +56,7 @@ pub fn Vocabulary.new(conventions: Conventions) -> Vocabulary {
     words.add_all(forms.after, :unit(name))
   }
 
+  for unit in TimeUnit.all { words.add_all(conventions.durations.of(unit), :time(unit)) }
   for word, factor in conventions.scales { words.add(word, :scale(factor)) }
   words.add_all(conventions.fillers, :filler)
 

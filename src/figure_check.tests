@@ -37,3 +37,18 @@ test "one centime blocks a long and clean translation" {
   expect assessment.grade.verdict == :returned
   expect assessment.grade.responsible_clauses == ["2"]
 }
+
+test "durations are equal across exact conversions" {
+  expect errors("2 Wochen, 1 Jahr, 1.5 Stunden", "14 jours, 12 mois, 90 minutes") == ""
+  expect errors("die 30-tägige Frist", "le délai de 30 jours") == ""
+  expect errors("2 bis 4 volle Wochen", "de 14 jours à 28 jours") == ""
+}
+
+test "durations that only look alike differ" {
+  expect errors("1 Monat", "30 jours")
+    == "duration: “1 Monat” (1 month) became “30 jours” (30 days)"
+  expect errors("5 Tage", "5 jours ouvrables")
+    == "duration: “5 Tage” (5 days) became “5 jours ouvrables” (5 working days)"
+  expect errors("24 Stunden", "1 jour")
+    == "duration: “24 Stunden” (1440 minutes) became “1 jour” (1 day)"
+}

@@ -1,17 +1,18 @@
 // Finds the figures in a clause: its numbers, each with its unit.
-import ./conventions { Vocabulary }
+import ./conventions { TimeUnit, Vocabulary }
 import ./exact { Factor }
 import ./findings { Category, Span }
 import ./numerals { Number, Numeral, is_minus_sign }
 import ./phrases { Hit }
 import ./tokens { Token, is_at, span_of, touches }
 
-pub type Unit = bare | named(Text)
+pub type Unit = bare | named(Text) | time(TimeUnit)
 
 // A bare number counts as an amount, since it may be one whose currency is in a heading.
 pub fn Unit.category(self) -> Category {
   match self {
     :bare | :named(_) => :amount
+    :time(_) => :duration
   }
 }
 
@@ -49,13 +50,14 @@ fn number_at(vocabulary: Vocabulary, tokens: [Token], start: Int) -> Numeral? {
 }
 
 // Finds the unit of a number that ends at this token.
-fn unit_after(vocabulary: Vocabulary, tokens: [Token], number_end: Int) -> Hit<Text>? {
+fn unit_after(vocabulary: Vocabulary, tokens: [Token], number_end: Int) -> Hit<Unit>? {
   var at = number_end
   if touches(tokens, at) and (is_at(tokens, at, "-") or is_at(tokens, at, ")")) { at += 1 }
   loop {
     hit = try vocabulary.words.find(tokens, at)
     match hit.meaning {
-      :unit(name) => return Hit { meaning: name, end: hit.end }
+      :unit(name) => return Hit { meaning: :named(name), end: hit.end }
+      :time(unit) => return Hit { meaning: :time(unit), end: hit.end }
       :filler => at = hit.end
       :scale(_) => return none
     }
@@ -82,7 +84,7 @@ fn unprefixed_at(vocabulary: Vocabulary, tokens: [Token], start: Int) -> Reading
   numeral = try number_at(vocabulary, tokens, start)
   if unit_after(vocabulary, tokens, numeral.end) is some(unit)
       and not is_prefix_of_next(vocabulary, tokens, numeral.end) {
-    value = Value { unit: :named(unit.meaning), number: numeral.number }
+    value = Value { unit: unit.meaning, number: numeral.number }
     return Reading { value, start, end: unit.end }
   }
 
@@ -115,6 +117,23 @@ fn share_unit(vocabulary: Vocabulary, tokens: [Token], edit low: Reading, edit h
   }
 }
 
+// Only exact conversions are made. A month isn't 30 days, and a deadline of one day doesn't end
+// when one of 24 hours does.
+table smaller_unit(unit: TimeUnit) -> (TimeUnit, Factor)? {
+  :hour                                     => (:minute, 60)
+  :week                                     => (:day, 7)
+  :year                                     => (:month, 12)
+  :minute or :day or :working_day or :month => none
+}
+
+fn in_smallest_unit(value: Value) -> Value {
+  if value.unit is :time(unit) and smaller_unit(unit) is some((smaller, factor)) {
+    return Value { unit: :time(smaller), number: value.number.map(each => scaled(each, factor)) }
+  }
+
+  value
+}
+
 pub fn find_figures(vocabulary: Vocabulary, tokens: [Token]) -> List<Figure> {
   var readings = List<Reading>(), at = 0
   while at < tokens.size {
@@ -133,7 +152,10 @@ pub fn find_figures(vocabulary: Vocabulary, tokens: [Token]) -> List<Figure> {
     share_unit(vocabulary, tokens, edit readings[next - 1], edit readings[next])
   }
 
-  readings.map(each => Figure { value: each.value, span: span_of(tokens, each.start, each.end) })
+  readings.map(each => Figure {
+    value: in_smallest_unit(each.value),
+    span: span_of(tokens, each.start, each.end),
+  })
 }
 
 pub Value is Shown {
@@ -147,6 +169,7 @@ pub Value is Shown {
     match @unit {
       :bare => number
       :named(name) => "{number} {name}"
+      :time(unit) => "{number} {unit.name.replace("_", " ")}{if number == "1" { "" } else { "s" }}"
     }
   }
 }

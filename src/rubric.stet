@@ -16,10 +16,14 @@ pub data Weights {
   style: u16 = 1,
 }
 
+// How severe each check's findings are. Those about amounts and whole clauses are always critical.
+pub data CheckSeverities { duration: Severity = :critical }
+
 // Both limits are in points for each 1,000 words of the source.
 pub data Rubric {
   points: SeverityPoints = SeverityPoints {},
   weights: Weights = Weights {},
+  checks: CheckSeverities = CheckSeverities {},
   accept_up_to: u32 = 10,
   reject_above: u32 = 100,
 } where accept_up_to <= reject_above, "accept_up_to can't be more than reject_above"
