@@ -34,12 +34,20 @@ pub data Conventions {
   separators: Notation,
   units: Map<Text, UnitForms>,  // keyed by a name that all languages share, such as CHF
   durations: DurationForms = DurationForms {},
+  numbers: Map<Text, Factor> = Map(),  // words such as "dreissig"
+  numbers_before_units: Map<Text, Factor> = Map(),  // those with another sense, such as "un"
   scales: Map<Text, Factor> = Map(),  // words such as "Mio."
-  fillers: List<Text> = [],           // words that may stand between a number and its unit
-  joiners: List<Text> = [],           // words such as "bis", between the ends of a range
+  fillers: List<Text> = [],  // words that may stand between a number and its unit
+  joiners: List<Text> = [],  // words such as "bis", between the ends of a range
 }
 
-pub type Word = unit(Text) | time(TimeUnit) | scale(Factor) | filler
+pub type Word =
+  | unit(Text)
+  | time(TimeUnit)
+  | number(Factor)
+  | number_before_unit(Factor)
+  | scale(Factor)
+  | filler
 
 // A language's conventions, ready for looking things up.
 pub data Vocabulary {
@@ -57,6 +65,8 @@ pub fn Vocabulary.new(conventions: Conventions) -> Vocabulary {
   }
 
   for unit in TimeUnit.all { words.add_all(conventions.durations.of(unit), :time(unit)) }
+  for word, n in conventions.numbers { words.add(word, :number(n)) }
+  for word, n in conventions.numbers_before_units { words.add(word, :number_before_unit(n)) }
   for word, factor in conventions.scales { words.add(word, :scale(factor)) }
   words.add_all(conventions.fillers, :filler)
 

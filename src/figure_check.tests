@@ -52,3 +52,12 @@ test "durations that only look alike differ" {
   expect errors("24 Stunden", "1 jour")
     == "duration: “24 Stunden” (1440 minutes) became “1 jour” (1 day)"
 }
+
+test "words and digits are compared by value" {
+  expect errors("innert dreissig Tagen, einem Jahr", "dans les 30 jours, douze mois") == ""
+  expect errors("zwei Personen", "trois personnes") == "amount: “zwei” (2) became “trois” (3)"
+}
+
+test "amounts that neither language can read don't pass as equal" {
+  expect errors("dreihundertfünfzig Franken", "septante-deux francs").starts_with("amount:")
+}

@@ -1,10 +1,10 @@
 // Finds the figures in a clause: its numbers, each with its unit.
 import ./conventions { TimeUnit, Vocabulary }
-import ./exact { Factor }
+import ./exact { Exact, Factor }
 import ./findings { Category, Span }
-import ./numerals { Number, Numeral, is_minus_sign }
+import ./numerals { Number, is_minus_sign }
 import ./phrases { Hit }
-import ./tokens { Token, is_at, span_of, touches }
+import ./tokens { Token, is_at, is_kind, span_of, spelling, touches }
 
 pub type Unit = bare | named(Text) | time(TimeUnit)
 
@@ -25,6 +25,9 @@ pub data Figure { value: Value, span: Span }
 // A figure while it's being read. `start` and `end` count tokens.
 data Reading { value: Value, start: Int, end: Int, has_prefix: Bool = false }
 
+// A number without its unit. `needs_unit` marks a word such as "un", which is mostly an article.
+data Count { number: Number, end: Int, needs_unit: Bool = false }
+
 fn scaled(take number: Number, factor: Factor) -> Number {
   match number {
     :exact(value) => :exact(value.times(factor))
@@ -39,14 +42,50 @@ fn negated(take number: Number) -> Number {
   }
 }
 
-// Reads a number with any words that scale it, as in "1.5 Mio.".
-fn number_at(vocabulary: Vocabulary, tokens: [Token], start: Int) -> Numeral? {
-  var numeral = try vocabulary.notation.read(tokens, start)
-  while vocabulary.words.find(tokens, numeral.end) is some(Hit { meaning: :scale(factor), end }) {
-    numeral = Numeral { number: scaled(numeral.number, factor), end }
+// A number that the guide can't spell out, with the words before it that may be part of it.
+fn unknown_words(tokens: [Token], start: Int, end: Int) -> Number {
+  :unreadable(spelling(tokens[max(start - 2, 0)..end]))
+}
+
+fn number_word_at(vocabulary: Vocabulary, tokens: [Token], start: Int) -> Count? {
+  hit = try vocabulary.words.find(tokens, start)
+  value = match hit.meaning {
+    :number(n) | :number_before_unit(n) | :scale(n) => n
+    :unit(_) | :time(_) | :filler => return none
   }
 
-  numeral
+  // "mille" is a number by itself. The ends of "septante-cinq" and "eine halbe Million" aren't.
+  is_fragment = (touches(tokens, start) and is_at(tokens, start - 1, "-"))
+    or (hit.meaning is :scale(_) and value > 1000)
+  Count {
+    number: if is_fragment {
+      unknown_words(tokens, start, hit.end)
+    } else {
+      :exact(Exact.of(value))
+    },
+    end: hit.end,
+    needs_unit: hit.meaning is :number_before_unit(_),
+  }
+}
+
+// Reads a number in digits or in words, with any words that scale it, as in "1.5 Mio.".
+fn number_at(vocabulary: Vocabulary, tokens: [Token], start: Int) -> Count? {
+  in_digits = vocabulary.notation.read(tokens, start)
+  var count = try (in_digits.map(each => Count { number: each.number, end: each.end })
+    else number_word_at(vocabulary, tokens, start))
+  while vocabulary.words.find(tokens, count.end) is some(Hit { meaning: :scale(factor), end }) {
+    count = Count { number: scaled(count.number, factor), end }
+  }
+
+  // "dreissig (30)" is one number.
+  if is_at(tokens, count.end, "(")
+      and vocabulary.notation.read(tokens, count.end + 1) is some(again)
+      and again.number == count.number
+      and is_at(tokens, again.end, ")") {
+    return Count { number: again.number, end: again.end + 1 }
+  }
+
+  count
 }
 
 // Finds the unit of a number that ends at this token.
@@ -59,7 +98,7 @@ fn unit_after(vocabulary: Vocabulary, tokens: [Token], number_end: Int) -> Hit<U
       :unit(name) => return Hit { meaning: :named(name), end: hit.end }
       :time(unit) => return Hit { meaning: :time(unit), end: hit.end }
       :filler => at = hit.end
-      :scale(_) => return none
+      :number(_) | :number_before_unit(_) | :scale(_) => return none
     }
   }
 }
@@ -68,37 +107,48 @@ fn unit_after(vocabulary: Vocabulary, tokens: [Token], number_end: Int) -> Hit<U
 fn is_prefix_of_next(vocabulary: Vocabulary, tokens: [Token], at: Int) -> Bool {
   vocabulary.prefixes.find(tokens, at) is some(prefix)
     and number_at(vocabulary, tokens, prefix.end) is some(next)
+    and not next.needs_unit
     and unit_after(vocabulary, tokens, next.end) is none
 }
 
 fn prefixed_at(vocabulary: Vocabulary, tokens: [Token], start: Int) -> Reading? {
   is_negative = is_minus_sign(tokens, start)
   prefix = try vocabulary.prefixes.find(tokens, if is_negative { start + 1 } else { start })
-  numeral = try number_at(vocabulary, tokens, prefix.end)
-  number = if is_negative { negated(numeral.number) } else { numeral.number }
+  count = try number_at(vocabulary, tokens, prefix.end)
+  if count.needs_unit { return none }
+  number = if is_negative { negated(count.number) } else { count.number }
   value = Value { unit: :named(prefix.meaning), number }
-  Reading { value, start, end: numeral.end, has_prefix: true }
+  Reading { value, start, end: count.end, has_prefix: true }
 }
 
 fn unprefixed_at(vocabulary: Vocabulary, tokens: [Token], start: Int) -> Reading? {
-  numeral = try number_at(vocabulary, tokens, start)
-  if unit_after(vocabulary, tokens, numeral.end) is some(unit)
-      and not is_prefix_of_next(vocabulary, tokens, numeral.end) {
-    value = Value { unit: unit.meaning, number: numeral.number }
+  count = try number_at(vocabulary, tokens, start)
+  if unit_after(vocabulary, tokens, count.end) is some(unit)
+      and not is_prefix_of_next(vocabulary, tokens, count.end) {
+    value = Value { unit: unit.meaning, number: count.number }
     return Reading { value, start, end: unit.end }
   }
 
-  Reading { value: Value { unit: :bare, number: numeral.number }, start, end: numeral.end }
+  if count.needs_unit { return none }
+  Reading { value: Value { unit: :bare, number: count.number }, start, end: count.end }
 }
 
+// Reads a currency that has no number, as in "in Franken". After any word but a filler it may end
+// an amount that's spelled out in unknown words, which mustn't pass unchecked.
 fn lone_unit_at(vocabulary: Vocabulary, tokens: [Token], start: Int) -> Reading? {
-  if vocabulary.prefixes.find(tokens, start) is some(prefix) {
-    value = Value { unit: :named(prefix.meaning), number: none }
-    return Reading { value, start, end: prefix.end }
+  if vocabulary.words.find(tokens, start) is some(Hit { meaning: :unit(name), end }) {
+    may_be_amount = is_kind(tokens, start - 1, :word)
+      and vocabulary.words.find(tokens, start - 1)?.meaning != :filler
+    if may_be_amount {
+      value = Value { unit: :named(name), number: unknown_words(tokens, start, end) }
+      return Reading { value, start: start - 1, end }
+    }
+
+    return Reading { value: Value { unit: :named(name), number: none }, start, end }
   }
 
-  Hit { meaning: :unit(name), end } = try vocabulary.words.find(tokens, start) else return none
-  Reading { value: Value { unit: :named(name), number: none }, start, end }
+  prefix = try vocabulary.prefixes.find(tokens, start)
+  Reading { value: Value { unit: :named(prefix.meaning), number: none }, start, end: prefix.end }
 }
 
 // Gives both ends of "CHF 500 bis 1000" or "10–20 %" the unit. A range rises, which keeps the day

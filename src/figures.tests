@@ -11,6 +11,8 @@ fn vocabulary() -> Vocabulary {
       ("EUR", UnitForms { before: ["€"] }),
       ("%", UnitForms { after: ["%", "pour cent"] }),
     ]),
+    numbers: Map.of_pairs([("deux", 2), ("cinq", 5), ("dix-huit", 18)]),
+    numbers_before_units: Map.of_pairs([("un", 1)]),
     scales: Map.of_pairs([("Mio.", 1_000_000), ("millions", 1_000_000), ("cent", 100)]),
     fillers: ["de", "in"],
     joiners: ["bis", "und"],
@@ -57,4 +59,21 @@ test "both ends of a range get its unit" {
 
 test "a figure's span covers its unit" {
   expect find_figures(vocabulary(), tokenize("à 5 francs."))[0].span == Span { start: 3, end: 11 }
+}
+
+test "numbers may be words" {
+  expect figures("dix-huit francs, deux cent francs, cent francs") == "18 CHF | 200 CHF | 100 CHF"
+  expect figures("cinq pour cent de deux cas") == "5 % | 2"
+  expect figures("cinq (5) francs") == "5 CHF"
+  expect figures("cinq (6) francs") == "5 | 6 CHF"
+}
+
+test "an article is only a number before a unit" {
+  expect figures("un cas, un %, un CHF 5") == "1 % | 5 CHF"
+}
+
+test "an amount in unknown words is never taken for a known one" {
+  expect figures(
+    each("septante francs", "septante CHF", "septante-cinq francs", "halbe Mio. Franken")
+  ) == "unreadable CHF"
 }
