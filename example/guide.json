@@ -24,7 +24,8 @@
       },
       "numbers_before_units": {"ein": 1, "eine": 1, "einem": 1, "einen": 1, "einer": 1, "eines": 1},
       "scales": {"hundert": 100, "tausend": 1000, "Mio.": 1000000, "Mio": 1000000, "Million": 1000000, "Millionen": 1000000, "Mrd.": 1000000000, "Milliarde": 1000000000, "Milliarden": 1000000000},
-      "fillers": ["in", "volle", "vollen", "weitere", "weiteren", "aufeinanderfolgende", "aufeinanderfolgenden"],
+      "fillers": ["volle", "vollen", "weitere", "weiteren", "aufeinanderfolgende", "aufeinanderfolgenden"],
+      "lead_ins": ["in", "der"],
       "joiners": ["bis", "und", "oder"]
     },
     "fr": {
@@ -51,7 +52,8 @@
       },
       "numbers_before_units": {"un": 1, "une": 1, "neuf": 9},
       "scales": {"cent": 100, "cents": 100, "mille": 1000, "mio": 1000000, "million": 1000000, "millions": 1000000, "milliard": 1000000000, "milliards": 1000000000},
-      "fillers": ["en", "de", "d'", "premiers", "derniers"],
+      "fillers": ["de", "d'", "premiers", "derniers"],
+      "lead_ins": ["en", "le", "au"],
       "joiners": ["à", "et", "ou"]
     },
     "it": {
@@ -78,7 +80,8 @@
       },
       "numbers_before_units": {"un": 1, "uno": 1, "una": 1, "un'": 1, "venti": 20},
       "scales": {"cento": 100, "mille": 1000, "mila": 1000, "mio.": 1000000, "milione": 1000000, "milioni": 1000000, "miliardo": 1000000000, "miliardi": 1000000000},
-      "fillers": ["in", "di"],
+      "fillers": ["di"],
+      "lead_ins": ["in", "il", "al"],
       "joiners": ["a", "e", "o"]
     },
     "rm": {
@@ -105,7 +108,8 @@
       },
       "numbers_before_units": {"in": 1, "ina": 1, "nov": 9},
       "scales": {"tschient": 100, "milli": 1000, "milliun": 1000000, "milliuns": 1000000, "milliarda": 1000000000, "milliardas": 1000000000},
-      "fillers": ["en", "da"],
+      "fillers": ["da"],
+      "lead_ins": ["en", "il"],
       "joiners": ["fin", "e", "ed", "u"]
     }
   }

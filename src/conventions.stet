@@ -38,6 +38,7 @@ pub data Conventions {
   numbers_before_units: Map<Text, Factor> = Map(),  // those with another sense, such as "un"
   scales: Map<Text, Factor> = Map(),  // words such as "Mio."
   fillers: List<Text> = [],  // words that may stand between a number and its unit
+  lead_ins: List<Text> = [],  // words such as "in", after which a currency needs no number
   joiners: List<Text> = [],  // words such as "bis", between the ends of a range
 }
 
@@ -48,6 +49,7 @@ pub type Word =
   | number_before_unit(Factor)
   | scale(Factor)
   | filler
+  | lead_in
 
 // A language's conventions, ready for looking things up.
 pub data Vocabulary {
@@ -69,6 +71,7 @@ pub fn Vocabulary.new(conventions: Conventions) -> Vocabulary {
   for word, n in conventions.numbers_before_units { words.add(word, :number_before_unit(n)) }
   for word, factor in conventions.scales { words.add(word, :scale(factor)) }
   words.add_all(conventions.fillers, :filler)
+  words.add_all(conventions.lead_ins, :lead_in)
 
   var joiners = Phrasebook<Bool>.new()
   joiners.add_all(conventions.joiners + ["-"], true)

@@ -51,7 +51,7 @@ fn number_word_at(vocabulary: Vocabulary, tokens: [Token], start: Int) -> Count?
   hit = try vocabulary.words.find(tokens, start)
   value = match hit.meaning {
     :number(n) | :number_before_unit(n) | :scale(n) => n
-    :unit(_) | :time(_) | :filler => return none
+    :unit(_) | :time(_) | :filler | :lead_in => return none
   }
 
   // "mille" is a number by itself. The ends of "septante-cinq" and "eine halbe Million" aren't.
@@ -98,7 +98,7 @@ fn unit_after(vocabulary: Vocabulary, tokens: [Token], number_end: Int) -> Hit<U
       :unit(name) => return Hit { meaning: :named(name), end: hit.end }
       :time(unit) => return Hit { meaning: :time(unit), end: hit.end }
       :filler => at = hit.end
-      :number(_) | :number_before_unit(_) | :scale(_) => return none
+      :number(_) | :number_before_unit(_) | :scale(_) | :lead_in => return none
     }
   }
 }
@@ -133,12 +133,12 @@ fn unprefixed_at(vocabulary: Vocabulary, tokens: [Token], start: Int) -> Reading
   Reading { value: Value { unit: :bare, number: count.number }, start, end: count.end }
 }
 
-// Reads a currency that has no number, as in "in Franken". After any word but a filler it may end
+// Reads a currency that has no number, as in "in Franken". After any word but a lead-in it may end
 // an amount that's spelled out in unknown words, which mustn't pass unchecked.
 fn lone_unit_at(vocabulary: Vocabulary, tokens: [Token], start: Int) -> Reading? {
   if vocabulary.words.find(tokens, start) is some(Hit { meaning: :unit(name), end }) {
     may_be_amount = is_kind(tokens, start - 1, :word)
-      and vocabulary.words.find(tokens, start - 1)?.meaning != :filler
+      and vocabulary.words.find(tokens, start - 1)?.meaning != :lead_in
     if may_be_amount {
       value = Value { unit: :named(name), number: unknown_words(tokens, start, end) }
       return Reading { value, start: start - 1, end }

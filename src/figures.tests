@@ -14,7 +14,8 @@ fn vocabulary() -> Vocabulary {
     numbers: Map.of_pairs([("deux", 2), ("cinq", 5), ("dix-huit", 18)]),
     numbers_before_units: Map.of_pairs([("un", 1)]),
     scales: Map.of_pairs([("Mio.", 1_000_000), ("millions", 1_000_000), ("cent", 100)]),
-    fillers: ["de", "in"],
+    fillers: ["de"],
+    lead_ins: ["in"],
     joiners: ["bis", "und"],
   })
 }
@@ -47,6 +48,7 @@ test "units, signs and bare numbers are kept apart" {
 test "a currency between two numbers goes to the one that needs it" {
   expect figures("ab 2027 CHF 500") == "2027 | 500 CHF"
   expect figures("500 CHF 10 %") == "500 CHF | 10 %"
+  expect figures("ab 2027 in Franken") == "2027 | no number CHF"
   expect figures("500 Franken 2 Mal") == "500 CHF | 2"
 }
 
