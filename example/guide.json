@@ -26,7 +26,14 @@
       "scales": {"hundert": 100, "tausend": 1000, "Mio.": 1000000, "Mio": 1000000, "Million": 1000000, "Millionen": 1000000, "Mrd.": 1000000000, "Milliarde": 1000000000, "Milliarden": 1000000000},
       "fillers": ["volle", "vollen", "weitere", "weiteren", "aufeinanderfolgende", "aufeinanderfolgenden"],
       "lead_ins": ["in", "der"],
-      "joiners": ["bis", "und", "oder"]
+      "range_words": ["bis"],
+      "list_words": ["und", "oder"],
+      "references": {
+        "clause": ["Ziffer", "Ziffern", "Ziff."],
+        "article": ["Artikel", "Art."],
+        "paragraph": ["Absatz", "Absätze", "Abs."]
+      },
+      "lettered_references": {"letter": ["Buchstabe", "Buchstaben", "Bst.", "lit."], "annex": ["Anhang"]}
     },
     "fr": {
       "separators": {"decimal": ["point", "comma"], "grouping": ["apostrophe", "space"]},
@@ -54,7 +61,14 @@
       "scales": {"cent": 100, "cents": 100, "mille": 1000, "mio": 1000000, "million": 1000000, "millions": 1000000, "milliard": 1000000000, "milliards": 1000000000},
       "fillers": ["de", "d'", "premiers", "derniers"],
       "lead_ins": ["en", "le", "au"],
-      "joiners": ["à", "et", "ou"]
+      "range_words": ["à"],
+      "list_words": ["et", "ou"],
+      "references": {
+        "clause": ["chiffre", "chiffres", "ch."],
+        "article": ["article", "articles", "art."],
+        "paragraph": ["alinéa", "alinéas", "al."]
+      },
+      "lettered_references": {"letter": ["lettres", "lettre", "let."], "annex": ["annexe"]}
     },
     "it": {
       "separators": {"decimal": ["point", "comma"], "grouping": ["apostrophe", "space"]},
@@ -82,7 +96,14 @@
       "scales": {"cento": 100, "mille": 1000, "mila": 1000, "mio.": 1000000, "milione": 1000000, "milioni": 1000000, "miliardo": 1000000000, "miliardi": 1000000000},
       "fillers": ["di"],
       "lead_ins": ["in", "il", "al"],
-      "joiners": ["a", "e", "o"]
+      "range_words": ["a"],
+      "list_words": ["e", "o"],
+      "references": {
+        "clause": ["cifra", "cifre", "n."],
+        "article": ["articolo", "articoli", "art."],
+        "paragraph": ["capoverso", "capoversi", "cpv."]
+      },
+      "lettered_references": {"letter": ["lett."], "annex": ["allegato"]}
     },
     "rm": {
       "separators": {"decimal": ["point", "comma"], "grouping": ["apostrophe", "space"]},
@@ -110,7 +131,14 @@
       "scales": {"tschient": 100, "milli": 1000, "milliun": 1000000, "milliuns": 1000000, "milliarda": 1000000000, "milliardas": 1000000000},
       "fillers": ["da"],
       "lead_ins": ["en", "il"],
-      "joiners": ["fin", "e", "ed", "u"]
+      "range_words": ["fin"],
+      "list_words": ["e", "ed", "u"],
+      "references": {
+        "clause": ["cifra", "cifras", "cif."],
+        "article": ["artitgel", "artitgels", "art."],
+        "paragraph": ["alinea", "alineas", "al."]
+      },
+      "lettered_references": {"letter": ["litera", "literas", "lit."], "annex": ["agiunta"]}
     }
   }
 }

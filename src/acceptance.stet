@@ -38,6 +38,7 @@ fn check_clause(
 
   check_figures(expected, actual, :amount, :critical)
     + check_figures(expected, actual, :duration, severities.duration)
+    + check_figures(expected, actual, :reference, severities.reference)
 }
 
 fn find_defects(rubric: Rubric, source: Passages, translation: Passages) -> List<Defect> {

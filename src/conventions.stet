@@ -39,7 +39,12 @@ pub data Conventions {
   scales: Map<Text, Factor> = Map(),  // words such as "Mio."
   fillers: List<Text> = [],  // words that may stand between a number and its unit
   lead_ins: List<Text> = [],  // words such as "in", after which a currency needs no number
-  joiners: List<Text> = [],  // words such as "bis", between the ends of a range
+  range_words: List<Text> = [],  // such as "bis"
+  list_words: List<Text> = [],  // such as "und"
+  // Words such as "Ziffer", keyed by a name that all languages share. The lettered ones may also
+  // point to a letter or a Roman numeral.
+  references: Map<Text, List<Text>> = Map(),
+  lettered_references: Map<Text, List<Text>> = Map(),
 }
 
 pub type Word =
@@ -51,12 +56,18 @@ pub type Word =
   | filler
   | lead_in
 
+pub type Joiner = range | list
+
+// What a word such as "Ziffer" points to.
+pub data Pointer { kind: Text, takes_letters: Bool }
+
 // A language's conventions, ready for looking things up.
 pub data Vocabulary {
   notation: Notation,
   prefixes: Phrasebook<Text>,
   words: Phrasebook<Word>,
-  joiners: Phrasebook<Bool>,
+  joiners: Phrasebook<Joiner>,
+  pointers: Phrasebook<Pointer>,
 }
 
 pub fn Vocabulary.new(conventions: Conventions) -> Vocabulary {
@@ -73,7 +84,18 @@ pub fn Vocabulary.new(conventions: Conventions) -> Vocabulary {
   words.add_all(conventions.fillers, :filler)
   words.add_all(conventions.lead_ins, :lead_in)
 
-  var joiners = Phrasebook<Bool>.new()
-  joiners.add_all(conventions.joiners + ["-"], true)
-  Vocabulary { notation: conventions.separators, prefixes, words, joiners }
+  var joiners = Phrasebook<Joiner>.new()
+  joiners.add_all(conventions.range_words + ["-"], :range)
+  joiners.add_all(conventions.list_words, :list)
+
+  var pointers = Phrasebook<Pointer>.new()
+  for kind, forms in conventions.references {
+    pointers.add_all(forms, Pointer { kind, takes_letters: false })
+  }
+
+  for kind, forms in conventions.lettered_references {
+    pointers.add_all(forms, Pointer { kind, takes_letters: true })
+  }
+
+  Vocabulary { notation: conventions.separators, prefixes, words, joiners, pointers }
 }

@@ -61,3 +61,13 @@ test "words and digits are compared by value" {
 test "amounts that neither language can read don't pass as equal" {
   expect errors("dreihundertfünfzig Franken", "septante-deux francs").starts_with("amount:")
 }
+
+test "references are compared by kind and target" {
+  expect errors("Art. 12 Abs. 2 Bst. b, Ziffer 4.2", "art. 12, al. 2, let. b, ch. 4.2") == ""
+  expect errors("Ziffer 4.1", "ch. 4.10")
+    == "reference: “Ziffer 4.1” (clause 4.1) became “ch. 4.10” (clause 4.10)"
+  expect errors("Ziffer 4", "art. 4")
+    == "reference: “Ziffer 4” (clause 4) became “art. 4” (article 4)"
+  expect errors("Ziffern 3 bis 5", "ch. 3 et 5")
+    == "reference: “5” (clause to 5) became “5” (clause 5)"
+}

@@ -1,18 +1,20 @@
-// Finds the figures in a clause: its numbers, each with its unit.
+// Finds the figures in a clause: its amounts, durations and references.
 import ./conventions { TimeUnit, Vocabulary }
 import ./exact { Exact, Factor }
 import ./findings { Category, Span }
 import ./numerals { Number, is_minus_sign }
 import ./phrases { Hit }
+import ./references { references_at }
 import ./tokens { Token, is_at, is_kind, span_of, spelling, touches }
 
-pub type Unit = bare | named(Text) | time(TimeUnit)
+pub type Unit = bare | named(Text) | time(TimeUnit) | reference(kind: Text)
 
 // A bare number counts as an amount, since it may be one whose currency is in a heading.
 pub fn Unit.category(self) -> Category {
   match self {
     :bare | :named(_) => :amount
     :time(_) => :duration
+    :reference(_) => :reference
   }
 }
 
@@ -31,20 +33,20 @@ data Count { number: Number, end: Int, needs_unit: Bool = false }
 fn scaled(take number: Number, factor: Factor) -> Number {
   match number {
     :exact(value) => :exact(value.times(factor))
-    :unreadable(written) => :unreadable("{written} × {factor}")
+    :as_written(written) => :as_written("{written} × {factor}")
   }
 }
 
 fn negated(take number: Number) -> Number {
   match number {
     :exact(value) => :exact(value.negated())
-    :unreadable(written) => :unreadable("-{written}")
+    :as_written(written) => :as_written("-{written}")
   }
 }
 
 // A number that the guide can't spell out, with the words before it that may be part of it.
 fn unknown_words(tokens: [Token], start: Int, end: Int) -> Number {
-  :unreadable(spelling(tokens[max(start - 2, 0)..end]))
+  :as_written(spelling(tokens[max(start - 2, 0)..end]))
 }
 
 fn number_word_at(vocabulary: Vocabulary, tokens: [Token], start: Int) -> Count? {
@@ -184,18 +186,34 @@ fn in_smallest_unit(value: Value) -> Value {
   value
 }
 
+fn quantity_at(vocabulary: Vocabulary, tokens: [Token], start: Int) -> Reading? {
+  prefixed_at(vocabulary, tokens, start) else unprefixed_at(vocabulary, tokens, start)
+}
+
+// Reads what begins at this token, which is several figures for a list of references.
+fn readings_at(vocabulary: Vocabulary, tokens: [Token], start: Int) -> List<Reading> {
+  references = references_at(vocabulary, tokens, start, at => {
+    quantity_at(vocabulary, tokens, at) is some(quantity) and quantity.value.unit is not :bare
+  })
+
+  if not references.is_empty() {
+    return references.map(each => Reading {
+      value: Value { unit: :reference(each.kind), number: :as_written(each.target) },
+      start: each.start,
+      end: each.end,
+    })
+  }
+
+  reading = quantity_at(vocabulary, tokens, start) else lone_unit_at(vocabulary, tokens, start)
+  if reading is some(found) { [found] } else { [] }
+}
+
 pub fn find_figures(vocabulary: Vocabulary, tokens: [Token]) -> List<Figure> {
   var readings = List<Reading>(), at = 0
   while at < tokens.size {
-    reading = prefixed_at(vocabulary, tokens, at)
-      else unprefixed_at(vocabulary, tokens, at)
-      else lone_unit_at(vocabulary, tokens, at)
-    if reading is some(found) {
-      at = found.end
-      readings.push(found)
-    } else {
-      at += 1
-    }
+    found = readings_at(vocabulary, tokens, at)
+    at = found.last()?.end else (at + 1)
+    readings.append(found)
   }
 
   for next in 1..readings.size {
@@ -211,13 +229,15 @@ pub fn find_figures(vocabulary: Vocabulary, tokens: [Token]) -> List<Figure> {
 pub Value is Shown {
   fn text(self) -> Text {
     number = match @number {
+      some(:as_written(target)) if @unit is :reference(_) => target
       some(:exact(value)) => value.text()
-      some(:unreadable(_)) => "unreadable"
+      some(:as_written(_)) => "unreadable"
       none => "no number"
     }
 
     match @unit {
       :bare => number
+      :reference(kind) => "{kind} {number}"
       :named(name) => "{number} {name}"
       :time(unit) => "{number} {unit.name.replace("_", " ")}{if number == "1" { "" } else { "s" }}"
     }

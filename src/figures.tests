@@ -16,7 +16,10 @@ fn vocabulary() -> Vocabulary {
     scales: Map.of_pairs([("Mio.", 1_000_000), ("millions", 1_000_000), ("cent", 100)]),
     fillers: ["de"],
     lead_ins: ["in"],
-    joiners: ["bis", "und"],
+    range_words: ["bis"],
+    list_words: ["und"],
+    references: Map.of_pairs([("clause", ["Ziffer", "Ziff."]), ("article", ["Artikel"])]),
+    lettered_references: Map.of_pairs([("letter", ["lit."])]),
   })
 }
 
@@ -78,4 +81,21 @@ test "an amount in unknown words is never taken for a known one" {
   expect figures(
     each("septante francs", "septante CHF", "septante-cinq francs", "halbe Mio. Franken")
   ) == "unreadable CHF"
+}
+
+test "a reference's target is kept as it's written" {
+  expect figures("Ziffer 4.10. Artikel 12a lit. b, Ziff. B3.1")
+    == "clause 4.10 | article 12a | letter b | clause b3.1"
+  expect figures("Ziffer a, Artikel des Alltags") == ""
+}
+
+test "references come in lists and ranges" {
+  expect figures("Ziff. 3, 4 und 7") == "clause 3 | clause 4 | clause 7"
+  expect figures(each("Ziff. 3–5", "Ziff. 3 bis Ziffer 5")) == "clause 3 | clause to 5"
+}
+
+test "a reference doesn't swallow an amount" {
+  expect figures(each("pro Artikel 500 Franken", "pro Artikel CHF500")) == "500 CHF"
+  expect figures(each("Ziffer 3 und 1 000 Franken", "Ziffer 3 CHF 1000")) == "clause 3 | 1000 CHF"
+  expect figures("nach Ziffer 3, 2 Personen") == "clause 3 | 2"
 }

@@ -15,8 +15,9 @@ pub data Notation { decimal: List<Separator>, grouping: List<Separator> }
     "a decimal mark has to be a point or a comma, and can't also group digits"
 
 // A number that breaks the conventions isn't guessed at. It equals only the same characters, which
-// is also right for a date such as 31.12.2027.
-pub type Number = exact(Exact) | unreadable(Text)
+// is also right for a date such as 31.12.2027, and for the target of a reference, where 4.10 isn't
+// 4.1.
+pub type Number = exact(Exact) | as_written(Text)
 
 // `end` is the position of the token after it.
 pub data Numeral { number: Number, end: Int }
@@ -114,7 +115,7 @@ pub fn Notation.read(self, tokens: [Token], start: Int) -> Numeral? {
 
   number: Number = match @value_of(groups, is_negative) {
     some(value) => :exact(value)
-    none => :unreadable(spelling(tokens[start..groups.end]))
+    none => :as_written(spelling(tokens[start..groups.end]))
   }
 
   Numeral { number, end: skip_dashed_fraction(tokens, groups.end) }

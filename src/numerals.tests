@@ -16,7 +16,7 @@ fn numbers(notation: Notation, text: Str) -> Text {
 
     found.push(match numeral.number {
       :exact(value) => value.text()
-      :unreadable(written) => "?{written}"
+      :as_written(written) => "?{written}"
     })
 
     at = numeral.end

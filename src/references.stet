@@ -1,0 +1,73 @@
+// Reads references such as "Ziffer 4.2" and "art. 3, 5 et 7a".
+import ./conventions { Pointer, Vocabulary }
+import ./tokens { Token, is_at, is_kind, spelling, touches }
+
+// `start` and `end` count tokens. The end of a range has a target such as "to 5", so that "3 bis 5"
+// differs from "3 und 5".
+pub data Reference { kind: Text, target: Text, start: Int, end: Int }
+
+fn is_lettering(word: Str) -> Bool {
+  word.size == 1 or word.bytes.all(letter => letter is 'i' | 'v' | 'x')
+}
+
+// Returns where a target such as 4.2, 12a or B3 ends, if one begins at this token.
+fn target_end(tokens: [Token], start: Int, pointer: Pointer) -> Int? {
+  first = try tokens.get(start)
+  if first.kind is :symbol { return none }
+
+  var end = start + 1
+  while touches(tokens, end) {
+    if not is_kind(tokens, end, :symbol) {
+      end += 1
+    } else if is_at(tokens, end, ".")
+        and touches(tokens, end + 1)
+        and is_kind(tokens, end + 1, :digits) {
+      end += 2
+    } else {
+      break
+    }
+  }
+
+  is_numbered = tokens[start..end].any(token => token.kind is :digits)
+  if is_numbered or (pointer.takes_letters and is_lettering(first.text)) { end } else { none }
+}
+
+// Reads the references that begin at this token. `is_quantity` says whether a number with a unit
+// begins at a token, since the 500 in "pro Artikel 500 Franken" has to stay an amount.
+pub fn references_at(
+  vocabulary: Vocabulary,
+  tokens: [Token],
+  start: Int,
+  is_quantity: fn(Int) -> Bool,
+) -> List<Reference> {
+  lead = vocabulary.pointers.find(tokens, start) else return []
+  var found = List<Reference>(), at = lead.end, is_range_end = false
+
+  // A comma may also end a phrase, so what follows one is only kept if the list goes on to a
+  // joiner.
+  var kept = 0, is_after_comma = false
+  while not is_quantity(at) and target_end(tokens, at, lead.meaning) is some(end) {
+    target = spelling(tokens[at..end])
+    found.push(Reference {
+      kind: lead.meaning.kind,
+      target: if is_range_end { "to {target}" } else { target },
+      start: if found.is_empty() { start } else { at },
+      end,
+    })
+
+    if not is_after_comma { kept = found.size }
+
+    joiner = vocabulary.joiners.find(tokens, end)
+    is_after_comma = is_at(tokens, end, ",")
+    is_range_end = joiner?.meaning == :range
+    at = if is_after_comma { end + 1 } else { joiner?.end else break }
+    if is_range_end
+        and vocabulary.pointers.find(tokens, at) is some(again)
+        and again.meaning == lead.meaning {
+      at = again.end
+    }
+  }
+
+  found.truncate(kept)
+  found
+}
