@@ -140,5 +140,51 @@
       },
       "lettered_references": {"letter": ["litera", "literas", "lit."], "annex": ["agiunta"]}
     }
+  },
+  "terms": {
+    "deductible": {
+      "forms": {
+        "de": ["Selbstbehalt", "Selbstbehalts", "Selbstbehaltes", "Selbstbehalte", "Selbstbehalten"],
+        "fr": ["franchise", "franchises"],
+        "it": ["franchigia", "franchigie"],
+        "rm": ["resalva persunala", "resalvas persunalas"]
+      },
+      "avoid": {"fr": ["quote-part"], "it": ["scoperto"]}
+    },
+    "sum insured": {
+      "forms": {
+        "de": ["Versicherungssumme", "Versicherungssummen"],
+        "fr": ["somme d'assurance", "sommes d'assurance"],
+        "it": ["somma d'assicurazione", "somme d'assicurazione"],
+        "rm": ["summa d'assicuranza", "summas d'assicuranza"]
+      },
+      "avoid": {"fr": ["montant assuré"], "it": ["massimale"]}
+    },
+    "policyholder": {
+      "forms": {
+        "de": ["Versicherungsnehmer", "Versicherungsnehmers", "Versicherungsnehmern"],
+        "fr": ["preneur d'assurance", "preneurs d'assurance"],
+        "it": ["contraente", "contraenti"],
+        "rm": ["prendider d'assicuranza", "prendiders d'assicuranza"]
+      },
+      "avoid": {"fr": ["souscripteur"]}
+    },
+    "insured person": {
+      "forms": {
+        "de": ["versicherte Person", "versicherten Person", "versicherte Personen", "versicherten Personen"],
+        "fr": ["personne assurée", "personnes assurées"],
+        "it": ["persona assicurata", "persone assicurate"],
+        "rm": ["persuna assicurada", "persunas assicuradas"]
+      }
+    },
+    "premium": {
+      "forms": {
+        "de": ["Prämie", "Prämien"],
+        "fr": ["prime", "primes"],
+        "it": ["premio", "premi"],
+        "rm": ["premia", "premias"]
+      },
+      "avoid": {"fr": ["cotisation"]}
+    }
   }
 }

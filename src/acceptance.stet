@@ -1,6 +1,7 @@
 // The library's entry point: `judge` grades each translation of a policy.
 import ./figure_check { check_figures }
 import ./findings { Category, Finding }
+import ./glossary { check_terms }
 import ./guide { Guide, Passage, Reader }
 import ./policy { Policy, Version, has_wording, word_count }
 import ./refusal { Refusal }
@@ -39,6 +40,7 @@ fn check_clause(
   check_figures(expected, actual, :amount, :critical)
     + check_figures(expected, actual, :duration, severities.duration)
     + check_figures(expected, actual, :reference, severities.reference)
+    + check_terms(expected, actual, severities.term)
 }
 
 fn find_defects(rubric: Rubric, source: Passages, translation: Passages) -> List<Defect> {

@@ -3,24 +3,55 @@ import json { Json }
 import ./conventions { Conventions, Vocabulary }
 import ./figures { Figure, find_figures }
 import ./findings { Span }
-import ./phrases { BadPhrase }
+import ./glossary { Forms, Term, TermForm }
+import ./phrases { BadPhrase, Mention, Phrasebook }
 import ./refusal { Refusal }
 import ./rubric { Rubric }
 import ./tokens { Token, tokenize }
 
-pub data Guide { languages: Map<Text, Conventions>, rubric: Rubric = Rubric {} }
+// `terms` is keyed by names that all languages share.
+pub data Guide {
+  languages: Map<Text, Conventions>,
+  terms: Map<Text, Term> = Map(),
+  rubric: Rubric = Rubric {},
+}
 
 pub Guide is Json
 
 // Reads clauses in one language.
-pub type Reader { vocabulary: Vocabulary }
+pub type Reader { vocabulary: Vocabulary, terms: Phrasebook<TermForm> }
 
 // A clause in one language, and all that was recognized in it.
-pub data Passage { text: Text, tokens: List<Token>, figures: List<Figure> }
+pub data Passage {
+  text: Text,
+  tokens: List<Token>,
+  figures: List<Figure>,
+  terms: List<Mention<TermForm>>,
+}
+
+// With no forms, a term would never be checked in a source, and never be found in a translation.
+fn forms_in(forms: Forms, language: Str, name: Str) -> List<Text> {
+  if forms.get(language) is some(listed) and not listed.is_empty() { return listed }
+  fail Refusal.no_forms(language, name)
+}
+
+fn Guide.terms_in(self, language: Str) -> Phrasebook<TermForm> {
+  var book = Phrasebook<TermForm>.new()
+  for name, term in @terms {
+    book.add_all(forms_in(term.forms, language, name), TermForm { term: name, is_approved: true })
+    if term.avoid.get(language) is some(synonyms) {
+      book.add_all(synonyms, TermForm { term: name, is_approved: false })
+    }
+  }
+
+  book
+}
 
 pub fn Guide.reader(self, language: Str) -> Reader {
   conventions = @languages.get(language) else fail Refusal.unknown_language(language)
-  Reader { vocabulary: Vocabulary(conventions) } catch BadPhrase(problem) {
+  {
+    Reader { vocabulary: Vocabulary(conventions), terms: @terms_in(language) }
+  } catch BadPhrase(problem) {
     fail Refusal.bad_phrase(language, problem)
   }
 }
@@ -28,7 +59,8 @@ pub fn Guide.reader(self, language: Str) -> Reader {
 pub fn Reader.read(self, text: Str) -> Passage {
   tokens = tokenize(text)
   figures = find_figures(@vocabulary, tokens)
-  Passage { text, tokens, figures }
+  terms = @terms.find_all(tokens)
+  Passage { text, tokens, figures, terms }
 }
 
 pub fn Passage.quote(self, span: Span) -> Text { "“{@text[span.start..span.end]}”" }

@@ -12,7 +12,7 @@ import ./report
 // Judges each translation of a policy. Exits with 0 if all are accepted, 1 if any isn't, 2 if the
 // input can't be judged, and 3 if the report can't be written.
 data Options {
-  guide: cli.File,   // each language's conventions, and the rubric
+  guide: cli.File,   // each language's conventions, the terms and the rubric
   policy: cli.File,  // the numbered clauses in each language
 }
 

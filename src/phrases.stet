@@ -1,5 +1,6 @@
 // Looks up words and phrases in a text, as whole words and in any case.
-import ./tokens { Token, is_at, tokenize }
+import ./findings { Span }
+import ./tokens { Token, is_at, span_of, tokenize }
 
 data Entry<T> { words: List<Text>, meaning: T }
 
@@ -7,6 +8,8 @@ pub type Phrasebook<T> { by_first_word: Map<Text, List<Entry<T>>> }
 
 // `end` is the position of the token after the phrase.
 pub data Hit<T> { meaning: T, end: Int }
+
+pub data Mention<T> { meaning: T, span: Span }
 
 pub type BadPhrase = blank | has_two_meanings(Text)
 
@@ -50,6 +53,21 @@ pub fn Phrasebook.find<T: Copy>(self, tokens: [Token], start: Int) -> Hit<T>? {
   }
 
   best
+}
+
+// Finds phrases from left to right. One that's inside a longer phrase doesn't count.
+pub fn Phrasebook.find_all<T: Copy + Owned>(self, tokens: [Token]) -> List<Mention<T>> {
+  var mentions = List<Mention<T>>(), at = 0
+  while at < tokens.size {
+    if @find(tokens, at) is some(hit) {
+      mentions.push(Mention { meaning: hit.meaning, span: span_of(tokens, at, hit.end) })
+      at = hit.end
+    } else {
+      at += 1
+    }
+  }
+
+  mentions
 }
 
 test "the longest whole phrase is found, in any case" {

@@ -5,6 +5,7 @@ pub type Refusal =
   | no_source(language: Text)
   | no_translations
   | unknown_language(language: Text)
+  | no_forms(language: Text, name: Text)
   | bad_phrase(language: Text, problem: BadPhrase)
 
 pub Refusal is Shown {
@@ -13,6 +14,7 @@ pub Refusal is Shown {
       :no_source(language) => "the policy has no wording in its source language, {language}"
       :no_translations => "the policy has no translations"
       :unknown_language(language) => "the guide has no conventions for {language}"
+      :no_forms(language, name) => "the guide has no forms of “{name}” in {language}"
       :bad_phrase(language, :blank) => "the guide has a blank phrase in {language}"
       :bad_phrase(language, :has_two_meanings(phrase)) =>
         "the guide gives “{phrase}” two meanings in {language}"

@@ -17,7 +17,11 @@ pub data Weights {
 }
 
 // How severe each check's findings are. Those about amounts and whole clauses are always critical.
-pub data CheckSeverities { duration: Severity = :critical, reference: Severity = :major }
+pub data CheckSeverities {
+  duration: Severity = :critical,
+  reference: Severity = :major,
+  term: Severity = :major,
+}
 
 // Both limits are in points for each 1,000 words of the source.
 pub data Rubric {
