@@ -186,5 +186,43 @@
       },
       "avoid": {"fr": ["cotisation"]}
     }
+  },
+  "conditions": {
+    "if": {
+      "de": ["wenn", "sofern", "falls", "soweit", "vorausgesetzt"],
+      "fr": ["si", "s'il", "s'ils", "lorsque", "lorsqu'", "pour autant", "à condition", "dans la mesure où", "en cas"],
+      "it": ["se", "qualora", "purché", "a condizione", "nella misura in cui", "in caso"],
+      "rm": ["sche", "sch'", "premess", "uschenavant", "en cas"]
+    },
+    "unless": {
+      "de": ["es sei denn", "ausser", "ausser wenn", "ausgenommen", "mit Ausnahme"],
+      "fr": ["sauf", "sauf si", "à moins que", "à moins qu'", "excepté", "à l'exception"],
+      "it": ["salvo", "salvo se", "a meno che", "eccetto", "tranne", "ad eccezione"],
+      "rm": ["nun che", "nun ch'", "danor", "cun excepziun"]
+    },
+    "only": {
+      "de": ["nur", "ausschliesslich", "lediglich"],
+      "fr": ["seulement", "uniquement", "exclusivement", "seul", "seule", "seuls", "seules"],
+      "it": ["solo", "soltanto", "unicamente", "esclusivamente"],
+      "rm": ["mo", "be", "exclusivamain"]
+    },
+    "not": {
+      "de": ["nicht", "kein", "keine", "keinen", "keiner", "keinem", "ausgeschlossen"],
+      "fr": ["pas", "non", "aucun", "aucune", "jamais", "exclu", "exclue", "exclus", "exclues"],
+      "it": ["non", "nessun", "nessuna", "escluso", "esclusa", "esclusi", "escluse"],
+      "rm": ["betg", "nagin", "nagina", "nagins", "naginas", "exclus", "exclusa"]
+    },
+    "at least": {
+      "de": ["mindestens", "wenigstens"],
+      "fr": ["au moins", "au minimum"],
+      "it": ["almeno", "al minimo"],
+      "rm": ["almain"]
+    },
+    "at most": {
+      "de": ["höchstens", "maximal"],
+      "fr": ["au plus", "au maximum"],
+      "it": ["al massimo"],
+      "rm": ["maximalmain"]
+    }
   }
 }

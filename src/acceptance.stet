@@ -1,4 +1,5 @@
 // The library's entry point: `judge` grades each translation of a policy.
+import ./conditions { check_conditions }
 import ./figure_check { check_figures }
 import ./findings { Category, Finding }
 import ./glossary { check_terms }
@@ -40,6 +41,7 @@ fn check_clause(
   check_figures(expected, actual, :amount, :critical)
     + check_figures(expected, actual, :duration, severities.duration)
     + check_figures(expected, actual, :reference, severities.reference)
+    + check_conditions(expected, actual, severities.condition)
     + check_terms(expected, actual, severities.term)
 }
 

@@ -9,17 +9,22 @@ import ./refusal { Refusal }
 import ./rubric { Rubric }
 import ./tokens { Token, tokenize }
 
-// `terms` is keyed by names that all languages share.
+// `terms` and `conditions` are keyed by names that all languages share.
 pub data Guide {
   languages: Map<Text, Conventions>,
   terms: Map<Text, Term> = Map(),
+  conditions: Map<Text, Forms> = Map(),
   rubric: Rubric = Rubric {},
 }
 
 pub Guide is Json
 
 // Reads clauses in one language.
-pub type Reader { vocabulary: Vocabulary, terms: Phrasebook<TermForm> }
+pub type Reader {
+  vocabulary: Vocabulary,
+  terms: Phrasebook<TermForm>,
+  conditions: Phrasebook<Text>,
+}
 
 // A clause in one language, and all that was recognized in it.
 pub data Passage {
@@ -27,6 +32,7 @@ pub data Passage {
   tokens: List<Token>,
   figures: List<Figure>,
   terms: List<Mention<TermForm>>,
+  conditions: List<Mention<Text>>,
 }
 
 // With no forms, a term would never be checked in a source, and never be found in a translation.
@@ -47,10 +53,20 @@ fn Guide.terms_in(self, language: Str) -> Phrasebook<TermForm> {
   book
 }
 
+fn Guide.conditions_in(self, language: Str) -> Phrasebook<Text> {
+  var book = Phrasebook<Text>.new()
+  for name, forms in @conditions { book.add_all(forms_in(forms, language, name), name) }
+  book
+}
+
 pub fn Guide.reader(self, language: Str) -> Reader {
   conventions = @languages.get(language) else fail Refusal.unknown_language(language)
   {
-    Reader { vocabulary: Vocabulary(conventions), terms: @terms_in(language) }
+    Reader {
+      vocabulary: Vocabulary(conventions),
+      terms: @terms_in(language),
+      conditions: @conditions_in(language),
+    }
   } catch BadPhrase(problem) {
     fail Refusal.bad_phrase(language, problem)
   }
@@ -60,7 +76,8 @@ pub fn Reader.read(self, text: Str) -> Passage {
   tokens = tokenize(text)
   figures = find_figures(@vocabulary, tokens)
   terms = @terms.find_all(tokens)
-  Passage { text, tokens, figures, terms }
+  conditions = @conditions.find_all(tokens)
+  Passage { text, tokens, figures, terms, conditions }
 }
 
 pub fn Passage.quote(self, span: Span) -> Text { "“{@text[span.start..span.end]}”" }

@@ -20,6 +20,7 @@ pub data Weights {
 pub data CheckSeverities {
   duration: Severity = :critical,
   reference: Severity = :major,
+  condition: Severity = :critical,
   term: Severity = :major,
 }
 

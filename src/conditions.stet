@@ -1,0 +1,43 @@
+// Checks that a translation keeps the words that limit a clause, such as "if", "only" and "not".
+import ./findings { Finding, Severity, Span }
+import ./guide { Passage }
+import ./tokens { touches }
+
+// Widens a condition's marker to the end of its phrase, which is what a reviewer would quote.
+fn phrase_from(passage: Passage, marker: Span) -> Span {
+  tokens = passage.tokens
+  var end = marker.end
+  for at in tokens.partition_point(token => token.span.start < marker.end)..tokens.size {
+    if tokens[at].text[..] is "," | ";" | ":" | "." and not touches(tokens, at + 1) { break }
+    end = tokens[at].span.end
+  }
+
+  Span { start: marker.start, end }
+}
+
+// Only losses are errors. German can state a condition by word order alone, so a faithful
+// translation may well have more markers than its source.
+pub fn check_conditions(
+  source: Passage,
+  translation: Passage,
+  severity: Severity,
+) -> List<Finding> {
+  var findings = List<Finding>()
+  for name, markers in source.conditions.group_by(mention => mention.meaning) {
+    kept = translation.conditions.count(mention => mention.meaning == name)
+    for marker in markers.last_items(max(markers.size - kept, 0)) {
+      finding = Finding { category: :condition, severity, message: "" }
+      if kept == 0 {
+        phrase = phrase_from(source, marker.span)
+        message = "{source.quote(phrase)} ({name}) has no counterpart"
+        findings.push(Finding { ..finding, message, source: phrase })
+      } else {
+        // There's no telling which of them was lost.
+        message = "the source has “{name}” {markers.size} times, and the translation only {kept}"
+        findings.push(Finding { ..finding, message })
+      }
+    }
+  }
+
+  findings
+}
