@@ -2,6 +2,7 @@
 import ./figures { Figure, Value }
 import ./findings { Category, Finding, Severity, Span }
 import ./guide { Passage }
+import ./swaps { check_places }
 
 // A figure that the other version lacks. `place` is none if the same value is also there with a
 // partner, since either could then be the wrong one.
@@ -73,6 +74,10 @@ pub fn check_figures(
   actual = translation.figures.filter(figure => figure.value.unit.category() == category)
   mismatches =
     pair_up(unmatched(source, expected, actual), unmatched(translation, actual, expected))
+  if mismatches.is_empty() and category is not :reference {
+    return check_places(source, expected, translation, actual, severity)
+  }
+
   mismatches.map(each => Finding {
     category,
     severity,
