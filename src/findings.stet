@@ -14,6 +14,8 @@ pub type Category =
   | language  // grammar, spelling or punctuation
   | style
 
+pub fn Category.is_about_whole_clause(self) -> Bool { self is :missing_clause | :added_clause }
+
 // A stretch of a clause's text, in bytes.
 pub data Span { start: Size, end: Size }
 

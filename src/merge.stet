@@ -1,0 +1,76 @@
+// Decides which of a clause's findings are the same error, so that it's penalized once.
+import ./findings { Finding, Span }
+
+fn overlap(a: Span?, b: Span?) -> Bool {
+  a is some(first) and b is some(second) and first.start < second.end and second.start < first.end
+}
+
+fn share_a_place(a: Finding, b: Finding) -> Bool {
+  overlap(a.source, b.source) or overlap(a.translation, b.translation)
+}
+
+// Whether both have a place in the same text, so that their places can be compared.
+fn share_a_side(a: Finding, b: Finding) -> Bool {
+  (a.source is not none and b.source is not none)
+    or (a.translation is not none and b.translation is not none)
+}
+
+fn is_same_error(a: Finding, b: Finding) -> Bool {
+  a.category == b.category and (a.category.is_about_whole_clause() or share_a_place(a, b))
+}
+
+// Whether a mark says in broader words what a check found.
+fn restates(check: Finding, mark: Finding) -> Bool {
+  check.category is :missing_clause or (mark.category is :meaning and share_a_place(check, mark))
+}
+
+// A check can't point at a word that it doesn't know, though a reviewer can. So one of its findings
+// also takes a mark of its category that nothing tells apart from it, or from its other marks.
+fn may_be_same_error(error: [Finding], mark: Finding) -> Bool {
+  error.all(each => {
+    each.category == mark.category and (share_a_place(each, mark) or not share_a_side(each, mark))
+  })
+}
+
+// Finds the error that a mark belongs to, by the best evidence. The checks' errors come first in
+// `errors`, each led by its check.
+fn find_error(errors: [List<Finding>], checks: [Finding], mark: Finding) -> Int? {
+  require checks.size <= errors.size
+
+  checks.find_where(check => is_same_error(check, mark))
+    else checks.find_where(check => restates(check, mark))
+    // Agreeing with all of them keeps one long quote from joining two errors into one.
+    else errors.find_where(error => error.all(each => is_same_error(each, mark)))
+    else errors[..checks.size].find_where(error => may_be_same_error(error, mark))
+}
+
+fn span_key(span: Span?) -> (Int, Int) {
+  if span is some(known) { (known.end, known.start) } else { (0, 0) }
+}
+
+// The order in which marks arrive mustn't change the grade. Those that quote both texts say the
+// most, so they're placed first.
+fn in_fixed_order(marks: [Finding]) -> List<Finding> {
+  marks.sorted_by(
+    mark => (
+      mark.source is none or mark.translation is none,
+      span_key(mark.translation),
+      span_key(mark.source),
+      (mark.category.name, mark.severity.name),
+    )
+  )
+}
+
+// Returns the errors in one clause, each as the findings that report it.
+pub fn merge(checks: [Finding], marks: [Finding]) -> List<List<Finding>> {
+  var errors: List<List<Finding>> = checks.map(check => [check])
+  for mark in in_fixed_order(marks) {
+    if find_error(errors, checks, mark) is some(at) {
+      errors[at].push(mark)
+    } else {
+      errors.push([mark])
+    }
+  }
+
+  errors
+}

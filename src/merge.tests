@@ -1,0 +1,87 @@
+import ./findings { Category, Severity }
+import ./rubric { Rubric }
+
+fn span(start: Size, end: Size) -> Span { Span { start, end } }
+
+fn found(category: Category, source: Span? = none, translation: Span? = none) -> Finding {
+  Finding { category, severity: :major, message: "", source, translation }
+}
+
+fn marked(category: Category, source: Span? = none, translation: Span? = none) -> Finding {
+  Finding { ..found(category, source, translation), reviewer: "Ana" }
+}
+
+fn sizes(checks: [Finding], marks: [Finding]) -> List<Int> {
+  merge(checks, marks).map(error => error.size)
+}
+
+test "a mark joins a check that it overlaps in either text" {
+  check = found(:amount, span(0, 5), span(10, 15))
+  marks = [marked(:amount, source: span(4, 9)), marked(:meaning, translation: span(0, 11))]
+  expect sizes([check], marks) == [3]
+}
+
+test "a mark in another place, or about something else, is another error" {
+  check = found(:amount, span(0, 5), span(10, 15))
+  expect sizes([check], [marked(:amount, translation: span(15, 20))]) == [1, 1]
+  expect sizes([check], [marked(:language, translation: span(10, 15))]) == [1, 1]
+}
+
+test "one long quote doesn't join two errors" {
+  long = marked(:term, translation: span(0, each(6, 9)))
+  checks = [found(:term, translation: span(0, 2)), found(:term, translation: span(5, 7))]
+  expect sizes(checks, [long]) == [2, 1]
+  expect sizes([], [long] + checks.map(check => Finding { ..check, reviewer: "Ben" })) == [2, 1]
+}
+
+test "a check with no place in the translation takes the marks of one place there" {
+  first = marked(:term, translation: span(0, 4))
+  second = marked(:term, translation: span(6, 9))
+  expect sizes([found(:term, source: span(0, 4))], [first, second, first]) == [3, 1]
+}
+
+test "all that's said of a missing clause is one error" {
+  marks = [marked(:missing_clause), marked(:amount, source: span(0, 4))]
+  expect sizes([found(:missing_clause)], marks) == [3]
+  expect sizes([], [marked(:missing_clause), marked(:missing_clause)]) == [2]
+}
+
+// Few places and categories, so that findings often meet.
+type Small = Int where 0 <= it <= 3
+
+data Sketch {
+  category: Small,
+  severity: Severity,
+  source: (Small, Small)?,
+  translation: (Small, Small)?,
+}
+
+fn Sketch.finding(self, reviewer: Text?) -> Finding {
+  categories: [Category] = [:term, :amount, :meaning, :style]
+  Finding {
+    category: categories[@category],
+    severity: @severity,
+    message: "",
+    reviewer,
+    source: @source.map(((start, size)) => span(start, start + size + 1)),
+    translation: @translation.map(((start, size)) => span(start, start + size + 1)),
+  }
+}
+
+fn points(checks: [Finding], marks: [Finding]) -> Int {
+  merge(checks, marks).sum(error => Int(Rubric {}.price("1", error).points))
+}
+
+test "marks cost the same in any order, and at most their sum" (a: List<Sketch>, b: List<Sketch>) {
+  checks = a.map(each => each.finding(none))
+  marks = b.map(each => each.finding("Ana"))
+  total = points(checks, marks)
+  expect total == points(checks, marks.reversed())
+  expect points(checks, []) <= total <= (checks + marks).sum(each => Int(Rubric {}.cost(each)))
+  expect sizes(checks, marks).sum() == checks.size + marks.size
+}
+
+test "a reviewer who repeats each check adds no error" (sketches: List<Sketch>) {
+  checks = sketches.map(each => each.finding(none))
+  expect merge(checks, sketches.map(each => each.finding("Ana"))).size == checks.size
+}
