@@ -3,8 +3,9 @@ import cli
 import io
 import json { Json }
 import system
-import ./acceptance
+import ./acceptance { Assessment }
 import ./guide { Guide }
+import ./marks { Mark }
 import ./policy { Policy }
 import ./refusal { Refusal }
 import ./report
@@ -12,11 +13,12 @@ import ./report
 // Judges each translation of a policy. Exits with 0 if all are accepted, 1 if any isn't, 2 if the
 // input can't be judged, and 3 if the report can't be written.
 data Options {
-  guide: cli.File,   // each language's conventions, the terms and the rubric
-  policy: cli.File,  // the numbered clauses in each language
+  guide: cli.File,        // each language's conventions, the terms and the rubric
+  policy: cli.File,       // the numbered clauses in each language
+  marks: List<cli.File>,  // reviewers' error marks, in any number of files
 }
 
-Options is cli.Cli { guide as "GUIDE", policy as "POLICY" }
+Options is cli.Cli { guide as "GUIDE", policy as "POLICY", marks as "MARKS" }
 
 type BadFile { message: Text }
 
@@ -30,13 +32,21 @@ fn load<T: Json + Owned>(file: cli.File) -> T {
   }
 }
 
+fn judge_files(options: Options) -> List<Assessment> {
+  guide = load<Guide>(options.guide)
+  policy = load<Policy>(options.policy)
+  var marks = List<Mark>()
+  for file in options.marks { marks.append(load<List<Mark>>(file)) }
+  acceptance.judge(guide, policy, marks)
+}
+
 fn report_error(exit_code: u8, message: Str) -> u8 {
   io.report(exit_code, "policy-acceptance: {system.unquoted_line(message)}")
 }
 
 fn main() -> u8 {
   options = cli.read<Options>("policy-acceptance") catch e { return cli.report(e) }
-  assessments = acceptance.judge(load<Guide>(options.guide), load<Policy>(options.policy)) catch e {
+  assessments = judge_files(options) catch e {
     return match e {
       BadFile(bad) => report_error(2, bad.message)
       Refusal(refusal) => report_error(2, refusal.text())

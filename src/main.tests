@@ -11,9 +11,9 @@ fn with_tool(scene: fn()) {
 }
 
 // Judges a policy that has this JSON for its German and its French clauses.
-fn run_on(german: Str, french: Str) -> CommandResult {
+fn run_on(german: Str, french: Str, more_arguments: Str = "") -> CommandResult {
   write_file("policy", `{"source": "de", "versions": {"de": ` + german + `, "fr": ` + french + `}}`)
-  run_command("guide policy")
+  run_command("guide policy {more_arguments}")
 }
 
 fn refusal(message: Str) -> CommandResult {
@@ -55,5 +55,31 @@ test "input that can't be judged exits with 2" with scenarios {
     expect run_on(`{}`, `{}`) == refusal("the policy has no wording in its source language, de")
     expect run_on(`{"1": "Anfang"}`, `{"1": "Début", "1": "Fin"}`)
       == refusal("policy: versions.fr.1: appears twice")
+  })
+}
+
+const anas_marks = `
+  [{"reviewer": "Ana", "language": "fr", "clause": "1", "category": "amount",
+    "severity": "major", "quote": "300", "note": "should be 200"}]
+  `
+
+test "marks from several files are merged with the checks" with scenarios {
+  report = """
+    fr: rejected (30 points in 2 words)
+      clauses responsible: 1
+      clause 1: 30 points, blocks acceptance
+        critical amount (check): “CHF 200” (200 CHF) became “300 francs” (300 CHF)
+        major amount (reviewer Ana): “300” should be 200
+        major amount (reviewer Ben): “300” should be 200
+
+    """
+  with_tool(() => {
+    write_file("ana", anas_marks)
+    write_file("ben", anas_marks.replace("Ana", "Ben"))
+    expect run_on(`{"1": "CHF 200"}`, `{"1": "300 francs"}`, "ana ben")
+      == CommandResult { exit_code: 1, stdout: report }
+    expect run_on(`{"1": "CHF 200"}`, `{"1": "200 francs"}`, "ana") == refusal(
+      "Ana's mark on clause 1 in fr can't be placed: “300” isn't there as whole words, or not that often"
+    )
   })
 }

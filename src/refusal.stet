@@ -1,4 +1,5 @@
 // Why input can't be judged. Any verdict on such input would rest on a guess.
+import ./marks { BadMark }
 import ./phrases { BadPhrase }
 
 pub type Refusal =
@@ -7,6 +8,7 @@ pub type Refusal =
   | unknown_language(language: Text)
   | no_forms(language: Text, name: Text)
   | bad_phrase(language: Text, problem: BadPhrase)
+  | bad_mark(reviewer: Text, language: Text, clause: Text, problem: BadMark)
 
 pub Refusal is Shown {
   fn text(self) -> Text {
@@ -18,6 +20,8 @@ pub Refusal is Shown {
       :bad_phrase(language, :blank) => "the guide has a blank phrase in {language}"
       :bad_phrase(language, :has_two_meanings(phrase)) =>
         "the guide gives “{phrase}” two meanings in {language}"
+      :bad_mark(reviewer, language, clause, problem) =>
+        "{reviewer}'s mark on clause {clause} in {language} can't be placed: {problem}"
     }
   }
 }

@@ -1,0 +1,82 @@
+import ./acceptance { Assessment, judge }
+import ./helpers { policy_of, swiss_guide }
+
+fn mark(category: Category, quote: Text?, severity: Severity = :major) -> Mark {
+  Mark { reviewer: "Ana", language: "fr", clause: "1", category, severity, quote }
+}
+
+fn review(german: Str, french: Str, marks: [Mark]) -> Assessment {
+  policy = policy_of([("1", german), ("2", "Wort ".repeat(5000))], [("1", french), ("2", "mot")])
+  judge(swiss_guide(), policy, marks)[0]
+}
+
+fn costs(german: Str, french: Str, marks: [Mark]) -> List<u32> {
+  review(german, french, marks).defects.map(defect => defect.points)
+}
+
+test "an amount that a check and two reviewers found is penalized once, and still blocks" {
+  marks = [
+    mark(:amount, "2 000 francs", :minor),
+    Mark { ..mark(:meaning, none), reviewer: "Ben", source_quote: "200" },
+  ]
+  assessment = review("CHF 200", "2\u{202f}000 Francs", marks)
+  expect assessment.defects.map(defect => defect.findings.size) == [3]
+  expect assessment.grade.points == 30
+  expect assessment.grade.verdict == :returned
+}
+
+test "each kind of check merges with the mark that a reviewer would make" {
+  expect costs("14 Tage", "30 jours", [mark(:duration, "30")]) == [20]
+  expect costs("Ziffer 3", "ch. 4", [mark(:reference, "ch. 4")]) == [5]
+  expect costs("Selbstbehalt", "la retenue", [mark(:term, "retenue")]) == [5]
+  expect costs("Anfang", "", [mark(:missing_clause, none)]) == [30]
+  lost = Mark { ..mark(:condition, none), source_quote: "er zahlt" }
+  expect costs("gilt, wenn er zahlt", "vaut", [lost]) == [20]
+}
+
+test "a repeated amount merges, whichever one the check took for wrong" {
+  wrong = Mark { ..mark(:amount, "CHF 5"), occurrence: each(1, 2) }
+  expect costs("CHF 2, CHF 5", "CHF 5, CHF 5", [wrong]) == [30]
+}
+
+test "a reviewer can raise a check's severity" {
+  expect costs("Ziffer 3", "ch. 4", [mark(:reference, "4", :critical)]) == [10]
+}
+
+test "other errors in the clause are penalized too" {
+  marks = [mark(:language, "francs", :minor), mark(:amount, "double")]
+  expect costs("CHF 2", "3 francs, double", marks) == [30, 1, 15]
+}
+
+test "a changed amount that only a reviewer saw blocks, however mild the mark" {
+  expect review("die Hälfte", "le tiers", [mark(:amount, "tiers", :minor)]).grade.verdict
+    == :returned
+  expect review("die Hälfte", "le tiers", [mark(:meaning, "tiers")]).grade.verdict == :accepted
+}
+
+test "a mark only counts against its own language" {
+  var policy = policy_of([("1", "Anfang")], [("1", "début")])
+  policy.versions["it"] = Map.of_pairs([("1", "début")])
+  assessments = judge(swiss_guide(), policy, [mark(:style, "début")])
+  expect assessments.map(each => each.grade.points) == [5, 0]
+}
+
+fn problem_with(mark: Mark) -> BadMark? {
+  _ = review("Anfang", "le début, le vrai", [mark]) catch Refusal(:bad_mark(_, _, _, problem)) {
+    return problem
+  }
+
+  none
+}
+
+test "a mark that can't be placed is refused" {
+  good = mark(:style, "vrai")
+  expect problem_with(good) is none
+  expect problem_with(Mark { ..good, language: each("de", "it") }) == :not_a_translation
+  expect problem_with(Mark { ..good, clause: "9" }) == :unknown_clause
+  expect problem_with(Mark { ..good, quote: none }) == :needs_quote
+  expect problem_with(Mark { ..good, quote: " " }) == :quote_not_found(" ")
+  expect problem_with(Mark { ..good, source_quote: "vrai" }) == :quote_not_found("vrai")
+  expect problem_with(Mark { ..good, occurrence: 2 }) == :quote_not_found("vrai")
+  expect problem_with(Mark { ..good, quote: "le" }) == :ambiguous_quote("le")
+}
