@@ -1,4 +1,5 @@
 // The library's entry point: `judge` grades each translation of a policy.
+import json { Json }
 import ./conditions { check_conditions }
 import ./figure_check { check_figures }
 import ./findings { Category, Finding }
@@ -11,6 +12,8 @@ import ./refusal { Refusal }
 import ./rubric { CheckSeverities, Defect, Grade, Rubric }
 
 pub data Assessment { language: Text, grade: Grade, source_words: Size, defects: List<Defect> }
+
+pub Assessment is Json
 
 // A version's clauses by their numbers, without the blank ones.
 type Passages = Map<Text, Passage>

@@ -16,6 +16,7 @@ data Options {
   guide: cli.File,        // each language's conventions, the terms and the rubric
   policy: cli.File,       // the numbered clauses in each language
   marks: List<cli.File>,  // reviewers' error marks, in any number of files
+  json: Bool,             // print the report as JSON
 }
 
 Options is cli.Cli { guide as "GUIDE", policy as "POLICY", marks as "MARKS" }
@@ -53,9 +54,8 @@ fn main() -> u8 {
     }
   }
 
-  io.write_stdout(report.as_text(assessments)) catch e {
-    return report_error(3, "the report is incomplete: {e}")
-  }
+  text = if options.json { report.as_json(assessments) } else { report.as_text(assessments) }
+  io.write_stdout(text) catch e { return report_error(3, "the report is incomplete: {e}") }
 
   if assessments.all(each => each.grade.verdict is :accepted) { 0 } else { 1 }
 }

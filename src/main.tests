@@ -83,3 +83,15 @@ test "marks from several files are merged with the checks" with scenarios {
     )
   })
 }
+
+test "--json gives the same report to programs" with scenarios {
+  with_tool(() => {
+    result = run_on(`{"1": "CHF 200"}`, `{"1": "à 300 francs"}`, "--json")
+    expect result.exit_code == 1
+    french = json.parse(result.stdout)
+    expect french.root().item(0).at("grade").json()
+      == `{"verdict":"rejected","points":30,"responsible_clauses":["1"]}`
+    finding = french.root().item(0).at("defects").item(0).at("findings").item(0)
+    expect finding.at("translation").json() == `{"start":3,"end":13}`
+  })
+}

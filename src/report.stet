@@ -1,4 +1,5 @@
-// Assessments as text for people.
+// Assessments as text for people, and as JSON for programs.
+import json
 import printf
 import ./acceptance { Assessment }
 import ./findings { Finding }
@@ -46,3 +47,5 @@ pub fn as_text(assessments: [Assessment]) -> Text {
   // Lines quote the input, whose control characters could otherwise forge a verdict's line.
   assessments.flat_map(lines_of).map(line => "{printf.replace_control_chars(line)}\n").join("")
 }
+
+pub fn as_json(assessments: [Assessment]) -> Text { "{json.pretty(json.encode(assessments))}\n" }
