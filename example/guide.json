@@ -224,5 +224,15 @@
       "it": ["al massimo"],
       "rm": ["maximalmain"]
     }
+  },
+  "rubric": {
+    "points": {"minor": 1, "major": 5, "critical": 10},
+    "weights": {
+      "amount": 3, "missing_clause": 3, "added_clause": 2, "duration": 2, "reference": 1,
+      "condition": 2, "term": 1, "meaning": 2, "language": 1, "style": 1
+    },
+    "checks": {"duration": "critical", "reference": "major", "condition": "critical", "term": "major"},
+    "accept_up_to": 10,
+    "reject_above": 300
   }
 }
