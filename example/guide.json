@@ -5,6 +5,8 @@
       "units": {
         "CHF": {"before": ["CHF", "Fr."], "after": ["CHF", "Fr.", "Franken", "Schweizer Franken"]},
         "EUR": {"before": ["EUR", "€"], "after": ["EUR", "€", "Euro"]},
+        "USD": {"before": ["USD", "$"], "after": ["USD", "$", "Dollar", "US-Dollar"]},
+        "GBP": {"before": ["GBP", "£"], "after": ["GBP", "£", "Pfund"]},
         "%": {"after": ["%", "Prozent"]},
         "‰": {"after": ["‰", "Promille"]}
       },
@@ -40,6 +42,8 @@
       "units": {
         "CHF": {"before": ["CHF", "fr."], "after": ["CHF", "fr.", "franc", "francs", "francs suisses"]},
         "EUR": {"before": ["EUR", "€"], "after": ["EUR", "€", "euro", "euros"]},
+        "USD": {"before": ["USD", "$"], "after": ["USD", "$", "dollar", "dollars"]},
+        "GBP": {"before": ["GBP", "£"], "after": ["GBP", "£", "livres sterling"]},
         "%": {"after": ["%", "pour cent"]},
         "‰": {"after": ["‰", "pour mille"]}
       },
@@ -75,6 +79,8 @@
       "units": {
         "CHF": {"before": ["CHF", "fr."], "after": ["CHF", "fr.", "franco", "franchi", "franchi svizzeri"]},
         "EUR": {"before": ["EUR", "€"], "after": ["EUR", "€", "euro"]},
+        "USD": {"before": ["USD", "$"], "after": ["USD", "$", "dollaro", "dollari"]},
+        "GBP": {"before": ["GBP", "£"], "after": ["GBP", "£", "sterline"]},
         "%": {"after": ["%", "per cento"]},
         "‰": {"after": ["‰", "per mille"]}
       },
@@ -110,6 +116,8 @@
       "units": {
         "CHF": {"before": ["CHF", "fr."], "after": ["CHF", "fr.", "franc", "francs", "francs svizzers"]},
         "EUR": {"before": ["EUR", "€"], "after": ["EUR", "€", "euro", "euros"]},
+        "USD": {"before": ["USD", "$"], "after": ["USD", "$", "dollar", "dollars"]},
+        "GBP": {"before": ["GBP", "£"], "after": ["GBP", "£", "glivras"]},
         "%": {"after": ["%", "pertschient"]},
         "‰": {"after": ["‰", "promil"]}
       },

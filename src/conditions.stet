@@ -3,12 +3,14 @@ import ./findings { Finding, Severity, Span }
 import ./guide { Passage }
 import ./tokens { touches }
 
-// Widens a condition's marker to the end of its phrase, which is what a reviewer would quote.
-fn phrase_from(passage: Passage, marker: Span) -> Span {
+// Widens a condition's marker to the end of its phrase, which is what a reviewer would quote. It
+// stops at `limit`, where the next such marker begins.
+fn phrase_from(passage: Passage, marker: Span, limit: Size) -> Span {
   tokens = passage.tokens
   var end = marker.end
   for at in tokens.partition_point(token => token.span.start < marker.end)..tokens.size {
     if tokens[at].text[..] is "," | ";" | ":" | "." and not touches(tokens, at + 1) { break }
+    if tokens[at].span.end > limit { break }
     end = tokens[at].span.end
   }
 
@@ -25,10 +27,11 @@ pub fn check_conditions(
   var findings = List<Finding>()
   for name, markers in source.conditions.group_by(mention => mention.meaning) {
     kept = translation.conditions.count(mention => mention.meaning == name)
-    for marker in markers.last_items(max(markers.size - kept, 0)) {
+    for at, marker in markers.last_items(max(markers.size - kept, 0)) {
       finding = Finding { category: :condition, severity, message: "" }
       if kept == 0 {
-        phrase = phrase_from(source, marker.span)
+        phrase =
+          phrase_from(source, marker.span, markers.get(at + 1)?.span.start else source.text.size)
         message = "{source.quote(phrase)} ({name}) has no counterpart"
         findings.push(Finding { ..finding, message, source: phrase })
       } else {

@@ -18,3 +18,8 @@ test "one condition can't stand in for another, or for two" {
   expect errors("wenn A, und falls B", "si A")
     == "condition: the source has “if” 2 times, and the translation only 1"
 }
+
+test "lost conditions with no punctuation between them are quoted apart" {
+  expect errors("wenn A und falls B", "toujours")
+    == "condition: “wenn A und” (if) has no counterpart\ncondition: “falls B” (if) has no counterpart"
+}

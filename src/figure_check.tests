@@ -71,3 +71,14 @@ test "references are compared by kind and target" {
   expect errors("Ziffern 3 bis 5", "ch. 3 et 5")
     == "reference: “5” (clause to 5) became “5” (clause 5)"
 }
+
+test "what the guide doesn't know can't change an amount unseen" {
+  expect errors("¥500", "₹500") == "amount: “¥” (no number ¥) became “₹” (no number ₹)"
+  expect errors("CHF 500", "CHF 500k")
+    == "amount: “CHF 500” (500 CHF) became “CHF 500k” (unreadable CHF)"
+}
+
+test "a clause number after a comma isn't read as a decimal" {
+  expect errors("Ziffern 3, 3.1", "ch. 3, 3.10")
+    == "reference: “3.1” (clause 3.1) became “3.10” (clause 3.10)"
+}

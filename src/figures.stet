@@ -1,4 +1,5 @@
 // Finds the figures in a clause: its amounts, durations and references.
+import unicode
 import ./conventions { TimeUnit, Vocabulary }
 import ./exact { Exact, Factor }
 import ./findings { Category, Span }
@@ -118,6 +119,18 @@ fn prefixed_at(vocabulary: Vocabulary, tokens: [Token], start: Int) -> Reading? 
   prefix = try vocabulary.prefixes.find(tokens, if is_negative { start + 1 } else { start })
   count = try number_at(vocabulary, tokens, prefix.end)
   if count.needs_unit { return none }
+  if touches(tokens, count.end)
+      and is_kind(tokens, count.end, :word)
+      and is_kind(tokens, count.end - 1, :digits) {
+    // Unknown letters, as in "CHF 500k", may change the value.
+    number = Number.as_written(spelling(tokens[start..=count.end]))
+    return Reading {
+      value: Value { unit: :named(prefix.meaning), number },
+      start,
+      end: count.end + 1,
+    }
+  }
+
   number = if is_negative { negated(count.number) } else { count.number }
   value = Value { unit: :named(prefix.meaning), number }
   Reading { value, start, end: count.end, has_prefix: true }
@@ -135,6 +148,13 @@ fn unprefixed_at(vocabulary: Vocabulary, tokens: [Token], start: Int) -> Reading
   Reading { value: Value { unit: :bare, number: count.number }, start, end: count.end }
 }
 
+// A sign that the guide doesn't list still has to be kept, or $5 could become £5.
+fn currency_sign_at(tokens: [Token], at: Int) -> Hit<Text>? {
+  sign = tokens[at].text
+  if not sign.char_list().all(c => unicode.category(c) is :currency_symbol) { return none }
+  Hit { meaning: sign, end: at + 1 }
+}
+
 // Reads a currency that has no number, as in "in Franken". After any word but a lead-in it may end
 // an amount that's spelled out in unknown words, which mustn't pass unchecked.
 fn lone_unit_at(vocabulary: Vocabulary, tokens: [Token], start: Int) -> Reading? {
@@ -149,7 +169,7 @@ fn lone_unit_at(vocabulary: Vocabulary, tokens: [Token], start: Int) -> Reading?
     return Reading { value: Value { unit: :named(name), number: none }, start, end }
   }
 
-  prefix = try vocabulary.prefixes.find(tokens, start)
+  prefix = try (vocabulary.prefixes.find(tokens, start) else currency_sign_at(tokens, start))
   Reading { value: Value { unit: :named(prefix.meaning), number: none }, start, end: prefix.end }
 }
 

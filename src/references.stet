@@ -43,8 +43,8 @@ pub fn references_at(
   lead = vocabulary.pointers.find(tokens, start) else return []
   var found = List<Reference>(), at = lead.end, is_range_end = false
 
-  // A comma may also end a phrase, so what follows one is only kept if the list goes on to a
-  // joiner.
+  // A comma may also end a phrase. So what follows one is only kept if it has a point, as 3.2 does,
+  // or if the list goes on to a joiner.
   var kept = 0, is_after_comma = false
   while not is_quantity(at) and target_end(tokens, at, lead.meaning) is some(end) {
     target = spelling(tokens[at..end])
@@ -55,7 +55,7 @@ pub fn references_at(
       end,
     })
 
-    if not is_after_comma { kept = found.size }
+    if not is_after_comma or target.has('.') { kept = found.size }
 
     joiner = vocabulary.joiners.find(tokens, end)
     is_after_comma = is_at(tokens, end, ",")
