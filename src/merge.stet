@@ -32,10 +32,24 @@ fn may_be_same_error(error: [Finding], mark: Finding) -> Bool {
   })
 }
 
+// The plain case of one error found twice: the same category, and a byte in common.
+spec fn is_repeat(check: Finding, mark: Finding) -> Bool {
+  check.category == mark.category
+    and (meet(check.source, mark.source) or meet(check.translation, mark.translation))
+}
+
+spec fn meet(a: Span?, b: Span?) -> Bool {
+  a is some(first)
+    and b is some(second)
+    and max(first.start, second.start) < min(first.end, second.end)
+}
+
 // Finds the error that a mark belongs to, by the best evidence. The checks' errors come first in
 // `errors`, each led by its check.
 fn find_error(errors: [List<Finding>], checks: [Finding], mark: Finding) -> Int? {
   require checks.size <= errors.size
+  claim if result is some(at) { 0 <= at < errors.size }
+  claim if checks.any(check => is_repeat(check, mark)) { result is some(at) and at < checks.size }
 
   checks.find_where(check => is_same_error(check, mark))
     else checks.find_where(check => restates(check, mark))
@@ -63,6 +77,21 @@ fn in_fixed_order(marks: [Finding]) -> List<Finding> {
 
 // Returns the errors in one clause, each as the findings that report it.
 pub fn merge(checks: [Finding], marks: [Finding]) -> List<List<Finding>> {
+  // Each check leads an error of its own, and no finding is dropped or listed twice.
+  claim result.size >= checks.size
+  claim every at, check in checks { result[at].first() == check }
+  claim every error in result { error.size > 0 }
+  claim every mark in marks {
+    any error in result { error.has(mark) }
+  }
+
+  claim result.sum(error => error.size) == checks.size + marks.size
+
+  // A mark that repeats a check is never part of a further error, so it's never penalized again.
+  claim every at in checks.size..result.size {
+    every mark in result[at] { not checks.any(check => is_repeat(check, mark)) }
+  }
+
   var errors: List<List<Finding>> = checks.map(check => [check])
   for mark in in_fixed_order(marks) {
     if find_error(errors, checks, mark) is some(at) {
