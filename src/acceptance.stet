@@ -1,7 +1,7 @@
 // The library's entry point: `judge` grades each translation of a policy.
 import json { Json }
 import ./conditions { check_conditions }
-import ./figure_check { check_figures }
+import ./figure_check { check_figures, has_same_amounts }
 import ./findings { Category, Finding }
 import ./glossary { check_terms }
 import ./guide { Guide, Passage, Reader }
@@ -19,6 +19,14 @@ pub Assessment is Json
 type Passages = Map<Text, Passage>
 
 fn read_version(reader: Reader, version: Version) -> Passages {
+  claim every number, text in version {
+    if has_wording(text) { result.has(number) }
+  }
+
+  claim every number, passage in result {
+    version.get(number) is some(text) and has_wording(text) and passage == reader.read(text)
+  }
+
   var passages = Passages()
   for number, text in version {
     if has_wording(text) { passages[number] = reader.read(text) }
@@ -31,6 +39,13 @@ fn whole_clause(category: Category, message: Str) -> Finding {
   Finding { category, severity: :critical, message }
 }
 
+// The translation has this clause of the source, with the same amounts.
+spec fn is_kept(source: Passages, translation: Passages, number: Str) -> Bool {
+  source.get(number) is some(expected)
+    and translation.get(number) is some(actual)
+    and has_same_amounts(expected, actual)
+}
+
 // Runs all the checks on one clause number.
 fn check_clause(
   severities: CheckSeverities,
@@ -38,6 +53,8 @@ fn check_clause(
   translation: Passages,
   number: Str,
 ) -> List<Finding> {
+  claim is_kept(source, translation, number) or result.any(finding => finding.blocks())
+
   expected =
     source.get(number) else return [whole_clause(:added_clause, "the source has no such clause")]
   actual =
@@ -71,6 +88,13 @@ fn find_defects(
   translation: Passages,
   marks: [Mark],
 ) -> List<Defect> {
+  claim if succeeds {
+    every number, _ in source {
+      is_kept(source, translation, number)
+        or result.any(each => each.clause == number and each.blocks())
+    }
+  }
+
   placed = place_marks(marks, source, translation)
   var defects = List<Defect>()
   for number in source.keys() + translation.keys().filter(number => not source.has(number)) {
@@ -83,8 +107,46 @@ fn find_defects(
   defects
 }
 
+// The translation has wording for each clause that the original has, with the same amounts.
+spec fn keeps_clauses_and_amounts(
+  original: Version,
+  original_reader: Reader,
+  translation: Version,
+  reader: Reader,
+) -> Bool {
+  every number, text in original {
+    if has_wording(text) {
+      translation.get(number) is some(translated)
+        and has_wording(translated)
+        and has_same_amounts(original_reader.read(text), reader.read(translated))
+    }
+  }
+}
+
 // Returns an assessment for each version but the source, in the policy's order.
 pub fn judge(guide: Guide, policy: Policy, marks: [Mark] = []) -> List<Assessment> {
+  // No translation is skipped.
+  claim if succeeds {
+    every language, _ in policy.versions {
+      language == policy.source or result.any(assessment => assessment.language == language)
+    }
+  }
+
+  // Whatever the rubric and the marks say, what's accepted has lost no clause and changed no
+  // amount.
+  claim if succeeds {
+    every assessment in result {
+      if assessment.grade.verdict is :accepted {
+        keeps_clauses_and_amounts(
+          policy.versions[policy.source],
+          guide.reader(policy.source),
+          policy.versions[assessment.language],
+          guide.reader(assessment.language),
+        )
+      }
+    }
+  }
+
   original = policy.versions.get(policy.source) else fail Refusal.no_source(policy.source)
   source_words = word_count(original)
   if source_words == 0 { fail Refusal.no_source(policy.source) }
@@ -95,14 +157,39 @@ pub fn judge(guide: Guide, policy: Policy, marks: [Mark] = []) -> List<Assessmen
     }
   }
 
-  source = read_version(guide.reader(policy.source), original)
+  source_reader = guide.reader(policy.source)
+  source = read_version(source_reader, original)
   var assessments = List<Assessment>()
   for language, version in policy.versions {
+    invariant every done in assessments {
+      policy.versions.has(done.language) and guide.reader(done.language) succeeds
+    }
+
+    invariant every done in assessments {
+      if done.grade.verdict is :accepted {
+        keeps_clauses_and_amounts(
+          original,
+          source_reader,
+          policy.versions[done.language],
+          guide.reader(done.language),
+        )
+      }
+    }
+
     if language == policy.source { continue }
-    translation = read_version(guide.reader(language), version)
+    reader = guide.reader(language)
+    translation = read_version(reader, version)
     own_marks = marks.filter(mark => mark.language == language)
     defects = find_defects(guide.rubric, source, translation, own_marks)
     grade = guide.rubric.grade(defects, source_words)
+    prove if grade.verdict is :accepted {
+      every number, _ in source { is_kept(source, translation, number) }
+    }
+
+    prove if grade.verdict is :accepted {
+      keeps_clauses_and_amounts(original, source_reader, version, reader)
+    }
+
     assessments.push(Assessment { language, grade, source_words, defects })
   }
 

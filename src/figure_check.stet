@@ -11,7 +11,20 @@ data Unmatched { value: Value, shown: Text, place: Span? }
 // A difference between the versions. At least one side is there.
 data Mismatch { lost: Unmatched?, gained: Unmatched? }
 
+spec fn times(figures: [Figure], value: Value) -> Int { figures.count(each => each.value == value) }
+
+// Each amount is in both clauses equally often.
+pub spec fn has_same_amounts(source: Passage, translation: Passage) -> Bool {
+  every value: Value {
+    if value.unit is :bare | :named(_) {
+      times(source.figures, value) == times(translation.figures, value)
+    }
+  }
+}
+
 fn tally(figures: [Figure]) -> Map<Value, Int> {
+  claim every value: Value { (result.get(value) else 0) == times(figures, value) }
+
   var counts = Map<Value, Int>()
   for figure in figures { counts.increment(figure.value) }
   counts
@@ -23,9 +36,15 @@ fn show(passage: Passage, figure: Figure) -> Text {
 
 // Each of `others` can be the partner of one figure only.
 fn unmatched(passage: Passage, figures: [Figure], others: [Figure]) -> List<Unmatched> {
+  claim result.is_empty() == every value: Value { times(figures, value) <= times(others, value) }
+
   partners = tally(others)
   var seen = Map<Value, Int>(), found = List<Unmatched>()
-  for figure in figures {
+  for at, figure in figures {
+    invariant every value: Value { (seen.get(value) else 0) == times(figures[..at], value) }
+    invariant found.is_empty()
+      == every value: Value { times(figures[..at], value) <= times(others, value) }
+
     seen.increment(figure.value)
     if seen[figure.value] > (partners.get(figure.value) else 0) {
       place = if partners.has(figure.value) { none } else { some(figure.span) }
@@ -38,6 +57,8 @@ fn unmatched(passage: Passage, figures: [Figure], others: [Figure]) -> List<Unma
 
 // A figure that turned into another is one error and not two. Those in one unit are paired first.
 fn pair_up(lost: [Unmatched], take gained: List<Unmatched>) -> List<Mismatch> {
+  claim result.is_empty() == (lost.is_empty() and (old gained).is_empty())
+
   var mismatches = List<Mismatch>()
   for each in lost {
     at = gained.find_where(other => other.value.unit == each.value.unit)
@@ -70,6 +91,10 @@ pub fn check_figures(
   category: Category,
   severity: Severity,
 ) -> List<Finding> {
+  claim if category is :amount and not has_same_amounts(source, translation) {
+    result.any(finding => finding.category is :amount)
+  }
+
   expected = source.figures.filter(figure => figure.value.unit.category() == category)
   actual = translation.figures.filter(figure => figure.value.unit.category() == category)
   mismatches =
