@@ -47,3 +47,89 @@ test "the rubric says whether a changed duration blocks" {
   guide.rubric.checks.duration = :major
   expect judge(guide, policy)[0].grade.verdict == :accepted
 }
+
+// Ways to write an amount. Each takes two words, whatever the number.
+table Spelling | before: Str | thousands: Str | decimal: Str | after: Str {
+  code         | "CHF "      | "'"            | "."          | ""
+  abbreviation | "Fr. "      | "’"            | ","          | ""
+  trailing     | ""          | ""             | ","          | " CHF"
+}
+
+fn Spelling.write(self, cents: Int) -> Text {
+  francs = (cents / 100).with_commas().replace(",", @thousands)
+  "{@before}{francs}{@decimal}{(cents % 100).zero_pad(2)}{@after}"
+}
+
+type Fate = kept | raised(u8) | dropped
+data Clause { cents: u32, german: Spelling, french: Spelling, fate: Fate, is_marked: Bool }
+
+test "a policy of amounts is graded as a plain model says" (
+  first: Clause,
+  others: List<Clause>,
+  rubric: Rubric,
+  padding: u8,
+) {
+  filler = "x ".repeat(Int(padding) + 1)
+  var german: List<(Text, Text)> = [("0", filler)], french: List<(Text, Text)> = [("0", "y")]
+  var marks = List<Mark>(), points = 0, wrong = List<Text>()
+  for at, clause in [first] + others {
+    number = "{at + 1}"
+    german.push((number, clause.german.write(clause.cents)))
+    mark = Mark {
+      reviewer: "Ana",
+      language: "fr",
+      clause: number,
+      category: :amount,
+      severity: :critical,
+    }
+
+    match clause.fate {
+      :kept => french.push((number, clause.french.write(clause.cents)))
+      :raised(extra) => {
+        written = clause.french.write(Int(clause.cents) + Int(extra) + 1)
+        french.push((number, written))
+        if clause.is_marked { marks.push(Mark { ..mark, quote: written }) }
+        points += Int(rubric.points.critical) * Int(rubric.weights.amount)
+        wrong.push(number)
+      }
+      :dropped => {
+        if clause.is_marked { marks.push(Mark { ..mark, category: :missing_clause }) }
+        points += Int(rubric.points.critical) * Int(rubric.weights.missing_clause)
+        wrong.push(number)
+      }
+    }
+  }
+
+  words = Int(padding) + 1 + 2 * (others.size + 1)
+  is_too_poor = points * 1000 > Int(rubric.reject_above) * words
+  grade = judge(Guide { ..swiss_guide(), rubric }, policy_of(german, french), marks)[0].grade
+  expect grade == Grade {
+    verdict: if is_too_poor { :rejected } else if wrong.is_empty() { :accepted } else { :returned },
+    points,
+    responsible_clauses: wrong,
+  }
+}
+
+// Pieces that the readers treat specially, so that a random run of them reaches their corners.
+const pieces: List<Text> = [
+  " ", "\n", ".", ",", "'", "–", "(", ")", "0", "5", "500", "½", "é", "CHF", "francs", "%", "¥",
+  "un", "deux", "million", "de", "en", "à", "et", "jours", "ans", "ch.", "let.", "si", "prime",
+]
+
+fn jumble(choices: [u8]) -> Text {
+  "x " + choices.map(n => pieces[Int(n) % pieces.size]).join("")
+}
+
+test "any text agrees with itself, and can be compared with any other" (a: List<u8>, b: List<u8>) {
+  var guide = swiss_guide()
+  guide.languages["de"] = guide.languages["fr"]
+  for _, edit term in guide.terms { term.forms["de"] = term.forms["fr"] }
+  for _, edit forms in guide.conditions { forms["de"] = forms["fr"] }
+  expect judge(guide, policy_of([("1", jumble(a))], [("1", jumble(a))]))[0].defects.is_empty()
+  expect judge(guide, policy_of([("1", jumble(a))], [("1", jumble(b))])).size == 1
+}
+
+test "a digit added anywhere is noticed" (a: List<u8>, b: List<u8>) {
+  french = judge_french([("1", "CHF 500")], [("1", "CHF 500; {jumble(a)}7{jumble(b)}")])
+  expect categories(french).any(category => category is :amount | :duration | :reference)
+}

@@ -1,0 +1,21 @@
+#!/usr/bin/env python3
+# Runs the built program on a policy of about half a million words in each of two languages.
+import json
+import os
+import pathlib
+import subprocess
+
+example = pathlib.Path(__file__).resolve().parent.parent / "example"
+sample = json.loads((example / "policy.json").read_text("utf-8"))["versions"]
+versions = {
+    language: {f"{part}/{n}": text for part in range(3000) for n, text in sample[language].items()}
+    for language in ["de", "fr"]
+}
+versions["fr"]["1500/3.2"] = versions["fr"]["1500/3.2"].replace("000,00", "000,01")
+pathlib.Path("policy.json").write_text(json.dumps({"source": "de", "versions": versions}))
+
+command = [os.environ["PROGRAM"], example / "guide.json", "policy.json", "--json"]
+run = subprocess.run(command, capture_output=True, timeout=60)
+assert run.returncode == 1, run.stderr
+[french] = json.loads(run.stdout)
+assert french["grade"] == {"verdict": "returned", "points": 30, "responsible_clauses": ["1500/3.2"]}
