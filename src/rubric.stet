@@ -100,6 +100,13 @@ pub fn Rubric.grade(self, defects: [Defect], words: Size) -> Grade {
     }
   }
 
+  // Nor does any let a critical error through.
+  claim if result.verdict is :accepted {
+    every defect in defects {
+      every finding in defect.findings { finding.severity is not :critical }
+    }
+  }
+
   // A refusal always names a clause, and never a clean one.
   claim result.responsible_clauses.is_empty() == (result.verdict is :accepted)
   claim every clause in result.responsible_clauses { defects.any(each => each.clause == clause) }

@@ -87,10 +87,11 @@ pub fn check_places(
   for unit, figures in group_by_unit(expected) {
     pairs = displaced(source, figures, translation, translated[unit])
     first = pairs.first() else continue
+    intruder = translation.quote(first.actual.span)
     findings.push(Finding {
       category: unit.category(),
       severity,
-      message: "{translation.quote(first.actual.span)} stands in the place of {source.quote(first.expected.span)}",
+      message: "{intruder} stands in the place of {source.quote(first.expected.span)}",
       source: span_around(pairs.map(pair => pair.expected.span)),
       translation: span_around(pairs.map(pair => pair.actual.span)),
     })
