@@ -18,3 +18,39 @@
 5. Merging loses nothing: every finding is reported, and a mild mark never softens a check's finding.
 6. A translation that isn't accepted comes with the clauses responsible, and no clean clause is
    blamed.
+
+## Other rules
+Clauses
+- Clause numbers have to match exactly, and their order doesn't matter.
+- A clause with no letter or digit counts as absent, in any version.
+- Only the versions in the policy are judged, even if the guide has more languages.
+
+Amounts and durations
+- A number with no unit counts as an amount, and so do percentages. A currency that's named with no
+  number has to be kept too.
+- A number that breaks its language's conventions, such as 1'00 or a date, equals only the same
+  characters. So does a currency after a word that the guide doesn't know, since that may be a number.
+- A single space groups digits only where it looks just like thousands. A tab or line break never does.
+- Both ends of a rising range, as in "CHF 500 bis 1000", have its unit.
+- Amounts or durations in one unit have to keep their order, unless each moves along with the term or
+  condition before it. Otherwise they count as swapped, which is one error for that unit.
+- A week is 7 days, a year 12 months and an hour 60 minutes. No other durations are equal.
+
+References, terms and conditions
+- References are compared as written, so 4.10 isn't 4.1, and a range isn't a list. Whether the target
+  exists isn't checked.
+- A term in a source clause needs an approved form at least once in its translation. It may come less
+  often, unless another term comes more often. Each synonym to avoid is an error in such a clause.
+- Each condition has to come at least as often as in the source.
+- In one language, two terms can't share a form, and nor can two conditions. Each needs a form in every
+  language of the policy.
+
+Marks
+- A mark is the same error as a check's finding if their places overlap in either text, and it has the
+  same category or `meaning`. Any mark on an absent clause is part of that error.
+- Where a check has no place in the text that a mark quotes, as for an unknown word in place of a
+  term, it takes the marks of its category from one place. Quoting both texts avoids that guess.
+- Other marks are one error if they have the same category and all overlap, whoever made them.
+- The order of the marks doesn't change the grade, and a mark can't dismiss a check's finding.
+- A mark that can't be placed stops the run, as does an unknown field in any file.
+- In the JSON report, a finding's places are byte offsets into the clause's UTF-8 text.
