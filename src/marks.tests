@@ -39,6 +39,17 @@ test "a repeated amount merges, whichever one the check took for wrong" {
   expect costs("CHF 2, CHF 5", "CHF 5, CHF 5", [wrong]) == [30]
 }
 
+test "an unknown word is one error, though a second mark calls it a change of meaning" {
+  broad = Mark { ..mark(:meaning, each(none, some("retenue"))), source_quote: "Selbstbehalt" }
+  expect costs("Selbstbehalt", "la retenue", [broad, mark(:term, "retenue")]) == [10]
+}
+
+test "two marks on one unknown word go with the same check" {
+  plain = mark(:term, "retenue", :critical)
+  exact = Mark { ..plain, reviewer: "Ben", source_quote: "Selbstbehalt" }
+  expect costs("Prämie und Selbstbehalt", "taxe et retenue", [plain, exact]) == [5, 10]
+}
+
 test "a reviewer can raise a check's severity" {
   expect costs("Ziffer 3", "ch. 4", [mark(:reference, "4", :critical)]) == [10]
 }
