@@ -44,6 +44,19 @@ spec fn meet(a: Span?, b: Span?) -> Bool {
     and max(first.start, second.start) < min(first.end, second.end)
 }
 
+// Both have a place in the same text, and they meet in neither.
+spec fn is_elsewhere(a: Finding, b: Finding) -> Bool {
+  ((a.source is not none and b.source is not none)
+      or (a.translation is not none and b.translation is not none))
+    and not meet(a.source, b.source)
+    and not meet(a.translation, b.translation)
+}
+
+// The mark could be about this check's error, and nothing that's been said of that rules it out.
+spec fn is_open_to(check: Finding, error: [Finding], mark: Finding) -> Bool {
+  mark.category == check.category and every each in error { not is_elsewhere(each, mark) }
+}
+
 // Finds the error that a mark belongs to, by the best evidence. The checks' errors come first in
 // `errors`, each led by its check.
 fn find_error(errors: [List<Finding>], checks: [Finding], mark: Finding) -> Int? {
@@ -90,6 +103,11 @@ pub fn merge(checks: [Finding], marks: [Finding]) -> List<List<Finding>> {
   // A mark that repeats a check is never part of a further error, so it's never penalized again.
   claim every at in checks.size..result.size {
     every mark in result[at] { not checks.any(check => is_repeat(check, mark)) }
+  }
+
+  // Nor does a mark begin a further error while a check is open to it.
+  claim every further in checks.size..result.size {
+    every at, check in checks { not is_open_to(check, result[at], result[further][0]) }
   }
 
   var errors: List<List<Finding>> = checks.map(check => [check])

@@ -85,3 +85,23 @@ test "a reviewer who repeats each check adds no error" (sketches: List<Sketch>) 
   checks = sketches.map(each => each.finding(none))
   expect merge(checks, sketches.map(each => each.finding("Ana"))).size == checks.size
 }
+
+// An error that a check places in the source alone, and the marks that reviewers put on it.
+data Unseen { is_term: Bool, severity: Severity, is_marked: Bool, is_called_meaning: Bool }
+
+test "a mark that repeats another in the translation alone costs nothing" (errors: List<Unseen>) {
+  var checks = List<Finding>(), marks = List<Finding>(), repeats = List<Finding>()
+  for at, error in errors {
+    category: Category = if error.is_term { :term } else { :condition }
+    place = span(at, at + 1)
+    checks.push(found(category, source: place))
+    if error.is_called_meaning { marks.push(marked(:meaning, place, place)) }
+    if error.is_marked {
+      mark = Finding { ..marked(category, place, place), severity: error.severity }
+      marks.push(mark)
+      repeats.push(Finding { ..mark, source: none })
+    }
+  }
+
+  expect points(checks, marks + repeats) == points(checks, marks)
+}
