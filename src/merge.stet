@@ -27,9 +27,16 @@ fn restates(check: Finding, mark: Finding) -> Bool {
 // A check can't point at a word that it doesn't know, though a reviewer can. So one of its findings
 // also takes a mark of its category that nothing tells apart from it, or from its other marks.
 fn may_be_same_error(error: [Finding], mark: Finding) -> Bool {
-  error.all(each => {
-    each.category == mark.category and (share_a_place(each, mark) or not share_a_side(each, mark))
-  })
+  error[0].category == mark.category
+    and error.all(each => share_a_place(each, mark) or not share_a_side(each, mark))
+}
+
+// Guesses which of the checks' errors a mark is about. One that's marked in that place comes first.
+fn guess_error(errors: [List<Finding>], mark: Finding) -> Int? {
+  at = try errors.find_max_by(
+    error => (may_be_same_error(error, mark), error.any(each => share_a_place(each, mark)))
+  )
+  if may_be_same_error(errors[at], mark) { at } else { none }
 }
 
 // The plain case of one error found twice: the same category, and a byte in common.
@@ -68,7 +75,7 @@ fn find_error(errors: [List<Finding>], checks: [Finding], mark: Finding) -> Int?
     else checks.find_where(check => restates(check, mark))
     // Agreeing with all of them keeps one long quote from joining two errors into one.
     else errors.find_where(error => error.all(each => is_same_error(each, mark)))
-    else errors[..checks.size].find_where(error => may_be_same_error(error, mark))
+    else guess_error(errors[..checks.size], mark)
 }
 
 fn span_key(span: Span?) -> (Int, Int) {
