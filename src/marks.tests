@@ -34,6 +34,49 @@ test "each kind of check merges with the mark that a reviewer would make" {
   expect costs("gilt, wenn er zahlt", "vaut", [lost]) == [20]
 }
 
+fn review_deadline(marks: [Mark]) -> Assessment {
+  review("Melden Sie innert 14 Tagen.", "Annoncez dans les 30 jours.", marks)
+}
+
+// Each error's points, and the categories of its findings.
+fn summary(assessment: Assessment) -> List<Text> {
+  assessment.defects.map(defect => {
+    "{defect.points}: {defect.findings.map(finding => finding.category.name).join(", ")}"
+  })
+}
+
+test "a changed deadline that's marked as a wrong amount is one error" {
+  major = review_deadline([mark(:amount, "30 jours")])
+  expect summary(major) == ["20: duration, amount"]
+  expect major.defects[0].blocks()
+  expect summary(review_deadline([mark(:amount, "30 jours", :critical)]))
+    == ["30: duration, amount"]
+}
+
+test "a mark of language on a changed deadline is an error of its own" {
+  expect summary(review_deadline([mark(:language, "30 jours", :minor)]))
+    == ["20: duration", "1: language"]
+}
+
+test "a mark of amount still blocks as part of a changed reference" {
+  assessment = review("Ziffer 3", "ch. 4", [mark(:amount, "4", :minor)])
+  expect summary(assessment) == ["5: reference, amount"]
+  expect assessment.grade.verdict == :returned
+}
+
+test "a mark on two changed figures goes with the one of its own category" {
+  marks = [mark(:reference, "CHF 3 selon ch. 4", :critical)]
+  expect summary(review("CHF 2 nach Ziffer 3", "CHF 3 selon ch. 4", marks))
+    == ["30: amount", "10: reference, reference"]
+}
+
+test "two marks on one figure stay together, though only one overlaps the check" {
+  plain = mark(:amount, "bientôt")
+  exact = Mark { ..plain, reviewer: "Ben", source_quote: "14 Tagen" }
+  expect costs("innert 14 Tagen", "bientôt", [plain, exact]) == [20]
+  expect costs("innert 14 Tagen", "bientôt", [plain]) == [20, 15]
+}
+
 test "a repeated amount merges, whichever one the check took for wrong" {
   wrong = Mark { ..mark(:amount, "CHF 5"), occurrence: each(1, 2) }
   expect costs("CHF 2, CHF 5", "CHF 5, CHF 5", [wrong]) == [30]
