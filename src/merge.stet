@@ -1,5 +1,5 @@
 // Decides which of a clause's findings are the same error, so that it's penalized once.
-import ./findings { Finding, Span }
+import ./findings { Category, Finding, Span }
 
 fn overlap(a: Span?, b: Span?) -> Bool {
   a is some(first) and b is some(second) and first.start < second.end and second.start < first.end
@@ -39,10 +39,18 @@ fn guess_error(errors: [List<Finding>], mark: Finding) -> Int? {
   if may_be_same_error(errors[at], mark) { at } else { none }
 }
 
-// The plain case of one error found twice: the same category, and a byte in common.
+// One error found twice: a byte in common, and a category that a reviewer may give that error.
 spec fn is_repeat(check: Finding, mark: Finding) -> Bool {
-  check.category == mark.category
+  may_be_called(check.category, mark.category)
     and (meet(check.source, mark.source) or meet(check.translation, mark.translation))
+}
+
+spec fn may_be_called(found: Category, marked: Category) -> Bool {
+  match marked {
+    :meaning => true
+    :amount | :duration | :reference => found is :amount | :duration | :reference
+    else => found == marked
+  }
 }
 
 spec fn meet(a: Span?, b: Span?) -> Bool {
@@ -115,6 +123,14 @@ pub fn merge(checks: [Finding], marks: [Finding]) -> List<List<Finding>> {
   // Nor does a mark begin a further error while a check is open to it.
   claim every further in checks.size..result.size {
     every at, check in checks { not is_open_to(check, result[at], result[further][0]) }
+  }
+
+  // But a check takes no mark about something else, such as its language or style, unless the whole
+  // clause is missing.
+  claim every at, check in checks {
+    every each in result[at] {
+      check.category is :missing_clause or may_be_called(check.category, each.category)
+    }
   }
 
   var errors: List<List<Finding>> = checks.map(check => [check])

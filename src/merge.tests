@@ -1,4 +1,4 @@
-import ./findings { Category, Severity }
+import ./findings { Severity }
 import ./rubric { Rubric }
 
 fn span(start: Size, end: Size) -> Span { Span { start, end } }
@@ -27,6 +27,14 @@ test "a mark in another place, or about something else, is another error" {
   expect sizes([check], [marked(:language, translation: span(10, 15))]) == [1, 1]
 }
 
+test "a wrong figure is one error, whichever kind of figure the reviewer calls it" {
+  check = found(each(:amount, :duration, :reference), span(0, 5), span(10, 15))
+  category: Category = each(:amount, :duration, :reference)
+  expect sizes([check], [marked(category, source: span(4, 9))]) == [2]
+  expect sizes([check], [marked(category, translation: span(9, 11))]) == [2]
+  expect sizes([check], [marked(category, span(5, 9), span(15, 20))]) == [1, 1]
+}
+
 test "one long quote doesn't join two errors" {
   long = marked(:term, translation: span(0, each(6, 9)))
   checks = [found(:term, translation: span(0, 2)), found(:term, translation: span(5, 7))]
@@ -48,16 +56,17 @@ test "all that's said of a missing clause is one error" {
 
 // Few places and categories, so that findings often meet.
 type Small = Int where 0 <= it <= 3
+type CategoryIndex = Int where 0 <= it <= 5
 
 data Sketch {
-  category: Small,
+  category: CategoryIndex,
   severity: Severity,
   source: (Small, Small)?,
   translation: (Small, Small)?,
 }
 
 fn Sketch.finding(self, reviewer: Text?) -> Finding {
-  categories: [Category] = [:term, :amount, :meaning, :style]
+  categories: [Category] = [:term, :amount, :meaning, :style, :duration, :reference]
   Finding {
     category: categories[@category],
     severity: @severity,
