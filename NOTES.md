@@ -44,10 +44,12 @@ References, terms and conditions
 
 Marks
 - A mark is the same error as a check's finding if their places overlap in either text, and it has the
-  same category or `meaning`. Any mark on an absent clause is part of that error.
+  same category or `meaning`. For this, `amount`, `duration` and `reference` count as one category,
+  though a finding of the mark's very own comes first. Any mark on a missing clause is part of that
+  error.
 - Where a check has no place in the text that a mark quotes, as for an unknown word in place of a
-  term, it takes the marks of its category from one place. A check that already has a mark there
-  comes first. Quoting both texts avoids that guess.
+  term, it takes marks from one place: those of its category, and those that repeat a mark that it
+  has. A check that already has a mark there comes first. Quoting both texts avoids that guess.
 - Other marks are one error if they have the same category and all overlap, whoever made them.
 - The order of the marks doesn't change the grade, and a mark can't dismiss a check's finding.
 - A mark that can't be placed stops the run, as does an unknown field in any file.

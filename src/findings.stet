@@ -16,6 +16,8 @@ pub type Category =
 
 pub fn Category.is_about_whole_clause(self) -> Bool { self is :missing_clause | :added_clause }
 
+pub fn Category.is_about_figure(self) -> Bool { self is :amount | :duration | :reference }
+
 // A stretch of a clause's text, in bytes.
 pub data Span { start: Size, end: Size }
 

@@ -19,15 +19,18 @@ fn is_same_error(a: Finding, b: Finding) -> Bool {
   a.category == b.category and (a.category.is_about_whole_clause() or share_a_place(a, b))
 }
 
-// Whether a mark says in broader words what a check found.
+// Whether a mark says in other words what a check found.
 fn restates(check: Finding, mark: Finding) -> Bool {
-  check.category is :missing_clause or (mark.category is :meaning and share_a_place(check, mark))
+  are_figures = check.category.is_about_figure() and mark.category.is_about_figure()
+  check.category is :missing_clause
+    or ((are_figures or mark.category is :meaning) and share_a_place(check, mark))
 }
 
 // A check can't point at a word that it doesn't know, though a reviewer can. So one of its findings
-// also takes a mark of its category that nothing tells apart from it, or from its other marks.
+// also takes a mark that nothing tells apart from it, or from its other marks. The mark has to have
+// its category, or repeat one of those marks.
 fn may_be_same_error(error: [Finding], mark: Finding) -> Bool {
-  error[0].category == mark.category
+  (error[0].category == mark.category or error.any(each => is_same_error(each, mark)))
     and error.all(each => share_a_place(each, mark) or not share_a_side(each, mark))
 }
 
