@@ -93,6 +93,63 @@ test "two marks on one unknown word go with the same check" {
   expect costs("Prämie und Selbstbehalt", "taxe et retenue", [plain, exact]) == [5, 10]
 }
 
+fn review_lost_not(marks: [Mark]) -> Assessment {
+  review("Schäden sind nicht versichert.", "Les dommages sont assurés.", marks)
+}
+
+fn review_unknown_word(marks: [Mark]) -> Assessment {
+  review("Der Selbstbehalt ist fällig.", "La retenue est due.", marks)
+}
+
+test "a check with no place in the translation takes a mark of meaning there" {
+  expect summary(review_lost_not([mark(:meaning, "sont assurés", :critical)]))
+    == ["20: condition, meaning"]
+  expect summary(review_unknown_word([mark(:meaning, "retenue")])) == ["10: term, meaning"]
+  second = Mark { ..mark(:meaning, "CHF 500"), occurrence: 2 }
+  expect costs("A kostet CHF 500, B kostet CHF 200.", "A coûte CHF 500, B coûte CHF 500.", [second])
+    == [30]
+}
+
+test "of two places, the one with the dearer mark of meaning goes with the check" {
+  var marks: List<Mark> = [
+    mark(:meaning, "sont assurés", :critical),
+    mark(:meaning, "Les dommages", :minor),
+  ]
+  if each(true, false) { marks.reverse() }
+  assessment = review_lost_not(marks)
+  expect summary(assessment) == ["20: condition, meaning", "2: meaning"]
+  expect assessment.defects[0].findings[1].severity == :critical
+}
+
+test "a mark of meaning that quotes both texts is told apart, and so is one that repeats it" {
+  exact = Mark { ..mark(:meaning, "due"), source_quote: "fällig" }
+  expect summary(review_unknown_word([exact])) == ["5: term", "10: meaning"]
+  expect summary(review_unknown_word([mark(:meaning, "due", :critical), exact]))
+    == ["5: term", "20: meaning, meaning"]
+}
+
+test "a mark of the check's category settles its place before any mark of meaning" {
+  term = mark(:term, "retenue")
+  expect summary(review_unknown_word([mark(:meaning, each("La", "due")), term]))
+    == ["5: term, term", "10: meaning"]
+  expect summary(review_unknown_word([mark(:meaning, "La retenue"), term]))
+    == ["10: term, term, meaning"]
+}
+
+test "the rubric says which check is the dearest" {
+  var guide = swiss_guide()
+  policy = policy_of([("1", "kein Selbstbehalt")], [("1", "la retenue")])
+  marks = [mark(:meaning, "retenue")]
+  expect summary(judge(guide, policy, marks)[0]) == ["20: condition, meaning", "5: term"]
+  guide.rubric.weights.term = 9
+  expect summary(judge(guide, policy, marks)[0]) == ["20: condition", "45: term, meaning"]
+}
+
+test "an added clause takes the marks of meaning from one place" {
+  marks = [mark(:meaning, "un"), mark(:meaning, "ajout", :minor)]
+  expect summary(review("", "un ajout", marks)) == ["20: added_clause, meaning", "2: meaning"]
+}
+
 test "a reviewer can raise a check's severity" {
   expect costs("Ziffer 3", "ch. 4", [mark(:reference, "4", :critical)]) == [10]
 }
