@@ -72,7 +72,8 @@ spec fn is_elsewhere(a: Finding, b: Finding) -> Bool {
 
 // The mark could be about this check's error, and nothing that's been said of that rules it out.
 spec fn is_open_to(check: Finding, error: [Finding], mark: Finding) -> Bool {
-  mark.category == check.category and every each in error { not is_elsewhere(each, mark) }
+  (mark.category == check.category or mark.category is :meaning)
+    and every each in error { not is_elsewhere(each, mark) }
 }
 
 // Finds the error that a mark belongs to, by the best evidence. The checks' errors come first in

@@ -77,8 +77,8 @@ fn Sketch.finding(self, reviewer: Text?) -> Finding {
   }
 }
 
-fn points(checks: [Finding], marks: [Finding]) -> Int {
-  merge(checks, marks).sum(error => Int(Rubric {}.price("1", error).points))
+fn points(checks: [Finding], marks: [Finding], rubric: Rubric = Rubric {}) -> Int {
+  merge(checks, marks).sum(error => Int(rubric.price("1", error).points))
 }
 
 test "marks cost the same in any order, and at most their sum" (a: List<Sketch>, b: List<Sketch>) {
@@ -113,4 +113,31 @@ test "a mark that repeats another in the translation alone costs nothing" (error
   }
 
   expect points(checks, marks + repeats) == points(checks, marks)
+}
+
+test "the dearest checks and the dearest places of meaning pay once for each pair" (
+  unseen: List<(Category, Severity)>,
+  remarks: List<(Small, Severity)>,
+  rubric: Rubric,
+) {
+  var checks = List<Finding>(), marks = List<Finding>(), place_costs = [0; 4]
+  for (category, severity) in unseen {
+    if category is :missing_clause { continue }  // That takes every mark, and never has company.
+    checks.push(Finding { ..found(category, source: span(0, 1)), severity })
+  }
+
+  for (place, severity) in remarks {
+    mark = Finding { ..marked(:meaning, translation: span(place, place + 1)), severity }
+    marks.push(mark)
+    place_costs[place] = max(place_costs[place], Int(rubric.cost(mark)))
+  }
+
+  by_check = checks.map(check => Int(rubric.cost(check))).sorted().reversed()
+  by_place = place_costs.sorted().reversed()
+  var expected = 0
+  for rank in 0..max(by_check.size, by_place.size) {
+    expected += max(by_check.get(rank) else 0, by_place.get(rank) else 0)
+  }
+
+  expect points(checks, marks, rubric) == expected
 }
