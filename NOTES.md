@@ -1,7 +1,9 @@
 # Notes
 
 ## Open questions about the spec
-None.
+- **Should the dearest mark also win among marks of a check's own category?** We read "the dearest
+  finding and the dearest mark go together" as a rule for `meaning` marks. Of two `term` marks in
+  different places, the check still takes the one that ends first, and the other is a further error.
 
 ## Rules that must always hold
 1. A translation with a changed amount is never accepted, however long and clean the rest is, and
@@ -43,13 +45,11 @@ References, terms and conditions
   language of the policy.
 
 Marks
-- A mark is the same error as a check's finding if their places overlap in either text, and it has the
-  same category or `meaning`. For this, `amount`, `duration` and `reference` count as one category,
-  though a finding of the mark's very own comes first. Any mark on a missing clause is part of that
-  error.
-- Where a check has no place in the text that a mark quotes, as for an unknown word in place of a
-  term, it takes marks from one place: those of its category, and those that repeat a mark that it
-  has. A check that already has a mark there comes first. Quoting both texts avoids that guess.
+- Any mark on a missing clause is part of that error.
+- When a check guesses, as README.md describes, it also takes a mark that repeats one that it has.
+  Of equally dear checks, one that already has a mark in that place comes first.
+- A mark that repeats one that no check could take stays with that one, and isn't guessed at.
+- An added clause has no place in either text, so it takes `meaning` marks from one place.
 - Other marks are one error if they have the same category and all overlap, whoever made them.
 - The order of the marks doesn't change the grade, and a mark can't dismiss a check's finding.
 - A mark that can't be placed stops the run, as does an unknown field in any file.

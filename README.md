@@ -66,6 +66,22 @@ optionally a `note`. Unless it's about a missing or added clause, it also needs 
 translation, a `source_quote` or both. If the quoted words come more than once in the clause, add
 `occurrence` or `source_occurrence`, counting from 1.
 
+## When a mark and a check are one error
+
+A mark is the same error as a check's finding if their places overlap in either text, and it has the
+same category or `meaning`. For this, `amount`, `duration` and `reference` count as one category,
+though a finding of the mark's very own comes first.
+
+Some findings have no place in the text that a mark quotes. A check can't point at a lost "not" in the
+translation, at an unknown word, or at the wrong one of two equal amounts. Such a finding takes marks
+from one place: those of its own category, and once all other marks are placed, those of `meaning`.
+Where `meaning` marks leave a choice, the dearest finding and the dearest mark go together.
+
+**That is a guess.** It can take a separate error for the check's, and then the two cost only as much
+as the dearer. To avoid it, give both a `quote` and a `source_quote`, so that the places can be
+compared. That can't help if the finding has no place in either text, as when one of two "not"s is
+lost. There, mark the check's error too, in the check's category and with both quotes.
+
 ## The rubric
 
 An error costs its severity's `points` (`minor` 1, `major` 5, `critical` 10) times its category's
@@ -95,9 +111,11 @@ Proved, for any guide, policy and marks:
 - The points are the sum of the errors' costs, and the verdict follows from the limits and the
   blocking errors as above. An error costs exactly as much as its dearest finding. Looking up the
   weights and counting the words are only tested.
-- Merging drops no finding, and each check's finding leads an error of its own. A mark that has a
-  check's category and overlaps it never counts as a further error. Finding a mark's clause and quote,
-  and the looser ways to merge in NOTES.md, are only tested.
+- Merging drops no finding, and each check's finding leads an error of its own. A mark that overlaps
+  one, in a category as above, never counts as a further error. Nor does a mark begin one while a
+  check could still take it by a guess. No mark of an unrelated category joins a check, unless the
+  clause is missing. Finding a mark's clause and quote, which of several checks it goes with, that a
+  guess keeps to one place, and how other marks are grouped are only tested.
 - A translation that isn't accepted names at least one clause. Those include each blocking clause,
   and none without an error.
 

@@ -99,7 +99,7 @@ fn find_defects(
   var defects = List<Defect>()
   for number in source.keys() + translation.keys().filter(number => not source.has(number)) {
     checks = check_clause(rubric.checks, source, translation, number)
-    for error in merge(checks, placed.get(number) else []) {
+    for error in merge(rubric, checks, placed.get(number) else []) {
       defects.push(rubric.price(number, error))
     }
   }

@@ -1,5 +1,6 @@
 // Decides which of a clause's findings are the same error, so that it's penalized once.
 import ./findings { Category, Finding, Span }
+import ./rubric { Rubric }
 
 fn overlap(a: Span?, b: Span?) -> Bool {
   a is some(first) and b is some(second) and first.start < second.end and second.start < first.end
@@ -28,16 +29,22 @@ fn restates(check: Finding, mark: Finding) -> Bool {
 
 // A check can't point at a word that it doesn't know, though a reviewer can. So one of its findings
 // also takes a mark that nothing tells apart from it, or from its other marks. The mark has to have
-// its category, or repeat one of those marks.
+// its category or `meaning`, or repeat one of those marks.
 fn may_be_same_error(error: [Finding], mark: Finding) -> Bool {
-  (error[0].category == mark.category or error.any(each => is_same_error(each, mark)))
+  has_category = mark.category == error[0].category or mark.category is :meaning
+  (has_category or error.any(each => is_same_error(each, mark)))
     and error.all(each => share_a_place(each, mark) or not share_a_side(each, mark))
 }
 
-// Guesses which of the checks' errors a mark is about. One that's marked in that place comes first.
-fn guess_error(errors: [List<Finding>], mark: Finding) -> Int? {
+// Guesses which of the checks' errors a mark is about: the one with the dearest check, and of
+// equals, one that's already marked in that place.
+fn guess_error(rubric: Rubric, errors: [List<Finding>], mark: Finding) -> Int? {
   at = try errors.find_max_by(
-    error => (may_be_same_error(error, mark), error.any(each => share_a_place(each, mark)))
+    error => (
+      may_be_same_error(error, mark),
+      rubric.cost(error[0]),
+      error.any(each => share_a_place(each, mark)),
+    )
   )
   if may_be_same_error(errors[at], mark) { at } else { none }
 }
@@ -76,8 +83,8 @@ spec fn is_open_to(check: Finding, error: [Finding], mark: Finding) -> Bool {
     and every each in error { not is_elsewhere(each, mark) }
 }
 
-// Finds the error that a mark belongs to, by the best evidence. The checks' errors come first in
-// `errors`, each led by its check.
+// Finds the error that a mark belongs to, by the best evidence and without guessing. The checks'
+// errors come first in `errors`, each led by its check.
 fn find_error(errors: [List<Finding>], checks: [Finding], mark: Finding) -> Int? {
   require checks.size <= errors.size
   claim if result is some(at) { 0 <= at < errors.size }
@@ -87,7 +94,6 @@ fn find_error(errors: [List<Finding>], checks: [Finding], mark: Finding) -> Int?
     else checks.find_where(check => restates(check, mark))
     // Agreeing with all of them keeps one long quote from joining two errors into one.
     else errors.find_where(error => error.all(each => is_same_error(each, mark)))
-    else guess_error(errors[..checks.size], mark)
 }
 
 fn span_key(span: Span?) -> (Int, Int) {
@@ -107,8 +113,30 @@ fn in_fixed_order(marks: [Finding]) -> List<Finding> {
   )
 }
 
+spec fn is_listed(errors: [List<Finding>], mark: Finding) -> Bool {
+  any error in errors { error.has(mark) }
+}
+
+// No check's error is open to the mark.
+spec fn is_ruled_out(errors: [List<Finding>], checks: [Finding], mark: Finding) -> Bool {
+  every at, check in checks { at < errors.size and not is_open_to(check, errors[at], mark) }
+}
+
+// What holds of the errors after each mark is placed.
+spec fn is_well_merged(errors: [List<Finding>], checks: [Finding]) -> Bool {
+  errors.size >= checks.size
+    and (every error in errors { error.size > 0 })
+    and (every at, check in checks { errors[at].first() == check })
+    and (every at, check in checks {
+      every each in errors[at] {
+        check.category is :missing_clause or may_be_called(check.category, each.category)
+      }
+    })
+    and (every at in checks.size..errors.size { is_ruled_out(errors, checks, errors[at][0]) })
+}
+
 // Returns the errors in one clause, each as the findings that report it.
-pub fn merge(checks: [Finding], marks: [Finding]) -> List<List<Finding>> {
+pub fn merge(rubric: Rubric, checks: [Finding], marks: [Finding]) -> List<List<Finding>> {
   // Each check leads an error of its own, and no finding is dropped or listed twice.
   claim result.size >= checks.size
   claim every at, check in checks { result[at].first() == check }
@@ -137,8 +165,50 @@ pub fn merge(checks: [Finding], marks: [Finding]) -> List<List<Finding>> {
     }
   }
 
-  var errors: List<List<Finding>> = checks.map(check => [check])
-  for mark in in_fixed_order(marks) {
+  var errors: List<List<Finding>> = checks.map(check => [check]), waiting = List<Finding>()
+  ordered = in_fixed_order(marks)
+  for done, mark in ordered {
+    invariant is_well_merged(errors, checks)
+    invariant errors.sum(error => error.size) + waiting.size == checks.size + done
+    invariant every each in ordered[..done] { is_listed(errors, each) or waiting.has(each) }
+
+    if find_error(errors, checks, mark) is some(at) {
+      errors[at].push(mark)
+    } else if mark.category is :meaning and checks.any(check => not share_a_side(check, mark)) {
+      waiting.push(mark)
+    } else if guess_error(rubric, errors[..checks.size], mark) is some(at) {
+      errors[at].push(mark)
+    } else {
+      errors.push([mark])
+    }
+  }
+
+  // A mark of meaning could be about any check, so it's only guessed at now, and the dearest first.
+  var left_over = List<Finding>()
+  dearest_first = waiting.sorted_by(mark => -Int(rubric.cost(mark)))
+  for done, mark in dearest_first {
+    invariant errors.sum(error => error.size) + left_over.size + dearest_first.size
+      == checks.size + marks.size + done
+    invariant every each in marks { is_listed(errors, each) or dearest_first.has(each) }
+    invariant every each in dearest_first[..done] { is_listed(errors, each) or left_over.has(each) }
+    invariant is_well_merged(errors, checks)
+    invariant every each in left_over { is_ruled_out(errors, checks, each) }
+
+    if guess_error(rubric, errors[..checks.size], mark) is some(at) {
+      errors[at].push(mark)
+    } else {
+      left_over.push(mark)
+    }
+  }
+
+  // Those that no check took are grouped by place, like any other marks.
+  rest = in_fixed_order(left_over)
+  for done, mark in rest {
+    invariant errors.sum(error => error.size) + rest.size == checks.size + marks.size + done
+    invariant every each in marks { is_listed(errors, each) or rest[done..].has(each) }
+    invariant is_well_merged(errors, checks)
+    invariant every each in left_over { is_ruled_out(errors, checks, each) }
+
     if find_error(errors, checks, mark) is some(at) {
       errors[at].push(mark)
     } else {

@@ -1,5 +1,5 @@
+import random
 import ./findings { Severity }
-import ./rubric { Rubric }
 
 fn span(start: Size, end: Size) -> Span { Span { start, end } }
 
@@ -12,7 +12,7 @@ fn marked(category: Category, source: Span? = none, translation: Span? = none) -
 }
 
 fn sizes(checks: [Finding], marks: [Finding]) -> List<Int> {
-  merge(checks, marks).map(error => error.size)
+  merge(Rubric {}, checks, marks).map(error => error.size)
 }
 
 test "a mark joins a check that it overlaps in either text" {
@@ -78,7 +78,7 @@ fn Sketch.finding(self, reviewer: Text?) -> Finding {
 }
 
 fn points(checks: [Finding], marks: [Finding], rubric: Rubric = Rubric {}) -> Int {
-  merge(checks, marks).sum(error => Int(rubric.price("1", error).points))
+  merge(rubric, checks, marks).sum(error => Int(rubric.price("1", error).points))
 }
 
 test "marks cost the same in any order, and at most their sum" (a: List<Sketch>, b: List<Sketch>) {
@@ -90,9 +90,41 @@ test "marks cost the same in any order, and at most their sum" (a: List<Sketch>,
   expect sizes(checks, marks).sum() == checks.size + marks.size
 }
 
+test "by any rubric, marks give one grade in any order, and never a milder one" (
+  a: List<Sketch>,
+  b: List<Sketch>,
+  rubric: Rubric,
+  seed: u64,
+) {
+  checks = a.map(each => each.finding(none))
+  var marks = b.map(each => each.finding("Ana")), rng = random.new(seed)
+  errors = merge(rubric, checks, marks)
+  expect points(checks, marks, rubric) >= points(checks, [], rubric)
+  expect errors.any(error => rubric.price("1", error).blocks())
+    == (checks + marks).any(each => each.blocks())
+  rng.shuffle(edit marks)
+  expect merge(rubric, checks, marks) == errors
+}
+
+test "marks of meaning that no check takes are grouped by place, whatever they cost" {
+  chain = [0, 2, 4, 6].map(start => Finding {
+    ..marked(:meaning, translation: span(start, start + 3)),
+    severity: if start is 2 | 4 { :critical } else { :minor },
+  })
+
+  term = marked(:term, translation: span(20, 25))
+  expect sizes([found(:term, source: span(0, 4))], chain + [term]) == [2, 2, 2]
+}
+
+test "a check with no place at all takes one place, even from marks that quote both texts" {
+  other = marked(:meaning, span(0, 4), span(0, 4))
+  expect sizes([found(:condition)], [other]) == [2]
+  expect sizes([found(:condition)], [other, marked(:condition, span(6, 9), span(6, 9))]) == [2, 1]
+}
+
 test "a reviewer who repeats each check adds no error" (sketches: List<Sketch>) {
   checks = sketches.map(each => each.finding(none))
-  expect merge(checks, sketches.map(each => each.finding("Ana"))).size == checks.size
+  expect merge(Rubric {}, checks, sketches.map(each => each.finding("Ana"))).size == checks.size
 }
 
 // An error that a check places in the source alone, and the marks that reviewers put on it.
