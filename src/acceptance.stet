@@ -165,6 +165,7 @@ pub fn judge(guide: Guide, policy: Policy, marks: [Mark] = []) -> List<Assessmen
       policy.versions.has(done.language) and guide.reader(done.language) succeeds
     }
 
+    // The claim about what's accepted, for the translations so far. Its proof is slow without this.
     invariant every done in assessments {
       if done.grade.verdict is :accepted {
         keeps_clauses_and_amounts(
