@@ -62,6 +62,12 @@ test "amounts that neither language can read don't pass as equal" {
   expect errors("dreihundertfünfzig Franken", "septante-deux francs").starts_with("amount:")
 }
 
+test "two thousand one hundred doesn't pass for two hundred thousand" {
+  expect errors("CHF 200'000", "deux cent mille francs") == ""
+  expect errors("CHF 200'000", "deux mille cent francs")
+    == "amount: “CHF 200'000” (200000 CHF) became “deux mille cent francs” (unreadable CHF)"
+}
+
 test "references are compared by kind and target" {
   expect errors("Art. 12 Abs. 2 Bst. b, Ziffer 4.2", "art. 12, al. 2, let. b, ch. 4.2") == ""
   expect errors("Ziffer 4.1", "ch. 4.10")

@@ -71,13 +71,27 @@ fn number_word_at(vocabulary: Vocabulary, tokens: [Token], start: Int) -> Count?
   }
 }
 
+fn scale_at(vocabulary: Vocabulary, tokens: [Token], at: Int) -> Hit<Factor>? {
+  Hit { meaning: :scale(factor), end } = try vocabulary.words.find(tokens, at) else return none
+  Hit { meaning: factor, end }
+}
+
 // Reads a number in digits or in words, with any words that scale it, as in "1.5 Mio.".
 fn number_at(vocabulary: Vocabulary, tokens: [Token], start: Int) -> Count? {
   in_digits = vocabulary.notation.read(tokens, start)
   var count = try (in_digits.map(each => Count { number: each.number, end: each.end })
     else number_word_at(vocabulary, tokens, start))
-  while vocabulary.words.find(tokens, count.end) is some(Hit { meaning: :scale(factor), end }) {
-    count = Count { number: scaled(count.number, factor), end }
+  var last_factor = scale_at(vocabulary, tokens, start)?.meaning else 0
+  while scale_at(vocabulary, tokens, count.end) is some(Hit { meaning: factor, end }) {
+    // Only rising scales multiply: "cent mille" is 100,000, but "mille cent" is 1,100.
+    number = if factor > last_factor {
+      scaled(count.number, factor)
+    } else {
+      unknown_words(tokens, start, end)
+    }
+
+    count = Count { number, end }
+    last_factor = factor
   }
 
   // "dreissig (30)" is one number.

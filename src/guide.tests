@@ -1,6 +1,6 @@
 // What the example's guide reads in each of its languages.
 import ./helpers { swiss_guide }
-import ./writing { Currency, Language, Sum, shown_in_francs }
+import ./writing { Count, Currency, Language, Scale, Sum, shown_in_francs }
 
 fn values(language: Language, text: Str) -> List<Text> {
   swiss_guide().reader(language.name).read(text).figures.map(figure => figure.value.text())
@@ -27,6 +27,18 @@ test "each number word and scale in the guide has its value, before each form of
       for form in forms.after {
         figures = reader.read("{words} {form}").figures
         expect figures.map(figure => figure.value.text()) == ["{n} {unit}"]
+      }
+    }
+  }
+}
+
+test "a scale after one that's no smaller never multiplies it" (count: Count) {
+  for language in Language.all {
+    for first in Scale.all {
+      for second in Scale.all.filter(scale => scale.factor <= first.factor) {
+        number = Sum { count, scaling: :by(first) }.write(language)
+        expect values(language, "{number} {second.word(language)} {language.francs}")
+          == ["unreadable CHF"]
       }
     }
   }
