@@ -28,7 +28,8 @@ Amounts and durations
 - A number with no unit counts as an amount, and so do percentages. A currency that's named with no
   number has to be kept too.
 - A number that breaks its language's conventions, such as 1'00 or a date, equals only the same
-  characters. So does a currency after a word that the guide doesn't know, since that may be a number.
+  characters. So does a currency, "hundred" or "thousand" after a word that the guide doesn't list for
+  figures, since that may be a number, and a number whose scales don't rise, as in "deux mille cent".
 - A single space groups digits only where it looks just like thousands. A tab or line break never does.
 - Both ends of a rising range, as in "CHF 500 bis 1000", have its unit.
 - Amounts or durations in one unit have to keep their order, unless each moves along with the term or

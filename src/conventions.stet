@@ -38,7 +38,7 @@ pub data Conventions {
   numbers_before_units: Map<Text, Factor> = Map(),  // those with another sense, such as "un"
   scales: Map<Text, Factor> = Map(),  // words such as "Mio."
   fillers: List<Text> = [],  // words that may stand between a number and its unit
-  lead_ins: List<Text> = [],  // words such as "in", after which a currency needs no number
+  lead_ins: List<Text> = [],  // words such as "in", after which a currency or scale needs no number
   range_words: List<Text> = [],  // such as "bis"
   list_words: List<Text> = [],  // such as "und"
   // Words such as "Ziffer", keyed by a name that all languages share. The lettered ones may also

@@ -60,12 +60,32 @@ test "words and digits are compared by value" {
 
 test "amounts that neither language can read don't pass as equal" {
   expect errors("dreihundertfünfzig Franken", "septante-deux francs").starts_with("amount:")
+  expect errors("dreihundertfünfzig Franken", "seize francs").starts_with("amount:")
 }
 
 test "two thousand one hundred doesn't pass for two hundred thousand" {
   expect errors("CHF 200'000", "deux cent mille francs") == ""
   expect errors("CHF 200'000", "deux mille cent francs")
     == "amount: “CHF 200'000” (200000 CHF) became “deux mille cent francs” (unreadable CHF)"
+}
+
+test "unknown words before a hundred or a thousand don't pass for one" {
+  expect errors("CHF 1000", "seize mille francs")
+    == "amount: “CHF 1000” (1000 CHF) became “mille francs” (unreadable CHF)"
+  expect errors("sechzehn hundert Franken", "treize cents francs").starts_with("amount:")
+}
+
+test "a hundred or a thousand is a number by itself after a word that the guide knows" {
+  expect errors(
+    each("tausend Franken", "CHF tausend", "beträgt tausend Franken", "von tausend Franken"),
+    each("est de mille francs", "s'élève à mille francs", "montant: mille francs"),
+  ) == ""
+  expect errors("mindestens hundert Tage", "au moins cent jours") == ""
+}
+
+test "forty-one isn't taken for one" {
+  tens = each("trente", "quarante", "cinquante", "soixante", "septante", "huitante", "nonante")
+  expect errors("CHF 1", "{tens} et un francs").starts_with("amount:")
 }
 
 test "references are compared by kind and target" {

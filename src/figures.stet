@@ -50,6 +50,13 @@ fn unknown_words(tokens: [Token], start: Int, end: Int) -> Number {
   :as_written(spelling(tokens[max(start - 2, 0)..end]))
 }
 
+fn follows_unknown_word(vocabulary: Vocabulary, tokens: [Token], at: Int) -> Bool {
+  is_kind(tokens, at - 1, :word)
+    and vocabulary.words.find(tokens, at - 1) is none
+    and vocabulary.prefixes.find(tokens, at - 1) is none
+    and vocabulary.joiners.find(tokens, at - 1) is none
+}
+
 fn number_word_at(vocabulary: Vocabulary, tokens: [Token], start: Int) -> Count? {
   hit = try vocabulary.words.find(tokens, start)
   value = match hit.meaning {
@@ -57,9 +64,11 @@ fn number_word_at(vocabulary: Vocabulary, tokens: [Token], start: Int) -> Count?
     :unit(_) | :time(_) | :filler | :lead_in => return none
   }
 
-  // "mille" is a number by itself. The ends of "septante-cinq" and "eine halbe Million" aren't.
+  // "mille" is a number by itself. The ends of "septante-cinq" and "eine halbe Million" aren't, and
+  // nor is that of "seize mille", where the guide lacks "seize".
   is_fragment = (touches(tokens, start) and is_at(tokens, start - 1, "-"))
-    or (hit.meaning is :scale(_) and value > 1000)
+    or (hit.meaning is :scale(_)
+      and (value > 1000 or follows_unknown_word(vocabulary, tokens, start)))
   Count {
     number: if is_fragment {
       unknown_words(tokens, start, hit.end)
