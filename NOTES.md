@@ -31,7 +31,9 @@ Amounts and durations
   characters. So does a currency, "hundred" or "thousand" after a word that the guide doesn't list for
   figures, since that may be a number, and a number whose scales don't rise, as in "deux mille cent".
 - A single space groups digits only where it looks just like thousands. A tab or line break never does.
-- Both ends of a rising range, as in "CHF 500 bis 1000", have its unit.
+- Both ends of a rising range, as in "CHF 500 bis 1000" or "un à deux ans", have its unit. Unless a
+  unit stands between them, the low end also gets each larger scale before which the range already
+  rises. So "1 bis 2 Mio." and "1 oder 2 Mio." begin at a million, and "500 bis 2 Mio." at 500.
 - Amounts or durations in one unit have to keep their order, unless each moves along with the term or
   condition before it. Otherwise they count as swapped, which is one error for that unit.
 - A week is 7 days, a year 12 months and an hour 60 minutes. No other durations are equal.

@@ -88,6 +88,15 @@ test "forty-one isn't taken for one" {
   expect errors("CHF 1", "{tens} et un francs").starts_with("amount:")
 }
 
+test "the low end of a range can't lose its millions, or go missing" {
+  expect errors("1 bis 2 Mio. Franken", "de CHF 1 000 000 à CHF 2 000 000") == ""
+  expect errors("1 bis 2 Mio. Franken", "de CHF 1 à CHF 2 000 000")
+    == "amount: “1” (1000000 CHF) became “CHF 1” (1 CHF)"
+  expect errors("ein bis zwei Millionen Franken", "deux millions de francs")
+    == "amount: “ein” (1000000 CHF) is missing"
+  expect errors("1 bis 2 Jahre", "un à deux ans") == ""
+}
+
 test "references are compared by kind and target" {
   expect errors("Art. 12 Abs. 2 Bst. b, Ziffer 4.2", "art. 12, al. 2, let. b, ch. 4.2") == ""
   expect errors("Ziffer 4.1", "ch. 4.10")

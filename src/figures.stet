@@ -26,10 +26,11 @@ pub data Value { unit: Unit, number: Number? }
 pub data Figure { value: Value, span: Span }
 
 // A figure while it's being read. `start` and `end` count tokens.
-data Reading { value: Value, start: Int, end: Int, has_prefix: Bool = false }
+data Reading { value: Value, start: Int, end: Int, has_prefix: Bool = false, last_scale: Int = 0 }
 
 // A number without its unit. `needs_unit` marks a word such as "un", which is mostly an article.
-data Count { number: Number, end: Int, needs_unit: Bool = false }
+// `last_scale` is the factor of its last word such as "mille", or 0.
+data Count { number: Number, end: Int, needs_unit: Bool = false, last_scale: Int = 0 }
 
 fn scaled(take number: Number, factor: Factor) -> Number {
   match number {
@@ -77,6 +78,7 @@ fn number_word_at(vocabulary: Vocabulary, tokens: [Token], start: Int) -> Count?
     },
     end: hit.end,
     needs_unit: hit.meaning is :number_before_unit(_),
+    last_scale: if hit.meaning is :scale(_) { value } else { 0 },
   }
 }
 
@@ -85,22 +87,24 @@ fn scale_at(vocabulary: Vocabulary, tokens: [Token], at: Int) -> Hit<Factor>? {
   Hit { meaning: factor, end }
 }
 
+fn unscaled_number_at(vocabulary: Vocabulary, tokens: [Token], start: Int) -> Count? {
+  in_digits = vocabulary.notation.read(tokens, start)
+  in_digits.map(each => Count { number: each.number, end: each.end })
+    else number_word_at(vocabulary, tokens, start)
+}
+
 // Reads a number in digits or in words, with any words that scale it, as in "1.5 Mio.".
 fn number_at(vocabulary: Vocabulary, tokens: [Token], start: Int) -> Count? {
-  in_digits = vocabulary.notation.read(tokens, start)
-  var count = try (in_digits.map(each => Count { number: each.number, end: each.end })
-    else number_word_at(vocabulary, tokens, start))
-  var last_factor = scale_at(vocabulary, tokens, start)?.meaning else 0
+  var count = try unscaled_number_at(vocabulary, tokens, start)
   while scale_at(vocabulary, tokens, count.end) is some(Hit { meaning: factor, end }) {
     // Only rising scales multiply: "cent mille" is 100,000, but "mille cent" is 1,100.
-    number = if factor > last_factor {
+    number = if factor > count.last_scale {
       scaled(count.number, factor)
     } else {
       unknown_words(tokens, start, end)
     }
 
-    count = Count { number, end }
-    last_factor = factor
+    count = Count { number, end, last_scale: factor }
   }
 
   // "dreissig (30)" is one number.
@@ -108,7 +112,7 @@ fn number_at(vocabulary: Vocabulary, tokens: [Token], start: Int) -> Count? {
       and vocabulary.notation.read(tokens, count.end + 1) is some(again)
       and again.number == count.number
       and is_at(tokens, again.end, ")") {
-    return Count { number: again.number, end: again.end + 1 }
+    return Count { ..count, end: again.end + 1, needs_unit: false }
   }
 
   count
@@ -156,7 +160,19 @@ fn prefixed_at(vocabulary: Vocabulary, tokens: [Token], start: Int) -> Reading? 
 
   number = if is_negative { negated(count.number) } else { count.number }
   value = Value { unit: :named(prefix.meaning), number }
-  Reading { value, start, end: count.end, has_prefix: true }
+  Reading { value, start, end: count.end, has_prefix: true, last_scale: count.last_scale }
+}
+
+fn rises(low: read Number?, high: read Number?) -> Bool {
+  low is some(:exact(from)) and high is some(:exact(to)) and from.is_smaller_than(to)
+}
+
+// The "un" of "un à deux ans" has a unit too, at the other end of its range.
+fn opens_range(vocabulary: Vocabulary, tokens: [Token], low: Count) -> Bool {
+  vocabulary.joiners.find(tokens, low.end) is some(Hit { meaning: :range, end })
+    and number_at(vocabulary, tokens, end) is some(high)
+    and rises(low.number, high.number)
+    and unit_after(vocabulary, tokens, high.end) is not none
 }
 
 fn unprefixed_at(vocabulary: Vocabulary, tokens: [Token], start: Int) -> Reading? {
@@ -167,8 +183,9 @@ fn unprefixed_at(vocabulary: Vocabulary, tokens: [Token], start: Int) -> Reading
     return Reading { value, start, end: unit.end }
   }
 
-  if count.needs_unit { return none }
-  Reading { value: Value { unit: :bare, number: count.number }, start, end: count.end }
+  if count.needs_unit and not opens_range(vocabulary, tokens, count) { return none }
+  value = Value { unit: :bare, number: count.number }
+  Reading { value, start, end: count.end, last_scale: count.last_scale }
 }
 
 // A sign that the guide doesn't list still has to be kept, or $5 could become £5.
@@ -196,20 +213,34 @@ fn lone_unit_at(vocabulary: Vocabulary, tokens: [Token], start: Int) -> Reading?
   Reading { value: Value { unit: :named(prefix.meaning), number: none }, start, end: prefix.end }
 }
 
-// Gives both ends of "CHF 500 bis 1000" or "10–20 %" the unit. A range rises, which keeps the day
-// in "CHF 500 bis 31. Mai" from becoming money.
-fn share_unit(vocabulary: Vocabulary, tokens: [Token], edit low: Reading, edit high: Reading) {
-  is_range = vocabulary.joiners.find(tokens, low.end)?.end == high.start
-    and low.value.number is some(:exact(from))
-    and high.value.number is some(:exact(to))
-    and from.is_smaller_than(to)
-  if not is_range { return }
+// Gives a range's low end each larger scale of its high end before which the range already rises.
+// So "1 bis 2 Mio." begins at a million, and "500 bis 2 Mio." at 500.
+fn share_scales(vocabulary: Vocabulary, tokens: [Token], edit low: Reading, high: Reading) {
+  var count = unscaled_number_at(vocabulary, tokens, high.start) else panic("it was read before")
+  while scale_at(vocabulary, tokens, count.end) is some(Hit { meaning: factor, end }) {
+    if factor > low.last_scale and rises(low.value.number, count.number) {
+      low.value.number = low.value.number.map(number => scaled(number, factor))
+    }
 
-  if low.has_prefix and high.value.unit is :bare {
+    count = Count { number: scaled(count.number, factor), end }
+  }
+}
+
+// Gives both ends of "CHF 500 bis 1000" or "1–2 Mio. Franken" the unit and the scale. A range
+// rises, which keeps the day in "CHF 500 bis 31. Mai" from becoming money.
+fn complete_range(vocabulary: Vocabulary, tokens: [Token], edit low: Reading, edit high: Reading) {
+  is_range = vocabulary.joiners.find(tokens, low.end)?.end == high.start
+    and rises(low.value.number, high.value.number)
+  has_unit_between = high.has_prefix or not (low.has_prefix or low.value.unit is :bare)
+  if not is_range or has_unit_between { return }
+
+  if high.value.unit is :bare {
     high.value.unit = low.value.unit
-  } else if low.value.unit is :bare and not high.has_prefix {
+  } else if low.value.unit is :bare {
     low.value.unit = high.value.unit
   }
+
+  if low.value.unit == high.value.unit { share_scales(vocabulary, tokens, edit low, high) }
 }
 
 // Only exact conversions are made. A month isn't 30 days, and a deadline of one day doesn't end
@@ -260,7 +291,7 @@ pub fn find_figures(vocabulary: Vocabulary, tokens: [Token]) -> List<Figure> {
   }
 
   for next in 1..readings.size {
-    share_unit(vocabulary, tokens, edit readings[next - 1], edit readings[next])
+    complete_range(vocabulary, tokens, edit readings[next - 1], edit readings[next])
   }
 
   readings.map(each => Figure {

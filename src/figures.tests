@@ -62,6 +62,20 @@ test "both ends of a range get its unit" {
   expect figures("Stufe 1 und CHF 500") == "1 | 500 CHF"
 }
 
+test "a range's low end only gets the scales that keep it rising" {
+  expect figures(each("CHF 1 bis 2 Mio.", "1–2 Mio. Franken")) == "1000000 CHF | 2000000 CHF"
+  expect figures(each("CHF 500 bis 2 Mio.", "500 bis 2 Mio. Franken")) == "500 CHF | 2000000 CHF"
+  expect figures(each("2 bis 5 cent millions", "2 cent bis 5 cent millions"))
+    == "200000000 | 500000000"
+  expect figures(each("cent bis 101 cent", "1 cent bis 101 cent")) == "100 | 10100"
+}
+
+test "an end with a unit of its own keeps its value" {
+  expect figures(each("1 Franken bis 2 Mio. Franken", "CHF 1 bis CHF 2 Mio."))
+    == "1 CHF | 2000000 CHF"
+  expect figures("€ 1 und 2 Mio. Franken") == "1 EUR | 2000000 CHF"
+}
+
 test "a figure's span covers its unit" {
   expect find_figures(vocabulary(), tokenize("à 5 francs."))[0].span == Span { start: 3, end: 11 }
 }
@@ -75,6 +89,8 @@ test "numbers may be words" {
 
 test "an article is only a number before a unit" {
   expect figures("un cas, un %, un CHF 5") == "1 % | 5 CHF"
+  expect figures("un bis 5 %") == "1 % | 5 %"
+  expect figures("un und 5 %, un bis 5, un bis 0,5 %") == "5 % | 5 | 0.5 %"
 }
 
 test "an amount in unknown words is never taken for a known one" {

@@ -1,6 +1,6 @@
 // What the example's guide reads in each of its languages.
 import ./helpers { swiss_guide }
-import ./writing { Count, Currency, Language, Scale, Sum, shown_in_francs }
+import ./writing { Count, Currency, Language, Scale, Scaling, Sum, shown_in_francs }
 
 fn values(language: Language, text: Str) -> List<Text> {
   swiss_guide().reader(language.name).read(text).figures.map(figure => figure.value.text())
@@ -40,6 +40,40 @@ test "a scale after one that's no smaller never multiplies it" (count: Count) {
         expect values(language, "{number} {second.word(language)} {language.francs}")
           == ["unreadable CHF"]
       }
+    }
+  }
+}
+
+fn is_less(a: Count, b: Count) -> Bool {
+  Sum { count: a, scaling: :unscaled }.cents() < Sum { count: b, scaling: :unscaled }.cents()
+}
+
+test "both ends of a rising range have its currency and its scale, however often they're written" (
+  a: Count,
+  b: Count,
+  scaling: Scaling,
+  currency: Currency,
+) {
+  if not is_less(a, b) and not is_less(b, a) { return }
+  low = Sum { count: if is_less(a, b) { a } else { b }, scaling }
+  high = Sum { count: if is_less(a, b) { b } else { a }, scaling }
+  short = Sum { ..low, scaling: :unscaled }
+  for language in Language.all {
+    var ranges: List<Text> = [
+      "{low.in_francs(language, currency)} {language.to} {high.in_francs(language, currency)}",
+    ]
+
+    for start in [low, short] {
+      ranges.push("{start.write(language)} {language.to} {high.in_francs(language, :name)}")
+      if start.count is not :word(_) and high.count is not :word(_) {
+        ranges.push("CHF {start.write(language)} {language.to} {high.write(language)}")
+        ranges.push("CHF {start.write(language)} – {high.write(language)}")
+      }
+    }
+
+    for range in ranges {
+      expect (range, values(language, range))
+        == (range, [shown_in_francs(low.cents()), shown_in_francs(high.cents())])
     }
   }
 }

@@ -1,11 +1,11 @@
 // Writes amounts in the four languages, for generated tests. It takes nothing from the guide or the
 // readers, so it says what a text means without sharing their mistakes.
 
-pub table Language | francs: Str | of: Str | scale_words: Str {
-  de               | "Franken"   | ""      | "hundert tausend Millionen Milliarden"
-  fr               | "francs"    | "de "   | "cent mille millions milliards"
-  it               | "franchi"   | "di "   | "cento mila milioni miliardi"
-  rm               | "francs"    | "da "   | "tschient milli milliuns milliardas"
+pub table Language | francs: Str | of: Str | to: Str | scale_words: Str {
+  de               | "Franken"   | ""      | "bis"   | "hundert tausend Millionen Milliarden"
+  fr               | "francs"    | "de "   | "à"     | "cent mille millions milliards"
+  it               | "franchi"   | "di "   | "a"     | "cento mila milioni miliardi"
+  rm               | "francs"    | "da "   | "fin"   | "tschient milli milliuns milliardas"
 }
 
 table one_to_twelve(language: Language) -> Str {
