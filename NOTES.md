@@ -35,7 +35,8 @@ Amounts and durations
   unit stands between them, the low end also gets each larger scale before which the range already
   rises. So "1 bis 2 Mio." and "1 oder 2 Mio." begin at a million, and "500 bis 2 Mio." at 500.
 - Amounts or durations in one unit have to keep their order, unless each moves along with the term or
-  condition before it. Otherwise they count as swapped, which is one error for that unit.
+  condition before it. Otherwise they count as swapped, which is one error for that unit. So do
+  those whose terms have traded places, or whose conditions have where terms don't name them all.
 - A week is 7 days, a year 12 months and an hour 60 minutes. No other durations are equal.
 
 References, terms and conditions

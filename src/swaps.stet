@@ -7,29 +7,43 @@ import ./phrases { Mention }
 // A figure of the source, and the one that stands in its place in the translation.
 data Counterparts { expected: Figure, actual: Figure }
 
-// Names each figure by the last mention between it and the figure before. Returns none unless that
-// gives each a name of its own.
-fn by_label(figures: [Figure], mentions: [Mention<Text>]) -> Map<Text, Figure>? {
-  var labeled = Map<Text, Figure>(), previous_end = 0
+// Names each figure by the last mention between it and the figure before. It leaves out those that
+// this gives no name of their own.
+fn by_label(figures: [Figure], mentions: [Mention<Text>]) -> Map<Text, Figure> {
+  var labeled = Map<Text, Figure>(), shared = Set<Text>(), previous_end = 0
   for figure in figures {
     earlier = mentions[..mentions.partition_point(each => each.span.end <= figure.span.start)]
-    label = try earlier.last()
-    if label.span.start < previous_end or labeled.has(label.meaning) { return none }
-    labeled[label.meaning] = figure
+    if earlier.last() is some(label) and label.span.start >= previous_end {
+      if labeled.has(label.meaning) { shared.add(label.meaning) }
+      labeled[label.meaning] = figure
+    }
+
     previous_end = figure.span.end
   }
 
+  labeled.retain((label, _) => not shared.has(label))
   labeled
 }
 
-fn pair_by_label(expected: Map<Text, Figure>?, actual: Map<Text, Figure>?) -> List<Counterparts>? {
-  candidates = try actual
-  var pairs = List<Counterparts>()
-  for label, figure in try expected {
-    pairs.push(Counterparts { expected: figure, actual: try candidates.get(label) })
-  }
+fn Counterparts.differ(self) -> Bool { @expected.value != @actual.value }
 
-  pairs
+// Returns the figures that their labels show to be displaced, or none if the labels don't settle
+// it. They do if all `count` figures have one, or if some have traded their figures among
+// themselves. Labels that only seem to have shifted may be ones that follow their figures.
+fn displaced_by_label(
+  expected: Map<Text, Figure>,
+  actual: Map<Text, Figure>,
+  count: Size,
+) -> List<Counterparts>? {
+  pairs = expected.filter_map((label, figure) => Counterparts {
+    expected: figure,
+    actual: try actual.get(label),
+  })
+
+  moved = pairs.filter(pair => pair.differ())
+  lost = Set.of(moved.map(pair => pair.expected.value))
+  gained = Set.of(moved.map(pair => pair.actual.value))
+  if pairs.size == count or (not moved.is_empty() and lost == gained) { moved } else { none }
 }
 
 fn term_labels(passage: Passage) -> List<Mention<Text>> {
@@ -47,20 +61,19 @@ fn displaced(
 ) -> List<Counterparts> {
   require expected.size == actual.size
 
-  pairs = pair_by_label(
+  displaced_by_label(
     by_label(expected, term_labels(source)),
     by_label(actual, term_labels(translation)),
+    expected.size,
   )
-    else pair_by_label(
+    else displaced_by_label(
       by_label(expected, source.conditions),
       by_label(actual, translation.conditions),
+      expected.size,
     )
-    else List.filled_by(expected.size, at => Counterparts {
-      expected: expected[at],
-      actual: actual[at],
-    })
-
-  pairs.filter(pair => pair.expected.value != pair.actual.value)
+    else List
+      .filled_by(expected.size, at => Counterparts { expected: expected[at], actual: actual[at] })
+      .filter(pair => pair.differ())
 }
 
 fn group_by_unit(figures: [Figure]) -> Map<Unit, List<Figure>> {

@@ -1,4 +1,8 @@
-import ./helpers { errors }
+import random
+import ./acceptance { judge }
+import ./helpers { categories, errors, swiss_guide }
+import ./policy { Policy }
+import ./writing { Language }
 
 const german = "Selbstbehalt CHF 200, Versicherungssumme CHF 5000"
 
@@ -25,4 +29,87 @@ test "with nothing to name them, figures in one unit have to keep their order" {
 test "references, and currencies with no number, may move" {
   expect errors("Ziffer 3 vor Ziffer 4", "ch. 4 après ch. 3") == ""
   expect errors("in Franken, CHF 5", "CHF 5, en francs") == ""
+}
+
+test "another amount in the clause doesn't hide a swap" {
+  expect errors("{german}, dazu CHF 7", "somme d'assurance CHF 200, franchise CHF 5000, et CHF 7")
+    == "amount: “CHF 5000” stands in the place of “CHF 200”"
+}
+
+test "terms that come after their amounts aren't taken for a swap" {
+  expect errors(
+    "Prämie CHF 1, Selbstbehalt CHF 2, Versicherungssumme CHF 3",
+    "CHF 1 de prime, CHF 2 de franchise, CHF 3 de somme d'assurance",
+  ) == ""
+}
+
+// Few values and labels, so that a shuffle often changes nothing.
+type Small = Int where 1 <= it <= 3
+type Items = List<(Small, Bool)> where it.size <= 5
+
+// `label` counts the guide's terms or conditions.
+data Item { value: Int, label: Int? }
+
+fn write(items: [Item], language: Language, by_terms: Bool, in_days: Bool) -> Text {
+  guide = swiss_guide()
+  labels = if by_terms {
+    guide.terms.values().map(term => term.forms)
+  } else {
+    guide.conditions.values()
+  }
+
+  unit: Text = if in_days {
+    guide.languages[language.name].durations.day[0]
+  } else {
+    language.francs
+  }
+
+  parts = items.map(item => {
+    label: Text = if item.label is some(at) { labels[at][language.name][0] } else { "xy" }
+    "{label} {item.value} {unit}"
+  })
+
+  "Xy: {parts.join("; ")}"
+}
+
+test "figures are swapped just if a label's figure changed, or one moved with some unlabeled" (
+  sketches: Items,
+  from: Language,
+  to: Language,
+  by_terms: Bool,
+  in_days: Bool,
+  seed: u64,
+) {
+  if from == to { return }
+  original = List.filled_by(sketches.size, at => Item {
+    value: sketches[at].0,
+    label: if sketches[at].1 { some(at) } else { none },
+  })
+
+  // The translator may mix up the labels, and may then reorder the figures with their labels.
+  var translated = copy original, rng = random.new(seed)
+  var labels = original.filter_map(item => item.label)
+  if rng.below(2) == 0 { rng.shuffle(edit labels) }
+  for edit item in translated {
+    if item.label is not none { item.label = labels.remove(0) }
+  }
+
+  if rng.below(2) == 0 { rng.shuffle(edit translated) }
+
+  has_changed = translated.any(item => item.label is some(at) and item.value != original[at].value)
+  has_moved = translated.map(item => item.value) != original.map(item => item.value)
+  is_swapped = has_changed or (has_moved and original.any(item => item.label is none))
+
+  policy = Policy {
+    source: from.name,
+    versions: Map.of_pairs([
+      (Text(from.name), Map.of_pairs([("1", write(original, from, by_terms, in_days))])),
+      (Text(to.name), Map.of_pairs([("1", write(translated, to, by_terms, in_days))])),
+    ]),
+  }
+
+  assessment = judge(swiss_guide(), policy)[0]
+  expect categories(assessment)
+    == if not is_swapped { [] } else if in_days { [:duration] } else { [:amount] }
+  expect (assessment.grade.verdict is :accepted) == not is_swapped
 }
