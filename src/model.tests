@@ -1,0 +1,162 @@
+// Judges whole policies in four languages, with slips and marks, and compares with a plain model.
+import ./acceptance { judge }
+import ./findings { Category, Severity }
+import ./guide { Guide }
+import ./helpers { swiss_guide }
+import ./marks { Mark }
+import ./policy { Policy, Version }
+import ./rubric { Grade, Rubric, Verdict }
+import ./writing { Currency, Language, Sum }
+
+table Words | deductible: Str     | at_most: Str  | days: Str | clause: Str {
+  de        | "Selbstbehalt"      | "höchstens"   | "Tage"    | "Ziffer"
+  fr        | "franchise"         | "au plus"     | "jours"   | "ch."
+  it        | "franchigia"        | "al massimo"  | "giorni"  | "cifra"
+  rm        | "resalva persunala" | "maximalmain" | "dis"     | "cifra"
+}
+
+// What a translator does to a clause. Another sum may well have the same value.
+type Slip = faithful | sum(Sum) | deadline | reference | condition | term | omission
+type Remark = silent | named(Severity) | meaning(Severity)
+
+// A clause in one language. `remark` is a reviewer's on the slip, and `style` on something else.
+data Rendering { currency: Currency, slip: Slip, remark: Remark, style: Severity? }
+data Article { sum: Sum, renderings: [Rendering; 4] }
+type Articles = List<Article> where it.size <= 3
+
+// Returns the clause, and the words in it that a reviewer would quote for the slip.
+fn Article.write(self, language: Language, slip: Slip) -> (Text, Text) {
+  words = Words.all[Int(language)]
+  sum = if slip is :sum(other) { other } else { @sum }
+  amount = sum.in_francs(language, @renderings[Int(language)].currency)
+  term = if slip is :term { "retenue" } else { words.deductible }
+  limit = if slip is :condition { "xx" } else { words.at_most }
+  days = "{if slip is :deadline { 30 } else { 14 }} {words.days}"
+  reference = "{words.clause} {if slip is :reference { "4.10" } else { "4.1" }}"
+  quote: Text = match slip {
+    :sum(_) => amount
+    :deadline => days
+    :reference => reference
+    :condition => limit
+    :term | :faithful | :omission => term
+  }
+
+  ("Xy {term}: {limit} {amount}; {days}, {reference}.", quote)
+}
+
+// What a check should find, and the weight of that category.
+fn Article.error(self, slip: Slip, rubric: Rubric) -> (Category, Severity, Int)? {
+  weights = rubric.weights
+  match slip {
+    :sum(other) if other.cents() != @sum.cents() => (:amount, :critical, weights.amount)
+    :sum(_) | :faithful => none
+    :deadline => (:duration, rubric.checks.duration, weights.duration)
+    :reference => (:reference, rubric.checks.reference, weights.reference)
+    :condition => (:condition, rubric.checks.condition, weights.condition)
+    :term => (:term, rubric.checks.term, weights.term)
+    :omission => (:missing_clause, :critical, weights.missing_clause)
+  }
+}
+
+fn model_cost(rubric: Rubric, severity: Severity, weight: Int) -> Int {
+  Int([rubric.points.minor, rubric.points.major, rubric.points.critical][Int(severity)]) * weight
+}
+
+// One clause's marks, and what it should cost.
+data Outcome { marks: List<Mark> = [], points: Int = 0, blocks: Bool = false }
+
+fn Article.outcome(self, number: Str, language: Language, rubric: Rubric) -> Outcome {
+  rendering = @renderings[Int(language)]
+  is_missing = rendering.slip is :omission
+  style = Mark {
+    reviewer: "Ana",
+    language: language.name,
+    clause: number,
+    category: :style,
+    severity: :minor,
+    quote: "Xy",
+  }
+
+  var outcome = Outcome {}
+  if @error(rendering.slip, rubric) is some((category, severity, weight)) {
+    outcome.points = model_cost(rubric, severity, weight)
+    outcome.blocks = severity is :critical
+    if rendering.remark is :named(level) | :meaning(level) {
+      is_named = rendering.remark is :named(_)
+      outcome.marks.push(Mark {
+        ..style,
+        category: if is_named { category } else { :meaning },
+        severity: level,
+        quote: if is_missing { none } else { @write(language, rendering.slip).1 },
+        source_quote: if is_missing { "Xy" } else { none },
+      })
+
+      cost = model_cost(rubric, level, if is_named { weight } else { rubric.weights.meaning })
+      outcome.points = max(outcome.points, cost)
+      outcome.blocks = outcome.blocks or level is :critical
+    }
+  }
+
+  if rendering.style is some(severity) and not is_missing {
+    outcome.marks.push(Mark { ..style, severity })
+    outcome.points += model_cost(rubric, severity, rubric.weights.style)
+    outcome.blocks = outcome.blocks or severity is :critical
+  }
+
+  outcome
+}
+
+fn model_grade(outcomes: Map<Text, Outcome>, rubric: Rubric, words: Int) -> Grade {
+  points = outcomes.values().sum(outcome => outcome.points)
+  is_over = points * 1000 > Int(rubric.accept_up_to) * words
+  verdict: Verdict = if points * 1000 > Int(rubric.reject_above) * words {
+    :rejected
+  } else if is_over or outcomes.any((_, outcome) => outcome.blocks) {
+    :returned
+  } else {
+    :accepted
+  }
+
+  responsible_clauses = outcomes.keys().filter(number => {
+    outcomes[number].blocks or (is_over and outcomes[number].points > 0)
+  })
+
+  Grade { verdict, points, responsible_clauses }
+}
+
+test "from any language, the other three are graded as a plain model says" (
+  source: Language,
+  first: Article,
+  others: Articles,
+  rubric: Rubric,
+  padding: u8,
+) {
+  var policy = Policy { source: source.name, versions: Map() }, marks = List<Mark>()
+  var outcomes = Map<Language, Map<Text, Outcome>>()
+  for language in Language.all {
+    var version: Version = Map.of_pairs([("0", "x ".repeat(Int(padding) + Int(language) + 1))])
+    for at, article in [first] + others {
+      number = "{at + 1}"
+      slip: Slip = if language == source {
+        :faithful
+      } else {
+        article.renderings[Int(language)].slip
+      }
+
+      if slip is not :omission { version[number] = article.write(language, slip).0 }
+      if language == source { continue }
+      outcome = article.outcome(number, language, rubric)
+      marks.extend(outcome.marks)
+      outcomes.get_or_insert(language, Map())[number] = outcome
+    }
+
+    policy.versions[language.name] = version
+  }
+
+  words = policy.versions[source.name].values().join(" ").replace("\u{202f}", " ").words().count()
+  assessments = judge(Guide { ..swiss_guide(), rubric }, policy, marks)
+  expect assessments.map(each => each.language) == outcomes.keys().map(each => Text(each.name))
+  expect assessments.all(each => each.source_words == words)
+  expect assessments.map(each => each.grade)
+    == outcomes.values().map(own => model_grade(own, rubric, words))
+}
