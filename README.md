@@ -114,8 +114,9 @@ Proved, for any guide, policy and marks:
 - Merging drops no finding, and each check's finding leads an error of its own. A mark that overlaps
   one, in a category as above, never counts as a further error. Nor does a mark begin one while a
   check could still take it by a guess. No mark of an unrelated category joins a check, unless the
-  clause is missing. Finding a mark's clause and quote, which of several checks it goes with, that a
-  guess keeps to one place, and how other marks are grouped are only tested.
+  clause is missing. A guess keeps to one place, and marks that no check takes are only one error if
+  they have one category and all overlap. Finding a mark's clause and quote, which of several checks
+  it goes with, and that such other marks are in fact grouped are only tested.
 - A translation that isn't accepted names at least one clause. Those include each blocking clause,
   and none without an error.
 

@@ -19,7 +19,7 @@ pub fn Category.is_about_whole_clause(self) -> Bool { self is :missing_clause | 
 pub fn Category.is_about_figure(self) -> Bool { self is :amount | :duration | :reference }
 
 // A stretch of a clause's text, in bytes.
-pub data Span { start: Size, end: Size }
+pub data Span { start: Size, end: Size } where start < end
 
 pub data Finding {
   category: Category,

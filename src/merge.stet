@@ -39,6 +39,10 @@ fn may_be_same_error(error: [Finding], mark: Finding) -> Bool {
 // Guesses which of the checks' errors a mark is about: the one with the dearest check, and of
 // equals, one that's already marked in that place.
 fn guess_error(rubric: Rubric, errors: [List<Finding>], mark: Finding) -> Int? {
+  claim if result is some(at) {
+    0 <= at < errors.size and every each in errors[at] { not is_elsewhere(each, mark) }
+  }
+
   at = try errors.find_max_by(
     error => (
       may_be_same_error(error, mark),
@@ -83,12 +87,55 @@ spec fn is_open_to(check: Finding, error: [Finding], mark: Finding) -> Bool {
     and every each in error { not is_elsewhere(each, mark) }
 }
 
+// Only a guess could have put this finding with the check.
+spec fn is_guessed(check: Finding, finding: Finding) -> Bool {
+  check.category is not :missing_clause
+    and not is_repeat(check, finding)
+    and not (check.category is :added_clause and finding.category is :added_clause)
+}
+
+// No check can take this mark without guessing.
+spec fn needs_a_guess(checks: [Finding], mark: Finding) -> Bool {
+  every check in checks { is_guessed(check, mark) }
+}
+
+// No mark that a check took by a guess is somewhere else than another of its findings.
+spec fn keeps_to_one_place(check: Finding, error: [Finding]) -> Bool {
+  every at in 1..error.size {
+    if is_guessed(check, error[at]) {
+      every other in error { not is_elsewhere(other, error[at]) }
+    }
+  }
+}
+
+// Any two of these marks have one category and a byte in common, or are about the whole clause.
+spec fn all_agree(error: [Finding]) -> Bool {
+  every later in 0..error.size {
+    every earlier in 0..later { agree(error[earlier], error[later]) }
+  }
+}
+
+spec fn agree(a: Finding, b: Finding) -> Bool {
+  a.category == b.category
+    and (a.category is :missing_clause | :added_clause
+      or meet(a.source, b.source)
+      or meet(a.translation, b.translation))
+}
+
 // Finds the error that a mark belongs to, by the best evidence and without guessing. The checks'
 // errors come first in `errors`, each led by its check.
 fn find_error(errors: [List<Finding>], checks: [Finding], mark: Finding) -> Int? {
   require checks.size <= errors.size
   claim if result is some(at) { 0 <= at < errors.size }
   claim if checks.any(check => is_repeat(check, mark)) { result is some(at) and at < checks.size }
+  claim if result is none { needs_a_guess(checks, mark) }
+  claim if result is some(at) {
+    if at >= checks.size {
+      every each in errors[at] { agree(each, mark) }
+    } else {
+      errors[at].first() != checks[at] or not is_guessed(checks[at], mark)
+    }
+  }
 
   checks.find_where(check => is_same_error(check, mark))
     else checks.find_where(check => restates(check, mark))
@@ -103,6 +150,12 @@ fn span_key(span: Span?) -> (Int, Int) {
 // The order in which marks arrive mustn't change the grade. Those that quote both texts say the
 // most, so they're placed first.
 fn in_fixed_order(marks: [Finding]) -> List<Finding> {
+  claim every later in 0..result.size {
+    every earlier in 0..later {
+      has_both_places(result[earlier]) or not has_both_places(result[later])
+    }
+  }
+
   marks.sorted_by(
     mark => (
       mark.source is none or mark.translation is none,
@@ -135,6 +188,28 @@ spec fn is_well_merged(errors: [List<Finding>], checks: [Finding]) -> Bool {
     and (every at in checks.size..errors.size { is_ruled_out(errors, checks, errors[at][0]) })
 }
 
+// The claims about separate errors, for the marks so far.
+spec fn is_kept_apart(errors: [List<Finding>], checks: [Finding]) -> Bool {
+  opaque
+  errors.size >= checks.size
+    and (every at, check in checks { keeps_to_one_place(check, errors[at]) })
+    and (every at in checks.size..errors.size { all_agree(errors[at]) })
+}
+
+spec fn has_both_places(mark: Finding) -> Bool {
+  mark.source is not none and mark.translation is not none
+}
+
+// No guess so far is somewhere else than this mark, if the mark can join its check without one.
+spec fn has_room_for(errors: [List<Finding>], checks: [Finding], mark: Finding) -> Bool {
+  opaque
+  errors.size >= checks.size and every at, check in checks {
+    is_guessed(check, mark) or every i in 1..errors[at].size {
+      if is_guessed(check, errors[at][i]) { not is_elsewhere(mark, errors[at][i]) }
+    }
+  }
+}
+
 // Returns the errors in one clause, each as the findings that report it.
 pub fn merge(rubric: Rubric, checks: [Finding], marks: [Finding]) -> List<List<Finding>> {
   // Each check leads an error of its own, and no finding is dropped or listed twice.
@@ -165,12 +240,19 @@ pub fn merge(rubric: Rubric, checks: [Finding], marks: [Finding]) -> List<List<F
     }
   }
 
+  // Separate errors stay separate: a guess keeps to one place, and so do marks that no check took.
+  claim every at, check in checks { keeps_to_one_place(check, result[at]) }
+  claim every at in checks.size..result.size { all_agree(result[at]) }
+
   var errors: List<List<Finding>> = checks.map(check => [check]), waiting = List<Finding>()
   ordered = in_fixed_order(marks)
   for done, mark in ordered {
     invariant is_well_merged(errors, checks)
     invariant errors.sum(error => error.size) + waiting.size == checks.size + done
     invariant every each in ordered[..done] { is_listed(errors, each) or waiting.has(each) }
+    invariant is_kept_apart(errors, checks)
+    invariant every i in done..ordered.size { has_room_for(errors, checks, ordered[i]) }
+    invariant every each in waiting { needs_a_guess(checks, each) }
 
     if find_error(errors, checks, mark) is some(at) {
       errors[at].push(mark)
@@ -193,6 +275,8 @@ pub fn merge(rubric: Rubric, checks: [Finding], marks: [Finding]) -> List<List<F
     invariant every each in dearest_first[..done] { is_listed(errors, each) or left_over.has(each) }
     invariant is_well_merged(errors, checks)
     invariant every each in left_over { is_ruled_out(errors, checks, each) }
+    invariant every each in left_over { needs_a_guess(checks, each) }
+    invariant is_kept_apart(errors, checks)
 
     if guess_error(rubric, errors[..checks.size], mark) is some(at) {
       errors[at].push(mark)
@@ -208,6 +292,8 @@ pub fn merge(rubric: Rubric, checks: [Finding], marks: [Finding]) -> List<List<F
     invariant every each in marks { is_listed(errors, each) or rest[done..].has(each) }
     invariant is_well_merged(errors, checks)
     invariant every each in left_over { is_ruled_out(errors, checks, each) }
+    invariant every each in left_over { needs_a_guess(checks, each) }
+    invariant is_kept_apart(errors, checks)
 
     if find_error(errors, checks, mark) is some(at) {
       errors[at].push(mark)

@@ -40,8 +40,9 @@ pub fn tokenize(text: Str) -> List<Token> {
 
     kind = kind_of(c)
     continues = gap is :touching and kind is not :symbol and tokens.last()?.kind == kind
+    end = start + c.utf8_size()
     if not continues {
-      tokens.push(Token { kind, text: "", gap, span: Span { start, end: start } })
+      tokens.push(Token { kind, text: "", gap, span: Span { start, end } })
     }
 
     edit token = tokens[tokens.size - 1]
@@ -51,7 +52,7 @@ pub fn tokenize(text: Str) -> List<Token> {
       token.text.push_char(plain(c))
     }
 
-    token.span.end = start + c.utf8_size()
+    token.span.end = end
     gap = :touching
   }
 
