@@ -1,6 +1,10 @@
 // Decides which of a clause's findings are the same error, so that it's penalized once.
 import ./findings { Category, Finding, Span }
 import ./rubric { Rubric }
+import ./same_error {
+  agree, all_agree, is_elsewhere, is_guessed, is_open_to, is_repeat, keeps_to_one_place,
+  may_be_called,
+}
 
 fn overlap(a: Span?, b: Span?) -> Bool {
   a is some(first) and b is some(second) and first.start < second.end and second.start < first.end
@@ -53,73 +57,9 @@ fn guess_error(rubric: Rubric, errors: [List<Finding>], mark: Finding) -> Int? {
   if may_be_same_error(errors[at], mark) { at } else { none }
 }
 
-// One error found twice: a byte in common, and a category that a reviewer may give that error.
-spec fn is_repeat(check: Finding, mark: Finding) -> Bool {
-  may_be_called(check.category, mark.category)
-    and (meet(check.source, mark.source) or meet(check.translation, mark.translation))
-}
-
-spec fn may_be_called(found: Category, marked: Category) -> Bool {
-  match marked {
-    :meaning => true
-    :amount | :duration | :reference => found is :amount | :duration | :reference
-    else => found == marked
-  }
-}
-
-spec fn meet(a: Span?, b: Span?) -> Bool {
-  a is some(first)
-    and b is some(second)
-    and max(first.start, second.start) < min(first.end, second.end)
-}
-
-// Both have a place in the same text, and they meet in neither.
-spec fn is_elsewhere(a: Finding, b: Finding) -> Bool {
-  ((a.source is not none and b.source is not none)
-      or (a.translation is not none and b.translation is not none))
-    and not meet(a.source, b.source)
-    and not meet(a.translation, b.translation)
-}
-
-// The mark could be about this check's error, and nothing that's been said of that rules it out.
-spec fn is_open_to(check: Finding, error: [Finding], mark: Finding) -> Bool {
-  (mark.category == check.category or mark.category is :meaning)
-    and every each in error { not is_elsewhere(each, mark) }
-}
-
-// Only a guess could have put this finding with the check.
-spec fn is_guessed(check: Finding, finding: Finding) -> Bool {
-  check.category is not :missing_clause
-    and not is_repeat(check, finding)
-    and not (check.category is :added_clause and finding.category is :added_clause)
-}
-
 // No check can take this mark without guessing.
 spec fn needs_a_guess(checks: [Finding], mark: Finding) -> Bool {
   every check in checks { is_guessed(check, mark) }
-}
-
-// No mark that a check took by a guess is somewhere else than another of its findings.
-spec fn keeps_to_one_place(check: Finding, error: [Finding]) -> Bool {
-  every at in 1..error.size {
-    if is_guessed(check, error[at]) {
-      every other in error { not is_elsewhere(other, error[at]) }
-    }
-  }
-}
-
-// Any two of these marks have one category and a byte in common, or are about the whole clause.
-spec fn all_agree(error: [Finding]) -> Bool {
-  every later in 0..error.size {
-    every earlier in 0..later { agree(error[earlier], error[later]) }
-  }
-}
-
-spec fn agree(a: Finding, b: Finding) -> Bool {
-  a.category == b.category
-    and (a.category is :missing_clause | :added_clause
-      or meet(a.source, b.source)
-      or meet(a.translation, b.translation))
 }
 
 // Finds the error that a mark belongs to, by the best evidence and without guessing. The checks'
