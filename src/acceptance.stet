@@ -95,6 +95,10 @@ fn find_defects(
     }
   }
 
+  claim if succeeds {
+    every defect in result { rubric.has_priced(defect) }
+  }
+
   placed = place_marks(marks, source, translation)
   var defects = List<Defect>()
   for number in source.keys() + translation.keys().filter(number => not source.has(number)) {
@@ -125,10 +129,25 @@ spec fn keeps_clauses_and_amounts(
 
 // Returns an assessment for each version but the source, in the policy's order.
 pub fn judge(guide: Guide, policy: Policy, marks: [Mark] = []) -> List<Assessment> {
-  // No translation is skipped.
+  // No translation is skipped, and nothing else is judged.
   claim if succeeds {
     every language, _ in policy.versions {
       language == policy.source or result.any(assessment => assessment.language == language)
+    }
+  }
+
+  claim if succeeds {
+    result.map(assessment => assessment.language)
+      == policy.versions.keys().filter(language => language != policy.source)
+  }
+
+  // Each grade is that of the assessment's own errors, by the guide's rubric and the source's
+  // length.
+  claim if succeeds {
+    every assessment in result {
+      assessment.source_words == word_count(policy.versions[policy.source])
+        and assessment.grade == guide.rubric.grade(assessment.defects, assessment.source_words)
+        and every defect in assessment.defects { guide.rubric.has_priced(defect) }
     }
   }
 

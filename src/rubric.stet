@@ -67,12 +67,17 @@ pub fn Rubric.cost(self, finding: Finding) -> u32 {
   u32(@points.of(finding.severity)) * u32(@weights.of(finding.category))
 }
 
+// The error costs exactly as much as its dearest finding.
+pub spec fn Rubric.has_priced(self, defect: Defect) -> Bool {
+  (every finding in defect.findings { @cost(finding) <= defect.points })
+    and (any finding in defect.findings { @cost(finding) == defect.points })
+}
+
 // Prices one error. It costs as much as its dearest finding, however many others there are.
 pub fn Rubric.price(self, clause: Str, take findings: List<Finding>) -> Defect {
   require findings.size > 0
   claim result.clause == clause and result.findings == old findings
-  claim every finding in result.findings { @cost(finding) <= result.points }
-  claim any finding in result.findings { @cost(finding) == result.points }
+  claim @has_priced(result)
 
   dearest = findings.max_by(finding => @cost(finding)) else panic("there's a finding")
   points = @cost(dearest)
@@ -112,6 +117,20 @@ pub fn Rubric.grade(self, defects: [Defect], words: Size) -> Grade {
   claim every clause in result.responsible_clauses { defects.any(each => each.clause == clause) }
   claim every defect in defects {
     if defect.blocks() { result.responsible_clauses.has(defect.clause) }
+  }
+
+  // Over a limit it also names each clause that cost points. It names no others.
+  claim every defect in defects {
+    if result.points * 1000 > @accept_up_to * words and defect.points > 0 {
+      result.responsible_clauses.has(defect.clause)
+    }
+  }
+
+  claim every clause in result.responsible_clauses {
+    defects.any(
+      each => each.clause == clause
+        and (each.blocks() or (result.points * 1000 > @accept_up_to * words and each.points > 0))
+    )
   }
 
   points = defects.sum(defect => Int(defect.points))
