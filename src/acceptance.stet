@@ -1,8 +1,12 @@
 // The library's entry point: `judge` grades each translation of a policy.
 import json { Json }
+import ./accounting {
+  accounts_for, accounts_for_all, are_reports, has_mark, in_clause, keeps_block, keeps_mark,
+  marks_on,
+}
 import ./conditions { check_conditions }
 import ./figure_check { check_figures, has_same_amounts }
-import ./findings { Category, Finding }
+import ./findings { ByClause, Category, Finding }
 import ./glossary { check_terms }
 import ./guide { Guide, Passage, Reader }
 import ./marks { Mark }
@@ -18,17 +22,31 @@ pub Assessment is Json
 // A version's clauses by their numbers, without the blank ones.
 type Passages = Map<Text, Passage>
 
-fn read_version(reader: Reader, version: Version) -> Passages {
-  claim every number, text in version {
-    if has_wording(text) { result.has(number) }
-  }
+// These are the version's clauses that have wording, as the reader reads them.
+spec fn is_read(passages: Passages, reader: Reader, version: Version) -> Bool {
+  (every number, text in version {
+    if has_wording(text) { passages.has(number) }
+  })
+    and every number, passage in passages {
+      version.get(number) is some(text) and has_wording(text) and passage == reader.read(text)
+    }
+}
 
-  claim every number, passage in result {
-    version.get(number) is some(text) and has_wording(text) and passage == reader.read(text)
-  }
+fn read_version(reader: Reader, version: Version) -> Passages {
+  claim is_read(result, reader, version)
 
   var passages = Passages()
   for number, text in version {
+    invariant every done, wording in version {
+      _rest.has(done) or not has_wording(wording) or passages.has(done)
+    }
+
+    invariant every done, passage in passages {
+      version.get(done) is some(wording)
+        and has_wording(wording)
+        and passage == reader.read(wording)
+    }
+
     if has_wording(text) { passages[number] = reader.read(text) }
   }
 
@@ -67,10 +85,46 @@ fn check_clause(
     + check_terms(expected, actual, severities.term)
 }
 
-// Turns one translation's marks into findings, by clause number.
-fn place_marks(marks: [Mark], source: Passages, translation: Passages) -> Map<Text, List<Finding>> {
-  var placed = Map<Text, List<Finding>>()
-  for mark in marks {
+// Runs all the checks on each clause that either version has.
+fn run_checks(severities: CheckSeverities, source: Passages, translation: Passages) -> ByClause {
+  claim every number: Text {
+    result.has(number) == (source.has(number) or translation.has(number))
+  }
+
+  claim every number, findings in result {
+    findings == check_clause(severities, source, translation, number)
+  }
+
+  claim every number, findings in result {
+    is_kept(source, translation, number) or findings.any(finding => finding.blocks())
+  }
+
+  var checks = ByClause()
+  for number in source.keys() + translation.keys().filter(number => not source.has(number)) {
+    checks[number] = check_clause(severities, source, translation, number)
+  }
+
+  checks
+}
+
+// Turns one translation's marks into findings.
+fn place_marks(marks: [Mark], source: Passages, translation: Passages) -> ByClause {
+  claim if succeeds {
+    every number: Text {
+      are_reports(result.get(number) else [], marks_on(marks, number))
+    }
+  }
+
+  claim if succeeds {
+    every mark in marks { source.has(mark.clause) or translation.has(mark.clause) }
+  }
+
+  var placed = ByClause()
+  for done, mark in marks {
+    invariant every number: Text {
+      are_reports(placed.get(number) else [], marks_on(marks[..done], number))
+    }
+
     if not source.has(mark.clause) and not translation.has(mark.clause) {
       fail mark.refusal(:unknown_clause)
     }
@@ -80,6 +134,16 @@ fn place_marks(marks: [Mark], source: Passages, translation: Passages) -> Map<Te
   }
 
   placed
+}
+
+// Merges one clause's findings into errors, and prices those.
+fn price_clause(rubric: Rubric, number: Str, checks: [Finding], marks: [Finding]) -> List<Defect> {
+  claim every defect in result { defect.clause == number and rubric.has_priced(defect) }
+  claim every written: List<Mark> {
+    if are_reports(marks, written) { accounts_for(result, checks, written) }
+  }
+
+  merge(rubric, checks, marks).map(error => rubric.price(number, error))
 }
 
 fn find_defects(
@@ -99,13 +163,39 @@ fn find_defects(
     every defect in result { rubric.has_priced(defect) }
   }
 
+  claim if succeeds {
+    every mark in marks { has_mark(result, mark) }
+  }
+
+  claim if succeeds {
+    accounts_for_all(result, run_checks(rubric.checks, source, translation), marks)
+  }
+
   placed = place_marks(marks, source, translation)
+  checked = run_checks(rubric.checks, source, translation)
   var defects = List<Defect>()
-  for number in source.keys() + translation.keys().filter(number => not source.has(number)) {
-    checks = check_clause(rubric.checks, source, translation, number)
-    for error in merge(rubric, checks, placed.get(number) else []) {
-      defects.push(rubric.price(number, error))
+  for number, checks in checked {
+    invariant every other: Text {
+      if checked.has(other) and not _rest.has(other) {
+        accounts_for(in_clause(defects, other), checked[other], marks_on(marks, other))
+      } else {
+        in_clause(defects, other).is_empty()
+      }
     }
+
+    defects.append(price_clause(rubric, number, checks, placed.get(number) else []))
+  }
+
+  prove accounts_for_all(defects, checked, marks)
+  prove every mark in marks { has_mark(defects, mark) } by {
+    keeps_mark(defects, checked, marks, mark)
+  }
+
+  prove every number, _ in source {
+    is_kept(source, translation, number)
+      or defects.any(each => each.clause == number and each.blocks())
+  } by {
+    keeps_block(defects, checked, marks, number)
   }
 
   defects
@@ -118,6 +208,7 @@ spec fn keeps_clauses_and_amounts(
   translation: Version,
   reader: Reader,
 ) -> Bool {
+  opaque
   every number, text in original {
     if has_wording(text) {
       translation.get(number) is some(translated)
@@ -125,6 +216,66 @@ spec fn keeps_clauses_and_amounts(
         and has_same_amounts(original_reader.read(text), reader.read(translated))
     }
   }
+}
+
+// Takes the source's clauses and length, which are worked out once for all its translations.
+fn assess(
+  guide: Guide,
+  policy: Policy,
+  source: Passages,
+  source_words: Size,
+  marks: [Mark],
+  language: Str,
+) -> Assessment {
+  require policy.versions.has(language), policy.versions.has(policy.source)
+  proved require guide.reader(policy.source) succeeds
+  proved require is_read(source, guide.reader(policy.source), policy.versions[policy.source])
+  claim if succeeds { guide.reader(language) succeeds }
+  claim if succeeds {
+    result.language == language
+      and result.source_words == source_words
+      and result.grade == guide.rubric.grade(result.defects, source_words)
+      and every defect in result.defects { guide.rubric.has_priced(defect) }
+  }
+
+  claim if succeeds {
+    every mark in marks { mark.language != language or has_mark(result.defects, mark) }
+  }
+
+  claim if succeeds
+      and read_version(guide.reader(language), policy.versions[language]) returns translation
+      and run_checks(guide.rubric.checks, source, translation) returns checks {
+    accounts_for_all(result.defects, checks, marks.filter(mark => mark.language == language))
+  }
+
+  claim if succeeds and result.grade.verdict is :accepted {
+    keeps_clauses_and_amounts(
+      policy.versions[policy.source],
+      guide.reader(policy.source),
+      policy.versions[language],
+      guide.reader(language),
+    )
+  }
+
+  reader = guide.reader(language)
+  translation = read_version(reader, policy.versions[language])
+  own_marks = marks.filter(mark => mark.language == language)
+  defects = find_defects(guide.rubric, source, translation, own_marks)
+  grade = guide.rubric.grade(defects, source_words)
+  prove if grade.verdict is :accepted {
+    every number, _ in source { is_kept(source, translation, number) }
+  }
+
+  prove if grade.verdict is :accepted {
+    keeps_clauses_and_amounts(
+      policy.versions[policy.source],
+      guide.reader(policy.source),
+      policy.versions[language],
+      reader,
+    )
+  }
+
+  Assessment { language, grade, source_words, defects }
 }
 
 // Returns an assessment for each version but the source, in the policy's order.
@@ -166,6 +317,34 @@ pub fn judge(guide: Guide, policy: Policy, marks: [Mark] = []) -> List<Assessmen
     }
   }
 
+  // Each mark reaches the assessment of its language, in an error of its clause.
+  claim if succeeds {
+    every mark in marks {
+      any assessment in result {
+        assessment.language == mark.language and has_mark(assessment.defects, mark)
+      }
+    }
+  }
+
+  // Each clause's errors hold its checks' findings and its marks, and no more. An error that both
+  // found is there once, and separate errors stay separate.
+  claim if succeeds {
+    every assessment in result {
+      if read_version(guide.reader(policy.source), policy.versions[policy.source]) returns source
+          and read_version(
+            guide.reader(assessment.language),
+            policy.versions[assessment.language],
+          ) returns translation
+          and run_checks(guide.rubric.checks, source, translation) returns checks {
+        accounts_for_all(
+          assessment.defects,
+          checks,
+          marks.filter(mark => mark.language == assessment.language),
+        )
+      }
+    }
+  }
+
   original = policy.versions.get(policy.source) else fail Refusal.no_source(policy.source)
   source_words = word_count(original)
   if source_words == 0 { fail Refusal.no_source(policy.source) }
@@ -176,41 +355,15 @@ pub fn judge(guide: Guide, policy: Policy, marks: [Mark] = []) -> List<Assessmen
     }
   }
 
-  source_reader = guide.reader(policy.source)
-  source = read_version(source_reader, original)
-  var assessments = List<Assessment>()
-  for language, version in policy.versions {
-    invariant every done in assessments {
-      policy.versions.has(done.language) and guide.reader(done.language) succeeds
+  source = read_version(guide.reader(policy.source), original)
+  languages = policy.versions.keys().filter(language => language != policy.source)
+  assessments =
+    languages.map(language => assess(guide, policy, source, source_words, marks, language))
+  prove every mark in marks { languages.has(mark.language) }
+  prove every at, language in languages {
+    assessments[at].language == language and every mark in marks {
+      mark.language != language or has_mark(assessments[at].defects, mark)
     }
-
-    // The claim about what's accepted, for the translations so far. Its proof is slow without this.
-    invariant every done in assessments {
-      if done.grade.verdict is :accepted {
-        keeps_clauses_and_amounts(
-          original,
-          source_reader,
-          policy.versions[done.language],
-          guide.reader(done.language),
-        )
-      }
-    }
-
-    if language == policy.source { continue }
-    reader = guide.reader(language)
-    translation = read_version(reader, version)
-    own_marks = marks.filter(mark => mark.language == language)
-    defects = find_defects(guide.rubric, source, translation, own_marks)
-    grade = guide.rubric.grade(defects, source_words)
-    prove if grade.verdict is :accepted {
-      every number, _ in source { is_kept(source, translation, number) }
-    }
-
-    prove if grade.verdict is :accepted {
-      keeps_clauses_and_amounts(original, source_reader, version, reader)
-    }
-
-    assessments.push(Assessment { language, grade, source_words, defects })
   }
 
   assessments

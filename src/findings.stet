@@ -32,6 +32,9 @@ pub data Finding {
   translation: Span? = none,
 }
 
+// A translation's findings, by clause number.
+pub type ByClause = Map<Text, List<Finding>>
+
 // Whether this finding rules out acceptance, whatever the score.
 pub fn Finding.blocks(self) -> Bool {
   @category is :amount | :missing_clause or @severity is :critical
