@@ -1,4 +1,5 @@
 import ./helpers { categories, judge_french, policy_of, swiss_guide }
+import ./rubric { Rubric }
 
 test "a translation with each clause is accepted, in any order" {
   french = judge_french([("1", "Anfang"), ("2", "Ende")], [("2", "Fin"), ("1", "Début")])
