@@ -1,5 +1,7 @@
 // Reads numbers that are written in digits, by one language's conventions.
-import ./exact { Digit, Exact }
+part proofs/numerals
+
+import ./exact { Digit, Exact, signed, spelled }
 import ./tokens { Token, is_at, is_kind, spelling, touches }
 
 pub table Separator | text: Str {
@@ -22,6 +24,25 @@ pub type Number = exact(Exact) | as_written(Text)
 // `end` is the position of the token after it.
 pub data Numeral { number: Number, end: Int }
 
+spec fn digits_in(text: [u8]) -> [u8] { text.filter(byte => '0' <= byte <= '9') }
+
+spec fn all_digits(tokens: [Token]) -> [u8] {
+  tokens.flat_map(token => digits_in(token.text.bytes))
+}
+
+spec fn Notation.has_decimal_mark(self, tokens: [Token]) -> Bool {
+  any token in tokens {
+    (token.text == "." and @decimal.has(:point)) or (token.text == "," and @decimal.has(:comma))
+  }
+}
+
+// How many digits come after a decimal mark.
+spec fn Notation.places(self, tokens: [Token]) -> Int {
+  last = tokens.last() else return 0
+  before = tokens[..tokens.size - 1]
+  if @has_decimal_mark(before) { @places(before) + digits_in(last.text.bytes).size } else { 0 }
+}
+
 // Runs of digits, and the separators between them.
 data Groups { runs: List<Text>, separators: List<Separator>, end: Int }
 
@@ -43,8 +64,17 @@ fn Groups.continues_over_space(self, next: Token) -> Bool {
 }
 
 fn Notation.groups_at(self, tokens: [Token], start: Int) -> Groups {
+  require 0 <= start < tokens.size
+  claim start < result.end <= tokens.size and result.runs.size == result.separators.size + 1
+  claim @stands_for(result, tokens[start..result.end])
+
   var groups = Groups { runs: [tokens[start].text], separators: [], end: start + 1 }
   while tokens.get(groups.end) is some(next) {
+    invariant start < groups.end <= tokens.size and groups.runs.size == groups.separators.size + 1
+    invariant @stands_for(groups, tokens[start..groups.end])
+
+    spec before = groups
+
     if next.gap is :touching and separator_at(tokens, groups.end) is some(separator) {
       groups.separators.push(separator)
       groups.end += 2
@@ -56,16 +86,35 @@ fn Notation.groups_at(self, tokens: [Token], start: Int) -> Groups {
     }
 
     groups.runs.push(tokens[groups.end - 1].text)
+    proof one_more_run(
+      self,
+      before,
+      groups,
+      tokens[start..before.end],
+      tokens[before.end..groups.end],
+    )
+    prove tokens[start..before.end] + tokens[before.end..groups.end] == tokens[start..groups.end]
   }
 
   groups
 }
 
 fn digits_of(text: Str) -> List<Digit>? {
+  claim if result is some(digits) { is_spelling(digits, text.bytes) }
+
   if text.bytes.all(byte => byte.is_digit()) { text.bytes.map(byte => byte - '0') } else { none }
 }
 
 fn Notation.value_of(self, groups: Groups, is_negative: Bool) -> Exact? {
+  proved require groups.runs.size == groups.separators.size + 1
+  claim if result is some(value) {
+    @is_regular(groups)
+      and value.has_value(
+        signed(value_of_digits(groups.digits(), 10), is_negative),
+        @places_in(groups),
+      )
+  }
+
   has_fraction = groups.separators.last() is some(last) and @decimal.has(last)
   whole_runs = if has_fraction { groups.runs.size - 1 } else { groups.runs.size }
   if whole_runs > 1 {
@@ -79,6 +128,13 @@ fn Notation.value_of(self, groups: Groups, is_negative: Bool) -> Exact? {
 
   whole = try digits_of(groups.runs[..whole_runs].join(""))
   fraction = try digits_of(groups.runs[whole_runs..].join(""))
+  prove groups.runs[..whole_runs] + groups.runs[whole_runs..] == groups.runs
+  proof joins_flat(groups.runs[..whole_runs])
+  proof joins_flat(groups.runs[whole_runs..])
+  prove is_spelling(whole + fraction, groups.digits())
+  proof same_value(whole + fraction, groups.digits())
+  prove fraction.size == @places_in(groups)
+  prove @is_regular(groups)
   Exact(whole, fraction, is_negative)
 }
 
@@ -91,6 +147,11 @@ pub fn is_minus_sign(tokens: [Token], at: Int) -> Bool {
 
 // Skips the ".–" or ",––" that says that there are no centimes.
 fn skip_dashed_fraction(tokens: [Token], at: Int) -> Int {
+  claim result == at or at < result <= tokens.size
+  claim every i in at..result {
+    tokens.get(i) is some(token) and digits_in(token.text.bytes).is_empty()
+  }
+
   if not (touches(tokens, at) and (is_at(tokens, at, ".") or is_at(tokens, at, ","))) { return at }
   var end = at + 1
   while touches(tokens, end) and is_at(tokens, end, "-") { end += 1 }
@@ -99,6 +160,19 @@ fn skip_dashed_fraction(tokens: [Token], at: Int) -> Int {
 
 // Reads the number that begins at this token, if one does.
 pub fn Notation.read(self, tokens: [Token], start: Int) -> Numeral? {
+  // Its value is that of all its digits, however they're grouped, with as many places as follow the
+  // decimal mark.
+  claim if result is some(Numeral { number: :exact(value), end }) {
+    0 <= start < end <= tokens.size
+      and value.has_value(
+        signed(
+          value_of_digits(all_digits(tokens[start..end]), 10),
+          is_minus_sign(tokens, start) and is_kind(tokens, start + 1, :digits),
+        ),
+        @places(tokens[start..end]),
+      )
+  }
+
   has_dash = is_minus_sign(tokens, start)
   first = if has_dash { start + 1 } else { start }
   var groups = Groups { runs: [], separators: [], end: first }, is_negative = has_dash
@@ -109,14 +183,27 @@ pub fn Notation.read(self, tokens: [Token], start: Int) -> Numeral? {
     mark = try separator_at(tokens, first)
     if mark is :apostrophe or touches(tokens, start) { return none }
     rest = @groups_at(tokens, first + 1)
+    spec after_mark = rest
     groups = Groups { runs: ["0"] + rest.runs, separators: [mark] + rest.separators, end: rest.end }
     is_negative = false
+    proof with_leading_mark(self, after_mark, groups, tokens[first..groups.end])
   }
 
+  prove 0 <= start <= first < groups.end <= tokens.size
+  prove @means(groups, tokens[first..groups.end])
   number: Number = match @value_of(groups, is_negative) {
     some(value) => :exact(value)
     none => :as_written(spelling(tokens[start..groups.end]))
   }
 
-  Numeral { number, end: skip_dashed_fraction(tokens, groups.end) }
+  end = skip_dashed_fraction(tokens, groups.end)
+  proof dashes_add_nothing(
+    self,
+    tokens[start..first],
+    tokens[first..groups.end],
+    tokens[groups.end..end],
+  )
+  prove tokens[start..first] + tokens[first..groups.end] + tokens[groups.end..end]
+    == tokens[start..end]
+  Numeral { number, end }
 }
