@@ -95,3 +95,34 @@ test "--json gives the same report to programs" with scenarios {
     expect finding.at("translation").json() == `{"start":3,"end":13}`
   })
 }
+
+test "one returned translation exits with 1, though the others are accepted" with scenarios {
+  policy = `
+    {"source": "de", "versions": {
+      "de": {"1": "Es gilt die Prämie, so wie sie in der Police steht, für die ganze Dauer des Vertrags"},
+      "fr": {"1": "La prime"}, "it": {"1": "La tassa"}, "rm": {"1": "La premia"}
+    }}
+    `
+  report = """
+    fr: accepted (0 points in 17 words)
+    it: returned for correction (5 points in 17 words)
+      clauses responsible: 1
+      clause 1: 5 points
+        major term (check): “Prämie” (premium) has no approved form here
+    rm: accepted (0 points in 17 words)
+
+    """
+  with_tool(() => {
+    write_file("policy", policy)
+    expect run_command("guide policy") == CommandResult { exit_code: 1, stdout: report }
+  })
+}
+
+test "a misspelled field or option is refused, and not ignored" with scenarios {
+  with_tool(() => {
+    write_file("ana", anas_marks.replace("note", "notes"))
+    expect run_on(`{"1": "CHF 300"}`, `{"1": "CHF 300"}`, "ana")
+      == refusal("ana: [0].notes: line 2: notes isn't allowed here. Did you mean note?")
+    expect run_on(`{"1": "CHF 300"}`, `{"1": "CHF 300"}`, "--jsno").exit_code == 2
+  })
+}

@@ -191,3 +191,26 @@ test "a mark that can't be placed is refused" {
   expect problem_with(Mark { ..good, occurrence: 2 }) == :quote_not_found("vrai")
   expect problem_with(Mark { ..good, quote: "le" }) == :ambiguous_quote("le")
 }
+
+test "each quote is placed by its own occurrence" {
+  (first, second) = (each(1, 2, 3), each(1, 2, 3))
+  twice = Mark {
+    ..mark(:style, "LE  mot"),
+    occurrence: first,
+    source_quote: "das Wort",
+    source_occurrence: second,
+  }
+
+  finding = review("das Wort, ".repeat(3), "le mot, ".repeat(3), [twice]).defects[0].findings[0]
+  expect finding.translation == Span { start: 8 * first - 8, end: 8 * first - 2 }
+  expect finding.source == Span { start: 10 * second - 10, end: 10 * second - 2 }
+}
+
+test "a mark that quotes a missing clause is refused" {
+  expect review("Anfang", "", [mark(:style, "début")]) fails :bad_mark(
+    "Ana",
+    "fr",
+    "1",
+    :quote_not_found("début"),
+  )
+}

@@ -1,3 +1,10 @@
+import json
+import ./guide { Guide }
+
+fn rubric_from(text: Str) -> Rubric {
+  json.decode_strict<Guide>(`{"languages": {}, "rubric": ` + text + `}`).rubric
+}
+
 fn defect(clause: Str, category: Category, severity: Severity) -> Defect {
   Rubric {}.price(clause, [Finding { category, severity, message: "" }])
 }
@@ -43,4 +50,30 @@ test "over the limit, each clause that cost points is blamed once" {
   ]
   expect Rubric {}.grade(defects, 500)
     == Grade { verdict: :returned, points: 11, responsible_clauses: ["1", "3"] }
+}
+
+test "each category and severity is looked up under its own name" {
+  category = each(Category.all)
+  severity = each(Severity.all)
+  rubric = rubric_from(
+    `{"weights": {"` + category.name + `": 101}, "points": {"` + severity.name + `": 103}}`
+  )
+  expect rubric.cost(Finding { category, severity, message: "" }) == 101 * 103
+}
+
+test "the default rubric is the one in README.md" {
+  expect Rubric {} == rubric_from(`
+    {
+      "points": {"minor": 1, "major": 5, "critical": 10},
+      "weights": {
+        "amount": 3, "missing_clause": 3, "added_clause": 2, "duration": 2, "condition": 2,
+        "reference": 1, "term": 1, "meaning": 2, "language": 1, "style": 1
+      },
+      "checks": {
+        "duration": "critical", "condition": "critical", "reference": "major", "term": "major"
+      },
+      "accept_up_to": 10,
+      "reject_above": 100
+    }
+    `)
 }

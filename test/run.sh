@@ -7,3 +7,10 @@ code=0
 "$PROGRAM" "$example/guide.json" "$example/policy.json" "$example/marks.json" > report.txt || code=$?
 diff "$example/report.txt" report.txt
 test "$code" = 1
+
+# A report that can't be written is no verdict.
+if test -w /dev/full; then
+  code=0
+  "$PROGRAM" "$example/guide.json" "$example/policy.json" > /dev/full 2> error.txt || code=$?
+  test "$code" = 3
+fi
