@@ -117,3 +117,16 @@ test "a clause number after a comma isn't read as a decimal" {
   expect errors("Ziffern 3, 3.1", "ch. 3, 3.10")
     == "reference: “3.1” (clause 3.1) became “3.10” (clause 3.10)"
 }
+
+test "an amount that can't be read equals only the same characters, with its sign and scale" {
+  written: [Text] = [
+    "CHF 1'00", "CHF 1'01", "CHF 100'0", "CHF -1'00", "-CHF 1'00", "CHF 1'00 Mio",
+    "CHF 1'00 Mio Mio", "CHF 500k", "CHF 500m", "CHF 1⅛", "CHF 1⅜", "CHF 1'000,000'000", "CHF 1",
+    "CHF 500", "seize CHF", "treize CHF", "seize Mio CHF", "treize Mio CHF", "Mio CHF", "CHF 1 Mio",
+  ]
+  (german, french) = (each(0..written.size), each(0..written.size))
+
+  // These two differ only in where the sign stands.
+  is_same = german == french or (3 <= german <= 4 and 3 <= french <= 4)
+  expect (errors(written[german], written[french]) == "") == is_same
+}

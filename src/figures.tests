@@ -8,7 +8,7 @@ fn vocabulary() -> Vocabulary {
     separators: Notation { decimal: [:point, :comma], grouping: [:apostrophe, :space] },
     units: Map.of_pairs([
       ("CHF", UnitForms { before: ["CHF", "Fr."], after: ["CHF", "Fr.", "Franken", "francs"] }),
-      ("EUR", UnitForms { before: ["€"] }),
+      ("EUR", UnitForms { before: ["€", "EUR"] }),
       ("%", UnitForms { after: ["%", "pour cent"] }),
     ]),
     numbers: Map.of_pairs([("deux", 2), ("cinq", 5), ("dix-huit", 18)]),
@@ -52,6 +52,7 @@ test "a currency between two numbers goes to the one that needs it" {
   expect figures("ab 2027 CHF 500") == "2027 | 500 CHF"
   expect figures("500 CHF 10 %") == "500 CHF | 10 %"
   expect figures("ab 2027 in Franken") == "2027 | no number CHF"
+  expect figures("500 CHF un cas") == "500 CHF"
   expect figures("500 Franken 2 Mal") == "500 CHF | 2"
 }
 
@@ -91,6 +92,10 @@ test "an article is only a number before a unit" {
   expect figures("un cas, un %, un CHF 5") == "1 % | 5 CHF"
   expect figures("un bis 5 %") == "1 % | 5 %"
   expect figures("un und 5 %, un bis 5, un bis 0,5 %") == "5 % | 5 | 0.5 %"
+}
+
+test "a million needs a number, but a hundred after its currency doesn't" {
+  expect figures("millions de francs, EUR cent") == "unreadable CHF | 100 EUR"
 }
 
 test "an amount in unknown words is never taken for a known one" {

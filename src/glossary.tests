@@ -1,5 +1,5 @@
 import ./acceptance { judge }
-import ./helpers { errors, policy_of, swiss_guide }
+import ./helpers { errors, judge_french, policy_of, swiss_guide }
 
 test "any approved form will do, and a repeat may become a pronoun" {
   expect errors("des Selbstbehalts", "les FRANCHISES") == ""
@@ -29,4 +29,17 @@ test "a term with no forms in a language isn't skipped" {
   var guide = swiss_guide()
   guide.terms["premium"].forms["fr"] = []
   expect judge(guide, policy_of([("1", "Anfang")], [])) fails :no_forms("fr", "premium")
+}
+
+test "each synonym to avoid is an error of its own" {
+  expect errors("Selbstbehalt", "quote-part, quote-part").lines().size == 2
+}
+
+test "a term that's kept hasn't given way to one that's added" {
+  expect errors("Selbstbehalt", "franchise et prime") == ""
+}
+
+test "a term that the source repeats has no one place there" {
+  expect judge_french([("1", "Prämie, Prämie")], [("1", "taxe")]).defects[0].findings[0].source
+    is none
 }

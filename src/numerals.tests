@@ -73,3 +73,8 @@ test "amounts are equal just when their values are" (a: u64, b: u64, first: Styl
   expect read_back(a, first) != read_back(a ^ 1, second)
   expect (read_back(a, first) == read_back(b, second)) == (a == b)
 }
+
+test "one number has one kind of separator between its thousands" {
+  both = Notation { decimal: [:comma], grouping: [:apostrophe, :point] }
+  expect numbers(both, "1'000'000, 1.000.000, 1'000.000") == "1000000 | 1000000 | ?1'000.000"
+}

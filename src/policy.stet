@@ -19,6 +19,6 @@ pub fn word_count(version: Version) -> Size {
   version.values().sum(text => unicode.words(text).count(has_wording))
 }
 
-expect not has_wording(each("", " \n", "…", "[ – ]", "\u{a0}"))
+expect not has_wording(each("", " \n", "…", "...", "[ – ]", "\u{a0}"))
 expect has_wording(each("a", "é", "– 5 –"))
 expect word_count(Map.of_pairs([("1", "L'assuré paie – CHF\u{a0}200."), ("2", "Fin")])) == 5

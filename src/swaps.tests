@@ -1,6 +1,6 @@
 import random
 import ./acceptance { judge }
-import ./helpers { categories, errors, swiss_guide }
+import ./helpers { categories, errors, judge_french, swiss_guide }
 import ./policy { Policy }
 import ./writing { Language }
 
@@ -112,4 +112,20 @@ test "figures are swapped just if a label's figure changed, or one moved with so
   expect categories(assessment)
     == if not is_swapped { [] } else if in_days { [:duration] } else { [:amount] }
   expect (assessment.grade.verdict is :accepted) == not is_swapped
+}
+
+test "a swap is found in each unit, and its place covers the figures that moved" {
+  defects = judge_french(
+    [("1", "1 %, CHF 2, CHF 3, CHF 4, 5 EUR, 6 EUR")],
+    [("1", "1 %, CHF 2, CHF 4, CHF 3, 6 EUR, 5 EUR")],
+  ).defects
+  expect defects.map(defect => defect.findings[0].translation)
+    == [some(Span { start: 12, end: 24 }), Span { start: 26, end: 38 }]
+}
+
+test "a term that names two figures is no evidence for either" {
+  expect errors(
+    "Prämie CHF 1, Selbstbehalt CHF 2, Prämie CHF 3",
+    "CHF 1 de prime, CHF 2 de franchise, CHF 3 de prime",
+  ) == ""
 }
