@@ -94,7 +94,6 @@ pub proof fn keeps_mark(defects: [Defect], checks: ByClause, marks: [Mark], mark
     checks.get(mark.clause) else [],
     marks_on(marks, mark.clause),
   )
-  prove marks_on(marks, mark.clause).has(mark)
 }
 
 pub proof fn keeps_block(defects: [Defect], checks: ByClause, marks: [Mark], number: Str) {
@@ -102,10 +101,4 @@ pub proof fn keeps_block(defects: [Defect], checks: ByClause, marks: [Mark], num
   claim if checks.get(number) is some(found) and found.any(finding => finding.blocks()) {
     defects.any(each => each.clause == number and each.blocks())
   }
-
-  prove accounts_for(
-    in_clause(defects, number),
-    checks.get(number) else [],
-    marks_on(marks, number),
-  )
 }

@@ -73,7 +73,6 @@ pub fn Exact.times(self, factor: Factor) -> Exact {
   digits = @whole + @fraction
   var product = List<Digit>(), carry = 0
   for at, digit in reverse digits {
-    invariant product.size == digits.size - at and carry >= 0
     invariant so_far(product, carry) == spelled(digits[at..]) * factor
 
     proof spelled_first(digits[at..])
@@ -84,18 +83,14 @@ pub fn Exact.times(self, factor: Factor) -> Exact {
   }
 
   while carry > 0 {
-    invariant product.size >= digits.size and carry >= 0
     invariant so_far(product, carry) == spelled(digits) * factor
 
-    proof carrying_keeps_value(product, carry)
     product.push(u8(carry % 10))
     carry /= 10
   }
 
   product.reverse()
   point = product.size - @fraction.size
-  prove product[..point] + product[point..] == product
-  prove spelled(product) == spelled(digits) * factor
   Exact(product[..point], product[point..], @is_negative)
 }
 

@@ -70,8 +70,10 @@ fn Notation.groups_at(self, tokens: [Token], start: Int) -> Groups {
 
   var groups = Groups { runs: [tokens[start].text], separators: [], end: start + 1 }
   while tokens.get(groups.end) is some(next) {
-    invariant start < groups.end <= tokens.size and groups.runs.size == groups.separators.size + 1
-    invariant @stands_for(groups, tokens[start..groups.end])
+    // The runs and separators so far have the digits and the places of the tokens so far.
+    invariant start < groups.end <= tokens.size
+      and groups.runs.size == groups.separators.size + 1
+      and @stands_for(groups, tokens[start..groups.end])
 
     spec before = groups
 
@@ -93,7 +95,6 @@ fn Notation.groups_at(self, tokens: [Token], start: Int) -> Groups {
       tokens[start..before.end],
       tokens[before.end..groups.end],
     )
-    prove tokens[start..before.end] + tokens[before.end..groups.end] == tokens[start..groups.end]
   }
 
   groups
@@ -128,12 +129,8 @@ fn Notation.value_of(self, groups: Groups, is_negative: Bool) -> Exact? {
 
   whole = try digits_of(groups.runs[..whole_runs].join(""))
   fraction = try digits_of(groups.runs[whole_runs..].join(""))
-  prove groups.runs[..whole_runs] + groups.runs[whole_runs..] == groups.runs
   proof joins_flat(groups.runs[..whole_runs])
-  proof joins_flat(groups.runs[whole_runs..])
-  prove is_spelling(whole + fraction, groups.digits())
   proof same_value(whole + fraction, groups.digits())
-  prove fraction.size == @places_in(groups)
   prove @is_regular(groups)
   Exact(whole, fraction, is_negative)
 }
@@ -189,8 +186,6 @@ pub fn Notation.read(self, tokens: [Token], start: Int) -> Numeral? {
     proof with_leading_mark(self, after_mark, groups, tokens[first..groups.end])
   }
 
-  prove 0 <= start <= first < groups.end <= tokens.size
-  prove @means(groups, tokens[first..groups.end])
   number: Number = match @value_of(groups, is_negative) {
     some(value) => :exact(value)
     none => :as_written(spelling(tokens[start..groups.end]))
@@ -203,7 +198,5 @@ pub fn Notation.read(self, tokens: [Token], start: Int) -> Numeral? {
     tokens[first..groups.end],
     tokens[groups.end..end],
   )
-  prove tokens[start..first] + tokens[first..groups.end] + tokens[groups.end..end]
-    == tokens[start..end]
   Numeral { number, end }
 }

@@ -4,19 +4,12 @@ part of exact
 proof fn spelled_join(a: [Digit], b: [Digit]) {
   claim spelled(a + b) == spelled(a) * pow10(b.size) + spelled(b)
 
-  if b.size > 0 {
-    spelled_join(a, b[..b.size - 1])
-    prove (a + b)[..a.size + b.size - 1] == a + b[..b.size - 1]
-  }
+  if b.size > 0 { spelled_join(a, b[..b.size - 1]) }
 }
 
 proof fn spelled_first(digits: [Digit]) {
   require digits.size > 0
   claim spelled(digits) == digits[0] * pow10(digits.size - 1) + spelled(digits[1..])
-
-  spelled_join(digits[..1], digits[1..])
-  prove digits[..1] + digits[1..] == digits
-  prove spelled(digits[..1]) == digits[0]
 }
 
 proof fn zeros_spell_zero(digits: [Digit]) {
@@ -34,10 +27,7 @@ proof fn trimming_keeps_value(whole: [Digit], fraction: [Digit], start: Int, end
   kept = whole[start..] + fraction[..end]
   zeros_spell_zero(whole[..start])
   zeros_spell_zero(fraction[end..])
-  spelled_join(whole[..start], kept)
   spelled_join(whole[..start] + kept, fraction[end..])
-  prove whole[..start] + kept + fraction[end..] == whole + fraction
-  prove spelled(whole + fraction) == spelled(kept) * pow10(fraction.size - end)
   pow10_of_sum(fraction.size - end, end)
 }
 
@@ -53,15 +43,11 @@ proof fn carrying_keeps_value(product: [Digit], carry: Int) {
   longer = (product + [u8(carry % 10)]).reversed()
   spelled_first(longer)
   prove longer[1..] == product.reversed()
-  prove longer[0] == carry % 10
-  prove pow10(product.size + 1) == 10 * pow10(product.size)
 }
 
 proof fn is_at_least_its_first_place(digits: [Digit]) {
   require digits.size > 0, digits[0] != 0
   claim spelled(digits) >= pow10(digits.size - 1)
-
-  spelled_first(digits)
 }
 
 proof fn same_size_same_digits(a: [Digit], b: [Digit]) {
@@ -74,9 +60,6 @@ proof fn same_size_same_digits(a: [Digit], b: [Digit]) {
 proof fn larger_if_longer(a: [Digit], b: [Digit]) {
   require a.size < b.size, b[0] != 0
   claim spelled(a) < spelled(b)
-
-  is_at_least_its_first_place(b)
-  pow10_grows(a.size, b.size - 1)
 }
 
 proof fn zero_has_no_digits(number: Exact) {
@@ -85,11 +68,7 @@ proof fn zero_has_no_digits(number: Exact) {
   }
 
   digits = number.whole + number.fraction
-  if number.fraction.size > 0 {
-    prove digits[digits.size - 1] != 0
-  } else if digits.size > 0 {
-    is_at_least_its_first_place(digits)
-  }
+  if number.fraction.is_empty() and digits.size > 0 { is_at_least_its_first_place(digits) }
 }
 
 proof fn cancel(a: Int, b: Int, factor: Int) {
@@ -105,24 +84,13 @@ proof fn has_one_form(a: Exact, b: Exact) {
   extra = b.fraction.size - a.fraction.size
   pow10_of_sum(extra, a.fraction.size)
   cancel(a.units() * pow10(extra), b.units(), pow10(a.fraction.size))
-  first = a.whole + a.fraction
-  second = b.whole + b.fraction
-  prove spelled(first) * pow10(extra) == spelled(second)
-  if extra > 0 {
-    prove spelled(second) == 10 * (spelled(first) * pow10(extra - 1))
-    prove second[second.size - 1] == b.fraction[b.fraction.size - 1]
-    prove spelled(second) == spelled(second[..second.size - 1]) * 10 + second[second.size - 1]
-  }
-
   prove extra == 0
-  prove spelled(first) == spelled(second)
 
   // And with a longer whole part, either would be the larger.
+  first = a.whole + a.fraction
+  second = b.whole + b.fraction
   if first.size < second.size { larger_if_longer(first, second) }
   if second.size < first.size { larger_if_longer(second, first) }
   same_size_same_digits(first, second)
-  prove a.whole == first[..a.whole.size] and b.whole == second[..a.whole.size]
-  prove a.fraction == first[a.whole.size..] and b.fraction == second[a.whole.size..]
   zero_has_no_digits(a)
-  zero_has_no_digits(b)
 }

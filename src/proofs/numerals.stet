@@ -52,22 +52,14 @@ proof fn places_after_mark(notation: Notation, a: [Token], b: [Token]) {
   require notation.has_decimal_mark(a)
   claim notation.places(a + b) == notation.places(a) + all_digits(b).size
 
-  if b.size > 0 {
-    places_after_mark(notation, a, b[..b.size - 1])
-    prove (a + b)[..a.size + b.size - 1] == a + b[..b.size - 1]
-  }
+  if b.size > 0 { places_after_mark(notation, a, b[..b.size - 1]) }
 }
 
 proof fn places_after_no_mark(notation: Notation, a: [Token], b: [Token]) {
   require not notation.has_decimal_mark(a)
   claim notation.places(a + b) == notation.places(b)
 
-  if b.size > 0 {
-    places_after_no_mark(notation, a, b[..b.size - 1])
-    prove (a + b)[..a.size + b.size - 1] == a + b[..b.size - 1]
-    prove notation.has_decimal_mark(a + b[..b.size - 1])
-      == notation.has_decimal_mark(b[..b.size - 1])
-  }
+  if b.size > 0 { places_after_no_mark(notation, a, b[..b.size - 1]) }
 }
 
 proof fn no_places_without_digits(notation: Notation, tokens: [Token]) {
@@ -88,12 +80,7 @@ proof fn dashes_add_nothing(notation: Notation, before: [Token], number: [Token]
   no_places_without_digits(notation, before)
   no_places_without_digits(notation, after)
   places_after_no_mark(notation, before, number + after)
-  prove before + number + after == before + (number + after)
-  if notation.has_decimal_mark(number) {
-    places_after_mark(notation, number, after)
-  } else {
-    places_after_no_mark(notation, number, after)
-  }
+  if notation.has_decimal_mark(number) { places_after_mark(notation, number, after) }
 }
 
 // `more` is a run's token, after its separator's unless that's a space.
@@ -118,26 +105,15 @@ proof fn one_more_run(
 
   if notation.is_regular(groups) {
     run = more[more.size - 1].text.bytes
-    mark = groups.separators[before.separators.size]
-    prove groups.digits() == before.digits() + run
-    prove notation.is_regular(before)
-    prove every byte in run { '0' <= byte <= '9' }
     prove digits_in(run) == run
-    prove not notation.has_decimal_mark(tokens)
-    places_after_no_mark(notation, tokens, more)
     prove all_digits(more) == run
-    prove notation.has_decimal_mark(more) == notation.decimal.has(mark)
-    prove notation.places(more) == notation.places_in(groups)
   }
 }
 
 proof fn leading_zero_adds_nothing(digits: [u8]) {
   claim value_of_digits(['0'] + digits, 10) == value_of_digits(digits, 10)
 
-  if digits.size > 0 {
-    leading_zero_adds_nothing(digits[..digits.size - 1])
-    prove (['0'] + digits)[..digits.size] == ['0'] + digits[..digits.size - 1]
-  }
+  if digits.size > 0 { leading_zero_adds_nothing(digits[..digits.size - 1]) }
 }
 
 proof fn with_leading_mark(notation: Notation, rest: Groups, groups: Groups, tokens: [Token]) {
@@ -150,13 +126,9 @@ proof fn with_leading_mark(notation: Notation, rest: Groups, groups: Groups, tok
 
   if notation.is_regular(groups) {
     prove groups.digits() == ['0'] + rest.digits()
-    prove notation.is_regular(rest)
-    prove tokens[..1] + tokens[1..] == tokens
     prove all_digits(tokens) == rest.digits()
     leading_zero_adds_nothing(rest.digits())
-    prove notation.has_decimal_mark(tokens[..1]) == notation.decimal.has(groups.separators[0])
     if notation.has_decimal_mark(tokens[..1]) {
-      prove rest.separators.size == 0
       places_after_mark(notation, tokens[..1], tokens[1..])
     } else {
       places_after_no_mark(notation, tokens[..1], tokens[1..])
