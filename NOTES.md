@@ -4,6 +4,13 @@
 - **Should the dearest mark also win among marks of a check's own category?** We read "the dearest
   finding and the dearest mark go together" as a rule for `meaning` marks. Of two `term` marks in
   different places, the check still takes the one that ends first, and the other is a further error.
+- **Should amounts in different units count as swapped?** "Selbstbehalt 10 %, Prämie CHF 500" is
+  accepted as "franchise CHF 500, prime 10 %", which strains rule 1. Swaps are only sought within a
+  unit, since "CHF 500 oder 10 % der Versicherungssumme" may fairly be turned around, and no mark or
+  guide entry can dismiss a false alarm.
+- **May a faithful "hundred" or "thousand" be refused after an unlisted word?** It can't be told from
+  the end of a number that the guide lacks, as in "seize mille", so we chose to block. Listing the word
+  under `lead_ins` mends that, but a guide that's in use may need some added.
 
 ## Rules that must always hold
 1. A translation with a changed amount is never accepted, however long and clean the rest is, and

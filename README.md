@@ -103,27 +103,50 @@ responsible are those that block, and if the score is over a limit, all that cos
 
 ## What's proved, and what's tested
 
-Proved, for any guide, policy and marks:
+Proved of `judge`, for any guide, policy and marks, whenever it returns:
+- Each translation gets one assessment, in the policy's order. When the whole input is refused instead
+  is only tested.
 - An accepted translation has wording for every clause of the source, and each amount that was read
-  in a clause comes equally often in both. Reading the amounts from the text is only tested, and so
-  is telling wording from a placeholder.
-- Every translation in the policy gets a verdict, unless the whole input is refused.
-- The points are the sum of the errors' costs, and the verdict follows from the limits and the
-  blocking errors as above. An error costs exactly as much as its dearest finding. Looking up the
-  weights and counting the words are only tested.
-- Merging drops no finding, and each check's finding leads an error of its own. A mark that overlaps
-  one, in a category as above, never counts as a further error. Nor does a mark begin one while a
-  check could still take it by a guess. No mark of an unrelated category joins a check, unless the
-  clause is missing. A guess keeps to one place, and marks that no check takes are only one error if
-  they have one category and all overlap. Finding a mark's clause and quote, which of several checks
-  it goes with, and that such other marks are in fact grouped are only tested.
-- A translation that isn't accepted names at least one clause. Those include each blocking clause,
-  and none without an error.
+  in a clause comes equally often in both. Telling wording from a placeholder is only tested.
+- An assessment's grade is that of its own errors. The points are the sum of their costs, and the
+  verdict follows from the limits and the blocking errors as above. An error costs exactly as much as
+  its dearest finding. Looking up the weights and counting the words are only tested.
+- A translation that isn't accepted names at least one clause. It names just those that block and, if
+  it's over a limit, those that cost points.
+- A clause's errors have as many findings as it has checks' findings and marks. Each check's finding
+  leads an error of its own, and each mark is in an error of its language and clause, with its
+  reviewer, category and severity. Finding where its quote stands is only tested.
+- An error that a check and a reviewer both found is penalized once. A mark that overlaps a check's
+  finding, in a category as above, never counts as a further error. Nor does a mark begin one while a
+  check could still take it by a guess. Which of several checks it goes with is only tested.
+- Separate errors stay separate. No mark of an unrelated category joins a check, unless the clause is
+  missing. A mark that's taken by a guess overlaps each other finding of that error whose place can be
+  compared with its own. Marks that no check takes are only one error if they have one category, and
+  all overlap or are about the whole clause. That such marks are in fact grouped is only tested.
 
-Tested, with examples and generated input: that amounts are equal just when their values are, that a
-faithful translation is accepted, the checks of swaps, durations, references, conditions and terms,
-and the command. A script judges a policy of 468,000 words, which takes under a second.
+Proved of reading an amount:
+- If a number in digits is given a value, it's that of all the digits that were read, with as many
+  places as follow the language's decimal mark, however they're grouped.
+- Multiplying by a scale is exact, and two numbers that have a value are equal just when their values
+  are, at any size.
 
-The checks only know the guide's words, and don't replace a reviewer. They miss an unlisted currency
-name, a quantity such as "half", a changed month name and an added condition. They can also object to
-a faithful translation that uses unlisted wording, which is mended by adding that to the guide.
+The rest of reading is only tested, so the proof about amounts stops there: splitting the text, where a
+number ends, which spellings are readable, which dash is a minus sign, and which number words, scales,
+range and unit make up an amount. Generated tests write those in all four languages, and compare the
+value that's read.
+
+Also tested, with examples and generated input: swaps, and whole policies from each language to the
+other three, with changed amounts, durations, references, conditions and terms, marks and any rubric.
+So are that a faithful translation is accepted, and that the order of the marks doesn't
+matter. The command and its report are tested by examples. A script judges a policy of 468,000 words,
+which takes under a second.
+
+The checks only know the guide's words, and don't replace a reviewer. They miss:
+- an unlisted currency name, a quantity such as "half", a changed month name and an added condition
+- an unlisted scale, as in "CHF 2 Mia.", and an unlisted number word before a listed one
+- amounts in different units that have traded places, and terms that have traded places while their
+  amounts kept their order, if those terms follow their amounts or name several
+
+They can also object to a faithful translation that uses unlisted wording, which is mended by adding
+that to the guide. A number of several words that add up, such as "deux mille cent", has to be written
+in digits or listed whole.
