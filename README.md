@@ -104,8 +104,8 @@ responsible are those that block, and if the score is over a limit, all that cos
 ## What's proved, and what's tested
 
 Proved of `judge`, for any guide, policy and marks, whenever it returns:
-- Each translation gets one assessment, in the policy's order. When the whole input is refused instead
-  is only tested.
+- Each translation gets one assessment, in the policy's order. Which input is refused, and that fair
+  input isn't, is only tested.
 - An accepted translation has wording for every clause of the source, and each amount that was read
   in a clause comes equally often in both. Telling wording from a placeholder is only tested.
 - An assessment's grade is that of its own errors. The points are the sum of their costs, and the
@@ -137,9 +137,9 @@ value that's read.
 
 Also tested, with examples and generated input: swaps, and whole policies from each language to the
 other three, with changed amounts, durations, references, conditions and terms, marks and any rubric.
-So are that a faithful translation is accepted, and that the order of the marks doesn't
-matter. The command and its report are tested by examples. A script judges a policy of 468,000 words,
-which takes under a second.
+Generated tests also check that a faithful translation is accepted, and that the order of the marks
+doesn't matter. The command and its report are tested by examples. A script judges a policy of 468,000
+words, which takes under a second.
 
 The checks only know the guide's words, and don't replace a reviewer. They miss:
 - an unlisted currency name, a quantity such as "half", a changed month name and an added condition
