@@ -130,3 +130,19 @@ test "an amount that can't be read equals only the same characters, with its sig
   is_same = german == french or (3 <= german <= 4 and 3 <= french <= 4)
   expect (errors(written[german], written[french]) == "") == is_same
 }
+
+test "each amount in a list has the list's unit and scale" {
+  expect errors("CHF 300, 500, 1000 oder 2500", "300, 500, 1000 ou 2500 francs") == ""
+  expect errors("CHF 1, 2 oder 5 Mio.", "CHF 1.–, 2 000 000 ou 5 000 000").starts_with("amount:")
+}
+
+test "the first amount in a list can't go missing because it's an article" {
+  expect errors("zwei Millionen Franken", "un ou deux millions de francs")
+    == "amount: “un” (1000000 CHF) was added"
+  expect errors("1, 2 oder 3 Jahre", "un, deux ou trois ans") == ""
+}
+
+test "a range may rise from below zero" {
+  expect errors("-10 bis 5 %", "de -10 % à 5 %") == ""
+  expect errors("-30 bis -10 %", "de -30 % à -10 %") == ""
+}
