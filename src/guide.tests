@@ -1,6 +1,6 @@
 // What the example's guide reads in each of its languages.
 import ./helpers { swiss_guide }
-import ./writing { Count, Currency, Language, Scale, Scaling, Sum, shown_in_francs }
+import ./writing { Count, Currency, Language, Scale, Scaling, Sum, or_word, shown_in_francs }
 
 fn values(language: Language, text: Str) -> List<Text> {
   swiss_guide().reader(language.name).read(text).figures.map(figure => figure.value.text())
@@ -75,5 +75,36 @@ test "both ends of a rising range have its currency and its scale, however often
       expect (range, values(language, range))
         == (range, [shown_in_francs(low.cents()), shown_in_francs(high.cents())])
     }
+  }
+}
+
+type Choices = List<Count> where 2 <= it.size <= 5
+
+test "each amount in a rising list has its currency and its scale, though they're written once" (
+  choices: Choices,
+  scaling: Scaling,
+) {
+  var sums = choices.map(count => Sum { count, scaling }).sorted_by(sum => sum.cents())
+  sums.dedup_by(sum => sum.cents())
+  if sums.size < 2 { return }
+  last = sums[sums.size - 1]
+  for language in Language.all {
+    others = sums[..sums.size - 1].map(sum => Sum { ..sum, scaling: :unscaled }.write(language))
+    start = "{others.join(", ")} {or_word(language)}"
+    var lists: List<Text> = ["{start} {last.in_francs(language, :name)}"]
+    if sums.all(sum => sum.count is not :word(_)) {
+      lists.push("CHF {start} {last.write(language)}")
+    }
+
+    for list in lists {
+      expect (list, values(language, list)) == (list, sums.map(sum => shown_in_francs(sum.cents())))
+    }
+  }
+}
+
+test "both ends of a rising range have its unit, whatever their signs" (low: i16, high: i16) {
+  if low >= high { return }
+  for language in Language.all {
+    expect values(language, "{low} {language.to} {high} %") == ["{low} %", "{high} %"]
   }
 }

@@ -8,6 +8,13 @@ pub table Language | francs: Str | of: Str | to: Str | scale_words: Str {
   rm               | "francs"    | "da "   | "fin"   | "tschient milli milliuns milliardas"
 }
 
+pub table or_word(language: Language) -> Str {
+  :de => "oder"
+  :fr => "ou"
+  :it => "o"
+  :rm => "u"
+}
+
 table one_to_twelve(language: Language) -> Str {
   :de => "ein zwei drei vier fünf sechs sieben acht neun zehn elf zwölf"
   :fr => "un deux trois quatre cinq six sept huit neuf dix onze douze"
