@@ -38,9 +38,10 @@ Amounts and durations
   characters. So does a currency, "hundred" or "thousand" after a word that the guide doesn't list for
   figures, since that may be a number, and a number whose scales don't rise, as in "deux mille cent".
 - A single space groups digits only where it looks just like thousands. A tab or line break never does.
-- Both ends of a rising range, as in "CHF 500 bis 1000" or "un à deux ans", have its unit. Unless a
-  unit stands between them, the low end also gets each larger scale before which the range already
-  rises. So "1 bis 2 Mio." and "1 oder 2 Mio." begin at a million, and "500 bis 2 Mio." at 500.
+- Each number of a rising range or list, as in "CHF 300, 500 oder 1000" or "un à deux ans", has its
+  unit. Unless a unit stands between them, a number also gets each larger scale of the next before
+  which they already rise. So "1 bis 2 Mio." and "1, 2 oder 5 Mio." begin at a million, and "500 bis
+  2 Mio." at 500. Commas only make a list if it goes on to a word such as "oder".
 - Amounts or durations in one unit have to keep their order, unless each moves along with the term or
   condition before it. Otherwise they count as swapped, which is one error for that unit. So do
   those whose terms have traded places, or whose conditions have where terms don't name them all.

@@ -8,7 +8,7 @@ pub type Digit = u8 where it <= 9
 pub type Factor = Int where 1 <= it <= 100_000_000_000_000_000
 
 // Each value has only one form, so `==` compares values.
-pub type Exact { whole: List<Digit>, fraction: List<Digit>, is_negative: Bool }
+pub type Exact { whole: List<Digit>, fraction: List<Digit>, pub readonly is_negative: Bool }
   claim @whole.first() != 0 and @fraction.last() != 0
   claim if @is_negative { @whole.size + @fraction.size > 0 }
 

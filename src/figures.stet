@@ -1,6 +1,6 @@
 // Finds the figures in a clause: its amounts, durations and references.
 import unicode
-import ./conventions { TimeUnit, Vocabulary }
+import ./conventions { Joiner, TimeUnit, Vocabulary }
 import ./exact { Exact, Factor }
 import ./findings { Category, Span }
 import ./numerals { Number, is_minus_sign }
@@ -25,12 +25,28 @@ pub data Value { unit: Unit, number: Number? }
 
 pub data Figure { value: Value, span: Span }
 
-// A figure while it's being read. `start` and `end` count tokens.
-data Reading { value: Value, start: Int, end: Int, has_prefix: Bool = false, last_scale: Int = 0 }
-
 // A number without its unit. `needs_unit` marks a word such as "un", which is mostly an article.
-// `last_scale` is the factor of its last word such as "mille", or 0.
-data Count { number: Number, end: Int, needs_unit: Bool = false, last_scale: Int = 0 }
+// `scales` has the factors that were applied to it. `last_scale` is the factor of its last word
+// such as "mille", which may be the number itself, or 0.
+data Count {
+  number: Number,
+  end: Int,
+  needs_unit: Bool = false,
+  scales: List<Factor> = [],
+  last_scale: Int = 0,
+}
+
+// A figure while it's being read. `start` and `end` count tokens, and the last three fields are
+// those of its Count.
+data Reading {
+  value: Value,
+  start: Int,
+  end: Int,
+  has_prefix: Bool = false,
+  needs_unit: Bool = false,
+  scales: List<Factor> = [],
+  last_scale: Int = 0,
+}
 
 fn scaled(take number: Number, factor: Factor) -> Number {
   match number {
@@ -104,7 +120,7 @@ fn number_at(vocabulary: Vocabulary, tokens: [Token], start: Int) -> Count? {
       unknown_words(tokens, start, end)
     }
 
-    count = Count { number, end, last_scale: factor }
+    count = Count { number, end, scales: count.scales + [factor], last_scale: factor }
   }
 
   // "dreissig (30)" is one number.
@@ -163,29 +179,24 @@ fn prefixed_at(vocabulary: Vocabulary, tokens: [Token], start: Int) -> Reading? 
   Reading { value, start, end: count.end, has_prefix: true, last_scale: count.last_scale }
 }
 
-fn rises(low: read Number?, high: read Number?) -> Bool {
-  low is some(:exact(from)) and high is some(:exact(to)) and from.is_smaller_than(to)
-}
-
-// The "un" of "un à deux ans" has a unit too, at the other end of its range.
-fn opens_range(vocabulary: Vocabulary, tokens: [Token], low: Count) -> Bool {
-  vocabulary.joiners.find(tokens, low.end) is some(Hit { meaning: :range, end })
-    and number_at(vocabulary, tokens, end) is some(high)
-    and rises(low.number, high.number)
-    and unit_after(vocabulary, tokens, high.end) is not none
-}
-
 fn unprefixed_at(vocabulary: Vocabulary, tokens: [Token], start: Int) -> Reading? {
   count = try number_at(vocabulary, tokens, start)
+  reading = Reading {
+    value: Value { unit: :bare, number: count.number },
+    start,
+    end: count.end,
+    needs_unit: count.needs_unit,
+    scales: count.scales,
+    last_scale: count.last_scale,
+  }
+
   if unit_after(vocabulary, tokens, count.end) is some(unit)
       and not is_prefix_of_next(vocabulary, tokens, count.end) {
     value = Value { unit: unit.meaning, number: count.number }
-    return Reading { value, start, end: unit.end }
+    return Reading { ..reading, value, end: unit.end }
   }
 
-  if count.needs_unit and not opens_range(vocabulary, tokens, count) { return none }
-  value = Value { unit: :bare, number: count.number }
-  Reading { value, start, end: count.end, last_scale: count.last_scale }
+  reading
 }
 
 // A sign that the guide doesn't list still has to be kept, or $5 could become £5.
@@ -213,34 +224,77 @@ fn lone_unit_at(vocabulary: Vocabulary, tokens: [Token], start: Int) -> Reading?
   Reading { value: Value { unit: :named(prefix.meaning), number: none }, start, end: prefix.end }
 }
 
-// Gives a range's low end each larger scale of its high end before which the range already rises.
-// So "1 bis 2 Mio." begins at a million, and "500 bis 2 Mio." at 500.
+fn is_smaller(low: read Number?, high: read Number?) -> Bool {
+  low is some(:exact(from)) and high is some(:exact(to)) and from.is_smaller_than(to)
+}
+
+// Gives a number each larger scale of the next one in its series, before which that's already the
+// greater. So "1 bis 2 Mio." begins at a million, and "500 bis 2 Mio." at 500.
 fn share_scales(vocabulary: Vocabulary, tokens: [Token], edit low: Reading, high: Reading) {
-  var count = unscaled_number_at(vocabulary, tokens, high.start) else panic("it was read before")
-  while scale_at(vocabulary, tokens, count.end) is some(Hit { meaning: factor, end }) {
-    if factor > low.last_scale and rises(low.value.number, count.number) {
+  units = (low.value.unit, high.value.unit)
+  if units.0 != units.1 and units.0 is not :bare and units.1 is not :bare { return }
+
+  unscaled = unscaled_number_at(vocabulary, tokens, high.start) else panic("it was read before")
+  var so_far = unscaled.number
+  for factor in high.scales {
+    if factor > low.last_scale and is_smaller(low.value.number, so_far) {
       low.value.number = low.value.number.map(number => scaled(number, factor))
+      low.scales.push(factor)
     }
 
-    count = Count { number: scaled(count.number, factor), end }
+    so_far = scaled(so_far, factor)
   }
 }
 
-// Gives both ends of "CHF 500 bis 1000" or "1–2 Mio. Franken" the unit and the scale. A range
-// rises, which keeps the day in "CHF 500 bis 31. Mai" from becoming money.
-fn complete_range(vocabulary: Vocabulary, tokens: [Token], edit low: Reading, edit high: Reading) {
-  is_range = vocabulary.joiners.find(tokens, low.end)?.end == high.start
-    and rises(low.value.number, high.value.number)
-  has_unit_between = high.has_prefix or not (low.has_prefix or low.value.unit is :bare)
-  if not is_range or has_unit_between { return }
+// Gives a series' bare numbers the unit that stands before its first number, or after its last.
+fn share_unit(edit series: [Reading]) {
+  require series.size > 0
 
-  if high.value.unit is :bare {
-    high.value.unit = low.value.unit
-  } else if low.value.unit is :bare {
-    low.value.unit = high.value.unit
+  has_prefix = series[0].has_prefix
+  unit = copy series[if has_prefix { 0 } else { series.size - 1 }].value.unit
+  for edit each in series {
+    // "CHF 0.50 und eine Gebühr" has only one amount.
+    if each.value.unit is :bare and not (has_prefix and each.needs_unit) { each.value.unit = unit }
+  }
+}
+
+// Whether two numbers can share a unit. They have to rise, in size or from below zero, which keeps
+// the day in "CHF 500 bis 31. Mai" from becoming money.
+fn can_share_unit(low: Reading, high: Reading) -> Bool {
+  has_unit_between = high.has_prefix or not (low.has_prefix or low.value.unit is :bare)
+  is_below_zero = low.value.number is some(:exact(from)) and from.is_negative
+  not has_unit_between
+    and high.value.number is some(:exact(_))
+    and (is_below_zero or is_smaller(low.value.number, high.value.number))
+}
+
+// Gives each number in a range or a list, such as "1–2 Mio. Franken" or "CHF 300, 500 oder 1000",
+// the unit and the scales that are only written once. It works backward, since a scale comes last.
+fn complete_series(vocabulary: Vocabulary, tokens: [Token], edit readings: [Reading]) {
+  var end = readings.size, is_list = false
+  for at in reverse 1..readings.size {
+    low = readings[at - 1]
+
+    // A comma may also end a phrase. So it only counts in a list that goes on to a word such as
+    // "oder", and not between two units, as in "CHF 20, 30 oder 60 Tage".
+    has_two_units = low.has_prefix and readings[end - 1].value.unit is not :bare
+    link: Hit<Joiner>? = if is_list and not has_two_units and is_at(tokens, low.end, ",") {
+      Hit { meaning: :list, end: low.end + 1 }
+    } else {
+      vocabulary.joiners.find(tokens, low.end)
+    }
+
+    is_linked = link?.end == readings[at].start and can_share_unit(low, readings[at])
+    is_list = is_linked and link?.meaning == :list
+    if is_linked {
+      share_scales(vocabulary, tokens, edit readings[at - 1], readings[at])
+    } else {
+      share_unit(edit readings[at..end])
+      end = at
+    }
   }
 
-  if low.value.unit == high.value.unit { share_scales(vocabulary, tokens, edit low, high) }
+  if end > 0 { share_unit(edit readings[..end]) }
 }
 
 // Only exact conversions are made. A month isn't 30 days, and a deadline of one day doesn't end
@@ -282,6 +336,9 @@ fn readings_at(vocabulary: Vocabulary, tokens: [Token], start: Int) -> List<Read
   if reading is some(found) { [found] } else { [] }
 }
 
+// A word such as "un" is only a number if it has a unit or a scale, its own or that of its series.
+fn Reading.is_article(self) -> Bool { @needs_unit and @value.unit is :bare and @scales.is_empty() }
+
 pub fn find_figures(vocabulary: Vocabulary, tokens: [Token]) -> List<Figure> {
   var readings = List<Reading>(), at = 0
   while at < tokens.size {
@@ -290,10 +347,8 @@ pub fn find_figures(vocabulary: Vocabulary, tokens: [Token]) -> List<Figure> {
     readings.append(found)
   }
 
-  for next in 1..readings.size {
-    complete_range(vocabulary, tokens, edit readings[next - 1], edit readings[next])
-  }
-
+  complete_series(vocabulary, tokens, edit readings)
+  readings.retain(each => not each.is_article())
   readings.map(each => Figure {
     value: in_smallest_unit(each.value),
     span: span_of(tokens, each.start, each.end),

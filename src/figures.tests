@@ -63,6 +63,14 @@ test "both ends of a range get its unit" {
   expect figures("Stufe 1 und CHF 500") == "1 | 500 CHF"
 }
 
+test "a comma only joins the numbers of a rising list" {
+  expect figures("CHF 500'000, 1 und 2 Mio.") == "500000 CHF | 1000000 CHF | 2000000 CHF"
+  expect figures("Stufe 1, 500 Franken") == "1 | 500 CHF"
+  expect figures("Stufe 1, 500 bis 900 Franken") == "1 | 500 CHF | 900 CHF"
+  expect figures("ab 2027, 500 und 900 Franken") == "2027 | 500 CHF | 900 CHF"
+  expect figures("CHF 2, 3 und 4 %") == "2 CHF | 3 % | 4 %"
+}
+
 test "a range's low end only gets the scales that keep it rising" {
   expect figures(each("CHF 1 bis 2 Mio.", "1–2 Mio. Franken")) == "1000000 CHF | 2000000 CHF"
   expect figures(each("CHF 500 bis 2 Mio.", "500 bis 2 Mio. Franken")) == "500 CHF | 2000000 CHF"
@@ -90,8 +98,9 @@ test "numbers may be words" {
 
 test "an article is only a number before a unit" {
   expect figures("un cas, un %, un CHF 5") == "1 % | 5 CHF"
-  expect figures("un bis 5 %") == "1 % | 5 %"
-  expect figures("un und 5 %, un bis 5, un bis 0,5 %") == "5 % | 5 | 0.5 %"
+  expect figures(each("un bis 5 %", "un und 5 %")) == "1 % | 5 %"
+  expect figures("un bis 5, un bis 0,5 %") == "5 | 0.5 %"
+  expect figures("CHF 0.50 und un cas") == "0.5 CHF"
 }
 
 test "a million needs a number, but a hundred after its currency doesn't" {
