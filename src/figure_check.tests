@@ -146,3 +146,16 @@ test "a range may rise from below zero" {
   expect errors("-10 bis 5 %", "de -10 % à 5 %") == ""
   expect errors("-30 bis -10 %", "de -30 % à -10 %") == ""
 }
+
+// Whether a long policy is accepted, if this is the only clause that could be wrong.
+fn is_accepted(german: Str, french: Str) -> Bool {
+  assessment =
+    judge_french([("1", german), ("2", "Wort ".repeat(5000))], [("1", french), ("2", "mot")])
+  assessment.grade.verdict is :accepted
+}
+
+test "a changed amount blocks, though it follows a word such as “Artikel”" {
+  expect not is_accepted("pro Artikel 2'000.–", "par article 9'000.–")
+  expect not is_accepted("pro Artikel 500 bis 1000 Franken", "par article 50 à 1000 francs")
+  expect not is_accepted("nach Ziffer 3 und 500 bis 999 Franken", "selon ch. 3 et 900 à 999 francs")
+}
