@@ -1,6 +1,10 @@
 // What the example's guide reads in each of its languages.
+import ./acceptance { judge }
 import ./helpers { swiss_guide }
-import ./writing { Count, Currency, Language, Scale, Scaling, Sum, or_word, shown_in_francs }
+import ./policy { Policy }
+import ./writing {
+  Count, Currency, Digits, Language, Scale, Scaling, Sum, or_word, shown_in_francs,
+}
 
 fn values(language: Language, text: Str) -> List<Text> {
   swiss_guide().reader(language.name).read(text).figures.map(figure => figure.value.text())
@@ -106,5 +110,44 @@ test "both ends of a rising range have its unit, whatever their signs" (low: i16
   if low >= high { return }
   for language in Language.all {
     expect values(language, "{low} {language.to} {high} %") == ["{low} %", "{high} %"]
+  }
+}
+
+// What shows a reader that a number is an amount.
+type Clue = currency(Currency) | no_cents | scale(Scale) | range | list
+
+fn with_clue(francs: u16, digits: Digits, clue: Clue, language: Language) -> Text {
+  sum = Sum { count: :whole(francs, digits), scaling: :unscaled }
+  number = sum.write(language)
+  match clue {
+    :currency(currency) => sum.in_francs(language, currency)
+    :no_cents => Digits.curly.write(Int(francs) * 100)
+    :scale(scale) => "{number} {scale.word(language)}"
+    :range => "{number} {language.to} 80000 {language.francs}"
+    :list => "{number}, 70000 {or_word(language)} 80000 {language.francs}"
+  }
+}
+
+test "no word of a reference lets the amount after it change" (
+  amounts: (u16, u16),
+  digits: Digits,
+  clue: Clue,
+  languages: (Language, Language),
+  has_target: Bool,
+) {
+  if amounts.0 == amounts.1 or languages.0 == languages.1 { return }
+  var guide = swiss_guide()
+  guide.rubric.weights.reference = 0
+  for kind in ["clause", "article", "paragraph", "letter", "annex"] {
+    var policy = Policy { source: languages.0.name, versions: Map() }
+    for (francs, language) in [(amounts.0, languages.0), (amounts.1, languages.1)] {
+      conventions = guide.languages[language.name]
+      forms = conventions.references.get(kind) else conventions.lettered_references[kind]
+      target: Text = if has_target { "3 {or_word(language)} " } else { "" }
+      clause = "{forms[0]} {target}{with_clue(francs, digits, clue, language)}"
+      policy.versions[language.name] = Map.of_pairs([("1", clause)])
+    }
+
+    expect judge(guide, policy)[0].grade.verdict is not :accepted
   }
 }
