@@ -50,6 +50,9 @@ Amounts and durations
 References, terms and conditions
 - References are compared as written, so 4.10 isn't 4.1, and a range isn't a list. Whether the target
   exists isn't checked.
+- After a word such as "Artikel", a number with a unit or a scale, or one like 2'000 or 500.–, is an
+  amount. A reference that runs on into one, as in "pro Artikel 500 bis 1000 Franken", may be an amount
+  too, so a change to it is always critical.
 - A term in a source clause needs an approved form at least once in its translation. It may come less
   often, unless another term comes more often. Each synonym to avoid is an error in such a clause.
 - Each condition has to come at least as often as in the source.

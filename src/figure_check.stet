@@ -6,7 +6,7 @@ import ./swaps { check_places }
 
 // A figure that the other version lacks. `place` is none if the same value is also there with a
 // partner, since either could then be the wrong one.
-data Unmatched { value: Value, shown: Text, place: Span? }
+data Unmatched { value: Value, shown: Text, place: Span?, may_be_amount: Bool }
 
 // A difference between the versions. At least one side is there.
 data Mismatch { lost: Unmatched?, gained: Unmatched? }
@@ -31,7 +31,8 @@ fn tally(figures: [Figure]) -> Map<Value, Int> {
 }
 
 fn show(passage: Passage, figure: Figure) -> Text {
-  "{passage.quote(figure.span)} ({figure.value})"
+  doubt = if figure.may_be_amount { ", or an amount" } else { "" }
+  "{passage.quote(figure.span)} ({figure.value}{doubt})"
 }
 
 // Each of `others` can be the partner of one figure only.
@@ -48,7 +49,12 @@ fn unmatched(passage: Passage, figures: [Figure], others: [Figure]) -> List<Unma
     seen.increment(figure.value)
     if seen[figure.value] > (partners.get(figure.value) else 0) {
       place = if partners.has(figure.value) { none } else { some(figure.span) }
-      found.push(Unmatched { value: figure.value, shown: show(passage, figure), place })
+      found.push(Unmatched {
+        value: figure.value,
+        shown: show(passage, figure),
+        place,
+        may_be_amount: figure.may_be_amount,
+      })
     }
   }
 
@@ -84,6 +90,10 @@ fn Mismatch.message(self) -> Text {
   }
 }
 
+fn Mismatch.may_be_amount(self) -> Bool {
+  @lost?.may_be_amount == true or @gained?.may_be_amount == true
+}
+
 // Checks the figures of one category.
 pub fn check_figures(
   source: Passage,
@@ -105,7 +115,7 @@ pub fn check_figures(
 
   mismatches.map(each => Finding {
     category,
-    severity,
+    severity: if each.may_be_amount() { :critical } else { severity },
     message: each.message(),
     source: each.lost?.place,
     translation: each.gained?.place,

@@ -159,3 +159,13 @@ test "a changed amount blocks, though it follows a word such as “Artikel”" {
   expect not is_accepted("pro Artikel 500 bis 1000 Franken", "par article 50 à 1000 francs")
   expect not is_accepted("nach Ziffer 3 und 500 bis 999 Franken", "selon ch. 3 et 900 à 999 francs")
 }
+
+test "a reference only blocks as a possible amount if it differs, and runs on into one" {
+  expect errors("pro Artikel 2'000.–", each("par article 2 000", "par article 2000.–")) == ""
+  expect errors("nach Ziffer 3 bis 5000 Franken", "selon ch. 3 jusqu'à 5000 francs") == ""
+  expect errors("Ziffer 3 bis 5000 Franken", "ch. 4 jusqu'à 5000 francs")
+    == "reference: “Ziffer 3” (clause 3, or an amount) became “ch. 4” (clause 4)"
+  expect not is_accepted("Artikel 200, 1'000 oder 2'000 CHF", "article 300, 1'000 ou 2'000 CHF")
+  expect is_accepted("nach Ziffer 3, 500 Franken", "selon ch. 4, 500 francs")
+  expect is_accepted("nach Ziffer 3 und 4", "selon ch. 3 et 5")
+}

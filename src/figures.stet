@@ -5,7 +5,7 @@ import ./exact { Exact, Factor }
 import ./findings { Category, Span }
 import ./numerals { Number, is_minus_sign }
 import ./phrases { Hit }
-import ./references { references_at }
+import ./references { Quantity, references_at }
 import ./tokens { Token, is_at, is_kind, span_of, spelling, touches }
 
 pub type Unit = bare | named(Text) | time(TimeUnit) | reference(kind: Text)
@@ -23,7 +23,8 @@ pub fn Unit.category(self) -> Category {
 // that's only named, as in "all sums are in CHF".
 pub data Value { unit: Unit, number: Number? }
 
-pub data Figure { value: Value, span: Span }
+// `may_be_amount` marks a reference whose target could also be read as an amount.
+pub data Figure { value: Value, span: Span, may_be_amount: Bool }
 
 // A number without its unit. `needs_unit` marks a word such as "un", which is mostly an article.
 // `scales` has the factors that were applied to it. `last_scale` is the factor of its last word
@@ -43,6 +44,7 @@ data Reading {
   start: Int,
   end: Int,
   has_prefix: Bool = false,
+  may_be_amount: Bool = false,
   needs_unit: Bool = false,
   scales: List<Factor> = [],
   last_scale: Int = 0,
@@ -318,17 +320,25 @@ fn quantity_at(vocabulary: Vocabulary, tokens: [Token], start: Int) -> Reading? 
   prefixed_at(vocabulary, tokens, start) else unprefixed_at(vocabulary, tokens, start)
 }
 
+// A number that's only digits, points and commas could be a reference's target, or a list of them.
+fn sure_quantity_at(vocabulary: Vocabulary, tokens: [Token], start: Int) -> Quantity? {
+  reading = try quantity_at(vocabulary, tokens, start)
+  if reading.value.unit is not :bare { return :with_unit }
+  written = spelling(tokens[start..reading.end])
+  is_like_target = written.bytes.all(byte => byte is '0'..='9' | '.' | ',')
+  if is_like_target or not is_kind(tokens, start, :digits) { none } else { :bare }
+}
+
 // Reads what begins at this token, which is several figures for a list of references.
 fn readings_at(vocabulary: Vocabulary, tokens: [Token], start: Int) -> List<Reading> {
-  references = references_at(vocabulary, tokens, start, at => {
-    quantity_at(vocabulary, tokens, at) is some(quantity) and quantity.value.unit is not :bare
-  })
-
+  references =
+    references_at(vocabulary, tokens, start, at => sure_quantity_at(vocabulary, tokens, at))
   if not references.is_empty() {
     return references.map(each => Reading {
       value: Value { unit: :reference(each.kind), number: :as_written(each.target) },
       start: each.start,
       end: each.end,
+      may_be_amount: each.may_be_amount,
     })
   }
 
@@ -352,6 +362,7 @@ pub fn find_figures(vocabulary: Vocabulary, tokens: [Token]) -> List<Figure> {
   readings.map(each => Figure {
     value: in_smallest_unit(each.value),
     span: span_of(tokens, each.start, each.end),
+    may_be_amount: each.may_be_amount,
   })
 }
 

@@ -3,8 +3,12 @@ import ./conventions { Pointer, Vocabulary }
 import ./tokens { Token, is_at, is_kind, spelling, touches }
 
 // `start` and `end` count tokens. The end of a range has a target such as "to 5", so that "3 bis 5"
-// differs from "3 und 5".
-pub data Reference { kind: Text, target: Text, start: Int, end: Int }
+// differs from "3 und 5". `may_be_amount` is for a list or range that runs on into a quantity,
+// since "Ziffer 3 bis 1000 Franken" can't be told from "pro Artikel 500 bis 1000 Franken".
+pub data Reference { kind: Text, target: Text, start: Int, end: Int, may_be_amount: Bool = false }
+
+// A number that's no reference's target, since it has a unit, or is written like 2'000 or 500.–.
+pub type Quantity = with_unit | bare
 
 fn is_lettering(word: Str) -> Bool {
   word.size == 1 or word.bytes.all(letter => letter is 'i' | 'v' | 'x')
@@ -32,13 +36,13 @@ fn target_end(tokens: [Token], start: Int, pointer: Pointer) -> Int? {
   if is_numbered or (pointer.takes_letters and is_lettering(first.text)) { end } else { none }
 }
 
-// Reads the references that begin at this token. `is_quantity` says whether a number with a unit
-// begins at a token, since the 500 in "pro Artikel 500 Franken" has to stay an amount.
+// Reads the references that begin at this token. `quantity_at` says whether a quantity begins at a
+// token, since the 500 in "pro Artikel 500 Franken" has to stay an amount.
 pub fn references_at(
   vocabulary: Vocabulary,
   tokens: [Token],
   start: Int,
-  is_quantity: fn(Int) -> Bool,
+  quantity_at: fn(Int) -> Quantity?,
 ) -> List<Reference> {
   lead = vocabulary.pointers.find(tokens, start) else return []
   var found = List<Reference>(), at = lead.end, is_range_end = false
@@ -46,7 +50,14 @@ pub fn references_at(
   // A comma may also end a phrase. So what follows one is only kept if it has a point, as 3.2 does,
   // or if the list goes on to a joiner.
   var kept = 0, is_after_comma = false
-  while not is_quantity(at) and target_end(tokens, at, lead.meaning) is some(end) {
+  loop {
+    if quantity_at(at) is some(quantity) {
+      // In "Ziffer 3, 500 Franken" the comma ends the list.
+      for edit each in found { each.may_be_amount = not is_after_comma or quantity is :bare }
+      break
+    }
+
+    end = target_end(tokens, at, lead.meaning) else break
     target = spelling(tokens[at..end])
     found.push(Reference {
       kind: lead.meaning.kind,
