@@ -169,3 +169,10 @@ test "a reference only blocks as a possible amount if it differs, and runs on in
   expect is_accepted("nach Ziffer 3, 500 Franken", "selon ch. 4, 500 francs")
   expect is_accepted("nach Ziffer 3 und 4", "selon ch. 3 et 5")
 }
+
+test "a sign or a leading decimal mark counts after punctuation too" {
+  expect errors("Anpassung +10 %/-5 %", "adaptation +10 %/+5 %")
+    == "amount: “-5 %” (-5 %) became “5 %” (5 %)"
+  expect errors("Bonus «-10 %»", "bonus «10 %»") == "amount: “-10 %” (-10 %) became “10 %” (10 %)"
+  expect errors("Gebühr (–.50)", "taxe (50.–)") == "amount: “–.50” (0.5) became “50.–” (50)"
+}
