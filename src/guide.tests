@@ -151,3 +151,18 @@ test "no word of a reference lets the amount after it change" (
     expect judge(guide, policy)[0].grade.verdict is not :accepted
   }
 }
+
+test "the punctuation around an amount doesn't change its value" (count: Count) {
+  number = Sum { count, scaling: :unscaled }.write(:fr)
+  var amounts: List<Text> = ["{number} %", "-{number} %", "−CHF {number}"]
+  if number.strip_prefix("0.") is some(cents) { amounts.extend([".{cents} %", "Fr. –.{cents}"]) }
+  reader = swiss_guide().reader("fr")
+  for amount in amounts + [".5 %", "–.50"] {
+    alone = reader.read(amount).figures.map(figure => figure.value)
+    for pair in "() [] «» »« „“ “” ‹› \"\" :; ;. =, <. >. // || **".words() {
+      marks = pair.char_list()
+      text = "xy{marks[0]}{amount}{marks[1]}"
+      expect (text, reader.read(text).figures.map(figure => figure.value)) == (text, alone)
+    }
+  }
+}
