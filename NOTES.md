@@ -37,6 +37,8 @@ Amounts and durations
 - A number that breaks its language's conventions, such as 1'00 or a date, equals only the same
   characters. So does a currency, "hundred" or "thousand" after a word that the guide doesn't list for
   figures, since that may be a number, and a number whose scales don't rise, as in "deux mille cent".
+- A dash is a minus sign if it touches its number and doesn't carry on from a word or a figure. So
+  "- 10", "5%-10%" and "+/-10" have none.
 - A single space groups digits only where it looks just like thousands. A tab or line break never does.
 - Each number of a rising range or list, as in "CHF 300, 500 oder 1000" or "un à deux ans", has its
   unit. Unless a unit stands between them, a number also gets each larger scale of the next before

@@ -158,11 +158,11 @@ test "the punctuation around an amount doesn't change its value" (count: Count) 
   if number.strip_prefix("0.") is some(cents) { amounts.extend([".{cents} %", "Fr. –.{cents}"]) }
   reader = swiss_guide().reader("fr")
   for amount in amounts + [".5 %", "–.50"] {
-    alone = reader.read(amount).figures.map(figure => figure.value)
+    alone = reader.read(amount).figures.map(figure => figure.value.text())
     for pair in "() [] «» »« „“ “” ‹› \"\" :; ;. =, <. >. // || **".words() {
       marks = pair.char_list()
       text = "xy{marks[0]}{amount}{marks[1]}"
-      expect (text, reader.read(text).figures.map(figure => figure.value)) == (text, alone)
+      expect (text, reader.read(text).figures.map(figure => figure.value.text())) == (text, alone)
     }
   }
 }

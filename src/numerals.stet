@@ -1,6 +1,7 @@
 // Reads numbers that are written in digits, by one language's conventions.
 part proofs/numerals
 
+import unicode
 import ./exact { Digit, Exact, signed, spelled }
 import ./tokens { Token, is_at, is_kind, spelling, touches }
 
@@ -135,11 +136,19 @@ fn Notation.value_of(self, groups: Groups, is_negative: Bool) -> Exact? {
   Exact(whole, fraction, is_negative)
 }
 
-// A dash is a minus sign in "-10" and "(-10)", but not in "5-10" or "- 10".
+// Whether this token carries on from a word or a figure, as the dashes in "5-10" and "5%-10%" do.
+// That of "+/-10" does too, so that it equals "±10".
+fn is_attached(tokens: [Token], at: Int) -> Bool {
+  before = tokens.get(at - 1) else return false
+  ends_figure = before.kind is not :symbol
+    or before.text[..] is "." | "," | "-" | "+" | ")" | "]" | "%" | "‰" | "°"
+    or before.text.char_list().any(c => unicode.category(c) is :currency_symbol | :other_number)
+  touches(tokens, at) and (ends_figure or (before.text == "/" and is_at(tokens, at - 2, "+")))
+}
+
+// A dash is a minus sign in "-10" and "«-10»", but not in "5-10" or "- 10".
 pub fn is_minus_sign(tokens: [Token], at: Int) -> Bool {
-  is_at(tokens, at, "-")
-    and touches(tokens, at + 1)
-    and (not touches(tokens, at) or is_at(tokens, at - 1, "("))
+  is_at(tokens, at, "-") and touches(tokens, at + 1) and not is_attached(tokens, at)
 }
 
 // Skips the ".–" or ",––" that says that there are no centimes.
@@ -178,7 +187,7 @@ pub fn Notation.read(self, tokens: [Token], start: Int) -> Numeral? {
   } else {
     // The francs may be left out, as in .50 and –.50, where the dash stands for a zero.
     mark = try separator_at(tokens, first)
-    if mark is :apostrophe or touches(tokens, start) { return none }
+    if mark is :apostrophe or is_attached(tokens, start) { return none }
     rest = @groups_at(tokens, first + 1)
     spec after_mark = rest
     groups = Groups { runs: ["0"] + rest.runs, separators: [mark] + rest.separators, end: rest.end }

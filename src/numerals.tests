@@ -46,6 +46,7 @@ test "misplaced separators aren't guessed at" {
 
 test "dashes are signs, ranges or missing digits" {
   expect numbers(swiss, "−10 (-5) 5-10 - 7") == "-10 | -5 | 5 | 10 | 7"
+  expect numbers(swiss, "1%-2%, 3€-4€, 5.--6, (7)-8, +/-9") == "1 | 2 | 3 | 4 | 5 | 6 | 7 | 8 | 9"
   expect numbers(swiss, "500.– –.50 .5 Fr.50 Ende. 3") == "500 | 0.5 | 0.5 | 50 | 3"
   expect swiss.read(tokenize("500.-- Franken"), 0)?.end == 4
 }
