@@ -176,3 +176,17 @@ test "a sign or a leading decimal mark counts after punctuation too" {
   expect errors("Bonus «-10 %»", "bonus «10 %»") == "amount: “-10 %” (-10 %) became “10 %” (10 %)"
   expect errors("Gebühr (–.50)", "taxe (50.–)") == "amount: “–.50” (0.5) became “50.–” (50)"
 }
+
+test "a number in words that the guide doesn't list isn't skipped" {
+  expect not is_accepted("Selbstbehalt: CHF fünfhundert", "franchise: CHF seize")
+  expect not is_accepted("innert einundzwanzig Tagen", "dans les treize jours")
+  expect not is_accepted("zweitausend und fünfzig Franken", "50 francs")
+  expect not is_accepted("10 Personen", "dix-neuf personnes")
+  expect not is_accepted("20 Personen", "vingt et une personnes")
+}
+
+test "the usual abbreviations of a scale aren't skipped" {
+  expect not is_accepted("CHF 2 {each("Mia.", "Mia", "Mrd", "Mill.", "Tsd.")}", "CHF 2")
+  expect not is_accepted("CHF 2", "CHF 2 {each("mia", "mrd")}")
+  expect errors("CHF 2 Mio., CHF 3 Mia.", "2 mio. de francs, 3 mia. de francs") == ""
+}
