@@ -1,0 +1,86 @@
+// Spells out numbers in the four languages, with no help from the guide, and reads them back.
+import ./figures { Value }
+import ./helpers { swiss_guide }
+import ./writing { Language }
+
+table small_words(language: Language) -> Str {
+  :de => "ein zwei drei vier fünf sechs sieben acht neun zehn elf zwölf dreizehn vierzehn fünfzehn sechzehn siebzehn achtzehn neunzehn"
+  :fr => "un deux trois quatre cinq six sept huit neuf dix onze douze treize quatorze quinze seize dix-sept dix-huit dix-neuf"
+  :it => "uno due tre quattro cinque sei sette otto nove dieci undici dodici tredici quattordici quindici sedici diciassette diciotto diciannove"
+  :rm => "in dus trais quatter tschintg sis set otg nov diesch indesch dudesch tredesch quattordesch quindesch sedesch deschset deschdotg deschnov"
+}
+
+table tens_words(language: Language) -> Str {
+  :de => "zwanzig dreissig vierzig fünfzig sechzig siebzig achtzig neunzig"
+  :fr => "vingt trente quarante cinquante soixante septante huitante nonante"
+  :it => "venti trenta quaranta cinquanta sessanta settanta ottanta novanta"
+  :rm => "ventg trenta quaranta tschuncanta sessanta settanta otganta novanta"
+}
+
+fn below_hundred(n: Int, language: Language) -> Text {
+  if n == 0 { return "" }
+  if n < 20 { return small_words(language).words().list()[n - 1] }
+  tens = tens_words(language).words().list()[n / 10 - 2]
+  if n % 10 == 0 { return tens }
+  ones = small_words(language).words().list()[n % 10 - 1]
+  stem = tens.trim_suffix("a").trim_suffix("i")
+  match language {
+    :de => "{ones}und{tens}"
+    :fr => if n % 10 == 1 { "{tens} et un" } else { "{tens}-{ones}" }
+    :it | :rm if n % 10 is 1 | 8 => "{stem}{ones}"
+    :it => if n % 10 == 3 { "{tens}tré" } else { "{tens}{ones}" }
+    :rm => "{stem}a{ones}"
+  }
+}
+
+// A number of hundreds or thousands.
+fn multiple(n: Int, language: Language, is_thousands: Bool) -> Text {
+  if n == 0 { return "" }
+  count: Text = if n == 1 { "" } else { below_hundred(n, language) }
+  match (language, is_thousands) {
+    (:de, false) => "{count}hundert"
+    (:de, true) => "{count}tausend"
+    (:fr, false) => "{count} cent "
+    (:fr, true) => "{count} mille "
+    (:it, false) => "{count}cento"
+    (:it, true) => if n == 1 { "mille" } else { "{count}mila" }
+    (:rm, false) => "{count}tschient".replace("dusts", "duats").replace("traists", "traits")
+    (:rm, true) => "{count}milli".replace("dusm", "dum").replace("traism", "traim")
+  }
+}
+
+fn in_words(n: Int, language: Language) -> Text {
+  thousands = multiple(n / 1000, language, is_thousands: true)
+  hundreds = multiple(n / 100 % 10, language, is_thousands: false)
+  "{thousands}{hundreds}{below_hundred(n % 100, language)}".words().list().join(" ")
+}
+
+type Setting = after_currency | before_currency | days | things
+
+test "no number in words is read as another, or as none" {
+  setting = each(Setting.all)
+  guide = swiss_guide()
+
+  // 0 stands for a clause with no number. By itself, a word such as "un", "neuf" or "venti" is
+  // meant to be read as one.
+  var readings = Map<List<Value>, Int>()
+  for language in Language.all {
+    reader = guide.reader(language.name)
+    conventions = guide.languages[language.name]
+    for n in 0..4000 {
+      for number in [if n == 0 { "" } else { "{n}" }, in_words(n, language)] {
+        is_alone = setting is :after_currency | :things
+        if is_alone and conventions.numbers_before_units.has(number) { continue }
+        text = match setting {
+          :after_currency => "Xy: CHF {number}."
+          :before_currency => "Xy: {number} {language.francs}."
+          :days => "Xy: {number} {conventions.durations.day[1]}."
+          :things => "Xy: {number} xy."
+        }
+
+        values = reader.read(text).figures.map(figure => figure.value)
+        expect (text, readings.get_or_insert(values, n)) == (text, n)
+      }
+    }
+  }
+}
