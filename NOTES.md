@@ -9,7 +9,7 @@
   unit, since "CHF 500 oder 10 % der Versicherungssumme" may fairly be turned around, and no mark or
   guide entry can dismiss a false alarm.
 - **May a faithful "hundred" or "thousand" be refused after an unlisted word?** It can't be told from
-  the end of a number that the guide lacks, as in "seize mille", so we chose to block. Listing the word
+  the end of a number that the guide lacks, as in "octante mille", so we chose to block. Listing the word
   under `lead_ins` mends that, but a guide that's in use may need some added.
 
 ## Rules that must always hold
@@ -37,6 +37,9 @@ Amounts and durations
 - A number that breaks its language's conventions, such as 1'00 or a date, equals only the same
   characters. So does a currency, "hundred" or "thousand" after a word that the guide doesn't list for
   figures, since that may be a number, and a number whose scales don't rise, as in "deux mille cent".
+- So does an unlisted word that's put together from listed number words, such as "fünfhundert" or
+  "einundzwanzig", wherever it stands. Listing it under `numbers` gives it its value.
+- A word such as "un" needs no unit if it carries on from a round number, as in "vingt et un".
 - A dash is a minus sign if it touches its number and doesn't carry on from a word or a figure. So
   "- 10", "5%-10%" and "+/-10" have none.
 - A single space groups digits only where it looks just like thousands. A tab or line break never does.

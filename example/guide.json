@@ -23,10 +23,11 @@
         "zwei": 2, "drei": 3, "vier": 4, "fünf": 5, "sechs": 6, "sieben": 7, "acht": 8,
         "neun": 9, "zehn": 10, "elf": 11, "zwölf": 12, "vierzehn": 14, "fünfzehn": 15, "achtzehn": 18,
         "zwanzig": 20, "vierundzwanzig": 24, "dreissig": 30, "vierzig": 40, "fünfzig": 50,
-        "sechzig": 60, "siebzig": 70, "achtzig": 80, "neunzig": 90
+        "sechzig": 60, "siebzig": 70, "achtzig": 80, "neunzig": 90,
+        "dreizehn": 13, "sechzehn": 16, "siebzehn": 17, "neunzehn": 19
       },
       "numbers_before_units": {"ein": 1, "eine": 1, "einem": 1, "einen": 1, "einer": 1, "eines": 1},
-      "scales": {"hundert": 100, "tausend": 1000, "Mio.": 1000000, "Mio": 1000000, "Million": 1000000, "Millionen": 1000000, "Mrd.": 1000000000, "Milliarde": 1000000000, "Milliarden": 1000000000},
+      "scales": {"hundert": 100, "tausend": 1000, "Tsd.": 1000, "Mio.": 1000000, "Mio": 1000000, "Mill.": 1000000, "Million": 1000000, "Millionen": 1000000, "Mia.": 1000000000, "Mia": 1000000000, "Mrd.": 1000000000, "Mrd": 1000000000, "Milliarde": 1000000000, "Milliarden": 1000000000},
       "fillers": ["volle", "vollen", "weitere", "weiteren", "aufeinanderfolgende", "aufeinanderfolgenden"],
       "lead_ins": ["in", "der", "von", "auf", "zu", "beträgt", "mindestens", "höchstens", "maximal"],
       "range_words": ["bis"],
@@ -61,10 +62,11 @@
         "deux": 2, "trois": 3, "quatre": 4, "cinq": 5, "six": 6, "sept": 7, "huit": 8,
         "dix": 10, "onze": 11, "douze": 12, "quatorze": 14, "quinze": 15, "dix-huit": 18, "vingt": 20,
         "vingt-quatre": 24, "trente": 30, "quarante": 40, "cinquante": 50, "soixante": 60,
-        "septante": 70, "huitante": 80, "nonante": 90, "quatre-vingt-dix": 90
+        "septante": 70, "huitante": 80, "nonante": 90, "quatre-vingt-dix": 90,
+        "treize": 13, "seize": 16, "dix-sept": 17, "dix-neuf": 19
       },
       "numbers_before_units": {"un": 1, "une": 1, "neuf": 9},
-      "scales": {"cent": 100, "cents": 100, "mille": 1000, "mio": 1000000, "million": 1000000, "millions": 1000000, "milliard": 1000000000, "milliards": 1000000000},
+      "scales": {"cent": 100, "cents": 100, "mille": 1000, "mio": 1000000, "mio.": 1000000, "million": 1000000, "millions": 1000000, "mia": 1000000000, "mia.": 1000000000, "mrd": 1000000000, "mrd.": 1000000000, "milliard": 1000000000, "milliards": 1000000000},
       "fillers": ["de", "d'", "premiers", "derniers"],
       "lead_ins": ["en", "le", "au", "moins", "plus", "minimum", "maximum"],
       "range_words": ["à"],
@@ -99,10 +101,16 @@
         "due": 2, "tre": 3, "quattro": 4, "cinque": 5, "sei": 6, "sette": 7, "otto": 8,
         "nove": 9, "dieci": 10, "undici": 11, "dodici": 12, "quattordici": 14, "quindici": 15, "diciotto": 18,
         "ventiquattro": 24, "trenta": 30, "quaranta": 40, "cinquanta": 50, "sessanta": 60,
-        "settanta": 70, "ottanta": 80, "novanta": 90
+        "settanta": 70, "ottanta": 80, "novanta": 90,
+        "tré": 3, "tredici": 13, "sedici": 16, "diciassette": 17, "diciannove": 19,
+        "ventun": 21, "trentun": 31, "centuno": 101, "centotto": 108, "centottanta": 180,
+        "ventuno": 21, "ventotto": 28, "trentuno": 31, "trentotto": 38,
+        "quarantuno": 41, "quarantotto": 48, "cinquantuno": 51, "cinquantotto": 58,
+        "sessantuno": 61, "sessantotto": 68, "settantuno": 71, "settantotto": 78,
+        "ottantuno": 81, "ottantotto": 88, "novantuno": 91, "novantotto": 98
       },
       "numbers_before_units": {"un": 1, "uno": 1, "una": 1, "un'": 1, "venti": 20},
-      "scales": {"cento": 100, "mille": 1000, "mila": 1000, "mio.": 1000000, "milione": 1000000, "milioni": 1000000, "miliardo": 1000000000, "miliardi": 1000000000},
+      "scales": {"cento": 100, "mille": 1000, "mila": 1000, "mio.": 1000000, "mln": 1000000, "milione": 1000000, "milioni": 1000000, "mia.": 1000000000, "mld": 1000000000, "mrd.": 1000000000, "miliardo": 1000000000, "miliardi": 1000000000},
       "fillers": ["di"],
       "lead_ins": ["in", "il", "al", "almeno", "minimo", "massimo"],
       "range_words": ["a"],
@@ -137,10 +145,17 @@
         "dus": 2, "trais": 3, "quatter": 4, "tschintg": 5, "sis": 6, "set": 7, "otg": 8,
         "diesch": 10, "indesch": 11, "dudesch": 12, "quattordesch": 14, "quindesch": 15, "deschdotg": 18, "ventg": 20,
         "ventgaquatter": 24, "trenta": 30, "quaranta": 40, "tschuncanta": 50, "sessanta": 60,
-        "settanta": 70, "otganta": 80, "novanta": 90, "duas": 2
+        "settanta": 70, "otganta": 80, "novanta": 90, "duas": 2,
+        "tredesch": 13, "sedesch": 16, "deschset": 17, "deschnov": 19,
+        "ventgadus": 22, "ventgatrais": 23, "ventgatschintg": 25, "ventgasis": 26, "ventgaset": 27, "ventganov": 29,
+        "duatschient": 200, "traitschient": 300, "dumilli": 2000, "traimilli": 3000,
+        "ventgin": 21, "ventgotg": 28, "trentin": 31, "trentotg": 38,
+        "quarantin": 41, "quarantotg": 48, "tschuncantin": 51, "tschuncantotg": 58,
+        "sessantin": 61, "sessantotg": 68, "settantin": 71, "settantotg": 78,
+        "otgantin": 81, "otgantotg": 88, "novantin": 91, "novantotg": 98
       },
       "numbers_before_units": {"in": 1, "ina": 1, "nov": 9},
-      "scales": {"tschient": 100, "milli": 1000, "milliun": 1000000, "milliuns": 1000000, "milliarda": 1000000000, "milliardas": 1000000000},
+      "scales": {"tschient": 100, "milli": 1000, "miu.": 1000000, "mio.": 1000000, "milliun": 1000000, "milliuns": 1000000, "mia.": 1000000000, "milliarda": 1000000000, "milliardas": 1000000000},
       "fillers": ["da"],
       "lead_ins": ["en", "il", "importa", "almain", "maximalmain"],
       "range_words": ["fin"],

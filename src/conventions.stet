@@ -1,7 +1,7 @@
 // How one language writes numbers, and the words that go with them.
 import ./exact { Factor }
 import ./numerals { Notation }
-import ./phrases { Phrasebook }
+import ./phrases { Phrasebook, words_of }
 
 // The spellings of a currency or of "percent", by the side of the number that they stand on.
 pub data UnitForms { before: List<Text> = [], after: List<Text> = [] }
@@ -68,6 +68,13 @@ pub data Vocabulary {
   words: Phrasebook<Word>,
   joiners: Phrasebook<Joiner>,
   pointers: Phrasebook<Pointer>,
+  // The single words that a compound such as "einundzwanzig" can be made of.
+  number_words: List<Text>,
+  list_words: List<Text>,
+}
+
+fn single_words(phrases: [Text]) -> List<Text> {
+  phrases.map(words_of).filter(words => words.size == 1).map(words => words[0])
 }
 
 pub fn Vocabulary.new(conventions: Conventions) -> Vocabulary {
@@ -97,5 +104,17 @@ pub fn Vocabulary.new(conventions: Conventions) -> Vocabulary {
     pointers.add_all(forms, Pointer { kind, takes_letters: true })
   }
 
-  Vocabulary { notation: conventions.separators, prefixes, words, joiners, pointers }
+  number_words = single_words(
+    conventions.numbers.keys() + conventions.numbers_before_units.keys() + conventions.scales.keys()
+  )
+
+  Vocabulary {
+    notation: conventions.separators,
+    prefixes,
+    words,
+    joiners,
+    pointers,
+    number_words,
+    list_words: single_words(conventions.list_words),
+  }
 }

@@ -60,7 +60,7 @@ test "words and digits are compared by value" {
 
 test "amounts that neither language can read don't pass as equal" {
   expect errors("dreihundertfünfzig Franken", "septante-deux francs").starts_with("amount:")
-  expect errors("dreihundertfünfzig Franken", "seize francs").starts_with("amount:")
+  expect errors("dreihundertfünfzig Franken", "octante francs").starts_with("amount:")
 }
 
 test "two thousand one hundred doesn't pass for two hundred thousand" {
@@ -70,9 +70,9 @@ test "two thousand one hundred doesn't pass for two hundred thousand" {
 }
 
 test "unknown words before a hundred or a thousand don't pass for one" {
-  expect errors("CHF 1000", "seize mille francs")
+  expect errors("CHF 1000", "octante mille francs")
     == "amount: “CHF 1000” (1000 CHF) became “mille francs” (unreadable CHF)"
-  expect errors("sechzehn hundert Franken", "treize cents francs").starts_with("amount:")
+  expect errors("zwo hundert Franken", "octante cents francs").starts_with("amount:")
 }
 
 test "a hundred or a thousand is a number by itself after a word that the guide knows" {
@@ -122,7 +122,7 @@ test "an amount that can't be read equals only the same characters, with its sig
   written: [Text] = [
     "CHF 1'00", "CHF 1'01", "CHF 100'0", "CHF -1'00", "-CHF 1'00", "CHF 1'00 Mio",
     "CHF 1'00 Mio Mio", "CHF 500k", "CHF 500m", "CHF 1⅛", "CHF 1⅜", "CHF 1'000,000'000", "CHF 1",
-    "CHF 500", "seize CHF", "treize CHF", "seize Mio CHF", "treize Mio CHF", "Mio CHF", "CHF 1 Mio",
+    "CHF 500", "octante CHF", "zwo CHF", "octante Mio CHF", "zwo Mio CHF", "Mio CHF", "CHF 1 Mio",
   ]
   (german, french) = (each(0..written.size), each(0..written.size))
 

@@ -3,6 +3,7 @@ import unicode
 import ./conventions { Joiner, TimeUnit, Vocabulary }
 import ./exact { Exact, Factor }
 import ./findings { Category, Span }
+import ./number_words { continues_number, is_compound_number }
 import ./numerals { Number, is_minus_sign }
 import ./phrases { Hit }
 import ./references { Quantity, references_at }
@@ -77,14 +78,19 @@ fn follows_unknown_word(vocabulary: Vocabulary, tokens: [Token], at: Int) -> Boo
 }
 
 fn number_word_at(vocabulary: Vocabulary, tokens: [Token], start: Int) -> Count? {
-  hit = try vocabulary.words.find(tokens, start)
+  hit = vocabulary.words.find(tokens, start) else {
+    word = (try tokens.get(start)).text
+    if not is_compound_number(vocabulary, word) { return none }
+    return Count { number: :as_written(word), end: start + 1 }
+  }
+
   value = match hit.meaning {
     :number(n) | :number_before_unit(n) | :scale(n) => n
     :unit(_) | :time(_) | :filler | :lead_in => return none
   }
 
   // "mille" is a number by itself. The ends of "septante-cinq" and "eine halbe Million" aren't, and
-  // nor is that of "seize mille", where the guide lacks "seize".
+  // nor is that of "octante mille", where the guide lacks "octante".
   is_fragment = (touches(tokens, start) and is_at(tokens, start - 1, "-"))
     or (hit.meaning is :scale(_)
       and (value > 1000 or follows_unknown_word(vocabulary, tokens, start)))
@@ -95,7 +101,8 @@ fn number_word_at(vocabulary: Vocabulary, tokens: [Token], start: Int) -> Count?
       :exact(Exact.of(value))
     },
     end: hit.end,
-    needs_unit: hit.meaning is :number_before_unit(_),
+    needs_unit: hit.meaning is :number_before_unit(_)
+      and not continues_number(vocabulary, tokens, start),
     last_scale: if hit.meaning is :scale(_) { value } else { 0 },
   }
 }

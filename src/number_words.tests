@@ -84,3 +84,30 @@ test "no number in words is read as another, or as none" {
     }
   }
 }
+
+fn values(language: Language, text: Str) -> List<Text> {
+  swiss_guide().reader(language.name).read(text).figures.map(figure => figure.value.text())
+}
+
+test "each of those numbers that's read as one figure has its value" {
+  language = each(Language.all)
+  reader = swiss_guide().reader(language.name)
+  for n in 1..4000 {
+    figures = reader.read("{in_words(n, language)} {language.francs}").figures
+    if figures is [figure] and figure.value.number is some(:exact(_)) {
+      expect figure.value.text() == "{n} CHF"
+    }
+  }
+}
+
+test "a word that only begins or ends like a number isn't one" {
+  expect values(:de, "Einbruch, Jahrhundert, Zweifel, eingeschlossen, Dreiklangelf, und") == []
+  expect values(:fr, "centre, récent, unanime, septembre, undeuxième") == []
+  expect values(:it, "treno, centro, settembre, unico, uno e una") == []
+}
+
+test "an article after a whole amount is still an article" {
+  expect values(:fr, "10 pour cent et un supplément") == ["10 %"]
+  expect values(:fr, "CHF 2 millions et une franchise") == ["2000000 CHF"]
+  expect values(:it, "tra dieci e venti giorni") == ["10 days", "20 days"]
+}
