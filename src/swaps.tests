@@ -129,3 +129,26 @@ test "a term that names two figures is no evidence for either" {
     "CHF 1 de prime, CHF 2 de franchise, CHF 3 de prime",
   ) == ""
 }
+
+test "terms that follow their amounts can't trade them" {
+  expect errors(german, "CHF 200 de somme d'assurance et CHF 5000 de franchise")
+    == "amount: “CHF 5000” stands in the place of “CHF 200”"
+}
+
+test "amounts in different units can't trade their terms or conditions" {
+  expect errors("Selbstbehalt 10 %, Prämie CHF 500", "franchise CHF 500, prime 10 %")
+    == "amount: “CHF 500” stands in the place of “10 %”"
+  expect errors("mindestens 10 %, höchstens CHF 500", "au plus 10 %, au moins CHF 500")
+    == "amount: “CHF 500” stands in the place of “10 %”"
+}
+
+test "a term that comes twice, or is kept, doesn't hide a swap" {
+  expect errors(
+    "Selbstbehalt CHF 200, Prämie CHF 70, Selbstbehalt CHF 300",
+    "prime CHF 200, franchise CHF 70, franchise CHF 300",
+  ) == "amount: “CHF 70” stands in the place of “CHF 200”"
+  expect errors(
+    "Selbstbehalt mindestens CHF 200, Prämie höchstens CHF 900",
+    "franchise au plus CHF 200, prime au moins CHF 900",
+  ) == "amount: “CHF 900” stands in the place of “CHF 200”"
+}
