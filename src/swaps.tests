@@ -2,7 +2,7 @@ import random
 import ./acceptance { judge }
 import ./helpers { categories, errors, judge_french, swiss_guide }
 import ./policy { Policy }
-import ./writing { Language }
+import ./writing { Language, or_word }
 
 const german = "Selbstbehalt CHF 200, Versicherungssumme CHF 5000"
 
@@ -151,4 +151,71 @@ test "a term that comes twice, or is kept, doesn't hide a swap" {
     "Selbstbehalt mindestens CHF 200, Prämie höchstens CHF 900",
     "franchise au plus CHF 200, prime au moins CHF 900",
   ) == "amount: “CHF 900” stands in the place of “CHF 200”"
+}
+
+type Label = Int where 0 <= it <= 2
+
+// A figure in a phrase of its own, with the term or the condition that it's for.
+data Phrase { label: Label, value: Small, in_percent: Bool, is_label_last: Bool }
+type Phrases = List<Phrase> where it.size <= 5
+
+table Break | text: Str {
+  comma     | ", "
+  semicolon | "; "
+  stop      | ". "
+  line      | "\n"
+  word      | " OR "
+}
+
+fn write_phrases(phrases: [Phrase], language: Language, by_terms: Bool, between: Break) -> Text {
+  guide = swiss_guide()
+  parts = phrases.map(phrase => {
+    forms = if by_terms {
+      guide.terms.values()[phrase.label].forms
+    } else {
+      guide.conditions.values()[phrase.label]
+    }
+
+    label = forms[language.name][0]
+    figure: Text = if phrase.in_percent { "{phrase.value} %" } else { "Fr. {phrase.value}.–" }
+    if phrase.is_label_last { "{figure} xy {label}" } else { "{label} xy: {figure}" }
+  })
+
+  "Xy {parts.join("{between.text.replace("OR", or_word(language))}xy ")}"
+}
+
+fn meaning_of(phrases: [Phrase]) -> List<(Int, Int, Bool)> {
+  phrases.map(phrase => (Int(phrase.label), Int(phrase.value), phrase.in_percent)).sorted()
+}
+
+test "labels that are mixed up are a swap, in any unit and on either side of their figures" (
+  original: Phrases,
+  languages: (Language, Language),
+  by_terms: Bool,
+  breaks: (Break, Break),
+  seed: u64,
+) {
+  (from, to) = languages
+  if from == to { return }
+  var translated = copy original, rng = random.new(seed)
+  var labels = original.map(phrase => phrase.label)
+  rng.shuffle(edit labels)
+  for at, edit phrase in translated {
+    phrase.label = labels[at]
+    phrase.is_label_last = rng.below(2) == 0
+  }
+
+  for phrases in [original, translated] {
+    policy = Policy {
+      source: from.name,
+      versions: Map.of_pairs([
+        (Text(from.name), Map.of_pairs([("1", write_phrases(original, from, by_terms, breaks.0))])),
+        (Text(to.name), Map.of_pairs([("1", write_phrases(phrases, to, by_terms, breaks.1))])),
+      ]),
+    }
+
+    is_accepted = judge(swiss_guide(), policy)[0].grade.verdict is :accepted
+    if phrases == original { expect is_accepted }
+    if meaning_of(phrases) != meaning_of(original) { expect not is_accepted }
+  }
 }
