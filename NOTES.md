@@ -4,10 +4,6 @@
 - **Should the dearest mark also win among marks of a check's own category?** We read "the dearest
   finding and the dearest mark go together" as a rule for `meaning` marks. Of two `term` marks in
   different places, the check still takes the one that ends first, and the other is a further error.
-- **Should amounts in different units count as swapped?** "Selbstbehalt 10 %, Prämie CHF 500" is
-  accepted as "franchise CHF 500, prime 10 %", which strains rule 1. Swaps are only sought within a
-  unit, since "CHF 500 oder 10 % der Versicherungssumme" may fairly be turned around, and no mark or
-  guide entry can dismiss a false alarm.
 - **May a faithful "hundred" or "thousand" be refused after an unlisted word?** It can't be told from
   the end of a number that the guide lacks, as in "octante mille", so we chose to block. Listing the word
   under `lead_ins` mends that, but a guide that's in use may need some added.
@@ -50,6 +46,9 @@ Amounts and durations
 - Amounts or durations in one unit have to keep their order, unless each moves along with the term or
   condition before it. Otherwise they count as swapped, which is one error for that unit. So do
   those whose terms have traded places, or whose conditions have where terms don't name them all.
+- A term or condition that's alone in a phrase with one amount, or one duration, belongs to it. If they
+  trade those among themselves, that's a swap too, in any unit. A phrase ends at a comma, a semicolon,
+  a full stop, a line break or a word such as "und".
 - A week is 7 days, a year 12 months and an hour 60 minutes. No other durations are equal.
 
 References, terms and conditions

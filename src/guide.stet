@@ -7,6 +7,7 @@ import ./glossary { Forms, Term, TermForm }
 import ./phrases { BadPhrase, Mention, Phrasebook }
 import ./refusal { Refusal }
 import ./rubric { Rubric }
+import ./swaps { find_breaks }
 import ./tokens { Token, tokenize }
 
 // `terms` and `conditions` are keyed by names that all languages share.
@@ -33,6 +34,7 @@ pub data Passage {
   figures: List<Figure>,
   terms: List<Mention<TermForm>>,
   conditions: List<Mention<Text>>,
+  breaks: List<Size>,  // where each phrase but the first begins
 }
 
 // With no forms, a term would never be checked in a source, and never be found in a translation.
@@ -77,7 +79,13 @@ pub fn Reader.read(self, text: Str) -> Passage {
   figures = find_figures(@vocabulary, tokens)
   terms = @terms.find_all(tokens)
   conditions = @conditions.find_all(tokens)
-  Passage { text, tokens, figures, terms, conditions }
+  breaks = find_breaks(@vocabulary, text, tokens, figures)
+  Passage { text, tokens, figures, terms, conditions, breaks }
 }
 
 pub fn Passage.quote(self, span: Span) -> Text { "“{@text[span.start..span.end]}”" }
+
+// Counts the phrases before the one in which this span begins.
+pub fn Passage.phrase_of(self, span: Span) -> Int {
+  @breaks.partition_point(at => at <= span.start)
+}

@@ -1,8 +1,10 @@
 // Finds figures that are all there, but have traded places, as a deductible might with a limit.
-import ./figures { Figure, Unit }
+import ./conventions { Vocabulary }
+import ./figures { Figure, Value }
 import ./findings { Finding, Severity, Span }
 import ./guide { Passage }
 import ./phrases { Mention }
+import ./tokens { Token, ends_phrase }
 
 // A figure of the source, and the one that stands in its place in the translation.
 data Counterparts { expected: Figure, actual: Figure }
@@ -27,6 +29,13 @@ fn by_label(figures: [Figure], mentions: [Mention<Text>]) -> Map<Text, Figure> {
 
 fn Counterparts.differ(self) -> Bool { @expected.value != @actual.value }
 
+// Whether these figures have changed places among themselves.
+fn have_traded(moved: [Counterparts]) -> Bool {
+  lost = Set.of(moved.map(pair => pair.expected.value))
+  gained = Set.of(moved.map(pair => pair.actual.value))
+  not moved.is_empty() and lost == gained
+}
+
 // Returns the figures that their labels show to be displaced, or none if the labels don't settle
 // it. They do if all `count` figures have one, or if some have traded their figures among
 // themselves. Labels that only seem to have shifted may be ones that follow their figures.
@@ -41,9 +50,7 @@ fn displaced_by_label(
   })
 
   moved = pairs.filter(pair => pair.differ())
-  lost = Set.of(moved.map(pair => pair.expected.value))
-  gained = Set.of(moved.map(pair => pair.actual.value))
-  if pairs.size == count or (not moved.is_empty() and lost == gained) { moved } else { none }
+  if pairs.size == count or have_traded(moved) { moved } else { none }
 }
 
 fn term_labels(passage: Passage) -> List<Mention<Text>> {
@@ -76,8 +83,84 @@ fn displaced(
       .filter(pair => pair.differ())
 }
 
-fn group_by_unit(figures: [Figure]) -> Map<Unit, List<Figure>> {
-  figures.filter(figure => figure.value.number is not none).group_by(figure => figure.value.unit)
+// Returns where each phrase but the first begins: at punctuation, a line break or a word such as
+// "und", outside any figure.
+pub fn find_breaks(
+  vocabulary: Vocabulary,
+  text: Str,
+  tokens: [Token],
+  figures: [Figure],
+) -> List<Size> {
+  var breaks = List<Size>()
+  for at in 1..tokens.size {
+    start = tokens[at].span.start
+    is_break = ends_phrase(tokens, at)
+      or text[tokens[at - 1].span.end..start].has('\n')
+      or vocabulary.joiners.find(tokens, at)?.meaning == :list
+    if not is_break { continue }
+    next = figures.get(figures.partition_point(figure => figure.span.end <= start))
+    if next is some(figure) and figure.span.start < start { continue }
+    breaks.push(start)
+  }
+
+  breaks
+}
+
+// A figure, and the label that it's alone with in its phrase.
+data Tie { label: Text, figure: Figure }
+
+fn ties(passage: Passage, figures: [Figure], mentions: [Mention<Text>]) -> List<Tie> {
+  labels = mentions.group_by(mention => passage.phrase_of(mention.span))
+  figures.group_by(figure => passage.phrase_of(figure.span)).filter_map((phrase, together) => {
+    [figure] = together else return none
+    [label] = try labels.get(phrase) else return none
+    Tie { label: label.meaning, figure }
+  })
+}
+
+// Returns the figures of those ties that `others` has no partner for, by their labels.
+fn broken(own: [Tie], others: [Tie]) -> Map<Text, List<Figure>> {
+  var partners = Map<(Text, Value), Int>(), figures = Map<Text, List<Figure>>()
+  for tie in others { partners.increment((tie.label, tie.figure.value)) }
+  for tie in own {
+    edit left = partners.get_or_insert((tie.label, tie.figure.value), 0)
+    if left > 0 { left -= 1 } else { figures.get_or_insert(tie.label, []).push(tie.figure) }
+  }
+
+  figures
+}
+
+// A phrase ties a label to its figure on either side and in any unit. But a translator may cut the
+// phrases differently, so only a trade counts.
+fn traded_ties(expected: [Tie], actual: [Tie]) -> List<Counterparts>? {
+  gained = broken(actual, expected)
+  var moved = List<Counterparts>()
+  for label, lost in broken(expected, actual) {
+    for at, figure in lost {
+      if gained.get(label)?.get(at) is some(other) {
+        moved.push(Counterparts { expected: figure, actual: other })
+      }
+    }
+  }
+
+  if have_traded(moved) { moved } else { none }
+}
+
+fn displaced_in_phrases(
+  source: Passage,
+  expected: [Figure],
+  translation: Passage,
+  actual: [Figure],
+) -> List<Counterparts> {
+  traded_ties(
+    ties(source, expected, term_labels(source)),
+    ties(translation, actual, term_labels(translation)),
+  )
+    else traded_ties(
+      ties(source, expected, source.conditions),
+      ties(translation, actual, translation.conditions),
+    )
+    else []
 }
 
 fn span_around(spans: [Span]) -> Span? {
@@ -87,28 +170,36 @@ fn span_around(spans: [Span]) -> Span? {
   }
 }
 
-// Takes two lists with the same values, and gives one finding for each unit that has a swap.
+// Takes two lists with the same values, and gives one finding for each unit that has a swap. If
+// none has, there may still be one that only the phrases show.
 pub fn check_places(
   source: Passage,
-  expected: [Figure],
+  source_figures: [Figure],
   translation: Passage,
-  actual: [Figure],
+  translated_figures: [Figure],
   severity: Severity,
 ) -> List<Finding> {
-  translated = group_by_unit(actual)
-  var findings = List<Finding>()
-  for unit, figures in group_by_unit(expected) {
-    pairs = displaced(source, figures, translation, translated[unit])
-    first = pairs.first() else continue
+  expected = source_figures.filter(figure => figure.value.number is not none)
+  actual = translated_figures.filter(figure => figure.value.number is not none)
+  if expected.size < 2 { return [] }
+
+  by_unit = actual.group_by(figure => figure.value.unit)
+  var swaps = expected
+    .group_by(figure => figure.value.unit)
+    .map((unit, figures) => displaced(source, figures, translation, by_unit[unit]))
+  if swaps.all(pairs => pairs.is_empty()) {
+    swaps = [displaced_in_phrases(source, expected, translation, actual)]
+  }
+
+  swaps.filter_map(pairs => {
+    first = try pairs.first()
     intruder = translation.quote(first.actual.span)
-    findings.push(Finding {
-      category: unit.category(),
+    Finding {
+      category: first.expected.value.unit.category(),
       severity,
       message: "{intruder} stands in the place of {source.quote(first.expected.span)}",
       source: span_around(pairs.map(pair => pair.expected.span)),
       translation: span_around(pairs.map(pair => pair.actual.span)),
-    })
-  }
-
-  findings
+    }
+  })
 }

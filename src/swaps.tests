@@ -219,3 +219,17 @@ test "labels that are mixed up are a swap, in any unit and on either side of the
     if meaning_of(phrases) != meaning_of(original) { expect not is_accepted }
   }
 }
+
+test "phrases that are only cut or ordered differently aren't a swap" {
+  expect errors(
+    "Selbstbehalt CHF 500 oder 10 % der Versicherungssumme",
+    each(
+      "franchise de 10 % de la somme d'assurance ou CHF 500",
+      "franchise: CHF 500 ou, de la somme d'assurance, 10 %",
+    ),
+  ) == ""
+  expect errors(
+    "Selbstbehalt 10 % der Versicherungssumme, mindestens CHF 500",
+    "franchise au moins CHF 500, sinon 10 % de la somme d'assurance",
+  ) == ""
+}

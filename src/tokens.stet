@@ -73,6 +73,13 @@ pub fn touches(tokens: [Token], at: Int) -> Bool { tokens.get(at)?.gap == :touch
 
 pub fn is_kind(tokens: [Token], at: Int, kind: Kind) -> Bool { tokens.get(at)?.kind == kind }
 
+// Whether this token is punctuation that ends a phrase, unlike the comma in "1,5".
+pub fn ends_phrase(tokens: [Token], at: Int) -> Bool {
+  tokens.get(at) is some(token)
+    and token.text[..] is "," | ";" | "."
+    and not touches(tokens, at + 1)
+}
+
 // The stretch of text from the token at `start` up to the one at `end`.
 pub fn span_of(tokens: [Token], start: Int, end: Int) -> Span {
   require 0 <= start < end <= tokens.size
