@@ -190,3 +190,13 @@ test "the usual abbreviations of a scale aren't skipped" {
   expect not is_accepted("CHF 2", "CHF 2 {each("mia", "mrd")}")
   expect errors("CHF 2 Mio., CHF 3 Mia.", "2 mio. de francs, 3 mia. de francs") == ""
 }
+
+test "a letter after a point is part of a reference's target" {
+  expect errors("Ziffer 3.1.a", "ch. 3.1.b")
+    == "reference: “Ziffer 3.1.a” (clause 3.1.a) became “ch. 3.1.b” (clause 3.1.b)"
+}
+
+test "an elided word isn't a reference's letter" {
+  expect errors("Der Anhang gilt nicht", "L'annexe n'est pas applicable") == ""
+  expect errors("nach lit. a und anderen", "selon la let. a et d'autres") == ""
+}
