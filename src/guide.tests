@@ -3,7 +3,7 @@ import ./acceptance { judge }
 import ./helpers { swiss_guide }
 import ./policy { Policy }
 import ./writing {
-  Count, Currency, Digits, Language, Scale, Scaling, Sum, or_word, shown_in_francs,
+  Count, Currency, Digits, Dozen, Language, Scale, Scaling, Sum, or_word, shown_in_francs,
 }
 
 fn values(language: Language, text: Str) -> List<Text> {
@@ -164,5 +164,25 @@ test "the punctuation around an amount doesn't change its value" (count: Count) 
       text = "xy{marks[0]}{amount}{marks[1]}"
       expect (text, reader.read(text).figures.map(figure => figure.value.text())) == (text, alone)
     }
+  }
+}
+
+type Level = number(u8) | letter(Dozen) | roman
+type Levels = List<Level> where it.size <= 3
+
+test "a reference's target is read whole, and the words after it aren't" (first: u8, rest: Levels) {
+  levels: List<Text> = rest.map(level => match level {
+    :number(n) => ".{n}"
+    :letter(n) => ".{Char(u8('a') + u8(n))}"
+    :roman => ".iv"
+  })
+
+  target = "{first}{levels.join("")}"
+  for after in [
+    "", ".", ". Il", ".Il", " n'est", " et d'autres", ", l’assuré ou s'il", ".L'assuré",
+  ] {
+    expect values(:fr, "ch. {target}{after}") == ["clause {target}"]
+    expect values(:fr, "annexe {target}{after}") == ["annex {target}"]
+    expect values(:fr, "annexe{after}") == []
   }
 }
