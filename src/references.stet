@@ -10,11 +10,17 @@ pub data Reference { kind: Text, target: Text, start: Int, end: Int, may_be_amou
 // A number that's no reference's target, since it has a unit, or is written like 2'000 or 500.–.
 pub type Quantity = with_unit | bare
 
-fn is_lettering(word: Str) -> Bool {
-  word.size == 1 or word.bytes.all(letter => letter is 'i' | 'v' | 'x')
+// A letter or a Roman numeral, unless it's an elided word, as in "l'annexe n'est pas".
+fn is_lettering(tokens: [Token], at: Int) -> Bool {
+  Token { kind: :word, text, .. } = tokens.get(at) else return false
+  is_elided = is_at(tokens, at + 1, "'")
+    and touches(tokens, at + 1)
+    and touches(tokens, at + 2)
+    and is_kind(tokens, at + 2, :word)
+  (text.size == 1 or text.bytes.all(letter => letter is 'i' | 'v' | 'x')) and not is_elided
 }
 
-// Returns where a target such as 4.2, 12a or B3 ends, if one begins at this token.
+// Returns where a target such as 4.2, 4.2.b, 12a or B3 ends, if one begins at this token.
 fn target_end(tokens: [Token], start: Int, pointer: Pointer) -> Int? {
   first = try tokens.get(start)
   if first.kind is :symbol { return none }
@@ -25,7 +31,7 @@ fn target_end(tokens: [Token], start: Int, pointer: Pointer) -> Int? {
       end += 1
     } else if is_at(tokens, end, ".")
         and touches(tokens, end + 1)
-        and is_kind(tokens, end + 1, :digits) {
+        and (is_kind(tokens, end + 1, :digits) or is_lettering(tokens, end + 1)) {
       end += 2
     } else {
       break
@@ -33,7 +39,7 @@ fn target_end(tokens: [Token], start: Int, pointer: Pointer) -> Int? {
   }
 
   is_numbered = tokens[start..end].any(token => token.kind is :digits)
-  if is_numbered or (pointer.takes_letters and is_lettering(first.text)) { end } else { none }
+  if is_numbered or (pointer.takes_letters and is_lettering(tokens, start)) { end } else { none }
 }
 
 // Reads the references that begin at this token. `quantity_at` says whether a quantity begins at a
