@@ -200,3 +200,9 @@ test "an elided word isn't a reference's letter" {
   expect errors("Der Anhang gilt nicht", "L'annexe n'est pas applicable") == ""
   expect errors("nach lit. a und anderen", "selon la let. a et d'autres") == ""
 }
+
+test "a currency stays with its amount at the end of a line or a sentence" {
+  expect errors("1. Velo: 200 CHF\n2. Auto: 900 CHF", "1. vélo: 200 francs\n2. auto: 900 francs")
+    == ""
+  expect errors("Es gilt 500 Fr. Zwei Personen", "Il vaut 500 francs. Deux personnes") == ""
+}
