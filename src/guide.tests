@@ -186,3 +186,18 @@ test "a reference's target is read whole, and the words after it aren't" (first:
     expect values(:fr, "annexe{after}") == []
   }
 }
+
+test "the next line or sentence doesn't change an amount" (sum: Sum, next: Dozen) {
+  for language in Language.all {
+    conventions = swiss_guide().languages[language.name]
+    word = Sum { count: :word(next), scaling: :unscaled }.write(language)
+    for form in conventions.units["CHF"].after {
+      amount = "{sum.write(language)} {form}"
+      stop = if form.ends_with(".") { "" } else { "." }
+      for rest in ["\n{next}. Xy", "\r\n{next} xy", "\t{next}", "{stop} {word} xy"] {
+        text = amount + rest
+        expect (text, values(language, text)[0]) == (text, shown_in_francs(sum.cents()))
+      }
+    }
+  }
+}
