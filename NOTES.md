@@ -38,6 +38,8 @@ Amounts and durations
 - A word such as "un" needs no unit if it carries on from a round number, as in "vingt et un".
 - A dash is a minus sign if it touches its number and doesn't carry on from a word or a figure. So
   "- 10", "5%-10%" and "+/-10" have none.
+- A currency between two numbers goes to the second, unless that has a unit of its own, or the currency
+  ends a line or a sentence.
 - A single space groups digits only where it looks just like thousands. A tab or line break never does.
 - Each number of a rising range or list, as in "CHF 300, 500 oder 1000" or "un à deux ans", has its
   unit. Unless a unit stands between them, a number also gets each larger scale of the next before

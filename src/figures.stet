@@ -158,11 +158,14 @@ fn unit_after(vocabulary: Vocabulary, tokens: [Token], number_end: Int) -> Hit<U
   }
 }
 
-// In "ab 2027 CHF 500" the currency belongs to the next number, but not in "500 CHF 10 %".
+// In "ab 2027 CHF 500" the currency belongs to the next number. It doesn't in "500 CHF 10 %", or if
+// it ends a line or a sentence, as in "500 Fr. Zwei Personen".
 fn is_prefix_of_next(vocabulary: Vocabulary, tokens: [Token], at: Int) -> Bool {
-  vocabulary.prefixes.find(tokens, at) is some(prefix)
-    and number_at(vocabulary, tokens, prefix.end) is some(next)
-    and not next.needs_unit
+  prefix = vocabulary.prefixes.find(tokens, at) else return false
+  next = number_at(vocabulary, tokens, prefix.end) else return false
+  ends_line = tokens[prefix.end].gap is :line and tokens[at].gap is not :line
+  ends_sentence = is_at(tokens, prefix.end - 1, ".") and is_kind(tokens, prefix.end, :word)
+  not (ends_line or ends_sentence or next.needs_unit)
     and unit_after(vocabulary, tokens, next.end) is none
 }
 

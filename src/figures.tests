@@ -50,6 +50,8 @@ test "units, signs and bare numbers are kept apart" {
 
 test "a currency between two numbers goes to the one that needs it" {
   expect figures("ab 2027 CHF 500") == "2027 | 500 CHF"
+  expect figures(each("2027\nCHF 500", "2027 CHF\t500", "2027 CHF   500", "2027 Fr. 500"))
+    == "2027 | 500 CHF"
   expect figures("500 CHF 10 %") == "500 CHF | 10 %"
   expect figures("ab 2027 in Franken") == "2027 | no number CHF"
   expect figures("500 CHF un cas") == "500 CHF"

@@ -79,7 +79,7 @@ pub fn Reader.read(self, text: Str) -> Passage {
   figures = find_figures(@vocabulary, tokens)
   terms = @terms.find_all(tokens)
   conditions = @conditions.find_all(tokens)
-  breaks = find_breaks(@vocabulary, text, tokens, figures)
+  breaks = find_breaks(@vocabulary, tokens, figures)
   Passage { text, tokens, figures, terms, conditions, breaks }
 }
 

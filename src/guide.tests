@@ -194,7 +194,7 @@ test "the next line or sentence doesn't change an amount" (sum: Sum, next: Dozen
     for form in conventions.units["CHF"].after {
       amount = "{sum.write(language)} {form}"
       stop = if form.ends_with(".") { "" } else { "." }
-      for rest in ["\n{next}. Xy", "\r\n{next} xy", "\t{next}", "{stop} {word} xy"] {
+      for rest in ["\n{next}. Xy", "\r\n{next} xy", "{stop} {word} xy"] {
         text = amount + rest
         expect (text, values(language, text)[0]) == (text, shown_in_francs(sum.cents()))
       }

@@ -85,17 +85,12 @@ fn displaced(
 
 // Returns where each phrase but the first begins: at punctuation, a line break or a word such as
 // "und", outside any figure.
-pub fn find_breaks(
-  vocabulary: Vocabulary,
-  text: Str,
-  tokens: [Token],
-  figures: [Figure],
-) -> List<Size> {
+pub fn find_breaks(vocabulary: Vocabulary, tokens: [Token], figures: [Figure]) -> List<Size> {
   var breaks = List<Size>()
   for at in 1..tokens.size {
     start = tokens[at].span.start
     is_break = ends_phrase(tokens, at)
-      or text[tokens[at - 1].span.end..start].has('\n')
+      or tokens[at].gap is :line
       or vocabulary.joiners.find(tokens, at)?.meaning == :list
     if not is_break { continue }
     next = figures.get(figures.partition_point(figure => figure.span.end <= start))

@@ -4,9 +4,9 @@ import ./findings { Span }
 
 pub type Kind = word | digits | symbol
 
-// What separates a token from the one before. `wide` is a tab, a line break, several spaces or the
-// start of the text.
-pub type Gap = touching | space | wide
+// What separates a token from the one before. `wide` is a tab, several spaces or the start of the
+// text, and `line` has a line break.
+pub type Gap = touching | space | wide | line
 
 // `text` is in lower case, with one spelling for all dashes and one for all apostrophes.
 pub data Token { kind: Kind, text: Text, gap: Gap, span: Span }
@@ -25,6 +25,7 @@ table plain(c: Char) -> Char {
 }
 
 fn widened(gap: Gap, space: Char) -> Gap {
+  if gap is :line or space is '\n' | '\r' | '\u{2028}' | '\u{2029}' { return :line }
   if gap is :touching and unicode.category(space) is :space_separator { :space } else { :wide }
 }
 

@@ -8,6 +8,8 @@ expect texts("５０ 1½ lʼan") == ["50", "1½", "l", "'", "an"]
 expect tokenize("a b\u{202f}c\td  e.").map(token => token.gap)
   == [:wide, :space, :space, :wide, :wide, :touching]
 
+expect tokenize("a\nb \r\n c").map(token => token.gap) == [:wide, :line, :line]
+
 test "tokens lie in order inside any text" (text: Text) {
   var end = 0
   for token in tokenize(text) {
