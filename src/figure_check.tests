@@ -206,3 +206,8 @@ test "a currency stays with its amount at the end of a line or a sentence" {
     == ""
   expect errors("Es gilt 500 Fr. Zwei Personen", "Il vaut 500 francs. Deux personnes") == ""
 }
+
+test "a prime groups digits, as the apostrophe that it looks like does" {
+  expect errors("CHF 1′000", "1 000 francs") == ""
+  expect errors("CHF 5′000", "CHF 5′0").starts_with("amount:")
+}
