@@ -79,3 +79,9 @@ test "one number has one kind of separator between its thousands" {
   both = Notation { decimal: [:comma], grouping: [:apostrophe, :point] }
   expect numbers(both, "1'000'000, 1.000.000, 1'000.000") == "1000000 | 1000000 | ?1'000.000"
 }
+
+test "any mark that looks like an apostrophe groups digits" (number: u32) {
+  for mark in "'’‘‛ʼʹ´`′＇".char_list() {
+    expect numbers(swiss, Int(number).with_commas().replace(",", "{mark}")) == "{number}"
+  }
+}
