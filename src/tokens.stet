@@ -19,9 +19,9 @@ fn kind_of(c: Char) -> Kind {
 }
 
 table plain(c: Char) -> Char {
-  '’' or '‘' or 'ʼ' or '´' or '`' => '\''
-  '‐'..='―' or '−'                => '-'
-  else                            => c
+  '’' or '‘' or '‛' or 'ʼ' or 'ʹ' or '´' or '`' or '′' or '＇' => '\''
+  '‐'..='―' or '−' => '-'
+  else             => c
 }
 
 fn widened(gap: Gap, space: Char) -> Gap {
