@@ -211,3 +211,9 @@ test "a prime groups digits, as the apostrophe that it looks like does" {
   expect errors("CHF 1′000", "1 000 francs") == ""
   expect errors("CHF 5′000", "CHF 5′0").starts_with("amount:")
 }
+
+test "a number word inside a listed expression isn't a number" {
+  expect errors("Neuwert und 10 % Kosten", "valeur à neuf et 10 % de frais") == ""
+  expect errors("Neuwert zu 100 %", "valeur à neuf à 100 %") == ""
+  expect errors("8 bis 9 Tage", "de huit à neuf jours") == ""
+}
