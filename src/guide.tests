@@ -201,3 +201,18 @@ test "the next line or sentence doesn't change an amount" (sum: Sum, next: Dozen
     }
   }
 }
+
+test "a lead-in is passed over whole, whichever number word is in it" (sum: Sum) {
+  for language in Language.all {
+    var guide = swiss_guide()
+    edit conventions = guide.languages[language.name]
+    words = conventions.numbers_before_units.keys() + conventions.numbers.keys()
+    conventions.lead_ins.append(words.map(word => "xy {word}"))
+    reader = guide.reader(language.name)
+    for word in words {
+      text = "xy {word} {or_word(language)} {sum.in_francs(language, :name)}"
+      expect reader.read(text).figures.map(figure => figure.value.text())
+        == [shown_in_francs(sum.cents())]
+    }
+  }
+}
