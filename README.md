@@ -57,7 +57,7 @@ case. The example's word lists are a starting point, and no native speaker has c
 | `numbers`, `scales` | Words such as "trente" and "Mio.", with their values |
 | `numbers_before_units` | Number words that only count before a unit, such as "un" |
 | `fillers` | Words that may stand between a number and its unit, as in "3 *volle* Monate" |
-| `lead_ins` | Words after which a currency, "hundred" or "thousand" needs no number, as in "*en* francs" and "*beträgt* tausend Franken" |
+| `lead_ins` | Words after which a currency, "hundred" or "thousand" needs no number, as in "*en* francs" and "*beträgt* tausend Franken". A number word inside one, as in "*valeur à neuf*", isn't read |
 | `range_words`, `list_words` | Such as "bis" and "und" |
 | `references`, `lettered_references` | Words such as "Ziffer" and "lit.", by what they point to |
 

@@ -68,7 +68,7 @@
       "numbers_before_units": {"un": 1, "une": 1, "neuf": 9},
       "scales": {"cent": 100, "cents": 100, "mille": 1000, "mio": 1000000, "mio.": 1000000, "million": 1000000, "millions": 1000000, "mia": 1000000000, "mia.": 1000000000, "mrd": 1000000000, "mrd.": 1000000000, "milliard": 1000000000, "milliards": 1000000000},
       "fillers": ["de", "d'", "premiers", "derniers"],
-      "lead_ins": ["en", "le", "au", "moins", "plus", "minimum", "maximum"],
+      "lead_ins": ["en", "le", "au", "moins", "plus", "minimum", "maximum", "valeur à neuf"],
       "range_words": ["à"],
       "list_words": ["et", "ou"],
       "references": {

@@ -356,6 +356,16 @@ fn readings_at(vocabulary: Vocabulary, tokens: [Token], start: Int) -> List<Read
   if reading is some(found) { [found] } else { [] }
 }
 
+// Where to look next, if no figure begins here. A lead-in is passed over whole, so that the guide
+// can keep the "neuf" of "valeur à neuf" from being read.
+fn next_start(vocabulary: Vocabulary, tokens: [Token], at: Int) -> Int {
+  if vocabulary.words.find(tokens, at) is some(Hit { meaning: :lead_in, end }) {
+    end
+  } else {
+    at + 1
+  }
+}
+
 // A word such as "un" is only a number if it has a unit or a scale, its own or that of its series.
 fn Reading.is_article(self) -> Bool { @needs_unit and @value.unit is :bare and @scales.is_empty() }
 
@@ -363,7 +373,7 @@ pub fn find_figures(vocabulary: Vocabulary, tokens: [Token]) -> List<Figure> {
   var readings = List<Reading>(), at = 0
   while at < tokens.size {
     found = readings_at(vocabulary, tokens, at)
-    at = found.last()?.end else (at + 1)
+    at = found.last()?.end else next_start(vocabulary, tokens, at)
     readings.append(found)
   }
 
