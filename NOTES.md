@@ -4,9 +4,22 @@
 - **Should the dearest mark also win among marks of a check's own category?** We read "the dearest
   finding and the dearest mark go together" as a rule for `meaning` marks. Of two `term` marks in
   different places, the check still takes the one that ends first, and the other is a further error.
-- **May a faithful "hundred" or "thousand" be refused after an unlisted word?** It can't be told from
-  the end of a number that the guide lacks, as in "octante mille", so we chose to block. Listing the word
-  under `lead_ins` mends that, but a guide that's in use may need some added.
+- **May a faithful number in words be refused?** "Hundred" or "thousand" after an unlisted word can't be
+  told from the end of a number that the guide lacks, as in "octante mille". Nor do we work out the
+  value of "einundzwanzig". We chose to block both. Listing the word under `lead_ins` or `numbers` mends
+  that, but a guide that's in use may need some added.
+- **Should an added condition be an error?** "ist versichert" is accepted as "n'est pas assuré". The
+  spec only names missing conditions, and a faithful translation may have more markers than its source.
+  A check for added ones would catch this, at the cost of false alarms that no mark can dismiss.
+- **Is a clause missing if it says "TODO", or is still in the source's language?** We count any letter
+  or digit as wording, so it can be accepted, which strains rule 2. The alternative is a list of
+  placeholders in the guide, and refusing a clause that equals its source.
+- **Should an amount be tied more tightly to what it's for?** "Selbstbehalt CHF 200, Versicherungssumme
+  gemäss Police" is accepted with the two terms exchanged, and so is "Ziffer 3: CHF 200, Ziffer 4: CHF
+  500" with the two references exchanged. That strains rule 1, but a translator may fairly move a term
+  or a reference, so we only object where two terms or conditions have traded their amounts.
+- **Which unclear spellings should block?** "− 10 %" is read as 10 %, "2 %o" as 2 %, and "pro Artikel
+  500" as a reference. Each has another common meaning, so blocking would refuse faithful text too.
 
 ## Rules that must always hold
 1. A translation with a changed amount is never accepted, however long and clean the rest is, and
@@ -33,8 +46,8 @@ Amounts and durations
 - A number that breaks its language's conventions, such as 1'00 or a date, equals only the same
   characters. So does a currency, "hundred" or "thousand" after a word that the guide doesn't list for
   figures, since that may be a number, and a number whose scales don't rise, as in "deux mille cent".
-- So does an unlisted word that's put together from listed number words, such as "fünfhundert" or
-  "einundzwanzig", wherever it stands. Listing it under `numbers` gives it its value.
+- An unlisted word that's put together from listed number words, such as "fünfhundert", is a number
+  wherever it stands, and also equals only the same characters.
 - A word such as "un" needs no unit if it carries on from a round number, as in "vingt et un".
 - A dash is a minus sign if it touches its number and doesn't carry on from a word or a figure. So
   "- 10", "5%-10%" and "+/-10" have none.
@@ -51,6 +64,7 @@ Amounts and durations
 - A term or condition that's alone in a phrase with one amount, or one duration, belongs to it. If they
   trade those among themselves, that's a swap too, in any unit. A phrase ends at a comma, a semicolon,
   a full stop, a line break or a word such as "und".
+- "dreissig (30)" is one number, but "30 (dreissig)" is two.
 - A week is 7 days, a year 12 months and an hour 60 minutes. No other durations are equal.
 
 References, terms and conditions

@@ -92,7 +92,7 @@ weight. If several findings report one error, it costs as much as the dearest of
 | `amount`, `missing_clause` | 3 | always critical |
 | `added_clause` | 2 | always critical |
 | `duration`, `condition` | 2 | critical, unless `checks` says otherwise |
-| `reference`, `term` | 1 | major, unless `checks` says otherwise |
+| `reference`, `term` | 1 | major, unless `checks` says otherwise. A reference that may be an amount is critical |
 | `meaning` | 2 | found by reviewers only |
 | `language`, `style` | 1 | found by reviewers only |
 
@@ -107,7 +107,8 @@ Proved of `judge`, for any guide, policy and marks, whenever it returns:
 - Each translation gets one assessment, in the policy's order. Which input is refused, and that fair
   input isn't, is only tested.
 - An accepted translation has wording for every clause of the source, and each amount that was read
-  in a clause comes equally often in both. Telling wording from a placeholder is only tested.
+  in a clause comes equally often in both. Any letter or digit counts as wording, and that each amount
+  keeps its place is only tested.
 - An assessment's grade is that of its own errors. The points are the sum of their costs, and the
   verdict follows from the limits and the blocking errors as above. An error costs exactly as much as
   its dearest finding. Looking up the weights and counting the words are only tested.
@@ -131,9 +132,9 @@ Proved of reading an amount:
   are, at any size.
 
 The rest of reading is only tested, so the proof about amounts stops there: splitting the text, where a
-number ends, which spellings are readable, which dash is a minus sign, and which number words, scales,
-range and unit make up an amount. Generated tests write those in all four languages, and compare the
-value that's read.
+number ends, which spellings are readable, which dash is a minus sign, whether a number is an amount,
+a duration or a reference, and which number words, scales, list and unit make up an amount. Generated
+tests write those in all four languages, and compare the value that's read.
 
 Also tested, with examples and generated input: swaps, and whole policies from each language to the
 other three, with changed amounts, durations, references, conditions and terms, marks and any rubric.
@@ -142,11 +143,20 @@ doesn't matter. The command and its report are tested by examples. A script judg
 words, which takes under a second.
 
 The checks only know the guide's words, and don't replace a reviewer. They miss:
-- an unlisted currency name, a quantity such as "half", a changed month name and an added condition
-- an unlisted scale, as in "CHF 2 Mia.", and an unlisted number word before a listed one
-- amounts in different units that have traded places, and terms that have traded places while their
-  amounts kept their order, if those terms follow their amounts or name several
+- what the guide doesn't list. That may be a scale, an irregular number word, or a unit or currency such
+  as "km" and "Yen". The example also lacks "half", "per day", month names and "<", which can be listed
+  as conditions
+- an added condition, even a "not"
+- a clause that only says "TODO", or was left untranslated, if it has no figures, terms or conditions
+- a minus sign with a space after it, "%o" for "‰", and "from … to" that became "or" between amounts
+- an amount that moved to another term or reference, unless two terms or conditions clearly traded
+  their amounts, or amounts in one unit changed their order
+- references that traded their parts, as Art. 20 Abs. 3 and Art. 21 Abs. 1 might, and the "b" of
+  "lit. a, b"
 
-They can also object to a faithful translation that uses unlisted wording, which is mended by adding
-that to the guide. A number of several words that add up, such as "deux mille cent", has to be written
-in digits or listed whole.
+A plain number with no unit after "Artikel", as in "pro Artikel 500", is taken for a reference, so a
+change to it may not block.
+
+The checks can also object to a faithful translation that uses unlisted wording, which is mended by adding
+that to the guide. A number that's put together from several, such as "fünfhundert" or "deux mille
+cent", has to be written in digits or listed whole.
