@@ -1,8 +1,9 @@
-// Helpers for tests that judge a French translation of a German policy by the example's guide.
+// Helpers for tests that judge a translation, mostly from German to French, by the example's guide.
 import json
 import ./acceptance { Assessment, judge }
-import ./findings { Category }
+import ./findings { Category, Severity }
 import ./guide { Guide }
+import ./marks { Mark }
 import ./policy { Policy, Version }
 
 const guide_json: [u8] = embed "../example/guide.json"
@@ -27,4 +28,33 @@ pub fn categories(assessment: Assessment) -> List<Category> {
 pub fn errors(german: Str, french: Str) -> Text {
   findings = judge_french([("1", german)], [("1", french)]).defects.map(each => each.findings[0])
   findings.map(finding => "{finding.category.name}: {finding.message}").join("\n")
+}
+
+// Judges a policy of one clause, whose number is 1.
+pub fn judge_clause(
+  original: Str,
+  translated: Str,
+  from: Str = "de",
+  to: Str = "fr",
+  marks: [Mark] = [],
+  guide: Guide = swiss_guide(),
+) -> Assessment {
+  var policy = Policy { source: from, versions: Map() }
+  policy.versions[from] = Map.of_pairs([("1", Text(original))])
+  policy.versions[to] = Map.of_pairs([("1", Text(translated))])
+  judge(guide, policy, marks)[0]
+}
+
+pub fn french_mark(category: Category, severity: Severity, quote: Str) -> Mark {
+  Mark { reviewer: "Ana", language: "fr", clause: "1", category, severity, quote }
+}
+
+// Each error with its points, as in "amount 30 blocks, term 5", or "clean" if it's accepted with none.
+pub fn outcome(assessment: Assessment) -> Text {
+  if assessment.defects.is_empty() and assessment.grade.verdict is :accepted { return "clean" }
+  parts = assessment.defects.map(defect => {
+    "{defect.findings[0].category.name} {defect.points}{if defect.blocks() { " blocks" } else { "" }}"
+  })
+
+  parts.join(", ")
 }
