@@ -11,9 +11,6 @@
 - **Should an added condition be an error?** "ist versichert" is accepted as "n'est pas assuré". The
   spec only names missing conditions, and a faithful translation may have more markers than its source.
   A check for added ones would catch this, at the cost of false alarms that no mark can dismiss.
-- **Is a clause missing if it says "TODO", or is still in the source's language?** We count any letter
-  or digit as wording, so it can be accepted, which strains rule 2. The alternative is a list of
-  placeholders in the guide, and refusing a clause that equals its source.
 - **Should an amount be tied more tightly to what it's for?** "Selbstbehalt CHF 200, Versicherungssumme
   gemäss Police" is accepted with the two terms exchanged, and so is "Ziffer 3: CHF 200, Ziffer 4: CHF
   500" with the two references exchanged. That strains rule 1, but a translator may fairly move a term
@@ -24,7 +21,8 @@
 ## Rules that must always hold
 1. A translation with a changed amount is never accepted, however long and clean the rest is, and
    whatever the rubric or a reviewer says.
-2. A translation with a missing clause is never accepted either.
+2. A translation with a missing clause is never accepted either, and a placeholder or an untranslated
+   copy is no clause.
 3. Two amounts are the same exactly when their values and units are. Separators make no difference,
    and nothing is rounded.
 4. An error that both a reviewer and a check found is penalized once.
@@ -36,7 +34,12 @@
 ## Other rules
 Clauses
 - Clause numbers have to match exactly, and their order doesn't matter.
-- A clause with no letter or digit counts as absent, in any version.
+- A clause with no visible letter or digit counts as absent, in any version. A placeholder only counts
+  as missing in a translation of a clause that the source has, and is an added clause elsewhere.
+- A copy's words are counted in the source, and between spaces, so "E-Bike" and "www.muster.ch" are one
+  each. Symbols such as "<" are ignored like punctuation when whole clauses are compared.
+- A repeated `verbatim` clause isn't checked for terms or conditions. Its figures are, as each language
+  reads them.
 - Only the versions in the policy are judged, even if the guide has more languages. Each is compared
   with the one source, and never with another translation.
 

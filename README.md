@@ -49,6 +49,8 @@ case. The example's word lists are a starting point, and no native speaker has c
 |-|-|
 | `terms` | Each term's approved `forms`, and synonyms to `avoid`, by language |
 | `conditions` | The wordings of "if", "only", "not", "at most" and so on, by language |
+| `placeholders` | Whole clauses such as "TODO", which count as missing. Optional, and for all languages |
+| `verbatim` | Whole clauses that a translation may repeat, such as an address. Likewise |
 | `rubric` | See below. Each part has a default |
 | `languages` | Each language's conventions, which follow. The first two are required |
 | `separators` | The `decimal` and `grouping` marks: `point`, `comma`, `apostrophe` or `space` |
@@ -60,6 +62,10 @@ case. The example's word lists are a starting point, and no native speaker has c
 | `lead_ins` | Words after which a currency, "hundred" or "thousand" needs no number, as in "*en* francs" and "*beträgt* tausend Franken". A number word inside one, as in "*valeur à neuf*", isn't read |
 | `range_words`, `list_words` | Such as "bis" and "und" |
 | `references`, `lettered_references` | Words such as "Ziffer" and "lit.", by what they point to |
+
+A clause is **missing** if its translation has no visible letter or digit, is only a placeholder, or
+repeats the source and has three or more words outside its amounts, durations and references, unless
+it's listed under `verbatim`. Whole clauses are compared, ignoring case, spacing and punctuation.
 
 **A [mark](example/marks.json)** has a `reviewer`, `language`, `clause`, `category`, `severity` and
 optionally a `note`. Unless it's about a missing or added clause, it also needs a `quote` from the
@@ -106,9 +112,9 @@ responsible are those that block, and if the score is over a limit, all that cos
 Proved of `judge`, for any guide, policy and marks, whenever it returns:
 - Each translation gets one assessment, in the policy's order. Which input is refused, and that fair
   input isn't, is only tested.
-- An accepted translation has wording for every clause of the source, and each amount that was read
-  in a clause comes equally often in both. Any letter or digit counts as wording, and that each amount
-  keeps its place is only tested.
+- An accepted translation has wording for every clause of the source, none of which was recognized as a
+  placeholder or a copy, and each amount that was read in a clause comes equally often in both.
+  Recognizing wording, placeholders and copies is only tested, as is that each amount keeps its place.
 - An assessment's grade is that of its own errors. The points are the sum of their costs, and the
   verdict follows from the limits and the blocking errors as above. An error costs exactly as much as
   its dearest finding. Looking up the weights and counting the words are only tested.
@@ -147,7 +153,8 @@ The checks only know the guide's words, and don't replace a reviewer. They miss:
   as "km" and "Yen". The example also lacks "half", "per day", month names and "<", which can be listed
   as conditions
 - an added condition, even a "not"
-- a clause that only says "TODO", or was left untranslated, if it has no figures, terms or conditions
+- a placeholder that's unlisted or has other words with it, a copy of one or two words, and a clause
+  that's only partly translated, or copied with a word changed or from another translation
 - a minus sign with a space after it, "%o" for "‰", and "from … to" that became "or" between amounts
 - an amount that moved to another term or reference, unless two terms or conditions clearly traded
   their amounts, or amounts in one unit changed their order

@@ -252,6 +252,7 @@
       "rm": ["maximalmain"]
     }
   },
+  "placeholders": ["TODO", "TBD", "XXX"],
   "rubric": {
     "points": {"minor": 1, "major": 5, "critical": 10},
     "weights": {

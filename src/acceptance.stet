@@ -8,12 +8,14 @@ import ./marks { Mark }
 import ./policy { Policy, Version, has_wording, word_count }
 import ./refusal { Refusal }
 import ./rubric { Defect, Grade }
+import ./stand_ins { stand_in }
 
 pub data Assessment { language: Text, grade: Grade, source_words: Size, defects: List<Defect> }
 
 pub Assessment is Json
 
-// The translation has wording for each clause that the original has, with the same amounts.
+// The translation has wording for each clause that the original has, which is no placeholder or
+// untranslated copy, and has the same amounts.
 spec fn keeps_clauses_and_amounts(
   original: Version,
   original_reader: Reader,
@@ -25,6 +27,7 @@ spec fn keeps_clauses_and_amounts(
     if has_wording(text) {
       translation.get(number) is some(translated)
         and has_wording(translated)
+        and stand_in(original_reader.read(text), reader.read(translated)) is none
         and has_same_amounts(original_reader.read(text), reader.read(translated))
     }
   }

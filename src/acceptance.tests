@@ -126,7 +126,10 @@ test "any text agrees with itself, and can be compared with any other" (a: List<
   guide.languages["de"] = guide.languages["fr"]
   for _, edit term in guide.terms { term.forms["de"] = term.forms["fr"] }
   for _, edit forms in guide.conditions { forms["de"] = forms["fr"] }
-  expect judge(guide, policy_of([("1", jumble(a))], [("1", jumble(a))]))[0].defects.is_empty()
+
+  // The first word differs, since a mere copy may count as untranslated.
+  expect judge(guide, policy_of([("1", "v: {jumble(a)}")], [("1", "w: {jumble(a)}")]))[0].defects
+    .is_empty()
   expect judge(guide, policy_of([("1", jumble(a))], [("1", jumble(b))])).size == 1
 }
 

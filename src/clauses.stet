@@ -12,6 +12,7 @@ import ./marks { Mark }
 import ./merge { merge }
 import ./policy { Version, has_wording }
 import ./rubric { CheckSeverities, Defect, Rubric }
+import ./stand_ins { is_kept_verbatim, stand_in }
 
 // A version's clauses by their numbers, without the blank ones.
 pub type Passages = Map<Text, Passage>
@@ -55,6 +56,7 @@ fn whole_clause(category: Category, message: Str) -> Finding {
 pub spec fn is_kept(source: Passages, translation: Passages, number: Str) -> Bool {
   source.get(number) is some(expected)
     and translation.get(number) is some(actual)
+    and stand_in(expected, actual) is none
     and has_same_amounts(expected, actual)
 }
 
@@ -71,10 +73,18 @@ fn check_clause(
     source.get(number) else return [whole_clause(:added_clause, "the source has no such clause")]
   actual =
     translation.get(number) else return [whole_clause(:missing_clause, "the clause is missing")]
+  if stand_in(expected, actual) is some(kind) {
+    return [whole_clause(:missing_clause, kind.message)]
+  }
 
-  check_figures(expected, actual, :amount, :critical)
+  figures = check_figures(expected, actual, :amount, :critical)
     + check_figures(expected, actual, :duration, severities.duration)
     + check_figures(expected, actual, :reference, severities.reference)
+
+  // Such wording isn't in the translation's language, so it needn't have that language's words.
+  if is_kept_verbatim(expected, actual) { return figures }
+
+  figures
     + check_conditions(expected, actual, severities.condition)
     + check_terms(expected, actual, severities.term)
 }

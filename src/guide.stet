@@ -8,13 +8,15 @@ import ./phrases { BadPhrase, Mention, Phrasebook }
 import ./refusal { Refusal }
 import ./rubric { Rubric }
 import ./swaps { find_breaks }
-import ./tokens { Token, tokenize }
+import ./tokens { Token, letters_of, tokenize }
 
 // `terms` and `conditions` are keyed by names that all languages share.
 pub data Guide {
   languages: Map<Text, Conventions>,
   terms: Map<Text, Term> = Map(),
   conditions: Map<Text, Forms> = Map(),
+  placeholders: List<Text> = [],  // whole clauses such as "TODO", in any language
+  verbatim: List<Text> = [],      // whole clauses that need no translating, such as an address
   rubric: Rubric = Rubric {},
 }
 
@@ -25,6 +27,8 @@ pub type Reader {
   vocabulary: Vocabulary,
   terms: Phrasebook<TermForm>,
   conditions: Phrasebook<Text>,
+  placeholders: Set<Text>,  // These two hold each clause's letters.
+  verbatim: Set<Text>,
 }
 
 // A clause in one language, and all that was recognized in it.
@@ -35,6 +39,9 @@ pub data Passage {
   terms: List<Mention<TermForm>>,
   conditions: List<Mention<Text>>,
   breaks: List<Size>,  // where each phrase but the first begins
+  letters: Text,
+  is_placeholder: Bool,
+  is_verbatim: Bool,
 }
 
 // With no forms, a term would never be checked in a source, and never be found in a translation.
@@ -61,6 +68,10 @@ fn Guide.conditions_in(self, language: Str) -> Phrasebook<Text> {
   book
 }
 
+fn letters_of_each(clauses: [Text]) -> Set<Text> {
+  Set.of(clauses.map(clause => letters_of(tokenize(clause))))
+}
+
 pub fn Guide.reader(self, language: Str) -> Reader {
   conventions = @languages.get(language) else fail Refusal.unknown_language(language)
   {
@@ -68,6 +79,8 @@ pub fn Guide.reader(self, language: Str) -> Reader {
       vocabulary: Vocabulary(conventions),
       terms: @terms_in(language),
       conditions: @conditions_in(language),
+      placeholders: letters_of_each(@placeholders),
+      verbatim: letters_of_each(@verbatim),
     }
   } catch BadPhrase(problem) {
     fail Refusal.bad_phrase(language, problem)
@@ -80,7 +93,10 @@ pub fn Reader.read(self, text: Str) -> Passage {
   terms = @terms.find_all(tokens)
   conditions = @conditions.find_all(tokens)
   breaks = find_breaks(@vocabulary, tokens, figures)
-  Passage { text, tokens, figures, terms, conditions, breaks }
+  letters = letters_of(tokens)
+  is_placeholder = @placeholders.has(letters)
+  is_verbatim = @verbatim.has(letters)
+  Passage { text, tokens, figures, terms, conditions, breaks, letters, is_placeholder, is_verbatim }
 }
 
 pub fn Passage.quote(self, span: Span) -> Text { "“{@text[span.start..span.end]}”" }

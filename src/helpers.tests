@@ -49,7 +49,8 @@ pub fn french_mark(category: Category, severity: Severity, quote: Str) -> Mark {
   Mark { reviewer: "Ana", language: "fr", clause: "1", category, severity, quote }
 }
 
-// Each error with its points, as in "amount 30 blocks, term 5", or "clean" if it's accepted with none.
+// Each error with its points, as in "amount 30 blocks, term 5", or "clean" if it's accepted with
+// none.
 pub fn outcome(assessment: Assessment) -> Text {
   if assessment.defects.is_empty() and assessment.grade.verdict is :accepted { return "clean" }
   parts = assessment.defects.map(defect => {

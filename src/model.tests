@@ -16,7 +16,8 @@ table Words | deductible: Str     | at_most: Str  | days: Str | clause: Str {
 }
 
 // What a translator does to a clause. Another sum may well have the same value.
-type Slip = faithful | sum(Sum) | deadline | reference | condition | term | omission
+type Slip = faithful | sum(Sum) | deadline | reference | condition | term | omission(Gap)
+type Gap = absent | invisible | placeholder | untranslated
 type Remark = silent | named(Severity) | meaning(Severity)
 
 // A clause in one language. `remark` is a reviewer's on the slip, and `style` on something else.
@@ -38,7 +39,7 @@ fn Article.write(self, language: Language, slip: Slip) -> (Text, Text) {
     :deadline => days
     :reference => reference
     :condition => limit
-    :term | :faithful | :omission => term
+    :term | :faithful | :omission(_) => term
   }
 
   ("Xy {term}: {limit} {amount}; {days}, {reference}.", quote)
@@ -54,7 +55,7 @@ fn Article.error(self, slip: Slip, rubric: Rubric) -> (Category, Severity, Int)?
     :reference => (:reference, rubric.checks.reference, weights.reference)
     :condition => (:condition, rubric.checks.condition, weights.condition)
     :term => (:term, rubric.checks.term, weights.term)
-    :omission => (:missing_clause, :critical, weights.missing_clause)
+    :omission(_) => (:missing_clause, :critical, weights.missing_clause)
   }
 }
 
@@ -67,7 +68,7 @@ data Outcome { marks: List<Mark> = [], points: Int = 0, blocks: Bool = false }
 
 fn Article.outcome(self, number: Str, language: Language, rubric: Rubric) -> Outcome {
   rendering = @renderings[Int(language)]
-  is_missing = rendering.slip is :omission
+  is_missing = rendering.slip is :omission(_)
   style = Mark {
     reviewer: "Ana",
     language: language.name,
@@ -134,7 +135,7 @@ test "from any language, the other three are graded as a plain model says" (
   var policy = Policy { source: source.name, versions: Map() }, marks = List<Mark>()
   var outcomes = Map<Language, Map<Text, Outcome>>()
   for language in Language.all {
-    var version: Version = Map.of_pairs([("0", "x ".repeat(Int(padding) + Int(language) + 1))])
+    var version: Version = Map.of_pairs([("0", "w ".repeat(Int(padding) + Int(language) + 1))])
     for at, article in [first] + others {
       number = "{at + 1}"
       slip: Slip = if language == source {
@@ -143,7 +144,14 @@ test "from any language, the other three are graded as a plain model says" (
         article.renderings[Int(language)].slip
       }
 
-      if slip is not :omission { version[number] = article.write(language, slip).0 }
+      match slip {
+        :omission(:absent) => {}
+        :omission(:invisible) => version[number] = "\u{3164}"
+        :omission(:placeholder) => version[number] = "[tbd]"
+        :omission(:untranslated) => version[number] = article.write(source, :faithful).0
+        else => version[number] = article.write(language, slip).0
+      }
+
       if language == source { continue }
       outcome = article.outcome(number, language, rubric)
       marks.extend(outcome.marks)

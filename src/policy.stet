@@ -10,10 +10,12 @@ pub data Policy { source: Text, versions: Map<Text, Version> }
 
 pub Policy is Json
 
-fn is_letter_or_digit(c: Char) -> Bool { unicode.is_letter(c) or unicode.is_digit(c) }
+fn is_visible_letter_or_digit(c: Char) -> Bool {
+  (unicode.is_letter(c) or unicode.is_digit(c)) and not unicode.is_default_ignorable(c)
+}
 
 // A placeholder such as "…" or "—" doesn't stand in for a clause.
-pub fn has_wording(text: Str) -> Bool { text.char_list().any(is_letter_or_digit) }
+pub fn has_wording(text: Str) -> Bool { text.char_list().any(is_visible_letter_or_digit) }
 
 pub fn word_count(version: Version) -> Size {
   version.values().sum(text => unicode.words(text).count(has_wording))

@@ -1,6 +1,7 @@
 import random
 import unicode
-import ./helpers { categories, french_mark, judge_clause, outcome }
+import ./guide { Guide }
+import ./helpers { categories, french_mark, judge_clause, outcome, swiss_guide }
 import ./writing { Currency, Language, Sum }
 
 const fire = "Schäden durch Feuer sind versichert."
@@ -18,6 +19,32 @@ test "a mark on a placeholder is part of the missing clause" {
 test "figures and up to two words may be repeated" {
   clause = each("Assistance", "CHF 500, CHF 1000, CHF 2000")
   expect outcome(judge_clause(clause, clause)) == "clean"
+}
+
+const address = "Muster Versicherungen AG, Bern"
+
+test "wording may be repeated once the guide lists it whole" {
+  expect outcome(judge_clause(address, address)) == "missing_clause 30 blocks"
+  guide = Guide { ..swiss_guide(), verbatim: [each(address, "MUSTER Versicherungen A.G. (Bern)")] }
+  expect outcome(judge_clause(address, address, guide: guide)) == "clean"
+  expect outcome(judge_clause(address, "TODO", guide: guide)) == "missing_clause 30 blocks"
+  longer = "{address} haftet"
+  expect outcome(judge_clause(longer, longer, guide: guide)) == "missing_clause 30 blocks"
+}
+
+test "listed wording that's repeated keeps its amounts, and needs no translated words" {
+  office = "Büro für versicherte Personen, nur Postfach 1.50"
+  guide = Guide { ..swiss_guide(), verbatim: [office] }
+  expect outcome(judge_clause(office, office, guide: guide)) == "clean"
+  expect outcome(judge_clause(office, office.replace(".", ""), guide: guide)) == "amount 30 blocks"
+  expect outcome(judge_clause(office, "Bureau, case 1.50", guide: guide))
+    == "condition 20 blocks, term 5"
+}
+
+test "the guide says what a placeholder is" {
+  guide = Guide { ..swiss_guide(), placeholders: ["à traduire"] }
+  expect outcome(judge_clause(fire, "(À TRADUIRE)", guide: guide)) == "missing_clause 30 blocks"
+  expect outcome(judge_clause(fire, "TODO", guide: guide)) == "clean"
 }
 
 test "no invisible character stands for a clause" {

@@ -69,7 +69,7 @@ fn write(items: [Item], language: Language, by_terms: Bool, in_days: Bool) -> Te
     "{label} {item.value} {unit}"
   })
 
-  "Xy: {parts.join("; ")}"
+  "Xy {language.name}: {parts.join("; ")}"
 }
 
 test "figures are swapped just if a label's figure changed, or one moved with some unlabeled" (

@@ -98,3 +98,13 @@ pub fn spelling(tokens: [Token]) -> Text {
 
   text
 }
+
+// The letters and digits alone, for comparing texts whatever their case, spacing and punctuation.
+pub fn letters_of(tokens: [Token]) -> Text {
+  var letters = ""
+  for token in tokens {
+    if token.kind is not :symbol { letters.add(token.text) }
+  }
+
+  letters
+}
