@@ -1,4 +1,4 @@
-import ./helpers { errors }
+import ./helpers { errors, french_mark, judge_clause, outcome }
 
 test "a condition may be worded in any of its forms" {
   expect errors("nur, sofern er zahlt", "uniquement s'il paie") == ""
@@ -22,4 +22,16 @@ test "one condition can't stand in for another, or for two" {
 test "lost conditions with no punctuation between them are quoted apart" {
   expect errors("wenn A und falls B", "toujours")
     == "condition: “wenn A und” (if) has no counterpart\ncondition: “falls B” (if) has no counterpart"
+}
+
+test "an added “not” is one error, with or without a mark on it" {
+  (german, french) = ("Schäden sind versichert.", "Les dommages ne sont pas assurés.")
+  expect outcome(judge_clause(german, french)) == "condition 20 blocks"
+  marks = [french_mark(:meaning, :critical, "ne sont pas assurés")]
+  expect outcome(judge_clause(german, french, marks: marks)) == "condition 20 blocks"
+}
+
+test "a “not” that the source has may come more often" {
+  italian = "Non sussiste nessuna copertura."
+  expect outcome(judge_clause("Es besteht keine Deckung.", italian, to: "it")) == "clean"
 }
