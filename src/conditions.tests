@@ -1,4 +1,5 @@
-import ./helpers { errors, french_mark, judge_clause, outcome }
+import ./helpers { errors, french_mark, judge_clause, outcome, swiss_guide }
+import ./writing { Language }
 
 test "a condition may be worded in any of its forms" {
   expect errors("nur, sofern er zahlt", "uniquement s'il paie") == ""
@@ -34,4 +35,32 @@ test "an added “not” is one error, with or without a mark on it" {
 test "a “not” that the source has may come more often" {
   italian = "Non sussiste nessuna copertura."
   expect outcome(judge_clause("Es besteht keine Deckung.", italian, to: "it")) == "clean"
+}
+
+type Few = Int where 0 <= it <= 3
+
+test "each lost “not” is an error, and so is the first in a clause whose source has none" (
+  from: Language,
+  to: Language,
+  counts: (Few, Few),
+  form: u8,
+  severity: Severity,
+) {
+  if from == to { return }
+  var guide = swiss_guide()
+  guide.rubric.checks.condition = severity
+  forms = guide.conditions["not"]
+  word = forms[to.name][Int(form) % forms[to.name].size]
+  original = "Ab " + "{forms[from.name][0]} xy, ".repeat(counts.0)
+  translated = "Cd " + "{word} xy, ".repeat(counts.1)
+  findings = judge_clause(original, translated, from.name, to.name, guide: guide).defects
+    .flat_map(defect => defect.findings)
+
+  is_added = counts.0 == 0 and counts.1 > 0
+  expect findings.size == if is_added { 1 } else { max(counts.0 - counts.1, 0) }
+  expect findings.all(each => each.category is :condition and each.severity == severity)
+  if is_added {
+    expect findings[0].translation == Span { start: 3, end: 3 + word.size }
+    expect findings[0].source is none
+  }
 }
