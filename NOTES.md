@@ -8,9 +8,6 @@
   told from the end of a number that the guide lacks, as in "octante mille". Nor do we work out the
   value of "einundzwanzig". We chose to block both. Listing the word under `lead_ins` or `numbers` mends
   that, but a guide that's in use may need some added.
-- **Should an added condition be an error?** "ist versichert" is accepted as "n'est pas assuré". The
-  spec only names missing conditions, and a faithful translation may have more markers than its source.
-  A check for added ones would catch this, at the cost of false alarms that no mark can dismiss.
 - **Should an amount be tied more tightly to what it's for?** "Selbstbehalt CHF 200, Versicherungssumme
   gemäss Police" is accepted with the two terms exchanged, and so is "Ziffer 3: CHF 200, Ziffer 4: CHF
   500" with the two references exchanged. That strains rule 1, but a translator may fairly move a term
@@ -78,7 +75,8 @@ References, terms and conditions
   too, so a change to it is always critical.
 - A term in a source clause needs an approved form at least once in its translation. It may come less
   often, unless another term comes more often. Each synonym to avoid is an error in such a clause.
-- Each condition has to come at least as often as in the source.
+- Each condition has to come at least as often as in the source. A clause that gains several conditions
+  under `never_added` has one error for each.
 - In one language, two terms can't share a form, and nor can two conditions. Each needs a form in every
   language of the policy.
 

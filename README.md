@@ -49,6 +49,7 @@ case. The example's word lists are a starting point, and no native speaker has c
 |-|-|
 | `terms` | Each term's approved `forms`, and synonyms to `avoid`, by language |
 | `conditions` | The wordings of "if", "only", "not", "at most" and so on, by language |
+| `never_added` | The conditions that a translated clause may only have if its source has them too. Optional |
 | `placeholders` | Whole clauses such as "TODO", which count as missing. Optional, and for all languages |
 | `verbatim` | Whole clauses that a translation may repeat, such as an address. Likewise |
 | `rubric` | See below. Each part has a default |
@@ -152,7 +153,8 @@ The checks only know the guide's words, and don't replace a reviewer. They miss:
 - what the guide doesn't list. That may be a scale, an irregular number word, or a unit or currency such
   as "km" and "Yen". The example also lacks "half", "per day", month names and "<", which can be listed
   as conditions
-- an added condition, even a "not"
+- an added condition that isn't under `never_added`, and a "not" that's added or moved in a clause whose
+  source has one anywhere
 - a placeholder that's unlisted or has other words with it, a copy of one or two words, and a clause
   that's only partly translated, or copied with a word changed or from another translation
 - a minus sign with a space after it, "%o" for "‰", and "from … to" that became "or" between amounts
@@ -166,4 +168,5 @@ change to it may not block.
 
 The checks can also object to a faithful translation that uses unlisted wording, which is mended by adding
 that to the guide. A number that's put together from several, such as "fünfhundert" or "deux mille
-cent", has to be written in digits or listed whole.
+cent", has to be written in digits or listed whole. A fair "not" is an error if the source says it
+another way, as with "unversichert" for "pas assuré", or "es sei denn" for "a meno che non".

@@ -252,6 +252,7 @@
       "rm": ["maximalmain"]
     }
   },
+  "never_added": ["not"],
   "placeholders": ["TODO", "TBD", "XXX"],
   "rubric": {
     "points": {"minor": 1, "major": 5, "critical": 10},

@@ -1,4 +1,5 @@
-// Checks that a translation keeps the words that limit a clause, such as "if", "only" and "not".
+// Checks that a translation keeps the words that limit a clause, such as "if", "only" and "not",
+// and adds none that the guide forbids.
 import ./findings { Finding, Severity, Span }
 import ./guide { Passage }
 import ./tokens { touches }
@@ -17,8 +18,8 @@ fn phrase_from(passage: Passage, marker: Span, limit: Size) -> Span {
   Span { start: marker.start, end }
 }
 
-// Only losses are errors. German can state a condition by word order alone, so a faithful
-// translation may well have more markers than its source.
+// German can state a condition by word order alone, so a faithful translation may well have more
+// markers than its source. A gain is only an error where the guide says so.
 pub fn check_conditions(
   source: Passage,
   translation: Passage,
@@ -40,6 +41,12 @@ pub fn check_conditions(
         findings.push(Finding { ..finding, message })
       }
     }
+  }
+
+  for name, markers in translation.never_added.group_by(mention => mention.meaning) {
+    if source.conditions.any(mention => mention.meaning == name) { continue }
+    message = "{translation.quote(markers[0].span)} ({name}) was added"
+    findings.push(Finding { category: :condition, severity, message, translation: markers[0].span })
   }
 
   findings

@@ -64,3 +64,14 @@ test "each lost “not” is an error, and so is the first in a clause whose sou
     expect findings[0].source is none
   }
 }
+
+test "the guide says which conditions are never added" {
+  var guide = swiss_guide()
+  french = "Cela ne vaut pas, sauf au plus tard."
+  expect errors("Es gilt.", french) == "condition: “pas” (not) was added"
+  guide.never_added = ["unless", "not", "not"]
+  expect outcome(judge_clause("Es gilt.", french, guide: guide))
+    == "condition 20 blocks, condition 20 blocks"
+  guide.never_added = []
+  expect outcome(judge_clause("Es gilt.", french, guide: guide)) == "clean"
+}

@@ -15,6 +15,7 @@ pub data Guide {
   languages: Map<Text, Conventions>,
   terms: Map<Text, Term> = Map(),
   conditions: Map<Text, Forms> = Map(),
+  never_added: List<Text> = [],   // the conditions that a clause mustn't gain, such as "not"
   placeholders: List<Text> = [],  // whole clauses such as "TODO", in any language
   verbatim: List<Text> = [],      // whole clauses that need no translating, such as an address
   rubric: Rubric = Rubric {},
@@ -27,6 +28,7 @@ pub type Reader {
   vocabulary: Vocabulary,
   terms: Phrasebook<TermForm>,
   conditions: Phrasebook<Text>,
+  never_added: List<Text>,
   placeholders: Set<Text>,  // These two hold each clause's letters.
   verbatim: Set<Text>,
 }
@@ -38,7 +40,8 @@ pub data Passage {
   figures: List<Figure>,
   terms: List<Mention<TermForm>>,
   conditions: List<Mention<Text>>,
-  breaks: List<Size>,  // where each phrase but the first begins
+  never_added: List<Mention<Text>>,  // those of its conditions that the source has to have too
+  breaks: List<Size>,                // where each phrase but the first begins
   letters: Text,
   is_placeholder: Bool,
   is_verbatim: Bool,
@@ -79,6 +82,7 @@ pub fn Guide.reader(self, language: Str) -> Reader {
       vocabulary: Vocabulary(conventions),
       terms: @terms_in(language),
       conditions: @conditions_in(language),
+      never_added: @never_added,
       placeholders: letters_of_each(@placeholders),
       verbatim: letters_of_each(@verbatim),
     }
@@ -92,11 +96,23 @@ pub fn Reader.read(self, text: Str) -> Passage {
   figures = find_figures(@vocabulary, tokens)
   terms = @terms.find_all(tokens)
   conditions = @conditions.find_all(tokens)
+  never_added = conditions.filter(mention => @never_added.has(mention.meaning))
   breaks = find_breaks(@vocabulary, tokens, figures)
   letters = letters_of(tokens)
   is_placeholder = @placeholders.has(letters)
   is_verbatim = @verbatim.has(letters)
-  Passage { text, tokens, figures, terms, conditions, breaks, letters, is_placeholder, is_verbatim }
+  Passage {
+    text,
+    tokens,
+    figures,
+    terms,
+    conditions,
+    never_added,
+    breaks,
+    letters,
+    is_placeholder,
+    is_verbatim,
+  }
 }
 
 pub fn Passage.quote(self, span: Span) -> Text { "“{@text[span.start..span.end]}”" }

@@ -8,15 +8,15 @@ import ./policy { Policy, Version }
 import ./rubric { Grade, Rubric, Verdict }
 import ./writing { Currency, Language, Sum }
 
-table Words | deductible: Str     | at_most: Str  | days: Str | clause: Str {
-  de        | "Selbstbehalt"      | "höchstens"   | "Tage"    | "Ziffer"
-  fr        | "franchise"         | "au plus"     | "jours"   | "ch."
-  it        | "franchigia"        | "al massimo"  | "giorni"  | "cifra"
-  rm        | "resalva persunala" | "maximalmain" | "dis"     | "cifra"
+table Words | deductible: Str     | at_most: Str  | days: Str | clause: Str | negation: Str {
+  de        | "Selbstbehalt"      | "höchstens"   | "Tage"    | "Ziffer"    | "nicht"
+  fr        | "franchise"         | "au plus"     | "jours"   | "ch."       | "pas"
+  it        | "franchigia"        | "al massimo"  | "giorni"  | "cifra"     | "non"
+  rm        | "resalva persunala" | "maximalmain" | "dis"     | "cifra"     | "betg"
 }
 
 // What a translator does to a clause. Another sum may well have the same value.
-type Slip = faithful | sum(Sum) | deadline | reference | condition | term | omission(Gap)
+type Slip = faithful | sum(Sum) | deadline | reference | condition | negation | term | omission(Gap)
 type Gap = absent | invisible | placeholder | untranslated
 type Remark = silent | named(Severity) | meaning(Severity)
 
@@ -32,6 +32,7 @@ fn Article.write(self, language: Language, slip: Slip) -> (Text, Text) {
   amount = sum.in_francs(language, @renderings[Int(language)].currency)
   term = if slip is :term { "retenue" } else { words.deductible }
   limit = if slip is :condition { "xx" } else { words.at_most }
+  negation = if slip is :negation { words.negation } else { "zz" }
   days = "{if slip is :deadline { 30 } else { 14 }} {words.days}"
   reference = "{words.clause} {if slip is :reference { "4.10" } else { "4.1" }}"
   quote: Text = match slip {
@@ -39,10 +40,11 @@ fn Article.write(self, language: Language, slip: Slip) -> (Text, Text) {
     :deadline => days
     :reference => reference
     :condition => limit
+    :negation => negation
     :term | :faithful | :omission(_) => term
   }
 
-  ("Xy {term}: {limit} {amount}; {days}, {reference}.", quote)
+  ("Xy {term}: {limit} {amount}; {days}, {reference}; {negation}.", quote)
 }
 
 // What a check should find, and the weight of that category.
@@ -53,7 +55,7 @@ fn Article.error(self, slip: Slip, rubric: Rubric) -> (Category, Severity, Int)?
     :sum(_) | :faithful => none
     :deadline => (:duration, rubric.checks.duration, weights.duration)
     :reference => (:reference, rubric.checks.reference, weights.reference)
-    :condition => (:condition, rubric.checks.condition, weights.condition)
+    :condition | :negation => (:condition, rubric.checks.condition, weights.condition)
     :term => (:term, rubric.checks.term, weights.term)
     :omission(_) => (:missing_clause, :critical, weights.missing_clause)
   }
