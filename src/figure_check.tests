@@ -1,4 +1,4 @@
-import ./helpers { errors, judge_french }
+import ./helpers { errors, judge_clause, judge_french, outcome }
 
 test "separators, spellings and the order of different units don't matter" {
   expect errors("10 % von CHF 1'000.50", "de 1 000,5 francs, 10 pour cent") == ""
@@ -216,4 +216,12 @@ test "a number word inside a listed expression isn't a number" {
   expect errors("Neuwert und 10 % Kosten", "valeur à neuf et 10 % de frais") == ""
   expect errors("Neuwert zu 100 %", "valeur à neuf à 100 %") == ""
   expect errors("8 bis 9 Tage", "de huit à neuf jours") == ""
+}
+
+test "a half after a duration or an amount isn't dropped" {
+  expect outcome(judge_clause("Die Frist beträgt ein Jahr.", "Le délai est d'un an et demi."))
+    == "duration 20 blocks"
+  italian = "È assicurato CHF 1 milione e mezzo."
+  expect outcome(judge_clause("Versichert ist CHF 1 Million.", italian, to: "it"))
+    == "amount 30 blocks"
 }
