@@ -48,6 +48,9 @@ Amounts and durations
   figures, since that may be a number, and a number whose scales don't rise, as in "deux mille cent".
 - An unlisted word that's put together from listed number words, such as "fünfhundert", is a number
   wherever it stands, and also equals only the same characters.
+- A figure with one of the guide's `halves` after its number, scale or unit is unreadable, so even a
+  faithful "un an et demi" for "18 Monate" is an error. A comma, a bracket or a dash may stand between,
+  or one word after a bare number, as in "deux fois et demie".
 - A word such as "un" needs no unit if it carries on from a round number, as in "vingt et un".
 - A dash is a minus sign if it touches its number and doesn't carry on from a word or a figure. So
   "- 10", "5%-10%" and "+/-10" have none.

@@ -59,6 +59,7 @@ case. The example's word lists are a starting point, and no native speaker has c
 | `durations` | The forms of `minute`, `hour`, `day`, `working_day`, `week`, `month` and `year` |
 | `numbers`, `scales` | Words such as "trente" and "Mio.", with their values |
 | `numbers_before_units` | Number words that only count before a unit, such as "un" |
+| `halves` | The wordings of "and a half", such as "et demi". They make the figure before them unreadable |
 | `fillers` | Words that may stand between a number and its unit, as in "3 *volle* Monate" |
 | `lead_ins` | Words after which a currency, "hundred" or "thousand" needs no number, as in "*en* francs" and "*beträgt* tausend Franken". A number word inside one, as in "*valeur à neuf*", isn't read |
 | `range_words`, `list_words` | Such as "bis" and "und" |
@@ -168,5 +169,5 @@ change to it may not block.
 
 The checks can also object to a faithful translation that uses unlisted wording, which is mended by adding
 that to the guide. A number that's put together from several, such as "fünfhundert" or "deux mille
-cent", has to be written in digits or listed whole. A fair "not" is an error if the source says it
+cent", has to be written in digits or listed whole. One with "and a half" has to be written in digits. A fair "not" is an error if the source says it
 another way, as with "unversichert" for "pas assuré", or "es sei denn" for "a meno che non".

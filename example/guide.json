@@ -28,6 +28,7 @@
       },
       "numbers_before_units": {"ein": 1, "eine": 1, "einem": 1, "einen": 1, "einer": 1, "eines": 1},
       "scales": {"hundert": 100, "tausend": 1000, "Tsd.": 1000, "Mio.": 1000000, "Mio": 1000000, "Mill.": 1000000, "Million": 1000000, "Millionen": 1000000, "Mia.": 1000000000, "Mia": 1000000000, "Mrd.": 1000000000, "Mrd": 1000000000, "Milliarde": 1000000000, "Milliarden": 1000000000},
+      "halves": ["einhalb", "ein halb", "undeinhalb", "und einhalb", "und ein halb", "und ein halbes", "und ein halber", "und eine halbe", "und einen halben", "und einem halben", "und einer halben", "und eines halben"],
       "fillers": ["volle", "vollen", "weitere", "weiteren", "aufeinanderfolgende", "aufeinanderfolgenden"],
       "lead_ins": ["in", "der", "von", "auf", "zu", "beträgt", "mindestens", "höchstens", "maximal"],
       "range_words": ["bis"],
@@ -67,6 +68,7 @@
       },
       "numbers_before_units": {"un": 1, "une": 1, "neuf": 9},
       "scales": {"cent": 100, "cents": 100, "mille": 1000, "mio": 1000000, "mio.": 1000000, "million": 1000000, "millions": 1000000, "mia": 1000000000, "mia.": 1000000000, "mrd": 1000000000, "mrd.": 1000000000, "milliard": 1000000000, "milliards": 1000000000},
+      "halves": ["et demi", "et demie", "et demis", "et demies", "et un demi", "et une demie"],
       "fillers": ["de", "d'", "premiers", "derniers"],
       "lead_ins": ["en", "le", "au", "moins", "plus", "minimum", "maximum", "valeur à neuf"],
       "range_words": ["à"],
@@ -111,6 +113,7 @@
       },
       "numbers_before_units": {"un": 1, "uno": 1, "una": 1, "un'": 1, "venti": 20},
       "scales": {"cento": 100, "mille": 1000, "mila": 1000, "mio.": 1000000, "mln": 1000000, "milione": 1000000, "milioni": 1000000, "mia.": 1000000000, "mld": 1000000000, "mrd.": 1000000000, "miliardo": 1000000000, "miliardi": 1000000000},
+      "halves": ["e mezzo", "e mezza", "e mezz'", "e un mezzo", "e una mezza"],
       "fillers": ["di"],
       "lead_ins": ["in", "il", "al", "almeno", "minimo", "massimo"],
       "range_words": ["a"],
@@ -156,6 +159,7 @@
       },
       "numbers_before_units": {"in": 1, "ina": 1, "nov": 9},
       "scales": {"tschient": 100, "milli": 1000, "miu.": 1000000, "mio.": 1000000, "milliun": 1000000, "milliuns": 1000000, "mia.": 1000000000, "milliarda": 1000000000, "milliardas": 1000000000},
+      "halves": ["e mez", "e mesa", "e miez", "ed in mez", "ed ina mesa"],
       "fillers": ["da"],
       "lead_ins": ["en", "il", "importa", "almain", "maximalmain"],
       "range_words": ["fin"],

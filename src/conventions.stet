@@ -37,6 +37,7 @@ pub data Conventions {
   numbers: Map<Text, Factor> = Map(),  // words such as "dreissig"
   numbers_before_units: Map<Text, Factor> = Map(),  // those with another sense, such as "un"
   scales: Map<Text, Factor> = Map(),  // words such as "Mio."
+  halves: List<Text> = [],  // words such as "et demi", which add a half to the figure before them
   fillers: List<Text> = [],  // words that may stand between a number and its unit
   lead_ins: List<Text> = [],  // words such as "in", after which a currency or scale needs no number
   range_words: List<Text> = [],  // such as "bis"
@@ -66,6 +67,7 @@ pub data Vocabulary {
   notation: Notation,
   prefixes: Phrasebook<Text>,
   words: Phrasebook<Word>,
+  halves: Phrasebook<()>,
   joiners: Phrasebook<Joiner>,
   pointers: Phrasebook<Pointer>,
   // The single words that a compound such as "einundzwanzig" can be made of.
@@ -91,6 +93,9 @@ pub fn Vocabulary.new(conventions: Conventions) -> Vocabulary {
   words.add_all(conventions.fillers, :filler)
   words.add_all(conventions.lead_ins, :lead_in)
 
+  var halves = Phrasebook<()>.new()
+  halves.add_all(conventions.halves, ())
+
   var joiners = Phrasebook<Joiner>.new()
   joiners.add_all(conventions.range_words + ["-"], :range)
   joiners.add_all(conventions.list_words, :list)
@@ -112,6 +117,7 @@ pub fn Vocabulary.new(conventions: Conventions) -> Vocabulary {
     notation: conventions.separators,
     prefixes,
     words,
+    halves,
     joiners,
     pointers,
     number_words,

@@ -225,3 +225,13 @@ test "a half after a duration or an amount isn't dropped" {
   expect outcome(judge_clause("Versichert ist CHF 1 Million.", italian, to: "it"))
     == "amount 30 blocks"
 }
+
+test "punctuation doesn't hide a half" {
+  french = each("un an, et demi", "un an (et demi)", "un an – et demi")
+  expect outcome(judge_clause("ein Jahr", french)) == "duration 20 blocks"
+}
+
+test "a half that belongs to no figure changes none" {
+  expect errors("ein Jahr und ein Zimmer mit Halbpension", "un an et une chambre et demi-pension")
+    == ""
+}

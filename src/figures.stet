@@ -118,9 +118,16 @@ fn unscaled_number_at(vocabulary: Vocabulary, tokens: [Token], start: Int) -> Co
     else number_word_at(vocabulary, tokens, start)
 }
 
+// A half isn't worked out, so it makes the number before it unreadable.
+fn Count.with_half(take self, vocabulary: Vocabulary, tokens: [Token], start: Int) -> Count {
+  Hit { end, .. } = vocabulary.halves.find(tokens, @end) else return self
+  Count { ..self, number: :as_written(spelling(tokens[start..end])), end, needs_unit: false }
+}
+
 // Reads a number in digits or in words, with any words that scale it, as in "1.5 Mio.".
 fn number_at(vocabulary: Vocabulary, tokens: [Token], start: Int) -> Count? {
-  var count = try unscaled_number_at(vocabulary, tokens, start)
+  var count =
+    (try unscaled_number_at(vocabulary, tokens, start)).with_half(vocabulary, tokens, start)
   while scale_at(vocabulary, tokens, count.end) is some(Hit { meaning: factor, end }) {
     // Only rising scales multiply: "cent mille" is 100,000, but "mille cent" is 1,100.
     number = if factor > count.last_scale {
@@ -137,10 +144,10 @@ fn number_at(vocabulary: Vocabulary, tokens: [Token], start: Int) -> Count? {
       and vocabulary.notation.read(tokens, count.end + 1) is some(again)
       and again.number == count.number
       and is_at(tokens, again.end, ")") {
-    return Count { ..count, end: again.end + 1, needs_unit: false }
+    count = Count { ..count, end: again.end + 1, needs_unit: false }
   }
 
-  count
+  count.with_half(vocabulary, tokens, start)
 }
 
 // Finds the unit of a number that ends at this token.
@@ -339,6 +346,20 @@ fn sure_quantity_at(vocabulary: Vocabulary, tokens: [Token], start: Int) -> Quan
   if is_like_target or not is_kind(tokens, start, :digits) { none } else { :bare }
 }
 
+// A half may also follow the unit, even one that the guide doesn't list, as in "deux fois et
+// demie".
+fn Reading.with_half(take self, vocabulary: Vocabulary, tokens: [Token]) -> Reading {
+  may_skip = tokens.get(@end) is some(next)
+    and (next.text[..] is "," | "(" | "-" or (next.kind is :word and @value.unit is :bare))
+    and not @is_article()
+  var half = vocabulary.halves.find(tokens, @end)
+  if half is none and may_skip { half = vocabulary.halves.find(tokens, @end + 1) }
+
+  Hit { end, .. } = half else return self
+  value = Value { ..@value, number: :as_written(spelling(tokens[@start..end])) }
+  Reading { ..self, value, end }
+}
+
 // Reads what begins at this token, which is several figures for a list of references.
 fn readings_at(vocabulary: Vocabulary, tokens: [Token], start: Int) -> List<Reading> {
   references =
@@ -353,7 +374,7 @@ fn readings_at(vocabulary: Vocabulary, tokens: [Token], start: Int) -> List<Read
   }
 
   reading = quantity_at(vocabulary, tokens, start) else lone_unit_at(vocabulary, tokens, start)
-  if reading is some(found) { [found] } else { [] }
+  if reading is some(found) { [found.with_half(vocabulary, tokens)] } else { [] }
 }
 
 // Where to look next, if no figure begins here. A lead-in is passed over whole, so that the guide
