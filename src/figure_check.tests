@@ -235,3 +235,20 @@ test "a half that belongs to no figure changes none" {
   expect errors("ein Jahr und ein Zimmer mit Halbpension", "un an et une chambre et demi-pension")
     == ""
 }
+
+fn in_italian(german: Str, italian: Str) -> Text {
+  outcome(judge_clause(german, italian, to: "it"))
+}
+
+test "“%o” is per mille, and “mio” after digits is a million" {
+  expect in_italian("Der Zuschlag beträgt 2 %.", "Il supplemento è del 2 %o.") == "amount 30 blocks"
+  expect in_italian("Der Zuschlag beträgt 2 ‰.", "Il supplemento è del 2 %o.") == "clean"
+  expect in_italian("Die Summe beträgt CHF 5.", "La somma è di CHF 5 mio") == "amount 30 blocks"
+  expect in_italian("Die Summe beträgt CHF 5 Mio.", "La somma è di CHF 5 mio") == "clean"
+}
+
+test "the Italian words “o” and “mio” keep their meaning" {
+  italian = "Il supplemento è del 2 % o di CHF 50."
+  expect in_italian("Der Zuschlag beträgt 2 % oder CHF 50.", italian) == "clean"
+  expect in_italian("Mein Vertrag gilt.", "Il mio contratto vale.") == "clean"
+}
