@@ -258,3 +258,32 @@ test "a figure with a half, wherever that stands, is one figure of its kind and 
     }
   }
 }
+
+test "a short scale or “%o” after digits has its value in each language, however it's set" (
+  n: u16,
+  digits: Digits,
+  is_spaced: Bool,
+) {
+  number = digits.write(Int(n) * 100) + if is_spaced { " " } else { "" }
+  for language in Language.all {
+    for end in ["", ".", ", xy", " xy"] {
+      for (short, factor) in [("mio", 1_000_000), ("mia", 1_000_000_000), ("mrd", 1_000_000_000)] {
+        for text in ["CHF {number}{short}{end}", "{number}{short.upper_ascii()} CHF{end}"] {
+          expect (text, values(language, text)) == (text, [shown_in_francs(Int(n) * factor * 100)])
+        }
+      }
+
+      for (sign, unit) in [("%o", "‰"), ("%O", "‰"), ("% o", "%"), ("%oder", "%")] {
+        text = "{number}{sign}{end}"
+        expect (text, values(language, text)) == (text, ["{n} {unit}"])
+      }
+    }
+  }
+}
+
+test "“mio” and “mia” are words in Italian, except right after digits" (n: u16) {
+  for word in ["mio", "mia"] {
+    expect values(:it, "{word} xy, un {word} xy, il {word} xy, due {word} xy") == ["2"]
+    expect values(:it, "{n} franchi {word} xy; CHF {n}, {word} xy") == ["{n} CHF", "{n} CHF"]
+  }
+}
