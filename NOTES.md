@@ -12,8 +12,6 @@
   gemäss Police" is accepted with the two terms exchanged, and so is "Ziffer 3: CHF 200, Ziffer 4: CHF
   500" with the two references exchanged. That strains rule 1, but a translator may fairly move a term
   or a reference, so we only object where two terms or conditions have traded their amounts.
-- **Which unclear spellings should block?** "− 10 %" is read as 10 %, "2 %o" as 2 %, and "pro Artikel
-  500" as a reference. Each has another common meaning, so blocking would refuse faithful text too.
 
 ## Rules that must always hold
 1. A translation with a changed amount is never accepted, however long and clean the rest is, and
@@ -54,6 +52,7 @@ Amounts and durations
 - A word such as "un" needs no unit if it carries on from a round number, as in "vingt et un".
 - A dash is a minus sign if it touches its number and doesn't carry on from a word or a figure. So
   "- 10", "5%-10%" and "+/-10" have none.
+- "%o" with no space inside is "‰" in any language, and one word in a mark's quote.
 - A currency between two numbers goes to the second, unless that has a unit of its own, or the currency
   ends a line or a sentence.
 - A single space groups digits only where it looks just like thousands. A tab or line break never does.

@@ -59,6 +59,7 @@ case. The example's word lists are a starting point, and no native speaker has c
 | `durations` | The forms of `minute`, `hour`, `day`, `working_day`, `week`, `month` and `year` |
 | `numbers`, `scales` | Words such as "trente" and "Mio.", with their values |
 | `numbers_before_units` | Number words that only count before a unit, such as "un" |
+| `scales_after_digits` | Scales that only count right after a number in digits, such as Italian "mio" |
 | `halves` | The wordings of "and a half", such as "et demi". They make the figure before them unreadable |
 | `fillers` | Words that may stand between a number and its unit, as in "3 *volle* Monate" |
 | `lead_ins` | Words after which a currency, "hundred" or "thousand" needs no number, as in "*en* francs" and "*beträgt* tausend Franken". A number word inside one, as in "*valeur à neuf*", isn't read |
@@ -158,7 +159,7 @@ The checks only know the guide's words, and don't replace a reviewer. They miss:
   source has one anywhere
 - a placeholder that's unlisted or has other words with it, a copy of one or two words, and a clause
   that's only partly translated, or copied with a word changed or from another translation
-- a minus sign with a space after it, "%o" for "‰", and "from … to" that became "or" between amounts
+- a minus sign with a space after it, and "from … to" that became "or" between amounts
 - an amount that moved to another term or reference, unless two terms or conditions clearly traded
   their amounts, or amounts in one unit changed their order
 - references that traded their parts, as Art. 20 Abs. 3 and Art. 21 Abs. 1 might, and the "b" of

@@ -27,7 +27,7 @@
         "dreizehn": 13, "sechzehn": 16, "siebzehn": 17, "neunzehn": 19
       },
       "numbers_before_units": {"ein": 1, "eine": 1, "einem": 1, "einen": 1, "einer": 1, "eines": 1},
-      "scales": {"hundert": 100, "tausend": 1000, "Tsd.": 1000, "Mio.": 1000000, "Mio": 1000000, "Mill.": 1000000, "Million": 1000000, "Millionen": 1000000, "Mia.": 1000000000, "Mia": 1000000000, "Mrd.": 1000000000, "Mrd": 1000000000, "Milliarde": 1000000000, "Milliarden": 1000000000},
+      "scales": {"hundert": 100, "tausend": 1000, "Tsd.": 1000, "Tsd": 1000, "Mio.": 1000000, "Mio": 1000000, "Mill.": 1000000, "Mill": 1000000, "Million": 1000000, "Millionen": 1000000, "Mia.": 1000000000, "Mia": 1000000000, "Mrd.": 1000000000, "Mrd": 1000000000, "Milliarde": 1000000000, "Milliarden": 1000000000},
       "halves": ["einhalb", "ein halb", "undeinhalb", "und einhalb", "und ein halb", "und ein halbes", "und ein halber", "und eine halbe", "und einen halben", "und einem halben", "und einer halben", "und eines halben"],
       "fillers": ["volle", "vollen", "weitere", "weiteren", "aufeinanderfolgende", "aufeinanderfolgenden"],
       "lead_ins": ["in", "der", "von", "auf", "zu", "beträgt", "mindestens", "höchstens", "maximal"],
@@ -112,7 +112,8 @@
         "ottantuno": 81, "ottantotto": 88, "novantuno": 91, "novantotto": 98
       },
       "numbers_before_units": {"un": 1, "uno": 1, "una": 1, "un'": 1, "venti": 20},
-      "scales": {"cento": 100, "mille": 1000, "mila": 1000, "mio.": 1000000, "mln": 1000000, "milione": 1000000, "milioni": 1000000, "mia.": 1000000000, "mld": 1000000000, "mrd.": 1000000000, "miliardo": 1000000000, "miliardi": 1000000000},
+      "scales": {"cento": 100, "mille": 1000, "mila": 1000, "mio.": 1000000, "mln": 1000000, "milione": 1000000, "milioni": 1000000, "mia.": 1000000000, "mld": 1000000000, "mrd": 1000000000, "mrd.": 1000000000, "miliardo": 1000000000, "miliardi": 1000000000},
+      "scales_after_digits": {"mio": 1000000, "mia": 1000000000},
       "halves": ["e mezzo", "e mezza", "e mezz'", "e un mezzo", "e una mezza"],
       "fillers": ["di"],
       "lead_ins": ["in", "il", "al", "almeno", "minimo", "massimo"],
@@ -158,7 +159,8 @@
         "otgantin": 81, "otgantotg": 88, "novantin": 91, "novantotg": 98
       },
       "numbers_before_units": {"in": 1, "ina": 1, "nov": 9},
-      "scales": {"tschient": 100, "milli": 1000, "miu.": 1000000, "mio.": 1000000, "milliun": 1000000, "milliuns": 1000000, "mia.": 1000000000, "milliarda": 1000000000, "milliardas": 1000000000},
+      "scales": {"tschient": 100, "milli": 1000, "miu.": 1000000, "mio.": 1000000, "milliun": 1000000, "milliuns": 1000000, "mia.": 1000000000, "mrd": 1000000000, "mrd.": 1000000000, "milliarda": 1000000000, "milliardas": 1000000000},
+      "scales_after_digits": {"mio": 1000000, "miu": 1000000, "mia": 1000000000},
       "halves": ["e mez", "e mesa", "e miez", "ed in mez", "ed ina mesa"],
       "fillers": ["da"],
       "lead_ins": ["en", "il", "importa", "almain", "maximalmain"],

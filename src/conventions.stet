@@ -34,9 +34,11 @@ pub data Conventions {
   separators: Notation,
   units: Map<Text, UnitForms>,  // keyed by a name that all languages share, such as CHF
   durations: DurationForms = DurationForms {},
-  numbers: Map<Text, Factor> = Map(),  // words such as "dreissig"
+  numbers: Map<Text, Factor> = Map(),               // words such as "dreissig"
   numbers_before_units: Map<Text, Factor> = Map(),  // those with another sense, such as "un"
-  scales: Map<Text, Factor> = Map(),  // words such as "Mio."
+  scales: Map<Text, Factor> = Map(),                // words such as "Mio."
+  // those with another sense, such as Italian "mio"
+  scales_after_digits: Map<Text, Factor> = Map(),
   halves: List<Text> = [],  // words such as "et demi", which add a half to the figure before them
   fillers: List<Text> = [],  // words that may stand between a number and its unit
   lead_ins: List<Text> = [],  // words such as "in", after which a currency or scale needs no number
@@ -67,6 +69,7 @@ pub data Vocabulary {
   notation: Notation,
   prefixes: Phrasebook<Text>,
   words: Phrasebook<Word>,
+  scales_after_digits: Phrasebook<Factor>,
   halves: Phrasebook<()>,
   joiners: Phrasebook<Joiner>,
   pointers: Phrasebook<Pointer>,
@@ -93,6 +96,9 @@ pub fn Vocabulary.new(conventions: Conventions) -> Vocabulary {
   words.add_all(conventions.fillers, :filler)
   words.add_all(conventions.lead_ins, :lead_in)
 
+  var scales_after_digits = Phrasebook<Factor>.new()
+  for word, factor in conventions.scales_after_digits { scales_after_digits.add(word, factor) }
+
   var halves = Phrasebook<()>.new()
   halves.add_all(conventions.halves, ())
 
@@ -117,6 +123,7 @@ pub fn Vocabulary.new(conventions: Conventions) -> Vocabulary {
     notation: conventions.separators,
     prefixes,
     words,
+    scales_after_digits,
     halves,
     joiners,
     pointers,

@@ -107,9 +107,14 @@ fn number_word_at(vocabulary: Vocabulary, tokens: [Token], start: Int) -> Count?
   }
 }
 
-fn scale_at(vocabulary: Vocabulary, tokens: [Token], at: Int) -> Hit<Factor>? {
-  Hit { meaning: :scale(factor), end } = try vocabulary.words.find(tokens, at) else return none
-  Hit { meaning: factor, end }
+// Finds a scale at this token, for the number that begins at `start`.
+fn scale_at(vocabulary: Vocabulary, tokens: [Token], start: Int, at: Int) -> Hit<Factor>? {
+  if vocabulary.words.find(tokens, at) is some(Hit { meaning: :scale(factor), end }) {
+    return Hit { meaning: factor, end }
+  }
+
+  hit = try vocabulary.scales_after_digits.find(tokens, at)
+  if vocabulary.notation.read(tokens, start)?.end == at { hit } else { none }
 }
 
 fn unscaled_number_at(vocabulary: Vocabulary, tokens: [Token], start: Int) -> Count? {
@@ -128,7 +133,7 @@ fn Count.with_half(take self, vocabulary: Vocabulary, tokens: [Token], start: In
 fn number_at(vocabulary: Vocabulary, tokens: [Token], start: Int) -> Count? {
   var count =
     (try unscaled_number_at(vocabulary, tokens, start)).with_half(vocabulary, tokens, start)
-  while scale_at(vocabulary, tokens, count.end) is some(Hit { meaning: factor, end }) {
+  while scale_at(vocabulary, tokens, start, count.end) is some(Hit { meaning: factor, end }) {
     // Only rising scales multiply: "cent mille" is 100,000, but "mille cent" is 1,100.
     number = if factor > count.last_scale {
       scaled(count.number, factor)

@@ -26,6 +26,7 @@ test "each number word and scale in the guide has its value, before each form of
   for word, n in conventions.numbers { numbers.push((word, n)) }
   for word, n in conventions.numbers_before_units { numbers.push((word, n)) }
   for word, factor in conventions.scales { numbers.push(("7 {word}", 7 * factor)) }
+  for word, factor in conventions.scales_after_digits { numbers.push(("7 {word}", 7 * factor)) }
   for (words, n) in numbers {
     for unit, forms in conventions.units {
       for form in forms.after {

@@ -8,7 +8,7 @@ pub type Kind = word | digits | symbol
 // text, and `line` has a line break.
 pub type Gap = touching | space | wide | line
 
-// `text` is in lower case, with one spelling for all dashes and one for all apostrophes.
+// `text` is in lower case, with one spelling for all dashes, all apostrophes and per mille.
 pub data Token { kind: Kind, text: Text, gap: Gap, span: Span }
 
 fn kind_of(c: Char) -> Kind {
@@ -27,6 +27,19 @@ table plain(c: Char) -> Char {
 fn widened(gap: Gap, space: Char) -> Gap {
   if gap is :line or space is '\n' | '\r' | '\u{2028}' | '\u{2029}' { return :line }
   if gap is :touching and unicode.category(space) is :space_separator { :space } else { :wide }
+}
+
+// Makes one sign of "%o", which is how "‰" is typed. In "2 % o di" the "o" stays a word.
+fn join_per_mille(edit tokens: List<Token>) {
+  for at in 1..tokens.size {
+    if touches(tokens, at) and is_at(tokens, at, "o") and is_at(tokens, at - 1, "%") {
+      tokens[at - 1].text = "‰"
+      tokens[at - 1].span.end = tokens[at].span.end
+      tokens[at].text = ""
+    }
+  }
+
+  tokens.retain(token => not token.text.is_empty())
 }
 
 pub fn tokenize(text: Str) -> List<Token> {
@@ -61,6 +74,7 @@ pub fn tokenize(text: Str) -> List<Token> {
     if token.kind is :word { token.text = unicode.name_key(token.text) }
   }
 
+  join_per_mille(edit tokens)
   tokens
 }
 
