@@ -75,3 +75,13 @@ test "the guide says which conditions are never added" {
   guide.never_added = []
   expect outcome(judge_clause("Es gilt.", french, guide: guide)) == "clean"
 }
+
+test "what an amount is counted per can't change, and nor can a month" {
+  deductible = "Der Selbstbehalt beträgt CHF 500 pro Ereignis."
+  expect outcome(judge_clause(deductible, "La franchise est de CHF 500 par année."))
+    == "condition 20 blocks"
+  expect outcome(judge_clause(deductible, "La franchise est de CHF 500 par événement.")) == "clean"
+  premium = "Die Prämie ist am 1. Januar fällig."
+  expect outcome(judge_clause(premium, "La prime est due le 1er juillet.")) == "condition 20 blocks"
+  expect outcome(judge_clause(premium, "La prime est due le 1er janvier.")) == "clean"
+}
