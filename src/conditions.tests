@@ -1,4 +1,6 @@
+import ./acceptance { judge }
 import ./helpers { errors, french_mark, judge_clause, outcome, swiss_guide }
+import ./policy { Policy }
 import ./writing { Language }
 
 test "a condition may be worded in any of its forms" {
@@ -84,4 +86,46 @@ test "what an amount is counted per can't change, and nor can a month" {
   premium = "Die Prämie ist am 1. Januar fällig."
   expect outcome(judge_clause(premium, "La prime est due le 1er juillet.")) == "condition 20 blocks"
   expect outcome(judge_clause(premium, "La prime est due le 1er janvier.")) == "clean"
+}
+
+// Per event, day, month and year, each in two wordings. These take nothing from the guide.
+table periods(language: Language) -> Str {
+  :de => "pro Ereignis,je Schadenfall,pro Tag,täglich,pro Monat,monatlich,pro Jahr,jährlich"
+  :fr => "par événement,par sinistre,par jour,chaque jour,par mois,mensuels,par an,par année"
+  :it => "per evento,per sinistro,al giorno,per giorno,al mese,mensili,all’anno,annui"
+  :rm => "per eveniment,per cas da donn,per di,mintga di,per mais,mintga mais,per onn,annualmain"
+}
+
+table months(language: Language) -> Str {
+  :de => "Januar Februar März April Mai Juni Juli August September Oktober November Dezember"
+  :fr => "janvier février mars avril mai juin juillet août septembre octobre novembre décembre"
+  :it => "gennaio febbraio marzo aprile maggio giugno luglio agosto settembre ottobre novembre dicembre"
+  :rm => "schaner favrer mars avrigl matg zercladur fanadur avust settember october november december"
+}
+
+// Each wording, with a number that's the same for those that mean the same.
+fn times_in(language: Language) -> List<(Text, Int)> {
+  var times = List<(Text, Int)>()
+  for at, period in periods(language).split(',').list() { times.push(("CHF 500 {period}", at / 2)) }
+  for at, month in months(language).words().list() { times.push(("CHF 500: 15 {month}", 4 + at)) }
+  times
+}
+
+test "a period or a month is accepted as itself and as no other, between any two languages" {
+  (from, to) = (each(Language.all), each(Language.all))
+  if from == to { return }
+  var policy = Policy { source: from.name, versions: Map() }, changed = List<Text>()
+  for (original, meant) in times_in(from) {
+    for (translated, said) in times_in(to) {
+      number = "{original} as {translated}"
+      policy.versions.get_or_insert(from.name, Map())[number] = "Ab {original}."
+      policy.versions.get_or_insert(to.name, Map())[number] = "Cd {translated}."
+      if said != meant { changed.push(number) }
+    }
+  }
+
+  defects = judge(swiss_guide(), policy)[0].defects
+  expect defects.filter(each => each.findings[0].category is :condition).map(each => each.clause)
+    == changed
+  expect defects.all(each => changed.has(each.clause))
 }

@@ -233,3 +233,18 @@ test "phrases that are only cut or ordered differently aren't a swap" {
     "franchise au moins CHF 500, sinon 10 % de la somme d'assurance",
   ) == ""
 }
+
+test "a period or a month doesn't hide a trade of a minimum and a maximum" {
+  expect errors(
+    "mindestens 10 % pro Ereignis, höchstens CHF 500 pro Jahr",
+    "au plus 10 % par événement, au moins CHF 500 par année",
+  ) == "amount: “CHF 500” stands in the place of “10 %”"
+  expect errors(
+    "mindestens pro Monat CHF 10, höchstens pro Jahr CHF 500",
+    "au plus par mois CHF 10, au moins par an CHF 500",
+  ) == "amount: “CHF 500” stands in the place of “CHF 10”"
+  expect errors(
+    "ab 1. Januar mindestens 10 %, höchstens CHF 500",
+    "dès le 1er janvier, au plus 10 %, au moins CHF 500",
+  ) == "amount: “CHF 500” stands in the place of “10 %”"
+}
