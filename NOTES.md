@@ -63,9 +63,9 @@ Amounts and durations
 - Amounts or durations in one unit have to keep their order, unless each moves along with the term or
   condition before it. Otherwise they count as swapped, which is one error for that unit. So do
   those whose terms have traded places, or whose conditions have where terms don't name them all.
-- A term or condition that's alone in a phrase with one amount, or one duration, belongs to it. If they
-  trade those among themselves, that's a swap too, in any unit. A phrase ends at a comma, a semicolon,
-  a full stop, a line break or a word such as "und".
+- In a phrase with one amount, or one duration, each condition belongs to it, and so does a term that's
+  alone there. If terms trade those among themselves, or some conditions do, that's a swap too, in any
+  unit. A phrase ends at a comma, a semicolon, a full stop, a line break or a word such as "und".
 - "dreissig (30)" is one number, but "30 (dreissig)" is two.
 - A week is 7 days, a year 12 months and an hour 60 minutes. No other durations are equal.
 

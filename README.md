@@ -48,7 +48,7 @@ case. The example's word lists are a starting point, and no native speaker has c
 | Field | What it holds |
 |-|-|
 | `terms` | Each term's approved `forms`, and synonyms to `avoid`, by language |
-| `conditions` | The wordings of "if", "only", "not", "at most" and so on, by language |
+| `conditions` | The wordings of "if", "only", "not", "at most", "per year", the months and so on, by language |
 | `never_added` | The conditions that a translated clause may only have if its source has them too. Optional |
 | `placeholders` | Whole clauses such as "TODO", which count as missing. Optional, and for all languages |
 | `verbatim` | Whole clauses that a translation may repeat, such as an address. Likewise |
@@ -153,8 +153,9 @@ words, which takes under a second.
 
 The checks only know the guide's words, and don't replace a reviewer. They miss:
 - what the guide doesn't list. That may be a scale, an irregular number word, or a unit or currency such
-  as "km" and "Yen". The example also lacks "half", "per day", month names and "<", which can be listed
-  as conditions
+  as "km" and "Yen". The example also lacks a "half" by itself, "per week", abbreviated months and
+  "<", which can be listed as conditions
+- two months, or two periods such as "per day", that changed places, unless they clearly traded amounts
 - an added condition that isn't under `never_added`, and a "not" that's added or moved in a clause whose
   source has one anywhere
 - a placeholder that's unlisted or has other words with it, a copy of one or two words, and a clause

@@ -256,7 +256,43 @@
       "fr": ["au plus", "au maximum"],
       "it": ["al massimo"],
       "rm": ["maximalmain"]
-    }
+    },
+    "per event": {
+      "de": ["pro Ereignis", "je Ereignis", "pro Schadenereignis", "je Schadenereignis", "pro Schadenfall", "je Schadenfall", "pro Schadensfall", "pro Versicherungsfall", "pro Schaden", "pro Fall"],
+      "fr": ["par événement", "par évènement", "par sinistre", "par cas"],
+      "it": ["per evento", "per ogni evento", "per sinistro", "per ogni sinistro", "per caso"],
+      "rm": ["per eveniment", "per cas"]
+    },
+    "per day": {
+      "de": ["pro Tag", "je Tag", "pro Kalendertag", "pro Arbeitstag", "jeden Tag", "/Tag", "täglich", "tägliche", "täglichem", "täglichen", "täglicher", "tägliches", "Taggeld"],
+      "fr": ["par jour", "chaque jour", "/jour", "journalier", "journaliers", "journalière", "journalières", "quotidien", "quotidiens", "quotidienne", "quotidiennes", "quotidiennement"],
+      "it": ["al giorno", "per giorno", "ogni giorno", "/giorno", "giornaliero", "giornaliera", "giornalieri", "giornaliere", "giornalmente", "quotidiano", "quotidiana", "quotidianamente"],
+      "rm": ["per di", "mintga di", "/di", "quotidian", "quotidiana", "quotidians", "quotidianas", "diaria"]
+    },
+    "per month": {
+      "de": ["pro Monat", "je Monat", "pro Kalendermonat", "jeden Monat", "/Monat", "monatlich", "monatliche", "monatlichem", "monatlichen", "monatlicher", "monatliches", "Monatsprämie"],
+      "fr": ["par mois", "chaque mois", "/mois", "mensuel", "mensuels", "mensuelle", "mensuelles", "mensuellement"],
+      "it": ["al mese", "per mese", "ogni mese", "/mese", "mensile", "mensili", "mensilmente"],
+      "rm": ["per mais", "mintga mais", "/mais", "mensil", "mensils", "mensila", "mensilas", "mensilmain"]
+    },
+    "per year": {
+      "de": ["pro Jahr", "je Jahr", "pro Kalenderjahr", "je Kalenderjahr", "pro Versicherungsjahr", "je Versicherungsjahr", "jedes Jahr", "/Jahr", "jährlich", "jährliche", "jährlichem", "jährlichen", "jährlicher", "jährliches", "Jahresprämie"],
+      "fr": ["par an", "par année", "chaque année", "/an", "annuel", "annuels", "annuelle", "annuelles", "annuellement"],
+      "it": ["all'anno", "per anno", "ogni anno", "/anno", "annuo", "annua", "annui", "annue", "annuale", "annuali", "annualmente"],
+      "rm": ["per onn", "ad onn", "mintga onn", "/onn", "annual", "annuals", "annuala", "annualas", "annualmain"]
+    },
+    "January": {"de": ["Januar"], "fr": ["janvier"], "it": ["gennaio"], "rm": ["schaner"]},
+    "February": {"de": ["Februar"], "fr": ["février"], "it": ["febbraio"], "rm": ["favrer"]},
+    "March": {"de": ["März"], "fr": ["mars"], "it": ["marzo"], "rm": ["mars"]},
+    "April": {"de": ["April"], "fr": ["avril"], "it": ["aprile"], "rm": ["avrigl"]},
+    "May": {"de": ["Mai"], "fr": ["mai"], "it": ["maggio"], "rm": ["matg"]},
+    "June": {"de": ["Juni"], "fr": ["juin"], "it": ["giugno"], "rm": ["zercladur"]},
+    "July": {"de": ["Juli"], "fr": ["juillet"], "it": ["luglio"], "rm": ["fanadur"]},
+    "August": {"de": ["August"], "fr": ["août", "aout"], "it": ["agosto"], "rm": ["avust"]},
+    "September": {"de": ["September"], "fr": ["septembre"], "it": ["settembre"], "rm": ["settember"]},
+    "October": {"de": ["Oktober"], "fr": ["octobre"], "it": ["ottobre"], "rm": ["october"]},
+    "November": {"de": ["November"], "fr": ["novembre"], "it": ["novembre"], "rm": ["november"]},
+    "December": {"de": ["Dezember"], "fr": ["décembre"], "it": ["dicembre"], "rm": ["december"]}
   },
   "never_added": ["not"],
   "placeholders": ["TODO", "TBD", "XXX"],

@@ -101,16 +101,26 @@ pub fn find_breaks(vocabulary: Vocabulary, tokens: [Token], figures: [Figure]) -
   breaks
 }
 
-// A figure, and the label that it's alone with in its phrase.
-data Tie { label: Text, figure: Figure }
+// A figure that's alone in its phrase, and one of the labels there.
+data Tie { label: Text, figure: Figure, is_only_label: Bool }
 
 fn ties(passage: Passage, figures: [Figure], mentions: [Mention<Text>]) -> List<Tie> {
-  labels = mentions.group_by(mention => passage.phrase_of(mention.span))
-  figures.group_by(figure => passage.phrase_of(figure.span)).filter_map((phrase, together) => {
-    [figure] = together else return none
-    [label] = try labels.get(phrase) else return none
-    Tie { label: label.meaning, figure }
-  })
+  by_phrase = mentions.group_by(mention => passage.phrase_of(mention.span))
+  var found = List<Tie>()
+  for phrase, together in figures.group_by(figure => passage.phrase_of(figure.span)) {
+    [figure] = together else continue
+    labels = by_phrase.get(phrase) else continue
+    for label in labels {
+      found.push(Tie { label: label.meaning, figure, is_only_label: labels.size == 1 })
+    }
+  }
+
+  found
+}
+
+// Of two terms in a phrase, there's no telling which one its figure is for.
+fn term_ties(passage: Passage, figures: [Figure]) -> List<Tie> {
+  ties(passage, figures, term_labels(passage)).filter(tie => tie.is_only_label)
 }
 
 // Returns the figures of those ties that `others` has no partner for, by their labels.
@@ -125,9 +135,8 @@ fn broken(own: [Tie], others: [Tie]) -> Map<Text, List<Figure>> {
   figures
 }
 
-// A phrase ties a label to its figure on either side and in any unit. But a translator may cut the
-// phrases differently, so only a trade counts.
-fn traded_ties(expected: [Tie], actual: [Tie]) -> List<Counterparts>? {
+// Pairs the figures of each label that has another one in the translation.
+fn moved_ties(expected: [Tie], actual: [Tie]) -> List<Counterparts> {
   gained = broken(actual, expected)
   var moved = List<Counterparts>()
   for label, lost in broken(expected, actual) {
@@ -138,24 +147,39 @@ fn traded_ties(expected: [Tie], actual: [Tie]) -> List<Counterparts>? {
     }
   }
 
-  if have_traded(moved) { moved } else { none }
+  moved
 }
 
+// Leaves out pairs until the rest have traded among themselves, or none is left.
+fn trades_among(take moved: List<Counterparts>) -> List<Counterparts> {
+  while not moved.is_empty() and not have_traded(moved) {
+    lost = Set.of(moved.map(pair => pair.expected.value))
+    gained = Set.of(moved.map(pair => pair.actual.value))
+    moved.retain(pair => lost.has(pair.actual.value) and gained.has(pair.expected.value))
+  }
+
+  moved
+}
+
+// A phrase ties a label to its figure on either side and in any unit. But a translator may cut the
+// phrases differently, so only a trade counts.
 fn displaced_in_phrases(
   source: Passage,
   expected: [Figure],
   translation: Passage,
   actual: [Figure],
 ) -> List<Counterparts> {
-  traded_ties(
-    ties(source, expected, term_labels(source)),
-    ties(translation, actual, term_labels(translation)),
-  )
-    else traded_ties(
+  by_terms = moved_ties(term_ties(source, expected), term_ties(translation, actual))
+  if have_traded(by_terms) { return by_terms }
+
+  // A figure often has several conditions, as in "höchstens CHF 500 pro Jahr", and one that's kept
+  // or merely moved mustn't hide a trade of the others.
+  trades_among(
+    moved_ties(
       ties(source, expected, source.conditions),
       ties(translation, actual, translation.conditions),
     )
-    else []
+  )
 }
 
 fn span_around(spans: [Span]) -> Span? {

@@ -248,3 +248,18 @@ test "a period or a month doesn't hide a trade of a minimum and a maximum" {
     "dès le 1er janvier, au plus 10 %, au moins CHF 500",
   ) == "amount: “CHF 500” stands in the place of “10 %”"
 }
+
+test "amounts can't trade what they're counted per, though they may move along with it" {
+  limits = "höchstens CHF 100 pro Tag und höchstens CHF 3000 pro Jahr"
+  expect errors(limits, "au plus CHF 100 par jour et, par an, au plus CHF 3000") == ""
+  expect errors(limits, "au plus CHF 100 par an et au plus CHF 3000 par jour")
+    == "amount: “CHF 3000” stands in the place of “CHF 100”"
+  expect errors("pro Tag CHF 100, pro Jahr CHF 3000", "par an CHF 3000, par jour CHF 100") == ""
+}
+
+test "a phrase with two terms ties its amount to neither" {
+  expect errors(
+    "10 % Prämie des Versicherungsnehmers, CHF 5 Selbstbehalt",
+    "10 % de franchise du preneur d'assurance, CHF 5 de prime",
+  ) == ""
+}
