@@ -121,6 +121,18 @@ test "of two places, the one with the dearer mark of meaning goes with the check
   expect assessment.defects[0].findings[1].severity == :critical
 }
 
+test "of two places, the one with the dearer mark of the check's category goes with it" {
+  var marks: List<Mark> = [
+    mark(:condition, "Les dommages", :minor),
+    mark(:condition, "sont assurés", :critical),
+  ]
+  if each(true, false) { marks.reverse() }
+  assessment = review_lost_not(marks)
+  expect summary(assessment) == ["20: condition, condition", "2: condition"]
+  expect assessment.grade.points == 22
+  expect assessment.defects[0].findings[1].severity == :critical
+}
+
 test "a mark of meaning that quotes both texts is told apart, and so is one that repeats it" {
   exact = Mark { ..mark(:meaning, "due"), source_quote: "fällig" }
   expect summary(review_unknown_word([exact])) == ["5: term", "10: meaning"]
