@@ -2,7 +2,7 @@
 // marks. None of it is built.
 import ./findings { ByClause, Finding }
 import ./marks { Mark }
-import ./rubric { Defect }
+import ./rubric { Defect, Rubric }
 import ./same_error { all_agree, is_open_to, is_repeat, keeps_to_one_place, may_be_called }
 
 pub spec fn in_clause(defects: [Defect], number: Str) -> [Defect] {
@@ -46,12 +46,12 @@ spec fn lists_each_finding(defects: [Defect], checks: [Finding], marks: [Mark]) 
 }
 
 // No further error has a mark that repeats a check, or begins with one that a check is open to.
-spec fn penalizes_once(defects: [Defect], checks: [Finding]) -> Bool {
+spec fn penalizes_once(rubric: Rubric, defects: [Defect], checks: [Finding]) -> Bool {
   every further in checks.size..defects.size {
     every at, check in checks {
       (every mark in defects[further].findings { not is_repeat(check, mark) })
         and defects[further].findings.first() is some(first)
-        and not is_open_to(check, defects[at].findings, first)
+        and not is_open_to(rubric, check, defects[at].findings, first)
     }
   }
 }
@@ -70,34 +70,34 @@ spec fn keeps_errors_apart(defects: [Defect], checks: [Finding]) -> Bool {
 }
 
 // Takes the errors, checks and marks of one clause.
-pub spec fn accounts_for(defects: [Defect], checks: [Finding], marks: [Mark]) -> Bool {
+pub spec fn accounts_for(rubric: Rubric, defects: [Defect], checks: [Finding], marks: [Mark]) -> Bool {
   opaque
   lists_each_finding(defects, checks, marks)
-    and penalizes_once(defects, checks)
+    and penalizes_once(rubric, defects, checks)
     and keeps_errors_apart(defects, checks)
 }
 
 // Under each clause number, the errors are those of the checks and the marks.
-pub spec fn accounts_for_all(defects: [Defect], checks: ByClause, marks: [Mark]) -> Bool {
+pub spec fn accounts_for_all(rubric: Rubric, defects: [Defect], checks: ByClause, marks: [Mark]) -> Bool {
   opaque
   every number: Text {
-    accounts_for(in_clause(defects, number), checks.get(number) else [], marks_on(marks, number))
+    accounts_for(rubric, in_clause(defects, number), checks.get(number) else [], marks_on(marks, number))
   }
 }
 
-pub proof fn keeps_mark(defects: [Defect], checks: ByClause, marks: [Mark], mark: Mark) {
-  require accounts_for_all(defects, checks, marks), marks.has(mark)
+pub proof fn keeps_mark(rubric: Rubric, defects: [Defect], checks: ByClause, marks: [Mark], mark: Mark) {
+  require accounts_for_all(rubric, defects, checks, marks), marks.has(mark)
   claim has_mark(defects, mark)
 
-  prove accounts_for(
+  prove accounts_for(rubric,
     in_clause(defects, mark.clause),
     checks.get(mark.clause) else [],
     marks_on(marks, mark.clause),
   )
 }
 
-pub proof fn keeps_block(defects: [Defect], checks: ByClause, marks: [Mark], number: Str) {
-  require accounts_for_all(defects, checks, marks)
+pub proof fn keeps_block(rubric: Rubric, defects: [Defect], checks: ByClause, marks: [Mark], number: Str) {
+  require accounts_for_all(rubric, defects, checks, marks)
   claim if checks.get(number) is some(found) and found.any(finding => finding.blocks()) {
     defects.any(each => each.clause == number and each.blocks())
   }

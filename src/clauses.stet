@@ -148,7 +148,7 @@ fn place_marks(marks: [Mark], source: Passages, translation: Passages) -> ByClau
 fn price_clause(rubric: Rubric, number: Str, checks: [Finding], marks: [Finding]) -> List<Defect> {
   claim every defect in result { defect.clause == number and rubric.has_priced(defect) }
   claim every written: List<Mark> {
-    if are_reports(marks, written) { accounts_for(result, checks, written) }
+    if are_reports(marks, written) { accounts_for(rubric, result, checks, written) }
   }
 
   merge(rubric, checks, marks).map(error => rubric.price(number, error))
@@ -176,7 +176,7 @@ pub fn find_defects(
   }
 
   claim if succeeds {
-    accounts_for_all(result, run_checks(rubric.checks, source, translation), marks)
+    accounts_for_all(rubric, result, run_checks(rubric.checks, source, translation), marks)
   }
 
   placed = place_marks(marks, source, translation)
@@ -185,7 +185,7 @@ pub fn find_defects(
   for number, checks in checked {
     invariant every other: Text {
       if checked.has(other) and not _rest.has(other) {
-        accounts_for(in_clause(defects, other), checked[other], marks_on(marks, other))
+        accounts_for(rubric, in_clause(defects, other), checked[other], marks_on(marks, other))
       } else {
         in_clause(defects, other).is_empty()
       }
@@ -194,16 +194,16 @@ pub fn find_defects(
     defects.append(price_clause(rubric, number, checks, placed.get(number) else []))
   }
 
-  prove accounts_for_all(defects, checked, marks)
+  prove accounts_for_all(rubric, defects, checked, marks)
   prove every mark in marks { has_mark(defects, mark) } by {
-    keeps_mark(defects, checked, marks, mark)
+    keeps_mark(rubric, defects, checked, marks, mark)
   }
 
   prove every number, _ in source {
     is_kept(source, translation, number)
       or defects.any(each => each.clause == number and each.blocks())
   } by {
-    keeps_block(defects, checked, marks, number)
+    keeps_block(rubric, defects, checked, marks, number)
   }
 
   defects

@@ -111,12 +111,19 @@ spec fn is_listed(errors: [List<Finding>], mark: Finding) -> Bool {
 }
 
 // No check's error is open to the mark.
-spec fn is_ruled_out(errors: [List<Finding>], checks: [Finding], mark: Finding) -> Bool {
-  every at, check in checks { at < errors.size and not is_open_to(check, errors[at], mark) }
+spec fn is_ruled_out(
+  rubric: Rubric,
+  errors: [List<Finding>],
+  checks: [Finding],
+  mark: Finding,
+) -> Bool {
+  every at, check in checks {
+    at < errors.size and not is_open_to(rubric, check, errors[at], mark)
+  }
 }
 
 // What holds of the errors after each mark is placed.
-spec fn is_well_merged(errors: [List<Finding>], checks: [Finding]) -> Bool {
+spec fn is_well_merged(rubric: Rubric, errors: [List<Finding>], checks: [Finding]) -> Bool {
   errors.size >= checks.size
     and (every error in errors { error.size > 0 })
     and (every at, check in checks { errors[at].first() == check })
@@ -125,7 +132,9 @@ spec fn is_well_merged(errors: [List<Finding>], checks: [Finding]) -> Bool {
         check.category is :missing_clause or may_be_called(check.category, each.category)
       }
     })
-    and (every at in checks.size..errors.size { is_ruled_out(errors, checks, errors[at][0]) })
+    and (every at in checks.size..errors.size {
+      is_ruled_out(rubric, errors, checks, errors[at][0])
+    })
 }
 
 // The claims about separate errors, for the marks so far.
@@ -167,9 +176,12 @@ pub fn merge(rubric: Rubric, checks: [Finding], marks: [Finding]) -> List<List<F
     every mark in result[at] { not checks.any(check => is_repeat(check, mark)) }
   }
 
-  // Nor does a mark begin a further error while a check is open to it.
+  // Nor does a mark begin a further error while a check is open to it, or would be but for a guess
+  // at a cheaper mark or at one of meaning.
   claim every further in checks.size..result.size {
-    every at, check in checks { not is_open_to(check, result[at], result[further][0]) }
+    every at, check in checks {
+      not is_open_to(rubric, check, result[at], result[further][0])
+    }
   }
 
   // But a check takes no mark about something else, such as its language or style, unless the whole
@@ -187,7 +199,7 @@ pub fn merge(rubric: Rubric, checks: [Finding], marks: [Finding]) -> List<List<F
   var errors: List<List<Finding>> = checks.map(check => [check]), waiting = List<Finding>()
   ordered = in_fixed_order(marks)
   for done, mark in ordered {
-    invariant is_well_merged(errors, checks)
+    invariant is_well_merged(rubric, errors, checks)
     invariant errors.sum(error => error.size) + waiting.size == checks.size + done
     invariant every each in ordered[..done] { is_listed(errors, each) or waiting.has(each) }
     invariant is_kept_apart(errors, checks)
@@ -213,8 +225,8 @@ pub fn merge(rubric: Rubric, checks: [Finding], marks: [Finding]) -> List<List<F
       == checks.size + marks.size + done
     invariant every each in marks { is_listed(errors, each) or dearest_first.has(each) }
     invariant every each in dearest_first[..done] { is_listed(errors, each) or left_over.has(each) }
-    invariant is_well_merged(errors, checks)
-    invariant every each in left_over { is_ruled_out(errors, checks, each) }
+    invariant is_well_merged(rubric, errors, checks)
+    invariant every each in left_over { is_ruled_out(rubric, errors, checks, each) }
     invariant every each in left_over { needs_a_guess(checks, each) }
     invariant is_kept_apart(errors, checks)
 
@@ -230,8 +242,8 @@ pub fn merge(rubric: Rubric, checks: [Finding], marks: [Finding]) -> List<List<F
   for done, mark in rest {
     invariant errors.sum(error => error.size) + rest.size == checks.size + marks.size + done
     invariant every each in marks { is_listed(errors, each) or rest[done..].has(each) }
-    invariant is_well_merged(errors, checks)
-    invariant every each in left_over { is_ruled_out(errors, checks, each) }
+    invariant is_well_merged(rubric, errors, checks)
+    invariant every each in left_over { is_ruled_out(rubric, errors, checks, each) }
     invariant every each in left_over { needs_a_guess(checks, each) }
     invariant is_kept_apart(errors, checks)
 

@@ -173,3 +173,48 @@ test "the dearest checks and the dearest places of meaning pay once for each pai
 
   expect points(checks, marks, rubric) == expected
 }
+
+// Which texts a check or a mark has a place in.
+type Sides = neither | source | translation | both
+type FewChecks = List<Sides> where it.size <= 3
+type FewMarks = List<(Bool, Severity)> where it.size <= 5
+
+fn at_place(take finding: Finding, sides: Sides, place: Size) -> Finding {
+  if sides is :source | :both { finding.source = span(place, place + 1) }
+  if sides is :translation | :both { finding.translation = span(place, place + 1) }
+  finding
+}
+
+// Tries each way to give the marks to the errors, or to none. All have places of their own, so an
+// error can take a mark just if none of its findings has a place in the same text.
+fn least_points(errors: [List<Finding>], marks: [Finding], rubric: Rubric) -> Int {
+  mark = marks.first() else return errors.sum(error => Int(rubric.price("1", error).points))
+  var least = least_points(errors, marks[1..], rubric) + Int(rubric.cost(mark))
+  for at, error in errors {
+    is_told_apart = error.any(
+      each => (each.source is not none and mark.source is not none)
+        or (each.translation is not none and mark.translation is not none)
+    )
+    if is_told_apart { continue }
+    var joined = copy errors
+    joined[at].push(mark)
+    least = min(least, least_points(joined, marks[1..], rubric))
+  }
+
+  least
+}
+
+test "marks of the checks' own category cost the least that any pairing would" (
+  unseen: FewChecks,
+  remarks: FewMarks,
+  rubric: Rubric,
+) {
+  checks = List.filled_by(unseen.size, at => at_place(found(:condition), unseen[at], at))
+  marks = List.filled_by(remarks.size, at => {
+    (quotes_both, severity) = remarks[at]
+    mark = Finding { ..marked(:condition), severity }
+    at_place(mark, if quotes_both { :both } else { :translation }, 10 + at)
+  })
+
+  expect points(checks, marks, rubric) == least_points(checks.map(check => [check]), marks, rubric)
+}

@@ -1,6 +1,7 @@
 // What it means for findings to be one error, in the words that claims use. None of it is built,
 // and merge.stet decides by code of its own.
 import ./findings { Category, Finding, Span }
+import ./rubric { Rubric }
 
 // One error found twice: a byte in common, and a category that a reviewer may give that error.
 pub spec fn is_repeat(check: Finding, mark: Finding) -> Bool {
@@ -30,10 +31,22 @@ pub spec fn is_elsewhere(a: Finding, b: Finding) -> Bool {
     and not meet(a.translation, b.translation)
 }
 
-// The mark could be about this check's error, and nothing that's been said of that rules it out.
-pub spec fn is_open_to(check: Finding, error: [Finding], mark: Finding) -> Bool {
-  (mark.category == check.category or mark.category is :meaning)
-    and every each in error { not is_elsewhere(each, mark) }
+// The mark could be about this check's error, and nothing that's been said of that rules it out,
+// except guesses that should have given way to it.
+pub spec fn is_open_to(rubric: Rubric, check: Finding, error: [Finding], mark: Finding) -> Bool {
+  (mark.category == check.category or mark.category is :meaning) and every each in error {
+    not is_elsewhere(each, mark) or (is_guessed(check, each) and not goes_before(rubric, each, mark))
+  }
+}
+
+// Where a check has to guess, marks of its own category come before those of meaning, and then the
+// dearer ones first.
+pub spec fn goes_before(rubric: Rubric, a: Finding, b: Finding) -> Bool {
+  if (a.category is :meaning) == (b.category is :meaning) {
+    rubric.cost(a) >= rubric.cost(b)
+  } else {
+    b.category is :meaning
+  }
 }
 
 // Only a guess could have put this finding with the check.
