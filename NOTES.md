@@ -1,9 +1,6 @@
 # Notes
 
 ## Open questions about the spec
-- **Should the dearest mark also win among marks of a check's own category?** We read "the dearest
-  finding and the dearest mark go together" as a rule for `meaning` marks. Of two `term` marks in
-  different places, the check still takes the one that ends first, and the other is a further error.
 - **May a faithful number in words be refused?** "Hundred" or "thousand" after an unlisted word can't be
   told from the end of a number that the guide lacks, as in "octante mille". Nor do we work out the
   value of "einundzwanzig". We chose to block both. Listing the word under `lead_ins` or `numbers` mends
@@ -85,7 +82,8 @@ References, terms and conditions
 Marks
 - Any mark on a missing clause is part of that error.
 - When a check guesses, as README.md describes, it also takes a mark that repeats one that it has.
-  Of equally dear checks, one that already has a mark in that place comes first.
+  Of equally dear checks, one that already has a mark in that place comes first, then one that could
+  also take the mark's repeats, and one with no place in either text comes last.
 - A mark that repeats one that no check could take stays with that one, and isn't guessed at.
 - An added clause has no place in either text, so it takes `meaning` marks from one place.
 - Other marks are one error if they have the same category and all overlap, whoever made them.

@@ -84,7 +84,7 @@ though a finding of the mark's very own comes first.
 Some findings have no place in the text that a mark quotes. A check can't point at a lost "not" in the
 translation, at an unknown word, or at the wrong one of two equal amounts. Such a finding takes marks
 from one place: those of its own category, and once all other marks are placed, those of `meaning`.
-Where `meaning` marks leave a choice, the dearest finding and the dearest mark go together.
+Where marks of either kind leave a choice, the dearest finding and the dearest mark go together.
 
 **That is a guess.** It can take a separate error for the check's, and then the two cost only as much
 as the dearer. To avoid it, give both a `quote` and a `source_quote`, so that the places can be
@@ -128,7 +128,9 @@ Proved of `judge`, for any guide, policy and marks, whenever it returns:
   reviewer, category and severity. Finding where its quote stands is only tested.
 - An error that a check and a reviewer both found is penalized once. A mark that overlaps a check's
   finding, in a category as above, never counts as a further error. Nor does a mark begin one while a
-  check could still take it by a guess. Which of several checks it goes with is only tested.
+  check could still take it by a guess, or could if it hadn't guessed at a mark that should come later:
+  a cheaper one, or one of `meaning` before one of its own category. Which of several checks a mark
+  goes with is only tested.
 - Separate errors stay separate. No mark of an unrelated category joins a check, unless the clause is
   missing. A mark that's taken by a guess overlaps each other finding of that error whose place can be
   compared with its own. Marks that no check takes are only one error if they have one category, and

@@ -60,7 +60,12 @@ fn assess(
   claim if succeeds
       and read_version(guide.reader(language), policy.versions[language]) returns translation
       and run_checks(guide.rubric.checks, source, translation) returns checks {
-    accounts_for_all(guide.rubric, result.defects, checks, marks.filter(mark => mark.language == language))
+    accounts_for_all(
+      guide.rubric,
+      result.defects,
+      checks,
+      marks.filter(mark => mark.language == language),
+    )
   }
 
   claim if succeeds and result.grade.verdict is :accepted {
@@ -151,7 +156,8 @@ pub fn judge(guide: Guide, policy: Policy, marks: [Mark] = []) -> List<Assessmen
             policy.versions[assessment.language],
           ) returns translation
           and run_checks(guide.rubric.checks, source, translation) returns checks {
-        accounts_for_all(guide.rubric,
+        accounts_for_all(
+          guide.rubric,
           assessment.defects,
           checks,
           marks.filter(mark => mark.language == assessment.language),

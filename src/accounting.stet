@@ -70,7 +70,12 @@ spec fn keeps_errors_apart(defects: [Defect], checks: [Finding]) -> Bool {
 }
 
 // Takes the errors, checks and marks of one clause.
-pub spec fn accounts_for(rubric: Rubric, defects: [Defect], checks: [Finding], marks: [Mark]) -> Bool {
+pub spec fn accounts_for(
+  rubric: Rubric,
+  defects: [Defect],
+  checks: [Finding],
+  marks: [Mark],
+) -> Bool {
   opaque
   lists_each_finding(defects, checks, marks)
     and penalizes_once(rubric, defects, checks)
@@ -78,25 +83,48 @@ pub spec fn accounts_for(rubric: Rubric, defects: [Defect], checks: [Finding], m
 }
 
 // Under each clause number, the errors are those of the checks and the marks.
-pub spec fn accounts_for_all(rubric: Rubric, defects: [Defect], checks: ByClause, marks: [Mark]) -> Bool {
+pub spec fn accounts_for_all(
+  rubric: Rubric,
+  defects: [Defect],
+  checks: ByClause,
+  marks: [Mark],
+) -> Bool {
   opaque
   every number: Text {
-    accounts_for(rubric, in_clause(defects, number), checks.get(number) else [], marks_on(marks, number))
+    accounts_for(
+      rubric,
+      in_clause(defects, number),
+      checks.get(number) else [],
+      marks_on(marks, number),
+    )
   }
 }
 
-pub proof fn keeps_mark(rubric: Rubric, defects: [Defect], checks: ByClause, marks: [Mark], mark: Mark) {
+pub proof fn keeps_mark(
+  rubric: Rubric,
+  defects: [Defect],
+  checks: ByClause,
+  marks: [Mark],
+  mark: Mark,
+) {
   require accounts_for_all(rubric, defects, checks, marks), marks.has(mark)
   claim has_mark(defects, mark)
 
-  prove accounts_for(rubric,
+  prove accounts_for(
+    rubric,
     in_clause(defects, mark.clause),
     checks.get(mark.clause) else [],
     marks_on(marks, mark.clause),
   )
 }
 
-pub proof fn keeps_block(rubric: Rubric, defects: [Defect], checks: ByClause, marks: [Mark], number: Str) {
+pub proof fn keeps_block(
+  rubric: Rubric,
+  defects: [Defect],
+  checks: ByClause,
+  marks: [Mark],
+  number: Str,
+) {
   require accounts_for_all(rubric, defects, checks, marks)
   claim if checks.get(number) is some(found) and found.any(finding => finding.blocks()) {
     defects.any(each => each.clause == number and each.blocks())

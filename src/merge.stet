@@ -2,8 +2,8 @@
 import ./findings { Category, Finding, Span }
 import ./rubric { Rubric }
 import ./same_error {
-  agree, all_agree, is_elsewhere, is_guessed, is_open_to, is_repeat, keeps_to_one_place,
-  may_be_called,
+  agree, all_agree, goes_before, is_elsewhere, is_guessed, is_open_to, is_repeat,
+  keeps_to_one_place, may_be_called,
 }
 
 fn overlap(a: Span?, b: Span?) -> Bool {
@@ -40,18 +40,20 @@ fn may_be_same_error(error: [Finding], mark: Finding) -> Bool {
     and error.all(each => share_a_place(each, mark) or not share_a_side(each, mark))
 }
 
-// Guesses which of the checks' errors a mark is about: the one with the dearest check, and of
-// equals, one that's already marked in that place.
-fn guess_error(rubric: Rubric, errors: [List<Finding>], mark: Finding) -> Int? {
+// Guesses which of the checks' errors a mark is about: the one with the dearest check. Of equals it
+// prefers one that's already marked in that place, then one that suits each of the `waiting` marks
+// that repeat this one. Last, it spares a check with no place, which more marks could be about.
+fn guess_error(rubric: Rubric, errors: [List<Finding>], mark: Finding, waiting: [Finding]) -> Int? {
   claim if result is some(at) {
     0 <= at < errors.size and every each in errors[at] { not is_elsewhere(each, mark) }
   }
 
   at = try errors.find_max_by(
     error => (
-      may_be_same_error(error, mark),
-      rubric.cost(error[0]),
+      (may_be_same_error(error, mark), rubric.cost(error[0])),
       error.any(each => share_a_place(each, mark)),
+      waiting.all(each => not is_same_error(each, mark) or may_be_same_error(error, each)),
+      error[0].source is not none or error[0].translation is not none,
     )
   )
   if may_be_same_error(errors[at], mark) { at } else { none }
@@ -90,12 +92,6 @@ fn span_key(span: Span?) -> (Int, Int) {
 // The order in which marks arrive mustn't change the grade. Those that quote both texts say the
 // most, so they're placed first.
 fn in_fixed_order(marks: [Finding]) -> List<Finding> {
-  claim every later in 0..result.size {
-    every earlier in 0..later {
-      has_both_places(result[earlier]) or not has_both_places(result[later])
-    }
-  }
-
   marks.sorted_by(
     mark => (
       mark.source is none or mark.translation is none,
@@ -145,18 +141,33 @@ spec fn is_kept_apart(errors: [List<Finding>], checks: [Finding]) -> Bool {
     and (every at in checks.size..errors.size { all_agree(errors[at]) })
 }
 
-spec fn has_both_places(mark: Finding) -> Bool {
-  mark.source is not none and mark.translation is not none
-}
-
-// No guess so far is somewhere else than this mark, if the mark can join its check without one.
-spec fn has_room_for(errors: [List<Finding>], checks: [Finding], mark: Finding) -> Bool {
-  opaque
+// Each guess so far goes before this mark.
+spec fn is_next_in_turn(
+  rubric: Rubric,
+  errors: [List<Finding>],
+  checks: [Finding],
+  mark: Finding,
+) -> Bool {
   errors.size >= checks.size and every at, check in checks {
-    is_guessed(check, mark) or every i in 1..errors[at].size {
-      if is_guessed(check, errors[at][i]) { not is_elsewhere(mark, errors[at][i]) }
+    every i in 1..errors[at].size {
+      if is_guessed(check, errors[at][i]) { goes_before(rubric, errors[at][i], mark) }
     }
   }
+}
+
+spec fn has_no_guess(errors: [List<Finding>], checks: [Finding]) -> Bool {
+  errors.size >= checks.size and every at, check in checks {
+    every i in 1..errors[at].size { not is_guessed(check, errors[at][i]) }
+  }
+}
+
+// A mark of meaning could be about any check, so it comes after those that name a category.
+fn in_guessing_order(rubric: Rubric, marks: [Finding]) -> List<Finding> {
+  claim every later in 0..result.size {
+    every earlier in 0..later { goes_before(rubric, result[earlier], result[later]) }
+  }
+
+  marks.sorted_by(mark => (mark.category is :meaning, -Int(rubric.cost(mark))))
 }
 
 // Returns the errors in one clause, each as the findings that report it.
@@ -203,23 +214,23 @@ pub fn merge(rubric: Rubric, checks: [Finding], marks: [Finding]) -> List<List<F
     invariant errors.sum(error => error.size) + waiting.size == checks.size + done
     invariant every each in ordered[..done] { is_listed(errors, each) or waiting.has(each) }
     invariant is_kept_apart(errors, checks)
-    invariant every i in done..ordered.size { has_room_for(errors, checks, ordered[i]) }
+    invariant has_no_guess(errors, checks)
     invariant every each in waiting { needs_a_guess(checks, each) }
 
     if find_error(errors, checks, mark) is some(at) {
       errors[at].push(mark)
     } else if mark.category is :meaning and checks.any(check => not share_a_side(check, mark)) {
       waiting.push(mark)
-    } else if guess_error(rubric, errors[..checks.size], mark) is some(at) {
-      errors[at].push(mark)
+    } else if errors[..checks.size].any(error => may_be_same_error(error, mark)) {
+      waiting.push(mark)
     } else {
       errors.push([mark])
     }
   }
 
-  // A mark of meaning could be about any check, so it's only guessed at now, and the dearest first.
+  // Guesses are only made now, so that the dearest marks go with the checks.
   var left_over = List<Finding>()
-  dearest_first = waiting.sorted_by(mark => -Int(rubric.cost(mark)))
+  dearest_first = in_guessing_order(rubric, waiting)
   for done, mark in dearest_first {
     invariant errors.sum(error => error.size) + left_over.size + dearest_first.size
       == checks.size + marks.size + done
@@ -229,8 +240,11 @@ pub fn merge(rubric: Rubric, checks: [Finding], marks: [Finding]) -> List<List<F
     invariant every each in left_over { is_ruled_out(rubric, errors, checks, each) }
     invariant every each in left_over { needs_a_guess(checks, each) }
     invariant is_kept_apart(errors, checks)
+    invariant every i in done..dearest_first.size {
+      is_next_in_turn(rubric, errors, checks, dearest_first[i])
+    }
 
-    if guess_error(rubric, errors[..checks.size], mark) is some(at) {
+    if guess_error(rubric, errors[..checks.size], mark, waiting) is some(at) {
       errors[at].push(mark)
     } else {
       left_over.push(mark)

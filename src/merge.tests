@@ -218,3 +218,12 @@ test "marks of the checks' own category cost the least that any pairing would" (
 
   expect points(checks, marks, rubric) == least_points(checks.map(check => [check]), marks, rubric)
 }
+
+test "a dearer mark stays with one that it repeats, which leaves another check for a third" {
+  var checks: List<Finding> = [found(:condition, source: span(0, 4)), found(:condition)]
+  if each(true, false) { checks.reverse() }
+  exact = marked(:condition, span(6, 9), span(6, 9))
+  dearer = Finding { ..exact, severity: :critical, source: none }
+  other = marked(:condition, translation: span(0, 4))
+  expect sizes(checks, [exact, dearer, other]).sorted() == [2, 3]
+}

@@ -35,7 +35,8 @@ pub spec fn is_elsewhere(a: Finding, b: Finding) -> Bool {
 // except guesses that should have given way to it.
 pub spec fn is_open_to(rubric: Rubric, check: Finding, error: [Finding], mark: Finding) -> Bool {
   (mark.category == check.category or mark.category is :meaning) and every each in error {
-    not is_elsewhere(each, mark) or (is_guessed(check, each) and not goes_before(rubric, each, mark))
+    not is_elsewhere(each, mark)
+      or (is_guessed(check, each) and not goes_before(rubric, each, mark))
   }
 }
 
