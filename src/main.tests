@@ -126,3 +126,24 @@ test "a misspelled field or option is refused, and not ignored" with scenarios {
     expect run_on(`{"1": "CHF 300"}`, `{"1": "CHF 300"}`, "--jsno").exit_code == 2
   })
 }
+
+test "a clause that would show its digits backward is refused" with scenarios {
+  with_tool(() => {
+    expect run_on(`{"3.1": "CHF 500"}`, `{"3.1": "CHF \u202e500"}`)
+      == refusal("clause 3.1 in fr has U+202E, which makes text run from right to left")
+  })
+}
+
+fn run_with_guide(right: Str, wrong: Str) -> CommandResult {
+  write_file("guide", swiss_guide.replace(right, wrong))
+  run_on(`{"1": "Anfang"}`, `{"1": "Début"}`)
+}
+
+test "a misspelled language or condition in the guide is refused" with scenarios {
+  with_tool(() => {
+    expect run_with_guide(`"fr": ["quote-part"]`, `"frr": ["quote-part"]`)
+      == refusal("the guide names “frr” under terms.deductible.avoid, but not among its languages")
+    expect run_with_guide(`["not"]`, `["nott"]`)
+      == refusal("the guide names “nott” under never_added, but not among its conditions")
+  })
+}
