@@ -32,6 +32,8 @@ Clauses
   each. Symbols such as "<" are ignored like punctuation when whole clauses are compared.
 - A repeated `verbatim` clause isn't checked for terms or conditions. Its figures are, as each language
   reads them.
+- A character that makes text run from right to left stops the run in any version, even in a clause
+  with no wording. Marks that only keep it running from left to right are ignored.
 - Only the versions in the policy are judged, even if the guide has more languages. Each is compared
   with the one source, and never with another translation.
 

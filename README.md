@@ -66,6 +66,10 @@ case. The example's word lists are a starting point, and no native speaker has c
 | `range_words`, `list_words` | Such as "bis" and "und" |
 | `references`, `lettered_references` | Words such as "Ziffer" and "lit.", by what they point to |
 
+Input is refused if a clause has a character that makes text run from right to left, such as U+202E or
+a Hebrew letter, if a term or a condition names a language that isn't among the guide's `languages`, or
+if a name under `never_added` isn't a condition.
+
 A clause is **missing** if its translation has no visible letter or digit, is only a placeholder, or
 repeats the source and has three or more words outside its amounts, durations and references, unless
 it's listed under `verbatim`. Whole clauses are compared, ignoring case, spacing and punctuation.
@@ -113,8 +117,10 @@ responsible are those that block, and if the score is over a limit, all that cos
 ## What's proved, and what's tested
 
 Proved of `judge`, for any guide, policy and marks, whenever it returns:
-- Each translation gets one assessment, in the policy's order. Which input is refused, and that fair
-  input isn't, is only tested.
+- Each translation gets one assessment, in the policy's order.
+- No clause has one of the five invisible characters that make text run from right to left, and the
+  guide's terms, conditions and `never_added` name only languages and conditions that it has. Which other
+  input is refused, and that fair input isn't, is only tested.
 - An accepted translation has wording for every clause of the source, none of which was recognized as a
   placeholder or a copy, and each amount that was read in a clause comes equally often in both.
   Recognizing wording, placeholders and copies is only tested, as is that each amount keeps its place.

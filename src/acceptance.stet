@@ -33,17 +33,6 @@ spec fn keeps_clauses_and_amounts(
   }
 }
 
-spec fn names_only_what_it_has(guide: Guide) -> Bool {
-  (every _, term in guide.terms {
-    (every language, _ in term.forms { guide.languages.has(language) })
-      and (every language, _ in term.avoid { guide.languages.has(language) })
-  })
-    and (every _, forms in guide.conditions {
-      every language, _ in forms { guide.languages.has(language) }
-    })
-    and (every name in guide.never_added { guide.conditions.has(name) })
-}
-
 // Takes the source's clauses and length, which are worked out once for all its translations.
 fn assess(
   guide: Guide,
@@ -177,20 +166,12 @@ pub fn judge(guide: Guide, policy: Policy, marks: [Mark] = []) -> List<Assessmen
     }
   }
 
-  // No clause that's judged has one of the invisible characters that turn text around.
-  claim if succeeds {
-    every _, version in policy.versions {
-      every _, text in version {
-        every c in text.char_list() {
-          c is not '\u{61c}' | '\u{200f}' | '\u{202b}' | '\u{202e}' | '\u{2067}'
-        }
-      }
-    }
-  }
+  // No clause is turned around by an invisible character, and no misspelled name turns a check off.
+  claim if succeeds { policy.has_no_hidden_turn() }
+  claim if succeeds { guide.names_only_what_it_has() }
 
-  // No misspelled name turns a check off.
-  claim if succeeds { names_only_what_it_has(guide) }
-
+  guide.check_names()
+  policy.check_direction()
   original = policy.versions.get(policy.source) else fail Refusal.no_source(policy.source)
   source_words = word_count(original)
   if source_words == 0 { fail Refusal.no_source(policy.source) }

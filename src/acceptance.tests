@@ -41,6 +41,40 @@ test "a language needs conventions that say one thing" {
   expect judge(guide, policy) fails :bad_phrase("fr", :has_two_meanings("francs"))
 }
 
+test "a language that the guide lacks is refused wherever it's named" {
+  policy = policy_of([("1", "Anfang")], [("1", "Début")])
+  var in_forms = swiss_guide(), in_avoid = swiss_guide(), in_condition = swiss_guide()
+  in_forms.terms["premium"].forms["en"] = ["premium"]
+  in_avoid.terms["insured person"].avoid["FR"] = []
+  in_condition.conditions["not"]["rn"] = ["betg"]
+  expect judge(in_forms, policy) fails :stray_language("en", "terms.premium.forms")
+  expect judge(in_avoid, policy) fails :stray_language("FR", "terms.insured person.avoid")
+  expect judge(in_condition, policy) fails :stray_language("rn", "conditions.not")
+}
+
+test "text from right to left is refused in any clause of any version" {
+  c: Char = each('\u{61c}', '\u{200f}', '\u{202b}', '\u{202e}', '\u{2067}', 'א', 'ب', '\u{1e900}')
+  (language, number) = (each("de", "fr"), each("1", "2"))
+  var policy = policy_of([("1", "CHF 500")], [("1", "CHF 500")])
+  policy.versions[language].get_or_insert(number, "").push_char(c)
+  expect judge(swiss_guide(), policy) fails :right_to_left(at_language, at_clause, found)
+    and (at_language[..], at_clause[..], found) == (language, number, c)
+}
+
+test "other invisible characters aren't refused" {
+  c = each(
+    "\u{ad}",
+    "\u{200b}",
+    "\u{200e}",
+    "\u{202a}",
+    "\u{202c}",
+    "\u{202d}",
+    "\u{2066}",
+    "\u{feff}",
+  )
+  expect judge_french([("1", "CHF 500")], [("1", "CHF {c}500")]).grade.verdict == :accepted
+}
+
 test "the rubric says whether a changed duration blocks" {
   var guide = swiss_guide()
   policy = policy_of([("1", "Wort ".repeat(1000) + "14 Tage")], [("1", "30 jours")])

@@ -47,6 +47,42 @@ pub data Passage {
   is_verbatim: Bool,
 }
 
+spec fn Guide.has_languages_of(self, forms: Forms) -> Bool {
+  every language, _ in forms { @languages.has(language) }
+}
+
+pub spec fn Guide.names_only_what_it_has(self) -> Bool {
+  opaque
+  (every _, term in @terms {
+    @has_languages_of(term.forms) and @has_languages_of(term.avoid)
+  })
+    and (every _, forms in @conditions { @has_languages_of(forms) })
+    and (every name in @never_added { @conditions.has(name) })
+}
+
+fn Guide.check_languages(self, forms: Forms, place: Str) {
+  claim succeeds == @has_languages_of(forms)
+
+  for language, _ in forms {
+    if not @languages.has(language) { fail Refusal.stray_language(language, place) }
+  }
+}
+
+// A misspelled name would silently turn a check off.
+pub fn Guide.check_names(self) {
+  claim succeeds == @names_only_what_it_has()
+
+  for name, term in @terms {
+    @check_languages(term.forms, "terms.{name}.forms")
+    @check_languages(term.avoid, "terms.{name}.avoid")
+  }
+
+  for name, forms in @conditions { @check_languages(forms, "conditions.{name}") }
+  for name in @never_added {
+    if not @conditions.has(name) { fail Refusal.stray_condition(name) }
+  }
+}
+
 // With no forms, a term would never be checked in a source, and never be found in a translation.
 fn forms_in(forms: Forms, language: Str, name: Str) -> List<Text> {
   if forms.get(language) is some(listed) and not listed.is_empty() { return listed }

@@ -1,6 +1,7 @@
 // The wording that's to be judged.
 import json { Json }
 import unicode
+import ./refusal { Refusal }
 
 // One language's text of each clause, by the clause's number.
 pub type Version = Map<Text, Text>
@@ -19,6 +20,41 @@ pub fn has_wording(text: Str) -> Bool { text.char_list().any(is_visible_letter_o
 
 pub fn word_count(version: Version) -> Size {
   version.values().sum(text => unicode.words(text).count(has_wording))
+}
+
+table runs_right_to_left(c: Char) -> Bool {
+  // The mark, the embedding, the override and the isolate.
+  '\u{200f}' or '\u{202b}' or '\u{202e}' or '\u{2067}' => true
+  // The blocks that Unicode keeps for Hebrew, Arabic and other such scripts.
+  '\u{590}'..='\u{8ff}' or '\u{fb1d}'..='\u{fdff}' or '\u{fe70}'..='\u{fefc}' => true
+  '\u{10800}'..='\u{10fff}' or '\u{1e800}'..='\u{1efff}' => true
+  else => false
+}
+
+// No clause has one of the invisible characters that make text run from right to left.
+pub spec fn Policy.has_no_hidden_turn(self) -> Bool {
+  opaque
+  every _, version in @versions {
+    every _, text in version {
+      every c in text.char_list() {
+        c is not '\u{61c}' | '\u{200f}' | '\u{202b}' | '\u{202e}' | '\u{2067}'
+      }
+    }
+  }
+}
+
+// The checks read characters in the order they're stored, so that has to be the order they're shown
+// in.
+pub fn Policy.check_direction(self) {
+  claim if succeeds { @has_no_hidden_turn() }
+
+  for language, version in @versions {
+    for number, text in version {
+      if text.char_list().first_where(runs_right_to_left) is some(c) {
+        fail Refusal.right_to_left(language, number, c)
+      }
+    }
+  }
 }
 
 expect not has_wording(each("", " \n", "…", "...", "[ – ]", "\u{a0}"))

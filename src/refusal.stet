@@ -6,6 +6,9 @@ pub type Refusal =
   | no_source(language: Text)
   | no_translations
   | unknown_language(language: Text)
+  | stray_language(language: Text, place: Text)
+  | stray_condition(name: Text)
+  | right_to_left(language: Text, clause: Text, character: Char)
   | no_forms(language: Text, name: Text)
   | bad_phrase(language: Text, problem: BadPhrase)
   | bad_mark(reviewer: Text, language: Text, clause: Text, problem: BadMark)
@@ -16,6 +19,14 @@ pub Refusal is Shown {
       :no_source(language) => "the policy has no wording in its source language, {language}"
       :no_translations => "the policy has no translations"
       :unknown_language(language) => "the guide has no conventions for {language}"
+      :stray_language(language, place) =>
+        "the guide names “{language}” under {place}, but not among its languages"
+      :stray_condition(name) =>
+        "the guide names “{name}” under never_added, but not among its conditions"
+      :right_to_left(language, clause, character) => {
+        code = Int(character).hex(4).upper_ascii()
+        "clause {clause} in {language} has U+{code}, which makes text run from right to left"
+      }
       :no_forms(language, name) => "the guide has no forms of “{name}” in {language}"
       :bad_phrase(language, :blank) => "the guide has a blank phrase in {language}"
       :bad_phrase(language, :has_two_meanings(phrase)) =>
