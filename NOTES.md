@@ -1,14 +1,12 @@
 # Notes
 
 ## Open questions about the spec
-- **May a faithful number in words be refused?** "Hundred" or "thousand" after an unlisted word can't be
-  told from the end of a number that the guide lacks, as in "octante mille". Nor do we work out the
-  value of "einundzwanzig". We chose to block both. Listing the word under `lead_ins` or `numbers` mends
-  that, but a guide that's in use may need some added.
-- **Should an amount be tied more tightly to what it's for?** "Selbstbehalt CHF 200, Versicherungssumme
-  gemäss Police" is accepted with the two terms exchanged, and so is "Ziffer 3: CHF 200, Ziffer 4: CHF
-  500" with the two references exchanged. That strains rule 1, but a translator may fairly move a term
-  or a reference, so we only object where two terms or conditions have traded their amounts.
+- **Should Hebrew and Arabic letters be refused?** They make text run from right to left too, and can
+  reorder the numbers after them, so we refuse all of those scripts along with the invisible characters.
+  A clause that quotes a name in one of them therefore can't be judged.
+- **Should "im Jahr" and "im Monat" count as "per year" and "per month"?** The example leaves them out,
+  as it does "l'an" and "l'anno", since "im Jahr 2027" as "en 2027" would then block. So "CHF 500 im
+  Monat" is accepted as "CHF 500 par an".
 
 ## Rules that must always hold
 1. A translation with a changed amount is never accepted, however long and clean the rest is, and

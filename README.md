@@ -154,21 +154,23 @@ a duration or a reference, and which number words, scales, list and unit make up
 tests write those in all four languages, and compare the value that's read.
 
 Also tested, with examples and generated input: swaps, and whole policies from each language to the
-other three, with changed amounts, durations, references, conditions and terms, marks and any rubric.
+other three, with changed amounts, durations, references, conditions and terms, an added "not",
+placeholders, copies, marks and any rubric.
 Generated tests also check that a faithful translation is accepted, and that the order of the marks
 doesn't matter. The command and its report are tested by examples. A script judges a policy of 468,000
 words, which takes under a second.
 
 The checks only know the guide's words, and don't replace a reviewer. They miss:
 - what the guide doesn't list. That may be a scale, an irregular number word, or a unit or currency such
-  as "km" and "Yen". The example also lacks a "half" by itself, "per week", abbreviated months and
-  "<", which can be listed as conditions
+  as "km" and "Yen". The example also lacks a "half" by itself, "per week", "im Jahr", abbreviated
+  months and "<", which can be listed as conditions
+- an Italian "mio" after a number in words
 - two months, or two periods such as "per day", that changed places, unless they clearly traded amounts
 - an added condition that isn't under `never_added`, and a "not" that's added or moved in a clause whose
   source has one anywhere
 - a placeholder that's unlisted or has other words with it, a copy of one or two words, and a clause
   that's only partly translated, or copied with a word changed or from another translation
-- a minus sign with a space after it, and "from … to" that became "or" between amounts
+- a minus sign with a space after it, as in "− 10 %", and "from … to" that became "or" between amounts
 - an amount that moved to another term or reference, unless two terms or conditions clearly traded
   their amounts, or amounts in one unit changed their order
 - references that traded their parts, as Art. 20 Abs. 3 and Art. 21 Abs. 1 might, and the "b" of
@@ -179,5 +181,7 @@ change to it may not block.
 
 The checks can also object to a faithful translation that uses unlisted wording, which is mended by adding
 that to the guide. A number that's put together from several, such as "fünfhundert" or "deux mille
-cent", has to be written in digits or listed whole. One with "and a half" has to be written in digits. A fair "not" is an error if the source says it
-another way, as with "unversichert" for "pas assuré", or "es sei denn" for "a meno che non".
+cent", has to be written in digits or listed whole, and one with "and a half" in digits. A fair "not" is
+an error if the source says it another way, as in "pas assuré" for "unversichert" or "a meno che non" for
+"es sei denn". The point of "1. Januar" ends a phrase, so the days of two ranges of dates can look swapped
+if the translation words them with "et".
