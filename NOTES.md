@@ -45,7 +45,7 @@ Amounts and durations
   wherever it stands, and also equals only the same characters.
 - A figure with one of the guide's `halves` after its number, scale or unit is unreadable, so even a
   faithful "un an et demi" for "18 Monate" is an error. A comma, a bracket or a dash may stand between,
-  or one word after a bare number, as in "deux fois et demie".
+  or one word after a bare number or a duration, as in "deux fois et demie".
 - A word such as "un" needs no unit if it carries on from a round number, as in "vingt et un".
 - A dash is a minus sign if it touches its number and doesn't carry on from a word or a figure. So
   "- 10", "5%-10%" and "+/-10" have none.

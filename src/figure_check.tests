@@ -226,8 +226,8 @@ test "a half after a duration or an amount isn't dropped" {
     == "amount 30 blocks"
 }
 
-test "punctuation doesn't hide a half" {
-  french = each("un an, et demi", "un an (et demi)", "un an – et demi")
+test "punctuation or an adjective doesn't hide a half" {
+  french = each("un an entier et demi", "un an, et demi", "un an (et demi)", "un an – et demi")
   expect outcome(judge_clause("ein Jahr", french)) == "duration 20 blocks"
 }
 

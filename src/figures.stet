@@ -351,11 +351,11 @@ fn sure_quantity_at(vocabulary: Vocabulary, tokens: [Token], start: Int) -> Quan
   if is_like_target or not is_kind(tokens, start, :digits) { none } else { :bare }
 }
 
-// A half may also follow the unit, even one that the guide doesn't list, as in "deux fois et
-// demie".
+// A half may also follow the unit, or a word that stands for it or goes with it, as in "deux fois
+// et demie" and "deux jours entiers et demi".
 fn Reading.with_half(take self, vocabulary: Vocabulary, tokens: [Token]) -> Reading {
   may_skip = tokens.get(@end) is some(next)
-    and (next.text[..] is "," | "(" | "-" or (next.kind is :word and @value.unit is :bare))
+    and (next.text[..] is "," | "(" | "-" or (next.kind is :word and @value.unit is not :named(_)))
     and not @is_article()
   var half = vocabulary.halves.find(tokens, @end)
   if half is none and may_skip { half = vocabulary.halves.find(tokens, @end + 1) }
