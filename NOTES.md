@@ -1,16 +1,17 @@
 # Notes
 
 ## Open questions about the spec
-- **Should Hebrew and Arabic letters be refused?** They make text run from right to left too, and can
-  reorder the numbers after them, so we refuse all of those scripts along with the invisible characters.
-  A clause that quotes a name in one of them therefore can't be judged.
-- **Should "im Jahr" and "im Monat" count as "per year" and "per month"?** The example leaves them out,
-  as it does "l'an" and "l'anno", since "im Jahr 2027" as "en 2027" would then block. So "CHF 500 im
-  Monat" is accepted as "CHF 500 par an".
+- **Is the 2000 in "ab 1. Januar 2000 bis 3000 Franken" a year?** We read it as francs, like any number
+  of a rising range, since the other reading could let an amount go. So "ab 1. Januar 2027 bis 5000
+  Franken" has no date either, and needs a comma or "1.1.2027". A day gets no unit that way, so "CHF 10
+  bis 31. Mai 2027" does have a date.
+- **Should it be possible to dismiss a swap of plain numbers, if one of them gained a unit of time?**
+  "25. Altersjahr, 2 Personen" as "2 ans, 25 personnes" can't be told from a fair change of order. We
+  keep it an `amount` error, so a fair one has to be mended in the wording.
 
 ## Rules that must always hold
 1. A translation with a changed amount is never accepted, however long and clean the rest is, and
-   whatever the rubric or a reviewer says.
+   whatever the rubric, a mark or a dismissal says.
 2. A translation with a missing clause is never accepted either, and a placeholder or an untranslated
    copy is no clause.
 3. Two amounts are the same exactly when their values and units are. Separators make no difference,
@@ -20,6 +21,8 @@
    those of the checks alone, or lifts a block.
 6. A translation that isn't accepted comes with the clauses responsible, and no clean clause is
    blamed.
+7. A dismissal clears one finding alone, only in the wording that its reviewer saw, and always shows in
+   the report. It hides nothing else.
 
 ## Other rules
 Clauses
@@ -38,7 +41,7 @@ Clauses
 Amounts and durations
 - A number with no unit counts as an amount, and so do percentages. A currency that's named with no
   number has to be kept too.
-- A number that breaks its language's conventions, such as 1'00 or a date, equals only the same
+- A number that breaks its language's conventions, such as 1'00 or 1.1.27, equals only the same
   characters. So does a currency, "hundred" or "thousand" after a word that the guide doesn't list for
   figures, since that may be a number, and a number whose scales don't rise, as in "deux mille cent".
 - An unlisted word that's put together from listed number words, such as "fünfhundert", is a number
@@ -65,6 +68,18 @@ Amounts and durations
   unit. A phrase ends at a comma, a semicolon, a full stop, a line break or a word such as "und".
 - "dreissig (30)" is one number, but "30 (dreissig)" is two.
 - A week is 7 days, a year 12 months and an hour 60 minutes. No other durations are equal.
+- A plain number and a duration that both lack a counterpart are one critical `duration` error if their
+  numbers are equal as written. So 25 goes with "25 ans", and 14 doesn't with "2 semaines". The two
+  still have to keep their place among the plain numbers, and among the durations in that unit.
+
+Dates
+- A full date is an amount that's compared by the day that it names. It needs a four-digit year and a
+  day of the calendar. No number with a unit or a scale is part of one, and nor is a reference.
+- In digits it's 1.2.2027, 1. 2. 2027, 1/2/2027 or 2027-02-01, which are all in February. Before the
+  name of a month, the day may also be a listed number word.
+- Dates have to keep their order, like amounts in one unit.
+- A date's month is no condition, though a `condition` mark on a changed date is part of that error.
+  The month still counts as a word of a copy.
 
 References, terms and conditions
 - References are compared as written, so 4.10 isn't 4.1, and a range isn't a list. Whether the target
@@ -90,3 +105,21 @@ Marks
 - The order of the marks doesn't change the grade, and a mark can't dismiss a check's finding.
 - A mark that can't be placed stops the run, as does an unknown field in any file.
 - In the JSON report, a finding's places are byte offsets into the clause's UTF-8 text.
+
+Dismissals
+- An id comes from both languages, the clause's number, its exact texts, and what the finding says and
+  where. So a change to the guide that changes a finding also makes its dismissal lapse.
+- An added clause has no id if it has any amount, which may be a plain number, a date or just a currency,
+  or a reference that may be an amount. Nor has a lost or added reference, if an equal one in its clause
+  may be an amount.
+- Some findings are only raised once those that hide them are all dismissed, and until then a dismissal
+  of them counts as lapsed:
+  - a swap of durations, behind the clause's other `duration` errors
+  - a swap with a number that gained or lost a unit of time, behind those errors
+  - a trade of durations that only the phrases show, behind the swaps that were found first
+  - a further added "not", behind the one before it
+  - a term that gave way to another, behind its synonyms to avoid. A dismissed synonym does stand for
+    the term's approved form.
+- A swap is one finding for all the figures that moved in its unit, though it only quotes the first.
+- If one of several equal durations was lost, it's taken to be one that leaves the others in order.
+- A reviewer or a reason is blank if it has only spaces and invisible characters.
