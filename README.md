@@ -162,7 +162,7 @@ words, which takes under a second.
 
 The checks only know the guide's words, and don't replace a reviewer. They miss:
 - what the guide doesn't list. That may be a scale, an irregular number word, or a unit or currency such
-  as "km" and "Yen". The example also lacks a "half" by itself, "per week", "im Jahr", abbreviated
+  as "km" and "Yen". The example also lacks a "half" by itself, "per week", "l'an", abbreviated
   months and "<", which can be listed as conditions
 - an Italian "mio" after a number in words
 - two months, or two periods such as "per day", that changed places, unless they clearly traded amounts

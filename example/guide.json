@@ -70,7 +70,7 @@
       "scales": {"cent": 100, "cents": 100, "mille": 1000, "mio": 1000000, "mio.": 1000000, "million": 1000000, "millions": 1000000, "mia": 1000000000, "mia.": 1000000000, "mrd": 1000000000, "mrd.": 1000000000, "milliard": 1000000000, "milliards": 1000000000},
       "halves": ["et demi", "et demie", "et demis", "et demies", "et un demi", "et une demie"],
       "fillers": ["de", "d'", "premiers", "derniers"],
-      "lead_ins": ["en", "le", "au", "moins", "plus", "minimum", "maximum", "valeur à neuf"],
+      "lead_ins": ["en", "le", "au", "moins", "plus", "minimum", "maximum", "valeur à neuf", "les deux parties"],
       "range_words": ["à"],
       "list_words": ["et", "ou"],
       "references": {
@@ -270,13 +270,13 @@
       "rm": ["per di", "mintga di", "/di", "quotidian", "quotidiana", "quotidians", "quotidianas", "diaria"]
     },
     "per month": {
-      "de": ["pro Monat", "je Monat", "pro Kalendermonat", "jeden Monat", "/Monat", "monatlich", "monatliche", "monatlichem", "monatlichen", "monatlicher", "monatliches", "Monatsprämie"],
+      "de": ["pro Monat", "je Monat", "im Monat", "pro Kalendermonat", "jeden Monat", "/Monat", "monatlich", "monatliche", "monatlichem", "monatlichen", "monatlicher", "monatliches", "Monatsprämie"],
       "fr": ["par mois", "chaque mois", "/mois", "mensuel", "mensuels", "mensuelle", "mensuelles", "mensuellement"],
       "it": ["al mese", "per mese", "ogni mese", "/mese", "mensile", "mensili", "mensilmente"],
       "rm": ["per mais", "mintga mais", "/mais", "mensil", "mensils", "mensila", "mensilas", "mensilmain"]
     },
     "per year": {
-      "de": ["pro Jahr", "je Jahr", "pro Kalenderjahr", "je Kalenderjahr", "pro Versicherungsjahr", "je Versicherungsjahr", "jedes Jahr", "/Jahr", "jährlich", "jährliche", "jährlichem", "jährlichen", "jährlicher", "jährliches", "Jahresprämie"],
+      "de": ["pro Jahr", "je Jahr", "im Jahr", "pro Kalenderjahr", "je Kalenderjahr", "pro Versicherungsjahr", "je Versicherungsjahr", "jedes Jahr", "/Jahr", "jährlich", "jährliche", "jährlichem", "jährlichen", "jährlicher", "jährliches", "Jahresprämie"],
       "fr": ["par an", "par année", "chaque année", "/an", "annuel", "annuels", "annuelle", "annuelles", "annuellement"],
       "it": ["all'anno", "per anno", "ogni anno", "/anno", "annuo", "annua", "annui", "annue", "annuale", "annuali", "annualmente"],
       "rm": ["per onn", "ad onn", "mintga onn", "/onn", "annual", "annuals", "annuala", "annualas", "annualmain"]

@@ -88,6 +88,15 @@ test "what an amount is counted per can't change, and nor can a month" {
   expect outcome(judge_clause(premium, "La prime est due le 1er janvier.")) == "clean"
 }
 
+test "“im Monat” is per month, and “im Jahr” is per year" {
+  monthly = "Wir zahlen CHF 500 im Monat."
+  expect outcome(judge_clause(monthly, "Nous payons CHF 500 par an.")) == "condition 20 blocks"
+  expect outcome(judge_clause(monthly, "Nous payons CHF 500 par mois.")) == "clean"
+  yearly = "Wir zahlen CHF 500 im Jahr."
+  expect outcome(judge_clause(yearly, "Nous payons CHF 500 par an.")) == "clean"
+  expect outcome(judge_clause(yearly, "Nous payons CHF 500 par mois.")) == "condition 20 blocks"
+}
+
 // Per event, day, month and year, each in two wordings. These take nothing from the guide.
 table periods(language: Language) -> Str {
   :de => "pro Ereignis,je Schadenfall,pro Tag,täglich,pro Monat,monatlich,pro Jahr,jährlich"

@@ -218,6 +218,12 @@ test "a number word inside a listed expression isn't a number" {
   expect errors("8 bis 9 Tage", "de huit à neuf jours") == ""
 }
 
+test "“les deux parties” has no number, though other parts and parties do" {
+  french = "Les deux parties peuvent résilier."
+  expect outcome(judge_clause("Beide Parteien können kündigen.", french)) == "clean"
+  expect errors("in Teilen", "en deux parties") == "amount: “deux” (2) was added"
+}
+
 test "a half after a duration or an amount isn't dropped" {
   expect outcome(judge_clause("Die Frist beträgt ein Jahr.", "Le délai est d'un an et demi."))
     == "duration 20 blocks"
