@@ -116,6 +116,7 @@
       "scales_after_digits": {"mio": 1000000, "mia": 1000000000},
       "halves": ["e mezzo", "e mezza", "e mezz'", "e un mezzo", "e una mezza"],
       "fillers": ["di"],
+      "date_fillers": ["del"],
       "lead_ins": ["in", "il", "al", "almeno", "minimo", "massimo"],
       "range_words": ["a"],
       "list_words": ["e", "o"],
@@ -163,6 +164,7 @@
       "scales_after_digits": {"mio": 1000000, "miu": 1000000, "mia": 1000000000},
       "halves": ["e mez", "e mesa", "e miez", "ed in mez", "ed ina mesa"],
       "fillers": ["da"],
+      "date_fillers": ["d'", "dal"],
       "lead_ins": ["en", "il", "importa", "almain", "maximalmain"],
       "range_words": ["fin"],
       "list_words": ["e", "ed", "u"],

@@ -1,7 +1,7 @@
 import ./acceptance { judge }
 import ./helpers { errors, french_mark, judge_clause, outcome, swiss_guide }
 import ./policy { Policy }
-import ./writing { Language }
+import ./writing { Language, months }
 
 test "a condition may be worded in any of its forms" {
   expect errors("nur, sofern er zahlt", "uniquement s'il paie") == ""
@@ -103,13 +103,6 @@ table periods(language: Language) -> Str {
   :fr => "par événement,par sinistre,par jour,chaque jour,par mois,mensuels,par an,par année"
   :it => "per evento,per sinistro,al giorno,per giorno,al mese,mensili,all’anno,annui"
   :rm => "per eveniment,per cas da donn,per di,mintga di,per mais,mintga mais,per onn,annualmain"
-}
-
-table months(language: Language) -> Str {
-  :de => "Januar Februar März April Mai Juni Juli August September Oktober November Dezember"
-  :fr => "janvier février mars avril mai juin juillet août septembre octobre novembre décembre"
-  :it => "gennaio febbraio marzo aprile maggio giugno luglio agosto settembre ottobre novembre dicembre"
-  :rm => "schaner favrer mars avrigl matg zercladur fanadur avust settember october november december"
 }
 
 // Each wording, with a number that's the same for those that mean the same.

@@ -41,6 +41,7 @@ pub data Conventions {
   scales_after_digits: Map<Text, Factor> = Map(),
   halves: List<Text> = [],  // words such as "et demi", which add a half to the figure before them
   fillers: List<Text> = [],  // words that may stand between a number and its unit
+  date_fillers: List<Text> = [],  // further ones that may only stand between the parts of a date
   lead_ins: List<Text> = [],  // words such as "in", after which a currency or scale needs no number
   range_words: List<Text> = [],  // such as "bis"
   list_words: List<Text> = [],  // such as "und"
@@ -71,6 +72,8 @@ pub data Vocabulary {
   words: Phrasebook<Word>,
   scales_after_digits: Phrasebook<Factor>,
   halves: Phrasebook<()>,
+  months: Phrasebook<Int>,  // January is 1.
+  date_fillers: Phrasebook<()>,
   joiners: Phrasebook<Joiner>,
   pointers: Phrasebook<Pointer>,
   // The single words that a compound such as "einundzwanzig" can be made of.
@@ -82,7 +85,7 @@ fn single_words(phrases: [Text]) -> List<Text> {
   phrases.map(words_of).filter(words => words.size == 1).map(words => words[0])
 }
 
-pub fn Vocabulary.new(conventions: Conventions) -> Vocabulary {
+pub fn Vocabulary.new(conventions: Conventions, take months: Phrasebook<Int>) -> Vocabulary {
   var prefixes = Phrasebook<Text>.new(), words = Phrasebook<Word>.new()
   for name, forms in conventions.units {
     prefixes.add_all(forms.before, name)
@@ -101,6 +104,9 @@ pub fn Vocabulary.new(conventions: Conventions) -> Vocabulary {
 
   var halves = Phrasebook<()>.new()
   halves.add_all(conventions.halves, ())
+
+  var date_fillers = Phrasebook<()>.new()
+  date_fillers.add_all(conventions.date_fillers, ())
 
   var joiners = Phrasebook<Joiner>.new()
   joiners.add_all(conventions.range_words + ["-"], :range)
@@ -125,6 +131,8 @@ pub fn Vocabulary.new(conventions: Conventions) -> Vocabulary {
     words,
     scales_after_digits,
     halves,
+    months,
+    date_fillers,
     joiners,
     pointers,
     number_words,

@@ -16,7 +16,7 @@ spec fn times(figures: [Figure], value: Value) -> Int { figures.count(each => ea
 // Each amount is in both clauses equally often.
 pub spec fn has_same_amounts(source: Passage, translation: Passage) -> Bool {
   every value: Value {
-    if value.unit is :bare | :named(_) {
+    if value.unit is :bare | :named(_) | :date {
       times(source.figures, value) == times(translation.figures, value)
     }
   }

@@ -1,6 +1,7 @@
-// Finds the figures in a clause: its amounts, durations and references.
+// Finds the figures in a clause: its amounts, dates, durations and references.
 import unicode
 import ./conventions { Joiner, TimeUnit, Vocabulary }
+import ./dates { date_at }
 import ./exact { Exact, Factor }
 import ./findings { Category, Span }
 import ./number_words { continues_number, is_compound_number }
@@ -9,12 +10,12 @@ import ./phrases { Hit }
 import ./references { Quantity, references_at }
 import ./tokens { Token, is_at, is_kind, span_of, spelling, touches }
 
-pub type Unit = bare | named(Text) | time(TimeUnit) | reference(kind: Text)
+pub type Unit = bare | named(Text) | date | time(TimeUnit) | reference(kind: Text)
 
 // A bare number counts as an amount, since it may be one whose currency is in a heading.
 pub fn Unit.category(self) -> Category {
   match self {
-    :bare | :named(_) => :amount
+    :bare | :named(_) | :date => :amount
     :time(_) => :duration
     :reference(_) => :reference
   }
@@ -395,6 +396,41 @@ fn next_start(vocabulary: Vocabulary, tokens: [Token], at: Int) -> Int {
 // A word such as "un" is only a number if it has a unit or a scale, its own or that of its series.
 fn Reading.is_article(self) -> Bool { @needs_unit and @value.unit is :bare and @scales.is_empty() }
 
+fn Reading.is_plain(self) -> Bool { @value.unit is :bare and @scales.is_empty() }
+
+// Reads the date that begins with the first of these readings, if it has only plain numbers.
+fn date_from(vocabulary: Vocabulary, tokens: [Token], readings: [Reading]) -> Reading? {
+  Reading { start, value, .. } = try readings.first()
+  Hit { meaning: date, end } = try date_at(vocabulary, tokens, start)
+  parts = readings[..readings.partition_point(each => each.start < end)]
+
+  // The day is read again, since the unit of a series doesn't count for it. In "CHF 10 bis 31. Mai
+  // 2027" nobody reads 31 francs, but in "1. Mai 2000 bis 3000 Franken" they may well read 2000.
+  is_free = value.unit is not :reference(_)
+    and (try quantity_at(vocabulary, tokens, start)).is_plain()
+    and parts[1..].all(each => each.is_plain() and each.value.number is some(:exact(_)))
+    and parts.last()?.end == end
+  is_fragment = is_kind(tokens, start, :word) and value.number is some(:as_written(_))
+  if not is_free or is_fragment { return none }
+  Reading { value: Value { unit: :date, number: :as_written(date.text()) }, start, end }
+}
+
+// Makes one reading of the numbers in each full date.
+fn join_dates(vocabulary: Vocabulary, tokens: [Token], readings: [Reading]) -> List<Reading> {
+  var joined = List<Reading>(), date_end = 0
+  for at, reading in readings {
+    if reading.start < date_end { continue }
+    if date_from(vocabulary, tokens, readings[at..]) is some(date) {
+      date_end = date.end
+      joined.push(date)
+    } else {
+      joined.push(reading)
+    }
+  }
+
+  joined
+}
+
 pub fn find_figures(vocabulary: Vocabulary, tokens: [Token]) -> List<Figure> {
   var readings = List<Reading>(), at = 0
   while at < tokens.size {
@@ -404,6 +440,7 @@ pub fn find_figures(vocabulary: Vocabulary, tokens: [Token]) -> List<Figure> {
   }
 
   complete_series(vocabulary, tokens, edit readings)
+  readings = join_dates(vocabulary, tokens, readings)
   readings.retain(each => not each.is_article())
   readings.map(each => Figure {
     value: in_smallest_unit(each.value),
@@ -412,17 +449,23 @@ pub fn find_figures(vocabulary: Vocabulary, tokens: [Token]) -> List<Figure> {
   })
 }
 
+// Finds the figure that this byte of the text is in.
+pub fn figure_at(figures: [Figure], at: Size) -> read Figure? {
+  next = try figures.get(figures.partition_point(figure => figure.span.end <= at))
+  if next.span.start <= at { next } else { none }
+}
+
 pub Value is Shown {
   fn text(self) -> Text {
     number = match @number {
-      some(:as_written(target)) if @unit is :reference(_) => target
+      some(:as_written(target)) if @unit is :reference(_) | :date => target
       some(:exact(value)) => value.text()
       some(:as_written(_)) => "unreadable"
       none => "no number"
     }
 
     match @unit {
-      :bare => number
+      :bare | :date => number
       :reference(kind) => "{kind} {number}"
       :named(name) => "{number} {name}"
       :time(unit) => "{number} {unit.name.replace("_", " ")}{if number == "1" { "" } else { "s" }}"

@@ -1,26 +1,30 @@
 import ./conventions { Conventions, UnitForms }
 import ./numerals { Notation }
+import ./phrases { Phrasebook }
 import ./tokens { tokenize }
 
 // A mix of German and French, so that one vocabulary serves all the cases.
 fn vocabulary() -> Vocabulary {
-  Vocabulary(Conventions {
-    separators: Notation { decimal: [:point, :comma], grouping: [:apostrophe, :space] },
-    units: Map.of_pairs([
-      ("CHF", UnitForms { before: ["CHF", "Fr."], after: ["CHF", "Fr.", "Franken", "francs"] }),
-      ("EUR", UnitForms { before: ["€", "EUR"] }),
-      ("%", UnitForms { after: ["%", "pour cent"] }),
-    ]),
-    numbers: Map.of_pairs([("deux", 2), ("cinq", 5), ("dix-huit", 18)]),
-    numbers_before_units: Map.of_pairs([("un", 1)]),
-    scales: Map.of_pairs([("Mio.", 1_000_000), ("millions", 1_000_000), ("cent", 100)]),
-    fillers: ["de"],
-    lead_ins: ["in"],
-    range_words: ["bis"],
-    list_words: ["und"],
-    references: Map.of_pairs([("clause", ["Ziffer", "Ziff."]), ("article", ["Artikel"])]),
-    lettered_references: Map.of_pairs([("letter", ["lit."])]),
-  })
+  Vocabulary(
+    Conventions {
+      separators: Notation { decimal: [:point, :comma], grouping: [:apostrophe, :space] },
+      units: Map.of_pairs([
+        ("CHF", UnitForms { before: ["CHF", "Fr."], after: ["CHF", "Fr.", "Franken", "francs"] }),
+        ("EUR", UnitForms { before: ["€", "EUR"] }),
+        ("%", UnitForms { after: ["%", "pour cent"] }),
+      ]),
+      numbers: Map.of_pairs([("deux", 2), ("cinq", 5), ("dix-huit", 18)]),
+      numbers_before_units: Map.of_pairs([("un", 1)]),
+      scales: Map.of_pairs([("Mio.", 1_000_000), ("millions", 1_000_000), ("cent", 100)]),
+      fillers: ["de"],
+      lead_ins: ["in"],
+      range_words: ["bis"],
+      list_words: ["und"],
+      references: Map.of_pairs([("clause", ["Ziffer", "Ziff."]), ("article", ["Artikel"])]),
+      lettered_references: Map.of_pairs([("letter", ["lit."])]),
+    },
+    months: Phrasebook.new(),
+  )
 }
 
 fn figures(text: Str) -> Text {

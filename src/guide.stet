@@ -1,7 +1,7 @@
 // What the insurer settles once for all its policies.
 import json { Json }
 import ./conventions { Conventions, Vocabulary }
-import ./figures { Figure, find_figures }
+import ./figures { Figure, figure_at, find_figures }
 import ./findings { Span }
 import ./glossary { Forms, Term, TermForm }
 import ./phrases { BadPhrase, Mention, Phrasebook }
@@ -107,6 +107,21 @@ fn Guide.conditions_in(self, language: Str) -> Phrasebook<Text> {
   book
 }
 
+const month_names: List<Text> = [
+  "January", "February", "March", "April", "May", "June", "July", "August", "September", "October",
+  "November", "December",
+]
+
+// The months of dates are worded by the conditions that have their names.
+fn Guide.months_in(self, language: Str) -> Phrasebook<Int> {
+  var book = Phrasebook<Int>.new()
+  for at, name in month_names {
+    if @conditions.get(name)?.get(language) is some(forms) { book.add_all(forms, at + 1) }
+  }
+
+  book
+}
+
 fn letters_of_each(clauses: [Text]) -> Set<Text> {
   Set.of(clauses.map(clause => letters_of(tokenize(clause))))
 }
@@ -115,7 +130,7 @@ pub fn Guide.reader(self, language: Str) -> Reader {
   conventions = @languages.get(language) else fail Refusal.unknown_language(language)
   {
     Reader {
-      vocabulary: Vocabulary(conventions),
+      vocabulary: Vocabulary(conventions, @months_in(language)),
       terms: @terms_in(language),
       conditions: @conditions_in(language),
       never_added: @never_added,
@@ -132,6 +147,7 @@ pub fn Reader.read(self, text: Str) -> Passage {
   figures = find_figures(@vocabulary, tokens)
   terms = @terms.find_all(tokens)
   conditions = @conditions.find_all(tokens)
+    .filter(mention => figure_at(figures, mention.span.start)?.value.unit is not some(:date))
   never_added = conditions.filter(mention => @never_added.has(mention.meaning))
   breaks = find_breaks(@vocabulary, tokens, figures)
   letters = letters_of(tokens)

@@ -1,4 +1,5 @@
 // Recognizes text that stands where a clause should be, and isn't one.
+import ./figures { figure_at }
 import ./guide { Passage }
 
 pub table StandIn | message: Str {
@@ -14,9 +15,10 @@ fn words_outside_figures(passage: Passage) -> Int {
   var words = 0, is_counted = false
   for token in passage.tokens {
     if token.gap is not :touching { is_counted = false }
-    next = passage.figures.partition_point(figure => figure.span.end <= token.span.start)
-    is_in_figure =
-      passage.figures.get(next) is some(figure) and figure.span.start <= token.span.start
+
+    // A month's name needs translating, even in a date.
+    is_in_figure = figure_at(passage.figures, token.span.start) is some(figure)
+      and figure.value.unit is not :date
     if token.kind is :word and not is_in_figure and not is_counted {
       words += 1
       is_counted = true

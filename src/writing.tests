@@ -22,6 +22,13 @@ table one_to_twelve(language: Language) -> Str {
   :rm => "in dus trais quatter tschintg sis set otg nov diesch indesch dudesch"
 }
 
+pub table months(language: Language) -> Str {
+  :de => "Januar Februar März April Mai Juni Juli August September Oktober November Dezember"
+  :fr => "janvier février mars avril mai juin juillet août septembre octobre novembre décembre"
+  :it => "gennaio febbraio marzo aprile maggio giugno luglio agosto settembre ottobre novembre dicembre"
+  :rm => "schaner favrer mars avrigl matg zercladur fanadur avust settember october november december"
+}
+
 pub table Scale | factor: Int {
   hundred       | 100
   thousand      | 1000

@@ -1,0 +1,73 @@
+// Reads full dates, such as "1.1.2027" and "1er janvier 2027".
+import time { Date }
+import ./conventions { Vocabulary }
+import ./phrases { Hit }
+import ./tokens { Token, is_at, is_kind, touches }
+
+fn digits_at(tokens: [Token], at: Int, min_size: Int, max_size: Int) -> Int? {
+  token = try tokens.get(at)
+  if min_size <= token.text.size <= max_size { token.text.parse_digits(10) } else { none }
+}
+
+fn year_at(tokens: [Token], at: Int) -> Int? { digits_at(tokens, at, 4, 4) }
+
+fn day_or_month_at(tokens: [Token], at: Int) -> Int? { digits_at(tokens, at, 1, 2) }
+
+// Reads 1.2.2027, 1. 2. 2027, 1/2/2027 or 2027-02-01.
+fn date_in_digits(tokens: [Token], start: Int) -> Hit<Date>? {
+  end = start + 5
+  if end > tokens.size { return none }
+  [_, mark, middle, next_mark, last] = tokens[start..end] else panic("it has five tokens")
+
+  // The gaps have to match, since "Faktor 1.5. 2027 gilt …" has a number and a new sentence.
+  is_regular = mark.text == next_mark.text
+    and mark.gap is :touching
+    and next_mark.gap is :touching
+    and middle.gap == last.gap
+    and (last.gap is :touching or (last.gap is :space and mark.text == "."))
+  if not is_regular { return none }
+
+  (day, year) = match mark.text[..] {
+    "." | "/" => (day_or_month_at(tokens, start), year_at(tokens, end - 1))
+    "-" => (day_or_month_at(tokens, end - 1), year_at(tokens, start))
+    else => return none
+  }
+
+  Hit { meaning: try Date.of(try year, try day_or_month_at(tokens, start + 2), try day), end }
+}
+
+// Reads a number word, or digits with any sign of an ordinal, as in "1.", "1°" and "1er".
+fn day_at(vocabulary: Vocabulary, tokens: [Token], at: Int) -> Hit<Int>? {
+  if vocabulary.words.find(tokens, at) is some(hit) {
+    (:number(day) | :number_before_unit(day)) = hit.meaning else return none
+    return Hit { meaning: day, end: hit.end }
+  }
+
+  day = try day_or_month_at(tokens, at)
+  has_ending = is_kind(tokens, at + 1, :word)
+    and touches(tokens, at + 1)
+    and vocabulary.months.find(tokens, at + 1) is none
+  is_ordinal = has_ending or is_at(tokens, at + 1, ".") or is_at(tokens, at + 1, "°")
+  Hit { meaning: day, end: if is_ordinal { at + 2 } else { at + 1 } }
+}
+
+fn skip_filler(vocabulary: Vocabulary, tokens: [Token], at: Int) -> Int {
+  if vocabulary.words.find(tokens, at) is some(Hit { meaning: :filler, end }) { return end }
+  vocabulary.date_fillers.find(tokens, at)?.end else at
+}
+
+fn date_with_month_name(vocabulary: Vocabulary, tokens: [Token], start: Int) -> Hit<Date>? {
+  day = try day_at(vocabulary, tokens, start)
+  month = try vocabulary.months.find(tokens, skip_filler(vocabulary, tokens, day.end))
+  at = skip_filler(vocabulary, tokens, month.end)
+  Hit { meaning: try Date.of(try year_at(tokens, at), month.meaning, day.meaning), end: at + 1 }
+}
+
+// Finds what's written like a day of the calendar. Whether its numbers are free to be one is for
+// the caller to say.
+pub fn date_at(vocabulary: Vocabulary, tokens: [Token], start: Int) -> Hit<Date>? {
+  hit = try (date_in_digits(tokens, start) else date_with_month_name(vocabulary, tokens, start))
+
+  // Unknown letters, as in "2000k", may be a scale.
+  if touches(tokens, hit.end) and is_kind(tokens, hit.end, :word) { none } else { hit }
+}
