@@ -61,7 +61,7 @@ spec fn keeps_errors_apart(defects: [Defect], checks: [Finding]) -> Bool {
   every at, defect in defects {
     if checks.get(at) is some(check) {
       keeps_to_one_place(check, defect.findings) and every each in defect.findings {
-        check.category is :missing_clause or may_be_called(check.category, each.category)
+        check.category is :missing_clause or may_be_called(check, each.category)
       }
     } else {
       all_agree(defect.findings)

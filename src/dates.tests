@@ -1,4 +1,4 @@
-import ./helpers { errors, judge_clause, outcome, swiss_guide }
+import ./helpers { errors, french_mark, judge_clause, outcome, swiss_guide }
 import ./writing { Language, months }
 
 fn values(text: Str, language: Str = "de") -> Text {
@@ -23,6 +23,20 @@ test "a changed date is one error, and its month is no condition" {
   expect outcome(judge_clause(german, french)) == "amount 30 blocks"
   expect errors(german, french)
     == "amount: “1. Januar 2027” (2027-01-01) became “1er juillet 2027” (2027-07-01)"
+}
+
+test "a changed month is penalized once, even if a reviewer calls it a condition" {
+  (german, french) = ("Nur ab 1. Januar 2027.", "Seulement dès le 1er juillet 2027.")
+  on_month = [french_mark(each(:amount, :condition, :meaning), :major, "juillet")]
+  expect outcome(judge_clause(german, french, marks: on_month)) == "amount 30 blocks"
+  elsewhere = [french_mark(:condition, :major, "Seulement")]
+  expect outcome(judge_clause(german, french, marks: elsewhere)) == "amount 30 blocks, condition 10"
+}
+
+test "a condition mark on any other amount is an error of its own" {
+  marks = [french_mark(:condition, :major, "2028")]
+  expect outcome(judge_clause("ab 2027", "dès 2028", marks: marks))
+    == "amount 30 blocks, condition 10"
 }
 
 test "a date's month doesn't stand in for one that's lost elsewhere" {

@@ -119,5 +119,6 @@ pub fn check_figures(
     message: each.message(),
     source: each.lost?.place,
     translation: each.gained?.place,
+    is_about_date: each.lost?.value.unit == :date or each.gained?.value.unit == :date,
   })
 }

@@ -1,4 +1,5 @@
 // What a check or a reviewer can say is wrong with a clause.
+import json { Json }
 
 pub type Severity = minor | major | critical
 
@@ -30,7 +31,10 @@ pub data Finding {
   // known.
   source: Span? = none,
   translation: Span? = none,
+  is_about_date: Bool = false,  // A reviewer may then call it a condition, as other months are.
 }
+
+pub Finding is Json { skip is_about_date }
 
 // A translation's findings, by clause number.
 pub type ByClause = Map<Text, List<Finding>>

@@ -27,8 +27,9 @@ fn is_same_error(a: Finding, b: Finding) -> Bool {
 // Whether a mark says in other words what a check found.
 fn restates(check: Finding, mark: Finding) -> Bool {
   are_figures = check.category.is_about_figure() and mark.category.is_about_figure()
+  is_month = check.is_about_date and mark.category is :condition
   check.category is :missing_clause
-    or ((are_figures or mark.category is :meaning) and share_a_place(check, mark))
+    or ((are_figures or is_month or mark.category is :meaning) and share_a_place(check, mark))
 }
 
 // A check can't point at a word that it doesn't know, though a reviewer can. So one of its findings
@@ -125,7 +126,7 @@ spec fn is_well_merged(rubric: Rubric, errors: [List<Finding>], checks: [Finding
     and (every at, check in checks { errors[at].first() == check })
     and (every at, check in checks {
       every each in errors[at] {
-        check.category is :missing_clause or may_be_called(check.category, each.category)
+        check.category is :missing_clause or may_be_called(check, each.category)
       }
     })
     and (every at in checks.size..errors.size {
@@ -199,7 +200,7 @@ pub fn merge(rubric: Rubric, checks: [Finding], marks: [Finding]) -> List<List<F
   // clause is missing.
   claim every at, check in checks {
     every each in result[at] {
-      check.category is :missing_clause or may_be_called(check.category, each.category)
+      check.category is :missing_clause or may_be_called(check, each.category)
     }
   }
 

@@ -5,15 +5,16 @@ import ./rubric { Rubric }
 
 // One error found twice: a byte in common, and a category that a reviewer may give that error.
 pub spec fn is_repeat(check: Finding, mark: Finding) -> Bool {
-  may_be_called(check.category, mark.category)
+  may_be_called(check, mark.category)
     and (meet(check.source, mark.source) or meet(check.translation, mark.translation))
 }
 
-pub spec fn may_be_called(found: Category, marked: Category) -> Bool {
+pub spec fn may_be_called(check: Finding, marked: Category) -> Bool {
   match marked {
     :meaning => true
-    :amount | :duration | :reference => found is :amount | :duration | :reference
-    else => found == marked
+    :amount | :duration | :reference => check.category is :amount | :duration | :reference
+    :condition => check.category is :condition or check.is_about_date
+    else => check.category == marked
   }
 }
 

@@ -219,6 +219,7 @@ pub fn check_places(
       message: "{intruder} stands in the place of {source.quote(first.expected.span)}",
       source: span_around(pairs.map(pair => pair.expected.span)),
       translation: span_around(pairs.map(pair => pair.actual.span)),
+      is_about_date: pairs.any(pair => pair.expected.value.unit is :date),
     }
   })
 }
