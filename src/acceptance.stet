@@ -4,6 +4,7 @@ import ./accounting { accounts_for_all, has_mark }
 import ./clauses { Passages, find_defects, is_kept, is_read, read_version, run_checks }
 import ./figure_check { has_same_amounts }
 import ./guide { Guide, Reader }
+import ./ids { identify }
 import ./marks { Mark }
 import ./policy { Policy, Version, has_wording, word_count }
 import ./refusal { Refusal }
@@ -59,7 +60,8 @@ fn assess(
 
   claim if succeeds
       and read_version(guide.reader(language), policy.versions[language]) returns translation
-      and run_checks(guide.rubric.checks, source, translation) returns checks {
+      and run_checks(guide.rubric.checks, source, translation) returns alarms
+      and identify(policy, language, alarms) returns checks {
     accounts_for_all(
       guide.rubric,
       result.defects,
@@ -80,7 +82,8 @@ fn assess(
   reader = guide.reader(language)
   translation = read_version(reader, policy.versions[language])
   own_marks = marks.filter(mark => mark.language == language)
-  defects = find_defects(guide.rubric, source, translation, own_marks)
+  checks = identify(policy, language, run_checks(guide.rubric.checks, source, translation))
+  defects = find_defects(guide.rubric, source, translation, checks, own_marks)
   grade = guide.rubric.grade(defects, source_words)
   prove if grade.verdict is :accepted {
     every number, _ in source { is_kept(source, translation, number) }
@@ -155,7 +158,8 @@ pub fn judge(guide: Guide, policy: Policy, marks: [Mark] = []) -> List<Assessmen
             guide.reader(assessment.language),
             policy.versions[assessment.language],
           ) returns translation
-          and run_checks(guide.rubric.checks, source, translation) returns checks {
+          and run_checks(guide.rubric.checks, source, translation) returns alarms
+          and identify(policy, assessment.language, alarms) returns checks {
         accounts_for_all(
           guide.rubric,
           assessment.defects,

@@ -5,7 +5,7 @@ import ./accounting {
 }
 import ./conditions { check_conditions }
 import ./figure_check { check_figures, has_same_amounts }
-import ./findings { ByClause, Category, Finding }
+import ./findings { Alarm, Alarms, ByClause, Category, Finding, as_alarms }
 import ./glossary { check_terms }
 import ./guide { Passage, Reader }
 import ./marks { Mark }
@@ -48,8 +48,12 @@ pub fn read_version(reader: Reader, version: Version) -> Passages {
   passages
 }
 
-fn whole_clause(category: Category, message: Str) -> Finding {
-  Finding { category, severity: :critical, message }
+fn whole_clause(category: Category, message: Str, may_be_amount: Bool = false) -> Alarm {
+  Alarm { finding: Finding { category, severity: :critical, message }, may_be_amount }
+}
+
+fn may_have_amount(passage: Passage) -> Bool {
+  passage.figures.any(figure => figure.may_be_amount or figure.value.unit.category() is :amount)
 }
 
 // The translation has this clause of the source, with the same amounts.
@@ -66,11 +70,14 @@ fn check_clause(
   source: Passages,
   translation: Passages,
   number: Str,
-) -> List<Finding> {
-  claim is_kept(source, translation, number) or result.any(finding => finding.blocks())
+) -> List<Alarm> {
+  claim is_kept(source, translation, number) or result.any(alarm => alarm.finding.blocks())
 
-  expected =
-    source.get(number) else return [whole_clause(:added_clause, "the source has no such clause")]
+  expected = source.get(number) else {
+    has_amount = translation.get(number) is some(added) and may_have_amount(added)
+    return [whole_clause(:added_clause, "the source has no such clause", has_amount)]
+  }
+
   actual =
     translation.get(number) else return [whole_clause(:missing_clause, "the clause is missing")]
   if stand_in(expected, actual) is some(kind) {
@@ -85,29 +92,25 @@ fn check_clause(
   if is_kept_verbatim(expected, actual) { return figures }
 
   figures
-    + check_conditions(expected, actual, severities.condition)
-    + check_terms(expected, actual, severities.term)
+    + as_alarms(check_conditions(expected, actual, severities.condition))
+    + as_alarms(check_terms(expected, actual, severities.term))
 }
 
 // Runs all the checks on each clause that either version has.
-pub fn run_checks(
-  severities: CheckSeverities,
-  source: Passages,
-  translation: Passages,
-) -> ByClause {
+pub fn run_checks(severities: CheckSeverities, source: Passages, translation: Passages) -> Alarms {
   claim every number: Text {
     result.has(number) == (source.has(number) or translation.has(number))
   }
 
-  claim every number, findings in result {
-    findings == check_clause(severities, source, translation, number)
+  claim every number, alarms in result {
+    alarms == check_clause(severities, source, translation, number)
   }
 
-  claim every number, findings in result {
-    is_kept(source, translation, number) or findings.any(finding => finding.blocks())
+  claim every number, alarms in result {
+    is_kept(source, translation, number) or alarms.any(alarm => alarm.finding.blocks())
   }
 
-  var checks = ByClause()
+  var checks = Alarms()
   for number in source.keys() + translation.keys().filter(number => not source.has(number)) {
     checks[number] = check_clause(severities, source, translation, number)
   }
@@ -154,15 +157,21 @@ fn price_clause(rubric: Rubric, number: Str, checks: [Finding], marks: [Finding]
   merge(rubric, checks, marks).map(error => rubric.price(number, error))
 }
 
+// Takes the checks' findings on each clause that either version has.
 pub fn find_defects(
   rubric: Rubric,
   source: Passages,
   translation: Passages,
+  checked: ByClause,
   marks: [Mark],
 ) -> List<Defect> {
+  proved require every number: Text {
+    checked.has(number) == (source.has(number) or translation.has(number))
+  }
+
   claim if succeeds {
-    every number, _ in source {
-      is_kept(source, translation, number)
+    every number, findings in checked {
+      not findings.any(finding => finding.blocks())
         or result.any(each => each.clause == number and each.blocks())
     }
   }
@@ -175,12 +184,9 @@ pub fn find_defects(
     every mark in marks { has_mark(result, mark) }
   }
 
-  claim if succeeds {
-    accounts_for_all(rubric, result, run_checks(rubric.checks, source, translation), marks)
-  }
+  claim if succeeds { accounts_for_all(rubric, result, checked, marks) }
 
   placed = place_marks(marks, source, translation)
-  checked = run_checks(rubric.checks, source, translation)
   var defects = List<Defect>()
   for number, checks in checked {
     invariant every other: Text {
@@ -199,8 +205,8 @@ pub fn find_defects(
     keeps_mark(rubric, defects, checked, marks, mark)
   }
 
-  prove every number, _ in source {
-    is_kept(source, translation, number)
+  prove every number, findings in checked {
+    not findings.any(finding => finding.blocks())
       or defects.any(each => each.clause == number and each.blocks())
   } by {
     keeps_block(rubric, defects, checked, marks, number)

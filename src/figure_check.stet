@@ -1,6 +1,6 @@
 // Compares the figures of a clause with those of its translation.
 import ./figures { Figure, Value }
-import ./findings { Category, Finding, Severity, Span }
+import ./findings { Alarm, Category, Finding, Severity, Span, as_alarms }
 import ./guide { Passage }
 import ./swaps { check_places }
 
@@ -94,15 +94,31 @@ fn Mismatch.may_be_amount(self) -> Bool {
   @lost?.may_be_amount == true or @gained?.may_be_amount == true
 }
 
+fn Mismatch.has_value_in(self, values: Set<Value>) -> Bool {
+  (@lost is some(lost) and values.has(lost.value))
+    or (@gained is some(gained) and values.has(gained.value))
+}
+
+fn Mismatch.as_finding(self, category: Category, severity: Severity) -> Finding {
+  Finding {
+    category,
+    severity: if @may_be_amount() { :critical } else { severity },
+    message: @message(),
+    source: @lost?.place,
+    translation: @gained?.place,
+    is_about_date: @lost?.value.unit == :date or @gained?.value.unit == :date,
+  }
+}
+
 // Checks the figures of one category.
 pub fn check_figures(
   source: Passage,
   translation: Passage,
   category: Category,
   severity: Severity,
-) -> List<Finding> {
+) -> List<Alarm> {
   claim if category is :amount and not has_same_amounts(source, translation) {
-    result.any(finding => finding.category is :amount)
+    result.any(alarm => alarm.finding.category is :amount)
   }
 
   expected = source.figures.filter(figure => figure.value.unit.category() == category)
@@ -110,15 +126,13 @@ pub fn check_figures(
   mismatches =
     pair_up(unmatched(source, expected, actual), unmatched(translation, actual, expected))
   if mismatches.is_empty() and category is not :reference {
-    return check_places(source, expected, translation, actual, severity)
+    return as_alarms(check_places(source, expected, translation, actual, severity))
   }
 
-  mismatches.map(each => Finding {
-    category,
-    severity: if each.may_be_amount() { :critical } else { severity },
-    message: each.message(),
-    source: each.lost?.place,
-    translation: each.gained?.place,
-    is_about_date: each.lost?.value.unit == :date or each.gained?.value.unit == :date,
+  // Of two equal references, the one that may be an amount could be the one that changed.
+  doubtful = Set.of((expected + actual).filter(each => each.may_be_amount).map(each => each.value))
+  mismatches.map(each => Alarm {
+    finding: each.as_finding(category, severity),
+    may_be_amount: each.has_value_in(doubtful),
   })
 }

@@ -23,6 +23,7 @@ pub fn Category.is_about_figure(self) -> Bool { self is :amount | :duration | :r
 pub data Span { start: Size, end: Size } where start < end
 
 pub data Finding {
+  id: Text? = none,  // This is none unless it may be dismissed.
   category: Category,
   severity: Severity,
   message: Text,
@@ -43,3 +44,15 @@ pub type ByClause = Map<Text, List<Finding>>
 pub fn Finding.blocks(self) -> Bool {
   @category is :amount | :missing_clause or @severity is :critical
 }
+
+// A check's finding, before it has an id.
+pub data Alarm { finding: Finding, may_be_amount: Bool = false }
+
+// A translation's alarms, by clause number.
+pub type Alarms = Map<Text, List<Alarm>>
+
+pub fn Alarm.may_be_dismissed(self) -> Bool {
+  not @may_be_amount and @finding.category is not :amount | :missing_clause
+}
+
+pub fn as_alarms(findings: [Finding]) -> List<Alarm> { findings.map(finding => Alarm { finding }) }

@@ -59,3 +59,8 @@ pub fn outcome(assessment: Assessment) -> Text {
 
   parts.join(", ")
 }
+
+// The ids of an assessment's errors, in order.
+pub fn ids(assessment: Assessment) -> List<Text> {
+  assessment.defects.flat_map(defect => defect.findings).filter_map(finding => finding.id)
+}

@@ -108,7 +108,7 @@ test "one returned translation exits with 1, though the others are accepted" wit
     it: returned for correction (5 points in 17 words)
       clauses responsible: 1
       clause 1: 5 points
-        major term (check): “Prämie” (premium) has no approved form here
+        major term (check): “Prämie” (premium) has no approved form here [id 3d6eb61f9753]
     rm: accepted (0 points in 17 words)
 
     """

@@ -25,7 +25,8 @@ fn defect_line(defect: Defect) -> Text {
 fn finding_line(finding: Finding) -> Text {
   finder = if finding.reviewer is some(name) { "reviewer {name}" } else { "check" }
   message = if finding.message.is_empty() { "" } else { ": {finding.message}" }
-  "    {finding.severity.name} {finding.category.name.replace("_", " ")} ({finder}){message}"
+  id = if finding.id is some(known) { " [id {known}]" } else { "" }
+  "    {finding.severity.name} {finding.category.name.replace("_", " ")} ({finder}){message}{id}"
 }
 
 fn lines_of(assessment: Assessment) -> List<Text> {

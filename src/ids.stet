@@ -1,0 +1,75 @@
+// Gives findings the ids by which reviewers dismiss them.
+import codec
+import json { Json }
+import sha256 { sha256 }
+import ./findings { Alarm, Alarms, ByClause, Category, Finding, Span }
+import ./policy { Policy }
+
+// All that a reviewer saw of a clause: each language, with its exact text if it has one.
+data Wording { clause: Text, versions: List<(Text, Text?)> }
+
+// What a finding says of that wording. Its severity is left out, since the rubric sets that.
+// `repeat` tells apart those that say the same.
+data Identity {
+  wording: [u8; 32],
+  category: Category,
+  message: Text,
+  places: (Span?, Span?),
+  repeat: Int = 0,
+}
+
+Wording is Json
+Identity is Json
+
+const id_bytes = 6
+
+fn Identity.id(self) -> Text { codec.hex(sha256(json.encode(self))[..id_bytes]) }
+
+fn wording_of(policy: Policy, language: Str, clause: Str) -> Wording {
+  languages: [Text] = [policy.source, Text(language)]
+  Wording { clause, versions: languages.map(each => (each, policy.versions[each].get(clause))) }
+}
+
+// Returns the id of each of a clause's alarms, or none if it can't be dismissed.
+pub fn ids_of(policy: Policy, language: Str, clause: Str, alarms: [Alarm]) -> List<Text?> {
+  claim result.size == alarms.size
+  claim every at, alarm in alarms { (result[at] is not none) == alarm.may_be_dismissed() }
+  claim every later in 0..result.size {
+    every earlier in 0..later { result[later] is none or result[earlier] != result[later] }
+  }
+
+  if alarms.is_empty() { return [] }
+  digest = sha256(json.encode(wording_of(policy, language, clause)))
+  var ids = List<Text?>(), taken = Set<Text>(), repeats = Map<Identity, Int>()
+  for alarm in alarms {
+    if not alarm.may_be_dismissed() {
+      ids.push(none)
+      continue
+    }
+
+    Finding { category, message, source, translation, .. } = alarm.finding
+    identity = Identity { wording: digest, category, message, places: (source, translation) }
+
+    // This only goes around again if two ids happen to be equal.
+    loop {
+      repeats.increment(identity)
+      id = Identity { ..identity, repeat: repeats[identity] }.id()
+      if taken.add(id) {
+        ids.push(id)
+        break
+      }
+    }
+  }
+
+  ids
+}
+
+pub fn identify(policy: Policy, language: Str, alarms: Alarms) -> ByClause {
+  var findings = ByClause()
+  for clause, own in alarms {
+    ids = ids_of(policy, language, clause, own)
+    findings[clause] = List.filled_by(own.size, at => Finding { ..own[at].finding, id: ids[at] })
+  }
+
+  findings
+}

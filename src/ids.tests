@@ -1,0 +1,85 @@
+import ./acceptance { Assessment, judge }
+import ./guide { Guide }
+import ./helpers { french_mark, ids, judge_clause, judge_french, outcome, policy_of, swiss_guide }
+import ./rubric { Rubric }
+
+const german = "Schmuck ist nur im Tresor versichert."
+const french = "Les bijoux ne sont assurés que dans un coffre-fort."
+
+fn id_in(assessment: Assessment) -> Text {
+  [id] = ids(assessment) else panic("one finding has an id")
+  id
+}
+
+test "an id stays the same from one release to the next, since dismissals are kept" {
+  expect outcome(judge_clause(german, french)) == "condition 20 blocks"
+  expect id_in(judge_clause(german, french)) == "14d60b5a5ffb"
+}
+
+test "an id changes with the language, the clause's number and either exact text" {
+  others = [
+    judge_clause(german, french),
+    judge_clause(german, french, to: "it"),
+    judge_french([("2", german)], [("2", french)]),
+    judge_clause(german.replace("Tresor", "Schrank"), french),
+    judge_clause(german, french.replace("un coffre-fort", "une armoire")),
+    judge_clause(german + " ", french),
+    judge_clause(german, french + "\u{200b}"),
+    judge_clause(german, french.replace("Les", "les")),
+  ]
+  expect Set.of(others.map(id_in)).size == others.size
+}
+
+test "an added clause's id changes with a source that has no wording" {
+  sources: [List<(Text, Text)>] = [[], [("2", "")], [("2", "—")]]
+  found =
+    sources.map(more => judge_french([("1", "Anfang")] + more, [("1", "Début"), ("2", "Fin")]))
+  expect Set.of(found.map(id_in)).size == 3
+}
+
+test "other clauses, the rubric and marks don't change an id" (rubric: Rubric) {
+  policy = policy_of([("0", "nur"), ("1", german)], [("1", french), ("0", "que")])
+  marks = [french_mark(:meaning, :critical, "coffre-fort")]
+  assessment = judge(Guide { ..swiss_guide(), rubric }, policy, marks)[0]
+  expect ids(assessment).size == 2
+  expect ids(assessment)[1] == id_in(judge_clause(german, french))
+}
+
+test "findings that say the same have different ids" (extra: u8) {
+  lost = Int(extra) + 2
+  assessment = judge_clause("nur 3 Tage, ".repeat(lost + 1), "seulement 3 jours")
+  expect Set.of(ids(assessment)).size == 2 * lost
+}
+
+test "a duration, a reference and a term have ids" {
+  assessment = judge_clause("Prämie nach Ziffer 3 in 14 Tagen", "cotisation selon ch. 4 en 9 jours")
+  expect ids(assessment).size == 3
+}
+
+test "an amount, a missing clause and a reference that may be an amount have no id" {
+  (original, translated) = each(
+    ("Der Selbstbehalt beträgt CHF 500.", "La franchise est de CHF 50."),
+    ("Der Selbstbehalt beträgt CHF 500.", "TODO"),
+    ("Der Selbstbehalt beträgt CHF 500.", ""),
+    ("Gültig ab 1. Januar 2027.", "Valable dès le 1er juillet 2027."),
+    ("Velo CHF 200, Auto CHF 900", "vélo CHF 900, auto CHF 200"),
+    ("pro Artikel 500 bis 1000 Franken", "par article 50 à 1000 francs"),
+    ("pro Artikel 500 bis 1000 Franken, nach Art. 500", "par article 1000 francs, selon art. 500"),
+  )
+  assessment = judge_clause(original, translated)
+  expect assessment.defects.size == 1
+  expect ids(assessment).is_empty()
+}
+
+fn ids_of_added(clause: Str) -> List<Text> {
+  ids(judge_french([("1", "Anfang")], [("1", "Début"), ("2", Text(clause))]))
+}
+
+test "an added clause only has an id if it has no amount" {
+  expect ids_of_added("En cas de divergence, la version allemande fait foi.").size == 1
+  expect ids_of_added("Le ch. 3 vaut 30 jours.").size == 1
+  expect ids_of_added(
+    each("Des frais de CHF 20 sont perçus.", "deux fois", "dès le 1.1.2027", "payable en francs")
+  ).is_empty()
+  expect ids_of_added("par article 50 à 1000 jours").is_empty()
+}
