@@ -2,16 +2,23 @@
 import json { Json }
 import ./accounting { accounts_for_all, has_mark }
 import ./clauses { Passages, find_defects, is_kept, is_read, read_version, run_checks }
+import ./dismissals { Dismissal, Dismissed, check_dismissals, sift }
 import ./figure_check { has_same_amounts }
 import ./guide { Guide, Reader }
-import ./ids { identify }
 import ./marks { Mark }
 import ./policy { Policy, Version, has_wording, word_count }
 import ./refusal { Refusal }
 import ./rubric { Defect, Grade }
 import ./stand_ins { stand_in }
 
-pub data Assessment { language: Text, grade: Grade, source_words: Size, defects: List<Defect> }
+pub data Assessment {
+  language: Text,
+  grade: Grade,
+  source_words: Size,
+  defects: List<Defect>,
+  dismissed: List<Dismissed>,
+  lapsed: List<Dismissal>,  // the dismissals that match no finding
+}
 
 pub Assessment is Json
 
@@ -41,6 +48,7 @@ fn assess(
   source: Passages,
   source_words: Size,
   marks: [Mark],
+  dismissals: [Dismissal],
   language: Str,
 ) -> Assessment {
   require policy.versions.has(language), policy.versions.has(policy.source)
@@ -61,11 +69,16 @@ fn assess(
   claim if succeeds
       and read_version(guide.reader(language), policy.versions[language]) returns translation
       and run_checks(guide.rubric.checks, source, translation) returns alarms
-      and identify(policy, language, alarms) returns checks {
+      and sift(
+        policy,
+        language,
+        alarms,
+        dismissals.filter(each => each.language == language),
+      ) returns sifted {
     accounts_for_all(
       guide.rubric,
       result.defects,
-      checks,
+      sifted.standing,
       marks.filter(mark => mark.language == language),
     )
   }
@@ -82,8 +95,9 @@ fn assess(
   reader = guide.reader(language)
   translation = read_version(reader, policy.versions[language])
   own_marks = marks.filter(mark => mark.language == language)
-  checks = identify(policy, language, run_checks(guide.rubric.checks, source, translation))
-  defects = find_defects(guide.rubric, source, translation, checks, own_marks)
+  alarms = run_checks(guide.rubric.checks, source, translation)
+  sifted = sift(policy, language, alarms, dismissals.filter(each => each.language == language))
+  defects = find_defects(guide.rubric, source, translation, sifted.standing, own_marks)
   grade = guide.rubric.grade(defects, source_words)
   prove if grade.verdict is :accepted {
     every number, _ in source { is_kept(source, translation, number) }
@@ -98,11 +112,23 @@ fn assess(
     )
   }
 
-  Assessment { language, grade, source_words, defects }
+  Assessment {
+    language,
+    grade,
+    source_words,
+    defects,
+    dismissed: sifted.dismissed,
+    lapsed: sifted.lapsed,
+  }
 }
 
 // Returns an assessment for each version but the source, in the policy's order.
-pub fn judge(guide: Guide, policy: Policy, marks: [Mark] = []) -> List<Assessment> {
+pub fn judge(
+  guide: Guide,
+  policy: Policy,
+  marks: [Mark] = [],
+  dismissals: [Dismissal] = [],
+) -> List<Assessment> {
   // No translation is skipped, and nothing else is judged.
   claim if succeeds {
     every language, _ in policy.versions {
@@ -149,8 +175,8 @@ pub fn judge(guide: Guide, policy: Policy, marks: [Mark] = []) -> List<Assessmen
     }
   }
 
-  // Each clause's errors hold its checks' findings and its marks, and no more. An error that both
-  // found is there once, and separate errors stay separate.
+  // Each clause's errors hold its checks' standing findings and its marks, and no more. An error
+  // that both found is there once, and separate errors stay separate.
   claim if succeeds {
     every assessment in result {
       if read_version(guide.reader(policy.source), policy.versions[policy.source]) returns source
@@ -159,11 +185,16 @@ pub fn judge(guide: Guide, policy: Policy, marks: [Mark] = []) -> List<Assessmen
             policy.versions[assessment.language],
           ) returns translation
           and run_checks(guide.rubric.checks, source, translation) returns alarms
-          and identify(policy, assessment.language, alarms) returns checks {
+          and sift(
+            policy,
+            assessment.language,
+            alarms,
+            dismissals.filter(each => each.language == assessment.language),
+          ) returns sifted {
         accounts_for_all(
           guide.rubric,
           assessment.defects,
-          checks,
+          sifted.standing,
           marks.filter(mark => mark.language == assessment.language),
         )
       }
@@ -186,10 +217,12 @@ pub fn judge(guide: Guide, policy: Policy, marks: [Mark] = []) -> List<Assessmen
     }
   }
 
+  check_dismissals(policy, dismissals)
   source = read_version(guide.reader(policy.source), original)
   languages = policy.versions.keys().filter(language => language != policy.source)
-  assessments =
-    languages.map(language => assess(guide, policy, source, source_words, marks, language))
+  assessments = languages.map(
+    language => assess(guide, policy, source, source_words, marks, dismissals, language)
+  )
   prove every mark in marks { languages.has(mark.language) }
   prove every at, language in languages {
     assessments[at].language == language and every mark in marks {

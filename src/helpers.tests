@@ -1,6 +1,7 @@
 // Helpers for tests that judge a translation, mostly from German to French, by the example's guide.
 import json
 import ./acceptance { Assessment, judge }
+import ./dismissals { Dismissal }
 import ./findings { Category, Severity }
 import ./guide { Guide }
 import ./marks { Mark }
@@ -38,15 +39,20 @@ pub fn judge_clause(
   to: Str = "fr",
   marks: [Mark] = [],
   guide: Guide = swiss_guide(),
+  dismissals: [Dismissal] = [],
 ) -> Assessment {
   var policy = Policy { source: from, versions: Map() }
   policy.versions[from] = Map.of_pairs([("1", Text(original))])
   policy.versions[to] = Map.of_pairs([("1", Text(translated))])
-  judge(guide, policy, marks)[0]
+  judge(guide, policy, marks, dismissals)[0]
 }
 
 pub fn french_mark(category: Category, severity: Severity, quote: Str) -> Mark {
   Mark { reviewer: "Ana", language: "fr", clause: "1", category, severity, quote }
+}
+
+pub fn french_dismissal(id: Str) -> Dismissal {
+  Dismissal { reviewer: "Ana", language: "fr", clause: "1", id, reason: "It says the same." }
 }
 
 // Each error with its points, as in "amount 30 blocks, term 5", or "clean" if it's accepted with

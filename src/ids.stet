@@ -2,7 +2,7 @@
 import codec
 import json { Json }
 import sha256 { sha256 }
-import ./findings { Alarm, Alarms, ByClause, Category, Finding, Span }
+import ./findings { Alarm, Category, Finding, Span }
 import ./policy { Policy }
 
 // All that a reviewer saw of a clause: each language, with its exact text if it has one.
@@ -62,14 +62,4 @@ pub fn ids_of(policy: Policy, language: Str, clause: Str, alarms: [Alarm]) -> Li
   }
 
   ids
-}
-
-pub fn identify(policy: Policy, language: Str, alarms: Alarms) -> ByClause {
-  var findings = ByClause()
-  for clause, own in alarms {
-    ids = ids_of(policy, language, clause, own)
-    findings[clause] = List.filled_by(own.size, at => Finding { ..own[at].finding, id: ids[at] })
-  }
-
-  findings
 }

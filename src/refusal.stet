@@ -1,4 +1,5 @@
 // Why input can't be judged. Any verdict on such input would rest on a guess.
+import ./dismissals { BadDismissal, Dismissal }
 import ./marks { BadMark }
 import ./phrases { BadPhrase }
 
@@ -12,6 +13,7 @@ pub type Refusal =
   | no_forms(language: Text, name: Text)
   | bad_phrase(language: Text, problem: BadPhrase)
   | bad_mark(reviewer: Text, language: Text, clause: Text, problem: BadMark)
+  | bad_dismissal(position: Int, dismissal: Dismissal, problem: BadDismissal)  // The first is 1.
 
 pub Refusal is Shown {
   fn text(self) -> Text {
@@ -33,6 +35,10 @@ pub Refusal is Shown {
         "the guide gives “{phrase}” two meanings in {language}"
       :bad_mark(reviewer, language, clause, problem) =>
         "{reviewer}'s mark on clause {clause} in {language} can't be placed: {problem}"
+      :bad_dismissal(position, Dismissal { reviewer, language, clause, id, .. }, problem) => {
+        named = "of {id} in clause {clause} in {language}, by “{reviewer}”"
+        "dismissal {position} ({named}) is refused: {problem.message}"
+      }
     }
   }
 }

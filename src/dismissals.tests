@@ -1,0 +1,115 @@
+import ./acceptance { Assessment, judge }
+import ./helpers {
+  french_dismissal, french_mark, ids, judge_clause, outcome, policy_of, swiss_guide,
+}
+
+const german = "Schmuck ist nur im Tresor versichert."
+const french = "Les bijoux ne sont assurés que dans un coffre-fort."
+
+fn of_only() -> Dismissal { french_dismissal(ids(judge_clause(german, french))[0]) }
+
+test "a dismissed finding doesn't count, and is listed with each dismissal" {
+  var dismissals: List<Dismissal> = [of_only()]
+  if each(false, true) { dismissals.push(Dismissal { ..of_only(), reviewer: "Ben" }) }
+  assessment = judge_clause(german, french, dismissals: dismissals)
+  expect outcome(assessment) == "clean"
+  finding = judge_clause(german, french).defects[0].findings[0]
+  expect assessment.dismissed == [Dismissed { clause: "1", finding, dismissals }]
+  expect assessment.lapsed.is_empty()
+}
+
+test "a dismissal still applies once a clause is added to both versions" {
+  policy = policy_of([("1", german), ("2", "Ende")], [("1", french), ("2", "Fin")])
+  expect outcome(judge(swiss_guide(), policy, [], [of_only()])[0]) == "clean"
+}
+
+test "a dismissal lapses once either text is edited" {
+  (original, translated) = each(
+    (Text(german), french.replace("un coffre-fort", "une armoire")),
+    (german.replace("Tresor", "Schrank"), Text(french)),
+  )
+  assessment = judge_clause(original, translated, dismissals: [of_only()])
+  expect outcome(assessment) == "condition 20 blocks"
+  expect ids(assessment).size == 1 and ids(assessment)[0] != of_only().id
+  expect assessment.lapsed == [of_only()] and assessment.dismissed.is_empty()
+}
+
+test "a dismissal lapses if its clause is gone, or it names another clause or language" {
+  var policy = policy_of([("1", german), ("2", german)], [("1", french), ("2", french)])
+  policy.versions["it"] = policy.versions["fr"]
+  strays = [
+    Dismissal { ..of_only(), clause: "2" },
+    Dismissal { ..of_only(), clause: "3" },
+    Dismissal { ..of_only(), language: "it" },
+  ]
+  assessments = judge(swiss_guide(), policy, [], strays)
+  expect assessments.map(each => each.grade.points) == [40, 40]
+  expect assessments[0].lapsed == strays[..2] and assessments[1].lapsed == strays[2..]
+}
+
+test "a mark that the dismissed finding would have taken counts without it" {
+  minor = [french_mark(:meaning, :minor, "coffre-fort")]
+  expect outcome(judge_clause(german, french, marks: minor)) == "condition 20 blocks"
+  expect outcome(judge_clause(german, french, marks: minor, dismissals: [of_only()])) == "meaning 2"
+  critical = [french_mark(:meaning, :critical, "coffre-fort")]
+  assessment = judge_clause(german, french, marks: critical, dismissals: [of_only()])
+  expect outcome(assessment) == "meaning 20 blocks"
+  expect ids(assessment).is_empty()
+}
+
+test "a dismissal of a changed amount or a missing clause lapses, whatever its id" {
+  assessment = judge_clause(
+    "Der Selbstbehalt beträgt CHF 500.",
+    each("La franchise est de CHF 50.", "TODO"),
+    dismissals: [of_only(), french_dismissal("")],
+  )
+  expect assessment.grade.points == 30 and assessment.grade.verdict is not :accepted
+  expect assessment.lapsed.size == 2
+}
+
+test "an added clause with no amount can be dismissed" {
+  policy = policy_of(
+    [("1", "Der Selbstbehalt beträgt CHF 500.")],
+    [
+      ("1", "La franchise est de CHF 500."),
+      ("2", "En cas de divergence, la version allemande fait foi."),
+    ],
+  )
+  dismissal = Dismissal { ..french_dismissal(ids(judge(swiss_guide(), policy)[0])[0]), clause: "2" }
+  expect outcome(judge(swiss_guide(), policy, [], [dismissal])[0]) == "clean"
+}
+
+test "a dismissal clears one finding alone, even of several that say the same" (chosen: [Bool; 6]) {
+  (original, translated) = ("nur 3 Tage, ".repeat(4), "seulement 3 jours")
+  before = ids(judge_clause(original, translated))
+  var dismissals = List<Dismissal>(), left = List<Text>()
+  for at, id in before {
+    if chosen[at] { dismissals.push(french_dismissal(id)) } else { left.push(id) }
+  }
+
+  after = judge_clause(original, translated, dismissals: dismissals)
+  expect ids(after) == left and after.grade.points == 20 * left.size
+  expect after.dismissed.flat_map(each => each.dismissals) == dismissals
+}
+
+fn judge_second(dismissal: Dismissal) -> Assessment {
+  judge_clause(german, french, dismissals: [of_only(), dismissal])
+}
+
+test "a blank reviewer or reason is refused, and so is a language that's no translation" {
+  blank = each("", "   ", "\n\t", "\u{a0}", "\u{200b}")
+  expect judge_second(Dismissal { ..of_only(), reason: blank }) fails :bad_dismissal(
+    2,
+    _,
+    :no_reason,
+  )
+  expect judge_second(Dismissal { ..of_only(), reviewer: blank }) fails :bad_dismissal(
+    2,
+    _,
+    :no_reviewer,
+  )
+  expect judge_second(Dismissal {
+    ..of_only(),
+    language: each("de", "it", "FR"),
+  }) fails :bad_dismissal(2, _, :not_a_translation)
+}
