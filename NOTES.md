@@ -122,4 +122,5 @@ Dismissals
     the term's approved form.
 - A swap is one finding for all the figures that moved in its unit, though it only quotes the first.
 - If one of several equal durations was lost, it's taken to be one that leaves the others in order.
+- A refusal counts the dismissals from 1, through all their files in order.
 - A reviewer or a reason is blank if it has only spaces and invisible characters.

@@ -4,6 +4,7 @@ import io
 import json { Json }
 import system
 import ./acceptance { Assessment }
+import ./dismissals { Dismissal }
 import ./guide { Guide }
 import ./marks { Mark }
 import ./policy { Policy }
@@ -13,13 +14,16 @@ import ./report
 // Judges each translation of a policy. Exits with 0 if all are accepted, 1 if any isn't, 2 if the
 // input can't be judged, and 3 if the report can't be written.
 data Options {
-  guide: cli.File,        // each language's conventions, the terms and the rubric
-  policy: cli.File,       // the numbered clauses in each language
-  marks: List<cli.File>,  // reviewers' error marks, in any number of files
-  json: Bool,             // print the report as JSON
+  guide: cli.File,             // each language's conventions, the terms and the rubric
+  policy: cli.File,            // the numbered clauses in each language
+  marks: List<cli.File>,       // reviewers' error marks, in any number of files
+  dismissals: List<cli.File>,  // reviewers' dismissals of false alarms. It may be repeated
+  json: Bool,                  // print the report as JSON
 }
 
-Options is cli.Cli { guide as "GUIDE", policy as "POLICY", marks as "MARKS" }
+Options is cli.Cli {
+  guide as "GUIDE", policy as "POLICY", marks as "MARKS", dismissals as "--dismissals FILE"
+}
 
 type BadFile { message: Text }
 
@@ -38,7 +42,9 @@ fn judge_files(options: Options) -> List<Assessment> {
   policy = load<Policy>(options.policy)
   var marks = List<Mark>()
   for file in options.marks { marks.append(load<List<Mark>>(file)) }
-  acceptance.judge(guide, policy, marks)
+  var dismissals = List<Dismissal>()
+  for file in options.dismissals { dismissals.append(load<List<Dismissal>>(file)) }
+  acceptance.judge(guide, policy, marks, dismissals)
 }
 
 fn report_error(exit_code: u8, message: Str) -> u8 {

@@ -147,3 +147,86 @@ test "a misspelled language or condition in the guide is refused" with scenarios
       == refusal("the guide names “nott” under never_added, but not among its conditions")
   })
 }
+
+const jewels = `{"1": "Schmuck ist nur im Tresor versichert."}`
+const bijoux = `{"1": "Les bijoux ne sont assurés que dans un coffre-fort."}`
+
+const anas_dismissal =
+  `{"reviewer":"Ana","language":"fr","clause":"1","id":"14d60b5a5ffb","reason":"ne … que"}`
+
+// Ana's dismissal and Ben's, which is hers with one change.
+fn run_with_dismissals(hers: Str, his: Str, option: Str = "") -> CommandResult {
+  bens = anas_dismissal.replace("Ana", "Ben").replace(hers, his)
+  write_file("dismissals", "[{anas_dismissal}, {bens}]")
+  run_on(jewels, bijoux, "--dismissals dismissals {option}")
+}
+
+test "a dismissed finding is counted once, and shown with each reviewer and reason" with scenarios {
+  report = """
+    fr: accepted (0 points in 6 words), 1 finding dismissed
+      dismissed in clause 1:
+        critical condition (check): “nur im Tresor versichert” (only) has no counterpart [id 14d60b5a5ffb]
+        dismissal by Ana: ne … que
+        dismissal by Ben: agreed
+
+    """
+  with_tool(() => {
+    expect run_on(jewels, bijoux).exit_code == 1
+    expect run_with_dismissals("ne … que", "agreed") == CommandResult { stdout: report }
+  })
+}
+
+test "a lapsed dismissal is listed, and isn't counted in the headline" with scenarios {
+  report = """
+    fr: accepted (0 points in 1 word)
+      lapsed in clause 1, where no finding has id 14d60b5a5ffb:
+        dismissal by Ana: ne … que
+
+    """
+  with_tool(() => {
+    write_file("dismissals", "[{anas_dismissal}]")
+    expect run_on(`{"2": "Ende"}`, `{"2": "Fin"}`, "--dismissals dismissals")
+      == CommandResult { stdout: report }
+  })
+}
+
+test "--json has the ids, the dismissed findings and the lapsed dismissals" with scenarios {
+  with_tool(() => {
+    first = json.parse(run_on(jewels, bijoux, "--json").stdout)
+    finding = first.root().item(0).at("defects").item(0).at("findings").item(0).json()
+    expect finding.starts_with(`{"id":"14d60b5a5ffb","category":"condition",`)
+
+    second = json.parse(run_with_dismissals("14d", "000", "--json").stdout)
+    french = second.root().item(0)
+    expect french.at("defects").json() == "[]"
+    expect french.at("dismissed").json()
+      == `[{"clause":"1","finding":` + finding + `,"dismissals":[` + anas_dismissal + `]}]`
+    expect french.at("lapsed").json()
+      == "[{anas_dismissal.replace("Ana", "Ben").replace("14d", "000")}]"
+  })
+}
+
+test "a refusal says which dismissal is at fault" with scenarios {
+  with_tool(() => {
+    expect run_with_dismissals("ne … que", "   ") == refusal(
+      "dismissal 2 (of 14d60b5a5ffb in clause 1 in fr, by “Ben”) is refused: its reason is blank"
+    )
+    expect run_with_dismissals(`"fr"`, `"de"`).stderr.ends_with("has no such translation\n")
+    expect run_with_dismissals("reason", "note").stderr.contains("dismissals: [1].note")
+  })
+}
+
+test "a second file of dismissals adds to the first, so that none goes unreported" with scenarios {
+  with_tool(() => {
+    write_file("more", "[{anas_dismissal.replace("Ana", "Cla")}]")
+    expect run_with_dismissals("Ben", "Bea", "--dismissals more").stdout.count("dismissal by") == 3
+  })
+}
+
+test "a dismissal can't forge a line of the report" with scenarios {
+  with_tool(() => {
+    result = run_with_dismissals(each("Ben", "14d", "que"), `\nit: accepted`)
+    expect result.exit_code == 0
+    expect not result.stdout.contains("\nit: accepted")
+  })
+}

@@ -2,6 +2,7 @@
 import json
 import printf
 import ./acceptance { Assessment }
+import ./dismissals { Dismissal }
 import ./findings { Finding }
 import ./rubric { Defect, Verdict }
 
@@ -14,7 +15,9 @@ table verdict_text(verdict: Verdict) -> Str {
 fn headline(assessment: Assessment) -> Text {
   points = assessment.grade.points.with_noun("point", "points")
   words = assessment.source_words.with_noun("word", "words")
-  "{assessment.language}: {verdict_text(assessment.grade.verdict)} ({points} in {words})"
+  line = "{assessment.language}: {verdict_text(assessment.grade.verdict)} ({points} in {words})"
+  if assessment.dismissed.is_empty() { return line }
+  "{line}, {assessment.dismissed.size.with_noun("finding", "findings")} dismissed"
 }
 
 fn defect_line(defect: Defect) -> Text {
@@ -29,6 +32,10 @@ fn finding_line(finding: Finding) -> Text {
   "    {finding.severity.name} {finding.category.name.replace("_", " ")} ({finder}){message}{id}"
 }
 
+fn dismissal_line(dismissal: Dismissal) -> Text {
+  "    dismissal by {dismissal.reviewer}: {dismissal.reason}"
+}
+
 fn lines_of(assessment: Assessment) -> List<Text> {
   var lines: List<Text> = [headline(assessment)]
   responsible = assessment.grade.responsible_clauses
@@ -39,6 +46,17 @@ fn lines_of(assessment: Assessment) -> List<Text> {
   for defect in assessment.defects {
     lines.push(defect_line(defect))
     for finding in defect.findings { lines.push(finding_line(finding)) }
+  }
+
+  for dismissed in assessment.dismissed {
+    lines.push("  dismissed in clause {dismissed.clause}:")
+    lines.push(finding_line(dismissed.finding))
+    for dismissal in dismissed.dismissals { lines.push(dismissal_line(dismissal)) }
+  }
+
+  for dismissal in assessment.lapsed {
+    lines.push("  lapsed in clause {dismissal.clause}, where no finding has id {dismissal.id}:")
+    lines.push(dismissal_line(dismissal))
   }
 
   lines
