@@ -43,11 +43,17 @@ data Sorted { standing: List<Finding> = [], dismissed: List<Dismissed> = [] }
 fn sift_clause(clause: Str, alarms: [Alarm], ids: [Text?], dismissals: [Dismissal]) -> Sorted {
   require ids.size == alarms.size
 
-  var sorted = Sorted {}
+  var sorted = Sorted {}, undismissed = Set<Finding>()
   for at, alarm in alarms {
+    if alarm.hidden_by.any(earlier => undismissed.has(earlier)) {
+      undismissed.add(alarm.finding)
+      continue
+    }
+
     finding = Finding { ..alarm.finding, id: ids[at] }
     own = dismissals.filter(dismissal => finding.id == dismissal.id)
     if own.is_empty() {
+      undismissed.add(alarm.finding)
       sorted.standing.push(finding)
     } else {
       sorted.dismissed.push(Dismissed { clause, finding, dismissals: own })

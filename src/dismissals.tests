@@ -1,6 +1,6 @@
 import ./acceptance { Assessment, judge }
 import ./helpers {
-  french_dismissal, french_mark, ids, judge_clause, outcome, policy_of, swiss_guide,
+  french_dismissal, french_mark, ids, judge_clause, outcome, policy_of, rounds, swiss_guide,
 }
 
 const german = "Schmuck ist nur im Tresor versichert."
@@ -112,4 +112,36 @@ test "a blank reviewer or reason is refused, and so is a language that's no tran
     ..of_only(),
     language: each("de", "it", "FR"),
   }) fails :bad_dismissal(2, _, :not_a_translation)
+}
+
+const renewal = "Der Vertrag verlängert sich um ein Jahr. Die Meldung erfolgt innert 14 Tagen, die Zahlung innert 30 Tagen."
+
+fn renewal_in_french(notice: Int, payment: Int) -> Text {
+  "Le contrat se renouvelle d'année en année. L'annonce se fait dans les {notice} jours, le paiement dans les {payment} jours."
+}
+
+test "once a lost duration is dismissed, a swap of the others is an error" {
+  swapped = renewal_in_french(30, 14)
+  [lost_year] = ids(judge_clause(renewal, swapped)) else panic("the swap is hidden")
+  assessment = judge_clause(renewal, swapped, dismissals: [french_dismissal(lost_year)])
+  expect outcome(assessment) == "duration 20 blocks"
+  expect assessment.defects[0].findings[0].message == "“30 jours” stands in the place of “14 Tagen”"
+  expect rounds(renewal, renewal_in_french(14, 30)) == ["duration 20 blocks", "clean"]
+}
+
+test "a swap that was hidden is penalized once with its mark, and needs its own dismissal" {
+  swapped = renewal_in_french(30, 14)
+  first = [french_dismissal(ids(judge_clause(renewal, swapped))[0])]
+  marks = [french_mark(:duration, :major, "30 jours")]
+  assessment = judge_clause(renewal, swapped, marks: marks, dismissals: first)
+  expect outcome(assessment) == "duration 20 blocks"
+  second = [french_dismissal(ids(assessment)[0])]
+  expect judge_clause(renewal, swapped, dismissals: second).lapsed == second
+  expect outcome(judge_clause(renewal, swapped, dismissals: second[..] + first)) == "clean"
+}
+
+test "losing one of two equal durations isn't a swap" {
+  original = "um ein Jahr, Frist 3 Monate, Dauer ein Jahr"
+  translated = each("d'année en année, délai 3 mois, durée un an", "d'un an, délai 3 mois")
+  expect rounds(original, translated) == ["duration 20 blocks", "clean"]
 }

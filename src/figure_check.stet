@@ -1,6 +1,6 @@
 // Compares the figures of a clause with those of its translation.
 import ./figures { Figure, Value }
-import ./findings { Alarm, Category, Finding, Severity, Span, as_alarms }
+import ./findings { Alarm, Category, Finding, Severity, Span }
 import ./guide { Passage }
 import ./swaps { check_places }
 
@@ -125,14 +125,15 @@ pub fn check_figures(
   actual = translation.figures.filter(figure => figure.value.unit.category() == category)
   mismatches =
     pair_up(unmatched(source, expected, actual), unmatched(translation, actual, expected))
-  if mismatches.is_empty() and category is not :reference {
-    return as_alarms(check_places(source, expected, translation, actual, severity))
-  }
 
   // Of two equal references, the one that may be an amount could be the one that changed.
   doubtful = Set.of((expected + actual).filter(each => each.may_be_amount).map(each => each.value))
-  mismatches.map(each => Alarm {
+  alarms = mismatches.map(each => Alarm {
     finding: each.as_finding(category, severity),
     may_be_amount: each.has_value_in(doubtful),
   })
+
+  if category is :reference { return alarms }
+  hidden_by = alarms.map(alarm => alarm.finding)
+  alarms + check_places(source, expected, translation, actual, severity, hidden_by)
 }

@@ -45,8 +45,9 @@ pub fn Finding.blocks(self) -> Bool {
   @category is :amount | :missing_clause or @severity is :critical
 }
 
-// A check's finding, before it has an id.
-pub data Alarm { finding: Finding, may_be_amount: Bool = false }
+// A check's finding, before it has an id. It's only raised once the earlier ones that it's
+// `hidden_by` are all dismissed.
+pub data Alarm { finding: Finding, may_be_amount: Bool = false, hidden_by: List<Finding> = [] }
 
 // A translation's alarms, by clause number.
 pub type Alarms = Map<Text, List<Alarm>>
@@ -55,4 +56,6 @@ pub fn Alarm.may_be_dismissed(self) -> Bool {
   not @may_be_amount and @finding.category is not :amount | :missing_clause
 }
 
-pub fn as_alarms(findings: [Finding]) -> List<Alarm> { findings.map(finding => Alarm { finding }) }
+pub fn as_alarms(findings: [Finding], hidden_by: [Finding] = []) -> List<Alarm> {
+  findings.map(finding => Alarm { finding, hidden_by })
+}

@@ -70,3 +70,16 @@ pub fn outcome(assessment: Assessment) -> Text {
 pub fn ids(assessment: Assessment) -> List<Text> {
   assessment.defects.flat_map(defect => defect.findings).filter_map(finding => finding.id)
 }
+
+// Judges a clause in French, dismisses each finding that has an id, and so on until none is left.
+// Returns the outcome of each round.
+pub fn rounds(german: Str, french: Str, guide: Guide = swiss_guide()) -> List<Text> {
+  var outcomes = List<Text>(), dismissals = List<Dismissal>()
+  loop {
+    assessment = judge_clause(german, french, guide: guide, dismissals: dismissals)
+    if not assessment.lapsed.is_empty() { panic("a dismissal changed another finding's id") }
+    outcomes.push(outcome(assessment))
+    if ids(assessment).is_empty() { return outcomes }
+    dismissals.append(ids(assessment).map(id => french_dismissal(id)))
+  }
+}

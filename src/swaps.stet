@@ -1,8 +1,9 @@
 // Finds figures that are all there, but have traded places, as a deductible might with a limit.
 import ./conventions { Vocabulary }
 import ./figures { Figure, Value }
-import ./findings { Finding, Severity, Span }
+import ./findings { Alarm, Finding, Severity, Span, as_alarms }
 import ./guide { Passage }
+import ./partners { keep_partners }
 import ./phrases { Mention }
 import ./tokens { Token, ends_phrase }
 
@@ -189,19 +190,14 @@ fn span_around(spans: [Span]) -> Span? {
   }
 }
 
-// Takes two lists with the same values, and gives one finding for each unit that has a swap. If
-// none has, there may still be one that only the phrases show.
-pub fn check_places(
+// Takes two lists with the same values, and gives a swap for each unit that has one. If none has,
+// there may still be one that only the phrases show.
+fn find_swaps(
   source: Passage,
-  source_figures: [Figure],
+  expected: [Figure],
   translation: Passage,
-  translated_figures: [Figure],
-  severity: Severity,
-) -> List<Finding> {
-  expected = source_figures.filter(figure => figure.value.number is not none)
-  actual = translated_figures.filter(figure => figure.value.number is not none)
-  if expected.size < 2 { return [] }
-
+  actual: [Figure],
+) -> List<List<Counterparts>> {
   by_unit = actual.group_by(figure => figure.value.unit)
   var swaps = expected
     .group_by(figure => figure.value.unit)
@@ -210,16 +206,43 @@ pub fn check_places(
     swaps = [displaced_in_phrases(source, expected, translation, actual)]
   }
 
-  swaps.filter_map(pairs => {
-    first = try pairs.first()
-    intruder = translation.quote(first.actual.span)
-    Finding {
-      category: first.expected.value.unit.category(),
-      severity,
-      message: "{intruder} stands in the place of {source.quote(first.expected.span)}",
-      source: span_around(pairs.map(pair => pair.expected.span)),
-      translation: span_around(pairs.map(pair => pair.actual.span)),
-      is_about_date: pairs.any(pair => pair.expected.value.unit is :date),
-    }
-  })
+  swaps.filter(pairs => not pairs.is_empty())
+}
+
+fn swap_finding(
+  source: Passage,
+  translation: Passage,
+  pairs: [Counterparts],
+  severity: Severity,
+) -> Finding {
+  require pairs.size > 0
+
+  first = pairs[0]
+  intruder = translation.quote(first.actual.span)
+  Finding {
+    category: first.expected.value.unit.category(),
+    severity,
+    message: "{intruder} stands in the place of {source.quote(first.expected.span)}",
+    source: span_around(pairs.map(pair => pair.expected.span)),
+    translation: span_around(pairs.map(pair => pair.actual.span)),
+    is_about_date: pairs.any(pair => pair.expected.value.unit is :date),
+  }
+}
+
+// Checks those of the figures that both versions have.
+pub fn check_places(
+  source: Passage,
+  source_figures: [Figure],
+  translation: Passage,
+  translated_figures: [Figure],
+  severity: Severity,
+  hidden_by: [Finding],
+) -> List<Alarm> {
+  var expected = source_figures.filter(figure => figure.value.number is not none)
+  var actual = translated_figures.filter(figure => figure.value.number is not none)
+  if expected.size < 2 { return [] }
+
+  keep_partners(edit expected, edit actual)
+  swaps = find_swaps(source, expected, translation, actual)
+  as_alarms(swaps.map(pairs => swap_finding(source, translation, pairs, severity)), hidden_by)
 }
