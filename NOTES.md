@@ -116,7 +116,7 @@ Dismissals
   of them counts as lapsed:
   - a swap of durations, behind the clause's other `duration` errors
   - a swap with a number that gained or lost a unit of time, behind those errors
-  - a trade of durations that only the phrases show, behind the swaps that were found first
+  - a further swap among the durations that are left, behind the swaps that were found first
   - a further added "not", behind the one before it
   - a term that gave way to another, behind its synonyms to avoid. A dismissed synonym does stand for
     the term's approved form.

@@ -5,7 +5,7 @@ import ./accounting {
 }
 import ./conditions { check_conditions }
 import ./figure_check { check_figures, has_same_amounts }
-import ./findings { Alarm, Alarms, ByClause, Category, Finding, as_alarms }
+import ./findings { Alarm, Alarms, ByClause, Category, Finding }
 import ./glossary { check_terms }
 import ./guide { Passage, Reader }
 import ./marks { Mark }
@@ -92,8 +92,8 @@ fn check_clause(
   if is_kept_verbatim(expected, actual) { return figures }
 
   figures
-    + as_alarms(check_conditions(expected, actual, severities.condition))
-    + as_alarms(check_terms(expected, actual, severities.term))
+    + check_conditions(expected, actual, severities.condition)
+    + check_terms(expected, actual, severities.term)
 }
 
 // Runs all the checks on each clause that either version has.

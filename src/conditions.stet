@@ -1,6 +1,6 @@
 // Checks that a translation keeps the words that limit a clause, such as "if", "only" and "not",
 // and adds none that the guide forbids.
-import ./findings { Finding, Severity, Span }
+import ./findings { Alarm, Finding, Severity, Span, as_alarms }
 import ./guide { Passage }
 import ./tokens { touches }
 
@@ -20,11 +20,7 @@ fn phrase_from(passage: Passage, marker: Span, limit: Size) -> Span {
 
 // German can state a condition by word order alone, so a faithful translation may well have more
 // markers than its source. A gain is only an error where the guide says so.
-pub fn check_conditions(
-  source: Passage,
-  translation: Passage,
-  severity: Severity,
-) -> List<Finding> {
+pub fn check_conditions(source: Passage, translation: Passage, severity: Severity) -> List<Alarm> {
   var findings = List<Finding>()
   for name, markers in source.conditions.group_by(mention => mention.meaning) {
     kept = translation.conditions.count(mention => mention.meaning == name)
@@ -43,11 +39,19 @@ pub fn check_conditions(
     }
   }
 
+  var alarms = as_alarms(findings)
   for name, markers in translation.never_added.group_by(mention => mention.meaning) {
     if source.conditions.any(mention => mention.meaning == name) { continue }
-    message = "{translation.quote(markers[0].span)} ({name}) was added"
-    findings.push(Finding { category: :condition, severity, message, translation: markers[0].span })
+
+    // One negation may take several words, so the next only counts if this one is dismissed.
+    var hidden_by = List<Finding>()
+    for marker in markers {
+      message = "{translation.quote(marker.span)} ({name}) was added"
+      finding = Finding { category: :condition, severity, message, translation: marker.span }
+      alarms.push(Alarm { finding, hidden_by })
+      hidden_by = [finding]
+    }
   }
 
-  findings
+  alarms
 }

@@ -145,3 +145,28 @@ test "losing one of two equal durations isn't a swap" {
   translated = each("d'année en année, délai 3 mois, durée un an", "d'un an, délai 3 mois")
   expect rounds(original, translated) == ["duration 20 blocks", "clean"]
 }
+
+test "a dismissed swap doesn't hide another" {
+  twice: List<Text> = ["duration 20 blocks", "duration 20 blocks", "clean"]
+  expect rounds(
+    "erst 3 Tage, dann 9 Tage; mindestens 5 Stunden, höchstens 2 Monate",
+    "9 jours, après 3 jours; au plus 5 heures, au moins 2 mois",
+  ) == twice
+  expect rounds(
+    "Prämie 3 Tage, Selbstbehalt 9 Tage; Meldung 14 Tage, Zahlung 30 Tage",
+    "prime 9 jours, franchise 3 jours; annonce 30 jours, paiement 14 jours",
+  ) == twice
+}
+
+test "a dismissed “not” doesn't hide a further one" {
+  expect rounds(
+    "Velos sind unversichert. Autos sind versichert.",
+    "Les vélos ne sont pas assurés. Les autos ne sont pas assurées.",
+  ) == ["condition 20 blocks", "condition 20 blocks", "clean"]
+}
+
+test "a dismissed synonym stands for its term, but doesn't hide that another term took its place" {
+  expect rounds("Die Prämie ist fällig.", "La cotisation est due.") == ["term 5", "clean"]
+  expect rounds("Die Prämie und der AHV-Beitrag", "La franchise et la cotisation AVS")
+    == ["term 5", "term 5", "clean"]
+}

@@ -1,5 +1,5 @@
 // The approved terms, and the check that a translation keeps to them.
-import ./findings { Finding, Severity, Span }
+import ./findings { Alarm, Finding, Severity, Span, as_alarms }
 import ./guide { Passage }
 import ./phrases { Mention }
 
@@ -26,29 +26,33 @@ fn uses_of(by_term: Map<Text, List<Span>>, term: Str) -> Int { by_term.get(term)
 
 // Counts needn't agree, since a pronoun may stand for a repeated term, and a German compound may
 // hide one. But if one term is used less while another is used more, they've been confused.
-pub fn check_terms(source: Passage, translation: Passage, severity: Severity) -> List<Finding> {
+pub fn check_terms(source: Passage, translation: Passage, severity: Severity) -> List<Alarm> {
   expected = places(source.terms, is_approved: true)
   approved = places(translation.terms, is_approved: true)
   avoided = places(translation.terms, is_approved: false)
   intruder = approved.keys().first_where(term => uses_of(approved, term) > uses_of(expected, term))
 
-  var findings = List<Finding>()
+  var alarms = List<Alarm>()
   for term, spans in expected {
     place = if spans.size == 1 { some(spans[0]) } else { none }
     finding = Finding { category: :term, severity, message: "", source: place }
     named = "{source.quote(spans[0])} ({term})"
-    if avoided.get(term) is some(synonyms) {
-      for span in synonyms {
-        message = "{translation.quote(span)} isn't approved for {named}"
-        findings.push(Finding { ..finding, message, translation: span })
-      }
-    } else if uses_of(approved, term) < spans.size and intruder is some(other) {
+    synonyms = (avoided.get(term) else []).map(span => Finding {
+      ..finding,
+      message: "{translation.quote(span)} isn't approved for {named}",
+      translation: span,
+    })
+
+    alarms.append(as_alarms(synonyms))
+    if uses_of(approved, term) < spans.size and intruder is some(other) {
       message = "{named} gave way to {translation.quote(approved[other][0])} ({other})"
-      findings.push(Finding { ..finding, message })
-    } else if not approved.has(term) {
-      findings.push(Finding { ..finding, message: "{named} has no approved form here" })
+      alarms.push(Alarm { finding: Finding { ..finding, message }, hidden_by: synonyms })
+    } else if not approved.has(term) and synonyms.is_empty() {
+      alarms.push(Alarm {
+        finding: Finding { ..finding, message: "{named} has no approved form here" },
+      })
     }
   }
 
-  findings
+  alarms
 }

@@ -229,7 +229,7 @@ fn swap_finding(
   }
 }
 
-// Checks those of the figures that both versions have.
+// Checks those of the figures that both versions have. Behind each swap, it checks the rest again.
 pub fn check_places(
   source: Passage,
   source_figures: [Figure],
@@ -240,9 +240,21 @@ pub fn check_places(
 ) -> List<Alarm> {
   var expected = source_figures.filter(figure => figure.value.number is not none)
   var actual = translated_figures.filter(figure => figure.value.number is not none)
-  if expected.size < 2 { return [] }
+  var alarms = List<Alarm>(), earlier = copy hidden_by
+  while expected.size >= 2 {
+    keep_partners(edit expected, edit actual)
+    swaps = find_swaps(source, expected, translation, actual)
+    if swaps.is_empty() { break }
+    findings = swaps.map(pairs => swap_finding(source, translation, pairs, severity))
+    alarms.append(as_alarms(findings, earlier))
+    earlier = findings
 
-  keep_partners(edit expected, edit actual)
-  swaps = find_swaps(source, expected, translation, actual)
-  as_alarms(swaps.map(pairs => swap_finding(source, translation, pairs, severity)), hidden_by)
+    moved = swaps.flat_map(pairs => pairs)
+    lost_place = Set.of(moved.map(pair => pair.expected.span))
+    took_place = Set.of(moved.map(pair => pair.actual.span))
+    expected.retain(figure => not lost_place.has(figure.span))
+    actual.retain(figure => not took_place.has(figure.span))
+  }
+
+  alarms
 }
