@@ -84,9 +84,7 @@ fn check_clause(
     return [whole_clause(:missing_clause, kind.message)]
   }
 
-  figures = check_figures(expected, actual, :amount, :critical)
-    + check_figures(expected, actual, :duration, severities.duration)
-    + check_figures(expected, actual, :reference, severities.reference)
+  figures = check_figures(expected, actual, severities)
 
   // Such wording isn't in the translation's language, so it needn't have that language's words.
   if is_kept_verbatim(expected, actual) { return figures }

@@ -1,7 +1,8 @@
 // Compares the figures of a clause with those of its translation.
 import ./figures { Figure, Value }
-import ./findings { Alarm, Category, Finding, Severity, Span }
+import ./findings { Alarm, Category, Finding, Severity, Span, as_alarms }
 import ./guide { Passage }
+import ./rubric { CheckSeverities }
 import ./swaps { check_places }
 
 // A figure that the other version lacks. `place` is none if the same value is also there with a
@@ -20,6 +21,27 @@ pub spec fn has_same_amounts(source: Passage, translation: Passage) -> Bool {
       times(source.figures, value) == times(translation.figures, value)
     }
   }
+}
+
+spec fn times_as_duration(figures: [Figure], value: Value) -> Int {
+  figures.count(each => each.value.unit is :time(_) and each.stated == value.number)
+}
+
+// Each amount of one clause is in the other as often, though a plain number may be a duration
+// there.
+spec fn has_amounts_of(passage: Passage, other: Passage) -> Bool {
+  every value: Value {
+    match value.unit {
+      :named(_) | :date => times(other.figures, value) <= times(passage.figures, value)
+      :bare => times(other.figures, value)
+        <= times(passage.figures, value) + times_as_duration(passage.figures, value)
+      :time(_) | :reference(_) => true
+    }
+  }
+}
+
+pub spec fn has_same_amounts_but_for_time(source: Passage, translation: Passage) -> Bool {
+  has_amounts_of(source, translation) and has_amounts_of(translation, source)
 }
 
 fn tally(figures: [Figure]) -> Map<Value, Int> {
@@ -110,30 +132,173 @@ fn Mismatch.as_finding(self, category: Category, severity: Severity) -> Finding 
   }
 }
 
-// Checks the figures of one category.
-pub fn check_figures(
+// Reports the figures of one category that the other version lacks.
+fn check_values(
   source: Passage,
+  expected: [Figure],
   translation: Passage,
+  actual: [Figure],
   category: Category,
   severity: Severity,
 ) -> List<Alarm> {
-  claim if category is :amount and not has_same_amounts(source, translation) {
-    result.any(alarm => alarm.finding.category is :amount)
+  claim result.is_empty() == every value: Value { times(expected, value) == times(actual, value) }
+  claim every alarm in result {
+    alarm.finding.category == category and alarm.hidden_by.is_empty()
   }
 
-  expected = source.figures.filter(figure => figure.value.unit.category() == category)
-  actual = translation.figures.filter(figure => figure.value.unit.category() == category)
   mismatches =
     pair_up(unmatched(source, expected, actual), unmatched(translation, actual, expected))
+  if mismatches.is_empty() { return [] }
 
   // Of two equal references, the one that may be an amount could be the one that changed.
   doubtful = Set.of((expected + actual).filter(each => each.may_be_amount).map(each => each.value))
-  alarms = mismatches.map(each => Alarm {
+  mismatches.map(each => Alarm {
     finding: each.as_finding(category, severity),
     may_be_amount: each.has_value_in(doubtful),
   })
+}
 
-  if category is :reference { return alarms }
-  hidden_by = alarms.map(alarm => alarm.finding)
-  alarms + check_places(source, expected, translation, actual, severity, hidden_by)
+fn figures_of(passage: Passage, category: Category) -> List<Figure> {
+  passage.figures.filter(figure => figure.value.unit.category() == category)
+}
+
+fn without_unit(duration: Figure) -> Figure {
+  Figure { ..duration, value: Value { unit: :bare, number: duration.stated } }
+}
+
+// A duration in one version, and the plain number that stands for it in the other.
+data UnitChange { duration: Figure, place: Span?, number: Unmatched }
+
+// Finds the durations of this version that the other only has as plain numbers.
+fn unit_changes(passage: Passage, other: Passage) -> List<UnitChange> {
+  claim every value: Value {
+    times(result.map(change => without_unit(change.duration)), value)
+      <= if value.unit is :bare { times_as_duration(passage.figures, value) } else { 0 }
+  }
+
+  plain = other.figures.filter(figure => figure.value.unit is :bare)
+  if plain.is_empty() { return [] }
+  var numbers = unmatched(other, plain, passage.figures).group_by(each => each.value)
+  var left = tally(passage.figures), changes = List<UnitChange>()
+  partners = tally(other.figures)
+  for duration in passage.figures {
+    if duration.value.unit is not :time(_) { continue }
+    if left[duration.value] <= (partners.get(duration.value) else 0) { continue }
+    edit equal = numbers.get(without_unit(duration).value) else continue
+    if equal.is_empty() { continue }
+    left[duration.value] -= 1
+    place = if partners.has(duration.value) { none } else { some(duration.span) }
+    changes.push(UnitChange { duration, place, number: equal.remove(0) })
+  }
+
+  changes
+}
+
+// Takes the version that has the duration.
+fn UnitChange.as_unmatched(self, passage: Passage) -> Unmatched {
+  shown = show(passage, @duration)
+  Unmatched { value: @duration.value, shown, place: @place, may_be_amount: false }
+}
+
+// Returns both versions' amounts, or their durations. A figure that gained or lost a unit of time
+// is among them either way, with the value of its counterpart if need be.
+fn with_changed_units(
+  source: Passage,
+  translation: Passage,
+  changes: [Mismatch],
+  category: Category,
+) -> (List<Figure>, List<Figure>) {
+  pairs = changes.filter_map(change => ((try change.lost).value, (try change.gained).value))
+  (
+    restated(source, category, Map.of_pairs(pairs)),
+    restated(translation, category, Map.of(pairs, pair => (pair.1, pair.0))),
+  )
+}
+
+fn restated(passage: Passage, category: Category, counterparts: Map<Value, Value>) -> List<Figure> {
+  passage.figures.filter_map(figure => {
+    if figure.value.unit.category() == category { return figure }
+    Figure { ..figure, value: try counterparts.get(figure.value) }
+  })
+}
+
+fn findings_of(alarms: [Alarm]) -> List<Finding> { alarms.map(alarm => alarm.finding) }
+
+// Takes the durations of each version that are plain numbers in the other.
+fn check_amounts(
+  source: Passage,
+  lost_unit: [UnitChange],
+  translation: Passage,
+  gained_unit: [UnitChange],
+) -> List<Alarm> {
+  (expected, actual) = (figures_of(source, :amount), figures_of(translation, :amount))
+  changed = check_values(
+    source,
+    expected + lost_unit.map(change => without_unit(change.duration)),
+    translation,
+    actual + gained_unit.map(change => without_unit(change.duration)),
+    :amount,
+    :critical,
+  )
+  if not changed.is_empty() { return changed }
+  check_places(source, expected, translation, actual, :critical, hidden_by: [])
+}
+
+pub fn check_figures(
+  source: Passage,
+  translation: Passage,
+  severities: CheckSeverities,
+) -> List<Alarm> {
+  claim has_same_amounts_but_for_time(source, translation)
+    or result.any(alarm => alarm.finding.category is :amount and alarm.hidden_by.is_empty())
+  claim has_same_amounts(source, translation)
+    or result.any(alarm => alarm.finding.blocks() and alarm.hidden_by.is_empty())
+
+  (lost_unit, gained_unit) = (unit_changes(source, translation), unit_changes(translation, source))
+  changes = lost_unit.map(each => Mismatch { lost: each.as_unmatched(source), gained: each.number })
+    + gained_unit.map(each => Mismatch {
+      lost: each.number,
+      gained: each.as_unmatched(translation),
+    })
+
+  of_changes = changes.map(each => each.as_finding(:duration, :critical))
+  amounts = check_amounts(source, lost_unit, translation, gained_unit)
+
+  // A duration that's a plain number in the other version has that for its partner.
+  durations = as_alarms(of_changes) + check_values(
+    source,
+    figures_of(source, :duration) + gained_unit.map(change => change.duration),
+    translation,
+    figures_of(translation, :duration) + lost_unit.map(change => change.duration),
+    :duration,
+    severities.duration,
+  )
+
+  // Such a figure has to keep its place too. If it swapped as an amount, that's the one error.
+  var swaps = List<Alarm>()
+  if amounts.is_empty() and not changes.is_empty() {
+    (expected, actual) = with_changed_units(source, translation, changes, :amount)
+    swaps = check_places(source, expected, translation, actual, :critical, hidden_by: of_changes)
+  }
+
+  unswapped = if swaps.is_empty() { changes[..] } else { [] }
+  (expected, actual) = with_changed_units(source, translation, unswapped, :duration)
+  swaps += check_places(
+    source,
+    expected,
+    translation,
+    actual,
+    severities.duration,
+    findings_of(durations),
+  )
+
+  references = check_values(
+    source,
+    figures_of(source, :reference),
+    translation,
+    figures_of(translation, :reference),
+    :reference,
+    severities.reference,
+  )
+  amounts + durations + swaps + references
 }

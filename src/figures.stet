@@ -25,8 +25,9 @@ pub fn Unit.category(self) -> Category {
 // that's only named, as in "all sums are in CHF".
 pub data Value { unit: Unit, number: Number? }
 
-// `may_be_amount` marks a reference whose target could also be read as an amount.
-pub data Figure { value: Value, span: Span, may_be_amount: Bool }
+// `may_be_amount` marks a reference whose target could also be read as an amount. `stated` is the
+// number before any change of unit, so it's 2 for "2 Wochen".
+pub data Figure { value: Value, span: Span, may_be_amount: Bool, stated: Number? }
 
 // A number without its unit. `needs_unit` marks a word such as "un", which is mostly an article.
 // `scales` has the factors that were applied to it. `last_scale` is the factor of its last word
@@ -446,6 +447,7 @@ pub fn find_figures(vocabulary: Vocabulary, tokens: [Token]) -> List<Figure> {
     value: in_smallest_unit(each.value),
     span: span_of(tokens, each.start, each.end),
     may_be_amount: each.may_be_amount,
+    stated: each.value.number,
   })
 }
 
