@@ -43,6 +43,7 @@ data Sorted { standing: List<Finding> = [], dismissed: List<Dismissed> = [] }
 fn sift_clause(clause: Str, alarms: [Alarm], ids: [Text?], dismissals: [Dismissal]) -> Sorted {
   require ids.size == alarms.size
 
+  by_id = dismissals.group_by(dismissal => dismissal.id)
   var sorted = Sorted {}, undismissed = Set<Finding>()
   for at, alarm in alarms {
     if alarm.hidden_by.any(earlier => undismissed.has(earlier)) {
@@ -51,12 +52,11 @@ fn sift_clause(clause: Str, alarms: [Alarm], ids: [Text?], dismissals: [Dismissa
     }
 
     finding = Finding { ..alarm.finding, id: ids[at] }
-    own = dismissals.filter(dismissal => finding.id == dismissal.id)
-    if own.is_empty() {
+    if finding.id is some(id) and by_id.get(id) is some(own) {
+      sorted.dismissed.push(Dismissed { clause, finding, dismissals: own })
+    } else {
       undismissed.add(alarm.finding)
       sorted.standing.push(finding)
-    } else {
-      sorted.dismissed.push(Dismissed { clause, finding, dismissals: own })
     }
   }
 

@@ -25,8 +25,8 @@ pub fn Unit.category(self) -> Category {
 // that's only named, as in "all sums are in CHF".
 pub data Value { unit: Unit, number: Number? }
 
-// `may_be_amount` marks a reference whose target could also be read as an amount. `stated` is the
-// number before any change of unit, so it's 2 for "2 Wochen".
+// `may_be_amount` marks a reference whose target could also be read as an amount. `stated` is a
+// duration's number before any change of unit, so it's 2 for "2 Wochen".
 pub data Figure { value: Value, span: Span, may_be_amount: Bool, stated: Number? }
 
 // A number without its unit. `needs_unit` marks a word such as "un", which is mostly an article.
@@ -447,7 +447,7 @@ pub fn find_figures(vocabulary: Vocabulary, tokens: [Token]) -> List<Figure> {
     value: in_smallest_unit(each.value),
     span: span_of(tokens, each.start, each.end),
     may_be_amount: each.may_be_amount,
-    stated: each.value.number,
+    stated: if each.value.unit is :time(_) { each.value.number } else { none },
   })
 }
 

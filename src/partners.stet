@@ -35,6 +35,8 @@ fn also_in(figures: [Figure], others: [Figure]) -> List<Figure> {
 
 // Afterward, both lists have each value equally often, and are still in the order of their texts.
 pub fn keep_partners(edit expected: List<Figure>, edit actual: List<Figure>) {
+  if expected.map(figure => figure.value) == actual.map(figure => figure.value) { return }
+
   expected_by_unit = also_in(expected, actual).group_by(figure => figure.value.unit)
   actual_by_unit = also_in(actual, expected).group_by(figure => figure.value.unit)
   kept = expected_by_unit.map((unit, figures) => align(figures, actual_by_unit[unit]))
