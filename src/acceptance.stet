@@ -1,9 +1,11 @@
 // The library's entry point: `judge` grades each translation of a policy.
 import json { Json }
 import ./accounting { accounts_for_all, has_mark }
-import ./clauses { Passages, find_defects, is_kept, is_read, read_version, run_checks }
-import ./dismissals { Dismissal, Dismissed, check_dismissals, sift }
-import ./figure_check { has_same_amounts }
+import ./clauses {
+  Passages, find_defects, has_no_amount, is_excusable, is_kept, is_read, read_version, run_checks,
+}
+import ./dismissals { Dismissal, Dismissed, check_dismissals, loses_none, reports_each, sift }
+import ./figure_check { has_same_amounts, has_same_amounts_but_for_time }
 import ./guide { Guide, Reader }
 import ./marks { Mark }
 import ./policy { Policy, Version, has_wording, word_count }
@@ -23,22 +25,53 @@ pub data Assessment {
 pub Assessment is Json
 
 // The translation has wording for each clause that the original has, which is no placeholder or
-// untranslated copy, and has the same amounts.
+// untranslated copy, and has the same amounts. Only where a finding was dismissed may a plain
+// number have gained or lost a unit of time. A clause that it adds has no amount.
 spec fn keeps_clauses_and_amounts(
   original: Version,
   original_reader: Reader,
   translation: Version,
   reader: Reader,
+  dismissed: [Dismissed],
 ) -> Bool {
   opaque
-  every number, text in original {
+  (every number, text in original {
     if has_wording(text) {
       translation.get(number) is some(translated)
         and has_wording(translated)
         and stand_in(original_reader.read(text), reader.read(translated)) is none
-        and has_same_amounts(original_reader.read(text), reader.read(translated))
+        and has_same_amounts_but_for_time(original_reader.read(text), reader.read(translated))
+        and (has_same_amounts(original_reader.read(text), reader.read(translated))
+          or dismissed.any(each => each.clause == number))
     }
-  }
+  })
+    and every number, translated in translation {
+      (original.get(number) is some(text) and has_wording(text))
+        or not has_wording(translated)
+        or has_no_amount(reader.read(translated))
+    }
+}
+
+// The same, of the clauses as they were read.
+spec fn keeps_passages(source: Passages, translation: Passages, dismissed: [Dismissed]) -> Bool {
+  (every number, _ in source {
+    is_excusable(source, translation, number)
+      and (is_kept(source, translation, number) or dismissed.any(each => each.clause == number))
+  }) and every number, _ in translation { is_excusable(source, translation, number) }
+}
+
+proof fn holds_of_wording(
+  original: Version,
+  original_reader: Reader,
+  source: Passages,
+  translated: Version,
+  reader: Reader,
+  translation: Passages,
+  dismissed: [Dismissed],
+) {
+  require is_read(source, original_reader, original), is_read(translation, reader, translated)
+  require keeps_passages(source, translation, dismissed)
+  claim keeps_clauses_and_amounts(original, original_reader, translated, reader, dismissed)
 }
 
 // Takes the source's clauses and length, which are worked out once for all its translations.
@@ -80,7 +113,7 @@ fn assess(
       result.defects,
       sifted.standing,
       marks.filter(mark => mark.language == language),
-    )
+    ) and loses_none(alarms, sifted.standing, result.dismissed)
   }
 
   claim if succeeds and result.grade.verdict is :accepted {
@@ -89,6 +122,15 @@ fn assess(
       guide.reader(policy.source),
       policy.versions[language],
       guide.reader(language),
+      result.dismissed,
+    )
+  }
+
+  claim if succeeds {
+    reports_each(
+      dismissals.filter(each => each.language == language),
+      result.dismissed,
+      result.lapsed,
     )
   }
 
@@ -99,9 +141,7 @@ fn assess(
   sifted = sift(policy, language, alarms, dismissals.filter(each => each.language == language))
   defects = find_defects(guide.rubric, source, translation, sifted.standing, own_marks)
   grade = guide.rubric.grade(defects, source_words)
-  prove if grade.verdict is :accepted {
-    every number, _ in source { is_kept(source, translation, number) }
-  }
+  prove if grade.verdict is :accepted { keeps_passages(source, translation, sifted.dismissed) }
 
   prove if grade.verdict is :accepted {
     keeps_clauses_and_amounts(
@@ -109,6 +149,17 @@ fn assess(
       guide.reader(policy.source),
       policy.versions[language],
       reader,
+      sifted.dismissed,
+    )
+  } by {
+    holds_of_wording(
+      policy.versions[policy.source],
+      guide.reader(policy.source),
+      source,
+      policy.versions[language],
+      reader,
+      translation,
+      sifted.dismissed,
     )
   }
 
@@ -151,8 +202,8 @@ pub fn judge(
     }
   }
 
-  // Whatever the rubric and the marks say, what's accepted has lost no clause and changed no
-  // amount.
+  // Whatever the rubric, the marks and the dismissals say, what's accepted has lost no clause and
+  // changed no amount.
   claim if succeeds {
     every assessment in result {
       if assessment.grade.verdict is :accepted {
@@ -161,6 +212,7 @@ pub fn judge(
           guide.reader(policy.source),
           policy.versions[assessment.language],
           guide.reader(assessment.language),
+          assessment.dismissed,
         )
       }
     }
@@ -176,7 +228,8 @@ pub fn judge(
   }
 
   // Each clause's errors hold its checks' standing findings and its marks, and no more. An error
-  // that both found is there once, and separate errors stay separate.
+  // that both found is there once, and separate errors stay separate. Each alarm that doesn't stand
+  // was dismissed, or is hidden.
   claim if succeeds {
     every assessment in result {
       if read_version(guide.reader(policy.source), policy.versions[policy.source]) returns source
@@ -196,8 +249,26 @@ pub fn judge(
           assessment.defects,
           sifted.standing,
           marks.filter(mark => mark.language == assessment.language),
-        )
+        ) and loses_none(alarms, sifted.standing, assessment.dismissed)
       }
+    }
+  }
+
+  // Each dismissal is in the assessment of its language, with the one finding that it names or as
+  // lapsed.
+  claim if succeeds {
+    every each in dismissals {
+      each.language != policy.source and policy.versions.has(each.language)
+    }
+  }
+
+  claim if succeeds {
+    every assessment in result {
+      reports_each(
+        dismissals.filter(each => each.language == assessment.language),
+        assessment.dismissed,
+        assessment.lapsed,
+      )
     }
   }
 

@@ -4,7 +4,7 @@ import ./accounting {
   marks_on,
 }
 import ./conditions { check_conditions }
-import ./figure_check { check_figures, has_same_amounts }
+import ./figure_check { check_figures, has_same_amounts, has_same_amounts_but_for_time }
 import ./findings { Alarm, Alarms, ByClause, Category, Finding }
 import ./glossary { check_terms }
 import ./guide { Passage, Reader }
@@ -64,6 +64,38 @@ pub spec fn is_kept(source: Passages, translation: Passages, number: Str) -> Boo
     and has_same_amounts(expected, actual)
 }
 
+pub spec fn has_no_amount(passage: Passage) -> Bool {
+  every figure in passage.figures {
+    figure.value.unit is :time(_) | :reference(_) and not figure.may_be_amount
+  }
+}
+
+// The most that dismissals may let through: a unit of time that a plain number gained or lost, or
+// an added clause with no amount.
+pub spec fn is_excusable(source: Passages, translation: Passages, number: Str) -> Bool {
+  if source.get(number) is some(expected) {
+    translation.get(number) is some(actual)
+      and stand_in(expected, actual) is none
+      and has_same_amounts_but_for_time(expected, actual)
+  } else if translation.get(number) is some(added) {
+    has_no_amount(added)
+  } else {
+    true
+  }
+}
+
+// A clause that isn't kept raises an alarm that blocks, and it takes an excuse to dismiss that.
+pub spec fn guards(alarms: [Alarm], source: Passages, translation: Passages, number: Str) -> Bool {
+  (is_kept(source, translation, number)
+      or alarms.any(alarm => alarm.finding.blocks() and alarm.hidden_by.is_empty()))
+    and (is_excusable(source, translation, number)
+      or alarms.any(
+        alarm => alarm.finding.blocks()
+          and alarm.hidden_by.is_empty()
+          and not alarm.may_be_dismissed()
+      ))
+}
+
 // Runs all the checks on one clause number.
 fn check_clause(
   severities: CheckSeverities,
@@ -71,7 +103,7 @@ fn check_clause(
   translation: Passages,
   number: Str,
 ) -> List<Alarm> {
-  claim is_kept(source, translation, number) or result.any(alarm => alarm.finding.blocks())
+  claim guards(result, source, translation, number)
 
   expected = source.get(number) else {
     has_amount = translation.get(number) is some(added) and may_have_amount(added)
@@ -104,9 +136,7 @@ pub fn run_checks(severities: CheckSeverities, source: Passages, translation: Pa
     alarms == check_clause(severities, source, translation, number)
   }
 
-  claim every number, alarms in result {
-    is_kept(source, translation, number) or alarms.any(alarm => alarm.finding.blocks())
-  }
+  claim every number, alarms in result { guards(alarms, source, translation, number) }
 
   var checks = Alarms()
   for number in source.keys() + translation.keys().filter(number => not source.has(number)) {

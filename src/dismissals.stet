@@ -2,7 +2,7 @@
 import json { Json }
 import unicode
 import ./findings { Alarm, Alarms, ByClause, Finding }
-import ./ids { ids_of }
+import ./ids { are_ids_of, ids_of }
 import ./policy { Policy }
 import ./refusal { Refusal }
 
@@ -29,6 +29,12 @@ fn Dismissal.problem(self, policy: Policy) -> BadDismissal? {
 }
 
 pub fn check_dismissals(policy: Policy, dismissals: [Dismissal]) {
+  claim if succeeds {
+    every each in dismissals {
+      each.language != policy.source and policy.versions.has(each.language)
+    }
+  }
+
   for at, dismissal in dismissals {
     if dismissal.problem(policy) is some(problem) {
       fail Refusal.bad_dismissal(at + 1, dismissal, problem)
@@ -36,16 +42,85 @@ pub fn check_dismissals(policy: Policy, dismissals: [Dismissal]) {
   }
 }
 
+spec fn is_raised_as(alarm: Alarm, finding: Finding) -> Bool {
+  finding == Finding { ..alarm.finding, id: finding.id }
+}
+
+// Each of a clause's alarms stands, or else it may be dismissed and was. A hidden one may also
+// wait, but only while another finding stands. Nothing else stands.
+spec fn loses_no_alarm(
+  clause: Str,
+  alarms: [Alarm],
+  standing: [Finding],
+  dismissed: [Dismissed],
+) -> Bool {
+  (every alarm in alarms {
+    (not alarm.hidden_by.is_empty() and not standing.is_empty())
+      or standing.any(finding => is_raised_as(alarm, finding))
+      or (alarm.may_be_dismissed()
+        and dismissed.any(each => each.clause == clause and is_raised_as(alarm, each.finding)))
+  }) and every finding in standing { alarms.any(alarm => is_raised_as(alarm, finding)) }
+}
+
+pub spec fn loses_none(alarms: Alarms, standing: ByClause, dismissed: [Dismissed]) -> Bool {
+  every clause, own in alarms {
+    standing.get(clause) is some(findings) and loses_no_alarm(clause, own, findings, dismissed)
+  }
+}
+
+// The finding is no changed amount or missing clause, and is listed with dismissals that name it.
+spec fn Dismissed.is_backed_by(self, dismissals: [Dismissal]) -> Bool {
+  @finding.category is not :amount | :missing_clause
+    and @dismissals.size > 0
+    and every each in @dismissals {
+      dismissals.has(each) and each.clause == @clause and @finding.id == each.id
+    }
+}
+
+// No dismissal could name two of these.
+spec fn have_distinct_ids(dismissed: [Dismissed]) -> Bool {
+  every later in 0..dismissed.size {
+    every earlier in 0..later {
+      dismissed[earlier].clause != dismissed[later].clause
+        or dismissed[earlier].finding.id != dismissed[later].finding.id
+    }
+  }
+}
+
+// Each dismissal is listed either with one finding or as lapsed.
+pub spec fn reports_each(
+  dismissals: [Dismissal],
+  dismissed: [Dismissed],
+  lapsed: [Dismissal],
+) -> Bool {
+  (every each in dismissed { each.is_backed_by(dismissals) })
+    and have_distinct_ids(dismissed)
+    and every dismissal in dismissals {
+      lapsed.has(dismissal) != dismissed.any(each => each.dismissals.has(dismissal))
+    }
+}
+
 // One clause's findings: those that count, and those that don't.
 data Sorted { standing: List<Finding> = [], dismissed: List<Dismissed> = [] }
 
 // Takes each alarm's id, and the clause's dismissals.
 fn sift_clause(clause: Str, alarms: [Alarm], ids: [Text?], dismissals: [Dismissal]) -> Sorted {
-  require ids.size == alarms.size
+  proved require are_ids_of(ids, alarms), every each in dismissals { each.clause == clause }
+  claim loses_no_alarm(clause, alarms, result.standing, result.dismissed)
+  claim every each in result.dismissed { each.clause == clause and each.is_backed_by(dismissals) }
+  claim have_distinct_ids(result.dismissed)
 
   by_id = dismissals.group_by(dismissal => dismissal.id)
   var sorted = Sorted {}, undismissed = Set<Finding>()
   for at, alarm in alarms {
+    invariant loses_no_alarm(clause, alarms[..at], sorted.standing, sorted.dismissed)
+    invariant every each: Finding {
+      if undismissed.has(each) { not sorted.standing.is_empty() }
+    }
+
+    invariant every each in sorted.dismissed { ids[..at].has(each.finding.id) }
+    invariant have_distinct_ids(sorted.dismissed)
+
     if alarm.hidden_by.any(earlier => undismissed.has(earlier)) {
       undismissed.add(alarm.finding)
       continue
@@ -68,9 +143,19 @@ pub data Sifted { standing: ByClause, dismissed: List<Dismissed>, lapsed: List<D
 
 // Takes the alarms and the dismissals of the translation in this language.
 pub fn sift(policy: Policy, language: Str, alarms: Alarms, dismissals: [Dismissal]) -> Sifted {
+  claim every clause: Text { result.standing.has(clause) == alarms.has(clause) }
+  claim loses_none(alarms, result.standing, result.dismissed)
+  claim reports_each(dismissals, result.dismissed, result.lapsed)
+
   by_clause = dismissals.group_by(dismissal => dismissal.clause)
   var standing = ByClause(), dismissed = List<Dismissed>()
   for clause, own in alarms {
+    invariant every each in dismissed {
+      not _rest.has(each.clause) and each.is_backed_by(dismissals)
+    }
+
+    invariant have_distinct_ids(dismissed)
+
     ids = ids_of(policy, language, clause, own)
     sorted = sift_clause(clause, own, ids, by_clause.get(clause) else [])
     standing[clause] = sorted.standing

@@ -169,10 +169,14 @@ fn without_unit(duration: Figure) -> Figure {
 // A duration in one version, and the plain number that stands for it in the other.
 data UnitChange { duration: Figure, place: Span?, number: Unmatched }
 
+spec fn times_without_unit(changes: [UnitChange], value: Value) -> Int {
+  times(changes.map(change => without_unit(change.duration)), value)
+}
+
 // Finds the durations of this version that the other only has as plain numbers.
 fn unit_changes(passage: Passage, other: Passage) -> List<UnitChange> {
   claim every value: Value {
-    times(result.map(change => without_unit(change.duration)), value)
+    times_without_unit(result, value)
       <= if value.unit is :bare { times_as_duration(passage.figures, value) } else { 0 }
   }
 
@@ -231,6 +235,14 @@ fn check_amounts(
   translation: Passage,
   gained_unit: [UnitChange],
 ) -> List<Alarm> {
+  claim result.any(alarm => alarm.finding.category is :amount and alarm.hidden_by.is_empty())
+    or every value: Value {
+      if value.unit is :bare | :named(_) | :date {
+        times(source.figures, value) + times_without_unit(lost_unit, value)
+          == times(translation.figures, value) + times_without_unit(gained_unit, value)
+      }
+    }
+
   (expected, actual) = (figures_of(source, :amount), figures_of(translation, :amount))
   changed = check_values(
     source,
@@ -300,5 +312,12 @@ pub fn check_figures(
     :reference,
     severities.reference,
   )
+  prove changes.is_empty()
+    or durations.any(alarm => alarm.finding.blocks() and alarm.hidden_by.is_empty())
+  prove if changes.is_empty() {
+    has_same_amounts(source, translation)
+      or amounts.any(alarm => alarm.finding.category is :amount and alarm.hidden_by.is_empty())
+  }
+
   amounts + durations + swaps + references
 }

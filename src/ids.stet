@@ -30,18 +30,40 @@ fn wording_of(policy: Policy, language: Str, clause: Str) -> Wording {
   Wording { clause, versions: languages.map(each => (each, policy.versions[each].get(clause))) }
 }
 
-// Returns the id of each of a clause's alarms, or none if it can't be dismissed.
-pub fn ids_of(policy: Policy, language: Str, clause: Str, alarms: [Alarm]) -> List<Text?> {
-  claim result.size == alarms.size
-  claim every at, alarm in alarms { (result[at] is not none) == alarm.may_be_dismissed() }
-  claim every later in 0..result.size {
-    every earlier in 0..later { result[later] is none or result[earlier] != result[later] }
+// `repeats` counts the ids that each identity has had.
+fn unused_id(identity: Identity, edit repeats: Map<Identity, Int>, taken: Set<Text>) -> Text {
+  claim not taken.has(result)
+
+  // This only goes around again if two ids happen to be equal.
+  loop {
+    repeats.increment(identity)
+    id = Identity { ..identity, repeat: repeats[identity] }.id()
+    if not taken.has(id) { return id }
   }
+}
+
+// Just the alarms that may be dismissed have an id, and no two have the same.
+pub spec fn are_ids_of(ids: [Text?], alarms: [Alarm]) -> Bool {
+  ids.size == alarms.size
+    and (every at, alarm in alarms { (ids[at] is not none) == alarm.may_be_dismissed() })
+    and every later in 0..ids.size {
+      every earlier in 0..later { ids[later] is none or ids[earlier] != ids[later] }
+    }
+}
+
+// Takes all the alarms of one clause.
+pub fn ids_of(policy: Policy, language: Str, clause: Str, alarms: [Alarm]) -> List<Text?> {
+  claim are_ids_of(result, alarms)
 
   if alarms.is_empty() { return [] }
   digest = sha256(json.encode(wording_of(policy, language, clause)))
   var ids = List<Text?>(), taken = Set<Text>(), repeats = Map<Identity, Int>()
-  for alarm in alarms {
+  for done, alarm in alarms {
+    invariant are_ids_of(ids, alarms[..done])
+    invariant every id in ids {
+      if id is some(given) { taken.has(given) }
+    }
+
     if not alarm.may_be_dismissed() {
       ids.push(none)
       continue
@@ -49,16 +71,9 @@ pub fn ids_of(policy: Policy, language: Str, clause: Str, alarms: [Alarm]) -> Li
 
     Finding { category, message, source, translation, .. } = alarm.finding
     identity = Identity { wording: digest, category, message, places: (source, translation) }
-
-    // This only goes around again if two ids happen to be equal.
-    loop {
-      repeats.increment(identity)
-      id = Identity { ..identity, repeat: repeats[identity] }.id()
-      if taken.add(id) {
-        ids.push(id)
-        break
-      }
-    }
+    id = unused_id(identity, edit repeats, taken)
+    taken.add(id)
+    ids.push(id)
   }
 
   ids

@@ -41,12 +41,25 @@ fn may_be_same_error(error: [Finding], mark: Finding) -> Bool {
     and error.all(each => share_a_place(each, mark) or not share_a_side(each, mark))
 }
 
+// The mark has another category than the error's check, or is somewhere else than one of its
+// findings.
+spec fn turns_away(error: [Finding], mark: Finding) -> Bool {
+  (error.first() is some(check)
+      and mark.category != check.category
+      and mark.category is not :meaning)
+    or any each in error { is_elsewhere(each, mark) }
+}
+
 // Guesses which of the checks' errors a mark is about: the one with the dearest check. Of equals it
 // prefers one that's already marked in that place, then one that suits each of the `waiting` marks
 // that repeat this one. Last, it spares a check with no place, which more marks could be about.
 fn guess_error(rubric: Rubric, errors: [List<Finding>], mark: Finding, waiting: [Finding]) -> Int? {
   claim if result is some(at) {
     0 <= at < errors.size and every each in errors[at] { not is_elsewhere(each, mark) }
+  }
+
+  claim if result is none {
+    every error in errors { turns_away(error, mark) }
   }
 
   at = try errors.find_max_by(
@@ -156,6 +169,12 @@ spec fn is_next_in_turn(
   }
 }
 
+proof fn rules_out(rubric: Rubric, errors: [List<Finding>], checks: [Finding], mark: Finding) {
+  require is_next_in_turn(rubric, errors, checks, mark)
+  require every at, check in checks { errors[at].first() == check and turns_away(errors[at], mark) }
+  claim is_ruled_out(rubric, errors, checks, mark)
+}
+
 spec fn has_no_guess(errors: [List<Finding>], checks: [Finding]) -> Bool {
   errors.size >= checks.size and every at, check in checks {
     every i in 1..errors[at].size { not is_guessed(check, errors[at][i]) }
@@ -248,6 +267,7 @@ pub fn merge(rubric: Rubric, checks: [Finding], marks: [Finding]) -> List<List<F
     if guess_error(rubric, errors[..checks.size], mark, waiting) is some(at) {
       errors[at].push(mark)
     } else {
+      proof rules_out(rubric, errors, checks, mark)
       left_over.push(mark)
     }
   }
