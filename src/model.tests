@@ -1,12 +1,14 @@
-// Judges whole policies in four languages, with slips and marks, and compares with a plain model.
+// Judges whole policies in four languages, with slips, marks and dismissals, and compares with a
+// plain model.
 import ./acceptance { judge }
+import ./dismissals { Dismissal }
 import ./findings { Category, Severity }
 import ./guide { Guide }
 import ./helpers { swiss_guide }
 import ./marks { Mark }
 import ./policy { Policy, Version }
 import ./rubric { Grade, Rubric, Verdict }
-import ./writing { Currency, Language, Sum }
+import ./writing { Currency, Language, Sum, months }
 
 table Words | deductible: Str     | at_most: Str  | days: Str | clause: Str | negation: Str {
   de        | "Selbstbehalt"      | "höchstens"   | "Tage"    | "Ziffer"    | "nicht"
@@ -16,12 +18,31 @@ table Words | deductible: Str     | at_most: Str  | days: Str | clause: Str | ne
 }
 
 // What a translator does to a clause. Another sum may well have the same value.
-type Slip = faithful | sum(Sum) | deadline | reference | condition | negation | term | omission(Gap)
+type Slip =
+  | faithful
+  | sum(Sum)
+  | date
+  | deadline
+  | time_unit
+  | reference
+  | condition
+  | negation
+  | term
+  | omission(Gap)
+
 type Gap = absent | invisible | placeholder | untranslated
 type Remark = silent | named(Severity) | meaning(Severity)
 
 // A clause in one language. `remark` is a reviewer's on the slip, and `style` on something else.
-data Rendering { currency: Currency, slip: Slip, remark: Remark, style: Severity? }
+// `is_dismissed` says that a reviewer tries to dismiss what the check finds.
+data Rendering {
+  currency: Currency,
+  slip: Slip,
+  remark: Remark,
+  style: Severity?,
+  is_dismissed: Bool,
+}
+
 data Article { sum: Sum, renderings: [Rendering; 4] }
 type Articles = List<Article> where it.size <= 3
 
@@ -35,7 +56,12 @@ fn Article.write(self, language: Language, slip: Slip) -> (Text, Text) {
   negation = if slip is :negation { words.negation } else { "zz" }
   days = "{if slip is :deadline { 30 } else { 14 }} {words.days}"
   reference = "{words.clause} {if slip is :reference { "4.10" } else { "4.1" }}"
+  month = months(language).words().list()[if slip is :date { 6 } else { 0 }]
+  date: Text = if slip is :date or language is :de | :it { "15 {month} 2027" } else { "15.01.2027" }
+  age: Text = if slip is :time_unit { "25 {words.days}" } else { "25" }
   quote: Text = match slip {
+    :date => date
+    :time_unit => age
     :sum(_) => amount
     :deadline => days
     :reference => reference
@@ -44,7 +70,7 @@ fn Article.write(self, language: Language, slip: Slip) -> (Text, Text) {
     :term | :faithful | :omission(_) => term
   }
 
-  ("Xy {term}: {limit} {amount}; {days}, {reference}; {negation}.", quote)
+  ("Xy {term}: {limit} {amount}; {days}, {reference}; {date}; {age}; {negation}.", quote)
 }
 
 // What a check should find, and the weight of that category.
@@ -53,6 +79,8 @@ fn Article.error(self, slip: Slip, rubric: Rubric) -> (Category, Severity, Int)?
   match slip {
     :sum(other) if other.cents() != @sum.cents() => (:amount, :critical, weights.amount)
     :sum(_) | :faithful => none
+    :date => (:amount, :critical, weights.amount)
+    :time_unit => (:duration, :critical, weights.duration)
     :deadline => (:duration, rubric.checks.duration, weights.duration)
     :reference => (:reference, rubric.checks.reference, weights.reference)
     :condition | :negation => (:condition, rubric.checks.condition, weights.condition)
@@ -66,7 +94,12 @@ fn model_cost(rubric: Rubric, severity: Severity, weight: Int) -> Int {
 }
 
 // One clause's marks, and what it should cost.
-data Outcome { marks: List<Mark> = [], points: Int = 0, blocks: Bool = false }
+data Outcome {
+  marks: List<Mark> = [],
+  points: Int = 0,
+  blocks: Bool = false,
+  is_dismissed: Bool = false,
+}
 
 fn Article.outcome(self, number: Str, language: Language, rubric: Rubric) -> Outcome {
   rendering = @renderings[Int(language)]
@@ -82,8 +115,12 @@ fn Article.outcome(self, number: Str, language: Language, rubric: Rubric) -> Out
 
   var outcome = Outcome {}
   if @error(rendering.slip, rubric) is some((category, severity, weight)) {
-    outcome.points = model_cost(rubric, severity, weight)
-    outcome.blocks = severity is :critical
+    outcome.is_dismissed = rendering.is_dismissed and category is not :amount | :missing_clause
+    if not outcome.is_dismissed {
+      outcome.points = model_cost(rubric, severity, weight)
+      outcome.blocks = severity is :critical
+    }
+
     if rendering.remark is :named(level) | :meaning(level) {
       is_named = rendering.remark is :named(_)
       outcome.marks.push(Mark {
@@ -96,7 +133,7 @@ fn Article.outcome(self, number: Str, language: Language, rubric: Rubric) -> Out
 
       cost = model_cost(rubric, level, if is_named { weight } else { rubric.weights.meaning })
       outcome.points = max(outcome.points, cost)
-      outcome.blocks = outcome.blocks or level is :critical
+      outcome.blocks = outcome.blocks or level is :critical or (is_named and category is :amount)
     }
   }
 
@@ -135,7 +172,7 @@ test "from any language, the other three are graded as a plain model says" (
   padding: u8,
 ) {
   var policy = Policy { source: source.name, versions: Map() }, marks = List<Mark>()
-  var outcomes = Map<Language, Map<Text, Outcome>>()
+  var outcomes = Map<Language, Map<Text, Outcome>>(), dismissals = List<Dismissal>()
   for language in Language.all {
     var version: Version = Map.of_pairs([("0", "w ".repeat(Int(padding) + Int(language) + 1))])
     for at, article in [first] + others {
@@ -157,6 +194,16 @@ test "from any language, the other three are graded as a plain model says" (
       if language == source { continue }
       outcome = article.outcome(number, language, rubric)
       marks.extend(outcome.marks)
+      if article.renderings[Int(language)].is_dismissed {
+        dismissals.push(Dismissal {
+          reviewer: "Ben",
+          language: language.name,
+          clause: number,
+          id: "",
+          reason: "fair",
+        })
+      }
+
       outcomes.get_or_insert(language, Map())[number] = outcome
     }
 
@@ -164,7 +211,22 @@ test "from any language, the other three are graded as a plain model says" (
   }
 
   words = policy.versions[source.name].values().join(" ").replace("\u{202f}", " ").words().count()
-  assessments = judge(Guide { ..swiss_guide(), rubric }, policy, marks)
+
+  // The ids come from a first report, with another rubric and no marks.
+  for assessment in judge(swiss_guide(), policy) {
+    for defect in assessment.defects {
+      for edit each in dismissals {
+        if each.language == assessment.language and each.clause == defect.clause {
+          each.id = defect.findings[0].id else "none"
+        }
+      }
+    }
+  }
+
+  assessments = judge(Guide { ..swiss_guide(), rubric }, policy, marks, dismissals)
+  expect assessments.map(each => each.dismissed.map(dismissed => dismissed.clause))
+    == outcomes.values().map(own => own.keys().filter(number => own[number].is_dismissed))
+  expect assessments.sum(each => each.dismissed.size + each.lapsed.size) == dismissals.size
   expect assessments.map(each => each.language) == outcomes.keys().map(each => Text(each.name))
   expect assessments.all(each => each.source_words == words)
   expect assessments.map(each => each.grade)

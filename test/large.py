@@ -19,3 +19,20 @@ run = subprocess.run(command, capture_output=True, timeout=60)
 assert run.returncode == 1, run.stderr
 [french] = json.loads(run.stdout)
 assert french["grade"] == {"verdict": "returned", "points": 30, "responsible_clauses": ["1500/3.2"]}
+
+# Each copy of the last clause gets a false alarm, and all of those are dismissed.
+for part in range(3000):
+    versions["fr"][f"{part}/6"] = sample["fr"]["6"].replace("douze mois", "d'année en année")
+pathlib.Path("policy.json").write_text(json.dumps({"source": "de", "versions": versions}))
+[french] = json.loads(subprocess.run(command, capture_output=True, timeout=60).stdout)
+dismissals = [
+    {"reviewer": "Ana", "language": "fr", "clause": defect["clause"], "id": finding["id"], "reason": "fair"}
+    for defect in french["defects"]
+    for finding in defect["findings"]
+    if "id" in finding
+]
+pathlib.Path("dismissals.json").write_text(json.dumps(dismissals))
+run = subprocess.run(command + ["--dismissals", "dismissals.json"], capture_output=True, timeout=60)
+[french] = json.loads(run.stdout)
+assert french["grade"] == {"verdict": "returned", "points": 30, "responsible_clauses": ["1500/3.2"]}
+assert len(french["dismissed"]) == 3000 and french["lapsed"] == []
