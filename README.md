@@ -1,8 +1,8 @@
 # Policy Translation Acceptance
 
 A library, with a small command, that judges translated insurance wording. It compares each clause's
-amounts, durations, references, conditions and defined terms with the source's, merges what it finds
-with reviewers' marks, and grades the errors by a weighted rubric. Each translation is accepted,
+amounts, dates, durations, references, conditions and defined terms with the source's, merges what it
+finds with reviewers' marks, and grades the errors by a weighted rubric. Each translation is accepted,
 returned for correction or rejected, with the clauses responsible.
 
     stet build
@@ -33,9 +33,54 @@ import ./policy { Policy }
 pub fn can_publish(guide_json: Str, policy_json: Str) -> Bool {
   guide = json.decode_strict<Guide>(guide_json)
   policy = json.decode_strict<Policy>(policy_json)
-  judge(guide, policy, marks: []).all(assessment => assessment.grade.verdict is :accepted)
+  assessments = judge(guide, policy, marks: [], dismissals: [])
+  assessments.all(assessment => assessment.grade.verdict is :accepted)
 }
 ```
+
+## Dismissing a false alarm
+
+The guide doesn't know that "ne … que" means "only", so [this faithful clause](example/false-alarm/policy.json)
+is rejected:
+
+    tmp/main example/guide.json example/false-alarm/policy.json
+
+    fr: rejected (20 points in 6 words)
+      clauses responsible: 1
+      clause 1: 20 points, blocks acceptance
+        critical condition (check): “nur im Tresor versichert” (only) has no counterpart [id 14d60b5a5ffb]
+
+A reviewer copies the finding's id into a [list of dismissals](example/false-alarm/dismissals.json):
+
+    [
+      {"reviewer": "Favre", "language": "fr", "clause": "1", "id": "14d60b5a5ffb", "reason": "“ne … que” means “nur”"}
+    ]
+
+The translation is then graded as if the finding had never been raised:
+
+    tmp/main example/guide.json example/false-alarm/policy.json --dismissals example/false-alarm/dismissals.json
+
+    fr: accepted (0 points in 6 words), 1 finding dismissed
+      dismissed in clause 1:
+        critical condition (check): “nur im Tresor versichert” (only) has no counterpart [id 14d60b5a5ffb]
+        dismissal by Favre: “ne … que” means “nur”
+
+A dismissal needs all five fields, and is refused if its reviewer or reason is blank or its language isn't
+a translation's. The option may be repeated. In the JSON report a finding has an `id`, and each
+translation has the lists `dismissed` and `lapsed`.
+
+- **A dismissal lapses** once either text of its clause is edited, even by a space, since the id then
+  changes. It's listed as lapsed, and changes no grade. The id is a short checksum and not a signature.
+- **It may bring up another error,** such as a swap that a lost duration kept from being reported, or a
+  mark that the finding had taken. So read the next report too.
+- **Some findings have no id,** and can never be dismissed: a missing clause, an `amount` finding, a
+  reference that may be an amount, an added clause that has an amount, and a reviewer's mark.
+
+Two common differences aren't changed amounts. A full date is compared by the day that it names, so
+"1.1.2027" is "1er janvier 2027". A plain number that gains or loses a unit of time, as in "25 ans" for
+"25. Altersjahr", is a `duration` error, which may be dismissed. **Other false amounts are mended in the
+guide or the wording.** The example lists "les deux parties" under `lead_ins`, so that it has no number,
+while "premier janvier 2027" and "1. Jan. 2027" have to be reworded or listed.
 
 ## The inputs
 
@@ -48,7 +93,7 @@ case. The example's word lists are a starting point, and no native speaker has c
 | Field | What it holds |
 |-|-|
 | `terms` | Each term's approved `forms`, and synonyms to `avoid`, by language |
-| `conditions` | The wordings of "if", "only", "not", "at most", "per year", the months and so on, by language |
+| `conditions` | The wordings of "if", "only", "not", "at most", "per year", the months and so on, by language. Those named `January` to `December` are also the months of dates |
 | `never_added` | The conditions that a translated clause may only have if its source has them too. Optional |
 | `placeholders` | Whole clauses such as "TODO", which count as missing. Optional, and for all languages |
 | `verbatim` | Whole clauses that a translation may repeat, such as an address. Likewise |
@@ -62,6 +107,7 @@ case. The example's word lists are a starting point, and no native speaker has c
 | `scales_after_digits` | Scales that only count right after a number in digits, such as Italian "mio" |
 | `halves` | The wordings of "and a half", such as "et demi". They make the figure before them unreadable |
 | `fillers` | Words that may stand between a number and its unit, as in "3 *volle* Monate" |
+| `date_fillers` | Further words that may only stand between the parts of a date, as in "2 maggio *del* 2027" |
 | `lead_ins` | Words after which a currency, "hundred" or "thousand" needs no number, as in "*en* francs" and "*beträgt* tausend Franken". A number word inside one, as in "*valeur à neuf*", isn't read |
 | `range_words`, `list_words` | Such as "bis" and "und" |
 | `references`, `lettered_references` | Words such as "Ziffer" and "lit.", by what they point to |
@@ -83,7 +129,8 @@ translation, a `source_quote` or both. If the quoted words come more than once i
 
 A mark is the same error as a check's finding if their places overlap in either text, and it has the
 same category or `meaning`. For this, `amount`, `duration` and `reference` count as one category,
-though a finding of the mark's very own comes first.
+though a finding of the mark's very own comes first. A changed date also takes a `condition` mark, since
+that's what a month is elsewhere.
 
 Some findings have no place in the text that a mark quotes. A check can't point at a lost "not" in the
 translation, at an unknown word, or at the wrong one of two equal amounts. Such a finding takes marks
@@ -104,7 +151,7 @@ weight. If several findings report one error, it costs as much as the dearest of
 |-|-|-|
 | `amount`, `missing_clause` | 3 | always critical |
 | `added_clause` | 2 | always critical |
-| `duration`, `condition` | 2 | critical, unless `checks` says otherwise |
+| `duration`, `condition` | 2 | critical, unless `checks` says otherwise. A gained or lost unit of time is always critical |
 | `reference`, `term` | 1 | major, unless `checks` says otherwise. A reference that may be an amount is critical |
 | `meaning` | 2 | found by reviewers only |
 | `language`, `style` | 1 | found by reviewers only |
@@ -116,21 +163,30 @@ responsible are those that block, and if the score is over a limit, all that cos
 
 ## What's proved, and what's tested
 
-Proved of `judge`, for any guide, policy and marks, whenever it returns:
+Proved of `judge`, for any guide, policy, marks and dismissals, whenever it returns:
 - Each translation gets one assessment, in the policy's order.
 - No clause has one of the five invisible characters that make text run from right to left, and the
   guide's terms, conditions and `never_added` name only languages and conditions that it has. Which other
   input is refused, and that fair input isn't, is only tested.
 - An accepted translation has wording for every clause of the source, none of which was recognized as a
-  placeholder or a copy, and each amount that was read in a clause comes equally often in both.
-  Recognizing wording, placeholders and copies is only tested, as is that each amount keeps its place.
+  placeholder or a copy, and each amount that was read in a clause comes equally often in both. The one
+  exception is a plain number in a clause with a dismissed finding, which a version may lack as often as
+  it has a duration with that number. No amount was read in a clause that the translation adds.
+  Recognizing wording, placeholders and copies is only tested, as is that each amount keeps its place, that
+  such a duration has no other counterpart, and that a reference that may be an amount can't change.
+- Each dismissal is in the assessment of its language, either as lapsed or with one finding, which has its
+  clause and id. A dismissed finding has a dismissal, and is no `amount` finding or missing clause. That an
+  id changes with the wording and not with the rubric, and that a dismissal that names a finding doesn't
+  lapse, is only tested.
+- Each of the checks' findings counts or is listed as dismissed, unless it's one that waits behind another
+  and its clause still has a finding that counts. Which findings wait, and for which, is only tested.
 - An assessment's grade is that of its own errors. The points are the sum of their costs, and the
   verdict follows from the limits and the blocking errors as above. An error costs exactly as much as
   its dearest finding. Looking up the weights and counting the words are only tested.
 - A translation that isn't accepted names at least one clause. It names just those that block and, if
   it's over a limit, those that cost points.
-- A clause's errors have as many findings as it has checks' findings and marks. Each check's finding
-  leads an error of its own, and each mark is in an error of its language and clause, with its
+- A clause's errors have as many findings as it has marks and checks' findings that count. Each of the
+  latter leads an error of its own, and each mark is in an error of its language and clause, with its
   reviewer, category and severity. Finding where its quote stands is only tested.
 - An error that a check and a reviewer both found is penalized once. A mark that overlaps a check's
   finding, in a category as above, never counts as a further error. Nor does a mark begin one while a
@@ -150,12 +206,12 @@ Proved of reading an amount:
 
 The rest of reading is only tested, so the proof about amounts stops there: splitting the text, where a
 number ends, which spellings are readable, which dash is a minus sign, whether a number is an amount,
-a duration or a reference, and which number words, scales, list and unit make up an amount. Generated
+part of a date, a duration or a reference, and which number words, scales, list and unit make up an amount. Generated
 tests write those in all four languages, and compare the value that's read.
 
 Also tested, with examples and generated input: swaps, and whole policies from each language to the
-other three, with changed amounts, durations, references, conditions and terms, an added "not",
-placeholders, copies, marks and any rubric.
+other three, with changed amounts, dates, durations, references, conditions and terms, an added "not",
+placeholders, copies, marks, dismissals and any rubric.
 Generated tests also check that a faithful translation is accepted, and that the order of the marks
 doesn't matter. The command and its report are tested by examples. A script judges a policy of 468,000
 words, which takes under a second.
@@ -180,8 +236,9 @@ A plain number with no unit after "Artikel", as in "pro Artikel 500", is taken f
 change to it may not block.
 
 The checks can also object to a faithful translation that uses unlisted wording, which is mended by adding
-that to the guide. A number that's put together from several, such as "fünfhundert" or "deux mille
+that to the guide, or by a dismissal if the finding has an id. A number that's put together from several, such as "fünfhundert" or "deux mille
 cent", has to be written in digits or listed whole, and one with "and a half" in digits. A fair "not" is
 an error if the source says it another way, as in "pas assuré" for "unversichert" or "a meno che non" for
-"es sei denn". The point of "1. Januar" ends a phrase, so the days of two ranges of dates can look swapped
-if the translation words them with "et".
+"es sei denn". So is a lost "per year" in "en 2027" for "im Jahr 2027". With no year after it, the point of
+"1. Januar" ends a phrase, so the days of two ranges of dates can look swapped if the translation words them
+with "et".

@@ -8,6 +8,12 @@ code=0
 diff "$example/report.txt" report.txt
 test "$code" = 1
 
+# The false alarm that README.md shows.
+alarm=$example/false-alarm
+"$PROGRAM" "$example/guide.json" "$alarm/policy.json" | diff "$alarm/first-report.txt" -
+"$PROGRAM" "$example/guide.json" "$alarm/policy.json" --dismissals "$alarm/dismissals.json" > report.txt
+diff "$alarm/second-report.txt" report.txt
+
 # A report that can't be written is no verdict.
 if test -w /dev/full; then
   code=0
