@@ -70,6 +70,7 @@
       "scales": {"cent": 100, "cents": 100, "mille": 1000, "mio": 1000000, "mio.": 1000000, "million": 1000000, "millions": 1000000, "mia": 1000000000, "mia.": 1000000000, "mrd": 1000000000, "mrd.": 1000000000, "milliard": 1000000000, "milliards": 1000000000},
       "halves": ["et demi", "et demie", "et demis", "et demies", "et un demi", "et une demie"],
       "fillers": ["de", "d'", "premiers", "derniers"],
+      "date_fillers": ["er"],
       "lead_ins": ["en", "le", "au", "moins", "plus", "minimum", "maximum", "valeur à neuf", "les deux parties"],
       "range_words": ["à"],
       "list_words": ["et", "ou"],

@@ -11,6 +11,7 @@ test "a full date is the same in any spelling" {
     ("fr", "Valable dès le 01.01.2027."),
     ("fr", "Valable dès le 1er janvier 2027."),
     ("fr", "Valable dès le 1ᵉʳ janvier 2027."),
+    ("fr", "Valable dès le 1 er janvier 2027."),
     ("it", "Valido dal 1° gennaio 2027."),
     ("it", "Valido dal 1º gennaio del 2027."),
     ("rm", "Valaivel a partir dal 1. da schaner 2027."),
