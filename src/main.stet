@@ -17,7 +17,7 @@ data Options {
   guide: cli.File,             // each language's conventions, the terms and the rubric
   policy: cli.File,            // the numbered clauses in each language
   marks: List<cli.File>,       // reviewers' error marks, in any number of files
-  dismissals: List<cli.File>,  // reviewers' dismissals of false alarms. It may be repeated
+  dismissals: List<cli.File>,  // reviewers' dismissals of false alarms
   json: Bool,                  // print the report as JSON
 }
 
