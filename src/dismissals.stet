@@ -47,7 +47,7 @@ spec fn is_raised_as(alarm: Alarm, finding: Finding) -> Bool {
 }
 
 // Each of a clause's alarms stands, or else it may be dismissed and was. A hidden one may also
-// wait, but only while another finding stands. Nothing else stands.
+// wait, but only while another finding stands. Nothing else stands, and nothing is listed twice.
 spec fn loses_no_alarm(
   clause: Str,
   alarms: [Alarm],
@@ -59,7 +59,11 @@ spec fn loses_no_alarm(
       or standing.any(finding => is_raised_as(alarm, finding))
       or (alarm.may_be_dismissed()
         and dismissed.any(each => each.clause == clause and is_raised_as(alarm, each.finding)))
-  }) and every finding in standing { alarms.any(alarm => is_raised_as(alarm, finding)) }
+  })
+    and (every finding in standing { alarms.any(alarm => is_raised_as(alarm, finding)) })
+    and alarms.count(alarm => alarm.hidden_by.is_empty())
+      <= standing.size + dismissed.count(each => each.clause == clause)
+      <= alarms.size
 }
 
 pub spec fn loses_none(alarms: Alarms, standing: ByClause, dismissed: [Dismissed]) -> Bool {
