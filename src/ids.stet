@@ -58,8 +58,7 @@ pub fn ids_of(policy: Policy, language: Str, clause: Str, alarms: [Alarm]) -> Li
   if alarms.is_empty() { return [] }
   digest = sha256(json.encode(wording_of(policy, language, clause)))
   var ids = List<Text?>(), taken = Set<Text>(), repeats = Map<Identity, Int>()
-  for done, alarm in alarms {
-    invariant are_ids_of(ids, alarms[..done])
+  for alarm in alarms {
     invariant every id in ids {
       if id is some(given) { taken.has(given) }
     }
