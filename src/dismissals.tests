@@ -79,12 +79,13 @@ test "an added clause with no amount can be dismissed" {
   expect outcome(judge(swiss_guide(), policy, [], [dismissal])[0]) == "clean"
 }
 
-test "a dismissal clears one finding alone, even of several that say the same" (chosen: [Bool; 6]) {
+test "a dismissal clears one finding alone, even of several that say the same" {
+  chosen = each(0..64)  // This has a bit for each of the six findings.
   (original, translated) = ("nur 3 Tage, ".repeat(4), "seulement 3 jours")
   before = ids(judge_clause(original, translated))
   var dismissals = List<Dismissal>(), left = List<Text>()
   for at, id in before {
-    if chosen[at] { dismissals.push(french_dismissal(id)) } else { left.push(id) }
+    if ((chosen >> at) & 1) == 1 { dismissals.push(french_dismissal(id)) } else { left.push(id) }
   }
 
   after = judge_clause(original, translated, dismissals: dismissals)
