@@ -1,13 +1,13 @@
 # Notes
 
 ## Open questions about the spec
-- **Is the 2000 in "ab 1. Januar 2000 bis 3000 Franken" a year?** We read it as francs, like any number
-  of a rising range, since the other reading could let an amount go. So "ab 1. Januar 2027 bis 5000
-  Franken" has no date either, and needs a comma or "1.1.2027". A day gets no unit that way, so "CHF 10
-  bis 31. Mai 2027" does have a date.
-- **Should it be possible to dismiss a swap of plain numbers, if one of them gained a unit of time?**
-  "25. Altersjahr, 2 Personen" as "2 ans, 25 personnes" can't be told from a fair change of order. We
-  keep it an `amount` error, so a fair one has to be mended in the wording.
+- **What if one version has a clause number twice, as "A1" and "a 1."?** We refuse the policy, as we do
+  a file that has "A1" twice. Choosing one of the two could let a changed amount through, or make the
+  grade depend on the style. So a policy that has both a part "A." and a letter "a)" has to be renumbered.
+- **May the id of an added clause change once?** It came from the number as written, so a new style would
+  have made its dismissal lapse, and changed the grade. It now comes from the number in lower case, without
+  its spaces and final mark. A dismissal with the earlier id still counts, so long as either it or the
+  translation writes the number as the translation did then. That's the one exception to rules 8 and 9.
 
 ## Rules that must always hold
 1. A translation with a changed amount is never accepted, however long and clean the rest is, and
@@ -23,10 +23,18 @@
    blamed.
 7. A dismissal clears one finding alone, only in the wording that its reviewer saw, and always shows in
    the report. It hides nothing else.
+8. The style in which a translation writes its clause numbers doesn't change its grade.
+9. A mark or a dismissal counts the same however it writes the number.
 
 ## Other rules
 Clauses
-- Clause numbers have to match exactly, and their order doesn't matter.
+- The order of the clauses doesn't matter.
+- A tab, a line break or an invisible character in a clause number is no space, and isn't ignored.
+- Only one final mark is dropped from a number, so "1.)" is neither "1" nor "1.". But a number with its
+  own pair of brackets may still take one, so "4(a)." is "4(a)".
+- A clause with no wording doesn't repeat another's number, and doesn't give its own to an added clause.
+- A refusal of a mark names the clause as the reports do. Any other gives the number as its file has it,
+  and so does each dismissal in the JSON report.
 - A clause with no visible letter or digit counts as absent, in any version. A placeholder only counts
   as missing in a translation of a clause that the source has, and is an added clause elsewhere.
 - A copy's words are counted in the source, and between spaces, so "E-Bike" and "www.muster.ch" are one
@@ -70,11 +78,13 @@ Amounts and durations
 - A week is 7 days, a year 12 months and an hour 60 minutes. No other durations are equal.
 - A plain number and a duration that both lack a counterpart are one critical `duration` error if their
   numbers are equal as written. So 25 goes with "25 ans", and 14 doesn't with "2 semaines". The two
-  still have to keep their place among the plain numbers, and among the durations in that unit.
+  still have to keep their place among the plain numbers, and among the durations in that unit. A swap
+  of plain numbers is an `amount` error, even if one of them gained a unit of time.
 
 Dates
 - A full date is an amount that's compared by the day that it names. It needs a four-digit year and a
-  day of the calendar. No number with a unit or a scale is part of one, and nor is a reference.
+  day of the calendar. No number with a unit or a scale is part of one, and nor is a reference. A
+  year that begins a rising range has its unit, but a day doesn't, so "CHF 10 bis 31. Mai 2027" has a date.
 - In digits it's 1.2.2027, 1. 2. 2027, 1/2/2027 or 2027-02-01, which are all in February. Before the
   name of a month, the day may also be a listed number word.
 - Dates have to keep their order, like amounts in one unit.
