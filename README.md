@@ -80,7 +80,9 @@ Two common differences aren't changed amounts. A full date is compared by the da
 "1.1.2027" is "1er janvier 2027". A plain number that gains or loses a unit of time, as in "25 ans" for
 "25. Altersjahr", is a `duration` error, which may be dismissed. **Other false amounts are mended in the
 guide or the wording.** The example lists "les deux parties" under `lead_ins`, so that it has no number,
-while "premier janvier 2027" and "1. Jan. 2027" have to be reworded or listed.
+while "premier janvier 2027" and "1. Jan. 2027" have to be reworded or listed. The 2000 in
+"ab 1. Januar 2000 bis 3000 Franken" is an amount, since it may begin a range. A comma after the year
+makes it a date, as it also does in "le 1er janvier 2027, à 5000 francs".
 
 ## The inputs
 

@@ -64,6 +64,12 @@ test "a number with a unit or a scale is never part of a date" {
   expect values(each("CHF 1.1.2027", "1.1.2027 Franken")) == "unreadable CHF"
 }
 
+test "a comma after the year keeps it out of a range of amounts" {
+  expect values("ab 1. Januar 2000, bis 3000 Franken") == "2000-01-01 | 3000 CHF"
+  expect values("le 1er janvier 2027, à 5000 francs", "fr") == "2027-01-01 | 5000 CHF"
+  expect values("le 1er janvier 2027 à 5000 francs", "fr") == "1 | 2027 CHF | 5000 CHF"
+}
+
 test "an amount beside a date leaves it whole" {
   expect values("ab 1. Januar 2027 CHF 500") == "2027-01-01 | 500 CHF"
   expect values("CHF 10 bis 31. Mai 2027") == "10 CHF | 2027-05-31"
