@@ -278,6 +278,7 @@ pub fn judge(
 
   guide.check_names()
   policy.check_direction()
+  policy.check_numbers()
   original = policy.versions.get(policy.source) else fail Refusal.no_source(policy.source)
   source_words = word_count(original)
   if source_words == 0 { fail Refusal.no_source(policy.source) }

@@ -33,6 +33,19 @@ test "a policy needs a source and a translation" {
   expect judge(swiss_guide(), policy) fails :no_translations
 }
 
+test "a version can't have one number twice, however it writes them" {
+  language = each("de", "fr")
+  var policy = policy_of([("A1", "CHF 500")], [("A1", "CHF 500")])
+  policy.versions[language]["a 1."] = each("CHF 500", "CHF 50", "TODO")
+  expect judge(swiss_guide(), policy) fails :repeated_number(at_language, "A1", "a 1.")
+    and at_language == language
+}
+
+test "a clause with no wording doesn't repeat a number" {
+  clauses: List<(Text, Text)> = [("a1", ""), ("A1", "CHF 500"), ("A 1.", "—")]
+  expect judge_french(clauses, clauses).defects.is_empty()
+}
+
 test "a language needs conventions that say one thing" {
   var guide = swiss_guide(), policy = policy_of([("1", "Anfang")], [])
   policy.versions["en"] = Map()

@@ -55,6 +55,8 @@ test "input that can't be judged exits with 2" with scenarios {
     expect run_on(`{}`, `{}`) == refusal("the policy has no wording in its source language, de")
     expect run_on(`{"1": "Anfang"}`, `{"1": "Début", "1": "Fin"}`)
       == refusal("policy: versions.fr.1: appears twice")
+    expect run_on(`{"1": "Anfang"}`, `{"1": "Début", "1.": "Fin"}`)
+      == refusal("clauses “1” and “1.” in fr have the same number")
   })
 }
 

@@ -1,6 +1,7 @@
 // The wording that's to be judged.
 import json { Json }
 import unicode
+import ./clause_numbers { is_same_number, plain_number }
 import ./refusal { Refusal }
 
 // One language's text of each clause, by the clause's number.
@@ -53,6 +54,32 @@ pub fn Policy.check_direction(self) {
       if text.char_list().first_where(runs_right_to_left) is some(c) {
         fail Refusal.right_to_left(language, number, c)
       }
+    }
+  }
+}
+
+// No two clauses with wording have the same number, however they write it.
+pub spec fn has_distinct_numbers(version: Version) -> Bool {
+  every number, text in version {
+    every other, other_text in version {
+      if has_wording(text) and has_wording(other_text) and is_same_number(number, other) {
+        number == other
+      }
+    }
+  }
+}
+
+// If two clauses had one number, there'd be no telling which of them is meant.
+pub fn Policy.check_numbers(self) {
+  claim succeeds == every _, version in @versions { has_distinct_numbers(version) }
+
+  for language, version in @versions {
+    var seen = Map<Text, Text>()
+    for number, text in version {
+      if not has_wording(text) { continue }
+      plain = plain_number(number)
+      if seen.get(plain) is some(first) { fail Refusal.repeated_number(language, first, number) }
+      seen[plain] = number
     }
   }
 }

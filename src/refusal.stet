@@ -10,6 +10,7 @@ pub type Refusal =
   | stray_language(language: Text, place: Text)
   | stray_condition(name: Text)
   | right_to_left(language: Text, clause: Text, character: Char)
+  | repeated_number(language: Text, first: Text, second: Text)
   | no_forms(language: Text, name: Text)
   | bad_phrase(language: Text, problem: BadPhrase)
   | bad_mark(reviewer: Text, language: Text, clause: Text, problem: BadMark)
@@ -29,6 +30,8 @@ pub Refusal is Shown {
         code = Int(character).hex(4).upper_ascii()
         "clause {clause} in {language} has U+{code}, which makes text run from right to left"
       }
+      :repeated_number(language, first, second) =>
+        "clauses “{first}” and “{second}” in {language} have the same number"
       :no_forms(language, name) => "the guide has no forms of “{name}” in {language}"
       :bad_phrase(language, :blank) => "the guide has a blank phrase in {language}"
       :bad_phrase(language, :has_two_meanings(phrase)) =>
