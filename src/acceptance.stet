@@ -8,6 +8,7 @@ import ./dismissals { Dismissal, Dismissed, check_dismissals, loses_none, report
 import ./figure_check { has_same_amounts, has_same_amounts_but_for_time }
 import ./guide { Guide, Reader }
 import ./marks { Mark }
+import ./pairing { Pairing }
 import ./policy { Policy, Version, has_wording, word_count }
 import ./refusal { Refusal }
 import ./rubric { Defect, Grade }
@@ -100,20 +101,17 @@ fn assess(
   }
 
   claim if succeeds
-      and read_version(guide.reader(language), policy.versions[language]) returns translation
+      and Pairing(policy, language) returns pairing
+      and pairing.own_marks(marks) returns own_marks
+      and read_version(guide.reader(language), pairing.translation) returns translation
       and run_checks(guide.rubric.checks, source, translation) returns alarms
       and sift(
-        policy,
-        language,
+        pairing,
         alarms,
         dismissals.filter(each => each.language == language),
       ) returns sifted {
-    accounts_for_all(
-      guide.rubric,
-      result.defects,
-      sifted.standing,
-      marks.filter(mark => mark.language == language),
-    ) and loses_none(alarms, sifted.standing, result.dismissed)
+    accounts_for_all(guide.rubric, result.defects, sifted.standing, own_marks)
+      and loses_none(alarms, sifted.standing, result.dismissed)
   }
 
   claim if succeeds and result.grade.verdict is :accepted {
@@ -135,10 +133,11 @@ fn assess(
   }
 
   reader = guide.reader(language)
-  translation = read_version(reader, policy.versions[language])
-  own_marks = marks.filter(mark => mark.language == language)
+  pairing = Pairing(policy, language)
+  translation = read_version(reader, pairing.translation)
+  own_marks = pairing.own_marks(marks)
   alarms = run_checks(guide.rubric.checks, source, translation)
-  sifted = sift(policy, language, alarms, dismissals.filter(each => each.language == language))
+  sifted = sift(pairing, alarms, dismissals.filter(each => each.language == language))
   defects = find_defects(guide.rubric, source, translation, sifted.standing, own_marks)
   grade = guide.rubric.grade(defects, source_words)
   prove if grade.verdict is :accepted { keeps_passages(source, translation, sifted.dismissed) }
@@ -233,23 +232,20 @@ pub fn judge(
   claim if succeeds {
     every assessment in result {
       if read_version(guide.reader(policy.source), policy.versions[policy.source]) returns source
+          and Pairing(policy, assessment.language) returns pairing
+          and pairing.own_marks(marks) returns own_marks
           and read_version(
             guide.reader(assessment.language),
-            policy.versions[assessment.language],
+            pairing.translation,
           ) returns translation
           and run_checks(guide.rubric.checks, source, translation) returns alarms
           and sift(
-            policy,
-            assessment.language,
+            pairing,
             alarms,
             dismissals.filter(each => each.language == assessment.language),
           ) returns sifted {
-        accounts_for_all(
-          guide.rubric,
-          assessment.defects,
-          sifted.standing,
-          marks.filter(mark => mark.language == assessment.language),
-        ) and loses_none(alarms, sifted.standing, assessment.dismissed)
+        accounts_for_all(guide.rubric, assessment.defects, sifted.standing, own_marks)
+          and loses_none(alarms, sifted.standing, assessment.dismissed)
       }
     }
   }

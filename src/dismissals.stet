@@ -3,6 +3,7 @@ import json { Json }
 import unicode
 import ./findings { Alarm, Alarms, ByClause, Finding }
 import ./ids { are_ids_of, ids_of }
+import ./pairing { Pairing }
 import ./policy { Policy }
 import ./refusal { Refusal }
 
@@ -145,8 +146,8 @@ fn sift_clause(clause: Str, alarms: [Alarm], ids: [Text?], dismissals: [Dismissa
 // What's become of a translation's alarms and its dismissals.
 pub data Sifted { standing: ByClause, dismissed: List<Dismissed>, lapsed: List<Dismissal> }
 
-// Takes the alarms and the dismissals of the translation in this language.
-pub fn sift(policy: Policy, language: Str, alarms: Alarms, dismissals: [Dismissal]) -> Sifted {
+// Takes the alarms and the dismissals of this translation.
+pub fn sift(pairing: Pairing, alarms: Alarms, dismissals: [Dismissal]) -> Sifted {
   claim every clause: Text { result.standing.has(clause) == alarms.has(clause) }
   claim loses_none(alarms, result.standing, result.dismissed)
   claim reports_each(dismissals, result.dismissed, result.lapsed)
@@ -160,7 +161,7 @@ pub fn sift(policy: Policy, language: Str, alarms: Alarms, dismissals: [Dismissa
 
     invariant have_distinct_ids(dismissed)
 
-    ids = ids_of(policy, language, clause, own)
+    ids = ids_of(pairing, clause, own)
     sorted = sift_clause(clause, own, ids, by_clause.get(clause) else [])
     standing[clause] = sorted.standing
     dismissed.extend(sorted.dismissed)

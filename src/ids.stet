@@ -3,7 +3,7 @@ import codec
 import json { Json }
 import sha256 { sha256 }
 import ./findings { Alarm, Category, Finding, Span }
-import ./policy { Policy }
+import ./pairing { Pairing }
 
 // All that a reviewer saw of a clause: each language, with its exact text if it has one.
 data Wording { clause: Text, versions: List<(Text, Text?)> }
@@ -25,9 +25,14 @@ const id_bytes = 6
 
 fn Identity.id(self) -> Text { codec.hex(sha256(json.encode(self))[..id_bytes]) }
 
-fn wording_of(policy: Policy, language: Str, clause: Str) -> Wording {
-  languages: [Text] = [policy.source, Text(language)]
-  Wording { clause, versions: languages.map(each => (each, policy.versions[each].get(clause))) }
+fn wording_of(pairing: Pairing, clause: Str) -> Wording {
+  Wording {
+    clause,
+    versions: [
+      (pairing.source_language, pairing.original.get(clause)),
+      (pairing.language, pairing.translation.get(clause)),
+    ],
+  }
 }
 
 // `repeats` counts the ids that each identity has had.
@@ -52,11 +57,11 @@ pub spec fn are_ids_of(ids: [Text?], alarms: [Alarm]) -> Bool {
 }
 
 // Takes all the alarms of one clause.
-pub fn ids_of(policy: Policy, language: Str, clause: Str, alarms: [Alarm]) -> List<Text?> {
+pub fn ids_of(pairing: Pairing, clause: Str, alarms: [Alarm]) -> List<Text?> {
   claim are_ids_of(result, alarms)
 
   if alarms.is_empty() { return [] }
-  digest = sha256(json.encode(wording_of(policy, language, clause)))
+  digest = sha256(json.encode(wording_of(pairing, clause)))
   var ids = List<Text?>(), taken = Set<Text>(), repeats = Map<Identity, Int>()
   for alarm in alarms {
     invariant every id in ids {
