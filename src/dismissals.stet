@@ -1,6 +1,7 @@
 // Reviewers' dismissals of false alarms, and which of the checks' findings are left after them.
 import json { Json }
 import unicode
+import ./clause_numbers { is_same_number, plain_number }
 import ./findings { Alarm, Alarms, ByClause, Finding }
 import ./ids { are_ids_of, ids_of }
 import ./pairing { Pairing }
@@ -78,7 +79,7 @@ spec fn Dismissed.is_backed_by(self, dismissals: [Dismissal]) -> Bool {
   @finding.category is not :amount | :missing_clause
     and @dismissals.size > 0
     and every each in @dismissals {
-      dismissals.has(each) and each.clause == @clause and @finding.id == each.id
+      dismissals.has(each) and is_same_number(each.clause, @clause) and @finding.id == each.id
     }
 }
 
@@ -86,7 +87,7 @@ spec fn Dismissed.is_backed_by(self, dismissals: [Dismissal]) -> Bool {
 spec fn have_distinct_ids(dismissed: [Dismissed]) -> Bool {
   every later in 0..dismissed.size {
     every earlier in 0..later {
-      dismissed[earlier].clause != dismissed[later].clause
+      not is_same_number(dismissed[earlier].clause, dismissed[later].clause)
         or dismissed[earlier].finding.id != dismissed[later].finding.id
     }
   }
@@ -110,7 +111,8 @@ data Sorted { standing: List<Finding> = [], dismissed: List<Dismissed> = [] }
 
 // Takes each alarm's id, and the clause's dismissals.
 fn sift_clause(clause: Str, alarms: [Alarm], ids: [Text?], dismissals: [Dismissal]) -> Sorted {
-  proved require are_ids_of(ids, alarms), every each in dismissals { each.clause == clause }
+  proved require are_ids_of(ids, alarms),
+    every each in dismissals { is_same_number(each.clause, clause) }
   claim loses_no_alarm(clause, alarms, result.standing, result.dismissed)
   claim every each in result.dismissed { each.clause == clause and each.is_backed_by(dismissals) }
   claim have_distinct_ids(result.dismissed)
@@ -152,7 +154,7 @@ pub fn sift(pairing: Pairing, alarms: Alarms, dismissals: [Dismissal]) -> Sifted
   claim loses_none(alarms, result.standing, result.dismissed)
   claim reports_each(dismissals, result.dismissed, result.lapsed)
 
-  by_clause = dismissals.group_by(dismissal => dismissal.clause)
+  by_clause = dismissals.group_by(dismissal => plain_number(dismissal.clause))
   var standing = ByClause(), dismissed = List<Dismissed>()
   for clause, own in alarms {
     invariant every each in dismissed {
@@ -162,7 +164,7 @@ pub fn sift(pairing: Pairing, alarms: Alarms, dismissals: [Dismissal]) -> Sifted
     invariant have_distinct_ids(dismissed)
 
     ids = ids_of(pairing, clause, own)
-    sorted = sift_clause(clause, own, ids, by_clause.get(clause) else [])
+    sorted = sift_clause(clause, own, ids, by_clause.get(plain_number(clause)) else [])
     standing[clause] = sorted.standing
     dismissed.extend(sorted.dismissed)
   }

@@ -23,6 +23,18 @@ test "a dismissal still applies once a clause is added to both versions" {
   expect outcome(judge(swiss_guide(), policy, [], [of_only()])[0]) == "clean"
 }
 
+test "a dismissal may write its clause's number in any way, and is listed as it was written" {
+  policy = policy_of([("1", german)], [("1.", french)])
+  dismissal = Dismissal { ..of_only(), clause: each("1", "1.", "1)") }
+  stray = Dismissal { ..of_only(), clause: "2." }
+  assessment = judge(swiss_guide(), policy, [], [dismissal])[0]
+  expect outcome(assessment) == "clean" and assessment.lapsed.is_empty()
+  [dismissed] = assessment.dismissed else panic("one finding is dismissed")
+  expect dismissed.clause == "1" and dismissed.dismissals == [dismissal]
+  unchanged = judge(swiss_guide(), policy, [], [stray])[0]
+  expect outcome(unchanged) == "condition 20 blocks" and unchanged.lapsed == [stray]
+}
+
 test "a dismissal lapses once either text is edited" {
   (original, translated) = each(
     (Text(german), french.replace("un coffre-fort", "une armoire")),
@@ -67,16 +79,23 @@ test "a dismissal of a changed amount or a missing clause lapses, whatever its i
   expect assessment.lapsed.size == 2
 }
 
-test "an added clause with no amount can be dismissed" {
+fn judge_added(number: Str, dismissals: [Dismissal] = []) -> Assessment {
   policy = policy_of(
-    [("1", "Der Selbstbehalt beträgt CHF 500.")],
+    [("A1", "Der Selbstbehalt beträgt CHF 500.")],
     [
-      ("1", "La franchise est de CHF 500."),
-      ("2", "En cas de divergence, la version allemande fait foi."),
+      ("A 1.", "La franchise est de CHF 500."),
+      (number, "En cas de divergence, la version allemande fait foi."),
     ],
   )
-  dismissal = Dismissal { ..french_dismissal(ids(judge(swiss_guide(), policy)[0])[0]), clause: "2" }
-  expect outcome(judge(swiss_guide(), policy, [], [dismissal])[0]) == "clean"
+  judge(swiss_guide(), policy, [], dismissals)[0]
+}
+
+test "an added clause with no amount can be dismissed" {
+  (number, clause) = each(("2", "2"), ("A 2.", "a2"))
+  first = judge_added(number)
+  expect outcome(first) == "added_clause 20 blocks" and first.grade.responsible_clauses == [number]
+  dismissal = Dismissal { ..french_dismissal(ids(first)[0]), clause }
+  expect outcome(judge_added(number, [dismissal])) == "clean"
 }
 
 test "a dismissal clears one finding alone, even of several that say the same" {

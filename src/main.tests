@@ -80,6 +80,8 @@ test "marks from several files are merged with the checks" with scenarios {
     write_file("ben", anas_marks.replace("Ana", "Ben"))
     expect run_on(`{"1": "CHF 200"}`, `{"1": "300 francs"}`, "ana ben")
       == CommandResult { exit_code: 1, stdout: report }
+    expect run_on(`{"2": "CHF 200"}`, `{"2.": "300 francs"}`, "ana")
+      == refusal("Ana's mark on clause 1 in fr can't be placed: neither version has that clause")
     expect run_on(`{"1": "CHF 200"}`, `{"1": "200 francs"}`, "ana") == refusal(
       "Ana's mark on clause 1 in fr can't be placed: “300” isn't there as whole words, or not that often"
     )
@@ -205,6 +207,26 @@ test "--json has the ids, the dismissed findings and the lapsed dismissals" with
       == `[{"clause":"1","finding":` + finding + `,"dismissals":[` + anas_dismissal + `]}]`
     expect french.at("lapsed").json()
       == "[{anas_dismissal.replace("Ana", "Ben").replace("14d", "000")}]"
+  })
+}
+
+test "both reports name a clause as the source does, but a lapsed one as it was written"
+    with scenarios {
+  report = """
+    fr: rejected (20 points in 6 words)
+      clauses responsible: 1
+      clause 1: 20 points, blocks acceptance
+        critical condition (check): “nur im Tresor versichert” (only) has no counterpart [id 14d60b5a5ffb]
+      lapsed in clause 2., where no finding has id 14d60b5a5ffb:
+        dismissal by Ana: ne … que
+
+    """
+  with_tool(() => {
+    restyled = bijoux.replace(`"1"`, `"1."`)
+    write_file("stray", "[{anas_dismissal.replace(`"1"`, `"2."`)}]")
+    expect run_on(jewels, restyled, "--dismissals stray")
+      == CommandResult { exit_code: 1, stdout: report }
+    expect run_on(jewels, restyled, "--json") == run_on(jewels, bijoux, "--json")
   })
 }
 
