@@ -119,6 +119,7 @@ Marks
 Dismissals
 - An id comes from both languages, the clause's number, its exact texts, and what the finding says and
   where. So a change to the guide that changes a finding also makes its dismissal lapse.
+- If an added clause is dismissed under both its id and the one from an earlier release, the earlier lapses.
 - An added clause has no id if it has any amount, which may be a plain number, a date or just a currency,
   or a reference that may be an amount. Nor has a lost or added reference, if an equal one in its clause
   may be an amount.

@@ -163,8 +163,9 @@ pub fn sift(pairing: Pairing, alarms: Alarms, dismissals: [Dismissal]) -> Sifted
 
     invariant have_distinct_ids(dismissed)
 
-    ids = ids_of(pairing, clause, own)
-    sorted = sift_clause(clause, own, ids, by_clause.get(plain_number(clause)) else [])
+    own_dismissals = by_clause.get(plain_number(clause)) else []
+    ids = ids_of(pairing, clause, own, own_dismissals)
+    sorted = sift_clause(clause, own, ids, own_dismissals)
     standing[clause] = sorted.standing
     dismissed.extend(sorted.dismissed)
   }

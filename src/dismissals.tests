@@ -98,6 +98,30 @@ test "an added clause with no amount can be dismissed" {
   expect outcome(judge_added(number, [dismissal])) == "clean"
 }
 
+test "an added clause stays dismissed when its number is written another way" {
+  dismissal = Dismissal {
+    ..french_dismissal(ids(judge_added("A 2."))[0]),
+    clause: each("A 2.", "a2", "A2)"),
+  }
+
+  number = each("A2", "a 2)")
+  assessment = judge_added(number, [dismissal])
+  expect outcome(assessment) == "clean" and assessment.dismissed[0].clause == number
+  expect judge_added("A 3.", [Dismissal { ..dismissal, clause: "A 3." }]).dismissed.is_empty()
+}
+
+test "a dismissal of an added clause still counts with its id from an earlier release" {
+  (number, clause, id) = each(
+    ("2", "2", "603ffe96e52a"),
+    ("2.", "2)", "603ffe96e52a"),
+    ("A 2.", "A 2.", "14c4f68cda57"),
+    ("A 2.", "a2", "14c4f68cda57"),
+    ("A2)", "A 2.", "14c4f68cda57"),
+  )
+  assessment = judge_added(number, [Dismissal { ..french_dismissal(id), clause }])
+  expect outcome(assessment) == "clean" and assessment.dismissed[0].finding.id == id
+}
+
 test "a dismissal clears one finding alone, even of several that say the same" {
   chosen = each(0..64)  // This has a bit for each of the six findings.
   (original, translated) = ("nur 3 Tage, ".repeat(4), "seulement 3 jours")

@@ -2,8 +2,11 @@
 import codec
 import json { Json }
 import sha256 { sha256 }
+import ./clause_numbers { plain_number }
+import ./dismissals { Dismissal }
 import ./findings { Alarm, Category, Finding, Span }
 import ./pairing { Pairing }
+import ./policy { has_wording }
 
 // All that a reviewer saw of a clause: each language, with its exact text if it has one.
 data Wording { clause: Text, versions: List<(Text, Text?)> }
@@ -56,12 +59,10 @@ pub spec fn are_ids_of(ids: [Text?], alarms: [Alarm]) -> Bool {
     }
 }
 
-// Takes all the alarms of one clause.
-pub fn ids_of(pairing: Pairing, clause: Str, alarms: [Alarm]) -> List<Text?> {
+fn ids_in(wording: Wording, alarms: [Alarm]) -> List<Text?> {
   claim are_ids_of(result, alarms)
 
-  if alarms.is_empty() { return [] }
-  digest = sha256(json.encode(wording_of(pairing, clause)))
+  digest = sha256(json.encode(wording))
   var ids = List<Text?>(), taken = Set<Text>(), repeats = Map<Identity, Int>()
   for alarm in alarms {
     invariant every id in ids {
@@ -81,4 +82,31 @@ pub fn ids_of(pairing: Pairing, clause: Str, alarms: [Alarm]) -> List<Text?> {
   }
 
   ids
+}
+
+// Takes all the alarms and the dismissals of one clause.
+pub fn ids_of(
+  pairing: Pairing,
+  clause: Str,
+  alarms: [Alarm],
+  dismissals: [Dismissal],
+) -> List<Text?> {
+  claim are_ids_of(result, alarms)
+
+  if alarms.is_empty() { return [] }
+  var wording = wording_of(pairing, clause)
+  if pairing.original.get(clause) is some(text) and has_wording(text) {
+    return ids_in(wording, alarms)
+  }
+
+  // An added clause is named in the translation's style, which mustn't make its dismissal lapse.
+  // Earlier releases did put that name in the id, so such an id is kept if a dismissal has it.
+  plain = plain_number(clause)
+  for number in Set.of([plain, Text(clause)] + dismissals.map(each => each.clause)) {
+    wording.clause = number
+    ids = ids_in(wording, alarms)
+    if dismissals.any(each => ids.has(each.id)) { return ids }
+  }
+
+  ids_in(Wording { ..wording, clause: plain }, alarms)
 }

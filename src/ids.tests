@@ -37,6 +37,12 @@ test "an added clause's id changes with a source that has no wording" {
   expect Set.of(found.map(id_in)).size == 3
 }
 
+test "an added clause's id doesn't change with the style of its number" {
+  source: List<(Text, Text)> = [("1", "Anfang"), ("A2", "—")]
+  expect id_in(judge_french(source, [("1", "Début"), ("a 2.", "Fin")]))
+    == id_in(judge_french(source, [("1", "Début"), ("A2", "Fin")]))
+}
+
 test "other clauses, the rubric and marks don't change an id" (rubric: Rubric) {
   policy = policy_of([("0", "nur"), ("1", german)], [("1", french), ("0", "que")])
   marks = [french_mark(:meaning, :critical, "coffre-fort")]
