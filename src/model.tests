@@ -1,10 +1,10 @@
 // Judges whole policies in four languages, with slips, marks and dismissals, and compares with a
 // plain model.
-import ./acceptance { judge }
+import ./acceptance { Assessment, judge }
 import ./dismissals { Dismissal }
 import ./findings { Category, Severity }
 import ./guide { Guide }
-import ./helpers { swiss_guide }
+import ./helpers { french_dismissal, french_mark, ids, policy_of, swiss_guide }
 import ./marks { Mark }
 import ./policy { Policy, Version }
 import ./rubric { Grade, Rubric, Verdict }
@@ -33,9 +33,23 @@ type Slip =
 type Gap = absent | invisible | placeholder | untranslated
 type Remark = silent | named(Severity) | meaning(Severity)
 
+// A way to write the clause number A1, A2 and so on.
+data NumberStyle { is_lower: Bool, spacing: Spacing, ending: Ending }
+type Spacing = tight | spaced | no_break
+type Ending = bare | full_stop | bracket
+
+fn NumberStyle.write(self, position: Int) -> Text {
+  letter = if @is_lower { "a" } else { "A" }
+  "{letter}{["", " ", "\u{a0}"][Int(@spacing)]}{position}{["", ".", ")"][Int(@ending)]}"
+}
+
+// How a version, a mark and a dismissal each write one clause's number.
+data Numbers { version: NumberStyle, mark: NumberStyle, dismissal: NumberStyle }
+
 // A clause in one language. `remark` is a reviewer's on the slip, and `style` on something else.
 // `is_dismissed` says that a reviewer tries to dismiss what the check finds.
 data Rendering {
+  numbers: Numbers,
   currency: Currency,
   slip: Slip,
   remark: Remark,
@@ -173,10 +187,13 @@ test "from any language, the other three are graded as a plain model says" (
 ) {
   var policy = Policy { source: source.name, versions: Map() }, marks = List<Mark>()
   var outcomes = Map<Language, Map<Text, Outcome>>(), dismissals = List<Dismissal>()
+  var names = List<Text>()  // the source's number for each dismissal's clause
   for language in Language.all {
     var version: Version = Map.of_pairs([("0", "w ".repeat(Int(padding) + Int(language) + 1))])
     for at, article in [first] + others {
-      number = "{at + 1}"
+      numbers = article.renderings[Int(language)].numbers
+      number = numbers.version.write(at + 1)
+      name = article.renderings[Int(source)].numbers.version.write(at + 1)
       slip: Slip = if language == source {
         :faithful
       } else {
@@ -192,19 +209,20 @@ test "from any language, the other three are graded as a plain model says" (
       }
 
       if language == source { continue }
-      outcome = article.outcome(number, language, rubric)
+      outcome = article.outcome(numbers.mark.write(at + 1), language, rubric)
       marks.extend(outcome.marks)
       if article.renderings[Int(language)].is_dismissed {
+        names.push(name)
         dismissals.push(Dismissal {
           reviewer: "Ben",
           language: language.name,
-          clause: number,
+          clause: numbers.dismissal.write(at + 1),
           id: "",
           reason: "fair",
         })
       }
 
-      outcomes.get_or_insert(language, Map())[number] = outcome
+      outcomes.get_or_insert(language, Map())[name] = outcome
     }
 
     policy.versions[language.name] = version
@@ -215,8 +233,8 @@ test "from any language, the other three are graded as a plain model says" (
   // The ids come from a first report, with another rubric and no marks.
   for assessment in judge(swiss_guide(), policy) {
     for defect in assessment.defects {
-      for edit each in dismissals {
-        if each.language == assessment.language and each.clause == defect.clause {
+      for at, edit each in dismissals {
+        if each.language == assessment.language and names[at] == defect.clause {
           each.id = defect.findings[0].id else "none"
         }
       }
@@ -231,4 +249,69 @@ test "from any language, the other three are graded as a plain model says" (
   expect assessments.all(each => each.source_words == words)
   expect assessments.map(each => each.grade)
     == outcomes.values().map(own => model_grade(own, rubric, words))
+}
+
+// Which versions have a clause. One that's blank has a number, but no wording.
+type Presence = absent | blank | worded
+
+data Slot {
+  german: Presence,
+  french: Presence,
+  source: NumberStyle,
+  before: Numbers,
+  after: Numbers,
+}
+
+type Slots = List<Slot> where it.size <= 3
+
+// Each French clause has a false alarm or is added, and has a mark.
+fn judge_slots(slots: [Slot], numbers: [Numbers], ids: [Text]) -> Assessment {
+  var policy = policy_of([("0", "Anfang")], [("0", "Début")]), marks = List<Mark>()
+  var dismissals = List<Dismissal>()
+  for at, slot in slots {
+    if slot.german is not :absent {
+      policy.versions["de"][slot.source.write(at)] = if slot.german is :blank {
+        "—"
+      } else {
+        "nur so"
+      }
+    }
+
+    if slot.french is not :absent {
+      policy.versions["fr"][numbers[at].version.write(at)] = if slot.french is :blank {
+        ""
+      } else {
+        "ainsi"
+      }
+    }
+
+    if slot.french is :worded {
+      marks.push(Mark {
+        ..french_mark(:style, :minor, "ainsi"),
+        clause: numbers[at].mark.write(at),
+      })
+    }
+
+    for id in ids {
+      dismissals.push(Dismissal { ..french_dismissal(id), clause: numbers[at].dismissal.write(at) })
+    }
+  }
+
+  judge(swiss_guide(), policy, marks, dismissals)[0]
+}
+
+test "writing numbers another way changes no error and no id, even in added clauses" (
+  slots: Slots,
+) {
+  (before, after) = (slots.map(slot => slot.before), slots.map(slot => slot.after))
+  (first, restyled) = (judge_slots(slots, before, []), judge_slots(slots, after, []))
+  expect first.defects.map(each => each.findings) == restyled.defects.map(each => each.findings)
+  expect (first.grade.verdict, first.grade.points)
+    == (restyled.grade.verdict, restyled.grade.points)
+
+  // With the ids of the first report, only the marks and the missing clauses are left.
+  dismissed = judge_slots(slots, after, ids(first))
+  expect dismissed.grade.points == slots.sum(slot => {
+    if slot.french is :worded { 1 } else if slot.german is :worded { 30 } else { 0 }
+  })
 }

@@ -36,3 +36,13 @@ run = subprocess.run(command + ["--dismissals", "dismissals.json"], capture_outp
 [french] = json.loads(run.stdout)
 assert french["grade"] == {"verdict": "returned", "points": 30, "responsible_clauses": ["1500/3.2"]}
 assert len(french["dismissed"]) == 3000 and french["lapsed"] == []
+
+# The same, with the French and the dismissals each in a style of their own.
+versions["fr"] = {number.replace("/", " / ") + ".": text for number, text in versions["fr"].items()}
+pathlib.Path("policy.json").write_text(json.dumps({"source": "de", "versions": versions}))
+restyled = [{**dismissal, "clause": dismissal["clause"] + ")"} for dismissal in dismissals]
+pathlib.Path("dismissals.json").write_text(json.dumps(restyled))
+run = subprocess.run(command + ["--dismissals", "dismissals.json"], capture_output=True, timeout=60)
+[styled] = json.loads(run.stdout)
+assert styled["grade"] == french["grade"] and styled["defects"] == french["defects"]
+assert len(styled["dismissed"]) == 3000 and styled["lapsed"] == []
