@@ -17,7 +17,7 @@ fn is_visible_letter_or_digit(c: Char) -> Bool {
 }
 
 // A placeholder such as "…" or "—" doesn't stand in for a clause.
-pub fn has_wording(text: Str) -> Bool { text.char_list().any(is_visible_letter_or_digit) }
+pub fn has_wording(text: Str) -> Bool { text.chars.any(is_visible_letter_or_digit) }
 
 pub fn word_count(version: Version) -> Size {
   version.values().sum(text => unicode.words(text).count(has_wording))
