@@ -1,15 +1,20 @@
 // The library's entry point: `judge` grades each translation of a policy.
 import json { Json }
-import ./accounting { accounts_for_all, has_mark }
+import ./accounting { accounts_for_all, has_mark, keeps_respelled_mark }
+import ./clause_numbers { is_same_number }
 import ./clauses {
-  Passages, find_defects, has_no_amount, is_excusable, is_kept, is_read, read_version, run_checks,
+  Passages, find_defects, guards, has_no_amount, is_excusable, is_kept, is_read, read_version,
+  run_checks,
 }
-import ./dismissals { Dismissal, Dismissed, check_dismissals, loses_none, reports_each, sift }
+import ./dismissals {
+  Dismissal, Dismissed, Sifted, check_dismissals, loses_none, reports_each, sift,
+}
 import ./figure_check { has_same_amounts, has_same_amounts_but_for_time }
+import ./findings { Alarms }
 import ./guide { Guide, Reader }
 import ./marks { Mark }
-import ./pairing { Pairing }
-import ./policy { Policy, Version, has_wording, word_count }
+import ./pairing { Pairing, is_name, is_paired }
+import ./policy { Policy, Version, has_clause, has_distinct_numbers, has_wording, word_count }
 import ./refusal { Refusal }
 import ./rubric { Defect, Grade }
 import ./stand_ins { stand_in }
@@ -25,6 +30,16 @@ pub data Assessment {
 
 pub Assessment is Json
 
+// Each error and each dismissed finding has its clause's number as the source writes it, or as the
+// translation does if the source lacks the clause.
+spec fn Assessment.names_its_clauses(self, policy: Policy) -> Bool {
+  opaque
+  policy.versions.get(policy.source) is some(original)
+    and policy.versions.get(@language) is some(translation)
+    and (every each in @defects { is_name(each.clause, original, translation) })
+    and every each in @dismissed { is_name(each.clause, original, translation) }
+}
+
 // The translation has wording for each clause that the original has, which is no placeholder or
 // untranslated copy, and has the same amounts. Only where a finding was dismissed may a plain
 // number have gained or lost a unit of time. A clause that it adds has no amount.
@@ -38,16 +53,18 @@ spec fn keeps_clauses_and_amounts(
   opaque
   (every number, text in original {
     if has_wording(text) {
-      translation.get(number) is some(translated)
-        and has_wording(translated)
-        and stand_in(original_reader.read(text), reader.read(translated)) is none
-        and has_same_amounts_but_for_time(original_reader.read(text), reader.read(translated))
-        and (has_same_amounts(original_reader.read(text), reader.read(translated))
-          or dismissed.any(each => each.clause == number))
+      has_clause(translation, number) and every written, translated in translation {
+        if is_same_number(written, number) and has_wording(translated) {
+          stand_in(original_reader.read(text), reader.read(translated)) is none
+            and has_same_amounts_but_for_time(original_reader.read(text), reader.read(translated))
+            and (has_same_amounts(original_reader.read(text), reader.read(translated))
+              or dismissed.any(each => each.clause == number))
+        }
+      }
     }
   })
-    and every number, translated in translation {
-      (original.get(number) is some(text) and has_wording(text))
+    and every written, translated in translation {
+      has_clause(original, written)
         or not has_wording(translated)
         or has_no_amount(reader.read(translated))
     }
@@ -66,13 +83,63 @@ proof fn holds_of_wording(
   original_reader: Reader,
   source: Passages,
   translated: Version,
+  named: Version,
   reader: Reader,
   translation: Passages,
   dismissed: [Dismissed],
 ) {
-  require is_read(source, original_reader, original), is_read(translation, reader, translated)
+  require is_read(source, original_reader, original), is_read(translation, reader, named)
+  require is_paired(named, original, translated)
   require keeps_passages(source, translation, dismissed)
   claim keeps_clauses_and_amounts(original, original_reader, translated, reader, dismissed)
+
+  prove every written, text in translated {
+    if has_wording(text) and not has_clause(original, written) {
+      not source.has(written) and translation.get(written) == reader.read(text)
+    }
+  }
+}
+
+proof fn are_named_once(
+  original: Version,
+  original_reader: Reader,
+  source: Passages,
+  translated: Version,
+  named: Version,
+  reader: Reader,
+  translation: Passages,
+) {
+  require is_read(source, original_reader, original), is_read(translation, reader, named)
+  require is_paired(named, original, translated), has_distinct_numbers(original)
+  claim every number: Text {
+    if source.has(number) or translation.has(number) { is_name(number, original, translated) }
+  }
+
+  claim every one: Text {
+    every other: Text {
+      if (source.has(one) or translation.has(one))
+          and (source.has(other) or translation.has(other)) {
+        one == other or not is_same_number(one, other)
+      }
+    }
+  }
+}
+
+// With no error that blocks, each alarm that would have blocked was dismissed.
+proof fn only_dismissals_excuse(
+  source: Passages,
+  translation: Passages,
+  alarms: Alarms,
+  sifted: Sifted,
+) {
+  require every number: Text {
+    alarms.has(number) == (source.has(number) or translation.has(number))
+  }
+
+  require every number, own in alarms { guards(own, source, translation, number) }
+  require loses_none(alarms, sifted.standing, sifted.dismissed)
+  require every _, findings in sifted.standing { not findings.any(finding => finding.blocks()) }
+  claim keeps_passages(source, translation, sifted.dismissed)
 }
 
 // Takes the source's clauses and length, which are worked out once for all its translations.
@@ -86,6 +153,7 @@ fn assess(
   language: Str,
 ) -> Assessment {
   require policy.versions.has(language), policy.versions.has(policy.source)
+  proved require every _, version in policy.versions { has_distinct_numbers(version) }
   proved require guide.reader(policy.source) succeeds
   proved require is_read(source, guide.reader(policy.source), policy.versions[policy.source])
   claim if succeeds { guide.reader(language) succeeds }
@@ -124,6 +192,8 @@ fn assess(
     )
   }
 
+  claim if succeeds { result.names_its_clauses(policy) }
+
   claim if succeeds {
     reports_each(
       dismissals.filter(each => each.language == language),
@@ -136,11 +206,28 @@ fn assess(
   pairing = Pairing(policy, language)
   translation = read_version(reader, pairing.translation)
   own_marks = pairing.own_marks(marks)
+  proof are_named_once(
+    policy.versions[policy.source],
+    guide.reader(policy.source),
+    source,
+    policy.versions[language],
+    pairing.translation,
+    reader,
+    translation,
+  )
   alarms = run_checks(guide.rubric.checks, source, translation)
   sifted = sift(pairing, alarms, dismissals.filter(each => each.language == language))
   defects = find_defects(guide.rubric, source, translation, sifted.standing, own_marks)
   grade = guide.rubric.grade(defects, source_words)
-  prove if grade.verdict is :accepted { keeps_passages(source, translation, sifted.dismissed) }
+  prove every at, mark in marks.filter(mark => mark.language == language) {
+    has_mark(defects, mark)
+  } by {
+    keeps_respelled_mark(defects, own_marks[at], mark)
+  }
+
+  prove if grade.verdict is :accepted { keeps_passages(source, translation, sifted.dismissed) } by {
+    only_dismissals_excuse(source, translation, alarms, sifted)
+  }
 
   prove if grade.verdict is :accepted {
     keeps_clauses_and_amounts(
@@ -156,6 +243,7 @@ fn assess(
       guide.reader(policy.source),
       source,
       policy.versions[language],
+      pairing.translation,
       reader,
       translation,
       sifted.dismissed,
@@ -268,6 +356,15 @@ pub fn judge(
     }
   }
 
+  claim if succeeds {
+    every assessment in result { assessment.names_its_clauses(policy) }
+  }
+
+  // No version has two clauses that a number could mean.
+  claim if succeeds {
+    every _, version in policy.versions { has_distinct_numbers(version) }
+  }
+
   // No clause is turned around by an invisible character, and no misspelled name turns a check off.
   claim if succeeds { policy.has_no_hidden_turn() }
   claim if succeeds { guide.names_only_what_it_has() }
@@ -291,6 +388,7 @@ pub fn judge(
   assessments = languages.map(
     language => assess(guide, policy, source, source_words, marks, dismissals, language)
   )
+  prove every assessment in assessments { guide.reader(assessment.language) succeeds }
   prove every mark in marks { languages.has(mark.language) }
   prove every at, language in languages {
     assessments[at].language == language and every mark in marks {

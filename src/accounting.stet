@@ -1,5 +1,6 @@
 // What `judge` claims of a translation's errors, given the checks' findings and the reviewers'
 // marks. None of it is built.
+import ./clause_numbers { is_same_number }
 import ./findings { ByClause, Finding }
 import ./marks { Mark }
 import ./rubric { Defect, Rubric }
@@ -29,7 +30,8 @@ pub spec fn are_reports(findings: [Finding], marks: [Mark]) -> Bool {
 pub spec fn has_mark(defects: [Defect], mark: Mark) -> Bool {
   opaque
   any defect in defects {
-    defect.clause == mark.clause and defect.findings.any(finding => reports(finding, mark))
+    is_same_number(defect.clause, mark.clause)
+      and defect.findings.any(finding => reports(finding, mark))
   }
 }
 
@@ -116,6 +118,12 @@ pub proof fn keeps_mark(
     checks.get(mark.clause) else [],
     marks_on(marks, mark.clause),
   )
+}
+
+pub proof fn keeps_respelled_mark(defects: [Defect], named: Mark, written: Mark) {
+  require has_mark(defects, named), is_same_number(named.clause, written.clause)
+  require named == Mark { ..written, clause: named.clause }
+  claim has_mark(defects, written)
 }
 
 pub proof fn keeps_block(

@@ -3,6 +3,10 @@ import unicode
 
 // What all the ways to write a number have in common, such as "a1" for "A 1.".
 pub fn plain_number(number: Str) -> Text {
+  // Other claims can only compare any two numbers if this always returns.
+  claim never panics
+  claim terminates
+
   var folded = ""
   for c in number.chars {
     if unicode.category(c) is not :space_separator { folded.push_char(unicode.fold_char(c)) }

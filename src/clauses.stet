@@ -205,7 +205,7 @@ pub fn find_defects(
   }
 
   claim if succeeds {
-    every defect in result { rubric.has_priced(defect) }
+    every defect in result { checked.has(defect.clause) and rubric.has_priced(defect) }
   }
 
   claim if succeeds {

@@ -99,6 +99,7 @@ pub spec fn reports_each(
   dismissed: [Dismissed],
   lapsed: [Dismissal],
 ) -> Bool {
+  opaque
   (every each in dismissed { each.is_backed_by(dismissals) })
     and have_distinct_ids(dismissed)
     and every dismissal in dismissals {
@@ -145,23 +146,48 @@ fn sift_clause(clause: Str, alarms: [Alarm], ids: [Text?], dismissals: [Dismissa
   sorted
 }
 
+fn unused(dismissals: [Dismissal], dismissed: [Dismissed]) -> List<Dismissal> {
+  claim every dismissal in dismissals {
+    result.has(dismissal) != dismissed.any(each => each.dismissals.has(dismissal))
+  }
+
+  used = Set.of(dismissed.flat_map(each => each.dismissals))
+  dismissals.filter(dismissal => not used.has(dismissal))
+}
+
 // What's become of a translation's alarms and its dismissals.
 pub data Sifted { standing: ByClause, dismissed: List<Dismissed>, lapsed: List<Dismissal> }
+
+spec fn has_each_number_once(alarms: Alarms) -> Bool {
+  opaque
+  every one, _ in alarms {
+    every other, _ in alarms { one == other or not is_same_number(one, other) }
+  }
+}
 
 // Takes the alarms and the dismissals of this translation.
 pub fn sift(pairing: Pairing, alarms: Alarms, dismissals: [Dismissal]) -> Sifted {
   claim every clause: Text { result.standing.has(clause) == alarms.has(clause) }
+  claim every each in result.dismissed { alarms.has(each.clause) }
   claim loses_none(alarms, result.standing, result.dismissed)
-  claim reports_each(dismissals, result.dismissed, result.lapsed)
+  claim if has_each_number_once(alarms) {
+    reports_each(dismissals, result.dismissed, result.lapsed)
+  }
 
   by_clause = dismissals.group_by(dismissal => plain_number(dismissal.clause))
   var standing = ByClause(), dismissed = List<Dismissed>()
   for clause, own in alarms {
     invariant every each in dismissed {
-      not _rest.has(each.clause) and each.is_backed_by(dismissals)
+      alarms.has(each.clause) and not _rest.has(each.clause) and each.is_backed_by(dismissals)
     }
 
-    invariant have_distinct_ids(dismissed)
+    invariant every done, raised in alarms {
+      _rest.has(done)
+        or (standing.get(done) is some(findings)
+          and loses_no_alarm(done, raised, findings, dismissed))
+    }
+
+    invariant if has_each_number_once(alarms) { have_distinct_ids(dismissed) }
 
     own_dismissals = by_clause.get(plain_number(clause)) else []
     ids = ids_of(pairing, clause, own, own_dismissals)
@@ -170,6 +196,6 @@ pub fn sift(pairing: Pairing, alarms: Alarms, dismissals: [Dismissal]) -> Sifted
     dismissed.extend(sorted.dismissed)
   }
 
-  used = Set.of(dismissed.flat_map(each => each.dismissals))
-  Sifted { standing, dismissed, lapsed: dismissals.filter(dismissal => not used.has(dismissal)) }
+  lapsed = unused(dismissals, dismissed)
+  Sifted { standing, dismissed, lapsed }
 }

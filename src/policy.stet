@@ -58,6 +58,11 @@ pub fn Policy.check_direction(self) {
   }
 }
 
+// The version has wording under this number, however it writes it.
+pub spec fn has_clause(version: Version, number: Str) -> Bool {
+  any written, text in version { is_same_number(written, number) and has_wording(text) }
+}
+
 // No two clauses with wording have the same number, however they write it.
 pub spec fn has_distinct_numbers(version: Version) -> Bool {
   every number, text in version {
@@ -69,17 +74,39 @@ pub spec fn has_distinct_numbers(version: Version) -> Bool {
   }
 }
 
+// Returns the first two numbers that are the same.
+fn repeated_number(version: Version) -> (Text, Text)? {
+  claim (result is none) == has_distinct_numbers(version)
+
+  var seen = Map<Text, Text>()
+  for number, text in version {
+    invariant every done, wording in version {
+      _rest.has(done) or not has_wording(wording) or seen.get(plain_number(done)) == done
+    }
+
+    invariant every plain, done in seen {
+      plain_number(done) == plain
+        and not _rest.has(done)
+        and version.get(done) is some(wording)
+        and has_wording(wording)
+    }
+
+    if not has_wording(text) { continue }
+    plain = plain_number(number)
+    if seen.get(plain) is some(first) { return (first, number) }
+    seen[plain] = number
+  }
+
+  none
+}
+
 // If two clauses had one number, there'd be no telling which of them is meant.
 pub fn Policy.check_numbers(self) {
   claim succeeds == every _, version in @versions { has_distinct_numbers(version) }
 
   for language, version in @versions {
-    var seen = Map<Text, Text>()
-    for number, text in version {
-      if not has_wording(text) { continue }
-      plain = plain_number(number)
-      if seen.get(plain) is some(first) { fail Refusal.repeated_number(language, first, number) }
-      seen[plain] = number
+    if repeated_number(version) is some((first, second)) {
+      fail Refusal.repeated_number(language, first, second)
     }
   }
 }
