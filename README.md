@@ -71,6 +71,8 @@ translation has the lists `dismissed` and `lapsed`.
 
 - **A dismissal lapses** once either text of its clause is edited, even by a space, since the id then
   changes. It's listed as lapsed, and changes no grade. The id is a short checksum and not a signature.
+  An added clause's id no longer depends on how its number is written. A dismissal with the id from an
+  earlier release still counts, if it or the translation writes the number as the translation did then.
 - **It may bring up another error,** such as a swap that a lost duration kept from being reported, or a
   mark that the finding had taken. So read the next report too.
 - **Some findings have no id,** and can never be dismissed: a missing clause, an `amount` finding, a
@@ -88,6 +90,13 @@ makes it a date, as it also does in "le 1er janvier 2027, à 5000 francs".
 
 **The [policy](example/policy.json)** names its `source` language, and has each version's clauses by
 number.
+
+Two clause numbers are the same if they differ only in case, in spaces, or in one final full stop or closing
+round bracket. So "A1", "a 1", "A 1." and "A1)" are one number, while "4.1", "4.10", "41" and "04.1" all
+differ. A translation, a mark and a dismissal may each write it their own way, and no id depends on that. The
+library and the reports name a clause as the source does, or as the translation does if the source lacks it.
+A lapsed dismissal keeps the number that its reviewer wrote. A version that has two clauses with the same
+number is refused. References inside the wording are still compared as written.
 
 **The [guide](example/guide.json)** is shared by all policies. Phrases in it match whole words, in any
 case. The example's word lists are a starting point, and no native speaker has checked them.
@@ -167,9 +176,14 @@ responsible are those that block, and if the score is over a limit, all that cos
 
 Proved of `judge`, for any guide, policy, marks and dismissals, whenever it returns:
 - Each translation gets one assessment, in the policy's order.
-- No clause has one of the five invisible characters that make text run from right to left, and the
-  guide's terms, conditions and `never_added` name only languages and conditions that it has. Which other
-  input is refused, and that fair input isn't, is only tested.
+- No clause has one of the five invisible characters that make text run from right to left, no version has
+  wording under the same number twice, and the guide's terms, conditions and `never_added` name only
+  languages and conditions that it has. Which other input is refused, and that fair input isn't, is only
+  tested.
+- Each error and each dismissed finding has its clause's number as the source writes it, or as the
+  translation does if the source lacks the clause. What follows holds however the translation, a mark or a
+  dismissal writes a number. Which numbers are the same, and that their style changes no grade and no id,
+  is only tested.
 - An accepted translation has wording for every clause of the source, none of which was recognized as a
   placeholder or a copy, and each amount that was read in a clause comes equally often in both. The one
   exception is a plain number in a clause with a dismissed finding, which a version may lack as often as
@@ -213,7 +227,7 @@ tests write those in all four languages, and compare the value that's read.
 
 Also tested, with examples and generated input: swaps, and whole policies from each language to the
 other three, with changed amounts, dates, durations, references, conditions and terms, an added "not",
-placeholders, copies, marks, dismissals and any rubric.
+placeholders, copies, marks, dismissals, clause numbers in any style and any rubric.
 Generated tests also check that a faithful translation is accepted, and that the order of the marks
 doesn't matter. The command and its report are tested by examples. A script judges a policy of 468,000
 words, which takes under a second.
