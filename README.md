@@ -174,56 +174,76 @@ responsible are those that block, and if the score is over a limit, all that cos
 
 ## What's proved, and what's tested
 
-Proved of `judge`, for any guide, policy, marks and dismissals, whenever it returns:
+The proofs are about what the program reads in a clause. Reading is mostly just tested, so **"accepted" is no
+proof that a translation is right.** [REVIEWS.md](REVIEWS.md) has wrong wording that's accepted today.
+
+The rules below are proved of `judge`, for any guide, policy, marks and dismissals, whenever it gives an
+answer. They hold however a clause's number is written.
+
+**What's accepted**
+- An accepted translation has wording for each clause that has wording in the source. None of it was
+  recognized as a placeholder or a copy.
+- Each amount that was read in a clause comes equally often in the source and in an accepted translation.
+  The one exception is in a clause with a dismissed finding, where a plain number such as 25 may be a
+  duration such as "25 ans" in the other version.
+- No amount was read in a clause that an accepted translation adds.
+- Only tested: that each amount keeps its place, that the "25 ans" above stands for nothing else, and that a
+  reference that may be an amount can't change. So is all comparing of durations, references, conditions
+  and terms.
+
+**The grade**
 - Each translation gets one assessment, in the policy's order.
-- No clause has one of the five invisible characters that make text run from right to left, no version has
-  wording under the same number twice, and the guide's terms, conditions and `never_added` name only
-  languages and conditions that it has. Which other input is refused, and that fair input isn't, is only
-  tested.
-- Each error and each dismissed finding has its clause's number as the source writes it, or as the
-  translation does if the source lacks the clause. What follows holds however the translation, a mark or a
-  dismissal writes a number. Which numbers are the same, and that their style changes no grade and no id,
-  is only tested.
-- An accepted translation has wording for every clause of the source, none of which was recognized as a
-  placeholder or a copy, and each amount that was read in a clause comes equally often in both. The one
-  exception is a plain number in a clause with a dismissed finding, which a version may lack as often as
-  it has a duration with that number. No amount was read in a clause that the translation adds.
-  Recognizing wording, placeholders and copies is only tested, as is that each amount keeps its place, that
-  such a duration has no other counterpart, and that a reference that may be an amount can't change.
-- Each dismissal is in the assessment of its language, either as lapsed or with one finding, which has its
-  clause and id. A dismissed finding has a dismissal, and is no `amount` finding or missing clause. That an
-  id changes with the wording and not with the rubric, and that a dismissal that names a finding doesn't
-  lapse, is only tested.
-- Each of the checks' findings counts or is listed as dismissed, unless it's one that waits behind another
-  and its clause still has a finding that counts. Which findings wait, and for which, is only tested.
-- An assessment's grade is that of its own errors. The points are the sum of their costs, and the
-  verdict follows from the limits and the blocking errors as above. An error costs exactly as much as
-  its dearest finding. Looking up the weights and counting the words are only tested.
+- An error costs exactly as much as its dearest finding, and a translation's points are the sum of its errors.
+- The verdict follows from the limits and the blocking errors. A critical error, an `amount` error or a
+  missing clause always blocks.
 - A translation that isn't accepted names at least one clause. It names just those that block and, if
   it's over a limit, those that cost points.
-- A clause's errors have as many findings as it has marks and checks' findings that count. Each of the
-  latter leads an error of its own, and each mark is in an error of its language and clause, with its
-  reviewer, category and severity. Finding where its quote stands is only tested.
-- An error that a check and a reviewer both found is penalized once. A mark that overlaps a check's
-  finding, in a category as above, never counts as a further error. Nor does a mark begin one while a
-  check could still take it by a guess, or could if it hadn't guessed at a mark that should come later:
-  a cheaper one, or one of `meaning` before one of its own category. Which of several checks a mark
-  goes with is only tested.
-- Separate errors stay separate. No mark of an unrelated category joins a check, unless the clause is
-  missing. A mark that's taken by a guess overlaps each other finding of that error whose place can be
-  compared with its own. Marks that no check takes are only one error if they have one category, and
-  all overlap or are about the whole clause. That such marks are in fact grouped is only tested.
+- Errors and dismissed findings have the source's clause number, or the translation's for an added clause.
+- Only tested: what a finding costs by the rubric, counting the words, and that no other error blocks.
 
-Proved of reading an amount:
+**Marks**
+- No mark is lost. Each is listed in one error of its language and clause, with its reviewer, category
+  and severity. Two findings of the checks are never merged.
+- A mark adds no second penalty if it overlaps a check's finding and has a category that
+  [goes with it](#when-a-mark-and-a-check-are-one-error). A mark of the same error in another place or
+  category may still add one.
+- A mark only begins a new error if no check could take it by a guess. A check guesses at marks of its own
+  category before those of `meaning`, and at dearer marks before cheaper ones.
+- A check takes no mark of an unrelated category, unless the clause is missing. It only guesses at a mark
+  that overlaps the error's other findings, where their places can be compared. A guess may still join two
+  separate errors.
+- Marks that no check takes are only one error if they have one category, and all overlap or are about the
+  whole clause.
+- Only tested: where a quote or a check's finding stands in the text, which of several checks a mark goes
+  with, and that overlapping marks that no check takes do become one error.
+
+**Dismissals**
+- Each dismissal is in the assessment of its language, either as lapsed or with the one finding that has its
+  clause and id.
+- No finding is dismissed without a dismissal, and no `amount` finding or missing clause is ever dismissed.
+- Each check's finding counts or is listed as dismissed. The exception is one that waits behind another, as
+  a swap does behind a lost duration. It only waits while its clause has a finding that counts.
+- Only tested: which findings wait, that an id changes with the wording and not with the rubric, and that a
+  dismissal that names a finding doesn't lapse.
+
+**Input**
+- Nothing is judged if a clause has one of the five invisible characters that make text run from right to
+  left, or if a version has wording under the same number twice.
+- Nor is anything judged if the guide's terms, conditions or `never_added` name a language or a condition
+  that it lacks.
+- Only tested: which other input is refused, that fair input gets an answer, which clause numbers are the
+  same, and that their style changes no grade and no id.
+
+Two things are proved of **reading a number**:
 - If a number in digits is given a value, it's that of all the digits that were read, with as many
   places as follow the language's decimal mark, however they're grouped.
 - Multiplying by a scale is exact, and two numbers that have a value are equal just when their values
   are, at any size.
 
-The rest of reading is only tested, so the proof about amounts stops there: splitting the text, where a
+The rest of reading is only tested: recognizing wording, placeholders and copies, splitting the text, where a
 number ends, which spellings are readable, which dash is a minus sign, whether a number is an amount,
-part of a date, a duration or a reference, and which number words, scales, list and unit make up an amount. Generated
-tests write those in all four languages, and compare the value that's read.
+part of a date, a duration or a reference, and which number words, scales, list and unit make up an amount.
+Generated tests write figures in all four languages, and compare the value that's read.
 
 Also tested, with examples and generated input: swaps, and whole policies from each language to the
 other three, with changed amounts, dates, durations, references, conditions and terms, an added "not",
