@@ -1,6 +1,6 @@
 import random
 import ./acceptance { judge }
-import ./helpers { categories, errors, judge_french, swiss_guide }
+import ./helpers { categories, errors, judge_clause, judge_french, outcome, swiss_guide }
 import ./policy { Policy }
 import ./writing { Language, or_word }
 
@@ -261,5 +261,35 @@ test "a phrase with two terms ties its amount to neither" {
   expect errors(
     "10 % Prämie des Versicherungsnehmers, CHF 5 Selbstbehalt",
     "10 % de franchise du preneur d'assurance, CHF 5 de prime",
+  ) == ""
+}
+
+test "amounts in one phrase can't trade the periods or the terms that follow them" {
+  (original, translated) = each(
+    (
+      "Die Prämie beträgt CHF 50 pro Monat (CHF 550 pro Jahr).",
+      "La prime est de CHF 50 par an (CHF 550 par mois).",
+    ),
+    (
+      "Wir zahlen CHF 100 pro Tag bis CHF 5000 pro Jahr.",
+      "Nous payons CHF 100 par an jusqu'à CHF 5000 par jour.",
+    ),
+    (
+      "Es gelten CHF 500 Selbstbehalt bei CHF 5000 Versicherungssumme.",
+      "Il y a CHF 500 de somme d'assurance pour CHF 5000 de franchise.",
+    ),
+  )
+  expect outcome(judge_clause(original, translated)) == "amount 30 blocks"
+}
+
+test "amounts in one phrase may keep their periods and terms, on either side" {
+  premium = each(
+    "Die Prämie beträgt CHF 50 pro Monat (CHF 550 pro Jahr).",
+    "Die Prämie beträgt pro Monat CHF 50 (pro Jahr CHF 550).",
+  )
+  expect errors(premium, "La prime est de CHF 50 par mois (CHF 550 par an).") == ""
+  expect errors(
+    "Es gelten CHF 500 Selbstbehalt bei CHF 5000 Versicherungssumme.",
+    "Il y a CHF 500 de franchise pour CHF 5000 de somme d'assurance.",
   ) == ""
 }
