@@ -293,3 +293,48 @@ test "amounts in one phrase may keep their periods and terms, on either side" {
     "Il y a CHF 500 de franchise pour CHF 5000 de somme d'assurance.",
   ) == ""
 }
+
+// A figure and what it's for, which may be a term or a period.
+table Purpose | german: Str    | french: Str {
+  deductible  | "Selbstbehalt" | "franchise"
+  premium     | "Prämie"       | "prime"
+  monthly     | "pro Monat"    | "par mois"
+  yearly      | "pro Jahr"     | "par an"
+}
+
+data Entry { value: Small, in_percent: Bool, purpose: Purpose }
+type Entries = List<Entry> where it.size <= 5
+
+// None of these ends a phrase.
+table Link | text: Str {
+  word     | " xy "
+  bracket  | " ("
+  slash    | " / "
+}
+
+fn Entry.figure(self, in_days: Bool, days: Str) -> Text {
+  if in_days { "{@value} {days}" } else if @in_percent { "{@value} %" } else { "CHF {@value}" }
+}
+
+test "figures in one phrase are swapped if what follows them is mixed up, and not if it's kept" (
+  original: Entries,
+  links: (Link, Link),
+  in_days: Bool,
+  has_filler: Bool,
+  seed: u64,
+) {
+  var purposes = original.map(entry => entry.purpose), rng = random.new(seed)
+  rng.shuffle(edit purposes)
+  mixed = List.filled_by(original.size, at => Entry { ..original[at], purpose: purposes[at] })
+  filler = if has_filler { " de " } else { " " }
+  source = original.map(each => "{each.figure(in_days, "Tage")} {each.purpose.german}")
+  meaning = original.map(each => (each.figure(in_days, "jours"), Int(each.purpose))).sorted()
+  for entries in [original, mixed] {
+    parts = entries.map(each => "{each.figure(in_days, "jours")}{filler}{each.purpose.french}")
+    found = outcome(judge_clause("Ab {source.join(links.0.text)}", "Cd {parts.join(links.1.text)}"))
+    if entries == original { expect found == "clean" }
+    if entries.map(each => (each.figure(in_days, "jours"), Int(each.purpose))).sorted() != meaning {
+      expect found.starts_with(if in_days { "duration 20 blocks" } else { "amount 30 blocks" })
+    }
+  }
+}
