@@ -74,6 +74,9 @@ Amounts and durations
 - In a phrase with one amount, or one duration, each condition belongs to it, and so does a term that's
   alone there. If terms trade those among themselves, or some conditions do, that's a swap too, in any
   unit. A phrase ends at a comma, a semicolon, a full stop, a line break or a word such as "und".
+- Amounts, or durations, that are each followed by a term or a condition, with at most one filler between,
+  are swapped if those have traded, even inside one phrase. One that begins a line is for the next figure in
+  its phrase instead, as in a table, unless that figure is followed by its own.
 - "dreissig (30)" is one number, but "30 (dreissig)" is two.
 - A week is 7 days, a year 12 months and an hour 60 minutes. No other durations are equal.
 - A plain number and a duration that both lack a counterpart are one critical `duration` error if their

@@ -26,8 +26,9 @@ pub fn Unit.category(self) -> Category {
 pub data Value { unit: Unit, number: Number? }
 
 // `may_be_amount` marks a reference whose target could also be read as an amount. `stated` is a
-// duration's number before any change of unit, so it's 2 for "2 Wochen".
-pub data Figure { value: Value, span: Span, may_be_amount: Bool, stated: Number? }
+// duration's number before any change of unit, so it's 2 for "2 Wochen". A word follows the figure
+// directly if it begins by the byte `reach`, which allows for one filler.
+pub data Figure { value: Value, span: Span, may_be_amount: Bool, stated: Number?, reach: Size }
 
 // A number without its unit. `needs_unit` marks a word such as "un", which is mostly an article.
 // `scales` has the factors that were applied to it. `last_scale` is the factor of its last word
@@ -432,6 +433,15 @@ fn join_dates(vocabulary: Vocabulary, tokens: [Token], readings: [Reading]) -> L
   joined
 }
 
+fn Reading.reach(self, vocabulary: Vocabulary, tokens: [Token]) -> Size {
+  next = match vocabulary.words.find(tokens, @end) {
+    some(Hit { meaning: :filler, end }) => end
+    else => @end
+  }
+
+  tokens.get(next)?.span.start else tokens[next - 1].span.end
+}
+
 pub fn find_figures(vocabulary: Vocabulary, tokens: [Token]) -> List<Figure> {
   var readings = List<Reading>(), at = 0
   while at < tokens.size {
@@ -448,6 +458,7 @@ pub fn find_figures(vocabulary: Vocabulary, tokens: [Token]) -> List<Figure> {
     span: span_of(tokens, each.start, each.end),
     may_be_amount: each.may_be_amount,
     stated: if each.value.unit is :time(_) { each.value.number } else { none },
+    reach: each.reach(vocabulary, tokens),
   })
 }
 

@@ -102,9 +102,10 @@ pub fn find_breaks(vocabulary: Vocabulary, tokens: [Token], figures: [Figure]) -
   breaks
 }
 
-// A figure that's alone in its phrase, and one of the labels there.
+// A figure, and one of the labels that are for it.
 data Tie { label: Text, figure: Figure, is_only_label: Bool }
 
+// Ties each figure that's alone in its phrase to the labels there.
 fn ties(passage: Passage, figures: [Figure], mentions: [Mention<Text>]) -> List<Tie> {
   by_phrase = mentions.group_by(mention => passage.phrase_of(mention.span))
   var found = List<Tie>()
@@ -124,9 +125,11 @@ fn term_ties(passage: Passage, figures: [Figure]) -> List<Tie> {
   ties(passage, figures, term_labels(passage)).filter(tie => tie.is_only_label)
 }
 
-// Returns the figures of those ties that `others` has no partner for, by their labels.
-fn broken(own: [Tie], others: [Tie]) -> Map<Text, List<Figure>> {
-  var partners = Map<(Text, Value), Int>(), figures = Map<Text, List<Figure>>()
+type FiguresByLabel = Map<Text, List<Figure>>
+
+// Returns the figures of those ties that `others` has no partner for.
+fn broken(own: [Tie], others: [Tie]) -> FiguresByLabel {
+  var partners = Map<(Text, Value), Int>(), figures = FiguresByLabel()
   for tie in others { partners.increment((tie.label, tie.figure.value)) }
   for tie in own {
     edit left = partners.get_or_insert((tie.label, tie.figure.value), 0)
@@ -136,12 +139,10 @@ fn broken(own: [Tie], others: [Tie]) -> Map<Text, List<Figure>> {
   figures
 }
 
-// Pairs the figures of each label that has another one in the translation.
-fn moved_ties(expected: [Tie], actual: [Tie]) -> List<Counterparts> {
-  gained = broken(actual, expected)
+fn pair_by_label(lost: FiguresByLabel, gained: FiguresByLabel) -> List<Counterparts> {
   var moved = List<Counterparts>()
-  for label, lost in broken(expected, actual) {
-    for at, figure in lost {
+  for label, figures in lost {
+    for at, figure in figures {
       if gained.get(label)?.get(at) is some(other) {
         moved.push(Counterparts { expected: figure, actual: other })
       }
@@ -149,6 +150,11 @@ fn moved_ties(expected: [Tie], actual: [Tie]) -> List<Counterparts> {
   }
 
   moved
+}
+
+// Pairs the figures of each label that has another one in the translation.
+fn moved_ties(expected: [Tie], actual: [Tie]) -> List<Counterparts> {
+  pair_by_label(broken(expected, actual), broken(actual, expected))
 }
 
 // Leaves out pairs until the rest have traded among themselves, or none is left.
@@ -183,6 +189,68 @@ fn displaced_in_phrases(
   )
 }
 
+fn following(figure: Figure, labels: [Mention<Text>]) -> List<Mention<Text>> {
+  first = labels.partition_point(label => label.span.start < figure.span.end)
+  copy labels[first..labels.partition_point(label => label.span.start <= figure.reach)]
+}
+
+// A label that begins a line may be for the next figure, as in a table. It's taken to be, unless
+// that one is followed by a label of its own.
+fn heads_row(passage: Passage, figure: Figure, label: Span, labels: [Mention<Text>]) -> Bool {
+  row = passage.phrase_of(label)
+  figures = passage.figures
+  row != passage.phrase_of(figure.span)
+    and figures.get(figures.partition_point(each => each.span.start < label.end)) is some(next)
+    and passage.phrase_of(next.span) == row
+    and following(next, labels).all(each => passage.phrase_of(each.span) != row)
+}
+
+// Ties each figure to the term or the condition that follows it directly.
+fn follower_ties(passage: Passage, figures: [Figure]) -> List<Tie> {
+  // The guide may give a term and a condition the same name.
+  terms = term_labels(passage).map(each => Mention { ..each, meaning: "term {each.meaning}" })
+  labels = (terms + passage.conditions).sorted_by(label => label.span.start)
+  figures.flat_map(figure => {
+    own = following(figure, labels)
+      .filter(each => not heads_row(passage, figure, each.span, labels))
+    own.map(label => Tie { label: label.meaning, figure, is_only_label: own.size == 1 })
+  })
+}
+
+// Keeps the figures whose label and whose value are both among the others.
+fn also_among(own: FiguresByLabel, others: FiguresByLabel) -> FiguresByLabel {
+  values = Set.of(others.values().flat_map(figures => figures.map(figure => figure.value)))
+  var kept = FiguresByLabel()
+  for label, figures in own {
+    for figure in figures {
+      if others.has(label) and values.has(figure.value) {
+        kept.get_or_insert(label, []).push(figure)
+      }
+    }
+  }
+
+  kept
+}
+
+// Finds figures that traded what follows them, which they may do inside one phrase. A label that
+// only went to its figure's other side is left out before any are paired, so that it hides no
+// trade.
+fn displaced_by_followers(
+  source: Passage,
+  expected: [Figure],
+  translation: Passage,
+  actual: [Figure],
+) -> List<Counterparts> {
+  (before, after) = (follower_ties(source, expected), follower_ties(translation, actual))
+  var lost = broken(before, after), gained = broken(after, before)
+  loop {
+    kept = (also_among(lost, gained), also_among(gained, lost))
+    if kept.0 == lost and kept.1 == gained { return pair_by_label(lost, gained) }
+    lost = kept.0
+    gained = kept.1
+  }
+}
+
 fn span_around(spans: [Span]) -> Span? {
   Span {
     start: try spans.map(span => span.start).min(),
@@ -191,7 +259,7 @@ fn span_around(spans: [Span]) -> Span? {
 }
 
 // Takes two lists with the same values, and gives a swap for each unit that has one. If none has,
-// there may still be one that only the phrases show.
+// there may still be one that only the phrases show, or the words that follow the figures.
 fn find_swaps(
   source: Passage,
   expected: [Figure],
@@ -204,6 +272,10 @@ fn find_swaps(
     .map((unit, figures) => displaced(source, figures, translation, by_unit[unit]))
   if swaps.all(pairs => pairs.is_empty()) {
     swaps = [displaced_in_phrases(source, expected, translation, actual)]
+  }
+
+  if swaps.all(pairs => pairs.is_empty()) {
+    swaps = [displaced_by_followers(source, expected, translation, actual)]
   }
 
   swaps.filter(pairs => not pairs.is_empty())

@@ -257,11 +257,15 @@ test "amounts can't trade what they're counted per, though they may move along w
   expect errors("pro Tag CHF 100, pro Jahr CHF 3000", "par an CHF 3000, par jour CHF 100") == ""
 }
 
-test "a phrase with two terms ties its amount to neither" {
+test "a phrase with two terms ties its amount to neither, unless one follows it directly" {
+  expect errors(
+    "10 % als Prämie des Versicherungsnehmers, CHF 5 Selbstbehalt",
+    "10 % comme franchise du preneur d'assurance, CHF 5 de prime",
+  ) == ""
   expect errors(
     "10 % Prämie des Versicherungsnehmers, CHF 5 Selbstbehalt",
     "10 % de franchise du preneur d'assurance, CHF 5 de prime",
-  ) == ""
+  ) == "amount: “CHF 5” stands in the place of “10 %”"
 }
 
 test "amounts in one phrase can't trade the periods or the terms that follow them" {
@@ -337,4 +341,21 @@ test "figures in one phrase are swapped if what follows them is mixed up, and no
       expect found.starts_with(if in_days { "duration 20 blocks" } else { "amount 30 blocks" })
     }
   }
+}
+
+test "a period that went to its amount's other side doesn't hide a trade of two others" {
+  expect errors(
+    "CHF 7 pro Monat / CHF 50 pro Monat / CHF 550 pro Jahr / xy pro Monat CHF 9",
+    "par mois CHF 7 / CHF 50 par an / CHF 550 par mois / CHF 9 par mois",
+  ) == "amount: “CHF 550” stands in the place of “CHF 50”"
+}
+
+test "a line break hides no trade, though a period that heads a row is for that row" {
+  premium = "CHF 50 pro Monat (CHF 550 pro Jahr)"
+  wrapped = each("CHF 50\npar an (CHF 550 par mois)", "CHF 50 par an (CHF 550\npar mois)")
+  expect outcome(judge_clause(premium, wrapped)) == "amount 30 blocks"
+  expect errors(
+    "pro Monat CHF 50\npro Jahr CHF 550\npro Monat CHF 60\npro Jahr CHF 660",
+    "CHF 50 par mois\nCHF 550 par an\nCHF 60 par mois\nCHF 660 par an",
+  ) == ""
 }
