@@ -258,3 +258,30 @@ test "the Italian words “o” and “mio” keep their meaning" {
   expect in_italian("Der Zuschlag beträgt 2 % oder CHF 50.", italian) == "clean"
   expect in_italian("Mein Vertrag gilt.", "Il mio contratto vale.") == "clean"
 }
+
+fn paying(german: Str, french: Str) -> Text {
+  outcome(judge_clause("Wir zahlen {german}.", "Nous payons {french}."))
+}
+
+test "a number that may be in thousands or a decimal is taken for neither" {
+  (german, french) = each(
+    ("10.000 Euro", "10 euros"),
+    ("10.000 Euro", "10 000 euros"),
+    ("CHF 10,000", "CHF 10"),
+    ("CHF 10", "CHF 10.000"),
+    ("CHF 1.500", "CHF 1,50"),
+  )
+  expect paying(german, french) == "amount 30 blocks"
+}
+
+test "such a number equals the same digits, and is a decimal with a scale or in percent" {
+  (german, french) = each(
+    ("10.000 Euro", "10.000 euros"),
+    ("10.000 Euro", "10,000 euros"),
+    ("CHF 10.00", "CHF 10"),
+    ("CHF 0.250", "CHF 0,25"),
+    ("1.250 %", "1,25 %"),
+    ("1,250 Mio. Franken", "1'250'000 francs"),
+  )
+  expect paying(german, french) == "clean"
+}
