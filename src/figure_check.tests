@@ -285,3 +285,50 @@ test "such a number equals the same digits, and is a decimal with a scale or in 
   )
   expect paying(german, french) == "clean"
 }
+
+// Where a number stands, at the #.
+table Setting | german: Str          | french: Str         | is_decimal: Bool {
+  before      | "# Euro"             | "# euros"           | false
+  after       | "CHF #"              | "# francs"          | false
+  negative    | "-CHF #"             | "-# francs"         | false
+  plain       | "# Punkte"           | "# points"          | false
+  weeks       | "# Wochen"           | "# semaines"        | false
+  low_end     | "# bis 9999 Franken" | "CHF # à CHF 9999"  | false
+  percent     | "# Prozent"          | "#%"                | true
+  per_mille   | "# ‰"                | "# pour mille"      | true
+  in_range    | "# bis 9999 %"       | "# % à 9999 %"      | true
+  millions    | "CHF # Mio."         | "# millions de CHF" | true
+}
+
+data Spelling { whole: Int, fraction: Text }
+
+fn Spelling.text(self, mark: Str) -> Text {
+  if @fraction.is_empty() { "{@whole}" } else { "{@whole}{mark}{@fraction}" }
+}
+
+// What readers may take it for, in ten-thousandths.
+fn Spelling.meanings(self, setting: Setting) -> List<Int> {
+  decimal = "{@whole}{@fraction.pad_end(4, '0')}".to_int() else panic("it's all digits")
+  looks_grouped = 1 <= @whole <= 999 and @fraction.size == 3
+  if looks_grouped and not setting.is_decimal { [decimal, decimal * 1000] } else { [decimal] }
+}
+
+test "two numbers are the same just if readers could take them for the same values" {
+  (setting, mark) = (each(Setting.all), each(".", ","))
+  fractions: [Text] = ["", "00", "000", "0000", "50", "500"]
+  spellings =
+    [0, 1, 999, 1000].flat_map(whole => fractions.map(fraction => Spelling { whole, fraction }))
+  var german = List<(Text, Text)>(), french = List<(Text, Text)>(), changed = List<Text>()
+  for a in spellings {
+    for b in spellings.filter(b => b.whole == a.whole or b.whole == a.whole * 1000) {
+      clause = "{a.text(".")} as {b.text(mark)}"
+      german.push((clause, "Ab " + setting.german.replace("#", a.text("."))))
+      french.push((clause, "Cd " + setting.french.replace("#", b.text(mark))))
+      if a.meanings(setting) != b.meanings(setting) { changed.push(clause) }
+    }
+  }
+
+  blocked = judge_french(german, french).grade.responsible_clauses
+  expect changed.filter(clause => not blocked.has(clause)) == []
+  expect blocked == changed
+}
