@@ -52,6 +52,10 @@ Amounts and durations
 - A number that breaks its language's conventions, such as 1'00 or 1.1.27, equals only the same
   characters. So does a currency, "hundred" or "thousand" after a word that the guide doesn't list for
   figures, since that may be a number, and a number whose scales don't rise, as in "deux mille cent".
+- Where the point and the comma are both decimal marks, a number such as 10.000 or 1,500 equals only the same
+  digits, with either mark, in such a language. It has one to three digits with no leading 0, a mark and three
+  digits. It's a decimal with a scale, percent or per mille, even those of its range or list. But one that ends
+  in 000 only takes the scale of another such number, so "1.000 bis 2 Mio." doesn't begin at a million.
 - An unlisted word that's put together from listed number words, such as "fünfhundert", is a number
   wherever it stands, and also equals only the same characters.
 - A figure with one of the guide's `halves` after its number, scale or unit is unreadable, so even a

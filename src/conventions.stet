@@ -70,6 +70,7 @@ pub data Vocabulary {
   notation: Notation,
   prefixes: Phrasebook<Text>,
   words: Phrasebook<Word>,
+  ratios: List<Text>,  // the names of the units percent and per mille
   scales_after_digits: Phrasebook<Factor>,
   halves: Phrasebook<()>,
   months: Phrasebook<Int>,  // January is 1.
@@ -87,7 +88,9 @@ fn single_words(phrases: [Text]) -> List<Text> {
 
 pub fn Vocabulary.new(conventions: Conventions, take months: Phrasebook<Int>) -> Vocabulary {
   var prefixes = Phrasebook<Text>.new(), words = Phrasebook<Word>.new()
+  var ratios: List<Text> = ["%", "‰"]
   for name, forms in conventions.units {
+    if forms.after.any(form => form[..] is "%" | "‰") { ratios.push_unique(name) }
     prefixes.add_all(forms.before, name)
     words.add_all(forms.after, :unit(name))
   }
@@ -129,6 +132,7 @@ pub fn Vocabulary.new(conventions: Conventions, take months: Phrasebook<Int>) ->
     notation: conventions.separators,
     prefixes,
     words,
+    ratios,
     scales_after_digits,
     halves,
     months,

@@ -94,6 +94,8 @@ pub fn Exact.times(self, factor: Factor) -> Exact {
   Exact(product[..point], product[point..], @is_negative)
 }
 
+pub fn Exact.is_whole(self) -> Bool { @fraction.is_empty() }
+
 // Compares sizes, whatever the signs.
 pub fn Exact.is_smaller_than(self, other: Exact) -> Bool {
   (@whole.size, @whole[..], @fraction[..]) < (other.whole.size, other.whole[..], other.fraction[..])

@@ -1,4 +1,4 @@
-import ./helpers { errors, judge_clause, judge_french, outcome }
+import ./helpers { errors, judge_clause, judge_french, outcome, swiss_guide }
 
 test "separators, spellings and the order of different units don't matter" {
   expect errors("10 % von CHF 1'000.50", "de 1 000,5 francs, 10 pour cent") == ""
@@ -7,7 +7,7 @@ test "separators, spellings and the order of different units don't matter" {
 
 test "a changed amount is one error" {
   expect errors("CHF 1'000", "1,000 francs")
-    == "amount: “CHF 1'000” (1000 CHF) became “1,000 francs” (1 CHF)"
+    == "amount: “CHF 1'000” (1000 CHF) became “1,000 francs” (1 or 1000 CHF)"
   expect errors("CHF 5", "5 euros") == "amount: “CHF 5” (5 CHF) became “5 euros” (5 EUR)"
   expect errors("2 Fälle", "3 cas") == "amount: “2” (2) became “3” (3)"
   expect errors("CHF 100", "CHF 1'00")
@@ -284,6 +284,33 @@ test "such a number equals the same digits, and is a decimal with a scale or in 
     ("1,250 Mio. Franken", "1'250'000 francs"),
   )
   expect paying(german, french) == "clean"
+}
+
+test "such a number is a decimal with the scale of its range, unless it's plainly in thousands" {
+  expect paying("1,250 bis 2 Mio. Franken", "1'250'000 à 2'000'000 francs") == "clean"
+  expect paying("1,000 bis 1,500 Mio. Franken", "1 à 1,5 millions de francs") == "clean"
+  expect paying("1.000 bis 2 Mio. Franken", "1 à 2 millions de francs") == "amount 30 blocks"
+}
+
+test "such a number doesn't pass as the repeat of another" {
+  expect paying("zehn (10.000) Franken", "10 francs").starts_with("amount 30 blocks")
+}
+
+test "where just one mark is decimal, three places are a decimal" {
+  var guide = swiss_guide()
+  guide.languages["de"].separators.decimal = [:point]
+  expect outcome(judge_clause("CHF 1.500", "1,5 francs", guide: guide)) == "clean"
+}
+
+test "percent is known by its sign, whatever the guide calls it" {
+  var guide = swiss_guide()
+  is_listed = each(true, false)
+  for _, edit conventions in guide.languages {
+    forms = conventions.units.swap_remove("%") else panic("the example has it")
+    if is_listed { conventions.units["percent"] = forms }
+  }
+
+  expect outcome(judge_clause("1.250 %", "1,25 %", guide: guide)) == "clean"
 }
 
 // Where a number stands, at the #.

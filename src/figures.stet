@@ -57,6 +57,7 @@ data Reading {
 fn scaled(take number: Number, factor: Factor) -> Number {
   match number {
     :exact(value) => :exact(value.times(factor))
+    :undecided(value) => :as_written("{value}? × {factor}")
     :as_written(written) => :as_written("{written} × {factor}")
   }
 }
@@ -64,6 +65,7 @@ fn scaled(take number: Number, factor: Factor) -> Number {
 fn negated(take number: Number) -> Number {
   match number {
     :exact(value) => :exact(value.negated())
+    :undecided(value) => :undecided(value.negated())
     :as_written(written) => :as_written("-{written}")
   }
 }
@@ -139,7 +141,7 @@ fn number_at(vocabulary: Vocabulary, tokens: [Token], start: Int) -> Count? {
   while scale_at(vocabulary, tokens, start, count.end) is some(Hit { meaning: factor, end }) {
     // Only rising scales multiply: "cent mille" is 100,000, but "mille cent" is 1,100.
     number = if factor > count.last_scale {
-      scaled(count.number, factor)
+      scaled(count.number.as_decimal(), factor)
     } else {
       unknown_words(tokens, start, end)
     }
@@ -252,7 +254,9 @@ fn lone_unit_at(vocabulary: Vocabulary, tokens: [Token], start: Int) -> Reading?
 }
 
 fn is_smaller(low: read Number?, high: read Number?) -> Bool {
-  low is some(:exact(from)) and high is some(:exact(to)) and from.is_smaller_than(to)
+  low is some(:exact(from) | :undecided(from))
+    and high is some(:exact(to) | :undecided(to))
+    and from.is_smaller_than(to)
 }
 
 // Gives a number each larger scale of the next one in its series, before which that's already the
@@ -262,10 +266,15 @@ fn share_scales(vocabulary: Vocabulary, tokens: [Token], edit low: Reading, high
   if units.0 != units.1 and units.0 is not :bare and units.1 is not :bare { return }
 
   unscaled = unscaled_number_at(vocabulary, tokens, high.start) else panic("it was read before")
-  var so_far = unscaled.number
+
+  // Nobody writes a million as the 1.000 of "1.000 bis 2 Mio.".
+  is_round = low.value.number is some(:undecided(value)) and value.is_whole()
+  if is_round and unscaled.number is not :undecided(_) { return }
+
+  var so_far = unscaled.number.as_decimal()
   for factor in high.scales {
     if factor > low.last_scale and is_smaller(low.value.number, so_far) {
-      low.value.number = low.value.number.map(number => scaled(number, factor))
+      low.value.number = low.value.number.map(number => scaled(number.as_decimal(), factor))
       low.scales.push(factor)
     }
 
@@ -289,9 +298,9 @@ fn share_unit(edit series: [Reading]) {
 // the day in "CHF 500 bis 31. Mai" from becoming money.
 fn can_share_unit(low: Reading, high: Reading) -> Bool {
   has_unit_between = high.has_prefix or not (low.has_prefix or low.value.unit is :bare)
-  is_below_zero = low.value.number is some(:exact(from)) and from.is_negative
+  is_below_zero = low.value.number is some(:exact(from) | :undecided(from)) and from.is_negative
   not has_unit_between
-    and high.value.number is some(:exact(_))
+    and high.value.number is some(:exact(_) | :undecided(_))
     and (is_below_zero or is_smaller(low.value.number, high.value.number))
 }
 
@@ -433,6 +442,12 @@ fn join_dates(vocabulary: Vocabulary, tokens: [Token], readings: [Reading]) -> L
   joined
 }
 
+// The sign counts even if the guide has no such unit.
+fn Reading.is_ratio(self, vocabulary: Vocabulary, tokens: [Token]) -> Bool {
+  if @value.unit is :named(name) { return vocabulary.ratios.has(name) }
+  is_at(tokens, @end, "%") or is_at(tokens, @end, "‰")
+}
+
 fn Reading.reach(self, vocabulary: Vocabulary, tokens: [Token]) -> Size {
   next = match vocabulary.words.find(tokens, @end) {
     some(Hit { meaning: :filler, end }) => end
@@ -453,6 +468,12 @@ pub fn find_figures(vocabulary: Vocabulary, tokens: [Token]) -> List<Figure> {
   complete_series(vocabulary, tokens, edit readings)
   readings = join_dates(vocabulary, tokens, readings)
   readings.retain(each => not each.is_article())
+  for edit each in readings {
+    if each.value.number is some(:undecided(value)) and each.is_ratio(vocabulary, tokens) {
+      each.value.number = :exact(value)
+    }
+  }
+
   readings.map(each => Figure {
     value: in_smallest_unit(each.value),
     span: span_of(tokens, each.start, each.end),
@@ -473,6 +494,7 @@ pub Value is Shown {
     number = match @number {
       some(:as_written(target)) if @unit is :reference(_) | :date => target
       some(:exact(value)) => value.text()
+      some(:undecided(value)) => "{value} or {value.times(1000)}"
       some(:as_written(_)) => "unreadable"
       none => "no number"
     }

@@ -19,8 +19,13 @@ pub data Notation { decimal: List<Separator>, grouping: List<Separator> }
 
 // A number that breaks the conventions isn't guessed at. It equals only the same characters, which
 // is also right for a date such as 31.12.2027, and for the target of a reference, where 4.10 isn't
-// 4.1.
-pub type Number = exact(Exact) | as_written(Text)
+// 4.1. An undecided one, such as 10.000, may be the decimal that it holds or a thousand times that.
+pub type Number = exact(Exact) | undecided(Exact) | as_written(Text)
+
+// Settles an undecided number, for where nobody would read thousands.
+pub fn Number.as_decimal(self) -> Number {
+  if self is :undecided(value) { :exact(value) } else { self }
+}
 
 // `end` is the position of the token after it.
 pub data Numeral { number: Number, end: Int }
@@ -136,6 +141,16 @@ fn Notation.value_of(self, groups: Groups, is_negative: Bool) -> Exact? {
   Exact(whole, fraction, is_negative)
 }
 
+// Where both marks are decimal, nothing says that the writer didn't use one to group digits.
+fn Notation.may_be_thousands(self, groups: Groups) -> Bool {
+  @decimal.has(:point)
+    and @decimal.has(:comma)
+    and groups.separators is [:point | :comma]
+    and groups.runs is [lead, rest]
+    and can_lead_groups(lead)
+    and rest.size == 3
+}
+
 // Whether this token carries on from a word or a figure, as the dashes in "5-10" and "5%-10%" do.
 // That of "+/-10" does too, so that it equals "±10".
 fn is_attached(tokens: [Token], at: Int) -> Bool {
@@ -168,7 +183,7 @@ fn skip_dashed_fraction(tokens: [Token], at: Int) -> Int {
 pub fn Notation.read(self, tokens: [Token], start: Int) -> Numeral? {
   // Its value is that of all its digits, however they're grouped, with as many places as follow the
   // decimal mark.
-  claim if result is some(Numeral { number: :exact(value), end }) {
+  claim if result is some(Numeral { number: :exact(value) | :undecided(value), end }) {
     0 <= start < end <= tokens.size
       and value.has_value(
         signed(
@@ -196,6 +211,7 @@ pub fn Notation.read(self, tokens: [Token], start: Int) -> Numeral? {
   }
 
   number: Number = match @value_of(groups, is_negative) {
+    some(value) if @may_be_thousands(groups) => :undecided(value)
     some(value) => :exact(value)
     none => :as_written(spelling(tokens[start..groups.end]))
   }

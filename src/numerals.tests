@@ -16,6 +16,7 @@ fn numbers(notation: Notation, text: Str) -> Text {
 
     found.push(match numeral.number {
       :exact(value) => value.text()
+      :undecided(value) => "{value}?"
       :as_written(written) => "?{written}"
     })
 
