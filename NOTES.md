@@ -87,6 +87,10 @@ Amounts and durations
   numbers are equal as written. So 25 goes with "25 ans", and 14 doesn't with "2 semaines". The two
   still have to keep their place among the plain numbers, and among the durations in that unit. A swap
   of plain numbers is an `amount` error, even if one of them gained a unit of time.
+- An ordinal in digits, such as "31.", "31°" or "31e", is a plain number. If both versions have a listed unit of
+  time after it, with only fillers between, another unit is one `duration` error. Ordinals with the same number
+  go together by their order, unless each moves along with the term or condition before it. If the ordinals only
+  changed or traded their numbers, that's just the `amount` error.
 
 Dates
 - A full date is an amount that's compared by the day that it names. It needs a four-digit year and a

@@ -2,7 +2,7 @@
 import time { Date }
 import ./conventions { Vocabulary }
 import ./phrases { Hit }
-import ./tokens { Token, is_at, is_kind, touches }
+import ./tokens { Token, is_kind, is_ordinal_sign, touches }
 
 fn digits_at(tokens: [Token], at: Int, min_size: Int, max_size: Int) -> Int? {
   token = try tokens.get(at)
@@ -44,10 +44,7 @@ fn day_at(vocabulary: Vocabulary, tokens: [Token], at: Int) -> Hit<Int>? {
   }
 
   day = try day_or_month_at(tokens, at)
-  has_ending = is_kind(tokens, at + 1, :word)
-    and touches(tokens, at + 1)
-    and vocabulary.months.find(tokens, at + 1) is none
-  is_ordinal = has_ending or is_at(tokens, at + 1, ".") or is_at(tokens, at + 1, "°")
+  is_ordinal = is_ordinal_sign(tokens, at + 1) and vocabulary.months.find(tokens, at + 1) is none
   Hit { meaning: day, end: if is_ordinal { at + 2 } else { at + 1 } }
 }
 

@@ -2,6 +2,7 @@
 import ./figures { Figure, Value }
 import ./findings { Alarm, Category, Finding, Severity, Span, as_alarms }
 import ./guide { Passage }
+import ./ordinals { check_ordinals }
 import ./rubric { CheckSeverities }
 import ./swaps { check_places }
 
@@ -304,6 +305,9 @@ pub fn check_figures(
     findings_of(durations),
   )
 
+  // These hide no swap, since an ordinal isn't among the durations that keep their order.
+  ordinals = check_ordinals(source, translation, severities.duration, not amounts.is_empty())
+
   references = check_values(
     source,
     figures_of(source, :reference),
@@ -319,5 +323,5 @@ pub fn check_figures(
       or amounts.any(alarm => alarm.finding.category is :amount and alarm.hidden_by.is_empty())
   }
 
-  amounts + durations + swaps + references
+  amounts + durations + swaps + ordinals + references
 }

@@ -8,7 +8,7 @@ import ./number_words { continues_number, is_compound_number }
 import ./numerals { Number, is_minus_sign }
 import ./phrases { Hit }
 import ./references { Quantity, references_at }
-import ./tokens { Token, is_at, is_kind, span_of, spelling, touches }
+import ./tokens { Token, is_at, is_kind, is_ordinal_sign, span_of, spelling, touches }
 
 pub type Unit = bare | named(Text) | date | time(TimeUnit) | reference(kind: Text)
 
@@ -25,10 +25,21 @@ pub fn Unit.category(self) -> Category {
 // that's only named, as in "all sums are in CHF".
 pub data Value { unit: Unit, number: Number? }
 
+// A plain number that's written like an ordinal. Its unit is bare unless a unit of time follows, as
+// in "31. Tag", and the span then includes that.
+pub data Ordinal { unit: Unit, span: Span }
+
 // `may_be_amount` marks a reference whose target could also be read as an amount. `stated` is a
 // duration's number before any change of unit, so it's 2 for "2 Wochen". A word follows the figure
 // directly if it begins by the byte `reach`, which allows for one filler.
-pub data Figure { value: Value, span: Span, may_be_amount: Bool, stated: Number?, reach: Size }
+pub data Figure {
+  value: Value,
+  span: Span,
+  may_be_amount: Bool,
+  stated: Number?,
+  reach: Size,
+  ordinal: Ordinal?,
+}
 
 // A number without its unit. `needs_unit` marks a word such as "un", which is mostly an article.
 // `scales` has the factors that were applied to it. `last_scale` is the factor of its last word
@@ -448,6 +459,18 @@ fn Reading.is_ratio(self, vocabulary: Vocabulary, tokens: [Token]) -> Bool {
   is_at(tokens, @end, "%") or is_at(tokens, @end, "‰")
 }
 
+fn Reading.ordinal(self, vocabulary: Vocabulary, tokens: [Token]) -> Ordinal? {
+  if not (@is_plain() and is_kind(tokens, @end - 1, :digits) and is_ordinal_sign(tokens, @end)) {
+    return none
+  }
+
+  if unit_after(vocabulary, tokens, @end + 1) is some(unit) and unit.meaning is :time(_) {
+    return Ordinal { unit: unit.meaning, span: span_of(tokens, @start, unit.end) }
+  }
+
+  Ordinal { unit: :bare, span: span_of(tokens, @start, @end) }
+}
+
 fn Reading.reach(self, vocabulary: Vocabulary, tokens: [Token]) -> Size {
   next = match vocabulary.words.find(tokens, @end) {
     some(Hit { meaning: :filler, end }) => end
@@ -480,6 +503,7 @@ pub fn find_figures(vocabulary: Vocabulary, tokens: [Token]) -> List<Figure> {
     may_be_amount: each.may_be_amount,
     stated: if each.value.unit is :time(_) { each.value.number } else { none },
     reach: each.reach(vocabulary, tokens),
+    ordinal: each.ordinal(vocabulary, tokens),
   })
 }
 

@@ -1,5 +1,5 @@
 import ./findings { Category }
-import ./helpers { categories, judge_clause, outcome, swiss_guide }
+import ./helpers { categories, errors, french_mark, judge_clause, outcome, rounds, swiss_guide }
 import ./writing { Language }
 
 const allowance = "Das Taggeld wird ab dem 31. Tag bezahlt."
@@ -22,6 +22,37 @@ test "an ordinal with the same unit, or with one in just one version, is a plain
   expect in_french(each("3e jour", "3e mois")) == "amount 30 blocks"
   age = ("Die Deckung gilt bis zum 25. Altersjahr.", "La couverture vaut jusqu'à la 25e année.")
   expect outcome(judge_clause(age.0, age.1)) == "clean"
+}
+
+test "such an error quotes both units, takes a mark on one, and may be dismissed" {
+  (german, french) = ("ab dem 31. Tag", "dès le 31e mois")
+  expect errors(german, french) == "duration: “31. Tag” became “31e mois”"
+  marks = [french_mark(each(:duration, :meaning), :major, "mois")]
+  expect outcome(judge_clause(german, french, marks: marks)) == "duration 20 blocks"
+  expect rounds(german, french) == ["duration 20 blocks", "clean"]
+}
+
+test "equal ordinals may only change places along with their terms" {
+  german = "Prämie ab 3. Tag, Selbstbehalt ab 3. Monat"
+  expect errors(german, "franchise dès le 3e mois, prime dès le 3e jour") == ""
+  expect rounds(german, "franchise dès le 3e jour, prime dès le 3e mois")
+    == ["duration 20 blocks, duration 20 blocks", "clean"]
+}
+
+test "an equal number beside an ordinal doesn't hide its change" {
+  german = each("ab dem 3. Tag für 3 Personen", "ab dem 3. Tag in Stufe 3.")
+  expect errors(german, "pour 3 personnes dès le 3e mois") == "duration: “3. Tag” became “3e mois”"
+}
+
+test "ordinals that traded their numbers are one error, and another amount is one more" {
+  expect rounds("31. Tag, 6. Monat", "6e jour, 31e mois") == ["amount 30 blocks"]
+  expect outcome(judge_clause("31. Tag, 2 Hunde", "31e mois, 3 chiens"))
+    == "amount 30 blocks, duration 20 blocks"
+}
+
+test "a changed ordinal doesn't keep a swap of durations waiting" {
+  expect rounds("31. Tag: 3 Tage, 9 Tage", "31e mois: 9 jours, 3 jours")
+    == ["duration 20 blocks, duration 20 blocks", "clean"]
 }
 
 table endings(language: Language) -> Str {

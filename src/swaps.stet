@@ -8,7 +8,7 @@ import ./phrases { Mention }
 import ./tokens { Token, ends_phrase }
 
 // A figure of the source, and the one that stands in its place in the translation.
-data Counterparts { expected: Figure, actual: Figure }
+pub data Counterparts { expected: Figure, actual: Figure }
 
 // Names each figure by the last mention between it and the figure before. It leaves out those that
 // this gives no name of their own.
@@ -58,10 +58,10 @@ fn term_labels(passage: Passage) -> List<Mention<Text>> {
   passage.terms.map(each => Mention { meaning: each.meaning.term, span: each.span })
 }
 
-// Takes the figures in one unit. A translator may reorder them along with the terms or conditions
-// that they follow. With no such evidence, a new order can't be told from a swap, and counts as
-// one.
-fn displaced(
+// Takes figures that have to keep their order. A translator may reorder them along with the terms
+// or conditions that they follow. With no such evidence, a new order can't be told from a swap, and
+// counts as one.
+pub fn displaced(
   source: Passage,
   expected: [Figure],
   translation: Passage,
@@ -301,6 +301,13 @@ fn swap_finding(
   }
 }
 
+pub fn leave_out(moved: [Counterparts], edit expected: List<Figure>, edit actual: List<Figure>) {
+  lost_place = Set.of(moved.map(pair => pair.expected.span))
+  took_place = Set.of(moved.map(pair => pair.actual.span))
+  expected.retain(figure => not lost_place.has(figure.span))
+  actual.retain(figure => not took_place.has(figure.span))
+}
+
 // Checks those of the figures that both versions have. Behind each swap, it checks the rest again.
 pub fn check_places(
   source: Passage,
@@ -320,12 +327,7 @@ pub fn check_places(
     findings = swaps.map(pairs => swap_finding(source, translation, pairs, severity))
     alarms.append(as_alarms(findings, earlier))
     earlier = findings
-
-    moved = swaps.flat_map(pairs => pairs)
-    lost_place = Set.of(moved.map(pair => pair.expected.span))
-    took_place = Set.of(moved.map(pair => pair.actual.span))
-    expected.retain(figure => not lost_place.has(figure.span))
-    actual.retain(figure => not took_place.has(figure.span))
+    leave_out(swaps.flat_map(pairs => pairs), edit expected, edit actual)
   }
 
   alarms

@@ -88,6 +88,13 @@ pub fn touches(tokens: [Token], at: Int) -> Bool { tokens.get(at)?.gap == :touch
 
 pub fn is_kind(tokens: [Token], at: Int, kind: Kind) -> Bool { tokens.get(at)?.kind == kind }
 
+// Whether this token could make an ordinal of the digits before it, as in "1.", "1°" and "1er".
+pub fn is_ordinal_sign(tokens: [Token], at: Int) -> Bool {
+  is_at(tokens, at, ".")
+    or is_at(tokens, at, "°")
+    or (is_kind(tokens, at, :word) and touches(tokens, at))
+}
+
 // Whether this token is punctuation that ends a phrase, unlike the comma in "1,5".
 pub fn ends_phrase(tokens: [Token], at: Int) -> Bool {
   tokens.get(at) is some(token)
