@@ -214,3 +214,22 @@ test "a dismissed synonym stands for its term, but doesn't hide that another ter
   expect rounds("Die Prämie und der AHV-Beitrag", "La franchise et la cotisation AVS")
     == ["term 5", "term 5", "clean"]
 }
+
+const deadlines = "Die Prämie ist innert 30 Tagen fällig, der Selbstbehalt innert 5 Tagen."
+
+test "a duration whose change is dismissed still has to keep its place" {
+  swapped = "La prime est due dans les 5 jours, la franchise dans un délai d'un mois."
+  expect ids(judge_clause(deadlines, swapped)) == ["f837863fb3ed"]
+  assessment = judge_clause(deadlines, swapped, dismissals: [french_dismissal("f837863fb3ed")])
+  expect outcome(assessment) == "duration 20 blocks"
+  expect assessment.dismissed.size == 1 and ids(assessment) != ["f837863fb3ed"]
+  expect rounds(deadlines, swapped) == ["duration 20 blocks", "duration 20 blocks", "clean"]
+}
+
+test "it keeps its place if it stays, or moves along with its term" {
+  translated = each(
+    "La prime est due dans un délai d'un mois, la franchise dans les 5 jours.",
+    "La franchise est due dans les 5 jours, la prime dans un délai d'un mois.",
+  )
+  expect rounds(deadlines, translated) == ["duration 20 blocks", "clean"]
+}
