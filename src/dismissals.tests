@@ -1,3 +1,4 @@
+import random
 import ./acceptance { Assessment, judge }
 import ./helpers {
   french_dismissal, french_mark, ids, judge_clause, outcome, policy_of, rounds, swiss_guide,
@@ -232,4 +233,34 @@ test "it keeps its place if it stays, or moves along with its term" {
     "La franchise est due dans les 5 jours, la prime dans un délai d'un mois.",
   )
   expect rounds(deadlines, translated) == ["duration 20 blocks", "clean"]
+}
+
+// Few numbers, so that durations are often equal.
+type Small = Int where 2 <= it <= 5
+type Numbers = List<Small> where 1 <= it.size <= 4
+
+fn list_of(durations: [(Int, Bool)], days: Str, months: Str) -> Text {
+  parts = durations.map(((n, in_days)) => "{n} {if in_days { days } else { months }}")
+  "{days}: {parts.join("; ")}"
+}
+
+test "whichever duration is allowed to change, a new order comes up as a further error" (
+  numbers: Numbers,
+  changed: u8,
+  replacement: (Small, Bool),
+  is_in_source: Bool,
+  seed: u64,
+) {
+  original = numbers.map(n => (Int(n), true))
+  if original.has((replacement.0, replacement.1)) { return }
+  var order = List.filled_by(original.size, at => at), rng = random.new(seed)
+  rng.shuffle(edit order)
+  var reworded = copy original
+  reworded[Int(changed) % original.size] = (replacement.0, replacement.1)
+  (source, translation) = if is_in_source { (reworded, original) } else { (original, reworded) }
+  written = list_of(source, "Tage", "Monate")
+  expect rounds(written, list_of(translation, "jours", "mois")) == ["duration 20 blocks", "clean"]
+  if order.map(at => original[at]) != original {
+    expect rounds(written, list_of(order.map(at => translation[at]), "jours", "mois")).size > 2
+  }
 }
