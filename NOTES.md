@@ -139,10 +139,14 @@ Dismissals
   - a swap of durations, behind the clause's other `duration` errors
   - a swap with a number that gained or lost a unit of time, behind those errors
   - a further swap among the durations that are left, behind the swaps that were found first
+  - a swap with a duration that became another, behind all of those
   - a further added "not", behind the one before it
   - a term that gave way to another, behind its synonyms to avoid. A dismissed synonym does stand for
     the term's approved form.
-- A swap is one finding for all the figures that moved in its unit, though it only quotes the first.
+- A duration whose change is dismissed still has to keep its place, among the durations in its old unit and
+  among those in its new one. Where others equal it, any of them may be the one that changed.
+- A swap is one finding for all the figures that moved in its unit, though it only quotes the first. The swap
+  of a duration that became another is a finding of its own.
 - If one of several equal durations was lost, it's taken to be one that leaves the others in order.
 - A refusal counts the dismissals from 1, through all their files in order.
 - A reviewer or a reason is blank if it has only spaces and invisible characters.

@@ -235,6 +235,35 @@ test "it keeps its place if it stays, or moves along with its term" {
   expect rounds(deadlines, translated) == ["duration 20 blocks", "clean"]
 }
 
+test "it keeps its place among those in its old unit, and those in its new one" {
+  translated =
+    each("5 jours; un mois; 3 mois", "3 mois; un mois; 5 jours", "5 jours; 3 mois; un mois")
+  expect rounds("30 Tage; 5 Tage; 3 Monate", translated)[1] == "duration 20 blocks"
+  expect rounds("30 Tage; 5 Tage; 3 Monate", "un mois; 3 mois; 5 jours").size == 2
+}
+
+test "changed durations can't trade places with each other" {
+  expect rounds("Prämie 30 Tage, Selbstbehalt 60 Tage", "franchise un mois, prime deux mois")
+    == ["duration 20 blocks, duration 20 blocks", "duration 20 blocks", "clean"]
+}
+
+test "durations that became the same, or the same as another, each have a place" {
+  expect rounds("Prämie 30 Tage, Selbstbehalt ein Monat", "franchise un mois, prime un mois").size
+    == 2
+  expect rounds("30 Tage; 5 Tage; 31 Tage", "un mois; 5 jours; un mois").size == 2
+  expect rounds("30 Tage; 5 Tage; 31 Tage", "5 jours; un mois; un mois").size == 3
+}
+
+test "a swap of the other durations keeps its id, and doesn't cover the changed one" {
+  (translated, earlier, left) = each(
+    ("un mois; 14 jours; 5 jours", ["7356cd662b41", "0efc2b3291a6"], "clean"),
+    ("14 jours; 5 jours; un mois", ["4a863221f680", "f68884e31e2c"], "duration 20 blocks"),
+  )
+  dismissals = earlier.map(id => french_dismissal(id))
+  assessment = judge_clause("30 Tage; 5 Tage; 14 Tage", translated, dismissals: dismissals)
+  expect outcome(assessment) == left and assessment.lapsed.is_empty()
+}
+
 // Few numbers, so that durations are often equal.
 type Small = Int where 2 <= it <= 5
 type Numbers = List<Small> where 1 <= it.size <= 4

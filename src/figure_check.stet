@@ -4,7 +4,7 @@ import ./findings { Alarm, Category, Finding, Severity, Span, as_alarms }
 import ./guide { Passage }
 import ./ordinals { check_ordinals }
 import ./rubric { CheckSeverities }
-import ./swaps { check_places }
+import ./swaps { Change, check_places }
 
 // A figure that the other version lacks. `place` is none if the same value is also there with a
 // partner, since either could then be the wrong one.
@@ -159,6 +159,17 @@ fn check_values(
   })
 }
 
+// The values that `check_values` reports as having become others.
+fn changed_values(
+  source: Passage,
+  expected: [Figure],
+  translation: Passage,
+  actual: [Figure],
+) -> List<Change> {
+  pair_up(unmatched(source, expected, actual), unmatched(translation, actual, expected))
+    .filter_map(each => Change { from: (try each.lost).value, to: (try each.gained).value })
+}
+
 fn figures_of(passage: Passage, category: Category) -> List<Figure> {
   passage.figures.filter(figure => figure.value.unit.category() == category)
 }
@@ -278,14 +289,10 @@ pub fn check_figures(
   amounts = check_amounts(source, lost_unit, translation, gained_unit)
 
   // A duration that's a plain number in the other version has that for its partner.
-  durations = as_alarms(of_changes) + check_values(
-    source,
-    figures_of(source, :duration) + gained_unit.map(change => change.duration),
-    translation,
-    figures_of(translation, :duration) + lost_unit.map(change => change.duration),
-    :duration,
-    severities.duration,
-  )
+  before = figures_of(source, :duration) + gained_unit.map(change => change.duration)
+  after = figures_of(translation, :duration) + lost_unit.map(change => change.duration)
+  durations = as_alarms(of_changes)
+    + check_values(source, before, translation, after, :duration, severities.duration)
 
   // Such a figure has to keep its place too. If it swapped as an amount, that's the one error.
   var swaps = List<Alarm>()
@@ -303,6 +310,7 @@ pub fn check_figures(
     actual,
     severities.duration,
     findings_of(durations),
+    if durations.is_empty() { [] } else { changed_values(source, before, translation, after) },
   )
 
   // These hide no swap, since an ordinal isn't among the durations that keep their order.

@@ -1,4 +1,5 @@
 // Finds figures that are all there, but have traded places, as a deductible might with a limit.
+import graph { UnionFind }
 import ./conventions { Vocabulary }
 import ./figures { Figure, Value }
 import ./findings { Alarm, Finding, Severity, Span, as_alarms }
@@ -308,26 +309,109 @@ pub fn leave_out(moved: [Counterparts], edit expected: List<Figure>, edit actual
   actual.retain(figure => not took_place.has(figure.span))
 }
 
+// The swaps that are found together, each with its pairs.
+type Round = List<List<Counterparts>>
+
 // Checks those of the figures that both versions have. Behind each swap, it checks the rest again.
-pub fn check_places(
+fn find_rounds(
   source: Passage,
   source_figures: [Figure],
   translation: Passage,
   translated_figures: [Figure],
-  severity: Severity,
-  hidden_by: [Finding],
-) -> List<Alarm> {
+) -> List<Round> {
   var expected = source_figures.filter(figure => figure.value.number is not none)
   var actual = translated_figures.filter(figure => figure.value.number is not none)
-  var alarms = List<Alarm>(), earlier = copy hidden_by
+  var rounds = List<Round>()
   while expected.size >= 2 {
     keep_partners(edit expected, edit actual)
     swaps = find_swaps(source, expected, translation, actual)
     if swaps.is_empty() { break }
+    leave_out(swaps.flat_map(pairs => pairs), edit expected, edit actual)
+    rounds.push(swaps)
+  }
+
+  rounds
+}
+
+// A value of the source, and the one that it became.
+pub data Change { from: Value, to: Value }
+
+// Gives each changed value the one that it counts as, which is the source's or the translation's.
+// There's no telling which of several equal figures changed, so changes that share a value count as
+// one.
+fn common_values(changes: [Change], is_as_in_source: Bool) -> Map<Value, Value> {
+  var first_changes = Map<Value, Size>(), linked = UnionFind.new()
+  for at, change in changes {
+    for value in [change.from, change.to] {
+      _ = linked.union(first_changes.get_or_insert(value, at), at)
+    }
+  }
+
+  var common = Map<Value, Value>()
+  for value, at in first_changes {
+    change = changes[linked.find(at)]
+    common[value] = if is_as_in_source { change.from } else { change.to }
+  }
+
+  common
+}
+
+fn restated(figures: [Figure], values: Map<Value, Value>) -> List<Figure> {
+  figures.map(figure => Figure { ..figure, value: values.get(figure.value) else figure.value })
+}
+
+// Adds the swaps of figures that also changed, in their old unit and in their new one. These are
+// rounds of their own, so that a dismissal of another swap neither lapses nor covers them.
+fn add_changed_rounds(
+  edit rounds: List<Round>,
+  source: Passage,
+  expected: [Figure],
+  translation: Passage,
+  actual: [Figure],
+  changes: [Change],
+) {
+  for is_as_in_source in [true, false] {
+    reported = rounds.flat_map(swaps => swaps.flat_map(pairs => pairs))
+    lost_place = Set.of(reported.map(pair => pair.expected.span))
+    took_place = Set.of(reported.map(pair => pair.actual.span))
+    values = common_values(changes, is_as_in_source)
+    for swaps in find_rounds(
+      source,
+      restated(expected, values),
+      translation,
+      restated(actual, values),
+    ) {
+      further = swaps.map(pairs => pairs.filter(pair => {
+        (values.has(pair.expected.value) or values.has(pair.actual.value))
+          and not (lost_place.has(pair.expected.span) and took_place.has(pair.actual.span))
+      }))
+
+      round = further.filter(pairs => not pairs.is_empty())
+      if not round.is_empty() { rounds.push(round) }
+    }
+  }
+}
+
+// Each swap waits behind those that were found before it.
+pub fn check_places(
+  source: Passage,
+  expected: [Figure],
+  translation: Passage,
+  actual: [Figure],
+  severity: Severity,
+  hidden_by: [Finding],
+  changes: [Change] = [],
+) -> List<Alarm> {
+  var rounds = find_rounds(source, expected, translation, actual)
+  if not changes.is_empty() {
+    add_changed_rounds(edit rounds, source, expected, translation, actual, changes)
+  }
+
+  var alarms = List<Alarm>(), earlier = copy hidden_by
+  for swaps in rounds {
     findings = swaps.map(pairs => swap_finding(source, translation, pairs, severity))
     alarms.append(as_alarms(findings, earlier))
     earlier = findings
-    leave_out(swaps.flat_map(pairs => pairs), edit expected, edit actual)
   }
 
   alarms
