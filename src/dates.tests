@@ -159,3 +159,19 @@ test "a date is accepted as itself and as no other, in any two styles and langua
       == if day == original { "clean" } else { "amount 30 blocks" }
   }
 }
+
+const cover = "Die Deckung gilt gemäss Ziffer 3 bis 31.12.2027."
+
+test "a date after a reference can't be lost or changed" {
+  (to, translated) = each(
+    ("fr", "La couverture vaut selon le chiffre 3."),
+    ("rm", "La cuvrida vala tenor cifra 3 fin 31.12.2072."),
+  )
+  expect outcome(judge_clause(cover, translated, to: to)) == "amount 30 blocks"
+}
+
+test "a date after a reference may be kept, and a target with two points is no date" {
+  german = cover.replace("31.12.2027", each("31.12.2027", "31. Dezember 2027"))
+  expect errors(german, "La couverture vaut selon le chiffre 3 jusqu'au 31.12.2027.") == ""
+  expect errors("Es gelten die Ziffern 3 bis 5.1.2.", "Les chiffres 3 à 5.1.2 s'appliquent.") == ""
+}
