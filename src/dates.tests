@@ -175,3 +175,30 @@ test "a date after a reference may be kept, and a target with two points is no d
   expect errors(german, "La couverture vaut selon le chiffre 3 jusqu'au 31.12.2027.") == ""
   expect errors("Es gelten die Ziffern 3 bis 5.1.2.", "Les chiffres 3 à 5.1.2 s'appliquent.") == ""
 }
+
+test "no list or range of references takes in a date, in any style and language" (
+  day: Day,
+  style: Style,
+) {
+  if not day.is_in_calendar() { return }
+  for language in Language.all {
+    guide = swiss_guide()
+    reader = guide.reader(language.name)
+    conventions = guide.languages[language.name]
+    words = conventions.range_words + conventions.list_words
+    for pointer in conventions.references.values() + conventions.lettered_references.values() {
+      for link in words.map(word => " {word} ") + [", ", "–", " - "] {
+        for targets in ["3", "3.1, 3.2", "3–5"] {
+          references = "{pointer[0]} {targets}"
+          text = "{references}{link}{day.write(style, language)}."
+          expect (text, reader.read(text).figures.map(figure => figure.value.text()))
+            == (
+              text,
+              reader.read(references).figures.map(figure => figure.value.text())
+                + [day.write(:iso, language)],
+            )
+        }
+      }
+    }
+  }
+}
