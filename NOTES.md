@@ -94,8 +94,10 @@ Amounts and durations
 
 Dates
 - A full date is an amount that's compared by the day that it names. It needs a four-digit year and a
-  day of the calendar. No number with a unit or a scale is part of one, and nor is a reference. A
-  year that begins a rising range has its unit, but a day doesn't, so "CHF 10 bis 31. Mai 2027" has a date.
+  day of the calendar. No number with a unit or a scale is part of one. A year that begins a rising
+  range has its unit, but a day doesn't, so "CHF 10 bis 31. Mai 2027" has a date.
+- A full date ends a range or a list of references, and is no part of it. But what stands right after a word
+  such as "Ziffer" is a reference, even 1.1.2027.
 - In digits it's 1.2.2027, 1. 2. 2027, 1/2/2027 or 2027-02-01, which are all in February. Before the
   name of a month, the day may also be a listed number word.
 - Dates have to keep their order, like amounts in one unit.

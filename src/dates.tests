@@ -80,8 +80,9 @@ test "what's no full date is read as its numbers" {
   expect values(each("1.1.27", "1.1.02027", "1.1.2027.5", "29.2.2027")) == "unreadable"
   expect values("1. Januar 27") == "1 | 27"
   expect values("Faktor 1.5. 2027 gilt er.") == "1.5 | 2027"
-  expect values("Ziffer 1.1.2027 und 2.1.2027") == "clause 1.1.2027 | clause 2.1.2027"
-  expect values("Ziffern 3 und 4. Mai 2027") == "clause 3 | clause 4 | 2027"
+  expect values("Ziffer 1.1.2027 und 2.1.2027") == "clause 1.1.2027 | 2027-01-02"
+  expect values("Ziffern 3 und 4. Mai 27") == "clause 3 | clause 4 | 27"
+  expect values("Ziffern 3 und 1.1.2027.5") == "clause 3 | clause 1.1.2027.5"
   expect values("vingt-deux mai 2027", "fr") == "20 | unreadable | 2027"
 }
 
@@ -174,6 +175,10 @@ test "a date after a reference may be kept, and a target with two points is no d
   german = cover.replace("31.12.2027", each("31.12.2027", "31. Dezember 2027"))
   expect errors(german, "La couverture vaut selon le chiffre 3 jusqu'au 31.12.2027.") == ""
   expect errors("Es gelten die Ziffern 3 bis 5.1.2.", "Les chiffres 3 à 5.1.2 s'appliquent.") == ""
+}
+
+test "a date ends a list of references" {
+  expect values("Ziffern 3 und 4. Mai 2027") == "clause 3 | 2027-05-04"
 }
 
 test "no list or range of references takes in a date, in any style and language" (

@@ -1,5 +1,6 @@
 // Reads references such as "Ziffer 4.2" and "art. 3, 5 et 7a".
 import ./conventions { Pointer, Vocabulary }
+import ./dates { date_at }
 import ./tokens { Token, is_at, is_kind, spelling, touches }
 
 // `start` and `end` count tokens. The end of a range has a target such as "to 5", so that "3 bis 5"
@@ -64,6 +65,12 @@ pub fn references_at(
     }
 
     end = target_end(tokens, at, lead.meaning) else break
+
+    // A full date, as in "Ziffer 3 bis 31.12.2027", ends the list too.
+    if not found.is_empty() and date_at(vocabulary, tokens, at) is some(date) and date.end >= end {
+      break
+    }
+
     target = spelling(tokens[at..end])
     found.push(Reference {
       kind: lead.meaning.kind,
