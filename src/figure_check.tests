@@ -359,3 +359,18 @@ test "two numbers are the same just if readers could take them for the same valu
   expect changed.filter(clause => not blocked.has(clause)) == []
   expect blocked == changed
 }
+
+fn ending_at(german: Str, french: Str) -> Text {
+  outcome(judge_clause("Die Deckung endet um {german} Uhr.", "La couverture prend fin à {french}."))
+}
+
+test "a time of day is the same with a point, a colon or an h" {
+  expect ending_at("24.00", each("24h00", "24 h 00", "24:00")) == "clean"
+  expect in_italian("Die Deckung endet um 24.00 Uhr.", "La copertura termina alle ore 24.00.")
+    == "clean"
+  expect ending_at(each("12.30", "12:30"), "12h30") == "clean"
+}
+
+test "a changed time of day is one error" {
+  expect ending_at(each("12.30", "12:30"), "12h03") == "amount 30 blocks"
+}
