@@ -207,3 +207,28 @@ test "no list or range of references takes in a date, in any style and language"
     }
   }
 }
+
+test "each time of day is read as if it had a point, whatever the language's decimal mark" {
+  var guide = swiss_guide()
+  if each(false, true) { guide.languages["fr"].separators.decimal = [:comma] }
+  reader = guide.reader("fr")
+  joint = each(":", "h", " h ", "\u{a0}H", "h ")
+  (before, after) = each(("à ", "."), ("le 1.1.2027, ", " CHF 500"), ("de 8.00–", " Uhr"))
+  for hour in ["0", "00", "9", "09", "12", "24"] {
+    for minutes in ["00", "03", "30", "59"] {
+      (text, with_point) =
+        ("{before}{hour}{joint}{minutes}{after}", "{before}{hour}.{minutes}{after}")
+      expect (text, reader.read(text).figures.map(figure => figure.value))
+        == (text, reader.read(with_point).figures.map(figure => figure.value))
+    }
+  }
+}
+
+test "what's no time of day is read as its numbers" {
+  expect values("25:30, 012:30, 12:60, 12h3, 12:300")
+    == "25 | 30 | 12 | 30 | 12 | 60 | 12 | 3 | 12 | 300"
+  expect values(each("12: 30", "12 :30", "12 h\n30", "12\th 30")) == "12 | 30"
+  expect values("1:20 Franken; 1:20 %; 2 h 30 Minuten") == "1 | 20 CHF | 1 | 20 % | 2 | 30 minutes"
+  expect values("CHF 1:20; 1:20 Mio.") == "1 CHF | 20 | 1 | 20000000"
+  expect values(each("1:10'000", "1:10 000")) == "1 | 10000"
+}
