@@ -81,6 +81,9 @@ Amounts and durations
 - Amounts, or durations, that are each followed by a term or a condition, with at most one filler between,
   are swapped if those have traded, even inside one phrase. One that begins a line is for the next figure in
   its phrase instead, as in a table, unless that figure is followed by its own.
+- A time of day such as 12:30, 12h30 or 12 h 30 is read as 12.30 would be. It has an hour from 0 to 24, two
+  digits of minutes up to 59, and no unit or scale. Like a date, it ends a range or a list of references,
+  though 12.30 doesn't.
 - "dreissig (30)" is one number, but "30 (dreissig)" is two.
 - A week is 7 days, a year 12 months and an hour 60 minutes. No other durations are equal.
 - A plain number and a duration that both lack a counterpart are one critical `duration` error if their

@@ -1,8 +1,9 @@
-// Reads full dates, such as "1.1.2027" and "1er janvier 2027".
+// Reads full dates, such as "1.1.2027" and "1er janvier 2027", and times of day.
 import time { Date }
 import ./conventions { Vocabulary }
+import ./numerals { Numeral, is_minus_sign }
 import ./phrases { Hit }
-import ./tokens { Token, is_kind, is_ordinal_sign, touches }
+import ./tokens { Token, is_kind, is_ordinal_sign, spelling, tokenize, touches }
 
 fn digits_at(tokens: [Token], at: Int, min_size: Int, max_size: Int) -> Int? {
   token = try tokens.get(at)
@@ -67,4 +68,25 @@ pub fn date_at(vocabulary: Vocabulary, tokens: [Token], start: Int) -> Hit<Date>
 
   // Unknown letters, as in "2000k", may be a scale.
   if touches(tokens, hit.end) and is_kind(tokens, hit.end, :word) { none } else { hit }
+}
+
+// Reads 12:30, 12h30 or 12 h 30 as the language would read 12.30. Whether a unit rules that out is
+// for the caller to say.
+pub fn time_of_day_at(vocabulary: Vocabulary, tokens: [Token], start: Int) -> Numeral? {
+  at = if is_minus_sign(tokens, start) { start + 1 } else { start }
+  hour = try digits_at(tokens, at, 1, 2)
+  minute = try digits_at(tokens, at + 2, 2, 2)
+  joint = tokens[at + 1].text
+  is_joined = [tokens[at + 1].gap, tokens[at + 2].gap].all(
+    gap => gap is :touching or (gap is :space and joint == "h")
+  )
+  if not (joint[..] is ":" | "h" and is_joined and hour <= 24 and minute < 60) { return none }
+
+  // The digits may go on, as in "1:10'000", or begin a date.
+  end = at + 3
+  if vocabulary.notation.read(tokens, at + 2)?.end != end { return none }
+  if date_at(vocabulary, tokens, at + 2) is not none { return none }
+
+  with_point = tokenize("{spelling(tokens[start..=at])}.{tokens[at + 2].text}")
+  Numeral { number: (try vocabulary.notation.read(with_point, 0)).number, end }
 }

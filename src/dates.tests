@@ -232,3 +232,9 @@ test "what's no time of day is read as its numbers" {
   expect values("CHF 1:20; 1:20 Mio.") == "1 CHF | 20 | 1 | 20000000"
   expect values(each("1:10'000", "1:10 000")) == "1 | 10000"
 }
+
+test "a time of day ends a list of references, but takes no digits from a first target or a date" {
+  expect values(each("Ziffer 3 bis 12:30", "Ziffer 3 bis 12h30")) == "clause 3 | 12.3"
+  expect values("Art. 12h 30 Personen") == "article 12h | 30"
+  expect values("Stufe 1:15. Mai 2027") == "1 | 2027-05-15"
+}

@@ -1,7 +1,7 @@
 // Finds the figures in a clause: its amounts, dates, durations and references.
 import unicode
 import ./conventions { Joiner, TimeUnit, Vocabulary }
-import ./dates { date_at }
+import ./dates { date_at, time_of_day_at }
 import ./exact { Exact, Factor }
 import ./findings { Category, Span }
 import ./number_words { continues_number, is_compound_number }
@@ -388,6 +388,13 @@ fn Reading.with_half(take self, vocabulary: Vocabulary, tokens: [Token]) -> Read
   Reading { ..self, value, end }
 }
 
+// Reads a time of day whose minutes have no unit or scale.
+fn plain_time_at(vocabulary: Vocabulary, tokens: [Token], start: Int) -> Reading? {
+  time = try time_of_day_at(vocabulary, tokens, start)
+  if unprefixed_at(vocabulary, tokens, time.end - 1)?.end != time.end { return none }
+  Reading { value: Value { unit: :bare, number: time.number }, start, end: time.end }
+}
+
 // Reads what begins at this token, which is several figures for a list of references.
 fn readings_at(vocabulary: Vocabulary, tokens: [Token], start: Int) -> List<Reading> {
   references =
@@ -401,7 +408,9 @@ fn readings_at(vocabulary: Vocabulary, tokens: [Token], start: Int) -> List<Read
     })
   }
 
-  reading = quantity_at(vocabulary, tokens, start) else lone_unit_at(vocabulary, tokens, start)
+  reading = plain_time_at(vocabulary, tokens, start)
+    else quantity_at(vocabulary, tokens, start)
+    else lone_unit_at(vocabulary, tokens, start)
   if reading is some(found) { [found.with_half(vocabulary, tokens)] } else { [] }
 }
 

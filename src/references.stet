@@ -1,6 +1,6 @@
 // Reads references such as "Ziffer 4.2" and "art. 3, 5 et 7a".
 import ./conventions { Pointer, Vocabulary }
-import ./dates { date_at }
+import ./dates { date_at, time_of_day_at }
 import ./tokens { Token, is_at, is_kind, spelling, touches }
 
 // `start` and `end` count tokens. The end of a range has a target such as "to 5", so that "3 bis 5"
@@ -43,6 +43,13 @@ fn target_end(tokens: [Token], start: Int, pointer: Pointer) -> Int? {
   if is_numbered or (pointer.takes_letters and is_lettering(tokens, start)) { end } else { none }
 }
 
+// Whether this target is really a full date or a time of day, or the start of one, as in "Ziffer 3
+// bis 31. Mai 2027".
+fn is_date_or_time(vocabulary: Vocabulary, tokens: [Token], start: Int, end: Int) -> Bool {
+  (date_at(vocabulary, tokens, start) is some(date) and date.end >= end)
+    or (time_of_day_at(vocabulary, tokens, start) is some(time) and time.end >= end)
+}
+
 // Reads the references that begin at this token. `quantity_at` says whether a quantity begins at a
 // token, since the 500 in "pro Artikel 500 Franken" has to stay an amount.
 pub fn references_at(
@@ -65,12 +72,7 @@ pub fn references_at(
     }
 
     end = target_end(tokens, at, lead.meaning) else break
-
-    // A full date, as in "Ziffer 3 bis 31.12.2027", ends the list too.
-    if not found.is_empty() and date_at(vocabulary, tokens, at) is some(date) and date.end >= end {
-      break
-    }
-
+    if not found.is_empty() and is_date_or_time(vocabulary, tokens, at, end) { break }
     target = spelling(tokens[at..end])
     found.push(Reference {
       kind: lead.meaning.kind,
