@@ -1,4 +1,5 @@
-import ./helpers { judge_clause, outcome }
+import ./helpers { judge_clause, outcome, swiss_guide }
+import ./writing { Language }
 
 fn citing(german: Str, french: Str) -> Text {
   outcome(judge_clause("Gemäss Ziffer {german} gilt das.", "Selon le chiffre {french} cela vaut."))
@@ -14,4 +15,50 @@ test "a number with a unit is still an amount after such a letter" {
   german = "Wir zahlen gemäss Ziffer A 500 Franken."
   expect outcome(judge_clause(german, "Nous payons selon le chiffre A 50 francs."))
     == "amount 30 blocks"
+}
+
+fn values(text: Str, language: Language = :de) -> Text {
+  figures = swiss_guide().reader(language.name).read(text).figures
+  figures.map(figure => figure.value.text()).join(" | ")
+}
+
+type Capital = u8 where 'A' <= it <= 'Z'
+type Rest = Text where it[..] is "" | ".2" | ".10.b" | "a"
+data Target { letter: Capital, number: u8, rest: Rest }
+
+fn Target.write(self, space: Str) -> Text { "{Char(@letter)}{space}{@number}{@rest}" }
+
+test "a lettered target is read whole after each kind of word, with or without its space" (
+  first: Target,
+  second: Target,
+  language: Language,
+) {
+  conventions = swiss_guide().languages[language.name]
+  (one, other) = (first.write("").lower_ascii(), second.write("").lower_ascii())
+  for kind in ["clause", "article", "paragraph", "letter", "annex"] {
+    forms = conventions.references.get(kind) else conventions.lettered_references[kind]
+    for (a, b) in [("", " "), (" ", ""), ("\u{a0}", " ")] {
+      expect values("{forms[0]} {first.write(a)} {language.to} {second.write(b)} xy", language)
+        == "{kind} {one} | {kind} to {other}"
+    }
+  }
+}
+
+test "no such letter takes an amount, a duration or a date for its number" {
+  figure = each(
+    "500 Franken",
+    "5 Mio.",
+    "10 %",
+    "30 Tage",
+    "2'000",
+    "500.–",
+    "500 bis 1000 Franken",
+    "1 bis 2 Mio.",
+    "300, 500 oder 1000 Franken",
+    "31.12.2027",
+    "1. Januar 2027",
+    "12:30",
+  )
+  expect values("Ziffer A {figure}") == values(figure)
+  expect values("Anhang A {figure}") == "annex a | {values(figure)}"
 }
