@@ -113,6 +113,9 @@ References, terms and conditions
 - After a word such as "Artikel", a number with a unit or a scale, or one like 2'000 or 500.–, is an
   amount. A reference that runs on into one, as in "pro Artikel 500 bis 1000 Franken", may be an amount
   too, so a change to it is always critical.
+- After such a word, a capital letter and a number are one reference, with one space or none, so "A 1" is "A1".
+  A number with a unit or a scale is still an amount. After a space, so is one that gets those from its range
+  or list, one like 2'000, a full date and a time of day.
 - A term in a source clause needs an approved form at least once in its translation. It may come less
   often, unless another term comes more often. Each synonym to avoid is an error in such a clause.
 - Each condition has to come at least as often as in the source. A clause that gains several conditions

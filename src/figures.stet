@@ -371,7 +371,21 @@ fn sure_quantity_at(vocabulary: Vocabulary, tokens: [Token], start: Int) -> Quan
   if reading.value.unit is not :bare { return :with_unit }
   written = spelling(tokens[start..reading.end])
   is_like_target = written.bytes.all(byte => byte is '0'..='9' | '.' | ',')
-  if is_like_target or not is_kind(tokens, start, :digits) { none } else { :bare }
+  if is_like_target or not is_kind(tokens, start, :digits) { return none }
+  if reading.scales.is_empty() { :bare } else { :scaled }
+}
+
+// Whether a number gets a unit or a scale from its series, as the 1 of "1 bis 2 Mio." does.
+fn takes_unit_at(vocabulary: Vocabulary, tokens: [Token], start: Int) -> Bool {
+  var series = List<Reading>(), at = start
+  while quantity_at(vocabulary, tokens, at) is some(reading) {
+    series.push(reading)
+    joiner = vocabulary.joiners.find(tokens, reading.end)
+    at = if is_at(tokens, reading.end, ",") { reading.end + 1 } else { joiner?.end else break }
+  }
+
+  complete_series(vocabulary, tokens, edit series)
+  series.first() is some(first) and not first.is_plain()
 }
 
 // A half may also follow the unit, or a word that stands for it or goes with it, as in "deux fois
@@ -397,8 +411,13 @@ fn plain_time_at(vocabulary: Vocabulary, tokens: [Token], start: Int) -> Reading
 
 // Reads what begins at this token, which is several figures for a list of references.
 fn readings_at(vocabulary: Vocabulary, tokens: [Token], start: Int) -> List<Reading> {
-  references =
-    references_at(vocabulary, tokens, start, at => sure_quantity_at(vocabulary, tokens, at))
+  references = references_at(
+    vocabulary,
+    tokens,
+    start,
+    at => sure_quantity_at(vocabulary, tokens, at),
+    at => takes_unit_at(vocabulary, tokens, at),
+  )
   if not references.is_empty() {
     return references.map(each => Reading {
       value: Value { unit: :reference(each.kind), number: :as_written(each.target) },

@@ -62,3 +62,19 @@ test "no such letter takes an amount, a duration or a date for its number" {
   expect values("Ziffer A {figure}") == values(figure)
   expect values("Anhang A {figure}") == "annex a | {values(figure)}"
 }
+
+test "a number with a unit or a scale of its own is an amount even with no space" {
+  figure = each("500 Franken", "1'000 Franken", "5 Mio.")
+  expect values("Ziffer A{figure}") == values(figure)
+}
+
+test "an amount after such a reference is kept apart from it" {
+  expect values("Ziffer A1 500 Franken") == "clause a1 | 500 CHF"
+  expect values("Ziffer {each("A1", "A 1")}{each(" CHF 500", ", 500 Franken", " und CHF 500")}")
+    == "clause a1 | 500 CHF"
+}
+
+test "a small letter, a word or a line break keeps the number out of the reference" {
+  expect values(each("Ziffer a 1", "Ziffer AB 1", "Ziffer A\n1")) == "1"
+  expect values("lit. a 2 Personen") == "letter a | 2"
+}

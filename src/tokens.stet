@@ -9,7 +9,8 @@ pub type Kind = word | digits | symbol
 pub type Gap = touching | space | wide | line
 
 // `text` is in lower case, with one spelling for all dashes, all apostrophes and per mille.
-pub data Token { kind: Kind, text: Text, gap: Gap, span: Span }
+// `is_capital` says that it's one letter, which was written in upper case.
+pub data Token { kind: Kind, text: Text, gap: Gap, span: Span, is_capital: Bool = false }
 
 fn kind_of(c: Char) -> Kind {
   // A fraction sign counts as a digit, so that 1½ can't be taken for 1.
@@ -66,6 +67,7 @@ pub fn tokenize(text: Str) -> List<Token> {
       token.text.push_char(plain(c))
     }
 
+    token.is_capital = not continues and unicode.is_upper(c)
     token.span.end = end
     gap = :touching
   }
