@@ -17,6 +17,14 @@ table Words | deductible: Str     | at_most: Str  | days: Str | clause: Str | ne
   rm        | "resalva persunala" | "maximalmain" | "dis"     | "cifra"     | "betg"
 }
 
+// How each language writes the 31st, a month, a time of day and a clause that has a letter.
+table Habits | ordinal: Str | month: Str | joint: Str | letter: Str {
+  de         | "31."        | "Monat"    | "."        | "A"
+  fr         | "31e"        | "mois"     | " h "      | "A "
+  it         | "31°"        | "mese"     | ":"        | "A"
+  rm         | "31avel"     | "mais"     | "h"        | "A "
+}
+
 // What a translator does to a clause. Another sum may well have the same value.
 type Slip =
   | faithful
@@ -24,6 +32,8 @@ type Slip =
   | date
   | deadline
   | time_unit
+  | ordinal_unit
+  | time_of_day
   | reference
   | condition
   | negation
@@ -63,19 +73,24 @@ type Articles = List<Article> where it.size <= 3
 // Returns the clause, and the words in it that a reviewer would quote for the slip.
 fn Article.write(self, language: Language, slip: Slip) -> (Text, Text) {
   words = Words.all[Int(language)]
+  habits = Habits.all[Int(language)]
   sum = if slip is :sum(other) { other } else { @sum }
   amount = sum.in_francs(language, @renderings[Int(language)].currency)
   term = if slip is :term { "retenue" } else { words.deductible }
   limit = if slip is :condition { "xx" } else { words.at_most }
   negation = if slip is :negation { words.negation } else { "zz" }
   days = "{if slip is :deadline { 30 } else { 14 }} {words.days}"
-  reference = "{words.clause} {if slip is :reference { "4.10" } else { "4.1" }}"
+  reference = "{words.clause} {habits.letter}{if slip is :reference { "4.10" } else { "4.1" }}"
   month = months(language).words().list()[if slip is :date { 6 } else { 0 }]
   date: Text = if slip is :date or language is :de | :it { "15 {month} 2027" } else { "15.01.2027" }
   age: Text = if slip is :time_unit { "25 {words.days}" } else { "25" }
+  start = "{habits.ordinal} {if slip is :ordinal_unit { habits.month } else { words.days }}"
+  time = "12{habits.joint}{if slip is :time_of_day { "03" } else { "30" }}"
   quote: Text = match slip {
     :date => date
     :time_unit => age
+    :ordinal_unit => start
+    :time_of_day => time
     :sum(_) => amount
     :deadline => days
     :reference => reference
@@ -84,7 +99,8 @@ fn Article.write(self, language: Language, slip: Slip) -> (Text, Text) {
     :term | :faithful | :omission(_) => term
   }
 
-  ("Xy {term}: {limit} {amount}; {days}, {reference}; {date}; {age}; {negation}.", quote)
+  figures = "{days}, {reference} {language.to} {date}; {age}; {start}; {time}"
+  ("Xy {term}: {limit} {amount}; {figures}; {negation}.", quote)
 }
 
 // What a check should find, and the weight of that category.
@@ -93,9 +109,9 @@ fn Article.error(self, slip: Slip, rubric: Rubric) -> (Category, Severity, Int)?
   match slip {
     :sum(other) if other.cents() != @sum.cents() => (:amount, :critical, weights.amount)
     :sum(_) | :faithful => none
-    :date => (:amount, :critical, weights.amount)
+    :date | :time_of_day => (:amount, :critical, weights.amount)
     :time_unit => (:duration, :critical, weights.duration)
-    :deadline => (:duration, rubric.checks.duration, weights.duration)
+    :deadline | :ordinal_unit => (:duration, rubric.checks.duration, weights.duration)
     :reference => (:reference, rubric.checks.reference, weights.reference)
     :condition | :negation => (:condition, rubric.checks.condition, weights.condition)
     :term => (:term, rubric.checks.term, weights.term)
