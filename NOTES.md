@@ -1,21 +1,19 @@
 # Notes
 
 ## Open questions about the spec
-- **What if one version has a clause number twice, as "A1" and "a 1."?** We refuse the policy, as we do
-  a file that has "A1" twice. Choosing one of the two could let a changed amount through, or make the
-  grade depend on the style. So a policy that has both a part "A." and a letter "a)" has to be renumbered.
-- **May the id of an added clause change once?** It came from the number as written, so a new style would
-  have made its dismissal lapse, and changed the grade. It now comes from the number in lower case, without
-  its spaces and final mark. A dismissal with the earlier id still counts, so long as either it or the
-  translation writes the number as the translation did then. That's the one exception to rules 8 and 9.
+- **Is the 1 of "Ziffer A 1 und 500 Franken" a reference or an amount?** We read CHF 1, as in "Stufe 2 und 500
+  Franken", so it isn't the same as "Ziffer A1 und 500 Franken". As a reference, the 1 of "Ziffer A 1 bis 2 Mio."
+  could lose its million and be accepted, against rule 1.
+- **Does "1.500 bis 2 Mio. Franken" begin at 1.5 million or at 1500?** We take the range's scale for the number's
+  own, so it's 1.5 million. Only a number that ends in 000, as in "1.000 bis 2 Mio.", stays undecided.
 
 ## Rules that must always hold
-1. A translation with a changed amount is never accepted, however long and clean the rest is, and
+1. A translation with a changed amount or date is never accepted, however long and clean the rest is, and
    whatever the rubric, a mark or a dismissal says.
 2. A translation with a missing clause is never accepted either, and a placeholder or an untranslated
    copy is no clause.
 3. Two amounts are the same exactly when their values and units are. Separators make no difference,
-   and nothing is rounded.
+   unless they leave the value open, and nothing is rounded.
 4. An error that both a reviewer and a check found is penalized once.
 5. Merging loses nothing: every finding is reported, and no mark lowers a translation's points below
    those of the checks alone, or lifts a block.
@@ -24,7 +22,9 @@
 7. A dismissal clears one finding alone, only in the wording that its reviewer saw, and always shows in
    the report. It hides nothing else.
 8. The style in which a translation writes its clause numbers doesn't change its grade.
-9. A mark or a dismissal counts the same however it writes the number.
+9. A mark or a dismissal counts the same however it writes the number. The one exception to this and to
+   rule 8 is an added clause's id from an earlier release, which README.md describes.
+10. A dismissal still counts if its clause and its finding are as they were.
 
 ## Other rules
 Clauses
@@ -32,6 +32,7 @@ Clauses
 - A tab, a line break or an invisible character in a clause number is no space, and isn't ignored.
 - Only one final mark is dropped from a number, so "1.)" is neither "1" nor "1.". But a number with its
   own pair of brackets may still take one, so "4(a)." is "4(a)".
+- Twin numbers are refused even where they're a part "A." and a letter "a)", so those have to be renumbered.
 - A clause with no wording doesn't repeat another's number, and doesn't give its own to an added clause.
 - A refusal of a mark names the clause as the reports do. Any other gives the number as its file has it,
   and so does each dismissal in the JSON report.
@@ -152,7 +153,7 @@ Dismissals
   - a term that gave way to another, behind its synonyms to avoid. A dismissed synonym does stand for
     the term's approved form.
 - A duration whose change is dismissed still has to keep its place, among the durations in its old unit and
-  among those in its new one. Where others equal it, any of them may be the one that changed.
+  among those in its new one. Where others equal it, so do they, since any may be the one that changed.
 - A swap is one finding for all the figures that moved in its unit, though it only quotes the first. The swap
   of a duration that became another is a finding of its own.
 - If one of several equal durations was lost, it's taken to be one that leaves the others in order.

@@ -74,7 +74,8 @@ translation has the lists `dismissed` and `lapsed`.
   An added clause's id no longer depends on how its number is written. A dismissal with the id from an
   earlier release still counts, if it or the translation writes the number as the translation did then.
 - **It may bring up another error,** such as a swap that a lost duration kept from being reported, or a
-  mark that the finding had taken. So read the next report too.
+  mark that the finding had taken. A duration whose change is dismissed still has to keep its place, or that
+  comes up as a swap with an id of its own. So read the next report too.
 - **Some findings have no id,** and can never be dismissed: a missing clause, an `amount` finding, a
   reference that may be an amount, an added clause that has an amount, and a reviewer's mark.
 
@@ -85,6 +86,14 @@ guide or the wording.** The example lists "les deux parties" under `lead_ins`, s
 while "premier janvier 2027" and "1. Jan. 2027" have to be reworded or listed. The 2000 in
 "ab 1. Januar 2000 bis 3000 Franken" is an amount, since it may begin a range. A comma after the year
 makes it a date, as it also does in "le 1er janvier 2027, à 5000 francs".
+
+"24.00 Uhr" is "24h00" or "24:00", and "Ziffer A1" is "chiffre A 1". But some wording can't be settled, and blocks a
+faithful translation until it's reworded:
+- **"10.000 Euro" may be ten or ten thousand,** where a language has both the point and the comma as decimal marks.
+  It only equals the same digits, with either mark. So even a faithful "10 000 euros" is blocked until the source
+  says "10'000 Euro". With a scale, "%" or "‰" such a number is a decimal.
+- **The 2 of "Stufe 2 und 500 Franken" is read as CHF 2,** since it may begin a list of amounts. So is that of
+  "Ziffer A 2 und 500 Franken". Write "Stufe 2 und CHF 500".
 
 ## The inputs
 
@@ -152,6 +161,9 @@ Where marks of either kind leave a choice, the dearest finding and the dearest m
 as the dearer. To avoid it, give both a `quote` and a `source_quote`, so that the places can be
 compared. That can't help if the finding has no place in either text, as when one of two "not"s is
 lost. There, mark the check's error too, in the check's category and with both quotes.
+
+**A swap takes a `meaning` mark on any words between its amounts,** even one with both quotes, since its place
+runs from the first of them to the last. A separate error there then adds no penalty of its own.
 
 ## The rubric
 
@@ -236,18 +248,19 @@ answer. They hold however a clause's number is written.
 
 Two things are proved of **reading a number**:
 - If a number in digits is given a value, it's that of all the digits that were read, with as many
-  places as follow the language's decimal mark, however they're grouped.
-- Multiplying by a scale is exact, and two numbers that have a value are equal just when their values
+  places as follow the language's decimal mark, however they're grouped. That's also the decimal that a number
+  such as 10.000 may be.
+- Multiplying by a scale is exact, and two numbers that have just one value are equal just when their values
   are, at any size.
 
 The rest of reading is only tested: recognizing wording, placeholders and copies, splitting the text, where a
-number ends, which spellings are readable, which dash is a minus sign, whether a number is an amount,
-part of a date, a duration or a reference, and which number words, scales, list and unit make up an amount.
-Generated tests write figures in all four languages, and compare the value that's read.
+number ends, which spellings are readable or may be thousands, which dash is a minus sign, times of day, whether
+a number is an amount, part of a date, a duration or a reference, and which number words, scales, list and unit
+make up an amount. Generated tests write figures in all four languages, and compare the value that's read.
 
 Also tested, with examples and generated input: swaps, and whole policies from each language to the
-other three, with changed amounts, dates, durations, references, conditions and terms, an added "not",
-placeholders, copies, marks, dismissals, clause numbers in any style and any rubric.
+other three, with changed amounts, dates, times of day, durations, units after ordinals, references,
+conditions and terms, an added "not", placeholders, copies, marks, dismissals, clause numbers in any style and any rubric.
 Generated tests also check that a faithful translation is accepted, and that the order of the marks
 doesn't matter. The command and its report are tested by examples. A script judges a policy of 468,000
 words, which takes under a second.
@@ -257,6 +270,7 @@ The checks only know the guide's words, and don't replace a reviewer. They miss:
   as "km" and "Yen". The example also lacks a "half" by itself, "per week", "l'an", abbreviated
   months and "<", which can be listed as conditions
 - an Italian "mio" after a number in words
+- another unit of time after an ordinal, unless both versions have it in digits and with a listed unit
 - two months, or two periods such as "per day", that changed places, unless they clearly traded amounts
 - an added condition that isn't under `never_added`, and a "not" that's added or moved in a clause whose
   source has one anywhere
@@ -269,7 +283,8 @@ The checks only know the guide's words, and don't replace a reviewer. They miss:
   "lit. a, b"
 
 A plain number with no unit after "Artikel", as in "pro Artikel 500", is taken for a reference, so a
-change to it may not block.
+change to it may not block. So is one after a capital letter there, as in "Anhang A 2 Personen", a date right
+after the word, as in "Anhang 1.1.2027", and the time in "Ziffer 3 bis 24.00 Uhr".
 
 The checks can also object to a faithful translation that uses unlisted wording, which is mended by adding
 that to the guide, or by a dismissal if the finding has an id. A number that's put together from several, such as "fünfhundert" or "deux mille

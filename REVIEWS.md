@@ -217,3 +217,8 @@ Faithful wording with an `amount` error, which can't be dismissed:
 - `CHF 500 / 1000 / 2000` as `500 / 1000 / 2000 francs`, and `CHF 1000 oder 500` as `1000 ou 500 francs`.
 - `10 bis 20 %` as Italian `dal 10 al 20%`, `½ %` as `0,5 %`, and `50 Cent` as `50 cents`, which is read as 5000.
 - `Variante 2 bis 5 Mio. Franken` as `variante 2 jusqu'à 5 mio de francs`, since the 2 is read as 2 million.
+
+## Mended since
+
+Bugs 2, 9 and 12 are fixed, and so are the date of bug 13 and `Ziffer A 1` of bug 7. Of the gaps, so are `10.000 Euro`
+as `10 euros`, `12.30 Uhr` as `12h30` and `Ziffer A1` as `chiffre A 1`. The rest is as the reviews found it.

@@ -67,6 +67,7 @@ test "both ends of a range get its unit" {
     == "500 CHF | 1000 CHF"
   expect figures("CHF 500 bis 31. Mai") == "500 CHF | 31"
   expect figures("Stufe 1 und CHF 500") == "1 | 500 CHF"
+  expect figures("Stufe 2 und 500 Franken") == "2 CHF | 500 CHF"
 }
 
 test "a comma only joins the numbers of a rising list" {
