@@ -1,5 +1,5 @@
 import ./acceptance { judge }
-import ./helpers { errors, french_mark, judge_clause, outcome, swiss_guide }
+import ./helpers { errors, french_mark, ids, judge_clause, outcome, swiss_guide }
 import ./policy { Policy }
 import ./writing { Language, months }
 
@@ -130,4 +130,11 @@ test "a period or a month is accepted as itself and as no other, between any two
   expect defects.filter(each => each.findings[0].category is :condition).map(each => each.clause)
     == changed
   expect defects.all(each => changed.has(each.clause))
+}
+
+test "a lost condition's quote ends at a colon" {
+  (german, french) = ("Es gilt nur dies: Feuer ist gedeckt.", "Ceci vaut: le feu est couvert.")
+  expect errors(german, french) == "condition: “nur dies” (only) has no counterpart"
+  expect outcome(judge_clause(german, french)) == "condition 20 blocks"
+  expect ids(judge_clause(german, french)) == ["5fbf44909c06"]
 }

@@ -223,7 +223,8 @@ test "a duration whose change is dismissed still has to keep its place" {
   expect ids(judge_clause(deadlines, swapped)) == ["f837863fb3ed"]
   assessment = judge_clause(deadlines, swapped, dismissals: [french_dismissal("f837863fb3ed")])
   expect outcome(assessment) == "duration 20 blocks"
-  expect assessment.dismissed.size == 1 and ids(assessment) != ["f837863fb3ed"]
+  expect assessment.dismissed.size == 1 and ids(assessment) == ["0cd83dac405d"]
+  expect assessment.defects[0].findings[0].message == "“5 jours” stands in the place of “30 Tagen”"
   expect rounds(deadlines, swapped) == ["duration 20 blocks", "duration 20 blocks", "clean"]
 }
 

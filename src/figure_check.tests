@@ -44,6 +44,12 @@ test "durations are equal across exact conversions" {
   expect errors("2 bis 4 volle Wochen", "de 14 jours à 28 jours") == ""
 }
 
+test "several fillers may stand before a unit" {
+  german = "Die Frist beträgt 3 weitere volle Monate."
+  expect outcome(judge_clause(german, "Le délai est de 3 mois.")) == "clean"
+  expect outcome(judge_clause(german, "Le délai est de 3 jours.")) == "duration 20 blocks"
+}
+
 test "durations that only look alike differ" {
   expect errors("1 Monat", "30 jours")
     == "duration: “1 Monat” (1 month) became “30 jours” (30 days)"
@@ -290,6 +296,11 @@ test "such a number is a decimal with the scale of its range, unless it's plainl
   expect paying("1,250 bis 2 Mio. Franken", "1'250'000 à 2'000'000 francs") == "clean"
   expect paying("1,000 bis 1,500 Mio. Franken", "1 à 1,5 millions de francs") == "clean"
   expect paying("1.000 bis 2 Mio. Franken", "1 à 2 millions de francs") == "amount 30 blocks"
+}
+
+test "a range from 1.500 to 2 million begins at one and a half million" {
+  expect paying("1.500 bis 2 Mio. Franken", "1'500'000 à 2'000'000 francs") == "clean"
+  expect paying("1.500 bis 2 Mio. Franken", "1500 à 2'000'000 francs") == "amount 30 blocks"
 }
 
 test "such a number doesn't pass as the repeat of another" {

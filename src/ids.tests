@@ -1,6 +1,8 @@
 import ./acceptance { Assessment, judge }
 import ./guide { Guide }
-import ./helpers { french_mark, ids, judge_clause, judge_french, outcome, policy_of, swiss_guide }
+import ./helpers {
+  errors, french_mark, ids, judge_clause, judge_french, outcome, policy_of, rounds, swiss_guide,
+}
 import ./rubric { Rubric }
 
 const german = "Schmuck ist nur im Tresor versichert."
@@ -88,4 +90,48 @@ test "an added clause only has an id if it has no amount" {
     each("Des frais de CHF 20 sont perçus.", "deux fois", "dès le 1.1.2027", "payable en francs")
   ).is_empty()
   expect ids_of_added("par article 50 à 1000 jours").is_empty()
+}
+
+test "a swap of durations keeps its id, whichever words show it" {
+  (original, translated, id) = each(
+    (
+      "Die Frist beträgt mindestens 5 Stunden, höchstens 2 Monate.",
+      "Le délai est d'au plus 5 heures, d'au moins 2 mois.",
+      "8eb1b8f1200f",
+    ),
+    (
+      "Wir zahlen 3 Tage pro Monat (20 Tage pro Jahr).",
+      "Nous payons 3 jours par an (20 jours par mois).",
+      "e7a3c44c74ab",
+    ),
+  )
+  expect id_in(judge_clause(original, translated)) == id
+  expect errors(original, translated).contains("stands in the place of")
+  expect rounds(original, translated) == ["duration 20 blocks", "clean"]
+}
+
+test "so does an ordinal with another unit, and a number that gained one" {
+  (original, translated, id) = each(
+    (
+      "Das Taggeld wird ab dem 31. Tag bezahlt.",
+      "L'indemnité journalière est versée dès le 31e mois.",
+      "ab29d8aebbbf",
+    ),
+    (
+      "Kinder sind bis zum 25. Altersjahr versichert.",
+      "Les enfants sont assurés jusqu'à 25 ans.",
+      "f89aa2e0890a",
+    ),
+  )
+  assessment = judge_clause(original, translated)
+  expect outcome(assessment) == "duration 20 blocks" and id_in(assessment) == id
+}
+
+test "a reference and a term keep their ids, in that order" {
+  assessment = judge_clause(
+    "Die Prämie nach Ziffer 3 ist fällig.",
+    "La cotisation selon le chiffre 4 est due.",
+  )
+  expect outcome(assessment) == "reference 5, term 5"
+  expect ids(assessment) == ["5fabcaf6b8d6", "fa6c6090af39"]
 }

@@ -1,4 +1,4 @@
-import ./helpers { judge_clause, outcome, swiss_guide }
+import ./helpers { ids, judge_clause, outcome, swiss_guide }
 import ./writing { Language }
 
 fn citing(german: Str, french: Str) -> Text {
@@ -15,6 +15,13 @@ test "a number with a unit is still an amount after such a letter" {
   german = "Wir zahlen gemäss Ziffer A 500 Franken."
   expect outcome(judge_clause(german, "Nous payons selon le chiffre A 50 francs."))
     == "amount 30 blocks"
+}
+
+test "the 1 of “Ziffer A 1 und 500 Franken” is an amount, unlike that of “A1”" {
+  german = "Wir zahlen gemäss Ziffer A 1 und 500 Franken."
+  expect outcome(judge_clause(german, "Nous payons selon le chiffre A 1 et 500 francs.")) == "clean"
+  unspaced = judge_clause(german, "Nous payons selon le chiffre A1 et 500 francs.")
+  expect outcome(unspaced) == "amount 30 blocks, reference 10 blocks" and ids(unspaced).is_empty()
 }
 
 fn values(text: Str, language: Language = :de) -> Text {

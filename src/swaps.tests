@@ -301,6 +301,16 @@ test "amounts in one phrase may keep their periods and terms, on either side" {
   ) == ""
 }
 
+test "a term and a condition that have one name are different labels" {
+  var guide = swiss_guide()
+  guide.terms["per month"] = guide.terms.swap_remove("premium") else panic("the example has it")
+  original = "Es gelten CHF 50 Prämie (CHF 550 pro Monat)."
+  traded = "Il y a CHF 50 par mois (CHF 550 de prime)."
+  expect outcome(judge_clause(original, traded, guide: guide)) == "amount 30 blocks"
+  kept = "Il y a CHF 50 de prime (CHF 550 par mois)."
+  expect outcome(judge_clause(original, kept, guide: guide)) == "clean"
+}
+
 // A figure and what it's for, which may be a term or a period.
 table Purpose | german: Str    | french: Str {
   deductible  | "Selbstbehalt" | "franchise"
