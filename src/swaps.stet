@@ -4,30 +4,15 @@ import ./conventions { Vocabulary }
 import ./figures { Figure, Value }
 import ./findings { Alarm, Finding, Severity, Span, as_alarms }
 import ./guide { Passage }
+import ./labels {
+  Label, Tie, condition_labels, term_labels, ties_to_label_after, ties_to_label_before,
+  ties_to_labels_in_phrase,
+}
 import ./partners { keep_partners }
-import ./phrases { Mention }
 import ./tokens { Token, ends_phrase }
 
 // A figure of the source, and the one that stands in its place in the translation.
 pub data Counterparts { expected: Figure, actual: Figure }
-
-// Names each figure by the last mention between it and the figure before. It leaves out those that
-// this gives no name of their own.
-fn by_label(figures: [Figure], mentions: [Mention<Text>]) -> Map<Text, Figure> {
-  var labeled = Map<Text, Figure>(), shared = Set<Text>(), previous_end = 0
-  for figure in figures {
-    earlier = mentions[..mentions.partition_point(each => each.span.end <= figure.span.start)]
-    if earlier.last() is some(label) and label.span.start >= previous_end {
-      if labeled.has(label.meaning) { shared.add(label.meaning) }
-      labeled[label.meaning] = figure
-    }
-
-    previous_end = figure.span.end
-  }
-
-  labeled.retain((label, _) => not shared.has(label))
-  labeled
-}
 
 fn Counterparts.differ(self) -> Bool { @expected.value != @actual.value }
 
@@ -41,22 +26,15 @@ fn have_traded(moved: [Counterparts]) -> Bool {
 // Returns the figures that their labels show to be displaced, or none if the labels don't settle
 // it. They do if all `count` figures have one, or if some have traded their figures among
 // themselves. Labels that only seem to have shifted may be ones that follow their figures.
-fn displaced_by_label(
-  expected: Map<Text, Figure>,
-  actual: Map<Text, Figure>,
-  count: Size,
-) -> List<Counterparts>? {
-  pairs = expected.filter_map((label, figure) => Counterparts {
-    expected: figure,
-    actual: try actual.get(label),
+fn displaced_by_label(expected: [Tie], actual: [Tie], count: Size) -> List<Counterparts>? {
+  by_label = Map.of(actual, tie => (tie.label, tie.figure))
+  pairs = expected.filter_map(tie => Counterparts {
+    expected: tie.figure,
+    actual: try by_label.get(tie.label),
   })
 
   moved = pairs.filter(pair => pair.differ())
   if pairs.size == count or have_traded(moved) { moved } else { none }
-}
-
-fn term_labels(passage: Passage) -> List<Mention<Text>> {
-  passage.terms.map(each => Mention { meaning: each.meaning.term, span: each.span })
 }
 
 // Takes figures that have to keep their order. A translator may reorder them along with the terms
@@ -71,13 +49,13 @@ pub fn displaced(
   require expected.size == actual.size
 
   displaced_by_label(
-    by_label(expected, term_labels(source)),
-    by_label(actual, term_labels(translation)),
+    ties_to_label_before(expected, term_labels(source)),
+    ties_to_label_before(actual, term_labels(translation)),
     expected.size,
   )
     else displaced_by_label(
-      by_label(expected, source.conditions),
-      by_label(actual, translation.conditions),
+      ties_to_label_before(expected, condition_labels(source)),
+      ties_to_label_before(actual, condition_labels(translation)),
       expected.size,
     )
     else List
@@ -103,34 +81,11 @@ pub fn find_breaks(vocabulary: Vocabulary, tokens: [Token], figures: [Figure]) -
   breaks
 }
 
-// A figure, and one of the labels that are for it.
-data Tie { label: Text, figure: Figure, is_only_label: Bool }
-
-// Ties each figure that's alone in its phrase to the labels there.
-fn ties(passage: Passage, figures: [Figure], mentions: [Mention<Text>]) -> List<Tie> {
-  by_phrase = mentions.group_by(mention => passage.phrase_of(mention.span))
-  var found = List<Tie>()
-  for phrase, together in figures.group_by(figure => passage.phrase_of(figure.span)) {
-    [figure] = together else continue
-    labels = by_phrase.get(phrase) else continue
-    for label in labels {
-      found.push(Tie { label: label.meaning, figure, is_only_label: labels.size == 1 })
-    }
-  }
-
-  found
-}
-
-// Of two terms in a phrase, there's no telling which one its figure is for.
-fn term_ties(passage: Passage, figures: [Figure]) -> List<Tie> {
-  ties(passage, figures, term_labels(passage)).filter(tie => tie.is_only_label)
-}
-
-type FiguresByLabel = Map<Text, List<Figure>>
+type FiguresByLabel = Map<Label, List<Figure>>
 
 // Returns the figures of those ties that `others` has no partner for.
 fn broken(own: [Tie], others: [Tie]) -> FiguresByLabel {
-  var partners = Map<(Text, Value), Int>(), figures = FiguresByLabel()
+  var partners = Map<(Label, Value), Int>(), figures = FiguresByLabel()
   for tie in others { partners.increment((tie.label, tie.figure.value)) }
   for tie in own {
     edit left = partners.get_or_insert((tie.label, tie.figure.value), 0)
@@ -177,45 +132,20 @@ fn displaced_in_phrases(
   translation: Passage,
   actual: [Figure],
 ) -> List<Counterparts> {
-  by_terms = moved_ties(term_ties(source, expected), term_ties(translation, actual))
+  by_terms = moved_ties(
+    ties_to_labels_in_phrase(source, expected, term_labels(source)),
+    ties_to_labels_in_phrase(translation, actual, term_labels(translation)),
+  )
   if have_traded(by_terms) { return by_terms }
 
   // A figure often has several conditions, as in "höchstens CHF 500 pro Jahr", and one that's kept
   // or merely moved mustn't hide a trade of the others.
   trades_among(
     moved_ties(
-      ties(source, expected, source.conditions),
-      ties(translation, actual, translation.conditions),
+      ties_to_labels_in_phrase(source, expected, condition_labels(source)),
+      ties_to_labels_in_phrase(translation, actual, condition_labels(translation)),
     )
   )
-}
-
-fn following(figure: Figure, labels: [Mention<Text>]) -> List<Mention<Text>> {
-  first = labels.partition_point(label => label.span.start < figure.span.end)
-  copy labels[first..labels.partition_point(label => label.span.start <= figure.reach)]
-}
-
-// A label that begins a line may be for the next figure, as in a table. It's taken to be, unless
-// that one is followed by a label of its own.
-fn heads_row(passage: Passage, figure: Figure, label: Span, labels: [Mention<Text>]) -> Bool {
-  row = passage.phrase_of(label)
-  figures = passage.figures
-  row != passage.phrase_of(figure.span)
-    and figures.get(figures.partition_point(each => each.span.start < label.end)) is some(next)
-    and passage.phrase_of(next.span) == row
-    and following(next, labels).all(each => passage.phrase_of(each.span) != row)
-}
-
-// Ties each figure to the term or the condition that follows it directly.
-fn follower_ties(passage: Passage, figures: [Figure]) -> List<Tie> {
-  // The guide may give a term and a condition the same name.
-  terms = term_labels(passage).map(each => Mention { ..each, meaning: "term {each.meaning}" })
-  labels = (terms + passage.conditions).sorted_by(label => label.span.start)
-  figures.flat_map(figure => {
-    own = following(figure, labels)
-      .filter(each => not heads_row(passage, figure, each.span, labels))
-    own.map(label => Tie { label: label.meaning, figure, is_only_label: own.size == 1 })
-  })
 }
 
 // Keeps the figures whose label and whose value are both among the others.
@@ -242,7 +172,8 @@ fn displaced_by_followers(
   translation: Passage,
   actual: [Figure],
 ) -> List<Counterparts> {
-  (before, after) = (follower_ties(source, expected), follower_ties(translation, actual))
+  (before, after) =
+    (ties_to_label_after(source, expected), ties_to_label_after(translation, actual))
   var lost = broken(before, after), gained = broken(after, before)
   loop {
     kept = (also_among(lost, gained), also_among(gained, lost))

@@ -156,10 +156,10 @@ test "a term that comes twice, or is kept, doesn't hide a swap" {
   ) == "amount: “CHF 900” stands in the place of “CHF 200”"
 }
 
-type Label = Int where 0 <= it <= 2
+type LabelIndex = Int where 0 <= it <= 2
 
 // A figure in a phrase of its own, with the term or the condition that it's for.
-data Phrase { label: Label, value: Small, in_percent: Bool, is_label_last: Bool }
+data Phrase { label: LabelIndex, value: Small, in_percent: Bool, is_label_last: Bool }
 type Phrases = List<Phrase> where it.size <= 5
 
 table Break | text: Str {
