@@ -3,7 +3,7 @@
 import ./figures { Figure, Value }
 import ./findings { Alarm, Finding, Severity, as_alarms }
 import ./guide { Passage }
-import ./swaps { Counterparts, displaced, leave_out }
+import ./swaps { Counterparts, displaced_in_order, leave_out }
 
 // Returns the ordinals, each with any unit of time in its value and its span.
 fn ordinals_of(passage: Passage) -> List<Figure> {
@@ -25,7 +25,7 @@ fn changed_in_place(
 ) -> List<Counterparts> {
   var changed = List<Counterparts>()
   loop {
-    pairs = displaced(source, expected, translation, actual)
+    pairs = displaced_in_order(source, expected, translation, actual)
     if pairs.is_empty() { return changed }
     changed.extend(pairs.filter(pair => has_unit(pair.expected) and has_unit(pair.actual)))
     leave_out(pairs, edit expected, edit actual)

@@ -26,7 +26,7 @@ fn have_traded(moved: [Counterparts]) -> Bool {
 // Returns the figures that their labels show to be displaced, or none if the labels don't settle
 // it. They do if all `count` figures have one, or if some have traded their figures among
 // themselves. Labels that only seem to have shifted may be ones that follow their figures.
-fn displaced_by_label(expected: [Tie], actual: [Tie], count: Size) -> List<Counterparts>? {
+fn displaced_by_label_before(expected: [Tie], actual: [Tie], count: Size) -> List<Counterparts>? {
   by_label = Map.of(actual, tie => (tie.label, tie.figure))
   pairs = expected.filter_map(tie => Counterparts {
     expected: tie.figure,
@@ -40,7 +40,7 @@ fn displaced_by_label(expected: [Tie], actual: [Tie], count: Size) -> List<Count
 // Takes figures that have to keep their order. A translator may reorder them along with the terms
 // or conditions that they follow. With no such evidence, a new order can't be told from a swap, and
 // counts as one.
-pub fn displaced(
+pub fn displaced_in_order(
   source: Passage,
   expected: [Figure],
   translation: Passage,
@@ -48,12 +48,12 @@ pub fn displaced(
 ) -> List<Counterparts> {
   require expected.size == actual.size
 
-  displaced_by_label(
+  displaced_by_label_before(
     ties_to_label_before(expected, term_labels(source)),
     ties_to_label_before(actual, term_labels(translation)),
     expected.size,
   )
-    else displaced_by_label(
+    else displaced_by_label_before(
       ties_to_label_before(expected, condition_labels(source)),
       ties_to_label_before(actual, condition_labels(translation)),
       expected.size,
@@ -81,11 +81,9 @@ pub fn find_breaks(vocabulary: Vocabulary, tokens: [Token], figures: [Figure]) -
   breaks
 }
 
-type FiguresByLabel = Map<Label, List<Figure>>
-
 // Returns the figures of those ties that `others` has no partner for.
-fn broken(own: [Tie], others: [Tie]) -> FiguresByLabel {
-  var partners = Map<(Label, Value), Int>(), figures = FiguresByLabel()
+fn broken(own: [Tie], others: [Tie]) -> Map<Label, List<Figure>> {
+  var partners = Map<(Label, Value), Int>(), figures = Map<Label, List<Figure>>()
   for tie in others { partners.increment((tie.label, tie.figure.value)) }
   for tie in own {
     edit left = partners.get_or_insert((tie.label, tie.figure.value), 0)
@@ -95,33 +93,35 @@ fn broken(own: [Tie], others: [Tie]) -> FiguresByLabel {
   figures
 }
 
-fn pair_by_label(lost: FiguresByLabel, gained: FiguresByLabel) -> List<Counterparts> {
-  var moved = List<Counterparts>()
-  for label, figures in lost {
-    for at, figure in figures {
-      if gained.get(label)?.get(at) is some(other) {
-        moved.push(Counterparts { expected: figure, actual: other })
-      }
+// The figures that one label lost in the translation, and those that it has instead.
+data Exchange { lost: List<Figure>, gained: List<Figure> }
+
+fn find_exchanges(expected: [Tie], actual: [Tie]) -> List<Exchange> {
+  gained = broken(actual, expected)
+  broken(expected, actual)
+    .filter_map((label, lost) => Exchange { lost, gained: try gained.get(label) })
+}
+
+fn Exchange.pairs(self) -> List<Counterparts> {
+  List.filled_by(min(@lost.size, @gained.size), at => Counterparts {
+    expected: @lost[at],
+    actual: @gained[at],
+  })
+}
+
+// Leaves out figures until the rest have traded among themselves, or none is left, and pairs those.
+fn trades_among(take exchanges: List<Exchange>) -> List<Counterparts> {
+  loop {
+    lost = Set.of(exchanges.flat_map(each => each.lost.map(figure => figure.value)))
+    gained = Set.of(exchanges.flat_map(each => each.gained.map(figure => figure.value)))
+    if lost == gained { return exchanges.flat_map(each => each.pairs()) }
+    for edit each in exchanges {
+      each.lost.retain(figure => gained.has(figure.value))
+      each.gained.retain(figure => lost.has(figure.value))
     }
+
+    exchanges.retain(each => not each.lost.is_empty() and not each.gained.is_empty())
   }
-
-  moved
-}
-
-// Pairs the figures of each label that has another one in the translation.
-fn moved_ties(expected: [Tie], actual: [Tie]) -> List<Counterparts> {
-  pair_by_label(broken(expected, actual), broken(actual, expected))
-}
-
-// Leaves out pairs until the rest have traded among themselves, or none is left.
-fn trades_among(take moved: List<Counterparts>) -> List<Counterparts> {
-  while not moved.is_empty() and not have_traded(moved) {
-    lost = Set.of(moved.map(pair => pair.expected.value))
-    gained = Set.of(moved.map(pair => pair.actual.value))
-    moved.retain(pair => lost.has(pair.actual.value) and gained.has(pair.expected.value))
-  }
-
-  moved
 }
 
 // A phrase ties a label to its figure on either side and in any unit. But a translator may cut the
@@ -132,55 +132,33 @@ fn displaced_in_phrases(
   translation: Passage,
   actual: [Figure],
 ) -> List<Counterparts> {
-  by_terms = moved_ties(
+  by_terms = find_exchanges(
     ties_to_labels_in_phrase(source, expected, term_labels(source)),
     ties_to_labels_in_phrase(translation, actual, term_labels(translation)),
-  )
+  ).flat_map(each => each.pairs())
   if have_traded(by_terms) { return by_terms }
 
   // A figure often has several conditions, as in "höchstens CHF 500 pro Jahr", and one that's kept
-  // or merely moved mustn't hide a trade of the others.
-  trades_among(
-    moved_ties(
-      ties_to_labels_in_phrase(source, expected, condition_labels(source)),
-      ties_to_labels_in_phrase(translation, actual, condition_labels(translation)),
-    )
-  )
-}
-
-// Keeps the figures whose label and whose value are both among the others.
-fn also_among(own: FiguresByLabel, others: FiguresByLabel) -> FiguresByLabel {
-  values = Set.of(others.values().flat_map(figures => figures.map(figure => figure.value)))
-  var kept = FiguresByLabel()
-  for label, figures in own {
-    for figure in figures {
-      if others.has(label) and values.has(figure.value) {
-        kept.get_or_insert(label, []).push(figure)
-      }
-    }
-  }
-
-  kept
+  // or merely moved mustn't hide a trade of the others. Here figures are left out in pairs.
+  by_conditions = find_exchanges(
+    ties_to_labels_in_phrase(source, expected, condition_labels(source)),
+    ties_to_labels_in_phrase(translation, actual, condition_labels(translation)),
+  ).flat_map(each => each.pairs())
+  trades_among(by_conditions.map(pair => Exchange { lost: [pair.expected], gained: [pair.actual] }))
 }
 
 // Finds figures that traded what follows them, which they may do inside one phrase. A label that
 // only went to its figure's other side is left out before any are paired, so that it hides no
 // trade.
-fn displaced_by_followers(
+fn displaced_by_label_after(
   source: Passage,
   expected: [Figure],
   translation: Passage,
   actual: [Figure],
 ) -> List<Counterparts> {
-  (before, after) =
-    (ties_to_label_after(source, expected), ties_to_label_after(translation, actual))
-  var lost = broken(before, after), gained = broken(after, before)
-  loop {
-    kept = (also_among(lost, gained), also_among(gained, lost))
-    if kept.0 == lost and kept.1 == gained { return pair_by_label(lost, gained) }
-    lost = kept.0
-    gained = kept.1
-  }
+  trades_among(
+    find_exchanges(ties_to_label_after(source, expected), ties_to_label_after(translation, actual))
+  )
 }
 
 fn span_around(spans: [Span]) -> Span? {
@@ -190,24 +168,34 @@ fn span_around(spans: [Span]) -> Span? {
   }
 }
 
+// The figures that traded places in one error.
+type Swap = List<Counterparts>
+
+// The swaps that are found together.
+type Round = List<Swap>
+
 // Takes two lists with the same values, and gives a swap for each unit that has one. If none has,
-// there may still be one that only the phrases show, or the words that follow the figures.
+// there may still be one that only the phrases show, or else the words that follow the figures.
+//
+// Saved dismissals depend on that order, and on the order of a swap's pairs. Each search may pair
+// the figures differently, and a finding's id comes from its first pair and its places. So a new
+// search has to come last.
 fn find_swaps(
   source: Passage,
   expected: [Figure],
   translation: Passage,
   actual: [Figure],
-) -> List<List<Counterparts>> {
+) -> Round {
   by_unit = actual.group_by(figure => figure.value.unit)
   var swaps = expected
     .group_by(figure => figure.value.unit)
-    .map((unit, figures) => displaced(source, figures, translation, by_unit[unit]))
+    .map((unit, figures) => displaced_in_order(source, figures, translation, by_unit[unit]))
   if swaps.all(pairs => pairs.is_empty()) {
     swaps = [displaced_in_phrases(source, expected, translation, actual)]
   }
 
   if swaps.all(pairs => pairs.is_empty()) {
-    swaps = [displaced_by_followers(source, expected, translation, actual)]
+    swaps = [displaced_by_label_after(source, expected, translation, actual)]
   }
 
   swaps.filter(pairs => not pairs.is_empty())
@@ -239,9 +227,6 @@ pub fn leave_out(moved: [Counterparts], edit expected: List<Figure>, edit actual
   expected.retain(figure => not lost_place.has(figure.span))
   actual.retain(figure => not took_place.has(figure.span))
 }
-
-// The swaps that are found together, each with its pairs.
-type Round = List<List<Counterparts>>
 
 // Checks those of the figures that both versions have. Behind each swap, it checks the rest again.
 fn find_rounds(
