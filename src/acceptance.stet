@@ -11,9 +11,10 @@ import ./dismissals {
 }
 import ./figure_check { has_same_amounts, has_same_amounts_but_for_time }
 import ./findings { Alarms }
-import ./guide { Guide, Reader }
+import ./guide { Guide }
 import ./marks { Mark }
 import ./pairing { Pairing, is_name, is_paired }
+import ./passages { Reader }
 import ./policy { Policy, Version, has_clause, has_distinct_numbers, has_wording, word_count }
 import ./refusal { Refusal }
 import ./rubric { Defect, Grade }

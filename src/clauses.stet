@@ -7,9 +7,9 @@ import ./conditions { check_conditions }
 import ./figure_check { check_figures, has_same_amounts, has_same_amounts_but_for_time }
 import ./findings { Alarm, Alarms, ByClause, Category, Finding }
 import ./glossary { check_terms }
-import ./guide { Passage, Reader }
 import ./marks { Mark }
 import ./merge { merge }
+import ./passages { Passage, Reader }
 import ./policy { Version, has_wording }
 import ./rubric { CheckSeverities, Defect, Rubric }
 import ./stand_ins { is_kept_verbatim, stand_in }

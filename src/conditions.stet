@@ -1,7 +1,7 @@
 // Checks that a translation keeps the words that limit a clause, such as "if", "only" and "not",
 // and adds none that the guide forbids.
 import ./findings { Alarm, Finding, Severity, Span, as_alarms }
-import ./guide { Passage }
+import ./passages { Passage }
 import ./tokens { touches }
 
 // Widens a condition's marker to the end of its phrase, which is what a reviewer would quote. It

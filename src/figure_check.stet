@@ -1,8 +1,8 @@
 // Compares the figures of a clause with those of its translation.
 import ./figures { Figure, Value }
 import ./findings { Alarm, Category, Finding, Severity, Span, as_alarms }
-import ./guide { Passage }
 import ./ordinals { check_ordinals }
+import ./passages { Passage }
 import ./rubric { CheckSeverities }
 import ./swaps { Change, check_places }
 

@@ -1,6 +1,6 @@
 // The approved terms, and the check that a translation keeps to them.
 import ./findings { Alarm, Finding, Severity, Span, as_alarms }
-import ./guide { Passage }
+import ./passages { Passage }
 import ./phrases { Mention }
 
 // Lists of word forms, by language.

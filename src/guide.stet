@@ -1,14 +1,12 @@
 // What the insurer settles once for all its policies.
 import json { Json }
 import ./conventions { Conventions, Vocabulary }
-import ./figures { Figure, figure_at, find_figures }
-import ./findings { Span }
 import ./glossary { Forms, Term, TermForm }
-import ./phrases { BadPhrase, Mention, Phrasebook }
+import ./passages { Reader }
+import ./phrases { BadPhrase, Phrasebook }
 import ./refusal { Refusal }
 import ./rubric { Rubric }
-import ./swaps { find_breaks }
-import ./tokens { Token, letters_of, tokenize }
+import ./tokens { letters_of, tokenize }
 
 // `terms` and `conditions` are keyed by names that all languages share.
 pub data Guide {
@@ -22,30 +20,6 @@ pub data Guide {
 }
 
 pub Guide is Json
-
-// Reads clauses in one language.
-pub type Reader {
-  vocabulary: Vocabulary,
-  terms: Phrasebook<TermForm>,
-  conditions: Phrasebook<Text>,
-  never_added: List<Text>,
-  placeholders: Set<Text>,  // These two hold each clause's letters.
-  verbatim: Set<Text>,
-}
-
-// A clause in one language, and all that was recognized in it.
-pub data Passage {
-  text: Text,
-  tokens: List<Token>,
-  figures: List<Figure>,
-  terms: List<Mention<TermForm>>,
-  conditions: List<Mention<Text>>,
-  never_added: List<Mention<Text>>,  // those of its conditions that the source has to have too
-  breaks: List<Size>,                // where each phrase but the first begins
-  letters: Text,
-  is_placeholder: Bool,
-  is_verbatim: Bool,
-}
 
 spec fn Guide.has_languages_of(self, forms: Forms) -> Bool {
   every language, _ in forms { @languages.has(language) }
@@ -140,36 +114,4 @@ pub fn Guide.reader(self, language: Str) -> Reader {
   } catch BadPhrase(problem) {
     fail Refusal.bad_phrase(language, problem)
   }
-}
-
-pub fn Reader.read(self, text: Str) -> Passage {
-  tokens = tokenize(text)
-  figures = find_figures(@vocabulary, tokens)
-  terms = @terms.find_all(tokens)
-  conditions = @conditions.find_all(tokens)
-    .filter(mention => figure_at(figures, mention.span.start)?.value.unit is not some(:date))
-  never_added = conditions.filter(mention => @never_added.has(mention.meaning))
-  breaks = find_breaks(@vocabulary, tokens, figures)
-  letters = letters_of(tokens)
-  is_placeholder = @placeholders.has(letters)
-  is_verbatim = @verbatim.has(letters)
-  Passage {
-    text,
-    tokens,
-    figures,
-    terms,
-    conditions,
-    never_added,
-    breaks,
-    letters,
-    is_placeholder,
-    is_verbatim,
-  }
-}
-
-pub fn Passage.quote(self, span: Span) -> Text { "“{@text[span.start..span.end]}”" }
-
-// Counts the phrases before the one in which this span begins.
-pub fn Passage.phrase_of(self, span: Span) -> Int {
-  @breaks.partition_point(at => at <= span.start)
 }

@@ -2,7 +2,7 @@
 // phrase with it or follow it, and each of those gives its own ties.
 import ./figures { Figure }
 import ./findings { Span }
-import ./guide { Passage }
+import ./passages { Passage }
 import ./phrases { Mention }
 
 // The guide may give a term and a condition the same name.

@@ -1,7 +1,7 @@
 // Reviewers' error marks, and how their quotes are found in the text.
 import json { Json }
 import ./findings { Category, Finding, Severity, Span }
-import ./guide { Passage }
+import ./passages { Passage }
 import ./phrases { has_words_at, words_of }
 import ./refusal { Refusal }
 import ./tokens { span_of }

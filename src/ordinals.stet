@@ -2,7 +2,7 @@
 // with the amounts.
 import ./figures { Figure, Value }
 import ./findings { Alarm, Finding, Severity, as_alarms }
-import ./guide { Passage }
+import ./passages { Passage }
 import ./swaps { Counterparts, displaced_in_order, leave_out }
 
 // Returns the ordinals, each with any unit of time in its value and its span.

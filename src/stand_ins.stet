@@ -1,6 +1,6 @@
 // Recognizes text that stands where a clause should be, and isn't one.
 import ./figures { figure_at }
-import ./guide { Passage }
+import ./passages { Passage }
 
 pub table StandIn | message: Str {
   placeholder     | "the clause is only a placeholder"

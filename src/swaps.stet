@@ -1,15 +1,13 @@
 // Finds figures that are all there, but have traded places, as a deductible might with a limit.
 import graph { UnionFind }
-import ./conventions { Vocabulary }
 import ./figures { Figure, Value }
 import ./findings { Alarm, Finding, Severity, Span, as_alarms }
-import ./guide { Passage }
 import ./labels {
   Label, Tie, condition_labels, term_labels, ties_to_label_after, ties_to_label_before,
   ties_to_labels_in_phrase,
 }
 import ./partners { keep_partners }
-import ./tokens { Token, ends_phrase }
+import ./passages { Passage }
 
 // A figure of the source, and the one that stands in its place in the translation.
 pub data Counterparts { expected: Figure, actual: Figure }
@@ -61,24 +59,6 @@ pub fn displaced_in_order(
     else List
       .filled_by(expected.size, at => Counterparts { expected: expected[at], actual: actual[at] })
       .filter(pair => pair.differ())
-}
-
-// Returns where each phrase but the first begins: at punctuation, a line break or a word such as
-// "und", outside any figure.
-pub fn find_breaks(vocabulary: Vocabulary, tokens: [Token], figures: [Figure]) -> List<Size> {
-  var breaks = List<Size>()
-  for at in 1..tokens.size {
-    start = tokens[at].span.start
-    is_break = ends_phrase(tokens, at)
-      or tokens[at].gap is :line
-      or vocabulary.joiners.find(tokens, at)?.meaning == :list
-    if not is_break { continue }
-    next = figures.get(figures.partition_point(figure => figure.span.end <= start))
-    if next is some(figure) and figure.span.start < start { continue }
-    breaks.push(start)
-  }
-
-  breaks
 }
 
 // Returns the figures of those ties that `others` has no partner for.
