@@ -4,9 +4,11 @@ import ./findings { Alarm, Finding, Severity, Span, as_alarms }
 import ./passages { Passage }
 import ./tokens { touches }
 
-// Widens a condition's marker to the end of its phrase, which is what a reviewer would quote. It
-// stops at `limit`, where the next such marker begins.
-fn phrase_from(passage: Passage, marker: Span, limit: Size) -> Span {
+// Widens a condition's marker to what a reviewer would quote. That ends at punctuation, or at
+// `limit`, where the next such marker begins. Unlike a segment of the passage, it ends at a colon,
+// and runs on over a line break and a word such as "und". Ids depend on it, since it's a finding's
+// place.
+fn quoted_span(passage: Passage, marker: Span, limit: Size) -> Span {
   tokens = passage.tokens
   var end = marker.end
   for at in tokens.partition_point(token => token.span.start < marker.end)..tokens.size {
@@ -27,10 +29,10 @@ pub fn check_conditions(source: Passage, translation: Passage, severity: Severit
     for at, marker in markers.last_items(max(markers.size - kept, 0)) {
       finding = Finding { category: :condition, severity, message: "" }
       if kept == 0 {
-        phrase =
-          phrase_from(source, marker.span, markers.get(at + 1)?.span.start else source.text.size)
-        message = "{source.quote(phrase)} ({name}) has no counterpart"
-        findings.push(Finding { ..finding, message, source: phrase })
+        span =
+          quoted_span(source, marker.span, markers.get(at + 1)?.span.start else source.text.size)
+        message = "{source.quote(span)} ({name}) has no counterpart"
+        findings.push(Finding { ..finding, message, source: span })
       } else {
         // There's no telling which of them was lost.
         message = "the source has “{name}” {markers.size} times, and the translation only {kept}"

@@ -8,7 +8,7 @@ test "a condition may be worded in any of its forms" {
   expect errors("Zahlt er, gilt es.", "S'il paie, cela vaut.") == ""
 }
 
-test "a lost condition is quoted to the end of its phrase" {
+test "a lost condition is quoted up to the next punctuation" {
   expect errors("Es gilt, sofern Ziffer 3.1 erfüllt ist. Ende", "Le ch. 3.1 vaut. Fin")
     == "condition: “sofern Ziffer 3.1 erfüllt ist” (if) has no counterpart"
   expect errors("Das ist nicht gedeckt", "C'est couvert")

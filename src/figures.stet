@@ -322,7 +322,7 @@ fn complete_series(vocabulary: Vocabulary, tokens: [Token], edit readings: [Read
   for at in reverse 1..readings.size {
     low = readings[at - 1]
 
-    // A comma may also end a phrase. So it only counts in a list that goes on to a word such as
+    // A comma may also end a segment. So it only counts in a list that goes on to a word such as
     // "oder", and not between two units, as in "CHF 20, 30 oder 60 Tage".
     has_two_units = low.has_prefix and readings[end - 1].value.unit is not :bare
     link: Hit<Joiner>? = if is_list and not has_two_units and is_at(tokens, low.end, ",") {

@@ -1,5 +1,5 @@
 // Says which term or condition each figure is for. A label may come before its figure, share a
-// phrase with it or follow it, and each of those gives its own ties.
+// segment with it or follow it, and each of those gives its own ties.
 import ./figures { Figure }
 import ./findings { Span }
 import ./passages { Passage }
@@ -40,18 +40,18 @@ pub fn ties_to_label_before(figures: [Figure], labels: [Mention<Label>]) -> List
   ties
 }
 
-// Ties each figure that's alone in its phrase to the labels there. It may have several conditions,
+// Ties each figure that's alone in its segment to the labels there. It may have several conditions,
 // but of two terms there's no telling which one it's for.
-pub fn ties_to_labels_in_phrase(
+pub fn ties_to_labels_in_segment(
   passage: Passage,
   figures: [Figure],
   labels: [Mention<Label>],
 ) -> List<Tie> {
-  by_phrase = labels.group_by(label => passage.phrase_of(label.span))
+  by_segment = labels.group_by(label => passage.segment_of(label.span))
   var ties = List<Tie>()
-  for phrase, together in figures.group_by(figure => passage.phrase_of(figure.span)) {
+  for segment, together in figures.group_by(figure => passage.segment_of(figure.span)) {
     [figure] = together else continue
-    own = by_phrase.get(phrase) else continue
+    own = by_segment.get(segment) else continue
     for label in own {
       if label.meaning is :condition(_) or own.size == 1 {
         ties.push(Tie { label: label.meaning, figure })
@@ -70,12 +70,12 @@ fn following(figure: Figure, labels: [Mention<Label>]) -> [Mention<Label>] {
 // A label that begins a line may be for the next figure, as in a table. It's taken to be, unless
 // that one is followed by a label of its own.
 fn heads_row(passage: Passage, figure: Figure, label: Span, labels: [Mention<Label>]) -> Bool {
-  row = passage.phrase_of(label)
+  row = passage.segment_of(label)
   figures = passage.figures
-  row != passage.phrase_of(figure.span)
+  row != passage.segment_of(figure.span)
     and figures.get(figures.partition_point(each => each.span.start < label.end)) is some(next)
-    and passage.phrase_of(next.span) == row
-    and following(next, labels).all(each => passage.phrase_of(each.span) != row)
+    and passage.segment_of(next.span) == row
+    and following(next, labels).all(each => passage.segment_of(each.span) != row)
 }
 
 // Ties each figure to the term or the condition that follows it directly.

@@ -4,7 +4,7 @@ import ./figures { Figure, figure_at, find_figures }
 import ./findings { Span }
 import ./glossary { TermForm }
 import ./phrases { Mention, Phrasebook }
-import ./tokens { Token, ends_phrase, letters_of, tokenize }
+import ./tokens { Token, ends_segment, letters_of, tokenize }
 
 // Reads clauses in one language. `Guide.reader` makes one.
 pub data Reader {
@@ -24,28 +24,28 @@ pub data Passage {
   terms: List<Mention<TermForm>>,
   conditions: List<Mention<Text>>,
   never_added: List<Mention<Text>>,  // those of its conditions that the source has to have too
-  breaks: List<Size>,                // where each phrase but the first begins
+  segment_starts: List<Size>,        // of each segment but the first
   letters: Text,
   is_placeholder: Bool,
   is_verbatim: Bool,
 }
 
-// Returns where each phrase but the first begins: at punctuation, a line break or a word such as
-// "und", outside any figure.
-fn find_breaks(vocabulary: Vocabulary, tokens: [Token], figures: [Figure]) -> List<Size> {
-  var breaks = List<Size>()
+// A segment is a stretch of a sentence. Returns where each but the first begins: at a comma, a
+// semicolon, a full stop, a line break or a word such as "und", outside any figure.
+fn find_segment_starts(vocabulary: Vocabulary, tokens: [Token], figures: [Figure]) -> List<Size> {
+  var starts = List<Size>()
   for at in 1..tokens.size {
     start = tokens[at].span.start
-    is_break = ends_phrase(tokens, at)
+    is_break = ends_segment(tokens, at)
       or tokens[at].gap is :line
       or vocabulary.joiners.find(tokens, at)?.meaning == :list
     if not is_break { continue }
     next = figures.get(figures.partition_point(figure => figure.span.end <= start))
     if next is some(figure) and figure.span.start < start { continue }
-    breaks.push(start)
+    starts.push(start)
   }
 
-  breaks
+  starts
 }
 
 pub fn Reader.read(self, text: Str) -> Passage {
@@ -55,7 +55,7 @@ pub fn Reader.read(self, text: Str) -> Passage {
   conditions = @conditions.find_all(tokens)
     .filter(mention => figure_at(figures, mention.span.start)?.value.unit is not some(:date))
   never_added = conditions.filter(mention => @never_added.has(mention.meaning))
-  breaks = find_breaks(@vocabulary, tokens, figures)
+  segment_starts = find_segment_starts(@vocabulary, tokens, figures)
   letters = letters_of(tokens)
   is_placeholder = @placeholders.has(letters)
   is_verbatim = @verbatim.has(letters)
@@ -66,7 +66,7 @@ pub fn Reader.read(self, text: Str) -> Passage {
     terms,
     conditions,
     never_added,
-    breaks,
+    segment_starts,
     letters,
     is_placeholder,
     is_verbatim,
@@ -75,7 +75,7 @@ pub fn Reader.read(self, text: Str) -> Passage {
 
 pub fn Passage.quote(self, span: Span) -> Text { "“{@text[span.start..span.end]}”" }
 
-// Counts the phrases before the one in which this span begins.
-pub fn Passage.phrase_of(self, span: Span) -> Int {
-  @breaks.partition_point(at => at <= span.start)
+// Counts the segments before the one in which this span begins.
+pub fn Passage.segment_of(self, span: Span) -> Int {
+  @segment_starts.partition_point(at => at <= span.start)
 }

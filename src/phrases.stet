@@ -1,4 +1,5 @@
-// Looks up words and phrases in a text, as whole words and in any case.
+// Looks up the guide's phrases in a text, as whole words and in any case. A phrase is one entry in
+// a list of the guide, such as "Fr." or "somme d'assurance".
 import ./findings { Span }
 import ./tokens { Token, is_at, span_of, tokenize }
 

@@ -16,7 +16,7 @@ fn is_visible_letter_or_digit(c: Char) -> Bool {
   (unicode.is_letter(c) or unicode.is_digit(c)) and not unicode.is_default_ignorable(c)
 }
 
-// A placeholder such as "…" or "—" doesn't stand in for a clause.
+// A clause that's only punctuation, such as "…" or "—", counts as absent.
 pub fn has_wording(text: Str) -> Bool { text.chars.any(is_visible_letter_or_digit) }
 
 pub fn word_count(version: Version) -> Size {

@@ -93,8 +93,8 @@ pub fn references_at(
   lead = vocabulary.pointers.find(tokens, start) else return []
   var found = List<Reference>(), at = lead.end, is_range_end = false
 
-  // A comma may also end a phrase. So what follows one is only kept if it has a point, as 3.2 does,
-  // or if the list goes on to a joiner.
+  // A comma may also end a segment. So what follows one is only kept if it has a point, as 3.2
+  // does, or if the list goes on to a joiner.
   var kept = 0, is_after_comma = false
   loop {
     if quantity_at(at) is some(quantity) {

@@ -4,7 +4,7 @@ import ./figures { Figure, Value }
 import ./findings { Alarm, Finding, Severity, Span, as_alarms }
 import ./labels {
   Label, Tie, condition_labels, term_labels, ties_to_label_after, ties_to_label_before,
-  ties_to_labels_in_phrase,
+  ties_to_labels_in_segment,
 }
 import ./partners { keep_partners }
 import ./passages { Passage }
@@ -104,30 +104,30 @@ fn trades_among(take exchanges: List<Exchange>) -> List<Counterparts> {
   }
 }
 
-// A phrase ties a label to its figure on either side and in any unit. But a translator may cut the
-// phrases differently, so only a trade counts.
-fn displaced_in_phrases(
+// A segment ties a label to its figure on either side and in any unit. But a translator may cut the
+// segments differently, so only a trade counts.
+fn displaced_in_segments(
   source: Passage,
   expected: [Figure],
   translation: Passage,
   actual: [Figure],
 ) -> List<Counterparts> {
   by_terms = find_exchanges(
-    ties_to_labels_in_phrase(source, expected, term_labels(source)),
-    ties_to_labels_in_phrase(translation, actual, term_labels(translation)),
+    ties_to_labels_in_segment(source, expected, term_labels(source)),
+    ties_to_labels_in_segment(translation, actual, term_labels(translation)),
   ).flat_map(each => each.pairs())
   if have_traded(by_terms) { return by_terms }
 
   // A figure often has several conditions, as in "höchstens CHF 500 pro Jahr", and one that's kept
   // or merely moved mustn't hide a trade of the others. Here figures are left out in pairs.
   by_conditions = find_exchanges(
-    ties_to_labels_in_phrase(source, expected, condition_labels(source)),
-    ties_to_labels_in_phrase(translation, actual, condition_labels(translation)),
+    ties_to_labels_in_segment(source, expected, condition_labels(source)),
+    ties_to_labels_in_segment(translation, actual, condition_labels(translation)),
   ).flat_map(each => each.pairs())
   trades_among(by_conditions.map(pair => Exchange { lost: [pair.expected], gained: [pair.actual] }))
 }
 
-// Finds figures that traded what follows them, which they may do inside one phrase. A label that
+// Finds figures that traded what follows them, which they may do inside one segment. A label that
 // only went to its figure's other side is left out before any are paired, so that it hides no
 // trade.
 fn displaced_by_label_after(
@@ -155,7 +155,7 @@ type Swap = List<Counterparts>
 type Round = List<Swap>
 
 // Takes two lists with the same values, and gives a swap for each unit that has one. If none has,
-// there may still be one that only the phrases show, or else the words that follow the figures.
+// there may still be one that only the segments show, or else the words that follow the figures.
 //
 // Saved dismissals depend on that order, and on the order of a swap's pairs. Each search may pair
 // the figures differently, and a finding's id comes from its first pair and its places. So a new
@@ -171,7 +171,7 @@ fn find_swaps(
     .group_by(figure => figure.value.unit)
     .map((unit, figures) => displaced_in_order(source, figures, translation, by_unit[unit]))
   if swaps.all(pairs => pairs.is_empty()) {
-    swaps = [displaced_in_phrases(source, expected, translation, actual)]
+    swaps = [displaced_in_segments(source, expected, translation, actual)]
   }
 
   if swaps.all(pairs => pairs.is_empty()) {

@@ -158,9 +158,9 @@ test "a term that comes twice, or is kept, doesn't hide a swap" {
 
 type LabelIndex = Int where 0 <= it <= 2
 
-// A figure in a phrase of its own, with the term or the condition that it's for.
-data Phrase { label: LabelIndex, value: Small, in_percent: Bool, is_label_last: Bool }
-type Phrases = List<Phrase> where it.size <= 5
+// A figure in a segment of its own, with the term or the condition that it's for.
+data Segment { label: LabelIndex, value: Small, in_percent: Bool, is_label_last: Bool }
+type Segments = List<Segment> where it.size <= 5
 
 table Break | text: Str {
   comma     | ", "
@@ -170,29 +170,29 @@ table Break | text: Str {
   word      | " OR "
 }
 
-fn write_phrases(phrases: [Phrase], language: Language, by_terms: Bool, between: Break) -> Text {
+fn write_segments(segments: [Segment], language: Language, by_terms: Bool, between: Break) -> Text {
   guide = swiss_guide()
-  parts = phrases.map(phrase => {
+  parts = segments.map(segment => {
     forms = if by_terms {
-      guide.terms.values()[phrase.label].forms
+      guide.terms.values()[segment.label].forms
     } else {
-      guide.conditions.values()[phrase.label]
+      guide.conditions.values()[segment.label]
     }
 
     label = forms[language.name][0]
-    figure: Text = if phrase.in_percent { "{phrase.value} %" } else { "Fr. {phrase.value}.–" }
-    if phrase.is_label_last { "{figure} xy {label}" } else { "{label} xy: {figure}" }
+    figure: Text = if segment.in_percent { "{segment.value} %" } else { "Fr. {segment.value}.–" }
+    if segment.is_label_last { "{figure} xy {label}" } else { "{label} xy: {figure}" }
   })
 
   "Xy {parts.join("{between.text.replace("OR", or_word(language))}xy ")}"
 }
 
-fn meaning_of(phrases: [Phrase]) -> List<(Int, Int, Bool)> {
-  phrases.map(phrase => (Int(phrase.label), Int(phrase.value), phrase.in_percent)).sorted()
+fn meaning_of(segments: [Segment]) -> List<(Int, Int, Bool)> {
+  segments.map(segment => (Int(segment.label), Int(segment.value), segment.in_percent)).sorted()
 }
 
 test "labels that are mixed up are a swap, in any unit and on either side of their figures" (
-  original: Phrases,
+  original: Segments,
   languages: (Language, Language),
   by_terms: Bool,
   breaks: (Break, Break),
@@ -201,29 +201,32 @@ test "labels that are mixed up are a swap, in any unit and on either side of the
   (from, to) = languages
   if from == to { return }
   var translated = copy original, rng = random.new(seed)
-  var labels = original.map(phrase => phrase.label)
+  var labels = original.map(segment => segment.label)
   rng.shuffle(edit labels)
-  for at, edit phrase in translated {
-    phrase.label = labels[at]
-    phrase.is_label_last = rng.below(2) == 0
+  for at, edit segment in translated {
+    segment.label = labels[at]
+    segment.is_label_last = rng.below(2) == 0
   }
 
-  for phrases in [original, translated] {
+  for segments in [original, translated] {
     policy = Policy {
       source: from.name,
       versions: Map.of_pairs([
-        (Text(from.name), Map.of_pairs([("1", write_phrases(original, from, by_terms, breaks.0))])),
-        (Text(to.name), Map.of_pairs([("1", write_phrases(phrases, to, by_terms, breaks.1))])),
+        (
+          Text(from.name),
+          Map.of_pairs([("1", write_segments(original, from, by_terms, breaks.0))]),
+        ),
+        (Text(to.name), Map.of_pairs([("1", write_segments(segments, to, by_terms, breaks.1))])),
       ]),
     }
 
     is_accepted = judge(swiss_guide(), policy)[0].grade.verdict is :accepted
-    if phrases == original { expect is_accepted }
-    if meaning_of(phrases) != meaning_of(original) { expect not is_accepted }
+    if segments == original { expect is_accepted }
+    if meaning_of(segments) != meaning_of(original) { expect not is_accepted }
   }
 }
 
-test "phrases that are only cut or ordered differently aren't a swap" {
+test "segments that are only cut or ordered differently aren't a swap" {
   expect errors(
     "Selbstbehalt CHF 500 oder 10 % der Versicherungssumme",
     each(
@@ -260,7 +263,7 @@ test "amounts can't trade what they're counted per, though they may move along w
   expect errors("pro Tag CHF 100, pro Jahr CHF 3000", "par an CHF 3000, par jour CHF 100") == ""
 }
 
-test "a phrase with two terms ties its amount to neither, unless one follows it directly" {
+test "a segment with two terms ties its amount to neither, unless one follows it directly" {
   expect errors(
     "10 % als Prämie des Versicherungsnehmers, CHF 5 Selbstbehalt",
     "10 % comme franchise du preneur d'assurance, CHF 5 de prime",
@@ -271,7 +274,7 @@ test "a phrase with two terms ties its amount to neither, unless one follows it 
   ) == "amount: “CHF 5” stands in the place of “10 %”"
 }
 
-test "amounts in one phrase can't trade the periods or the terms that follow them" {
+test "amounts in one segment can't trade the periods or the terms that follow them" {
   (original, translated) = each(
     (
       "Die Prämie beträgt CHF 50 pro Monat (CHF 550 pro Jahr).",
@@ -289,7 +292,7 @@ test "amounts in one phrase can't trade the periods or the terms that follow the
   expect outcome(judge_clause(original, translated)) == "amount 30 blocks"
 }
 
-test "amounts in one phrase may keep their periods and terms, on either side" {
+test "amounts in one segment may keep their periods and terms, on either side" {
   premium = each(
     "Die Prämie beträgt CHF 50 pro Monat (CHF 550 pro Jahr).",
     "Die Prämie beträgt pro Monat CHF 50 (pro Jahr CHF 550).",
@@ -322,7 +325,7 @@ table Purpose | german: Str    | french: Str {
 data Entry { value: Small, in_percent: Bool, purpose: Purpose }
 type Entries = List<Entry> where it.size <= 5
 
-// None of these ends a phrase.
+// None of these ends a segment.
 table Link | text: Str {
   word     | " xy "
   bracket  | " ("
@@ -333,7 +336,7 @@ fn Entry.figure(self, in_days: Bool, days: Str) -> Text {
   if in_days { "{@value} {days}" } else if @in_percent { "{@value} %" } else { "CHF {@value}" }
 }
 
-test "figures in one phrase are swapped if what follows them is mixed up, and not if it's kept" (
+test "figures in one segment are swapped if what follows them is mixed up, and not if it's kept" (
   original: Entries,
   links: (Link, Link),
   in_days: Bool,

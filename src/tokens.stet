@@ -97,8 +97,8 @@ pub fn is_ordinal_sign(tokens: [Token], at: Int) -> Bool {
     or (is_kind(tokens, at, :word) and touches(tokens, at))
 }
 
-// Whether this token is punctuation that ends a phrase, unlike the comma in "1,5".
-pub fn ends_phrase(tokens: [Token], at: Int) -> Bool {
+// Whether this token is punctuation that ends a segment, unlike the comma in "1,5".
+pub fn ends_segment(tokens: [Token], at: Int) -> Bool {
   tokens.get(at) is some(token)
     and token.text[..] is "," | ";" | "."
     and not touches(tokens, at + 1)
