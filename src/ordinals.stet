@@ -1,9 +1,10 @@
 // Checks that an ordinal keeps its unit of time, as in "ab dem 31. Tag". Its number is compared
 // with the amounts.
+import ./comparisons { Counterparts }
 import ./figures { Figure, Value }
 import ./findings { Alarm, Finding, Severity, as_alarms }
 import ./passages { Passage }
-import ./swaps { Counterparts, displaced_in_order, leave_out }
+import ./swaps { displaced_in_order, leave_out }
 
 // Returns the ordinals, each with any unit of time in its value and its span.
 fn ordinals_of(passage: Passage) -> List<Figure> {

@@ -1,7 +1,7 @@
 // Reads a clause, and keeps all that was recognized in it for the checks.
 import ./conventions { Vocabulary }
 import ./figures { Figure, figure_at, find_figures }
-import ./findings { Span }
+import ./findings { Category, Span }
 import ./glossary { TermForm }
 import ./phrases { Mention, Phrasebook }
 import ./tokens { Token, ends_segment, letters_of, tokenize }
@@ -74,6 +74,10 @@ pub fn Reader.read(self, text: Str) -> Passage {
 }
 
 pub fn Passage.quote(self, span: Span) -> Text { "“{@text[span.start..span.end]}”" }
+
+pub fn Passage.figures_of(self, category: Category) -> List<Figure> {
+  @figures.filter(figure => figure.value.unit.category() == category)
+}
 
 // Counts the segments before the one in which this span begins.
 pub fn Passage.segment_of(self, span: Span) -> Int {

@@ -1,5 +1,6 @@
 // Finds figures that are all there, but have traded places, as a deductible might with a limit.
 import graph { UnionFind }
+import ./comparisons { Counterparts, restated }
 import ./figures { Figure, Value }
 import ./findings { Alarm, Finding, Severity, Span, as_alarms }
 import ./labels {
@@ -8,11 +9,6 @@ import ./labels {
 }
 import ./partners { keep_partners }
 import ./passages { Passage }
-
-// A figure of the source, and the one that stands in its place in the translation.
-pub data Counterparts { expected: Figure, actual: Figure }
-
-fn Counterparts.differ(self) -> Bool { @expected.value != @actual.value }
 
 // Whether these figures have changed places among themselves.
 fn have_traded(moved: [Counterparts]) -> Bool {
@@ -229,16 +225,13 @@ fn find_rounds(
   rounds
 }
 
-// A value of the source, and the one that it became.
-pub data Change { from: Value, to: Value }
-
 // Gives each changed value the one that it counts as, which is the source's or the translation's.
 // There's no telling which of several equal figures changed, so changes that share a value count as
 // one.
-fn common_values(changes: [Change], is_as_in_source: Bool) -> Map<Value, Value> {
+fn common_values(changes: [Counterparts], is_as_in_source: Bool) -> Map<Value, Value> {
   var first_changes = Map<Value, Size>(), linked = UnionFind.new()
   for at, change in changes {
-    for value in [change.from, change.to] {
+    for value in [change.expected.value, change.actual.value] {
       _ = linked.union(first_changes.get_or_insert(value, at), at)
     }
   }
@@ -246,14 +239,10 @@ fn common_values(changes: [Change], is_as_in_source: Bool) -> Map<Value, Value> 
   var common = Map<Value, Value>()
   for value, at in first_changes {
     change = changes[linked.find(at)]
-    common[value] = if is_as_in_source { change.from } else { change.to }
+    common[value] = if is_as_in_source { change.expected.value } else { change.actual.value }
   }
 
   common
-}
-
-fn restated(figures: [Figure], values: Map<Value, Value>) -> List<Figure> {
-  figures.map(figure => Figure { ..figure, value: values.get(figure.value) else figure.value })
 }
 
 // Adds the swaps of figures that also changed, in their old unit and in their new one. These are
@@ -264,7 +253,7 @@ fn add_changed_rounds(
   expected: [Figure],
   translation: Passage,
   actual: [Figure],
-  changes: [Change],
+  changes: [Counterparts],
 ) {
   for is_as_in_source in [true, false] {
     reported = rounds.flat_map(swaps => swaps.flat_map(pairs => pairs))
@@ -273,9 +262,9 @@ fn add_changed_rounds(
     values = common_values(changes, is_as_in_source)
     for swaps in find_rounds(
       source,
-      restated(expected, values),
+      restated(copy expected, values),
       translation,
-      restated(actual, values),
+      restated(copy actual, values),
     ) {
       further = swaps.map(pairs => pairs.filter(pair => {
         (values.has(pair.expected.value) or values.has(pair.actual.value))
@@ -296,7 +285,7 @@ pub fn check_places(
   actual: [Figure],
   severity: Severity,
   hidden_by: [Finding],
-  changes: [Change] = [],
+  changes: [Counterparts] = [],
 ) -> List<Alarm> {
   var rounds = find_rounds(source, expected, translation, actual)
   if not changes.is_empty() {

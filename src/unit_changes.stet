@@ -1,0 +1,91 @@
+// Finds plain numbers that gained or lost a unit of time, as in "25 ans" for "25. Altersjahr". Each
+// is one error, and the two figures are then partners in the other checks.
+import ./comparisons { Comparison, Counterparts, Difference, restated, tally, unmatched }
+import ./figures { Figure, Value }
+import ./findings { Alarm, Category }
+import ./passages { Passage }
+
+// In each pair, one figure is a duration and the other a plain number. Each has an alarm.
+pub data UnitChanges { pairs: List<Counterparts>, alarms: List<Alarm> }
+
+pub spec fn times_as_duration(figures: [Figure], value: Value) -> Int {
+  figures.count(each => each.value.unit is :time(_) and each.stated == value.number)
+}
+
+// Pairs the durations of one version with the plain numbers that the other has instead.
+fn lost_units(expected: [Figure], actual: [Figure]) -> List<Counterparts> {
+  plain = actual.filter(figure => figure.value.unit is :bare)
+  if plain.is_empty() { return [] }
+  var numbers = unmatched(plain, expected).group_by(each => each.value)
+  var left = tally(expected), pairs = List<Counterparts>()
+  partners = tally(actual)
+  for duration in expected {
+    if duration.value.unit is not :time(_) { continue }
+    if left[duration.value] <= (partners.get(duration.value) else 0) { continue }
+    edit equal = numbers.get(Value { unit: :bare, number: duration.stated }) else continue
+    if equal.is_empty() { continue }
+    left[duration.value] -= 1
+    pairs.push(Counterparts { expected: duration, actual: equal.remove(0) })
+  }
+
+  pairs
+}
+
+pub fn find_unit_changes(source: Passage, translation: Passage) -> UnitChanges {
+  (expected, actual) = (source.figures[..], translation.figures[..])
+  pairs = lost_units(expected, actual) + lost_units(actual, expected).map(pair => pair.reversed())
+  comparison = Comparison {
+    expected,
+    actual,
+    differences: pairs.map(pair => Difference.changed(pair)),
+  }
+
+  UnitChanges { pairs, alarms: comparison.alarms(source, translation, :duration, :critical) }
+}
+
+// Returns the figures of one category in the version that the pairs have first. After them comes a
+// partner for each that the other version has through a change of unit.
+fn padded(passage: Passage, pairs: [Counterparts], category: Category) -> List<Figure> {
+  passage.figures_of(category)
+    + pairs
+      .filter(pair => pair.actual.value.unit.category() == category)
+      .map(pair => Figure { ..pair.expected, value: pair.actual.value })
+}
+
+// Returns both versions' amounts, or their durations, for comparing values. No change of unit shows
+// as a difference there.
+pub fn UnitChanges.with_partners(
+  self,
+  source: Passage,
+  translation: Passage,
+  category: Category,
+) -> (List<Figure>, List<Figure>) {
+  (
+    padded(source, @pairs, category),
+    padded(translation, @pairs.map(pair => pair.reversed()), category),
+  )
+}
+
+fn converted(passage: Passage, pairs: [Counterparts], category: Category) -> List<Figure> {
+  inward = pairs.filter(pair => pair.actual.value.unit.category() == category)
+  values = Map.of(inward, pair => (pair.expected.value, pair.actual.value))
+  figures = passage.figures.filter(
+    figure => figure.value.unit.category() == category or values.has(figure.value)
+  )
+  restated(figures, values)
+}
+
+// Returns both versions' amounts, or their durations, in the order of their texts. A figure that
+// changed its unit is among them either way, with the value of its counterpart if need be. So are
+// those that equal it.
+pub fn UnitChanges.in_place(
+  self,
+  source: Passage,
+  translation: Passage,
+  category: Category,
+) -> (List<Figure>, List<Figure>) {
+  (
+    converted(source, @pairs, category),
+    converted(translation, @pairs.map(pair => pair.reversed()), category),
+  )
+}
