@@ -2,7 +2,7 @@
 import ./comparisons { compare, times }
 import ./figures { Value }
 import ./findings { Alarm, Finding, Severity }
-import ./ordinals { check_ordinals }
+import ./ordinals { check_ordinals, ordinal_units }
 import ./passages { Passage }
 import ./rubric { CheckSeverities }
 import ./swaps { check_places }
@@ -96,6 +96,18 @@ fn check_durations(
   changed + number_swaps + swaps
 }
 
+// If ordinals only changed or traded their numbers, the amounts have the one error. These alarms
+// hide no swap, since an ordinal isn't among the durations that keep their order.
+fn check_ordinal_units(
+  source: Passage,
+  translation: Passage,
+  amounts: [Alarm],
+  severity: Severity,
+) -> List<Alarm> {
+  if not amounts.is_empty() and ordinal_units(source) == ordinal_units(translation) { return [] }
+  check_ordinals(source, translation, severity)
+}
+
 fn check_references(source: Passage, translation: Passage, severity: Severity) -> List<Alarm> {
   (expected, actual) = (source.figures_of(:reference), translation.figures_of(:reference))
   compare(expected, actual).alarms(source, translation, :reference, severity)
@@ -115,7 +127,7 @@ pub fn check_figures(
   amounts = check_amounts(source, translation, unit_changes)
   number_swaps = check_number_places(source, translation, unit_changes, amounts)
   durations = check_durations(source, translation, unit_changes, number_swaps, severities.duration)
-  ordinals = check_ordinals(source, translation, severities.duration, not amounts.is_empty())
+  ordinals = check_ordinal_units(source, translation, amounts, severities.duration)
   references = check_references(source, translation, severities.reference)
   amounts + durations + ordinals + references
 }

@@ -1,7 +1,7 @@
 // Checks that an ordinal keeps its unit of time, as in "ab dem 31. Tag". Its number is compared
 // with the amounts.
-import ./comparisons { Counterparts }
-import ./figures { Figure, Value }
+import ./comparisons { Counterparts, compare }
+import ./figures { Figure, Unit, Value }
 import ./findings { Alarm, Finding, Severity, as_alarms }
 import ./passages { Passage }
 import ./swaps { displaced_in_order, leave_out }
@@ -12,6 +12,11 @@ fn ordinals_of(passage: Passage) -> List<Figure> {
     ordinal = try figure.ordinal
     Figure { ..figure, value: Value { ..figure.value, unit: ordinal.unit }, span: ordinal.span }
   })
+}
+
+// The unit of each ordinal, in the order of the text.
+pub fn ordinal_units(passage: Passage) -> List<Unit> {
+  passage.figures.filter_map(figure => figure.ordinal?.unit)
 }
 
 fn has_unit(ordinal: Figure) -> Bool { ordinal.value.unit is :time(_) }
@@ -33,35 +38,8 @@ fn changed_in_place(
   }
 }
 
-// Where one version has more ordinals with a number, their places don't say which go together.
-fn changed_anywhere(expected: [Figure], actual: [Figure]) -> List<Counterparts> {
-  var lost = List<Figure>(), gained = actual.filter(has_unit)
-  for ordinal in expected.filter(has_unit) {
-    if gained.find_where(other => other.value == ordinal.value) is some(at) {
-      _ = gained.remove(at)
-    } else {
-      lost.push(ordinal)
-    }
-  }
-
-  List.filled_by(min(lost.size, gained.size), at => Counterparts {
-    expected: lost[at],
-    actual: gained[at],
-  })
-}
-
-pub fn check_ordinals(
-  source: Passage,
-  translation: Passage,
-  severity: Severity,
-  has_amount_error: Bool,
-) -> List<Alarm> {
+pub fn check_ordinals(source: Passage, translation: Passage, severity: Severity) -> List<Alarm> {
   (expected, actual) = (ordinals_of(source), ordinals_of(translation))
-
-  // If just the numbers changed or traded places, that's the one error.
-  keeps_units = expected.map(each => each.value.unit) == actual.map(each => each.value.unit)
-  if has_amount_error and keeps_units { return [] }
-
   by_number = actual.group_by(ordinal => ordinal.value.number)
   var changed = List<Counterparts>()
   for number, own in expected.group_by(ordinal => ordinal.value.number) {
@@ -69,7 +47,8 @@ pub fn check_ordinals(
     changed += if own.size == others.size {
       changed_in_place(source, own, translation, others)
     } else {
-      changed_anywhere(own, others)
+      // Their places then don't say which go together.
+      compare(own.filter(has_unit), others.filter(has_unit)).changes()
     }
   }
 
