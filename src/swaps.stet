@@ -197,22 +197,35 @@ fn swap_finding(
   }
 }
 
+// Where some displaced figures stand in each version.
+data Places { expected: Set<Span>, actual: Set<Span> }
+
+fn places_of(moved: [Counterparts]) -> Places {
+  Places {
+    expected: Set.of(moved.map(pair => pair.expected.span)),
+    actual: Set.of(moved.map(pair => pair.actual.span)),
+  }
+}
+
+fn Places.has_both(self, pair: Counterparts) -> Bool {
+  @expected.has(pair.expected.span) and @actual.has(pair.actual.span)
+}
+
 pub fn leave_out(moved: [Counterparts], edit expected: List<Figure>, edit actual: List<Figure>) {
-  lost_place = Set.of(moved.map(pair => pair.expected.span))
-  took_place = Set.of(moved.map(pair => pair.actual.span))
-  expected.retain(figure => not lost_place.has(figure.span))
-  actual.retain(figure => not took_place.has(figure.span))
+  places = places_of(moved)
+  expected.retain(figure => not places.expected.has(figure.span))
+  actual.retain(figure => not places.actual.has(figure.span))
 }
 
 // Checks those of the figures that both versions have. Behind each swap, it checks the rest again.
 fn find_rounds(
   source: Passage,
-  source_figures: [Figure],
+  take expected: List<Figure>,
   translation: Passage,
-  translated_figures: [Figure],
+  take actual: List<Figure>,
 ) -> List<Round> {
-  var expected = source_figures.filter(figure => figure.value.number is not none)
-  var actual = translated_figures.filter(figure => figure.value.number is not none)
+  expected.retain(figure => figure.value.number is not none)
+  actual.retain(figure => figure.value.number is not none)
   var rounds = List<Round>()
   while expected.size >= 2 {
     keep_partners(edit expected, edit actual)
@@ -225,10 +238,12 @@ fn find_rounds(
   rounds
 }
 
-// Gives each changed value the one that it counts as, which is the source's or the translation's.
-// There's no telling which of several equal figures changed, so changes that share a value count as
-// one.
-fn common_values(changes: [Counterparts], is_as_in_source: Bool) -> Map<Value, Value> {
+// A figure that became another can only be placed once both versions give it the same value.
+// Returns the ways to do that: by the source's values, which place it in its old unit, and by the
+// translation's, which place it in its new one. There's no telling which of several equal figures
+// changed, so changes that share a value count as one.
+fn restatements(changes: [Counterparts]) -> List<Map<Value, Value>> {
+  if changes.is_empty() { return [] }
   var first_changes = Map<Value, Size>(), linked = UnionFind.new()
   for at, change in changes {
     for value in [change.expected.value, change.actual.value] {
@@ -236,48 +251,42 @@ fn common_values(changes: [Counterparts], is_as_in_source: Bool) -> Map<Value, V
     }
   }
 
-  var common = Map<Value, Value>()
+  var as_in_source = Map<Value, Value>(), as_translated = Map<Value, Value>()
   for value, at in first_changes {
     change = changes[linked.find(at)]
-    common[value] = if is_as_in_source { change.expected.value } else { change.actual.value }
+    as_in_source[value] = change.expected.value
+    as_translated[value] = change.actual.value
   }
 
-  common
+  [as_in_source, as_translated]
 }
 
-// Adds the swaps of figures that also changed, in their old unit and in their new one. These are
-// rounds of their own, so that a dismissal of another swap neither lapses nor covers them.
-fn add_changed_rounds(
-  edit rounds: List<Round>,
-  source: Passage,
-  expected: [Figure],
-  translation: Passage,
-  actual: [Figure],
-  changes: [Counterparts],
-) {
-  for is_as_in_source in [true, false] {
-    reported = rounds.flat_map(swaps => swaps.flat_map(pairs => pairs))
-    lost_place = Set.of(reported.map(pair => pair.expected.span))
-    took_place = Set.of(reported.map(pair => pair.actual.span))
-    values = common_values(changes, is_as_in_source)
-    for swaps in find_rounds(
-      source,
-      restated(copy expected, values),
-      translation,
-      restated(copy actual, values),
-    ) {
-      further = swaps.map(pairs => pairs.filter(pair => {
-        (values.has(pair.expected.value) or values.has(pair.actual.value))
-          and not (lost_place.has(pair.expected.span) and took_place.has(pair.actual.span))
-      }))
-
-      round = further.filter(pairs => not pairs.is_empty())
-      if not round.is_empty() { rounds.push(round) }
+// Keeps of these rounds just the pairs that have a restated figure, and that no earlier round
+// reports.
+fn further_rounds(
+  take rounds: List<Round>,
+  values: Map<Value, Value>,
+  earlier: [Round],
+) -> List<Round> {
+  reported = places_of(earlier.flat_map(round => round.flat_map(swap => swap)))
+  for edit round in rounds {
+    for edit swap in round {
+      swap.retain(
+        pair => (values.has(pair.expected.value) or values.has(pair.actual.value))
+          and not reported.has_both(pair)
+      )
     }
+
+    round.retain(swap => not swap.is_empty())
   }
+
+  rounds.retain(round => not round.is_empty())
+  rounds
 }
 
-// Each swap waits behind those that were found before it.
+// Each swap waits behind those that were found before it. `changes` has the figures that became
+// others. Their swaps come last, in rounds of their own, so that a dismissal of another swap
+// neither lapses nor covers them.
 pub fn check_places(
   source: Passage,
   expected: [Figure],
@@ -287,9 +296,10 @@ pub fn check_places(
   hidden_by: [Finding],
   changes: [Counterparts] = [],
 ) -> List<Alarm> {
-  var rounds = find_rounds(source, expected, translation, actual)
-  if not changes.is_empty() {
-    add_changed_rounds(edit rounds, source, expected, translation, actual, changes)
+  var rounds = find_rounds(source, copy expected, translation, copy actual)
+  for values in restatements(changes) {
+    (before, after) = (restated(copy expected, values), restated(copy actual, values))
+    rounds += further_rounds(find_rounds(source, before, translation, after), values, rounds)
   }
 
   var alarms = List<Alarm>(), earlier = copy hidden_by
