@@ -1,7 +1,8 @@
 // Pairs figures of a clause with those of its translation by their values, and reports the rest.
-import ./figures { Figure, Value }
+import ./figures { Figure }
 import ./findings { Alarm, Category, Finding, Severity, Span }
 import ./passages { Passage }
+import ./values { Value }
 
 // A figure of the source, and the one that it became or that stands in its place.
 pub data Counterparts { expected: Figure, actual: Figure }

@@ -1,12 +1,12 @@
 // Compares the figures of a clause with those of its translation.
 import ./comparisons { compare, times }
-import ./figures { Value }
 import ./findings { Alarm, Finding, Severity }
 import ./ordinals { check_ordinals, ordinal_units }
 import ./passages { Passage }
 import ./rubric { CheckSeverities }
 import ./swaps { check_places }
 import ./unit_changes { UnitChanges, find_unit_changes, times_as_duration }
+import ./values { Value }
 
 // Each amount is in both clauses equally often.
 pub spec fn has_same_amounts(source: Passage, translation: Passage) -> Bool {

@@ -1,29 +1,15 @@
 // Finds the figures in a clause: its amounts, dates, durations and references.
 import unicode
-import ./conventions { Joiner, TimeUnit, Vocabulary }
+import ./conventions { Joiner, Vocabulary }
 import ./dates { date_at, time_of_day_at }
 import ./exact { Exact, Factor }
-import ./findings { Category, Span }
+import ./findings { Span }
 import ./number_words { continues_number, is_compound_number }
 import ./numerals { Number, is_minus_sign }
 import ./phrases { Hit }
 import ./references { Quantity, references_at }
 import ./tokens { Token, is_at, is_kind, is_ordinal_sign, span_of, spelling, touches }
-
-pub type Unit = bare | named(Text) | date | time(TimeUnit) | reference(kind: Text)
-
-// A bare number counts as an amount, since it may be one whose currency is in a heading.
-pub fn Unit.category(self) -> Category {
-  match self {
-    :bare | :named(_) | :date => :amount
-    :time(_) => :duration
-    :reference(_) => :reference
-  }
-}
-
-// What a figure says, in a form that's the same in all languages. The number is none for a currency
-// that's only named, as in "all sums are in CHF".
-pub data Value { unit: Unit, number: Number? }
+import ./values { Content, Unit, Value }
 
 // A plain number that's written like an ordinal. Its unit is bare unless a unit of time follows, as
 // in "31. Tag", and the span then includes that.
@@ -36,7 +22,7 @@ pub data Figure {
   value: Value,
   span: Span,
   may_be_amount: Bool,
-  stated: Number?,
+  stated: Content,
   reach: Size,
   ordinal: Ordinal?,
 }
@@ -65,25 +51,9 @@ data Reading {
   last_scale: Int = 0,
 }
 
-fn scaled(take number: Number, factor: Factor) -> Number {
-  match number {
-    :exact(value) => :exact(value.times(factor))
-    :undecided(value) => :as_written("{value}? × {factor}")
-    :as_written(written) => :as_written("{written} × {factor}")
-  }
-}
-
-fn negated(take number: Number) -> Number {
-  match number {
-    :exact(value) => :exact(value.negated())
-    :undecided(value) => :undecided(value.negated())
-    :as_written(written) => :as_written("-{written}")
-  }
-}
-
 // A number that the guide can't spell out, with the words before it that may be part of it.
 fn unknown_words(tokens: [Token], start: Int, end: Int) -> Number {
-  :as_written(spelling(tokens[max(start - 2, 0)..end]))
+  :unreadable(spelling(tokens[max(start - 2, 0)..end]))
 }
 
 fn follows_unknown_word(vocabulary: Vocabulary, tokens: [Token], at: Int) -> Bool {
@@ -97,7 +67,7 @@ fn number_word_at(vocabulary: Vocabulary, tokens: [Token], start: Int) -> Count?
   hit = vocabulary.words.find(tokens, start) else {
     word = (try tokens.get(start)).text
     if not is_compound_number(vocabulary, word) { return none }
-    return Count { number: :as_written(word), end: start + 1 }
+    return Count { number: :unreadable(word), end: start + 1 }
   }
 
   value = match hit.meaning {
@@ -142,7 +112,7 @@ fn unscaled_number_at(vocabulary: Vocabulary, tokens: [Token], start: Int) -> Co
 // A half isn't worked out, so it makes the number before it unreadable.
 fn Count.with_half(take self, vocabulary: Vocabulary, tokens: [Token], start: Int) -> Count {
   Hit { end, .. } = vocabulary.halves.find(tokens, @end) else return self
-  Count { ..self, number: :as_written(spelling(tokens[start..end])), end, needs_unit: false }
+  Count { ..self, number: :unreadable(spelling(tokens[start..end])), end, needs_unit: false }
 }
 
 // Reads a number in digits or in words, with any words that scale it, as in "1.5 Mio.".
@@ -152,7 +122,7 @@ fn number_at(vocabulary: Vocabulary, tokens: [Token], start: Int) -> Count? {
   while scale_at(vocabulary, tokens, start, count.end) is some(Hit { meaning: factor, end }) {
     // Only rising scales multiply: "cent mille" is 100,000, but "mille cent" is 1,100.
     number = if factor > count.last_scale {
-      scaled(count.number.as_decimal(), factor)
+      count.number.as_decimal().scaled(factor)
     } else {
       unknown_words(tokens, start, end)
     }
@@ -206,23 +176,23 @@ fn prefixed_at(vocabulary: Vocabulary, tokens: [Token], start: Int) -> Reading? 
       and is_kind(tokens, count.end, :word)
       and is_kind(tokens, count.end - 1, :digits) {
     // Unknown letters, as in "CHF 500k", may change the value.
-    number = Number.as_written(spelling(tokens[start..=count.end]))
+    number = Number.unreadable(spelling(tokens[start..=count.end]))
     return Reading {
-      value: Value { unit: :named(prefix.meaning), number },
+      value: Value { unit: :named(prefix.meaning), content: :number(number) },
       start,
       end: count.end + 1,
     }
   }
 
-  number = if is_negative { negated(count.number) } else { count.number }
-  value = Value { unit: :named(prefix.meaning), number }
+  number = if is_negative { count.number.negated() } else { count.number }
+  value = Value { unit: :named(prefix.meaning), content: :number(number) }
   Reading { value, start, end: count.end, has_prefix: true, last_scale: count.last_scale }
 }
 
 fn unprefixed_at(vocabulary: Vocabulary, tokens: [Token], start: Int) -> Reading? {
   count = try number_at(vocabulary, tokens, start)
   reading = Reading {
-    value: Value { unit: :bare, number: count.number },
+    value: Value { unit: :bare, content: :number(count.number) },
     start,
     end: count.end,
     needs_unit: count.needs_unit,
@@ -232,7 +202,7 @@ fn unprefixed_at(vocabulary: Vocabulary, tokens: [Token], start: Int) -> Reading
 
   if unit_after(vocabulary, tokens, count.end) is some(unit)
       and not is_prefix_of_next(vocabulary, tokens, count.end) {
-    value = Value { unit: unit.meaning, number: count.number }
+    value = Value { unit: unit.meaning, content: :number(count.number) }
     return Reading { ..reading, value, end: unit.end }
   }
 
@@ -253,15 +223,19 @@ fn lone_unit_at(vocabulary: Vocabulary, tokens: [Token], start: Int) -> Reading?
     may_be_amount = is_kind(tokens, start - 1, :word)
       and vocabulary.words.find(tokens, start - 1)?.meaning != :lead_in
     if may_be_amount {
-      value = Value { unit: :named(name), number: unknown_words(tokens, start, end) }
+      value = Value { unit: :named(name), content: :number(unknown_words(tokens, start, end)) }
       return Reading { value, start: start - 1, end }
     }
 
-    return Reading { value: Value { unit: :named(name), number: none }, start, end }
+    return Reading { value: Value { unit: :named(name), content: :no_number }, start, end }
   }
 
   prefix = try (vocabulary.prefixes.find(tokens, start) else currency_sign_at(tokens, start))
-  Reading { value: Value { unit: :named(prefix.meaning), number: none }, start, end: prefix.end }
+  Reading {
+    value: Value { unit: :named(prefix.meaning), content: :no_number },
+    start,
+    end: prefix.end,
+  }
 }
 
 fn is_smaller(low: read Number?, high: read Number?) -> Bool {
@@ -279,17 +253,19 @@ fn share_scales(vocabulary: Vocabulary, tokens: [Token], edit low: Reading, high
   unscaled = unscaled_number_at(vocabulary, tokens, high.start) else panic("it was read before")
 
   // Nobody writes a million as the 1.000 of "1.000 bis 2 Mio.".
-  is_round = low.value.number is some(:undecided(value)) and value.is_whole()
+  is_round = low.value.content is :number(:undecided(value)) and value.is_whole()
   if is_round and unscaled.number is not :undecided(_) { return }
 
   var so_far = unscaled.number.as_decimal()
   for factor in high.scales {
-    if factor > low.last_scale and is_smaller(low.value.number, so_far) {
-      low.value.number = low.value.number.map(number => scaled(number.as_decimal(), factor))
+    if factor > low.last_scale
+        and low.value.content is :number(number)
+        and is_smaller(number, so_far) {
+      low.value.content = :number(number.as_decimal().scaled(factor))
       low.scales.push(factor)
     }
 
-    so_far = scaled(so_far, factor)
+    so_far = so_far.scaled(factor)
   }
 }
 
@@ -309,10 +285,10 @@ fn share_unit(edit series: [Reading]) {
 // the day in "CHF 500 bis 31. Mai" from becoming money.
 fn can_share_unit(low: Reading, high: Reading) -> Bool {
   has_unit_between = high.has_prefix or not (low.has_prefix or low.value.unit is :bare)
-  is_below_zero = low.value.number is some(:exact(from) | :undecided(from)) and from.is_negative
+  is_below_zero = low.value.content is :number(:exact(from) | :undecided(from)) and from.is_negative
   not has_unit_between
-    and high.value.number is some(:exact(_) | :undecided(_))
-    and (is_below_zero or is_smaller(low.value.number, high.value.number))
+    and high.value.content is :number(:exact(_) | :undecided(_))
+    and (is_below_zero or is_smaller(low.value.number(), high.value.number()))
 }
 
 // Gives each number in a range or a list, such as "1–2 Mio. Franken" or "CHF 300, 500 oder 1000",
@@ -342,23 +318,6 @@ fn complete_series(vocabulary: Vocabulary, tokens: [Token], edit readings: [Read
   }
 
   if end > 0 { share_unit(edit readings[..end]) }
-}
-
-// Only exact conversions are made. A month isn't 30 days, and a deadline of one day doesn't end
-// when one of 24 hours does.
-table smaller_unit(unit: TimeUnit) -> (TimeUnit, Factor)? {
-  :hour                                     => (:minute, 60)
-  :week                                     => (:day, 7)
-  :year                                     => (:month, 12)
-  :minute or :day or :working_day or :month => none
-}
-
-fn in_smallest_unit(value: Value) -> Value {
-  if value.unit is :time(unit) and smaller_unit(unit) is some((smaller, factor)) {
-    return Value { unit: :time(smaller), number: value.number.map(each => scaled(each, factor)) }
-  }
-
-  value
 }
 
 fn quantity_at(vocabulary: Vocabulary, tokens: [Token], start: Int) -> Reading? {
@@ -398,7 +357,7 @@ fn Reading.with_half(take self, vocabulary: Vocabulary, tokens: [Token]) -> Read
   if half is none and may_skip { half = vocabulary.halves.find(tokens, @end + 1) }
 
   Hit { end, .. } = half else return self
-  value = Value { ..@value, number: :as_written(spelling(tokens[@start..end])) }
+  value = Value { ..@value, content: :number(:unreadable(spelling(tokens[@start..end]))) }
   Reading { ..self, value, end }
 }
 
@@ -406,7 +365,7 @@ fn Reading.with_half(take self, vocabulary: Vocabulary, tokens: [Token]) -> Read
 fn plain_time_at(vocabulary: Vocabulary, tokens: [Token], start: Int) -> Reading? {
   time = try time_of_day_at(vocabulary, tokens, start)
   if unprefixed_at(vocabulary, tokens, time.end - 1)?.end != time.end { return none }
-  Reading { value: Value { unit: :bare, number: time.number }, start, end: time.end }
+  Reading { value: Value { unit: :bare, content: :number(time.number) }, start, end: time.end }
 }
 
 // Reads what begins at this token, which is several figures for a list of references.
@@ -420,7 +379,7 @@ fn readings_at(vocabulary: Vocabulary, tokens: [Token], start: Int) -> List<Read
   )
   if not references.is_empty() {
     return references.map(each => Reading {
-      value: Value { unit: :reference(each.kind), number: :as_written(each.target) },
+      value: Value { unit: :reference(each.kind), content: :target(each.target) },
       start: each.start,
       end: each.end,
       may_be_amount: each.may_be_amount,
@@ -458,11 +417,11 @@ fn date_from(vocabulary: Vocabulary, tokens: [Token], readings: [Reading]) -> Re
   // 2027" nobody reads 31 francs, but in "1. Mai 2000 bis 3000 Franken" they may well read 2000.
   is_free = value.unit is not :reference(_)
     and (try quantity_at(vocabulary, tokens, start)).is_plain()
-    and parts[1..].all(each => each.is_plain() and each.value.number is some(:exact(_)))
+    and parts[1..].all(each => each.is_plain() and each.value.content is :number(:exact(_)))
     and parts.last()?.end == end
-  is_fragment = is_kind(tokens, start, :word) and value.number is some(:as_written(_))
+  is_fragment = is_kind(tokens, start, :word) and value.content is :number(:unreadable(_))
   if not is_free or is_fragment { return none }
-  Reading { value: Value { unit: :date, number: :as_written(date.text()) }, start, end }
+  Reading { value: Value { unit: :date, content: :day(date) }, start, end }
 }
 
 // Makes one reading of the numbers in each full date.
@@ -520,16 +479,16 @@ pub fn find_figures(vocabulary: Vocabulary, tokens: [Token]) -> List<Figure> {
   readings = join_dates(vocabulary, tokens, readings)
   readings.retain(each => not each.is_article())
   for edit each in readings {
-    if each.value.number is some(:undecided(value)) and each.is_ratio(vocabulary, tokens) {
-      each.value.number = :exact(value)
+    if each.value.content is :number(:undecided(value)) and each.is_ratio(vocabulary, tokens) {
+      each.value.content = :number(:exact(value))
     }
   }
 
   readings.map(each => Figure {
-    value: in_smallest_unit(each.value),
+    value: each.value.in_smallest_unit(),
     span: span_of(tokens, each.start, each.end),
     may_be_amount: each.may_be_amount,
-    stated: if each.value.unit is :time(_) { each.value.number } else { none },
+    stated: if each.value.unit is :time(_) { each.value.content } else { :no_number },
     reach: each.reach(vocabulary, tokens),
     ordinal: each.ordinal(vocabulary, tokens),
   })
@@ -539,23 +498,4 @@ pub fn find_figures(vocabulary: Vocabulary, tokens: [Token]) -> List<Figure> {
 pub fn figure_at(figures: [Figure], at: Size) -> read Figure? {
   next = try figures.get(figures.partition_point(figure => figure.span.end <= at))
   if next.span.start <= at { next } else { none }
-}
-
-pub Value is Shown {
-  fn text(self) -> Text {
-    number = match @number {
-      some(:as_written(target)) if @unit is :reference(_) | :date => target
-      some(:exact(value)) => value.text()
-      some(:undecided(value)) => "{value} or {value.times(1000)}"
-      some(:as_written(_)) => "unreadable"
-      none => "no number"
-    }
-
-    match @unit {
-      :bare | :date => number
-      :reference(kind) => "{kind} {number}"
-      :named(name) => "{number} {name}"
-      :time(unit) => "{number} {unit.name.replace("_", " ")}{if number == "1" { "" } else { "s" }}"
-    }
-  }
 }

@@ -1,6 +1,6 @@
 // Spells out numbers in the four languages, with no help from the guide, and reads them back.
-import ./figures { Value }
 import ./helpers { swiss_guide }
+import ./values { Value }
 import ./writing { Language }
 
 table small_words(language: Language) -> Str {
@@ -94,7 +94,7 @@ test "each of those numbers that's read as one figure has its value" {
   reader = swiss_guide().reader(language.name)
   for n in 1..4000 {
     figures = reader.read("{in_words(n, language)} {language.francs}").figures
-    if figures is [figure] and figure.value.number is some(:exact(_)) {
+    if figures is [figure] and figure.value.content is :number(:exact(_)) {
       expect figure.value.text() == "{n} CHF"
     }
   }

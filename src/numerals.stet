@@ -2,7 +2,7 @@
 part proofs/numerals
 
 import unicode
-import ./exact { Digit, Exact, signed, spelled }
+import ./exact { Digit, Exact, Factor, signed, spelled }
 import ./tokens { Token, is_at, is_kind, spelling, touches }
 
 pub table Separator | text: Str {
@@ -17,14 +17,30 @@ pub data Notation { decimal: List<Separator>, grouping: List<Separator> }
   where decimal.all(mark => mark is :point | :comma and not grouping.has(mark)),
     "a decimal mark has to be a point or a comma, and can't also group digits"
 
-// A number that breaks the conventions isn't guessed at. It equals only the same characters, which
-// is also right for a date such as 31.12.2027, and for the target of a reference, where 4.10 isn't
-// 4.1. An undecided one, such as 10.000, may be the decimal that it holds or a thousand times that.
-pub type Number = exact(Exact) | undecided(Exact) | as_written(Text)
+// An undecided number, such as 10.000, may be the decimal that it holds or a thousand times that.
+// One that breaks the conventions isn't guessed at. It's unreadable, and equals only the same
+// characters.
+pub type Number = exact(Exact) | undecided(Exact) | unreadable(Text)
 
 // Settles an undecided number, for where nobody would read thousands.
 pub fn Number.as_decimal(self) -> Number {
   if self is :undecided(value) { :exact(value) } else { self }
+}
+
+pub fn Number.scaled(take self, factor: Factor) -> Number {
+  match self {
+    :exact(value) => :exact(value.times(factor))
+    :undecided(value) => :unreadable("{value}? × {factor}")
+    :unreadable(written) => :unreadable("{written} × {factor}")
+  }
+}
+
+pub fn Number.negated(take self) -> Number {
+  match self {
+    :exact(value) => :exact(value.negated())
+    :undecided(value) => :undecided(value.negated())
+    :unreadable(written) => :unreadable("-{written}")
+  }
 }
 
 // `end` is the position of the token after it.
@@ -213,7 +229,7 @@ pub fn Notation.read(self, tokens: [Token], start: Int) -> Numeral? {
   number: Number = match @value_of(groups, is_negative) {
     some(value) if @may_be_thousands(groups) => :undecided(value)
     some(value) => :exact(value)
-    none => :as_written(spelling(tokens[start..groups.end]))
+    none => :unreadable(spelling(tokens[start..groups.end]))
   }
 
   end = skip_dashed_fraction(tokens, groups.end)

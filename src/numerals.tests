@@ -17,7 +17,7 @@ fn numbers(notation: Notation, text: Str) -> Text {
     found.push(match numeral.number {
       :exact(value) => value.text()
       :undecided(value) => "{value}?"
-      :as_written(written) => "?{written}"
+      :unreadable(written) => "?{written}"
     })
 
     at = numeral.end

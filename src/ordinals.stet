@@ -1,10 +1,11 @@
 // Checks that an ordinal keeps its unit of time, as in "ab dem 31. Tag". Its number is compared
 // with the amounts.
 import ./comparisons { Counterparts, compare }
-import ./figures { Figure, Unit, Value }
+import ./figures { Figure }
 import ./findings { Alarm, Finding, Severity, as_alarms }
 import ./passages { Passage }
 import ./swaps { displaced_in_order, leave_out }
+import ./values { Unit, Value }
 
 // Returns the ordinals, each with any unit of time in its value and its span.
 fn ordinals_of(passage: Passage) -> List<Figure> {
@@ -40,9 +41,9 @@ fn changed_in_place(
 
 pub fn check_ordinals(source: Passage, translation: Passage, severity: Severity) -> List<Alarm> {
   (expected, actual) = (ordinals_of(source), ordinals_of(translation))
-  by_number = actual.group_by(ordinal => ordinal.value.number)
+  by_number = actual.group_by(ordinal => ordinal.value.content)
   var changed = List<Counterparts>()
-  for number, own in expected.group_by(ordinal => ordinal.value.number) {
+  for number, own in expected.group_by(ordinal => ordinal.value.content) {
     others = by_number.get(number) else continue
     changed += if own.size == others.size {
       changed_in_place(source, own, translation, others)

@@ -1,5 +1,6 @@
 // Leaves out the figures that the other version lacks, so that the rest can be checked for swaps.
-import ./figures { Figure, Value }
+import ./figures { Figure }
+import ./values { Value }
 
 // Takes the figures in one unit. Of several that are equal, it keeps those that stand opposite
 // their partners, so that losing one doesn't look like a swap.

@@ -1,7 +1,7 @@
 // Finds figures that are all there, but have traded places, as a deductible might with a limit.
 import graph { UnionFind }
 import ./comparisons { Counterparts, restated }
-import ./figures { Figure, Value }
+import ./figures { Figure }
 import ./findings { Alarm, Finding, Severity, Span, as_alarms }
 import ./labels {
   Label, Tie, condition_labels, term_labels, ties_to_label_after, ties_to_label_before,
@@ -9,6 +9,7 @@ import ./labels {
 }
 import ./partners { keep_partners }
 import ./passages { Passage }
+import ./values { Value }
 
 // Whether these figures have changed places among themselves.
 fn have_traded(moved: [Counterparts]) -> Bool {
@@ -224,8 +225,8 @@ fn find_rounds(
   translation: Passage,
   take actual: List<Figure>,
 ) -> List<Round> {
-  expected.retain(figure => figure.value.number is not none)
-  actual.retain(figure => figure.value.number is not none)
+  expected.retain(figure => figure.value.content is not :no_number)
+  actual.retain(figure => figure.value.content is not :no_number)
   var rounds = List<Round>()
   while expected.size >= 2 {
     keep_partners(edit expected, edit actual)

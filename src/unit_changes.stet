@@ -1,15 +1,16 @@
 // Finds plain numbers that gained or lost a unit of time, as in "25 ans" for "25. Altersjahr". Each
 // is one error, and the two figures are then partners in the other checks.
 import ./comparisons { Comparison, Counterparts, Difference, restated, tally, unmatched }
-import ./figures { Figure, Value }
+import ./figures { Figure }
 import ./findings { Alarm, Category }
 import ./passages { Passage }
+import ./values { Value }
 
 // In each pair, one figure is a duration and the other a plain number. Each has an alarm.
 pub data UnitChanges { pairs: List<Counterparts>, alarms: List<Alarm> }
 
 pub spec fn times_as_duration(figures: [Figure], value: Value) -> Int {
-  figures.count(each => each.value.unit is :time(_) and each.stated == value.number)
+  figures.count(each => each.value.unit is :time(_) and each.stated == value.content)
 }
 
 // Pairs the durations of one version with the plain numbers that the other has instead.
@@ -22,7 +23,7 @@ fn lost_units(expected: [Figure], actual: [Figure]) -> List<Counterparts> {
   for duration in expected {
     if duration.value.unit is not :time(_) { continue }
     if left[duration.value] <= (partners.get(duration.value) else 0) { continue }
-    edit equal = numbers.get(Value { unit: :bare, number: duration.stated }) else continue
+    edit equal = numbers.get(Value { unit: :bare, content: duration.stated }) else continue
     if equal.is_empty() { continue }
     left[duration.value] -= 1
     pairs.push(Counterparts { expected: duration, actual: equal.remove(0) })
