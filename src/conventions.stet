@@ -2,6 +2,7 @@
 import ./exact { Factor }
 import ./numerals { Notation }
 import ./phrases { Phrasebook, words_of }
+import ./tokens { Token }
 
 // The spellings of a currency or of "percent", by the side of the number that they stand on.
 pub data UnitForms { before: List<Text> = [], after: List<Text> = [] }
@@ -142,4 +143,10 @@ pub fn Vocabulary.new(conventions: Conventions, take months: Phrasebook<Int>) ->
     number_words,
     list_words: single_words(conventions.list_words),
   }
+}
+
+// Returns the position after the filler that begins at this token, if one does.
+pub fn Vocabulary.filler_end(self, tokens: [Token], at: Int) -> Int? {
+  hit = try @words.find(tokens, at)
+  if hit.meaning is :filler { hit.end } else { none }
 }

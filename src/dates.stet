@@ -50,8 +50,7 @@ fn day_at(vocabulary: Vocabulary, tokens: [Token], at: Int) -> Hit<Int>? {
 }
 
 fn skip_filler(vocabulary: Vocabulary, tokens: [Token], at: Int) -> Int {
-  if vocabulary.words.find(tokens, at) is some(Hit { meaning: :filler, end }) { return end }
-  vocabulary.date_fillers.find(tokens, at)?.end else at
+  vocabulary.filler_end(tokens, at) else vocabulary.date_fillers.find(tokens, at)?.end else at
 }
 
 fn date_with_month_name(vocabulary: Vocabulary, tokens: [Token], start: Int) -> Hit<Date>? {

@@ -27,28 +27,22 @@ pub data Figure {
   ordinal: Ordinal?,
 }
 
-// A number without its unit. `needs_unit` marks a word such as "un", which is mostly an article.
+// How a number was worded. `needs_unit` marks a word such as "un", which is mostly an article.
 // `scales` has the factors that were applied to it. `last_scale` is the factor of its last word
 // such as "mille", which may be the number itself, or 0.
-data Count {
-  number: Number,
-  end: Int,
-  needs_unit: Bool = false,
-  scales: List<Factor> = [],
-  last_scale: Int = 0,
-}
+data NumberForm { needs_unit: Bool = false, scales: List<Factor> = [], last_scale: Int = 0 }
 
-// A figure while it's being read. `start` and `end` count tokens, and the last three fields are
-// those of its Count.
+// A number without its unit. `end` is the position of the token after it.
+data Count { number: Number, end: Int, form: NumberForm = NumberForm {} }
+
+// A figure while it's being read. `start` and `end` count tokens.
 data Reading {
   value: Value,
   start: Int,
   end: Int,
+  form: NumberForm = NumberForm {},
   has_prefix: Bool = false,
   may_be_amount: Bool = false,
-  needs_unit: Bool = false,
-  scales: List<Factor> = [],
-  last_scale: Int = 0,
 }
 
 // A number that the guide can't spell out, with the words before it that may be part of it.
@@ -87,9 +81,11 @@ fn number_word_at(vocabulary: Vocabulary, tokens: [Token], start: Int) -> Count?
       :exact(Exact.of(value))
     },
     end: hit.end,
-    needs_unit: hit.meaning is :number_before_unit(_)
-      and not continues_number(vocabulary, tokens, start),
-    last_scale: if hit.meaning is :scale(_) { value } else { 0 },
+    form: NumberForm {
+      needs_unit: hit.meaning is :number_before_unit(_)
+        and not continues_number(vocabulary, tokens, start),
+      last_scale: if hit.meaning is :scale(_) { value } else { 0 },
+    },
   }
 }
 
@@ -112,7 +108,8 @@ fn unscaled_number_at(vocabulary: Vocabulary, tokens: [Token], start: Int) -> Co
 // A half isn't worked out, so it makes the number before it unreadable.
 fn Count.with_half(take self, vocabulary: Vocabulary, tokens: [Token], start: Int) -> Count {
   Hit { end, .. } = vocabulary.halves.find(tokens, @end) else return self
-  Count { ..self, number: :unreadable(spelling(tokens[start..end])), end, needs_unit: false }
+  form = NumberForm { ..@form, needs_unit: false }
+  Count { number: :unreadable(spelling(tokens[start..end])), end, form }
 }
 
 // Reads a number in digits or in words, with any words that scale it, as in "1.5 Mio.".
@@ -121,13 +118,14 @@ fn number_at(vocabulary: Vocabulary, tokens: [Token], start: Int) -> Count? {
     (try unscaled_number_at(vocabulary, tokens, start)).with_half(vocabulary, tokens, start)
   while scale_at(vocabulary, tokens, start, count.end) is some(Hit { meaning: factor, end }) {
     // Only rising scales multiply: "cent mille" is 100,000, but "mille cent" is 1,100.
-    number = if factor > count.last_scale {
+    number = if factor > count.form.last_scale {
       count.number.as_decimal().scaled(factor)
     } else {
       unknown_words(tokens, start, end)
     }
 
-    count = Count { number, end, scales: count.scales + [factor], last_scale: factor }
+    form = NumberForm { scales: count.form.scales + [factor], last_scale: factor }
+    count = Count { number, end, form }
   }
 
   // "dreissig (30)" is one number.
@@ -135,7 +133,8 @@ fn number_at(vocabulary: Vocabulary, tokens: [Token], start: Int) -> Count? {
       and vocabulary.notation.read(tokens, count.end + 1) is some(again)
       and again.number == count.number
       and is_at(tokens, again.end, ")") {
-    count = Count { ..count, end: again.end + 1, needs_unit: false }
+    count.end = again.end + 1
+    count.form.needs_unit = false
   }
 
   count.with_half(vocabulary, tokens, start)
@@ -163,7 +162,7 @@ fn is_prefix_of_next(vocabulary: Vocabulary, tokens: [Token], at: Int) -> Bool {
   next = number_at(vocabulary, tokens, prefix.end) else return false
   ends_line = tokens[prefix.end].gap is :line and tokens[at].gap is not :line
   ends_sentence = is_at(tokens, prefix.end - 1, ".") and is_kind(tokens, prefix.end, :word)
-  not (ends_line or ends_sentence or next.needs_unit)
+  not (ends_line or ends_sentence or next.form.needs_unit)
     and unit_after(vocabulary, tokens, next.end) is none
 }
 
@@ -171,7 +170,7 @@ fn prefixed_at(vocabulary: Vocabulary, tokens: [Token], start: Int) -> Reading? 
   is_negative = is_minus_sign(tokens, start)
   prefix = try vocabulary.prefixes.find(tokens, if is_negative { start + 1 } else { start })
   count = try number_at(vocabulary, tokens, prefix.end)
-  if count.needs_unit { return none }
+  if count.form.needs_unit { return none }
   if touches(tokens, count.end)
       and is_kind(tokens, count.end, :word)
       and is_kind(tokens, count.end - 1, :digits) {
@@ -186,7 +185,7 @@ fn prefixed_at(vocabulary: Vocabulary, tokens: [Token], start: Int) -> Reading? 
 
   number = if is_negative { count.number.negated() } else { count.number }
   value = Value { unit: :named(prefix.meaning), content: :number(number) }
-  Reading { value, start, end: count.end, has_prefix: true, last_scale: count.last_scale }
+  Reading { value, start, end: count.end, form: count.form, has_prefix: true }
 }
 
 fn unprefixed_at(vocabulary: Vocabulary, tokens: [Token], start: Int) -> Reading? {
@@ -195,9 +194,7 @@ fn unprefixed_at(vocabulary: Vocabulary, tokens: [Token], start: Int) -> Reading
     value: Value { unit: :bare, content: :number(count.number) },
     start,
     end: count.end,
-    needs_unit: count.needs_unit,
-    scales: count.scales,
-    last_scale: count.last_scale,
+    form: count.form,
   }
 
   if unit_after(vocabulary, tokens, count.end) is some(unit)
@@ -257,12 +254,12 @@ fn share_scales(vocabulary: Vocabulary, tokens: [Token], edit low: Reading, high
   if is_round and unscaled.number is not :undecided(_) { return }
 
   var so_far = unscaled.number.as_decimal()
-  for factor in high.scales {
-    if factor > low.last_scale
+  for factor in high.form.scales {
+    if factor > low.form.last_scale
         and low.value.content is :number(number)
         and is_smaller(number, so_far) {
       low.value.content = :number(number.as_decimal().scaled(factor))
-      low.scales.push(factor)
+      low.form.scales.push(factor)
     }
 
     so_far = so_far.scaled(factor)
@@ -277,7 +274,9 @@ fn share_unit(edit series: [Reading]) {
   unit = copy series[if has_prefix { 0 } else { series.size - 1 }].value.unit
   for edit each in series {
     // "CHF 0.50 und eine Gebühr" has only one amount.
-    if each.value.unit is :bare and not (has_prefix and each.needs_unit) { each.value.unit = unit }
+    if each.value.unit is :bare and not (has_prefix and each.form.needs_unit) {
+      each.value.unit = unit
+    }
   }
 }
 
@@ -331,7 +330,7 @@ fn sure_quantity_at(vocabulary: Vocabulary, tokens: [Token], start: Int) -> Quan
   written = spelling(tokens[start..reading.end])
   is_like_target = written.bytes.all(byte => byte is '0'..='9' | '.' | ',')
   if is_like_target or not is_kind(tokens, start, :digits) { return none }
-  if reading.scales.is_empty() { :bare } else { :scaled }
+  if reading.form.scales.is_empty() { :bare } else { :scaled }
 }
 
 // Whether a number gets a unit or a scale from its series, as the 1 of "1 bis 2 Mio." does.
@@ -403,9 +402,11 @@ fn next_start(vocabulary: Vocabulary, tokens: [Token], at: Int) -> Int {
 }
 
 // A word such as "un" is only a number if it has a unit or a scale, its own or that of its series.
-fn Reading.is_article(self) -> Bool { @needs_unit and @value.unit is :bare and @scales.is_empty() }
+fn Reading.is_article(self) -> Bool {
+  @form.needs_unit and @value.unit is :bare and @form.scales.is_empty()
+}
 
-fn Reading.is_plain(self) -> Bool { @value.unit is :bare and @scales.is_empty() }
+fn Reading.is_plain(self) -> Bool { @value.unit is :bare and @form.scales.is_empty() }
 
 // Reads the date that begins with the first of these readings, if it has only plain numbers.
 fn date_from(vocabulary: Vocabulary, tokens: [Token], readings: [Reading]) -> Reading? {
@@ -459,11 +460,7 @@ fn Reading.ordinal(self, vocabulary: Vocabulary, tokens: [Token]) -> Ordinal? {
 }
 
 fn Reading.reach(self, vocabulary: Vocabulary, tokens: [Token]) -> Size {
-  next = match vocabulary.words.find(tokens, @end) {
-    some(Hit { meaning: :filler, end }) => end
-    else => @end
-  }
-
+  next = vocabulary.filler_end(tokens, @end) else @end
   tokens.get(next)?.span.start else tokens[next - 1].span.end
 }
 
