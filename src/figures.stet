@@ -1,13 +1,14 @@
 // Finds the figures in a clause: its amounts, dates, durations and references.
-import unicode
 import ./conventions { Joiner, Vocabulary }
-import ./counts { NumberForm, number_at, unknown_words, unscaled_number_at }
+import ./counts { unscaled_number_at }
 import ./dates { date_at, time_of_day_at }
 import ./findings { Span }
-import ./numerals { Number, is_minus_sign }
+import ./numerals { Number }
 import ./phrases { Hit }
+import ./readings { Reading }
 import ./references { Quantity, references_at }
-import ./tokens { Token, is_at, is_kind, is_ordinal_sign, span_of, spelling, touches }
+import ./tokens { Token, is_at, is_kind, is_ordinal_sign, span_of, spelling }
+import ./units { lone_unit_at, quantity_at, unit_after, unprefixed_at }
 import ./values { Content, Unit, Value }
 
 // A plain number that's written like an ordinal. Its unit is bare unless a unit of time follows, as
@@ -24,111 +25,6 @@ pub data Figure {
   stated: Content,
   reach: Size,
   ordinal: Ordinal?,
-}
-
-// A figure while it's being read. `start` and `end` count tokens.
-data Reading {
-  value: Value,
-  start: Int,
-  end: Int,
-  form: NumberForm = NumberForm {},
-  has_prefix: Bool = false,
-  may_be_amount: Bool = false,
-}
-
-// Finds the unit of a number that ends at this token.
-fn unit_after(vocabulary: Vocabulary, tokens: [Token], number_end: Int) -> Hit<Unit>? {
-  var at = number_end
-  if touches(tokens, at) and (is_at(tokens, at, "-") or is_at(tokens, at, ")")) { at += 1 }
-  loop {
-    hit = try vocabulary.words.find(tokens, at)
-    match hit.meaning {
-      :unit(name) => return Hit { meaning: :named(name), end: hit.end }
-      :time(unit) => return Hit { meaning: :time(unit), end: hit.end }
-      :filler => at = hit.end
-      :number(_) | :number_before_unit(_) | :scale(_) | :lead_in => return none
-    }
-  }
-}
-
-// In "ab 2027 CHF 500" the currency belongs to the next number. It doesn't in "500 CHF 10 %", or if
-// it ends a line or a sentence, as in "500 Fr. Zwei Personen".
-fn is_prefix_of_next(vocabulary: Vocabulary, tokens: [Token], at: Int) -> Bool {
-  prefix = vocabulary.prefixes.find(tokens, at) else return false
-  next = number_at(vocabulary, tokens, prefix.end) else return false
-  ends_line = tokens[prefix.end].gap is :line and tokens[at].gap is not :line
-  ends_sentence = is_at(tokens, prefix.end - 1, ".") and is_kind(tokens, prefix.end, :word)
-  not (ends_line or ends_sentence or next.form.needs_unit)
-    and unit_after(vocabulary, tokens, next.end) is none
-}
-
-fn prefixed_at(vocabulary: Vocabulary, tokens: [Token], start: Int) -> Reading? {
-  is_negative = is_minus_sign(tokens, start)
-  prefix = try vocabulary.prefixes.find(tokens, if is_negative { start + 1 } else { start })
-  count = try number_at(vocabulary, tokens, prefix.end)
-  if count.form.needs_unit { return none }
-  if touches(tokens, count.end)
-      and is_kind(tokens, count.end, :word)
-      and is_kind(tokens, count.end - 1, :digits) {
-    // Unknown letters, as in "CHF 500k", may change the value.
-    number = Number.unreadable(spelling(tokens[start..=count.end]))
-    return Reading {
-      value: Value { unit: :named(prefix.meaning), content: :number(number) },
-      start,
-      end: count.end + 1,
-    }
-  }
-
-  number = if is_negative { count.number.negated() } else { count.number }
-  value = Value { unit: :named(prefix.meaning), content: :number(number) }
-  Reading { value, start, end: count.end, form: count.form, has_prefix: true }
-}
-
-fn unprefixed_at(vocabulary: Vocabulary, tokens: [Token], start: Int) -> Reading? {
-  count = try number_at(vocabulary, tokens, start)
-  reading = Reading {
-    value: Value { unit: :bare, content: :number(count.number) },
-    start,
-    end: count.end,
-    form: count.form,
-  }
-
-  if unit_after(vocabulary, tokens, count.end) is some(unit)
-      and not is_prefix_of_next(vocabulary, tokens, count.end) {
-    value = Value { unit: unit.meaning, content: :number(count.number) }
-    return Reading { ..reading, value, end: unit.end }
-  }
-
-  reading
-}
-
-// A sign that the guide doesn't list still has to be kept, or $5 could become £5.
-fn currency_sign_at(tokens: [Token], at: Int) -> Hit<Text>? {
-  sign = tokens[at].text
-  if not sign.char_list().all(c => unicode.category(c) is :currency_symbol) { return none }
-  Hit { meaning: sign, end: at + 1 }
-}
-
-// Reads a currency that has no number, as in "in Franken". After any word but a lead-in it may end
-// an amount that's spelled out in unknown words, which mustn't pass unchecked.
-fn lone_unit_at(vocabulary: Vocabulary, tokens: [Token], start: Int) -> Reading? {
-  if vocabulary.words.find(tokens, start) is some(Hit { meaning: :unit(name), end }) {
-    may_be_amount = is_kind(tokens, start - 1, :word)
-      and vocabulary.words.find(tokens, start - 1)?.meaning != :lead_in
-    if may_be_amount {
-      value = Value { unit: :named(name), content: :number(unknown_words(tokens, start, end)) }
-      return Reading { value, start: start - 1, end }
-    }
-
-    return Reading { value: Value { unit: :named(name), content: :no_number }, start, end }
-  }
-
-  prefix = try (vocabulary.prefixes.find(tokens, start) else currency_sign_at(tokens, start))
-  Reading {
-    value: Value { unit: :named(prefix.meaning), content: :no_number },
-    start,
-    end: prefix.end,
-  }
 }
 
 fn is_smaller(low: read Number?, high: read Number?) -> Bool {
@@ -215,10 +111,6 @@ fn complete_series(vocabulary: Vocabulary, tokens: [Token], edit readings: [Read
   if end > 0 { share_unit(edit readings[..end]) }
 }
 
-fn quantity_at(vocabulary: Vocabulary, tokens: [Token], start: Int) -> Reading? {
-  prefixed_at(vocabulary, tokens, start) else unprefixed_at(vocabulary, tokens, start)
-}
-
 // A number that's only digits, points and commas could be a reference's target, or a list of them.
 fn sure_quantity_at(vocabulary: Vocabulary, tokens: [Token], start: Int) -> Quantity? {
   reading = try quantity_at(vocabulary, tokens, start)
@@ -240,20 +132,6 @@ fn takes_unit_at(vocabulary: Vocabulary, tokens: [Token], start: Int) -> Bool {
 
   complete_series(vocabulary, tokens, edit series)
   series.first() is some(first) and not first.is_plain()
-}
-
-// A half may also follow the unit, or a word that stands for it or goes with it, as in "deux fois
-// et demie" and "deux jours entiers et demi".
-fn Reading.with_half(take self, vocabulary: Vocabulary, tokens: [Token]) -> Reading {
-  may_skip = tokens.get(@end) is some(next)
-    and (next.text[..] is "," | "(" | "-" or (next.kind is :word and @value.unit is not :named(_)))
-    and not @is_article()
-  var half = vocabulary.halves.find(tokens, @end)
-  if half is none and may_skip { half = vocabulary.halves.find(tokens, @end + 1) }
-
-  Hit { end, .. } = half else return self
-  value = Value { ..@value, content: :number(:unreadable(spelling(tokens[@start..end]))) }
-  Reading { ..self, value, end }
 }
 
 // Reads a time of day whose minutes have no unit or scale.
@@ -297,13 +175,6 @@ fn next_start(vocabulary: Vocabulary, tokens: [Token], at: Int) -> Int {
   }
 }
 
-// A word such as "un" is only a number if it has a unit or a scale, its own or that of its series.
-fn Reading.is_article(self) -> Bool {
-  @form.needs_unit and @value.unit is :bare and @form.scales.is_empty()
-}
-
-fn Reading.is_plain(self) -> Bool { @value.unit is :bare and @form.scales.is_empty() }
-
 // Reads the date that begins with the first of these readings, if it has only plain numbers.
 fn date_from(vocabulary: Vocabulary, tokens: [Token], readings: [Reading]) -> Reading? {
   Reading { start, value, .. } = try readings.first()
@@ -337,26 +208,23 @@ fn join_dates(vocabulary: Vocabulary, tokens: [Token], readings: [Reading]) -> L
   joined
 }
 
-// The sign counts even if the guide has no such unit.
-fn Reading.is_ratio(self, vocabulary: Vocabulary, tokens: [Token]) -> Bool {
-  if @value.unit is :named(name) { return vocabulary.ratios.has(name) }
-  is_at(tokens, @end, "%") or is_at(tokens, @end, "‰")
-}
-
-fn Reading.ordinal(self, vocabulary: Vocabulary, tokens: [Token]) -> Ordinal? {
-  if not (@is_plain() and is_kind(tokens, @end - 1, :digits) and is_ordinal_sign(tokens, @end)) {
+fn ordinal_of(vocabulary: Vocabulary, tokens: [Token], reading: Reading) -> Ordinal? {
+  Reading { start, end, .. } = reading
+  if not (reading.is_plain()
+      and is_kind(tokens, end - 1, :digits)
+      and is_ordinal_sign(tokens, end)) {
     return none
   }
 
-  if unit_after(vocabulary, tokens, @end + 1) is some(unit) and unit.meaning is :time(_) {
-    return Ordinal { unit: unit.meaning, span: span_of(tokens, @start, unit.end) }
+  if unit_after(vocabulary, tokens, end + 1) is some(unit) and unit.meaning is :time(_) {
+    return Ordinal { unit: unit.meaning, span: span_of(tokens, start, unit.end) }
   }
 
-  Ordinal { unit: :bare, span: span_of(tokens, @start, @end) }
+  Ordinal { unit: :bare, span: span_of(tokens, start, end) }
 }
 
-fn Reading.reach(self, vocabulary: Vocabulary, tokens: [Token]) -> Size {
-  next = vocabulary.filler_end(tokens, @end) else @end
+fn reach_of(vocabulary: Vocabulary, tokens: [Token], reading: Reading) -> Size {
+  next = vocabulary.filler_end(tokens, reading.end) else reading.end
   tokens.get(next)?.span.start else tokens[next - 1].span.end
 }
 
@@ -382,8 +250,8 @@ pub fn find_figures(vocabulary: Vocabulary, tokens: [Token]) -> List<Figure> {
     span: span_of(tokens, each.start, each.end),
     may_be_amount: each.may_be_amount,
     stated: if each.value.unit is :time(_) { each.value.content } else { :no_number },
-    reach: each.reach(vocabulary, tokens),
-    ordinal: each.ordinal(vocabulary, tokens),
+    reach: reach_of(vocabulary, tokens, each),
+    ordinal: ordinal_of(vocabulary, tokens, each),
   })
 }
 
