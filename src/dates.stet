@@ -3,7 +3,10 @@ import time { Date }
 import ./conventions { Vocabulary }
 import ./numerals { Numeral, is_minus_sign }
 import ./phrases { Hit }
+import ./readings { Reading }
 import ./tokens { Token, is_kind, is_ordinal_sign, spelling, tokenize, touches }
+import ./units { quantity_at, unprefixed_at }
+import ./values { Value }
 
 fn digits_at(tokens: [Token], at: Int, min_size: Int, max_size: Int) -> Int? {
   token = try tokens.get(at)
@@ -69,6 +72,39 @@ pub fn date_at(vocabulary: Vocabulary, tokens: [Token], start: Int) -> Hit<Date>
   if touches(tokens, hit.end) and is_kind(tokens, hit.end, :word) { none } else { hit }
 }
 
+// Reads the date that begins with the first of these readings, if it has only plain numbers.
+fn date_from(vocabulary: Vocabulary, tokens: [Token], readings: [Reading]) -> Reading? {
+  Reading { start, value, .. } = try readings.first()
+  Hit { meaning: date, end } = try date_at(vocabulary, tokens, start)
+  parts = readings[..readings.partition_point(each => each.start < end)]
+
+  // The day is read again, since the unit of a series doesn't count for it. In "CHF 10 bis 31. Mai
+  // 2027" nobody reads 31 francs, but in "1. Mai 2000 bis 3000 Franken" they may well read 2000.
+  is_free = value.unit is not :reference(_)
+    and (try quantity_at(vocabulary, tokens, start)).is_plain()
+    and parts[1..].all(each => each.is_plain() and each.value.content is :number(:exact(_)))
+    and parts.last()?.end == end
+  is_fragment = is_kind(tokens, start, :word) and value.content is :number(:unreadable(_))
+  if not is_free or is_fragment { return none }
+  Reading { value: Value { unit: :date, content: :day(date) }, start, end }
+}
+
+// Makes one reading of the numbers in each full date.
+pub fn join_dates(vocabulary: Vocabulary, tokens: [Token], readings: [Reading]) -> List<Reading> {
+  var joined = List<Reading>(), date_end = 0
+  for at, reading in readings {
+    if reading.start < date_end { continue }
+    if date_from(vocabulary, tokens, readings[at..]) is some(date) {
+      date_end = date.end
+      joined.push(date)
+    } else {
+      joined.push(reading)
+    }
+  }
+
+  joined
+}
+
 // Reads 12:30, 12h30 or 12 h 30 as the language would read 12.30. Whether a unit rules that out is
 // for the caller to say.
 pub fn time_of_day_at(vocabulary: Vocabulary, tokens: [Token], start: Int) -> Numeral? {
@@ -88,4 +124,11 @@ pub fn time_of_day_at(vocabulary: Vocabulary, tokens: [Token], start: Int) -> Nu
 
   with_point = tokenize("{spelling(tokens[start..=at])}.{tokens[at + 2].text}")
   Numeral { number: (try vocabulary.notation.read(with_point, 0)).number, end }
+}
+
+// Reads a time of day whose minutes have no unit or scale.
+pub fn plain_time_at(vocabulary: Vocabulary, tokens: [Token], start: Int) -> Reading? {
+  time = try time_of_day_at(vocabulary, tokens, start)
+  if unprefixed_at(vocabulary, tokens, time.end - 1)?.end != time.end { return none }
+  Reading { value: Value { unit: :bare, content: :number(time.number) }, start, end: time.end }
 }
