@@ -4,9 +4,9 @@ import ./dates { join_dates, plain_time_at }
 import ./findings { Span }
 import ./phrases { Hit }
 import ./readings { Reading }
-import ./references { Quantity, references_at }
-import ./series { complete_series, takes_unit_at }
-import ./tokens { Token, is_kind, is_ordinal_sign, span_of, spelling }
+import ./references { references_at }
+import ./series { complete_series }
+import ./tokens { Token, is_kind, is_ordinal_sign, span_of }
 import ./units { lone_unit_at, quantity_at, unit_after }
 import ./values { Content, Unit, Value }
 
@@ -26,33 +26,10 @@ pub data Figure {
   ordinal: Ordinal?,
 }
 
-// A number that's only digits, points and commas could be a reference's target, or a list of them.
-fn sure_quantity_at(vocabulary: Vocabulary, tokens: [Token], start: Int) -> Quantity? {
-  reading = try quantity_at(vocabulary, tokens, start)
-  if reading.value.unit is not :bare { return :with_unit }
-  written = spelling(tokens[start..reading.end])
-  is_like_target = written.bytes.all(byte => byte is '0'..='9' | '.' | ',')
-  if is_like_target or not is_kind(tokens, start, :digits) { return none }
-  if reading.form.scales.is_empty() { :bare } else { :scaled }
-}
-
 // Reads what begins at this token, which is several figures for a list of references.
 fn readings_at(vocabulary: Vocabulary, tokens: [Token], start: Int) -> List<Reading> {
-  references = references_at(
-    vocabulary,
-    tokens,
-    start,
-    at => sure_quantity_at(vocabulary, tokens, at),
-    at => takes_unit_at(vocabulary, tokens, at),
-  )
-  if not references.is_empty() {
-    return references.map(each => Reading {
-      value: Value { unit: :reference(each.kind), content: :target(each.target) },
-      start: each.start,
-      end: each.end,
-      may_be_amount: each.may_be_amount,
-    })
-  }
+  references = references_at(vocabulary, tokens, start)
+  if not references.is_empty() { return references }
 
   reading = plain_time_at(vocabulary, tokens, start)
     else quantity_at(vocabulary, tokens, start)
