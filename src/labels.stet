@@ -6,10 +6,10 @@ import ./passages { Passage }
 import ./phrases { Mention }
 
 // The guide may give a term and a condition the same name.
-pub type Label = term(Text) | condition(Text)
+pub type Label = term(Str) | condition(Str)
 
 // A figure, and one of the labels that are for it.
-pub data Tie { label: Label, figure: Figure }
+pub data Tie { label: Label, figure: read Figure }
 
 pub fn term_labels(passage: Passage) -> List<Mention<Label>> {
   passage.terms.map(each => Mention { meaning: Label.term(each.meaning.term), span: each.span })
@@ -48,10 +48,12 @@ pub fn ties_to_labels_in_segment(
   labels: [Mention<Label>],
 ) -> List<Tie> {
   by_segment = labels.group_by(label => passage.segment_of(label.span))
-  var ties = List<Tie>()
-  for segment, together in figures.group_by(figure => passage.segment_of(figure.span)) {
-    [figure] = together else continue
-    own = by_segment.get(segment) else continue
+  segments = figures.map(figure => passage.segment_of(figure.span))
+  var sizes = Map<Int, Int>(), ties = List<Tie>()
+  for segment in segments { sizes.increment(segment) }
+  for at, figure in figures {
+    if sizes[segments[at]] > 1 { continue }
+    own = by_segment.get(segments[at]) else continue
     for label in own {
       if label.meaning is :condition(_) or own.size == 1 {
         ties.push(Tie { label: label.meaning, figure })

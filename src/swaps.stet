@@ -22,10 +22,10 @@ fn have_traded(moved: [Counterparts]) -> Bool {
 // it. They do if all `count` figures have one, or if some have traded their figures among
 // themselves. Labels that only seem to have shifted may be ones that follow their figures.
 fn displaced_by_label_before(expected: [Tie], actual: [Tie], count: Size) -> List<Counterparts>? {
-  by_label = Map.of(actual, tie => (tie.label, tie.figure))
+  by_label = Map.of(actual, tie => (tie.label, tie))
   pairs = expected.filter_map(tie => Counterparts {
     expected: tie.figure,
-    actual: try by_label.get(tie.label),
+    actual: (try by_label.get(tie.label)).figure,
   })
 
   moved = pairs.filter(pair => pair.differ())

@@ -44,49 +44,47 @@ pub fn find_unit_changes(source: Passage, translation: Passage) -> UnitChanges {
   UnitChanges { pairs, alarms: comparison.alarms(source, translation, :duration, :critical) }
 }
 
-// Returns the figures of one category in the version that the pairs have first. After them comes a
-// partner for each that the other version has through a change of unit.
-fn padded(passage: Passage, pairs: [Counterparts], category: Category) -> List<Figure> {
-  passage.figures_of(category)
-    + pairs
-      .filter(pair => pair.actual.value.unit.category() == category)
-      .map(pair => Figure { ..pair.expected, value: pair.actual.value })
-}
-
-// Returns both versions' amounts, or their durations, for comparing values. No change of unit shows
-// as a difference there.
+// Returns both versions' amounts, or their durations, for comparing values. A figure that changed
+// its unit gets a partner at the end of the other list, so that it isn't reported again.
 pub fn UnitChanges.with_partners(
   self,
   source: Passage,
   translation: Passage,
   category: Category,
 ) -> (List<Figure>, List<Figure>) {
-  (
-    padded(source, @pairs, category),
-    padded(translation, @pairs.map(pair => pair.reversed()), category),
-  )
+  var expected = source.figures_of(category), actual = translation.figures_of(category)
+  for pair in @pairs {
+    if pair.actual.value.unit.category() == category {
+      expected.push(Figure { ..pair.expected, value: pair.actual.value })
+    }
+
+    if pair.expected.value.unit.category() == category {
+      actual.push(Figure { ..pair.actual, value: pair.expected.value })
+    }
+  }
+
+  (expected, actual)
 }
 
-fn converted(passage: Passage, pairs: [Counterparts], category: Category) -> List<Figure> {
-  inward = pairs.filter(pair => pair.actual.value.unit.category() == category)
-  values = Map.of(inward, pair => (pair.expected.value, pair.actual.value))
+// Returns the figures of one category, with those that `values` turns into it.
+fn converted(passage: Passage, take values: Map<Value, Value>, category: Category) -> List<Figure> {
+  values.retain((_, value) => value.unit.category() == category)
   figures = passage.figures.filter(
     figure => figure.value.unit.category() == category or values.has(figure.value)
   )
   restated(figures, values)
 }
 
-// Returns both versions' amounts, or their durations, in the order of their texts. A figure that
-// changed its unit is among them either way, with the value of its counterpart if need be. So are
-// those that equal it.
+// Returns both versions' amounts, or their durations, for comparing places. A figure that changed
+// its unit is among them either way, with the value of its counterpart if need be. So are those
+// that equal it.
 pub fn UnitChanges.in_place(
   self,
   source: Passage,
   translation: Passage,
   category: Category,
 ) -> (List<Figure>, List<Figure>) {
-  (
-    converted(source, @pairs, category),
-    converted(translation, @pairs.map(pair => pair.reversed()), category),
-  )
+  as_translated = Map.of(@pairs, pair => (pair.expected.value, pair.actual.value))
+  as_in_source = Map.of(@pairs, pair => (pair.actual.value, pair.expected.value))
+  (converted(source, as_translated, category), converted(translation, as_in_source, category))
 }
