@@ -1,4 +1,6 @@
 // The library's entry point: `judge` grades each translation of a policy.
+part proofs/acceptance
+
 import json { Json }
 import ./accounting { accounts_for_all, has_mark, keeps_respelled_mark }
 import ./clause_numbers { is_same_number }
@@ -30,6 +32,140 @@ pub data Assessment {
 }
 
 pub Assessment is Json
+
+// Returns an assessment for each version but the source, in the policy's order.
+pub fn judge(
+  guide: Guide,
+  policy: Policy,
+  marks: [Mark] = [],
+  dismissals: [Dismissal] = [],
+) -> List<Assessment> {
+  // No translation is skipped, and nothing else is judged.
+  claim if succeeds {
+    result.map(assessment => assessment.language)
+      == policy.versions.keys().filter(language => language != policy.source)
+  }
+
+  // Each grade is that of the assessment's own errors, by the guide's rubric and the source's
+  // length.
+  claim if succeeds {
+    every assessment in result {
+      assessment.source_words == word_count(policy.versions[policy.source])
+        and assessment.grade == guide.rubric.grade(assessment.defects, assessment.source_words)
+        and every defect in assessment.defects { guide.rubric.has_priced(defect) }
+    }
+  }
+
+  // Whatever the rubric, the marks and the dismissals say, what's accepted has lost no clause and
+  // changed no amount.
+  claim if succeeds {
+    every assessment in result {
+      if assessment.grade.verdict is :accepted {
+        keeps_clauses_and_amounts(
+          policy.versions[policy.source],
+          guide.reader(policy.source),
+          policy.versions[assessment.language],
+          guide.reader(assessment.language),
+          assessment.dismissed,
+        )
+      }
+    }
+  }
+
+  // Each mark reaches the assessment of its language, in an error of its clause.
+  claim if succeeds {
+    every mark in marks {
+      any assessment in result {
+        assessment.language == mark.language and has_mark(assessment.defects, mark)
+      }
+    }
+  }
+
+  // Each clause's errors hold its checks' standing findings and its marks, and no more. An error
+  // that both found is there once, and separate errors stay separate. Each alarm that doesn't stand
+  // was dismissed, or is hidden.
+  claim if succeeds {
+    every assessment in result {
+      if read_version(guide.reader(policy.source), policy.versions[policy.source]) returns source
+          and Pairing(policy, assessment.language) returns pairing
+          and pairing.own_marks(marks) returns own_marks
+          and read_version(
+            guide.reader(assessment.language),
+            pairing.translation,
+          ) returns translation
+          and run_checks(guide.rubric.checks, source, translation) returns alarms
+          and sift(
+            pairing,
+            alarms,
+            dismissals.filter(each => each.language == assessment.language),
+          ) returns sifted {
+        accounts_for_all(guide.rubric, assessment.defects, sifted.standing, own_marks)
+          and loses_none(alarms, sifted.standing, assessment.dismissed)
+      }
+    }
+  }
+
+  // Each dismissal is for one of the translations.
+  claim if succeeds {
+    every each in dismissals {
+      each.language != policy.source and policy.versions.has(each.language)
+    }
+  }
+
+  // It's in the assessment of that language, with the one finding that it names or as lapsed.
+  claim if succeeds {
+    every assessment in result {
+      reports_each(
+        dismissals.filter(each => each.language == assessment.language),
+        assessment.dismissed,
+        assessment.lapsed,
+      )
+    }
+  }
+
+  // A clause has one name, however the translation, the marks and the dismissals write its number.
+  claim if succeeds {
+    every assessment in result { assessment.names_its_clauses(policy) }
+  }
+
+  // No version has two clauses that a number could mean.
+  claim if succeeds {
+    every _, version in policy.versions { has_distinct_numbers(version) }
+  }
+
+  // No clause is turned around by an invisible character, and no misspelled name turns a check off.
+  claim if succeeds { policy.has_no_hidden_turn() }
+  claim if succeeds { guide.names_only_what_it_has() }
+
+  guide.check_names()
+  policy.check_direction()
+  policy.check_numbers()
+  original = policy.versions.get(policy.source) else fail Refusal.no_source(policy.source)
+  source_words = word_count(original)
+  if source_words == 0 { fail Refusal.no_source(policy.source) }
+  if policy.versions.size == 1 { fail Refusal.no_translations }
+  for mark in marks {
+    if mark.language == policy.source or not policy.versions.has(mark.language) {
+      fail mark.refusal(:not_a_translation)
+    }
+  }
+
+  check_dismissals(policy, dismissals)
+  source = read_version(guide.reader(policy.source), original)
+  languages = policy.versions.keys().filter(language => language != policy.source)
+  assessments = languages.map(
+    language => assess(guide, policy, source, source_words, marks, dismissals, language)
+  )
+  prove every assessment in assessments { guide.reader(assessment.language) succeeds }
+  prove every mark in marks { languages.has(mark.language) }
+  prove every at, language in languages {
+    assessments[at].language == language and every mark in marks {
+      mark.language != language or has_mark(assessments[at].defects, mark)
+    }
+  }
+
+  assessments
+}
 
 // Each error and each dismissed finding has its clause's number as the source writes it, or as the
 // translation does if the source lacks the clause.
@@ -69,78 +205,6 @@ spec fn keeps_clauses_and_amounts(
         or not has_wording(translated)
         or has_no_amount(reader.read(translated))
     }
-}
-
-// The same, of the clauses as they were read.
-spec fn keeps_passages(source: Passages, translation: Passages, dismissed: [Dismissed]) -> Bool {
-  (every number, _ in source {
-    is_excusable(source, translation, number)
-      and (is_kept(source, translation, number) or dismissed.any(each => each.clause == number))
-  }) and every number, _ in translation { is_excusable(source, translation, number) }
-}
-
-proof fn holds_of_wording(
-  original: Version,
-  original_reader: Reader,
-  source: Passages,
-  translated: Version,
-  named: Version,
-  reader: Reader,
-  translation: Passages,
-  dismissed: [Dismissed],
-) {
-  require is_read(source, original_reader, original), is_read(translation, reader, named)
-  require is_paired(named, original, translated)
-  require keeps_passages(source, translation, dismissed)
-  claim keeps_clauses_and_amounts(original, original_reader, translated, reader, dismissed)
-
-  prove every written, text in translated {
-    if has_wording(text) and not has_clause(original, written) {
-      not source.has(written) and translation.get(written) == reader.read(text)
-    }
-  }
-}
-
-proof fn are_named_once(
-  original: Version,
-  original_reader: Reader,
-  source: Passages,
-  translated: Version,
-  named: Version,
-  reader: Reader,
-  translation: Passages,
-) {
-  require is_read(source, original_reader, original), is_read(translation, reader, named)
-  require is_paired(named, original, translated), has_distinct_numbers(original)
-  claim every number: Text {
-    if source.has(number) or translation.has(number) { is_name(number, original, translated) }
-  }
-
-  claim every one: Text {
-    every other: Text {
-      if (source.has(one) or translation.has(one))
-          and (source.has(other) or translation.has(other)) {
-        one == other or not is_same_number(one, other)
-      }
-    }
-  }
-}
-
-// With no error that blocks, each alarm that would have blocked was dismissed.
-proof fn only_dismissals_excuse(
-  source: Passages,
-  translation: Passages,
-  alarms: Alarms,
-  sifted: Sifted,
-) {
-  require every number: Text {
-    alarms.has(number) == (source.has(number) or translation.has(number))
-  }
-
-  require every number, own in alarms { guards(own, source, translation, number) }
-  require loses_none(alarms, sifted.standing, sifted.dismissed)
-  require every _, findings in sifted.standing { not findings.any(finding => finding.blocks()) }
-  claim keeps_passages(source, translation, sifted.dismissed)
 }
 
 // Takes the source's clauses and length, which are worked out once for all its translations.
@@ -259,143 +323,4 @@ fn assess(
     dismissed: sifted.dismissed,
     lapsed: sifted.lapsed,
   }
-}
-
-// Returns an assessment for each version but the source, in the policy's order.
-pub fn judge(
-  guide: Guide,
-  policy: Policy,
-  marks: [Mark] = [],
-  dismissals: [Dismissal] = [],
-) -> List<Assessment> {
-  // No translation is skipped, and nothing else is judged.
-  claim if succeeds {
-    every language, _ in policy.versions {
-      language == policy.source or result.any(assessment => assessment.language == language)
-    }
-  }
-
-  claim if succeeds {
-    result.map(assessment => assessment.language)
-      == policy.versions.keys().filter(language => language != policy.source)
-  }
-
-  // Each grade is that of the assessment's own errors, by the guide's rubric and the source's
-  // length.
-  claim if succeeds {
-    every assessment in result {
-      assessment.source_words == word_count(policy.versions[policy.source])
-        and assessment.grade == guide.rubric.grade(assessment.defects, assessment.source_words)
-        and every defect in assessment.defects { guide.rubric.has_priced(defect) }
-    }
-  }
-
-  // Whatever the rubric, the marks and the dismissals say, what's accepted has lost no clause and
-  // changed no amount.
-  claim if succeeds {
-    every assessment in result {
-      if assessment.grade.verdict is :accepted {
-        keeps_clauses_and_amounts(
-          policy.versions[policy.source],
-          guide.reader(policy.source),
-          policy.versions[assessment.language],
-          guide.reader(assessment.language),
-          assessment.dismissed,
-        )
-      }
-    }
-  }
-
-  // Each mark reaches the assessment of its language, in an error of its clause.
-  claim if succeeds {
-    every mark in marks {
-      any assessment in result {
-        assessment.language == mark.language and has_mark(assessment.defects, mark)
-      }
-    }
-  }
-
-  // Each clause's errors hold its checks' standing findings and its marks, and no more. An error
-  // that both found is there once, and separate errors stay separate. Each alarm that doesn't stand
-  // was dismissed, or is hidden.
-  claim if succeeds {
-    every assessment in result {
-      if read_version(guide.reader(policy.source), policy.versions[policy.source]) returns source
-          and Pairing(policy, assessment.language) returns pairing
-          and pairing.own_marks(marks) returns own_marks
-          and read_version(
-            guide.reader(assessment.language),
-            pairing.translation,
-          ) returns translation
-          and run_checks(guide.rubric.checks, source, translation) returns alarms
-          and sift(
-            pairing,
-            alarms,
-            dismissals.filter(each => each.language == assessment.language),
-          ) returns sifted {
-        accounts_for_all(guide.rubric, assessment.defects, sifted.standing, own_marks)
-          and loses_none(alarms, sifted.standing, assessment.dismissed)
-      }
-    }
-  }
-
-  // Each dismissal is in the assessment of its language, with the one finding that it names or as
-  // lapsed.
-  claim if succeeds {
-    every each in dismissals {
-      each.language != policy.source and policy.versions.has(each.language)
-    }
-  }
-
-  claim if succeeds {
-    every assessment in result {
-      reports_each(
-        dismissals.filter(each => each.language == assessment.language),
-        assessment.dismissed,
-        assessment.lapsed,
-      )
-    }
-  }
-
-  claim if succeeds {
-    every assessment in result { assessment.names_its_clauses(policy) }
-  }
-
-  // No version has two clauses that a number could mean.
-  claim if succeeds {
-    every _, version in policy.versions { has_distinct_numbers(version) }
-  }
-
-  // No clause is turned around by an invisible character, and no misspelled name turns a check off.
-  claim if succeeds { policy.has_no_hidden_turn() }
-  claim if succeeds { guide.names_only_what_it_has() }
-
-  guide.check_names()
-  policy.check_direction()
-  policy.check_numbers()
-  original = policy.versions.get(policy.source) else fail Refusal.no_source(policy.source)
-  source_words = word_count(original)
-  if source_words == 0 { fail Refusal.no_source(policy.source) }
-  if policy.versions.size == 1 { fail Refusal.no_translations }
-  for mark in marks {
-    if mark.language == policy.source or not policy.versions.has(mark.language) {
-      fail mark.refusal(:not_a_translation)
-    }
-  }
-
-  check_dismissals(policy, dismissals)
-  source = read_version(guide.reader(policy.source), original)
-  languages = policy.versions.keys().filter(language => language != policy.source)
-  assessments = languages.map(
-    language => assess(guide, policy, source, source_words, marks, dismissals, language)
-  )
-  prove every assessment in assessments { guide.reader(assessment.language) succeeds }
-  prove every mark in marks { languages.has(mark.language) }
-  prove every at, language in languages {
-    assessments[at].language == language and every mark in marks {
-      mark.language != language or has_mark(assessments[at].defects, mark)
-    }
-  }
-
-  assessments
 }
