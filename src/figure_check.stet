@@ -5,7 +5,9 @@ import ./ordinals { check_ordinals, ordinal_units }
 import ./passages { Passage }
 import ./rubric { CheckSeverities }
 import ./swaps { check_places }
-import ./unit_changes { UnitChanges, find_unit_changes, times_as_duration }
+import ./unit_changes {
+  UnitChanges, find_unit_changes, times_as_duration, times_in_source, times_in_translation,
+}
 import ./values { Value }
 
 // Each amount is in both clauses equally often.
@@ -38,6 +40,14 @@ fn findings_of(alarms: [Alarm]) -> List<Finding> { alarms.map(alarm => alarm.fin
 
 // The amounts' places are only checked if their values all agree.
 fn check_amounts(source: Passage, translation: Passage, unit_changes: UnitChanges) -> List<Alarm> {
+  claim result.any(alarm => alarm.finding.category is :amount and alarm.hidden_by.is_empty())
+    or every value: Value {
+      if value.unit is :bare | :named(_) | :date {
+        times(source.figures, value) + times_in_translation(unit_changes.pairs, value)
+          == times(translation.figures, value) + times_in_source(unit_changes.pairs, value)
+      }
+    }
+
   (expected, actual) = unit_changes.with_partners(source, translation, :amount)
   changed = compare(expected, actual).alarms(source, translation, :amount, :critical)
   if not changed.is_empty() { return changed }
@@ -73,6 +83,8 @@ fn check_durations(
   number_swaps: [Alarm],
   severity: Severity,
 ) -> List<Alarm> {
+  claim every alarm in unit_changes.alarms { result.has(alarm) }
+
   (before, after) = unit_changes.with_partners(source, translation, :duration)
   comparison = compare(before, after)
   changed = unit_changes.alarms + comparison.alarms(source, translation, :duration, severity)

@@ -1,6 +1,6 @@
 // Finds plain numbers that gained or lost a unit of time, as in "25 ans" for "25. Altersjahr". Each
 // is one error, and the two figures are then partners in the other checks.
-import ./comparisons { Comparison, Counterparts, Difference, restated, tally, unmatched }
+import ./comparisons { Comparison, Counterparts, Difference, restated, tally, times, unmatched }
 import ./figures { Figure }
 import ./findings { Alarm, Category }
 import ./passages { Passage }
@@ -13,14 +13,37 @@ pub spec fn times_as_duration(figures: [Figure], value: Value) -> Int {
   figures.count(each => each.value.unit is :time(_) and each.stated == value.content)
 }
 
+pub spec fn times_in_source(pairs: [Counterparts], value: Value) -> Int {
+  pairs.count(pair => pair.expected.value == value)
+}
+
+pub spec fn times_in_translation(pairs: [Counterparts], value: Value) -> Int {
+  pairs.count(pair => pair.actual.value == value)
+}
+
 // Pairs the durations of one version with the plain numbers that the other has instead.
 fn lost_units(expected: [Figure], actual: [Figure]) -> List<Counterparts> {
+  claim every pair in result { pair.expected.value.unit is :time(_) }
+  claim every value: Value {
+    times_in_translation(result, value)
+      <= if value.unit is :bare { times_as_duration(expected, value) } else { 0 }
+  }
+
   plain = actual.filter(figure => figure.value.unit is :bare)
   if plain.is_empty() { return [] }
   var numbers = unmatched(plain, expected).group_by(each => each.value)
   var left = tally(expected), pairs = List<Counterparts>()
   partners = tally(actual)
-  for duration in expected {
+  for at, duration in expected {
+    invariant every value, equal in numbers {
+      every number in equal { number.value == value }
+    }
+
+    invariant every value: Value {
+      times_in_translation(pairs, value)
+        <= if value.unit is :bare { times_as_duration(expected[..at], value) } else { 0 }
+    }
+
     if duration.value.unit is not :time(_) { continue }
     if left[duration.value] <= (partners.get(duration.value) else 0) { continue }
     edit equal = numbers.get(Value { unit: :bare, content: duration.stated }) else continue
@@ -33,6 +56,19 @@ fn lost_units(expected: [Figure], actual: [Figure]) -> List<Counterparts> {
 }
 
 pub fn find_unit_changes(source: Passage, translation: Passage) -> UnitChanges {
+  // Only plain numbers are excused, and each by a duration that the other version has.
+  claim every value: Value {
+    if value.unit is :bare | :named(_) | :date {
+      times_in_translation(result.pairs, value)
+          <= (if value.unit is :bare { times_as_duration(source.figures, value) } else { 0 })
+        and times_in_source(result.pairs, value)
+          <= (if value.unit is :bare { times_as_duration(translation.figures, value) } else { 0 })
+    }
+  }
+
+  claim result.pairs.is_empty()
+    or result.alarms.any(alarm => alarm.finding.blocks() and alarm.hidden_by.is_empty())
+
   (expected, actual) = (source.figures[..], translation.figures[..])
   pairs = lost_units(expected, actual) + lost_units(actual, expected).map(pair => pair.reversed())
   comparison = Comparison {
@@ -52,6 +88,14 @@ pub fn UnitChanges.with_partners(
   translation: Passage,
   category: Category,
 ) -> (List<Figure>, List<Figure>) {
+  claim every value: Value {
+    if value.unit.category() == category {
+      times(result.0, value) == times(source.figures, value) + times_in_translation(@pairs, value)
+        and times(result.1, value)
+          == times(translation.figures, value) + times_in_source(@pairs, value)
+    }
+  }
+
   var expected = source.figures_of(category), actual = translation.figures_of(category)
   for pair in @pairs {
     if pair.actual.value.unit.category() == category {
