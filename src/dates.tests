@@ -1,9 +1,7 @@
-import ./helpers { errors, french_mark, judge_clause, outcome, swiss_guide }
-import ./writing { Language, months }
-
-fn values(text: Str, language: Str = "de") -> Text {
-  swiss_guide().reader(language).read(text).figures.map(figure => figure.value.text()).join(" | ")
+import ./helpers {
+  errors, french_mark, judge_clause, outcome, swiss_guide, values_in, values_read_by,
 }
+import ./writing { Language, months }
 
 test "a full date is the same in any spelling" {
   german = each("Gültig ab 1.1.2027.", "Gültig ab 1. Januar 2027.")
@@ -53,41 +51,41 @@ test "dates can't trade places" {
 test "a number with a unit or a scale is never part of a date" {
   french = "Nous payons CHF 2000 dès le 1er janvier."
   expect outcome(judge_clause("Wir zahlen ab 1. Januar 2000 Franken.", french)) == "clean"
-  expect values("1. Januar 2000 Tage") == "1 | 2000 days"
-  expect values("1. Januar 2000 Mio.") == "1 | 2000000000"
-  expect values("1. Januar 2000 bis 3000 Franken") == "1 | 2000 CHF | 3000 CHF"
-  expect values("1. Januar 2000 bis 3000 Mio.") == "1 | 2000000000 | 3000000000"
-  expect values(each("1. Januar 2000k", "1. Januar 2000.–", "1. Januar 2'000")) == "1 | 2000"
-  expect values("1. Januar 2000.50") == "1 | 2000.5"
-  expect values(each("CHF 20. Mai 2027", "20Franken Mai 2027")) == "20 CHF | 2027"
-  expect values("2Mio Mai 2027") == "2000000 | 2027"
-  expect values(each("CHF 1.1.2027", "1.1.2027 Franken")) == "unreadable CHF"
+  expect values_in("1. Januar 2000 Tage") == "1 | 2000 days"
+  expect values_in("1. Januar 2000 Mio.") == "1 | 2000000000"
+  expect values_in("1. Januar 2000 bis 3000 Franken") == "1 | 2000 CHF | 3000 CHF"
+  expect values_in("1. Januar 2000 bis 3000 Mio.") == "1 | 2000000000 | 3000000000"
+  expect values_in(each("1. Januar 2000k", "1. Januar 2000.–", "1. Januar 2'000")) == "1 | 2000"
+  expect values_in("1. Januar 2000.50") == "1 | 2000.5"
+  expect values_in(each("CHF 20. Mai 2027", "20Franken Mai 2027")) == "20 CHF | 2027"
+  expect values_in("2Mio Mai 2027") == "2000000 | 2027"
+  expect values_in(each("CHF 1.1.2027", "1.1.2027 Franken")) == "unreadable CHF"
 }
 
 test "a comma after the year keeps it out of a range of amounts" {
-  expect values("ab 1. Januar 2000, bis 3000 Franken") == "2000-01-01 | 3000 CHF"
-  expect values("le 1er janvier 2027, à 5000 francs", "fr") == "2027-01-01 | 5000 CHF"
-  expect values("le 1er janvier 2027 à 5000 francs", "fr") == "1 | 2027 CHF | 5000 CHF"
+  expect values_in("ab 1. Januar 2000, bis 3000 Franken") == "2000-01-01 | 3000 CHF"
+  expect values_in("le 1er janvier 2027, à 5000 francs", :fr) == "2027-01-01 | 5000 CHF"
+  expect values_in("le 1er janvier 2027 à 5000 francs", :fr) == "1 | 2027 CHF | 5000 CHF"
 }
 
 test "an amount beside a date leaves it whole" {
-  expect values("ab 1. Januar 2027 CHF 500") == "2027-01-01 | 500 CHF"
-  expect values("CHF 10 bis 31. Mai 2027") == "10 CHF | 2027-05-31"
-  expect values("1.1.2027–31.12.2027 bis 5000 Franken") == "2027-01-01 | 2027-12-31 | 5000 CHF"
+  expect values_in("ab 1. Januar 2027 CHF 500") == "2027-01-01 | 500 CHF"
+  expect values_in("CHF 10 bis 31. Mai 2027") == "10 CHF | 2027-05-31"
+  expect values_in("1.1.2027–31.12.2027 bis 5000 Franken") == "2027-01-01 | 2027-12-31 | 5000 CHF"
 }
 
 test "what's no full date is read as its numbers" {
-  expect values(each("1.1.27", "1.1.02027", "1.1.2027.5", "29.2.2027")) == "unreadable"
-  expect values("1. Januar 27") == "1 | 27"
-  expect values("Faktor 1.5. 2027 gilt er.") == "1.5 | 2027"
-  expect values("Ziffer 1.1.2027 und 2.1.2027") == "clause 1.1.2027 | 2027-01-02"
-  expect values("Ziffern 3 und 4. Mai 27") == "clause 3 | clause 4 | 27"
-  expect values("Ziffern 3 und 1.1.2027.5") == "clause 3 | clause 1.1.2027.5"
-  expect values("vingt-deux mai 2027", "fr") == "20 | unreadable | 2027"
+  expect values_in(each("1.1.27", "1.1.02027", "1.1.2027.5", "29.2.2027")) == "unreadable"
+  expect values_in("1. Januar 27") == "1 | 27"
+  expect values_in("Faktor 1.5. 2027 gilt er.") == "1.5 | 2027"
+  expect values_in("Ziffer 1.1.2027 und 2.1.2027") == "clause 1.1.2027 | 2027-01-02"
+  expect values_in("Ziffern 3 und 4. Mai 27") == "clause 3 | clause 4 | 27"
+  expect values_in("Ziffern 3 und 1.1.2027.5") == "clause 3 | clause 1.1.2027.5"
+  expect values_in("vingt-deux mai 2027", :fr) == "20 | unreadable | 2027"
 }
 
 test "a day may be a number word, and a guide needs no date fillers" {
-  expect values("il venti maggio 2027", "it") == "2027-05-20"
+  expect values_in("il venti maggio 2027", :it) == "2027-05-20"
   var guide = swiss_guide()
   guide.languages["rm"].date_fillers = []
   expect outcome(judge_clause("2.1.2027", "2 da schaner 2027", to: "rm", guide: guide)) == "clean"
@@ -178,7 +176,7 @@ test "a date after a reference may be kept, and a target with two points is no d
 }
 
 test "a date ends a list of references" {
-  expect values("Ziffern 3 und 4. Mai 2027") == "clause 3 | 2027-05-04"
+  expect values_in("Ziffern 3 und 4. Mai 2027") == "clause 3 | 2027-05-04"
 }
 
 test "no list or range of references takes in a date, in any style and language" (
@@ -196,12 +194,8 @@ test "no list or range of references takes in a date, in any style and language"
         for targets in ["3", "3.1, 3.2", "3–5"] {
           references = "{pointer[0]} {targets}"
           text = "{references}{link}{day.write(style, language)}."
-          expect (text, reader.read(text).figures.map(figure => figure.value.text()))
-            == (
-              text,
-              reader.read(references).figures.map(figure => figure.value.text())
-                + [day.write(:iso, language)],
-            )
+          expect (text, values_read_by(reader, text))
+            == (text, "{values_read_by(reader, references)} | {day.write(:iso, language)}")
         }
       }
     }
@@ -225,16 +219,17 @@ test "each time of day is read as if it had a point, whatever the language's dec
 }
 
 test "what's no time of day is read as its numbers" {
-  expect values("25:30, 012:30, 12:60, 12h3, 12:300")
+  expect values_in("25:30, 012:30, 12:60, 12h3, 12:300")
     == "25 | 30 | 12 | 30 | 12 | 60 | 12 | 3 | 12 | 300"
-  expect values(each("12: 30", "12 :30", "12 h\n30", "12\th 30")) == "12 | 30"
-  expect values("1:20 Franken; 1:20 %; 2 h 30 Minuten") == "1 | 20 CHF | 1 | 20 % | 2 | 30 minutes"
-  expect values("CHF 1:20; 1:20 Mio.") == "1 CHF | 20 | 1 | 20000000"
-  expect values(each("1:10'000", "1:10 000")) == "1 | 10000"
+  expect values_in(each("12: 30", "12 :30", "12 h\n30", "12\th 30")) == "12 | 30"
+  expect values_in("1:20 Franken; 1:20 %; 2 h 30 Minuten")
+    == "1 | 20 CHF | 1 | 20 % | 2 | 30 minutes"
+  expect values_in("CHF 1:20; 1:20 Mio.") == "1 CHF | 20 | 1 | 20000000"
+  expect values_in(each("1:10'000", "1:10 000")) == "1 | 10000"
 }
 
 test "a time of day ends a list of references, but takes no digits from a first target or a date" {
-  expect values(each("Ziffer 3 bis 12:30", "Ziffer 3 bis 12h30")) == "clause 3 | 12.3"
-  expect values("Art. 12h 30 Personen") == "article 12h | 30"
-  expect values("Stufe 1:15. Mai 2027") == "1 | 2027-05-15"
+  expect values_in(each("Ziffer 3 bis 12:30", "Ziffer 3 bis 12h30")) == "clause 3 | 12.3"
+  expect values_in("Art. 12h 30 Personen") == "article 12h | 30"
+  expect values_in("Stufe 1:15. Mai 2027") == "1 | 2027-05-15"
 }

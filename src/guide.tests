@@ -1,19 +1,15 @@
 // What the example's guide reads in each of its languages.
 import ./acceptance { judge }
-import ./helpers { swiss_guide }
+import ./helpers { swiss_guide, values_in, values_read_by }
 import ./policy { Policy }
 import ./writing {
   Count, Currency, Digits, Dozen, Language, Scale, Scaling, Sum, or_word, shown_in_francs,
 }
 
-fn values(language: Language, text: Str) -> List<Text> {
-  swiss_guide().reader(language.name).read(text).figures.map(figure => figure.value.text())
-}
-
 test "digits, number words and scales are read as their value" (sum: Sum, currency: Currency) {
   for language in Language.all {
-    expect values(language, "Xy {sum.in_francs(language, currency)}; xy.")
-      == [shown_in_francs(sum.cents())]
+    expect values_in("Xy {sum.in_francs(language, currency)}; xy.", language)
+      == shown_in_francs(sum.cents())
   }
 }
 
@@ -30,8 +26,7 @@ test "each number word and scale in the guide has its value, before each form of
   for (words, n) in numbers {
     for unit, forms in conventions.units {
       for form in forms.after {
-        figures = reader.read("{words} {form}").figures
-        expect figures.map(figure => figure.value.text()) == ["{n} {unit}"]
+        expect values_read_by(reader, "{words} {form}") == "{n} {unit}"
       }
     }
   }
@@ -42,8 +37,8 @@ test "a scale after one that's no smaller never multiplies it" (count: Count) {
     for first in Scale.all {
       for second in Scale.all.filter(scale => scale.factor <= first.factor) {
         number = Sum { count, scaling: :by(first) }.write(language)
-        expect values(language, "{number} {second.word(language)} {language.francs}")
-          == ["unreadable CHF"]
+        expect values_in("{number} {second.word(language)} {language.francs}", language)
+          == "unreadable CHF"
       }
     }
   }
@@ -77,8 +72,8 @@ test "both ends of a rising range have its currency and its scale, however often
     }
 
     for range in ranges {
-      expect (range, values(language, range))
-        == (range, [shown_in_francs(low.cents()), shown_in_francs(high.cents())])
+      expect (range, values_in(range, language))
+        == (range, "{shown_in_francs(low.cents())} | {shown_in_francs(high.cents())}")
     }
   }
 }
@@ -102,7 +97,8 @@ test "each amount in a rising list has its currency and its scale, though they'r
     }
 
     for list in lists {
-      expect (list, values(language, list)) == (list, sums.map(sum => shown_in_francs(sum.cents())))
+      expect (list, values_in(list, language))
+        == (list, sums.map(sum => shown_in_francs(sum.cents())).join(" | "))
     }
   }
 }
@@ -110,7 +106,7 @@ test "each amount in a rising list has its currency and its scale, though they'r
 test "both ends of a rising range have its unit, whatever their signs" (low: i16, high: i16) {
   if low >= high { return }
   for language in Language.all {
-    expect values(language, "{low} {language.to} {high} %") == ["{low} %", "{high} %"]
+    expect values_in("{low} {language.to} {high} %", language) == "{low} % | {high} %"
   }
 }
 
@@ -159,11 +155,11 @@ test "the punctuation around an amount doesn't change its value" (count: Count) 
   if number.strip_prefix("0.") is some(cents) { amounts.extend([".{cents} %", "Fr. –.{cents}"]) }
   reader = swiss_guide().reader("fr")
   for amount in amounts + [".5 %", "–.50"] {
-    alone = reader.read(amount).figures.map(figure => figure.value.text())
+    alone = values_read_by(reader, amount)
     for pair in "() [] «» »« „“ “” ‹› \"\" :; ;. =, <. >. // || **".words() {
       marks = pair.char_list()
       text = "xy{marks[0]}{amount}{marks[1]}"
-      expect (text, reader.read(text).figures.map(figure => figure.value.text())) == (text, alone)
+      expect (text, values_read_by(reader, text)) == (text, alone)
     }
   }
 }
@@ -182,9 +178,9 @@ test "a reference's target is read whole, and the words after it aren't" (first:
   for after in [
     "", ".", ". Il", ".Il", " n'est", " et d'autres", ", l’assuré ou s'il", ".L'assuré",
   ] {
-    expect values(:fr, "ch. {target}{after}") == ["clause {target}"]
-    expect values(:fr, "annexe {target}{after}") == ["annex {target}"]
-    expect values(:fr, "annexe{after}") == []
+    expect values_in("ch. {target}{after}", :fr) == "clause {target}"
+    expect values_in("annexe {target}{after}", :fr) == "annex {target}"
+    expect values_in("annexe{after}", :fr) == ""
   }
 }
 
@@ -197,7 +193,8 @@ test "the next line or sentence doesn't change an amount" (sum: Sum, next: Dozen
       stop = if form.ends_with(".") { "" } else { "." }
       for rest in ["\n{next}. Xy", "\r\n{next} xy", "{stop} {word} xy"] {
         text = amount + rest
-        expect (text, values(language, text)[0]) == (text, shown_in_francs(sum.cents()))
+        expect (text, Text(values_in(text, language).cut_text(" | ").0))
+          == (text, shown_in_francs(sum.cents()))
       }
     }
   }
@@ -212,8 +209,7 @@ test "a lead-in is passed over whole, whichever number word is in it" (sum: Sum)
     reader = guide.reader(language.name)
     for word in words {
       text = "xy {word} {or_word(language)} {sum.in_francs(language, :name)}"
-      expect reader.read(text).figures.map(figure => figure.value.text())
-        == [shown_in_francs(sum.cents())]
+      expect values_read_by(reader, text) == shown_in_francs(sum.cents())
     }
   }
 }
@@ -270,13 +266,13 @@ test "a short scale or “%o” after digits has its value in each language, how
     for end in ["", ".", ", xy", " xy"] {
       for (short, factor) in [("mio", 1_000_000), ("mia", 1_000_000_000), ("mrd", 1_000_000_000)] {
         for text in ["CHF {number}{short}{end}", "{number}{short.upper_ascii()} CHF{end}"] {
-          expect (text, values(language, text)) == (text, [shown_in_francs(Int(n) * factor * 100)])
+          expect (text, values_in(text, language)) == (text, shown_in_francs(Int(n) * factor * 100))
         }
       }
 
       for (sign, unit) in [("%o", "‰"), ("%O", "‰"), ("% o", "%"), ("%oder", "%")] {
         text = "{number}{sign}{end}"
-        expect (text, values(language, text)) == (text, ["{n} {unit}"])
+        expect (text, values_in(text, language)) == (text, "{n} {unit}")
       }
     }
   }
@@ -284,7 +280,7 @@ test "a short scale or “%o” after digits has its value in each language, how
 
 test "“mio” and “mia” are words in Italian, except right after digits" (n: u16) {
   for word in ["mio", "mia"] {
-    expect values(:it, "{word} xy, un {word} xy, il {word} xy, due {word} xy") == ["2"]
-    expect values(:it, "{n} franchi {word} xy; CHF {n}, {word} xy") == ["{n} CHF", "{n} CHF"]
+    expect values_in("{word} xy, un {word} xy, il {word} xy, due {word} xy", :it) == "2"
+    expect values_in("{n} franchi {word} xy; CHF {n}, {word} xy", :it) == "{n} CHF | {n} CHF"
   }
 }

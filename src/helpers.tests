@@ -5,11 +5,22 @@ import ./dismissals { Dismissal }
 import ./findings { Category, Severity }
 import ./guide { Guide }
 import ./marks { Mark }
+import ./passages { Reader }
 import ./policy { Policy, Version }
+import ./writing { Language }
 
 const guide_json: [u8] = embed "../example/guide.json"
 
 pub fn swiss_guide() -> Guide { json.decode_strict<Guide>(guide_json) }
+
+// The value of each figure in a text, as in "500 CHF | 30 days".
+pub fn values_read_by(reader: Reader, text: Str) -> Text {
+  reader.read(text).figures.map(figure => figure.value.text()).join(" | ")
+}
+
+pub fn values_in(text: Str, language: Language = :de) -> Text {
+  values_read_by(swiss_guide().reader(language.name), text)
+}
 
 pub fn policy_of(german: [(Text, Text)], french: [(Text, Text)]) -> Policy {
   versions: Map<Text, Version> =

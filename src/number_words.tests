@@ -1,5 +1,5 @@
 // Spells out numbers in the four languages, with no help from the guide, and reads them back.
-import ./helpers { swiss_guide }
+import ./helpers { swiss_guide, values_in }
 import ./values { Value }
 import ./writing { Language }
 
@@ -85,10 +85,6 @@ test "no number in words is read as another, or as none" {
   }
 }
 
-fn values(language: Language, text: Str) -> List<Text> {
-  swiss_guide().reader(language.name).read(text).figures.map(figure => figure.value.text())
-}
-
 test "each of those numbers that's read as one figure has its value" {
   language = each(Language.all)
   reader = swiss_guide().reader(language.name)
@@ -101,13 +97,13 @@ test "each of those numbers that's read as one figure has its value" {
 }
 
 test "a word that only begins or ends like a number isn't one" {
-  expect values(:de, "Einbruch, Jahrhundert, Zweifel, eingeschlossen, Dreiklangelf, und") == []
-  expect values(:fr, "centre, récent, unanime, septembre, undeuxième") == []
-  expect values(:it, "treno, centro, settembre, unico, uno e una") == []
+  expect values_in("Einbruch, Jahrhundert, Zweifel, eingeschlossen, Dreiklangelf, und", :de) == ""
+  expect values_in("centre, récent, unanime, septembre, undeuxième", :fr) == ""
+  expect values_in("treno, centro, settembre, unico, uno e una", :it) == ""
 }
 
 test "an article after a whole amount is still an article" {
-  expect values(:fr, "10 pour cent et un supplément") == ["10 %"]
-  expect values(:fr, "CHF 2 millions et une franchise") == ["2000000 CHF"]
-  expect values(:it, "tra dieci e venti giorni") == ["10 days", "20 days"]
+  expect values_in("10 pour cent et un supplément", :fr) == "10 %"
+  expect values_in("CHF 2 millions et une franchise", :fr) == "2000000 CHF"
+  expect values_in("tra dieci e venti giorni", :it) == "10 days | 20 days"
 }

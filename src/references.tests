@@ -1,4 +1,4 @@
-import ./helpers { ids, judge_clause, outcome, swiss_guide }
+import ./helpers { ids, judge_clause, outcome, swiss_guide, values_in }
 import ./writing { Language }
 
 fn citing(german: Str, french: Str) -> Text {
@@ -24,11 +24,6 @@ test "the 1 of “Ziffer A 1 und 500 Franken” is an amount, unlike that of “
   expect outcome(unspaced) == "amount 30 blocks, reference 10 blocks" and ids(unspaced).is_empty()
 }
 
-fn values(text: Str, language: Language = :de) -> Text {
-  figures = swiss_guide().reader(language.name).read(text).figures
-  figures.map(figure => figure.value.text()).join(" | ")
-}
-
 type Capital = u8 where 'A' <= it <= 'Z'
 type Rest = Text where it[..] is "" | ".2" | ".10.b" | "a"
 data Target { letter: Capital, number: u8, rest: Rest }
@@ -45,7 +40,7 @@ test "a lettered target is read whole after each kind of word, with or without i
   for kind in ["clause", "article", "paragraph", "letter", "annex"] {
     forms = conventions.references.get(kind) else conventions.lettered_references[kind]
     for (a, b) in [("", " "), (" ", ""), ("\u{a0}", " ")] {
-      expect values("{forms[0]} {first.write(a)} {language.to} {second.write(b)} xy", language)
+      expect values_in("{forms[0]} {first.write(a)} {language.to} {second.write(b)} xy", language)
         == "{kind} {one} | {kind} to {other}"
     }
   }
@@ -66,22 +61,22 @@ test "no such letter takes an amount, a duration or a date for its number" {
     "1. Januar 2027",
     "12:30",
   )
-  expect values("Ziffer A {figure}") == values(figure)
-  expect values("Anhang A {figure}") == "annex a | {values(figure)}"
+  expect values_in("Ziffer A {figure}") == values_in(figure)
+  expect values_in("Anhang A {figure}") == "annex a | {values_in(figure)}"
 }
 
 test "a number with a unit or a scale of its own is an amount even with no space" {
   figure = each("500 Franken", "1'000 Franken", "5 Mio.")
-  expect values("Ziffer A{figure}") == values(figure)
+  expect values_in("Ziffer A{figure}") == values_in(figure)
 }
 
 test "an amount after such a reference is kept apart from it" {
-  expect values("Ziffer A1 500 Franken") == "clause a1 | 500 CHF"
-  expect values("Ziffer {each("A1", "A 1")}{each(" CHF 500", ", 500 Franken", " und CHF 500")}")
+  expect values_in("Ziffer A1 500 Franken") == "clause a1 | 500 CHF"
+  expect values_in("Ziffer {each("A1", "A 1")}{each(" CHF 500", ", 500 Franken", " und CHF 500")}")
     == "clause a1 | 500 CHF"
 }
 
 test "a small letter, a word or a line break keeps the number out of the reference" {
-  expect values(each("Ziffer a 1", "Ziffer AB 1", "Ziffer A\n1")) == "1"
-  expect values("lit. a 2 Personen") == "letter a | 2"
+  expect values_in(each("Ziffer a 1", "Ziffer AB 1", "Ziffer A\n1")) == "1"
+  expect values_in("lit. a 2 Personen") == "letter a | 2"
 }
