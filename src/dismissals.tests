@@ -1,31 +1,29 @@
 import random
 import ./acceptance { Assessment, judge }
 import ./helpers {
-  french_dismissal, french_mark, ids, judge_clause, outcome, policy_of, rounds, swiss_guide,
+  bijoux, french_dismissal, french_mark, ids, jewels, judge_clause, outcome, policy_of, rounds,
+  swiss_guide,
 }
 
-const german = "Schmuck ist nur im Tresor versichert."
-const french = "Les bijoux ne sont assurés que dans un coffre-fort."
-
-fn of_only() -> Dismissal { french_dismissal(ids(judge_clause(german, french))[0]) }
+fn of_only() -> Dismissal { french_dismissal(ids(judge_clause(jewels, bijoux))[0]) }
 
 test "a dismissed finding doesn't count, and is listed with each dismissal" {
   var dismissals: List<Dismissal> = [of_only()]
   if each(false, true) { dismissals.push(Dismissal { ..of_only(), reviewer: "Ben" }) }
-  assessment = judge_clause(german, french, dismissals: dismissals)
+  assessment = judge_clause(jewels, bijoux, dismissals: dismissals)
   expect outcome(assessment) == "clean"
-  finding = judge_clause(german, french).defects[0].findings[0]
+  finding = judge_clause(jewels, bijoux).defects[0].findings[0]
   expect assessment.dismissed == [Dismissed { clause: "1", finding, dismissals }]
   expect assessment.lapsed.is_empty()
 }
 
 test "a dismissal still applies once a clause is added to both versions" {
-  policy = policy_of([("1", german), ("2", "Ende")], [("1", french), ("2", "Fin")])
+  policy = policy_of([("1", jewels), ("2", "Ende")], [("1", bijoux), ("2", "Fin")])
   expect outcome(judge(swiss_guide(), policy, [], [of_only()])[0]) == "clean"
 }
 
 test "a dismissal may write its clause's number in any way, and is listed as it was written" {
-  policy = policy_of([("1", german)], [("1.", french)])
+  policy = policy_of([("1", jewels)], [("1.", bijoux)])
   dismissal = Dismissal { ..of_only(), clause: each("1", "1.", "1)") }
   stray = Dismissal { ..of_only(), clause: "2." }
   assessment = judge(swiss_guide(), policy, [], [dismissal])[0]
@@ -38,8 +36,8 @@ test "a dismissal may write its clause's number in any way, and is listed as it 
 
 test "a dismissal lapses once either text is edited" {
   (original, translated) = each(
-    (Text(german), french.replace("un coffre-fort", "une armoire")),
-    (german.replace("Tresor", "Schrank"), Text(french)),
+    (Text(jewels), bijoux.replace("un coffre-fort", "une armoire")),
+    (jewels.replace("Tresor", "Schrank"), Text(bijoux)),
   )
   assessment = judge_clause(original, translated, dismissals: [of_only()])
   expect outcome(assessment) == "condition 20 blocks"
@@ -48,7 +46,7 @@ test "a dismissal lapses once either text is edited" {
 }
 
 test "a dismissal lapses if its clause is gone, or it names another clause or language" {
-  var policy = policy_of([("1", german), ("2", german)], [("1", french), ("2", french)])
+  var policy = policy_of([("1", jewels), ("2", jewels)], [("1", bijoux), ("2", bijoux)])
   policy.versions["it"] = policy.versions["fr"]
   strays = [
     Dismissal { ..of_only(), clause: "2" },
@@ -62,10 +60,10 @@ test "a dismissal lapses if its clause is gone, or it names another clause or la
 
 test "a mark that the dismissed finding would have taken counts without it" {
   minor = [french_mark(:meaning, :minor, "coffre-fort")]
-  expect outcome(judge_clause(german, french, marks: minor)) == "condition 20 blocks"
-  expect outcome(judge_clause(german, french, marks: minor, dismissals: [of_only()])) == "meaning 2"
+  expect outcome(judge_clause(jewels, bijoux, marks: minor)) == "condition 20 blocks"
+  expect outcome(judge_clause(jewels, bijoux, marks: minor, dismissals: [of_only()])) == "meaning 2"
   critical = [french_mark(:meaning, :critical, "coffre-fort")]
-  assessment = judge_clause(german, french, marks: critical, dismissals: [of_only()])
+  assessment = judge_clause(jewels, bijoux, marks: critical, dismissals: [of_only()])
   expect outcome(assessment) == "meaning 20 blocks"
   expect ids(assessment).is_empty()
 }
@@ -138,7 +136,7 @@ test "a dismissal clears one finding alone, even of several that say the same" {
 }
 
 fn judge_second(dismissal: Dismissal) -> Assessment {
-  judge_clause(german, french, dismissals: [of_only(), dismissal])
+  judge_clause(jewels, bijoux, dismissals: [of_only(), dismissal])
 }
 
 test "a blank reviewer or reason is refused, and so is a language that's no translation" {

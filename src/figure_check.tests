@@ -248,21 +248,23 @@ test "a half that belongs to no figure changes none" {
     == ""
 }
 
-fn in_italian(german: Str, italian: Str) -> Text {
+fn outcome_in_italian(german: Str, italian: Str) -> Text {
   outcome(judge_clause(german, italian, to: "it"))
 }
 
 test "“%o” is per mille, and “mio” after digits is a million" {
-  expect in_italian("Der Zuschlag beträgt 2 %.", "Il supplemento è del 2 %o.") == "amount 30 blocks"
-  expect in_italian("Der Zuschlag beträgt 2 ‰.", "Il supplemento è del 2 %o.") == "clean"
-  expect in_italian("Die Summe beträgt CHF 5.", "La somma è di CHF 5 mio") == "amount 30 blocks"
-  expect in_italian("Die Summe beträgt CHF 5 Mio.", "La somma è di CHF 5 mio") == "clean"
+  expect outcome_in_italian("Der Zuschlag beträgt 2 %.", "Il supplemento è del 2 %o.")
+    == "amount 30 blocks"
+  expect outcome_in_italian("Der Zuschlag beträgt 2 ‰.", "Il supplemento è del 2 %o.") == "clean"
+  expect outcome_in_italian("Die Summe beträgt CHF 5.", "La somma è di CHF 5 mio")
+    == "amount 30 blocks"
+  expect outcome_in_italian("Die Summe beträgt CHF 5 Mio.", "La somma è di CHF 5 mio") == "clean"
 }
 
 test "the Italian words “o” and “mio” keep their meaning" {
   italian = "Il supplemento è del 2 % o di CHF 50."
-  expect in_italian("Der Zuschlag beträgt 2 % oder CHF 50.", italian) == "clean"
-  expect in_italian("Mein Vertrag gilt.", "Il mio contratto vale.") == "clean"
+  expect outcome_in_italian("Der Zuschlag beträgt 2 % oder CHF 50.", italian) == "clean"
+  expect outcome_in_italian("Mein Vertrag gilt.", "Il mio contratto vale.") == "clean"
 }
 
 fn paying(german: Str, french: Str) -> Text {
@@ -377,8 +379,8 @@ fn ending_at(german: Str, french: Str) -> Text {
 
 test "a time of day is the same with a point, a colon or an h" {
   expect ending_at("24.00", each("24h00", "24 h 00", "24:00")) == "clean"
-  expect in_italian("Die Deckung endet um 24.00 Uhr.", "La copertura termina alle ore 24.00.")
-    == "clean"
+  italian = "La copertura termina alle ore 24.00."
+  expect outcome(judge_clause("Die Deckung endet um 24.00 Uhr.", italian, to: "it")) == "clean"
   expect ending_at(each("12.30", "12:30"), "12h30") == "clean"
 }
 

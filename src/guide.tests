@@ -1,7 +1,5 @@
 // What the example's guide reads in each of its languages.
-import ./acceptance { judge }
-import ./helpers { swiss_guide, values_in, values_read_by }
-import ./policy { Policy }
+import ./helpers { judge_clause, swiss_guide, values_in, values_read_by }
 import ./writing {
   Count, Currency, Digits, Dozen, Language, Scale, Scaling, Sum, or_word, shown_in_francs,
 }
@@ -136,16 +134,16 @@ test "no word of a reference lets the amount after it change" (
   var guide = swiss_guide()
   guide.rubric.weights.reference = 0
   for kind in ["clause", "article", "paragraph", "letter", "annex"] {
-    var policy = Policy { source: languages.0.name, versions: Map() }
-    for (francs, language) in [(amounts.0, languages.0), (amounts.1, languages.1)] {
+    clauses = [(amounts.0, languages.0), (amounts.1, languages.1)].map(((francs, language)) => {
       conventions = guide.languages[language.name]
       forms = conventions.references.get(kind) else conventions.lettered_references[kind]
       target: Text = if has_target { "3 {or_word(language)} " } else { "" }
-      clause = "{forms[0]} {target}{with_clue(francs, digits, clue, language)}"
-      policy.versions[language.name] = Map.of_pairs([("1", clause)])
-    }
+      "{forms[0]} {target}{with_clue(francs, digits, clue, language)}"
+    })
 
-    expect judge(guide, policy)[0].grade.verdict is not :accepted
+    assessment =
+      judge_clause(clauses[0], clauses[1], languages.0.name, languages.1.name, guide: guide)
+    expect assessment.grade.verdict is not :accepted
   }
 }
 

@@ -11,6 +11,10 @@ import ./writing { Language }
 
 const guide_json: [u8] = embed "../example/guide.json"
 
+// A faithful clause that raises a false alarm, since the guide lacks "ne … que".
+pub const jewels = "Schmuck ist nur im Tresor versichert."
+pub const bijoux = "Les bijoux ne sont assurés que dans un coffre-fort."
+
 pub fn swiss_guide() -> Guide { json.decode_strict<Guide>(guide_json) }
 
 // The value of each figure in a text, as in "500 CHF | 30 days".
@@ -58,7 +62,7 @@ pub fn judge_clause(
   judge(guide, policy, marks, dismissals)[0]
 }
 
-pub fn french_mark(category: Category, severity: Severity, quote: Str) -> Mark {
+pub fn french_mark(category: Category, severity: Severity, quote: Text?) -> Mark {
   Mark { reviewer: "Ana", language: "fr", clause: "1", category, severity, quote }
 }
 

@@ -1,12 +1,10 @@
 import ./acceptance { Assessment, judge }
 import ./guide { Guide }
 import ./helpers {
-  errors, french_mark, ids, judge_clause, judge_french, outcome, policy_of, rounds, swiss_guide,
+  bijoux, errors, french_mark, ids, jewels, judge_clause, judge_french, outcome, policy_of, rounds,
+  swiss_guide,
 }
 import ./rubric { Rubric }
-
-const german = "Schmuck ist nur im Tresor versichert."
-const french = "Les bijoux ne sont assurés que dans un coffre-fort."
 
 fn id_in(assessment: Assessment) -> Text {
   [id] = ids(assessment) else panic("one finding has an id")
@@ -14,20 +12,20 @@ fn id_in(assessment: Assessment) -> Text {
 }
 
 test "an id stays the same from one release to the next, since dismissals are kept" {
-  expect outcome(judge_clause(german, french)) == "condition 20 blocks"
-  expect id_in(judge_clause(german, french)) == "14d60b5a5ffb"
+  expect outcome(judge_clause(jewels, bijoux)) == "condition 20 blocks"
+  expect id_in(judge_clause(jewels, bijoux)) == "14d60b5a5ffb"
 }
 
 test "an id changes with the language, the clause's number and either exact text" {
   others = [
-    judge_clause(german, french),
-    judge_clause(german, french, to: "it"),
-    judge_french([("2", german)], [("2", french)]),
-    judge_clause(german.replace("Tresor", "Schrank"), french),
-    judge_clause(german, french.replace("un coffre-fort", "une armoire")),
-    judge_clause(german + " ", french),
-    judge_clause(german, french + "\u{200b}"),
-    judge_clause(german, french.replace("Les", "les")),
+    judge_clause(jewels, bijoux),
+    judge_clause(jewels, bijoux, to: "it"),
+    judge_french([("2", jewels)], [("2", bijoux)]),
+    judge_clause(jewels.replace("Tresor", "Schrank"), bijoux),
+    judge_clause(jewels, bijoux.replace("un coffre-fort", "une armoire")),
+    judge_clause(jewels + " ", bijoux),
+    judge_clause(jewels, bijoux + "\u{200b}"),
+    judge_clause(jewels, bijoux.replace("Les", "les")),
   ]
   expect Set.of(others.map(id_in)).size == others.size
 }
@@ -46,11 +44,11 @@ test "an added clause's id doesn't change with the style of its number" {
 }
 
 test "other clauses, the rubric and marks don't change an id" (rubric: Rubric) {
-  policy = policy_of([("0", "nur"), ("1", german)], [("1", french), ("0", "que")])
+  policy = policy_of([("0", "nur"), ("1", jewels)], [("1", bijoux), ("0", "que")])
   marks = [french_mark(:meaning, :critical, "coffre-fort")]
   assessment = judge(Guide { ..swiss_guide(), rubric }, policy, marks)[0]
   expect ids(assessment).size == 2
-  expect ids(assessment)[1] == id_in(judge_clause(german, french))
+  expect ids(assessment)[1] == id_in(judge_clause(jewels, bijoux))
 }
 
 test "findings that say the same have different ids" (extra: u8) {

@@ -1,5 +1,6 @@
 // These tests run the real main on a simulated machine.
 import server/scenarios { CommandResult, run_command, write_file }
+import ./helpers { bijoux, jewels }
 
 const swiss_guide: [u8] = embed "../example/guide.json"
 
@@ -152,8 +153,8 @@ test "a misspelled language or condition in the guide is refused" with scenarios
   })
 }
 
-const jewels = `{"1": "Schmuck ist nur im Tresor versichert."}`
-const bijoux = `{"1": "Les bijoux ne sont assurés que dans un coffre-fort."}`
+const jewels_json: Text = `{"1": "` + jewels + `"}`
+const bijoux_json: Text = `{"1": "` + bijoux + `"}`
 
 const anas_dismissal =
   `{"reviewer":"Ana","language":"fr","clause":"1","id":"14d60b5a5ffb","reason":"ne … que"}`
@@ -162,7 +163,7 @@ const anas_dismissal =
 fn run_with_dismissals(hers: Str, his: Str, option: Str = "") -> CommandResult {
   bens = anas_dismissal.replace("Ana", "Ben").replace(hers, his)
   write_file("dismissals", "[{anas_dismissal}, {bens}]")
-  run_on(jewels, bijoux, "--dismissals dismissals {option}")
+  run_on(jewels_json, bijoux_json, "--dismissals dismissals {option}")
 }
 
 test "a dismissed finding is counted once, and shown with each reviewer and reason" with scenarios {
@@ -175,7 +176,7 @@ test "a dismissed finding is counted once, and shown with each reviewer and reas
 
     """
   with_tool(() => {
-    expect run_on(jewels, bijoux).exit_code == 1
+    expect run_on(jewels_json, bijoux_json).exit_code == 1
     expect run_with_dismissals("ne … que", "agreed") == CommandResult { stdout: report }
   })
 }
@@ -196,7 +197,7 @@ test "a lapsed dismissal is listed, and isn't counted in the headline" with scen
 
 test "--json has the ids, the dismissed findings and the lapsed dismissals" with scenarios {
   with_tool(() => {
-    first = json.parse(run_on(jewels, bijoux, "--json").stdout)
+    first = json.parse(run_on(jewels_json, bijoux_json, "--json").stdout)
     finding = first.root().item(0).at("defects").item(0).at("findings").item(0).json()
     expect finding.starts_with(`{"id":"14d60b5a5ffb","category":"condition",`)
 
@@ -222,11 +223,11 @@ test "both reports name a clause as the source does, but a lapsed one as it was 
 
     """
   with_tool(() => {
-    restyled = bijoux.replace(`"1"`, `"1."`)
+    restyled = bijoux_json.replace(`"1"`, `"1."`)
     write_file("stray", "[{anas_dismissal.replace(`"1"`, `"2."`)}]")
-    expect run_on(jewels, restyled, "--dismissals stray")
+    expect run_on(jewels_json, restyled, "--dismissals stray")
       == CommandResult { exit_code: 1, stdout: report }
-    expect run_on(jewels, restyled, "--json") == run_on(jewels, bijoux, "--json")
+    expect run_on(jewels_json, restyled, "--json") == run_on(jewels_json, bijoux_json, "--json")
   })
 }
 

@@ -1,5 +1,5 @@
 import ./acceptance { Assessment, judge }
-import ./helpers { french_mark, ids, judge_french, outcome, policy_of, swiss_guide }
+import ./helpers { bijoux, french_mark, ids, jewels, judge_french, outcome, policy_of, swiss_guide }
 import ./marks { Mark }
 
 const german = "Der Selbstbehalt beträgt CHF 500."
@@ -48,10 +48,8 @@ test "a clause with no wording neither replaces nor names another" {
 
 test "a finding has the id that it has under the source's number" {
   (original, translated, id) = each(("1", "1.", "14d60b5a5ffb"), ("A 1.", "a1", "0e8db829f9bc"))
-  jewels: List<(Text, Text)> = [(original, "Schmuck ist nur im Tresor versichert.")]
-  bijoux = "Les bijoux ne sont assurés que dans un coffre-fort."
-  assessment = judge_french(jewels, [(translated, bijoux)])
-  expect assessment == judge_french(jewels, [(original, bijoux)])
+  assessment = judge_french([(original, jewels)], [(translated, bijoux)])
+  expect assessment == judge_french([(original, jewels)], [(original, bijoux)])
   expect ids(assessment) == [id]
 }
 
@@ -69,7 +67,7 @@ test "a mark may write its clause's number in any way" {
 test "so may a mark on an added or a missing clause" {
   expect errors_by_clause(judge_marked([("A1", right), ("A 2.", wrong)], "a2"))
     == "A 2.: added_clause, A 2.: amount"
-  mark = Mark { ..french_mark(:missing_clause, :major, ""), clause: "a 1)", quote: none }
+  mark = Mark { ..french_mark(:missing_clause, :major, none), clause: "a 1)" }
   assessment = judge(swiss_guide(), policy_of([("A1", german)], []), [mark])[0]
   expect outcome(assessment) == "missing_clause 30 blocks"
 }

@@ -1,10 +1,8 @@
 import random
-import ./acceptance { judge }
 import ./helpers {
   categories, errors, french_mark, judge_clause, judge_french, outcome, swiss_guide,
 }
 import ./marks { Mark }
-import ./policy { Policy }
 import ./writing { Language, or_word }
 
 const german = "Selbstbehalt CHF 200, Versicherungssumme CHF 5000"
@@ -103,15 +101,8 @@ test "figures are swapped just if a label's figure changed, or one moved with so
   has_moved = translated.map(item => item.value) != original.map(item => item.value)
   is_swapped = has_changed or (has_moved and original.any(item => item.label is none))
 
-  policy = Policy {
-    source: from.name,
-    versions: Map.of_pairs([
-      (Text(from.name), Map.of_pairs([("1", write(original, from, by_terms, in_days))])),
-      (Text(to.name), Map.of_pairs([("1", write(translated, to, by_terms, in_days))])),
-    ]),
-  }
-
-  assessment = judge(swiss_guide(), policy)[0]
+  texts = (write(original, from, by_terms, in_days), write(translated, to, by_terms, in_days))
+  assessment = judge_clause(texts.0, texts.1, from.name, to.name)
   expect categories(assessment)
     == if not is_swapped { [] } else if in_days { [:duration] } else { [:amount] }
   expect (assessment.grade.verdict is :accepted) == not is_swapped
@@ -208,19 +199,10 @@ test "labels that are mixed up are a swap, in any unit and on either side of the
     segment.is_label_last = rng.below(2) == 0
   }
 
+  source = write_segments(original, from, by_terms, breaks.0)
   for segments in [original, translated] {
-    policy = Policy {
-      source: from.name,
-      versions: Map.of_pairs([
-        (
-          Text(from.name),
-          Map.of_pairs([("1", write_segments(original, from, by_terms, breaks.0))]),
-        ),
-        (Text(to.name), Map.of_pairs([("1", write_segments(segments, to, by_terms, breaks.1))])),
-      ]),
-    }
-
-    is_accepted = judge(swiss_guide(), policy)[0].grade.verdict is :accepted
+    translation = write_segments(segments, to, by_terms, breaks.1)
+    is_accepted = judge_clause(source, translation, from.name, to.name).grade.verdict is :accepted
     if segments == original { expect is_accepted }
     if meaning_of(segments) != meaning_of(original) { expect not is_accepted }
   }
