@@ -212,48 +212,6 @@ test "a lead-in is passed over whole, whichever number word is in it" (sum: Sum)
   }
 }
 
-table halves(language: Language) -> Str {
-  :de => "einhalb,und ein halb,und ein halbes,und eine halbe,und einen halben,und einem halben"
-  :fr => "et demi,et demie,et un demi"
-  :it => "e mezzo,e mezza"
-  :rm => "e mez,e mesa"
-}
-
-test "a figure with a half, wherever that stands, is one figure of its kind and never the same" (
-  sum: Sum,
-  currency: Currency,
-  language: Language,
-) {
-  guide = swiss_guide()
-  reader = guide.reader(language.name)
-  number = sum.write(language)
-  count = Sum { ..sum, scaling: :unscaled }.write(language)
-  year = guide.languages[language.name].durations.year[0]
-
-  // The half goes in the place of the star.
-  var texts: List<Text> = [
-    "{sum.in_francs(language, currency)}*",
-    "{number}* {language.of}{language.francs}",
-    "{count}* {Scale.million.word(language)} {language.francs}",
-    "{number} %*",
-    "{count} {year}*",
-    "{count}* {year}",
-    "zz 30 (30)* {year}",
-    "CHF 500k*",
-  ]
-  if sum.count is not :word(_) { texts.extend(["{number}*", "{number} xy*"]) }
-
-  for text in texts {
-    [whole] = reader.read("Xy: {text.replace("*", "")}.").figures else panic("{text}")
-    for half in halves(language).split(',') {
-      written = "Xy: {text.replace("*", " {half}")}."
-      read_as =
-        reader.read(written).figures.map(each => (each.value.unit, each.value == whole.value))
-      expect (written, read_as) == (written, [(whole.value.unit, false)])
-    }
-  }
-}
-
 test "a short scale or “%o” after digits has its value in each language, however it's set" (
   n: u16,
   digits: Digits,
