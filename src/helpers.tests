@@ -62,6 +62,13 @@ pub fn judge_clause(
   judge(guide, policy, marks, dismissals)[0]
 }
 
+// Whether a long policy is accepted, if this is the only clause that could be wrong.
+pub fn is_accepted_in_long_policy(german: Str, french: Str) -> Bool {
+  assessment =
+    judge_french([("1", german), ("2", "Wort ".repeat(5000))], [("1", french), ("2", "mot")])
+  assessment.grade.verdict is :accepted
+}
+
 pub fn french_mark(category: Category, severity: Severity, quote: Text?) -> Mark {
   Mark { reviewer: "Ana", language: "fr", clause: "1", category, severity, quote }
 }

@@ -1,7 +1,9 @@
 // Spells out numbers in the four languages, with no help from the guide, and reads them back.
-import ./helpers { swiss_guide, values_in }
+import ./helpers {
+  errors, is_accepted_in_long_policy, judge_clause, outcome, swiss_guide, values_in, values_read_by,
+}
 import ./values { Value }
-import ./writing { Language }
+import ./writing { Language, Sum, or_word, shown_in_francs }
 
 table small_words(language: Language) -> Str {
   :de => "ein zwei drei vier fünf sechs sieben acht neun zehn elf zwölf dreizehn vierzehn fünfzehn sechzehn siebzehn achtzehn neunzehn"
@@ -106,4 +108,43 @@ test "an article after a whole amount is still an article" {
   expect values_in("10 pour cent et un supplément", :fr) == "10 %"
   expect values_in("CHF 2 millions et une franchise", :fr) == "2000000 CHF"
   expect values_in("tra dieci e venti giorni", :it) == "10 days | 20 days"
+}
+
+test "forty-one isn't taken for one" {
+  tens = each("trente", "quarante", "cinquante", "soixante", "septante", "huitante", "nonante")
+  expect errors("CHF 1", "{tens} et un francs").starts_with("amount:")
+}
+
+test "a number in words that the guide doesn't list isn't skipped" {
+  expect not is_accepted_in_long_policy("Selbstbehalt: CHF fünfhundert", "franchise: CHF seize")
+  expect not is_accepted_in_long_policy("innert einundzwanzig Tagen", "dans les treize jours")
+  expect not is_accepted_in_long_policy("zweitausend und fünfzig Franken", "50 francs")
+  expect not is_accepted_in_long_policy("10 Personen", "dix-neuf personnes")
+  expect not is_accepted_in_long_policy("20 Personen", "vingt et une personnes")
+}
+
+test "a number word inside a listed expression isn't a number" {
+  expect errors("Neuwert und 10 % Kosten", "valeur à neuf et 10 % de frais") == ""
+  expect errors("Neuwert zu 100 %", "valeur à neuf à 100 %") == ""
+  expect errors("8 bis 9 Tage", "de huit à neuf jours") == ""
+}
+
+test "“les deux parties” has no number, though other parts and parties do" {
+  french = "Les deux parties peuvent résilier."
+  expect outcome(judge_clause("Beide Parteien können kündigen.", french)) == "clean"
+  expect errors("in Teilen", "en deux parties") == "amount: “deux” (2) was added"
+}
+
+test "a lead-in is passed over whole, whichever number word is in it" (sum: Sum) {
+  for language in Language.all {
+    var guide = swiss_guide()
+    edit conventions = guide.languages[language.name]
+    words = conventions.numbers_before_units.keys() + conventions.numbers.keys()
+    conventions.lead_ins.append(words.map(word => "xy {word}"))
+    reader = guide.reader(language.name)
+    for word in words {
+      text = "xy {word} {or_word(language)} {sum.in_francs(language, :name)}"
+      expect values_read_by(reader, text) == shown_in_francs(sum.cents())
+    }
+  }
 }
