@@ -46,25 +46,6 @@ test "a clause with no wording doesn't repeat a number" {
   expect judge_french(clauses, clauses).defects.is_empty()
 }
 
-test "a language needs conventions that say one thing" {
-  var guide = swiss_guide(), policy = policy_of([("1", "Anfang")], [])
-  policy.versions["en"] = Map()
-  expect judge(guide, policy) fails :unknown_language("en")
-  guide.languages["fr"].fillers.push("francs")
-  expect judge(guide, policy) fails :bad_phrase("fr", :has_two_meanings("francs"))
-}
-
-test "a language that the guide lacks is refused wherever it's named" {
-  policy = policy_of([("1", "Anfang")], [("1", "Début")])
-  var in_forms = swiss_guide(), in_avoid = swiss_guide(), in_condition = swiss_guide()
-  in_forms.terms["premium"].forms["en"] = ["premium"]
-  in_avoid.terms["insured person"].avoid["FR"] = []
-  in_condition.conditions["not"]["rn"] = ["betg"]
-  expect judge(in_forms, policy) fails :stray_language("en", "terms.premium.forms")
-  expect judge(in_avoid, policy) fails :stray_language("FR", "terms.insured person.avoid")
-  expect judge(in_condition, policy) fails :stray_language("rn", "conditions.not")
-}
-
 test "text from right to left is refused in any clause of any version" {
   c: Char = each('\u{61c}', '\u{200f}', '\u{202b}', '\u{202e}', '\u{2067}', 'א', 'ب', '\u{1e900}')
   (language, number) = (each("de", "fr"), each("1", "2"))

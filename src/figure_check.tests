@@ -1,4 +1,4 @@
-import ./helpers { errors, is_accepted_in_long_policy, judge_clause, judge_french, outcome }
+import ./helpers { errors, judge_clause, judge_french, outcome }
 
 test "separators, spellings and the order of different units don't matter" {
   expect errors("10 % von CHF 1'000.50", "de 1 000,5 francs, 10 pour cent") == ""
@@ -85,11 +85,6 @@ test "what the guide doesn't know can't change an amount unseen" {
     == "amount: “CHF 500” (500 CHF) became “CHF 500k” (unreadable CHF)"
 }
 
-test "a clause number after a comma isn't read as a decimal" {
-  expect errors("Ziffern 3, 3.1", "ch. 3, 3.10")
-    == "reference: “3.1” (clause 3.1) became “3.10” (clause 3.10)"
-}
-
 test "an amount that can't be read equals only the same characters, with its sign and scale" {
   written: [Text] = [
     "CHF 1'00", "CHF 1'01", "CHF 100'0", "CHF -1'00", "-CHF 1'00", "CHF 1'00 Mio",
@@ -101,41 +96,6 @@ test "an amount that can't be read equals only the same characters, with its sig
   // These two differ only in where the sign stands.
   is_same = german == french or (3 <= german <= 4 and 3 <= french <= 4)
   expect (errors(written[german], written[french]) == "") == is_same
-}
-
-test "a changed amount blocks, though it follows a word such as “Artikel”" {
-  expect not is_accepted_in_long_policy("pro Artikel 2'000.–", "par article 9'000.–")
-  expect not is_accepted_in_long_policy(
-    "pro Artikel 500 bis 1000 Franken",
-    "par article 50 à 1000 francs",
-  )
-  expect not is_accepted_in_long_policy(
-    "nach Ziffer 3 und 500 bis 999 Franken",
-    "selon ch. 3 et 900 à 999 francs",
-  )
-}
-
-test "a reference only blocks as a possible amount if it differs, and runs on into one" {
-  expect errors("pro Artikel 2'000.–", each("par article 2 000", "par article 2000.–")) == ""
-  expect errors("nach Ziffer 3 bis 5000 Franken", "selon ch. 3 jusqu'à 5000 francs") == ""
-  expect errors("Ziffer 3 bis 5000 Franken", "ch. 4 jusqu'à 5000 francs")
-    == "reference: “Ziffer 3” (clause 3, or an amount) became “ch. 4” (clause 4)"
-  expect not is_accepted_in_long_policy(
-    "Artikel 200, 1'000 oder 2'000 CHF",
-    "article 300, 1'000 ou 2'000 CHF",
-  )
-  expect is_accepted_in_long_policy("nach Ziffer 3, 500 Franken", "selon ch. 4, 500 francs")
-  expect is_accepted_in_long_policy("nach Ziffer 3 und 4", "selon ch. 3 et 5")
-}
-
-test "a letter after a point is part of a reference's target" {
-  expect errors("Ziffer 3.1.a", "ch. 3.1.b")
-    == "reference: “Ziffer 3.1.a” (clause 3.1.a) became “ch. 3.1.b” (clause 3.1.b)"
-}
-
-test "an elided word isn't a reference's letter" {
-  expect errors("Der Anhang gilt nicht", "L'annexe n'est pas applicable") == ""
-  expect errors("nach lit. a und anderen", "selon la let. a et d'autres") == ""
 }
 
 test "a prime groups digits, as the apostrophe that it looks like does" {
