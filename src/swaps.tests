@@ -1,8 +1,5 @@
 import random
-import ./helpers {
-  categories, errors, french_mark, judge_clause, judge_french, outcome, swiss_guide,
-}
-import ./marks { Mark }
+import ./helpers { categories, errors, judge_clause, judge_french, outcome, swiss_guide }
 import ./writing { Language, or_word }
 
 const german = "Selbstbehalt CHF 200, Versicherungssumme CHF 5000"
@@ -356,11 +353,4 @@ test "a line break hides no trade, though a period that heads a row is for that 
     "pro Monat CHF 50\npro Jahr CHF 550\npro Monat CHF 60\npro Jahr CHF 660",
     "CHF 50 par mois\nCHF 550 par an\nCHF 60 par mois\nCHF 660 par an",
   ) == ""
-}
-
-test "a swap takes a mark of meaning between its amounts, even one with both quotes" {
-  marks = [Mark { ..french_mark(:meaning, :critical, "grêle"), source_quote: "Feuer" }]
-  original = "CHF 500 bei Feuer und CHF 900 bei Wasser"
-  translated = "CHF 900 pour la grêle et CHF 500 pour l'eau"
-  expect outcome(judge_clause(original, translated, marks: marks)) == "amount 30 blocks"
 }

@@ -3,6 +3,9 @@
 set -eu
 example=$(dirname "$0")/../example
 
+# The small policy that README.md begins with.
+"$PROGRAM" "$example/guide.json" "$example/small/policy.json" | diff "$example/small/report.txt" -
+
 code=0
 "$PROGRAM" "$example/guide.json" "$example/policy.json" "$example/marks.json" > report.txt || code=$?
 diff "$example/report.txt" report.txt
