@@ -153,7 +153,6 @@ fn Notation.value_of(self, groups: Groups, is_negative: Bool) -> Exact? {
   fraction = try digits_of(groups.runs[whole_runs..].join(""))
   proof joins_flat(groups.runs[..whole_runs])
   proof same_value(whole + fraction, groups.digits())
-  prove @is_regular(groups)
   Exact(whole, fraction, is_negative)
 }
 

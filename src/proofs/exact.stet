@@ -84,7 +84,7 @@ proof fn has_one_form(a: Exact, b: Exact) {
   extra = b.fraction.size - a.fraction.size
   pow10_of_sum(extra, a.fraction.size)
   cancel(a.units() * pow10(extra), b.units(), pow10(a.fraction.size))
-  prove extra == 0
+  prove extra == 0  // So both have equally many places.
 
   // And with a longer whole part, either would be the larger.
   first = a.whole + a.fraction

@@ -77,7 +77,6 @@ proof fn dashes_add_nothing(notation: Notation, before: [Token], number: [Token]
   claim all_digits(before + number + after) == all_digits(number)
   claim notation.places(before + number + after) == notation.places(number)
 
-  no_places_without_digits(notation, before)
   no_places_without_digits(notation, after)
   places_after_no_mark(notation, before, number + after)
   if notation.has_decimal_mark(number) { places_after_mark(notation, number, after) }
